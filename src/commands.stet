@@ -1,0 +1,30 @@
+// Reads the lines that players type.
+import ./refusal { refusal }
+
+const max_name_size = 12
+const default_table = "den"
+
+// The name of a player or a table. Others see it, so it can't hold anything that would let it pass
+// for a message.
+pub type Name = Text where is_name(it)
+
+pub type Command = join(name: Name, table_name: Name) | quit
+
+fn is_name(word: Str) -> Bool {
+  1 <= word.size <= max_name_size and word.bytes.all(byte => byte is 'a'..='z' | '0'..='9')
+}
+
+fn parse_name(word: Str) -> Name {
+  Name.of(word) else fail refusal("A name is 1 to {max_name_size} letters or digits.")
+}
+
+pub fn parse(line: Str) -> Command {
+  lowered = line.lower_ascii()
+  match lowered.words().list() {
+    ["join", name] => :join(parse_name(name), default_table)
+    ["join", name, table_name] => :join(parse_name(name), parse_name(table_name))
+    ["join", ..] => fail refusal("Type: join NAME, or join NAME TABLE")
+    ["quit"] => :quit
+    else => fail refusal("That isn't a command.")
+  }
+}

@@ -1,0 +1,87 @@
+// The state that all connections share: who is connected, and what each has yet to be sent. A
+// change runs on a draft, so if it fails or panics, the state stays as it was.
+import shared_state { SharedState, Table, Tx, Visitor }
+import tasks
+import ./commands { Command, Name }
+import ./refusal { refusal }
+import ./room { ClientId, Room }
+
+const max_outbox_size = 64 << 10  // A client that falls further behind than this is disconnected.
+const output_added = tasks.Notify.new()
+
+pub shared port Shared = SharedState<Lobby>
+
+// What a client has yet to be sent. If `is_last` is set, its connection ends after that.
+pub data Outbox { text: Text = "", is_last: Bool = false }
+
+type Client { table_name: Name? = none, outbox: Outbox = Outbox {} }
+
+pub type Lobby {
+  clients: Table<ClientId, Client> = Table(),
+  rooms: Table<Name, Room> = Table(),  // A room lasts for as long as a client is in it.
+  next_client: ClientId = 0,
+}
+
+fn Lobby.visit_tables(edit self, edit visitor: Visitor) {
+  @clients.visit(edit visitor)
+  @rooms.visit(edit visitor)
+}
+
+pub fn new() -> SharedState<Lobby> { shared_state.new(Lobby {}, Lobby.visit_tables) }
+
+// Wakes when something is added to the client's outbox.
+pub fn output_for(client: ClientId) -> tasks.Notify { output_added.derive(client) }
+
+pub fn Lobby.has_output(self, client: ClientId) -> Bool { @clients.at(client).outbox.text != "" }
+
+pub fn Lobby.take_outbox(edit self, client: ClientId) -> Outbox {
+  replace(edit @clients.at_to_edit(client).outbox, Outbox {})
+}
+
+fn Lobby.tell(edit self, edit tx: Tx, client: ClientId, text: Str) {
+  edit outbox = @clients.at_to_edit(client).outbox
+  if outbox.is_last { return }
+  outbox.is_last = outbox.text.size + text.size > max_outbox_size
+  outbox.text.add(if outbox.is_last { "You fell too far behind.\n" } else { "{text}\n" })
+  tx.wake_all(output_for(client))
+}
+
+fn Lobby.deliver_mail(edit self, edit tx: Tx, table_name: Name) {
+  for letter in @rooms.at_to_edit(table_name).take_mail() {
+    @tell(edit tx, letter.client, letter.text)
+  }
+}
+
+pub fn Lobby.connect(edit self) -> ClientId {
+  client = @next_client
+  @next_client += 1
+  @clients.put(client, Client {})
+  client
+}
+
+pub fn Lobby.disconnect(edit self, edit tx: Tx, client: ClientId) {
+  if copy @clients.at(client).table_name is some(table_name) {
+    @rooms.at_to_edit(table_name).leave(client)
+    @deliver_mail(edit tx, table_name)
+    if @rooms.at(table_name).is_deserted() { @rooms.remove(table_name) }
+  }
+
+  @clients.remove(client)
+}
+
+pub fn Lobby.run(edit self, edit tx: Tx, client: ClientId, command: Command) {
+  match command {
+    :join(name, table_name) => @join(edit tx, client, name, table_name)
+    :quit => {
+      @tell(edit tx, client, "Goodbye.")
+      @clients.at_to_edit(client).outbox.is_last = true
+    }
+  }
+}
+
+fn Lobby.join(edit self, edit tx: Tx, client: ClientId, name: Name, table_name: Name) {
+  if @clients.at(client).table_name is not none { fail refusal("You're already at a table.") }
+  @rooms.get_or_insert(table_name, Room(table_name)).join(client, name)
+  @clients.at_to_edit(client).table_name = table_name
+  @deliver_mail(edit tx, table_name)
+}

@@ -1,0 +1,82 @@
+// These tests run the real main on a simulated network and clock, so a wait takes no time and a
+// race can be repeated.
+import tasks
+import server/scenarios { checkpoint, close, send_sigterm, write_bytes }
+
+fn with_server(scenario: fn()) {
+  scenarios.run(main, settings: ["--listen", "127.0.0.1:8090"], scenario)
+}
+
+// Sends text on the named connection, which stays open, and returns what arrives soon after.
+fn exchange(connection: Str, text: Str) -> Text {
+  write_bytes(connection, text, 200ms).bytes().utf8_lossy().replace("\r\n", "\n")
+}
+
+fn send(connection: Str, line: Str) -> Text { exchange(connection, "{line}\n") }
+
+fn receive(connection: Str) -> Text { exchange(connection, "") }
+
+// Seats each player at the default table, on a connection of the same name, and reads all that
+// they're told of it.
+fn seat(names: [Str]) {
+  for name in names {
+    expect send(name, "join {name}").contains("{name} sits down")
+  }
+
+  for name in names { _ = receive(name) }
+}
+
+test "players at a table hear who comes and goes, and other tables don't" with scenarios {
+  with_server(() => {
+    expect receive("ann").starts_with("THE JACKAL MUST HOWL\n")
+    seat(["ann"])
+    expect send("cy", "join cy attic").contains("* cy sits down. At table attic: cy.\n")
+    expect send("bob", "JOIN Bob\r").contains("* bob sits down. At table den: ann, bob.\n")
+    expect receive("ann") == "* bob sits down. At table den: ann, bob.\n"
+
+    close("bob")
+    expect receive("ann") == "* bob leaves.\n"
+    expect receive("cy") == ""
+    expect write_bytes("ann", "quit\n", 1s).is_closed()
+  })
+}
+
+test "a bad line is refused, and the connection carries on" with scenarios {
+  with_server(() => {
+    _ = receive("ann")
+    expect send("ann", "howl").starts_with("! That isn't a command.")
+    expect send("ann", "join a:b") == "! A name is 1 to 12 letters or digits.\n"
+    expect send("ann", "x".repeat(5000)) == "! That line is too long. The most is 300 bytes.\n"
+    expect send("ann", "  ") == ""
+    seat(["ann"])
+    expect send("ann", "join ann attic") == "! You're already at a table.\n"
+  })
+}
+
+test "of those who ask for one name at once, one gets it" with scenarios {
+  with_server(() => {
+    replies = simulate(only: [], () => tasks.map_index(3, i => send("client-{i}", "join ann")))
+    expect replies.count(reply => reply.contains("ann sits down")) == 1
+    expect replies.count(reply => reply.contains("already called ann")) == 2
+  })
+}
+
+test "of those who ask for the last seat at once, one gets it" with scenarios {
+  with_server(() => {
+    seat(["a", "b", "c", "d", "e"])
+    replies = simulate(only: [], () => tasks.map_index(3, i => send("p{i}", "join p{i}")))
+    expect replies.count(reply => reply.contains("sits down")) == 1
+    expect replies.count(reply => reply.contains("That table is full")) == 2
+  })
+}
+
+test "a shutdown says goodbye, and doesn't wait for an idle client" with scenarios {
+  with_server(() => {
+    seat(["ann"])
+    since = checkpoint()
+    send_sigterm()
+    expect since.exit_codes() == [0]
+    expect checkpoint().at - since.at < 1000
+    expect receive("ann") == "The server is shutting down. Goodbye.\n"
+  })
+}

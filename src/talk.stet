@@ -1,0 +1,79 @@
+// Handles one connection: it carries out each line, and sends whatever is in the client's outbox.
+import net
+import shared_state
+import tasks
+import server/listener
+import ./commands
+import ./lobby { Shared }
+import ./refusal { Refusal, refusal }
+import ./room { ClientId }
+
+const max_line_size = 300
+
+const greeting = """
+  THE JACKAL MUST HOWL
+  A jackal dyed blue passed for a king, until he couldn't help howling.
+  To sit down, type: join NAME
+  """
+
+pub const options: listener.Options = listener.Options {
+  idle_timeout: 1h,  // Somebody who is waiting for friends may be silent for a long time.
+  shutdown_timeout: 4s,
+  files_per_connection: 0,
+  memory_per_connection: 128 << 10,
+  limits: tasks.Limits { cpu: :per_slice(10s), memory: 4 << 20 },
+}
+
+// However the connection ends, even in a panic, its Visit is dropped, and that runs the cleanup.
+unique type Visit { client: ClientId } cleanup disconnect(client)
+
+fn disconnect(client: ClientId) {
+  shared_state.change(Shared, (state, tx) => state.disconnect(edit tx, client))
+}
+
+pub fn handle_connection(edit connection: listener.Connection) {
+  visit = Visit { client: shared_state.change(Shared, (state, _) => state.connect()) }
+  send(edit connection, "{greeting}\n")
+  loop {
+    outbox = shared_state.change(Shared, (state, _) => state.take_outbox(visit.client))
+    send(edit connection, outbox.text)
+    if outbox.is_last { return }
+
+    serve_line(edit connection, visit.client) catch Refusal(refused) {
+      send(edit connection, "! {refused.reason}\n")
+    }
+  }
+}
+
+// Waits for a line and carries it out. Returns sooner if there is something to send.
+fn serve_line(edit connection: listener.Connection, client: ClientId) {
+  connection.mark_idle()
+  bytes = connection.read_line_or(
+    max_line_size,
+    lobby.output_for(client),
+    () => shared_state.read(Shared, state => state.has_output(client)),
+  ) catch :too_long {
+    connection.skip_line()
+    fail refusal("That line is too long. The most is {max_line_size} bytes.")
+  }
+
+  line = (bytes else return).utf8_lossy()
+  if line.is_blank() { return }
+  command = commands.parse(line)
+  shared_state.change(Shared, (state, tx) => state.run(edit tx, client, command))
+}
+
+// Lines end in CR LF, which every line-by-line client shows properly.
+fn send(edit connection: listener.Connection, text: Str) {
+  connection.send(text.replace("\n", "\r\n"))
+}
+
+// The listener calls this whenever a connection ends, unless handle_connection returned normally.
+pub fn send_goodbye(socket: net.Conn, reason: listener.EndReason) {
+  match reason {
+    :full => _ = Net.write(socket, "The server is full. Try again later.\r\n")
+    :idle => _ = Net.write(socket, "You've been silent for too long. Goodbye.\r\n")
+    :draining => _ = Net.write(socket, "The server is shutting down. Goodbye.\r\n")
+    :too_long | :stopped(_) | :closed | :aborted => {}
+  }
+}

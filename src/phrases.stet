@@ -1,0 +1,255 @@
+// Reads a habit from a player's words, and puts one into words.
+//
+//     habit     = condition "play" ["lowest" | "highest"] kind
+//     condition = "always" | "after" trigger {"or" trigger}
+//     trigger   = ["two"] kind
+//     kind      = {["not"] feature} {"or" {["not"] feature}}
+//
+// A word that isn't known is refused, since skipping it could change what the player meant.
+import ./cards { Rank, Suit, pack }
+import ./habits { Action, Feature, Habit, Kind, Pick, Term, Trigger }
+import ./refusal { refusal }
+
+const any_card = Kind { alternatives: [[]] }
+
+// Words that only make a phrase read well.
+const fillers: List<Text> = [
+  "a", "an", "any", "the", "card", "cards", "one", "ones", "of", "that", "is", "are", "and",
+  "has", "have", "to", "must", "he", "she", "they", "you", "his", "her", "their", "your", "my",
+]
+
+table simple_feature(word: Str) -> Feature? {
+  "red"                => :red
+  "black"              => :black
+  "even"               => :even
+  "odd"                => :odd
+  "high" or "big"      => :high
+  "low" or "small"     => :low
+  "higher" or "bigger" => :higher
+  "lower" or "smaller" => :lower
+  else                 => none
+}
+
+// What the word after "same" or "different" compares.
+table likeness(word: Str) -> Feature? {
+  "suit"              => :same_suit
+  "color" or "colour" => :same_color
+  "rank" or "number"  => :same_rank
+  else                => none
+}
+
+fn parse_rank(word: Str) -> Rank? { Rank.of(try word.parse_digits(10)) }
+
+fn parse_feature(word: Str) -> Feature? {
+  singular = word.strip_suffix("s") else word
+  if Suit.all.first_where(suit => suit.noun == singular) is some(suit) { return :suit(suit) }
+  if parse_rank(singular) is some(rank) { return :rank(rank) }
+  simple_feature(singular)
+}
+
+// Reads a feature of two words, such as "above 7" or "same suit".
+fn parse_compound(first: Str, second: Str) -> Term? {
+  match first {
+    "above" | "over" => Term { feature: :above(try parse_rank(second)) }
+    "below" | "under" => Term { feature: :below(try parse_rank(second)) }
+    "same" => Term { feature: try likeness(second) }
+    "different" | "another" => Term { feature: try likeness(second), is_negated: true }
+    else => none
+  }
+}
+
+fn without_fillers(words: [Text]) -> List<Text> { words.filter(word => not fillers.has(word)) }
+
+fn parse_terms(phrase: [Text]) -> List<Term> {
+  words = without_fillers(phrase)
+  var terms = List<Term>(), is_negated = false, at = 0
+  while at < words.size {
+    word = words[at]
+    at += 1
+    if word is "not" | "non" {
+      is_negated = not is_negated
+      continue
+    }
+
+    if at < words.size and parse_compound(word, words[at]) is some(term) {
+      terms.push(Term { ..term, is_negated: term.is_negated != is_negated })
+      at += 1
+    } else {
+      feature = parse_feature(word) else fail refusal("I can't place the word \"{word}\" there.")
+      terms.push(Term { feature, is_negated })
+    }
+
+    is_negated = false
+  }
+
+  if is_negated { fail refusal("Say what the card is not.") }
+
+  // "A one" and "a red and an even" may well mean a 1, and two cards.
+  if terms.is_empty() and phrase.any(word => word is "one" | "ones") {
+    fail refusal("Write a rank in digits, or say \"card\" for any card.")
+  }
+
+  if [" and a ", " and an "].any(link => phrase.join(" ").contains(link)) {
+    fail refusal("Describe one card, as in \"a red even card\", or say \"two red cards\".")
+  }
+
+  // This is nearly always "and" where "or" was meant, and shouldn't cost the player a penalty.
+  kind = Kind { alternatives: [terms] }
+  if not pack.any(card => pack.any(other => kind.matches(card, other))) {
+    fail refusal("No card is all of \"{words.join(" ")}\". Did you mean \"or\"?")
+  }
+
+  terms
+}
+
+fn split_at_or(words: [Text]) -> List<List<Text>> {
+  var parts: List<List<Text>> = [[]]
+  for word in words {
+    if word == "or" { parts.push([]) } else { parts[parts.size - 1].push(word) }
+  }
+
+  if parts.size > 1 and parts.any(part => part.is_empty()) {
+    fail refusal("\"or\" needs something on each side.")
+  }
+
+  parts
+}
+
+// "Two" covers each alternative up to the next that has a count of its own, so "two hearts or
+// spades" is one trigger, and "two hearts or a spade" is two.
+fn parse_condition(words: [Text]) -> List<Trigger> {
+  var triggers = List<Trigger>()
+  for part in split_at_or(words) {
+    if part is [] | ["two"] { fail refusal("Say what the habit comes after.") }
+    count = part[0]
+    needs_both = count == "two"
+    terms = parse_terms(if needs_both { part[1..] } else { part })
+    is_new = triggers.is_empty()
+      or needs_both
+      or (count is "a" | "an" | "any" | "one" and triggers[triggers.size - 1].needs_both)
+    if is_new {
+      triggers.push(Trigger { kind: Kind { alternatives: [] }, needs_both })
+    }
+
+    edit trigger = triggers[triggers.size - 1]
+    if trigger.needs_both and terms.any(term => term.feature is :higher | :lower) {
+      fail refusal("Only two cards show, so just the top one can be higher or lower.")
+    }
+
+    trigger.kind.alternatives.push(terms)
+  }
+
+  triggers
+}
+
+table pick_of(word: Str) -> Pick? {
+  "lowest" or "smallest" => :lowest
+  "highest" or "biggest" => :highest
+  else                   => none
+}
+
+fn parse_action(words: [Text]) -> Action {
+  if words.is_empty() { fail refusal("Say what the habit makes them play.") }
+  var rest = copy words, pick = Pick.whichever
+  if words.find_where(word => not fillers.has(word)) is some(at)
+      and pick_of(words[at]) is some(picked) {
+    pick = picked
+    rest = copy words[at + 1..]
+  }
+
+  Action { kind: Kind { alternatives: split_at_or(rest).map(part => parse_terms(part)) }, pick }
+}
+
+fn words_of(phrase: Str) -> List<Text> {
+  var plain = phrase.lower_ascii()
+  for mark in [",", ".", "-"] { plain = plain.replace(mark, " ") }
+  plain.words().map(word => copy word)
+}
+
+pub fn parse_habit(phrase: Str) -> Habit {
+  shape = "A habit reads like: after two red cards, play the lowest card."
+  words = words_of(phrase)
+  verb = words.find_where(word => word is "play" | "plays") else fail refusal(shape)
+  opening = words.find_where(word => not fillers.has(word)) else panic("the verb isn't a filler")
+
+  // The condition comes first, or else after the action.
+  if words[opening] == "after" {
+    condition = parse_condition(words[opening + 1..verb])
+    return Habit { condition, action: parse_action(words[verb + 1..]) }
+  }
+
+  if without_fillers(words[..verb]).any(word => word != "always") { fail refusal(shape) }
+  rest = words[verb + 1..]
+  if rest.find_where(word => word == "after") is some(at) {
+    return Habit { condition: parse_condition(rest[at + 1..]), action: parse_action(rest[..at]) }
+  }
+
+  if opening == verb { fail refusal(shape) }
+  Habit { condition: [Trigger { kind: any_card }], action: parse_action(rest) }
+}
+
+fn describe_feature(feature: Feature) -> Text {
+  match feature {
+    :red => "red"
+    :black => "black"
+    :even => "even"
+    :odd => "odd"
+    :high => "high"
+    :low => "low"
+    :higher => "higher"
+    :lower => "lower"
+    :suit(suit) => suit.noun
+    :rank(rank) => "{rank}"
+    :above(rank) => "above-{rank}"
+    :below(rank) => "below-{rank}"
+    :same_suit => "same-suit"
+    :same_color => "same-color"
+    :same_rank => "same-rank"
+  }
+}
+
+fn describe_terms(terms: [Term], noun: Str) -> Text {
+  var text = ""
+  for term in terms {
+    text.add("{if term.is_negated { "non-" } else { "" }}{describe_feature(term.feature)} ")
+  }
+
+  text + noun
+}
+
+fn with_article(phrase: Str) -> Text {
+  if phrase == "card" { return "any card" }
+  if phrase.get(0) is some('a' | 'e' | 'o' | '8') { "an {phrase}" } else { "a {phrase}" }
+}
+
+fn describe_one(kind: Kind) -> Text {
+  kind.alternatives.map(terms => with_article(describe_terms(terms, "card"))).join(" or ")
+}
+
+fn describe_bare(kind: Kind, noun: Str) -> Text {
+  kind.alternatives.map(terms => describe_terms(terms, noun)).join(" or ")
+}
+
+pub fn describe_condition(condition: [Trigger]) -> Text {
+  triggers = condition.map(trigger => {
+    if trigger.needs_both {
+      "two {describe_bare(trigger.kind, "cards")}"
+    } else {
+      describe_one(trigger.kind)
+    }
+  })
+
+  "after {triggers.join(" or ")}"
+}
+
+pub fn describe_action(action: Action) -> Text {
+  match action.pick {
+    :whichever => "play {describe_one(action.kind)}"
+    :lowest => "play the lowest {describe_bare(action.kind, "card")}"
+    :highest => "play the highest {describe_bare(action.kind, "card")}"
+  }
+}
+
+pub fn describe(habit: Habit) -> Text {
+  "{describe_condition(habit.condition)}, {describe_action(habit.action)}"
+}

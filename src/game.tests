@@ -1,0 +1,55 @@
+import ./cards { list_cards }
+import ./helpers { card_of, cards_of }
+import ./phrases { parse_habit }
+
+// Seat 0 moves first, on 3H and 9D. Cards are drawn from the end of `stock`.
+fn new_game(stock: Str = "4C 4C 4C 4C 4C 4C 8S") -> Game {
+  deck = cards_of("1C 2H 3H 4H 5H 6H 7H 8D 9H 10H  1S 2D 3D 4D 5D 6D 7D 8H 9S 10S  3H 9D {stock}")
+  habits = [
+    "after two red cards play lowest",
+    "after a black card play even",
+    "after odd play high",
+  ]
+  Game.deal(2, 0, deck, habits.map(phrase => parse_habit(phrase) catch _ { panic("not a habit") }))
+}
+
+fn Game.play_all(edit self, cards: Str) {
+  for card in cards_of(cards) { _ = @play(@board.to_move, card) }
+}
+
+test "a move out of turn, out of hand or against a habit is refused" {
+  var game = new_game()
+  expect game.play(1, card_of("2D")) fails :not_your_turn
+  expect game.play(0, card_of("2D")) fails :not_in_hand
+  expect game.play(0, card_of("8D")) fails :against_habit
+  expect game.board == new_game().board
+}
+
+test "a card that matches neither suit nor rank costs a draw" {
+  var game = new_game()
+  game.play_all("1C")
+  expect list_cards(game.view(0).hand) == "2H 3H 4H 5H 6H 7H 8D 8S 9H 10H"
+  game.play_all("8H 8D")
+  expect game.board.hand_sizes == [9, 10]
+  game.play_all("7D")
+  expect game.board.hand_sizes == [9, 9]
+  expect game.board.stock_size == 5
+}
+
+test "when the stock runs out, the fewest cards win, and only then are habits shown" {
+  var game = new_game(stock: "4C 4C 4C")
+  game.play_all("1C 8H 8D 7D")
+  expect game.reveal_habits() is none
+  game.play_all("2H")
+  expect game.board.leaders() == [0, 1]
+  expect game.reveal_habits() == [game.view(0).habit, game.view(1).habit]
+  expect game.play(1, card_of("2D")) fails :game_over
+}
+
+test "the first to shed every card wins" {
+  deck = cards_of("5H ".repeat(30))
+  habit = parse_habit("after red play black")
+  var game = Game.deal(2, 1, deck, [habit, habit])
+  game.play_all("5H ".repeat(19))
+  expect game.board.is_over() and game.board.leaders() == [1]
+}

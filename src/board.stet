@@ -1,11 +1,15 @@
 // The part of a game that everyone can see. Nothing here depends on anyone's habit or hand, beyond
-// the cards that were played.
+// the cards that were played and the verdicts that were given.
 import ./cards { Card, Pile }
+import ./habits { Habit }
 
 // `pile` is what the card was played on. Turns count from 1.
 pub data Play { turn: Int, seat: Size, pile: Pile, card: Card }
 
 pub fn Play.follows(self) -> Bool { @card.follows(@pile.top) }
+
+// An accusation comes before the card that's played on its turn.
+pub data Accusation { turn: Int, accuser: Size, accused: Size, guess: Habit, is_right: Bool }
 
 pub data Board {
   pile: Pile,
@@ -13,11 +17,16 @@ pub data Board {
   stock_size: Size,
   to_move: Size,
   plays: List<Play> = [],
+  accusations: List<Accusation> = [],
 }
 
 pub fn Board.turn(self) -> Int { @plays.size + 1 }
 
 pub fn Board.is_over(self) -> Bool { @stock_size == 0 or @hand_sizes.has(0) }
+
+pub fn Board.has_accused_this_turn(self) -> Bool {
+  @accusations.last() is some(latest) and latest.turn == @turn()
+}
 
 // The seats with the fewest cards.
 pub fn Board.leaders(self) -> List<Size> {

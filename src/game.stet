@@ -1,31 +1,59 @@
 // One game: the secrets behind the board, and the moves that change both.
-import ./board { Board, Play }
+import ./board { Accusation, Board, Play }
 import ./cards { Card, Pile }
 import ./habits { Habit }
+import ./meaning { allow_the_same, same_meaning }
 
 pub const starting_hand_size = 10
+pub const unmasked_draw = 3   // for the accused, after a right accusation
+pub const accuser_reward = 2  // the cards that a right accuser sheds
+pub const wrong_guess_draw = 2
 
-pub type IllegalMove = game_over | not_your_turn | not_in_hand | against_habit
+pub type IllegalMove =
+  | game_over
+  | not_your_turn
+  | not_in_hand
+  | against_habit
+  | already_accused
+  | self_accusation
 
-type Player { hand: List<Card>, habit: Habit }
+// A play, and the hand that it was chosen from.
+data Choice { play: Play, hand: List<Card> }
+
+// `record` goes back to when the player got this habit.
+type Player { hand: List<Card>, habit: Habit, record: List<Choice> = [] }
+  // Nobody has ever played against their habit.
+  claim every choice in @record {
+    @habit.allows(choice.play.pile, choice.hand, choice.play.card)
+  }
+
+// A turn on which a habit's condition held. It didn't bind if no card in the hand obeyed it.
+pub data Telltale { play: Play, was_bound: Bool }
+
+pub type Verdict =
+  | unmasked(habit: Habit, telltales: List<Telltale>)
+  | disproved(alibis: List<Play>)  // The guess would have forbidden these plays.
+  | fooled(decoys: List<Play>)     // The guess fits every play, and would have bound these.
 
 pub type Game {
   pub readonly board: Board,
   players: List<Player>,
   stock: List<Card>,
-  buried: List<Card> = [],  // the pile, below the two cards that show
+  spare_habits: List<Habit>,  // An unmasked player takes the first, and their old one goes last.
+  buried: List<Card> = [],    // the pile, below the two cards that show
 }
   // The board's counts are true.
   claim @board.stock_size == @stock.size and @board.hand_sizes.size == @players.size
   claim every seat, player in @players { @board.hand_sizes[seat] == player.hand.size }
   claim @board.to_move < @players.size
+  claim not @spare_habits.is_empty()
 
 // All that one player knows.
 pub data View { board: Board, seat: Size, hand: List<Card>, habit: Habit }
 
 // Deals from the front of `deck`, and gives the players the first habits in order.
 pub fn Game.deal(player_count: Size, first_seat: Size, deck: [Card], habits: [Habit]) -> Game {
-  require first_seat < player_count <= habits.size
+  require first_seat < player_count < habits.size
   require player_count * starting_hand_size + 2 < deck.size
 
   players = List.filled_by(player_count, seat => Player {
@@ -42,7 +70,7 @@ pub fn Game.deal(player_count: Size, first_seat: Size, deck: [Card], habits: [Ha
     to_move: first_seat,
   }
 
-  Game { board, players, stock }
+  Game { board, players, stock, spare_habits: copy habits[player_count..] }
 }
 
 pub fn Game.view(self, seat: Size) -> View {
@@ -95,6 +123,7 @@ pub fn Game.play(edit self, seat: Size, card: Card) -> Play {
   if not player.habit.allows(@board.pile, player.hand, card) { fail IllegalMove.against_habit }
 
   play = Play { turn: @board.turn(), seat, pile: @board.pile, card }
+  player.record.push(Choice { play, hand: player.hand })
   _ = player.hand.remove(position)
   @board.hand_sizes[seat] = player.hand.size
   @buried.push(@board.pile.under)
@@ -103,6 +132,89 @@ pub fn Game.play(edit self, seat: Size, card: Card) -> Play {
   @board.to_move = (seat + 1) % @players.size
   if not play.follows() { @draw(seat, 1) }
   play
+}
+
+fn Player.plays_where(self, test: fn(Choice) -> Bool) -> List<Play> {
+  @record.filter(test).map(choice => choice.play)
+}
+
+fn Player.judge(self, guess: Habit) -> Verdict {
+  claim (result is :unmasked(_, _)) == allow_the_same(guess, @habit)
+
+  // The replay never contradicts the verdict: a right guess has no alibi against it.
+  claim if result is :unmasked(_, _) {
+    every choice in @record {
+      guess.allows(choice.play.pile, choice.hand, choice.play.card)
+    }
+  }
+
+  if same_meaning(guess, @habit) {
+    triggered = @record.filter(choice => @habit.is_triggered(choice.play.pile))
+    return :unmasked(@habit, triggered.map(choice => Telltale {
+      play: choice.play,
+      was_bound: @habit.binds(choice.play.pile, choice.hand),
+    }))
+  }
+
+  alibis = @plays_where(choice => not guess.allows(choice.play.pile, choice.hand, choice.play.card))
+  if not alibis.is_empty() { return :disproved(alibis) }
+  :fooled(@plays_where(choice => guess.binds(choice.play.pile, choice.hand)))
+}
+
+// Moves the `count` cards that the player got last, or all that they have, to the bottom of the
+// pile.
+fn Game.bury(edit self, seat: Size, count: Size) {
+  require seat < @players.size
+
+  edit hand = @players[seat].hand
+  @buried.append(hand.split_off(max(hand.size - count, 0)))
+  @board.hand_sizes[seat] = hand.size
+}
+
+fn Game.replace_habit(edit self, seat: Size) {
+  require seat < @players.size
+
+  edit player = @players[seat]
+  player.record.clear()
+  next = @spare_habits.remove(0)
+  @spare_habits.push(replace(edit player.habit, next))
+}
+
+// A player may accuse once on each of their turns, before they play.
+pub fn Game.accuse(edit self, accuser: Size, accused: Size, guess: Habit) -> Verdict {
+  require accused < @players.size
+  claim succeeds
+    == old (not @board.is_over()
+      and accuser == @board.to_move
+      and accused != accuser
+      and not @board.has_accused_this_turn())
+  claim if fails { identical(self, old self) }
+  claim every counted: Card { @copies_of(counted) == old @copies_of(counted) }
+
+  // An accusation is right exactly when no pile and no hand could tell it from the habit.
+  claim if succeeds {
+    (result is :unmasked(_, _)) == allow_the_same(guess, old @players[accused].habit)
+  }
+
+  // A wrong accusation costs the accused nothing.
+  claim if succeeds and result is not :unmasked(_, _) { @players[accused] == old @players[accused] }
+
+  @check_turn(accuser)
+  if accused == accuser { fail IllegalMove.self_accusation }
+  if @board.has_accused_this_turn() { fail IllegalMove.already_accused }
+
+  verdict = @players[accused].judge(guess)
+  is_right = verdict is :unmasked(_, _)
+  @board.accusations.push(Accusation { turn: @board.turn(), accuser, accused, guess, is_right })
+  if is_right {
+    @bury(accuser, accuser_reward)
+    @draw(accused, unmasked_draw)
+    @replace_habit(accused)
+  } else {
+    @draw(accuser, wrong_guess_draw)
+  }
+
+  verdict
 }
 
 // Take two games that look the same to `observer`, though the other hands and habits may differ, so

@@ -49,7 +49,68 @@ test "when the stock runs out, the fewest cards win, and only then are habits sh
 test "the first to shed every card wins" {
   deck = cards_of("5H ".repeat(30))
   habit = parse_habit("after red play black")
-  var game = Game.deal(2, 1, deck, [habit, habit])
+  var game = Game.deal(2, 1, deck, [habit, habit, habit])
   game.play_all("5H ".repeat(19))
   expect game.board.is_over() and game.board.leaders() == [1]
+}
+
+// Seat 0's habit binds on turns 1 and 5, and its condition doesn't hold on turn 3. Seat 1 is next.
+fn game_under_way() -> Game {
+  var game = new_game(stock: "4C ".repeat(9) + "8S")
+  game.play_all("1C 8H 8D 7D 2H")
+  game
+}
+
+fn turns(plays: [Play]) -> List<Int> { plays.map(play => play.turn) }
+
+test "a right accusation replays the telltale turns, pays the accuser and changes the habit" {
+  var game = game_under_way()
+  guess = parse_habit("after two hearts or diamonds play the smallest card")
+  :unmasked(habit, telltales) = game.accuse(1, 0, guess) else panic("not unmasked")
+  expect habit == game_under_way().view(0).habit
+  expect telltales.map(told => (told.play.turn, told.was_bound)) == [(1, true), (5, true)]
+  expect game.board.hand_sizes == [9 + 3, 9 - 2]
+  expect game.view(0).habit == parse_habit("after odd play high")
+
+  // The turns played under the old habit are no evidence about the new one.
+  game.play_all("2D 3H")
+  expect game.accuse(1, 0, parse_habit("after odd play high")) is :unmasked(_, [])
+}
+
+test "a wrong accusation replays the turns that disprove it, and costs the accuser" {
+  var game = game_under_way()
+  :disproved(alibis) =
+    game.accuse(1, 0, parse_habit("after red play lowest")) else panic("no alibi")
+  expect turns(alibis) == [3]
+  expect game.board.hand_sizes == [9, 9 + 2]
+}
+
+test "a guess that fits every turn is still wrong if it means something else" {
+  var game = game_under_way()
+  :fooled(decoys) = game.accuse(1, 0, parse_habit("after odd play lowest")) else panic("not fooled")
+  expect turns(decoys) == [1, 5]
+}
+
+test "a turn on which no card obeyed is replayed as one that didn't bind" {
+  habit = parse_habit("after red play black")
+  var game = Game.deal(2, 0, cards_of("5H ".repeat(30)), [habit, habit, habit])
+  game.play_all("5H")
+  expect game.accuse(1, 0, habit) is :unmasked(_, [Telltale { was_bound: false, .. }])
+}
+
+test "a right accusation can shed the accuser's last card" {
+  habit = parse_habit("after red play black")
+  var game = Game.deal(2, 0, cards_of("5H ".repeat(30)), [habit, habit, habit])
+  game.play_all("5H ".repeat(18))
+  _ = game.accuse(0, 1, habit)
+  expect game.board.is_over() and game.board.hand_sizes == [0, 4]
+}
+
+test "a player accuses somebody else, on their own turn, once" {
+  var game = game_under_way()
+  guess = parse_habit("after red play lowest")
+  expect game.accuse(0, 1, guess) fails :not_your_turn
+  expect game.accuse(1, 1, guess) fails :self_accusation
+  _ = game.accuse(1, 0, guess)
+  expect game.accuse(1, 0, guess) fails :already_accused
 }

@@ -1,0 +1,50 @@
+// The habits that can be dealt, and the shuffle that starts a game.
+import ./cards { Card, pack }
+import ./game { Game }
+import ./habits { Habit }
+import ./phrases { parse_habit }
+
+// A dealt habit is one phrase from each list. Players can see the lists, so they know what to look
+// for, though an accusation may use any words.
+pub const conditions: List<Text> = [
+  "a red card", "a black card", "two red cards", "two black cards", "an even card", "an odd card",
+  "a high card", "a low card", "a higher card", "a lower card",
+]
+
+pub const actions: List<Text> = [
+  "the lowest card", "the highest card", "an even card", "an odd card", "a high card", "a low card",
+  "a red card", "a black card",
+]
+
+pub const catalog: List<Habit> = build_catalog()
+
+fn is_about_color(phrase: Str) -> Bool { phrase.contains("red") or phrase.contains("black") }
+
+// Color after color is left out. Everyone follows suit when they can, so "red after red" would
+// never show, and "black after red" would cost a draw nearly every time.
+fn build_catalog() -> List<Habit> {
+  var habits = List<Habit>()
+  for condition in conditions {
+    for action in actions {
+      if is_about_color(condition) and is_about_color(action) { continue }
+      habits.push(parse_habit("after {condition} play {action}") catch _ { panic("not a habit") })
+    }
+  }
+
+  habits
+}
+
+// This draws on Random, and not on a seeded generator, whose later cards could be worked out from
+// the ones that a player has seen.
+fn shuffle<T>(edit items: [T]) {
+  for at in reverse 1..items.size { items.swap(at, Random.below(at + 1)) }
+}
+
+// Deals a game with one pack for each player, so that it lasts as many rounds at any table.
+pub fn deal(player_count: Size) -> Game {
+  var deck = List<Card>(), habits = copy catalog
+  for _ in 0..player_count { deck.extend(pack) }
+  shuffle(edit deck)
+  shuffle(edit habits)
+  Game.deal(player_count, Random.below(player_count), deck, habits)
+}

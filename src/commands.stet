@@ -1,4 +1,5 @@
 // Reads the lines that players type.
+import ./cards { Card, parse_card }
 import ./refusal { refusal }
 
 const max_name_size = 12
@@ -8,7 +9,10 @@ const default_table = "den"
 // for a message.
 pub type Name = Text where is_name(it)
 
-pub type Command = join(name: Name, table_name: Name) | quit
+// What only somebody at a table can do.
+pub type TableCommand = start | play(Card) | look
+
+pub type Command = join(name: Name, table_name: Name) | leave | quit | at_table(TableCommand)
 
 fn is_name(word: Str) -> Bool {
   1 <= word.size <= max_name_size and word.bytes.all(byte => byte is 'a'..='z' | '0'..='9')
@@ -24,7 +28,12 @@ pub fn parse(line: Str) -> Command {
     ["join", name] => :join(parse_name(name), default_table)
     ["join", name, table_name] => :join(parse_name(name), parse_name(table_name))
     ["join", ..] => fail refusal("Type: join NAME, or join NAME TABLE")
+    ["leave"] => :leave
     ["quit"] => :quit
+    ["start"] => :at_table(:start)
+    ["look"] => :at_table(:look)
+    ["play", word] | [word] if parse_card(word) is some(card) => :at_table(:play(card))
+    ["play", ..] => fail refusal("Type a rank from 1 to 10 and C, D, H or S, as in: play 7H")
     else => fail refusal("That isn't a command.")
   }
 }

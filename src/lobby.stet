@@ -60,18 +60,26 @@ pub fn Lobby.connect(edit self) -> ClientId {
 }
 
 pub fn Lobby.disconnect(edit self, edit tx: Tx, client: ClientId) {
-  if copy @clients.at(client).table_name is some(table_name) {
-    @rooms.at_to_edit(table_name).leave(client)
-    @deliver_mail(edit tx, table_name)
-    if @rooms.at(table_name).is_deserted() { @rooms.remove(table_name) }
-  }
-
+  if copy @clients.at(client).table_name is some(table_name) { @leave(edit tx, client, table_name) }
   @clients.remove(client)
+}
+
+fn Lobby.table_of(self, client: ClientId) -> Name {
+  @clients.at(client).table_name else fail refusal("Sit down first. Type: join NAME")
 }
 
 pub fn Lobby.run(edit self, edit tx: Tx, client: ClientId, command: Command) {
   match command {
     :join(name, table_name) => @join(edit tx, client, name, table_name)
+    :leave => {
+      @leave(edit tx, client, @table_of(client))
+      @tell(edit tx, client, "You leave the table.")
+    }
+    :at_table(table_command) => {
+      table_name = @table_of(client)
+      @rooms.at_to_edit(table_name).run(client, table_command)
+      @deliver_mail(edit tx, table_name)
+    }
     :quit => {
       @tell(edit tx, client, "Goodbye.")
       @clients.at_to_edit(client).outbox.is_last = true
@@ -84,4 +92,11 @@ fn Lobby.join(edit self, edit tx: Tx, client: ClientId, name: Name, table_name: 
   @rooms.get_or_insert(table_name, Room(table_name)).join(client, name)
   @clients.at_to_edit(client).table_name = table_name
   @deliver_mail(edit tx, table_name)
+}
+
+fn Lobby.leave(edit self, edit tx: Tx, client: ClientId, table_name: Name) {
+  @clients.at_to_edit(client).table_name = none
+  @rooms.at_to_edit(table_name).leave(client)
+  @deliver_mail(edit tx, table_name)
+  if @rooms.at(table_name).is_deserted() { @rooms.remove(table_name) }
 }

@@ -80,3 +80,54 @@ test "a shutdown says goodbye, and doesn't wait for an idle client" with scenari
     expect receive("ann") == "The server is shutting down. Goodbye.\n"
   })
 }
+
+// The first card that a prompt suggests, or else the first in the hand.
+fn suggested_card(screen: Str) -> Text {
+  lines = screen.lines().filter(
+    line => line.contains("Your hand: ")
+      or line.contains("must play: ")
+      or line.contains("not draw: ")
+  )
+  (_, cards) = (lines.last() else panic("no prompt")).cut_text(": ")
+  (cards else "").cut(' ').0
+}
+
+test "two players play a game to its end" with scenarios {
+  with_server(() => {
+    expect send("ann", "start").ends_with("! Sit down first. Type: join NAME\n")
+    seat(["ann"])
+    expect send("ann", "start") == "! A game needs at least 2 players.\n"
+    seat(["bob"])
+    var mover = "ann", other = "bob", screen = send("ann", "start")
+    if not screen.contains("> Your turn.") {
+      swap(edit mover, edit other)
+      screen = receive(mover)
+    }
+
+    while not screen.contains("* Game over.") {
+      expect send(mover, suggested_card(screen)).contains("] {mover} plays ")
+      swap(edit mover, edit other)
+      screen = receive(mover)
+    }
+
+    expect screen.contains("    ann: after ") and screen.contains("    bob: after ")
+  })
+}
+
+test "of those who start a game at once, one deals" with scenarios {
+  with_server(() => {
+    seat(["p0", "p1", "p2"])
+    replies = simulate(only: [], () => tasks.map_index(3, i => send("p{i}", "start")))
+    expect replies.count(reply => reply.contains("! A game is already on.")) == 2
+    expect replies.all(reply => reply.count(" deals.") == 1)
+  })
+}
+
+test "a player can change tables" with scenarios {
+  with_server(() => {
+    seat(["ann"])
+    expect send("ann", "leave") == "You leave the table.\n"
+    expect send("ann", "look") == "! Sit down first. Type: join NAME\n"
+    expect send("ann", "join ann attic").starts_with("* ann sits down. At table attic: ann.\n")
+  })
+}

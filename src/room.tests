@@ -1,0 +1,102 @@
+// These tests stack the deck, so that they can say exactly what each member is told.
+import ./commands
+import ./helpers { cards_of }
+import ./phrases { parse_habit }
+
+const ann = 0
+const bob = 1
+const cy = 2
+
+const brief_habit = "after two red cards play the lowest card"
+
+// Ann is to play on 3H and 9D, bob is next, and cy is watching.
+fn stacked_room(anns_habit: Str = brief_habit, stock_size: Size = 20) -> Room {
+  deck = cards_of(
+    "1C 2H 3H 4H 5H 6H 7H 8D 9H 10H  1S 2D 3D 4D 5D 6D 7D 8H 9S 10S  3H 9D "
+      + "4C ".repeat(stock_size)
+  )
+  phrases: List<Text> = [anns_habit, "after a black card play even", "after odd play high"]
+  habits = phrases.map(phrase => parse_habit(phrase) catch _ { panic("not a habit") })
+  names: List<Name> = ["ann", "bob", "cy"]
+  Room {
+    name: "den",
+    members: List.filled_by(3, client => Member { name: names[client], client }),
+    game: Game.deal(2, 0, deck, habits),
+  }
+}
+
+// Carries out a line, and returns the reason if it's refused.
+fn Room.enter(edit self, client: ClientId, line: Str) -> ignorable Text {
+  {
+    :at_table(command) = commands.parse(line) else panic("not a table command")
+    @run(client, command)
+    ""
+  } catch Refusal(refused) {
+    refused.reason
+  }
+}
+
+fn Room.told(edit self, client: ClientId) -> Text {
+  text = @mail.filter(letter => letter.client == client).map(letter => letter.text).join("\n")
+  @mail.retain(letter => letter.client != client)
+  text
+}
+
+test "a player is shown their own secrets, and a watcher none" {
+  var room = stacked_room()
+  for client in [ann, bob, cy] { room.enter(client, "look") }
+  expect room.told(ann) == """
+    > Your turn. Pile: [3H 9D]. Cards: ann 10, bob 10. Stock: 20.
+      Your habit: after two red cards, play the lowest card.
+      Your hand: 1C 2H 3H 4H 5H 6H 7H 8D 9H 10H
+      The urge is on you! You must play: 1C
+    """
+  expect room.told(bob).lines() == [
+    "  Pile: [3H 9D]. Cards: ann 10, bob 10. Stock: 20.",
+    "  Your habit: after a black card, play an even card.",
+    "  Your hand: 1S 2D 3D 4D 5D 6D 7D 8H 9S 10S",
+    "  Waiting for ann.",
+  ]
+  expect room.told(cy).lines() == [
+    "  Pile: [3H 9D]. Cards: ann 10, bob 10. Stock: 20.",
+    "  You're watching until the next deal.",
+    "  Waiting for ann.",
+  ]
+}
+
+test "the others are told the same of a forced play as of a free one" {
+  var forced = stacked_room(), free = stacked_room("after a black card play high")
+  expect forced.enter(ann, "8d") == "You can't help yourself. You must play: 1C (nobody saw that)"
+  expect forced.mail == []
+  forced.enter(ann, "play 1C")
+  free.enter(ann, "1c")
+  expect forced.told(bob) == free.told(bob)
+  expect forced.told(cy)
+    == "* Turn 1: on [3H 9D] ann plays 1C and draws. 10 cards left.\n  Waiting for bob."
+  expect free.told(cy)
+    == "* Turn 1: on [3H 9D] ann plays 1C and draws. 10 cards left.\n  Waiting for bob."
+}
+
+test "a move that can't be made is explained" {
+  var room = stacked_room()
+  expect room.enter(bob, "2D") == "It's ann's turn."
+  expect room.enter(cy, "2D").starts_with("You're watching this game.")
+  expect room.enter(ann, "2D").starts_with("You don't hold that card.")
+  expect room.enter(ann, "play 11H").starts_with("Type a rank from 1 to 10")
+  expect room.enter(cy, "start") == "A game is already on."
+}
+
+test "the end shows every habit, and a watcher is dealt into the next game" {
+  var room = stacked_room(stock_size: 1)
+  room.enter(ann, "1C")
+  expect room.told(cy).lines()[1..] == [
+    "* Game over. The stock is empty, and ann and bob share the throne!",
+    "  Cards left: ann 10, bob 10. Under the dye:",
+    "    ann: after two red cards, play the lowest card",
+    "    bob: after a black card, play an even card",
+    "  For another game, type: start",
+  ]
+  expect room.enter(bob, "2D") == "No game is on. Type: start"
+  room.enter(bob, "start")
+  expect room.told(cy).contains("Your hand: ")
+}

@@ -1,5 +1,8 @@
 // Reads the lines that players type.
 import ./cards { Card, parse_card }
+import ./habits { Habit }
+import ./meaning { never_restricts }
+import ./phrases { parse_habit }
 import ./refusal { refusal }
 
 const max_name_size = 12
@@ -10,7 +13,7 @@ const default_table = "den"
 pub type Name = Text where is_name(it)
 
 // What only somebody at a table can do.
-pub type TableCommand = start | play(Card) | look
+pub type TableCommand = start | play(Card) | accuse(name: Name, guess: Habit) | look
 
 pub type Command = join(name: Name, table_name: Name) | leave | quit | at_table(TableCommand)
 
@@ -22,9 +25,19 @@ fn parse_name(word: Str) -> Name {
   Name.of(word) else fail refusal("A name is 1 to {max_name_size} letters or digits.")
 }
 
+fn parse_guess(words: [Str]) -> Habit {
+  guess = parse_habit(words.join(" "))
+  if never_restricts(guess) {
+    fail refusal("That habit would never rule out a card, so it's nobody's.")
+  }
+
+  guess
+}
+
 pub fn parse(line: Str) -> Command {
   lowered = line.lower_ascii()
-  match lowered.words().list() {
+  words = lowered.words().list()
+  match words {
     ["join", name] => :join(parse_name(name), default_table)
     ["join", name, table_name] => :join(parse_name(name), parse_name(table_name))
     ["join", ..] => fail refusal("Type: join NAME, or join NAME TABLE")
@@ -34,6 +47,9 @@ pub fn parse(line: Str) -> Command {
     ["look"] => :at_table(:look)
     ["play", word] | [word] if parse_card(word) is some(card) => :at_table(:play(card))
     ["play", ..] => fail refusal("Type a rank from 1 to 10 and C, D, H or S, as in: play 7H")
+    ["accuse", name, _, ..] =>
+      :at_table(:accuse(parse_name(name.trim_suffix(":")), parse_guess(words[2..])))
+    ["accuse", ..] => fail refusal("Type: accuse NAME after two red cards play the lowest card")
     else => fail refusal("That isn't a command.")
   }
 }

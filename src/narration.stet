@@ -1,8 +1,8 @@
-// Puts a game into words. Whatever the whole table hears is built from the Board, and only a
-// function that takes a View can mention a secret.
-import ./board { Board, Play }
+// Puts a game into words. Whatever the whole table hears is built from the Board or a Verdict,
+// and only a function that takes a View can mention a player's secrets.
+import ./board { Accusation, Board, Play }
 import ./cards { Pile, list_cards }
-import ./game { IllegalMove, View }
+import ./game { IllegalMove, Verdict, View }
 import ./habits { Habit }
 import ./phrases { describe }
 
@@ -20,6 +20,54 @@ fn play_line(names: [Text], play: Play) -> Text {
 pub fn played(names: [Text], board: Board, play: Play) -> Text {
   draw = if play.follows() { "" } else { " and draws" }
   "* {play_line(names, play)}{draw}. {board.hand_sizes[play.seat].with_noun("card", "cards")} left."
+}
+
+fn replay(names: [Text], plays: [Play]) -> List<Text> {
+  plays.map(play => "    {play_line(names, play)}")
+}
+
+fn verdict_lines(names: [Text], accused: Str, verdict: Verdict) -> List<Text> {
+  match verdict {
+    :unmasked(habit, telltales) => {
+      var lines: List<Text> = ["  AWOOO! {accused} howls! The habit was: {describe(habit)}."]
+      lines.push(
+        if telltales.is_empty() {
+          "  It was never set off. What a guess!"
+        } else {
+          "  The telltale turns:"
+        }
+      )
+      for told in telltales {
+        note = if told.was_bound { "as the habit demanded" } else { "holding no card that obeyed" }
+        lines.push("    {play_line(names, told.play)}, {note}")
+      }
+
+      lines
+    }
+    :disproved(alibis) => ["  Wrong! That habit would have made {accused} play another card here:"]
+      + replay(names, alibis)
+    :fooled([]) => ["  Wrong! And no turn so far even suggests it."]
+    :fooled(decoys) =>
+      ["  Wrong! It fits these turns, but by chance or by cunning:"] + replay(names, decoys)
+  }
+}
+
+// `before` and `after` are the board on each side of the accusation.
+pub fn judged(names: [Text], before: Board, after: Board, verdict: Verdict) -> Text {
+  Accusation { accuser, accused, guess, is_right, .. } =
+    after.accusations.last() else panic("nobody was accused")
+  drawn = (before.stock_size - after.stock_size).with_noun("card", "cards")
+  shed = before.hand_sizes[accuser] - after.hand_sizes[accuser]
+  var lines: List<Text> = ["* {names[accuser]} accuses {names[accused]}: {describe(guess)}."]
+  lines.append(verdict_lines(names, names[accused], verdict))
+  lines.push(
+    if is_right {
+      "  {names[accused]} draws {drawn} and gets a new habit. {names[accuser]} sheds {shed}."
+    } else {
+      "  {names[accuser]} draws {drawn}."
+    }
+  )
+  lines.join("\n")
 }
 
 pub fn standing(names: [Text], board: Board) -> Text {

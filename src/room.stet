@@ -3,6 +3,7 @@ import ./cards { Card }
 import ./commands { Name, TableCommand }
 import ./dealer
 import ./game { Game, IllegalMove }
+import ./habits { Habit }
 import ./narration
 import ./refusal { Refusal, refusal }
 
@@ -75,6 +76,12 @@ pub fn Room.run(edit self, client: ClientId, command: TableCommand) {
       @check_playing(seat)
       @play(seat, card) catch IllegalMove(move) { fail @explain(seat, move) }
     }
+    :accuse(name, guess) => {
+      @check_playing(seat)
+      @accuse(seat, @player_named(name), guess) catch IllegalMove(move) {
+        fail @explain(seat, move)
+      }
+    }
   }
 }
 
@@ -87,6 +94,11 @@ fn Room.check_playing(self, seat: Size) {
   if not @is_playing(seat) {
     fail refusal("You're watching this game. You'll be dealt into the next.")
   }
+}
+
+fn Room.player_named(self, name: Name) -> Size {
+  if @names().find(name) is some(seat) and @is_playing(seat) { return seat }
+  fail refusal("Nobody called {name} is in a game here.")
 }
 
 fn Room.running_game(self) -> edit Game { @game else panic("no game is on") }
@@ -122,6 +134,17 @@ fn Room.start(edit self, starter: Size) {
 fn Room.play(edit self, seat: Size, card: Card) {
   play = @running_game().play(seat, card)
   @announce(narration.played(@names(), @running_game().board, play))
+  @carry_on()
+}
+
+fn Room.accuse(edit self, accuser: Size, accused: Size, guess: Habit) {
+  before = copy @running_game().board
+  verdict = @running_game().accuse(accuser, accused, guess)
+  @announce(narration.judged(@names(), before, @running_game().board, verdict))
+  if verdict is :unmasked(_, _) and not @running_game().board.is_over() {
+    @tell(accused, narration.secrets(@running_game().view(accused)))
+  }
+
   @carry_on()
 }
 

@@ -100,3 +100,62 @@ test "the end shows every habit, and a watcher is dealt into the next game" {
   room.enter(bob, "start")
   expect room.told(cy).contains("Your hand: ")
 }
+
+// Ann's habit has bound her on turns 1 and 5, and bob is next.
+fn room_under_way() -> Room {
+  var room = stacked_room()
+  for turn, card in ["1C", "8H", "8D", "7D", "2H"] { expect room.enter(turn % 2, card) == "" }
+  room.mail.clear()
+  room
+}
+
+test "a right accusation replays the telltale turns, and only its victim hears the new habit" {
+  var room = room_under_way()
+  room.enter(bob, "accuse ann: has to play her smallest card after two hearts or diamonds")
+  expect room.told(cy).lines() == [
+    "* bob accuses ann: after two heart cards or diamond cards, play the lowest card.",
+    "  AWOOO! ann howls! The habit was: after two red cards, play the lowest card.",
+    "  The telltale turns:",
+    "    Turn 1: on [3H 9D] ann plays 1C, as the habit demanded",
+    "    Turn 5: on [8D 7D] ann plays 2H, as the habit demanded",
+    "  ann draws 3 cards and gets a new habit. bob sheds 2.",
+    "  Waiting for bob.",
+  ]
+  expect room.told(ann).contains("Your habit: after an odd card, play a high card.")
+  expect not room.told(bob).contains("play a high card")
+}
+
+test "a wrong accusation is answered with turns, and not with the habit" {
+  var room = room_under_way()
+  room.enter(bob, "accuse ann after red play lowest")
+  expect room.told(cy).lines() == [
+    "* bob accuses ann: after a red card, play the lowest card.",
+    "  Wrong! That habit would have made ann play another card here:",
+    "    Turn 3: on [1C 8H] ann plays 8D",
+    "  bob draws 2 cards.",
+    "  Waiting for bob.",
+  ]
+  expect room.enter(bob, "accuse ann after red play low").starts_with("You've made your accusation")
+
+  room = room_under_way()
+  room.enter(bob, "accuse ann after odd play lowest")
+  expect room.told(cy).lines()[1..4] == [
+    "  Wrong! It fits these turns, but by chance or by cunning:",
+    "    Turn 1: on [3H 9D] ann plays 1C",
+    "    Turn 5: on [8D 7D] ann plays 2H",
+  ]
+}
+
+test "an accusation that can't be judged costs nothing" {
+  var room = room_under_way()
+  (line, reason) = each(
+    ("accuse ann", "Type: accuse NAME"),
+    ("accuse ann after red play purple", "I can't place the word"),
+    ("accuse ann after a 10 play higher", "That habit would never rule out a card"),
+    ("accuse cy after red play low", "Nobody called cy is in a game here."),
+    ("accuse dee after red play low", "Nobody called dee is in a game here."),
+    ("accuse bob after red play low", "You can't accuse yourself."),
+  )
+  expect room.enter(bob, line).starts_with(reason)
+  expect room == room_under_way()
+}

@@ -17,6 +17,7 @@ pub data Outbox { text: Text = "", is_last: Bool = false }
 type Client { table_name: Name? = none, outbox: Outbox = Outbox {} }
 
 pub type Lobby {
+  turn_time: Duration,
   clients: Table<ClientId, Client> = Table(),
   rooms: Table<Name, Room> = Table(),  // A room lasts for as long as a client is in it.
   next_client: ClientId = 0,
@@ -27,7 +28,9 @@ fn Lobby.visit_tables(edit self, edit visitor: Visitor) {
   @rooms.visit(edit visitor)
 }
 
-pub fn new() -> SharedState<Lobby> { shared_state.new(Lobby {}, Lobby.visit_tables) }
+pub fn new(turn_time: Duration) -> SharedState<Lobby> {
+  shared_state.new(Lobby { turn_time }, Lobby.visit_tables)
+}
 
 // Wakes when something is added to the client's outbox.
 pub fn output_for(client: ClientId) -> tasks.Notify { output_added.derive(client) }
@@ -68,7 +71,7 @@ fn Lobby.table_of(self, client: ClientId) -> Name {
   @clients.at(client).table_name else fail refusal("Sit down first. Type: join NAME")
 }
 
-pub fn Lobby.run(edit self, edit tx: Tx, client: ClientId, command: Command) {
+pub fn Lobby.run(edit self, edit tx: Tx, client: ClientId, command: Command, now: MonotonicTime) {
   match command {
     :join(name, table_name) => @join(edit tx, client, name, table_name)
     :leave => {
@@ -77,7 +80,7 @@ pub fn Lobby.run(edit self, edit tx: Tx, client: ClientId, command: Command) {
     }
     :at_table(table_command) => {
       table_name = @table_of(client)
-      @rooms.at_to_edit(table_name).run(client, table_command)
+      @rooms.at_to_edit(table_name).run(client, table_command, now)
       @deliver_mail(edit tx, table_name)
     }
     :quit => {
@@ -89,7 +92,7 @@ pub fn Lobby.run(edit self, edit tx: Tx, client: ClientId, command: Command) {
 
 fn Lobby.join(edit self, edit tx: Tx, client: ClientId, name: Name, table_name: Name) {
   if @clients.at(client).table_name is not none { fail refusal("You're already at a table.") }
-  @rooms.get_or_insert(table_name, Room(table_name)).join(client, name)
+  @rooms.get_or_insert(table_name, Room(table_name, @turn_time)).join(client, name)
   @clients.at_to_edit(client).table_name = table_name
   @deliver_mail(edit tx, table_name)
 }
@@ -99,4 +102,16 @@ fn Lobby.leave(edit self, edit tx: Tx, client: ClientId, table_name: Name) {
   @rooms.at_to_edit(table_name).leave(client)
   @deliver_mail(edit tx, table_name)
   if @rooms.at(table_name).is_deserted() { @rooms.remove(table_name) }
+}
+
+pub fn Lobby.overdue_tables(self, now: MonotonicTime) -> List<Name> {
+  @rooms.keys_where((_, room) => room.is_overdue(now))
+}
+
+// The player may have moved, or everyone may have left, since `overdue_tables` named the table.
+pub fn Lobby.move_if_overdue(edit self, edit tx: Tx, table_name: Name, now: MonotonicTime) {
+  edit room = @rooms.get_to_edit(table_name) else return
+  if not room.is_overdue(now) { return }
+  room.move_for_player(now)
+  @deliver_mail(edit tx, table_name)
 }

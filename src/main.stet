@@ -1,4 +1,4 @@
-// jackal --listen HOST:PORT
+// jackal --listen HOST:PORT [--turn-time 2m]
 //
 // Serves The Jackal Must Howl to players who connect with a line-by-line client, such as nc.
 
@@ -8,15 +8,19 @@ import tasks
 import server/listener
 import ./lobby { Shared }
 import ./talk
+import ./timekeeper
+
+type TurnTime = Duration where it >= 1s
 
 data Options is cli.Cli {
-  listen: net.Address,  // where players connect
+  listen: net.Address,       // where players connect
+  turn_time: TurnTime = 2m,  // how long a player has for each move
 }
 
 // The exit code is 2 for a bad option, and 1 for any other failure.
 fn main() {
-  Options { listen: address } = cli.read<Options>("jackal")
-  with Shared = lobby.new() {
+  Options { listen: address, turn_time } = cli.read<Options>("jackal")
+  with Shared = lobby.new(turn_time) {
     has_listened = listener.serve(
       address.host,
       address.port,
@@ -24,6 +28,7 @@ fn main() {
       port => Console.line("listening on {address.line_with_port(port)}"),
       connection => talk.handle_connection(edit connection),
       talk.send_goodbye,
+      background: timekeeper.keep_time,
     )
     if not has_listened { tasks.quit(1) }
   }

@@ -1,7 +1,7 @@
 // These tests run the real main on a simulated network and clock, so a wait takes no time and a
 // race can be repeated.
 import tasks
-import server/scenarios { checkpoint, close, send_sigterm, write_bytes }
+import server/scenarios { checkpoint, close, send_sigterm, wait, write_bytes }
 
 fn with_server(scenario: fn()) {
   scenarios.run(main, settings: ["--listen", "127.0.0.1:8090"], scenario)
@@ -129,5 +129,42 @@ test "a player can change tables" with scenarios {
     expect send("ann", "leave") == "You leave the table.\n"
     expect send("ann", "look") == "! Sit down first. Type: join NAME\n"
     expect send("ann", "join ann attic").starts_with("* ann sits down. At table attic: ann.\n")
+  })
+}
+
+test "a game goes on to its end though one player is silent and another is gone" with scenarios {
+  with_server(() => {
+    seat(["ann", "bob"])
+    _ = send("ann", "start")
+    close("bob")
+    wait(110s)
+    expect not receive("ann").contains("out of time")
+    wait(10m)
+    screen = receive("ann")
+    expect screen.contains("* ann is out of time") and screen.contains("* Game over.")
+    expect send("bob", "join bob").contains("At table den: ann, bob.")
+  })
+}
+
+test "a game ends with its table when the last person leaves" with scenarios {
+  with_server(() => {
+    seat(["ann", "bob"])
+    _ = send("ann", "start")
+    close("bob")
+    _ = send("ann", "leave")
+    expect send("ann", "join ann")
+      .starts_with("* ann sits down. At table den: ann.\n  No game is on.")
+  })
+}
+
+test "a card that's typed as time runs out is played once" with scenarios {
+  with_server(() => {
+    seat(["ann", "bob"])
+    _ = send("ann", "start")
+    mover = if receive("bob").contains("> Your turn.") { "bob" } else { "ann" }
+    card = suggested_card(send(mover, "look"))
+    wait(119s + 50ms * each(0..20))
+    screen = simulate(only: [], () => send(mover, card)) + receive(mover)
+    expect screen.count("] {mover} plays ") == 1
   })
 }

@@ -1,4 +1,5 @@
 // One table: who sits at it, and what each of them is told.
+import ./bot
 import ./cards { Card }
 import ./commands { Name, TableCommand }
 import ./dealer
@@ -9,36 +10,44 @@ import ./refusal { Refusal, refusal }
 
 const min_players = 2
 const max_members = 6
+const bot_pause = 1500ms  // so that people can follow the game
+const away_turn_time = 10s
 
 pub type ClientId = Int
 
 // One or more lines for a client.
 pub data Letter { client: ClientId, text: Text }
 
-type Member { name: Name, client: ClientId }
+type Occupant = person(ClientId) | stand_in
+
+// A person is away from when they run out of time until their next command.
+type Member { name: Name, occupant: Occupant, is_away: Bool = false }
 
 pub type Room {
   name: Name,
+  turn_time: Duration,
   // A member's position is their seat in the game. Those who came after the deal only watch.
   members: List<Member> = [],
   game: Game? = none,
-  mail: List<Letter> = [],  // The lobby takes this after each change.
+  waiting_since: MonotonicTime? = none,  // for the next move, if a game is on
+  mail: List<Letter> = [],               // The lobby takes this after each change.
 }
 
-pub fn Room.new(name: Name) -> Room { Room { name } }
+pub fn Room.new(name: Name, turn_time: Duration) -> Room { Room { name, turn_time } }
 
 pub fn Room.take_mail(edit self) -> List<Letter> { replace(edit @mail, []) }
 
-pub fn Room.is_deserted(self) -> Bool { @members.is_empty() }
+pub fn Room.is_deserted(self) -> Bool { not @members.any(member => member.occupant is :person(_)) }
 
 fn Room.names(self) -> List<Text> { @members.map(member => member.name) }
 
 fn Room.seat_of(self, client: ClientId) -> Size {
-  @members.find_where(member => member.client == client) else panic("the client isn't here")
+  @members.find_where(member => member.occupant == :person(client))
+    else panic("the client isn't here")
 }
 
 fn Room.tell(edit self, seat: Size, text: Str) {
-  @mail.push(Letter { client: @members[seat].client, text })
+  if @members[seat].occupant is :person(client) { @mail.push(Letter { client, text }) }
 }
 
 fn Room.announce(edit self, text: Str) {
@@ -51,34 +60,37 @@ pub fn Room.join(edit self, client: ClientId, name: Name) {
   }
 
   if @members.size >= max_members { fail refusal("That table is full. Try: join {name} TABLE") }
-  @members.push(Member { name, client })
+  @members.push(Member { name, occupant: :person(client) })
   @announce("* {name} sits down. At table {@name}: {@names().join(", ")}.")
   @look(@members.size - 1)
 }
 
+// A player's seat outlasts them, so that the others can finish their game.
 pub fn Room.leave(edit self, client: ClientId) {
   seat = @seat_of(client)
-  was_playing = @is_playing(seat)
-  member = @members.remove(seat)
-  @announce("* {member.name} leaves.")
-  if was_playing {
-    @game = none
-    @announce("* The game is abandoned.")
+  name = copy @members[seat].name
+  if @is_playing(seat) {
+    @members[seat].occupant = :stand_in
+    @announce("* {name} leaves. A stand-in plays on, with the same cards and habit.")
+  } else {
+    _ = @members.remove(seat)
+    @announce("* {name} leaves.")
   }
 }
 
-pub fn Room.run(edit self, client: ClientId, command: TableCommand) {
+pub fn Room.run(edit self, client: ClientId, command: TableCommand, now: MonotonicTime) {
   seat = @seat_of(client)
+  @members[seat].is_away = false
   match command {
-    :start => @start(seat)
+    :start => @start(seat, now)
     :look => @look(seat)
     :play(card) => {
       @check_playing(seat)
-      @play(seat, card) catch IllegalMove(move) { fail @explain(seat, move) }
+      @play(seat, card, now) catch IllegalMove(move) { fail @explain(seat, move) }
     }
     :accuse(name, guess) => {
       @check_playing(seat)
-      @accuse(seat, @player_named(name), guess) catch IllegalMove(move) {
+      @accuse(seat, @player_named(name), guess, now) catch IllegalMove(move) {
         fail @explain(seat, move)
       }
     }
@@ -123,21 +135,22 @@ fn Room.situation(self, seat: Size) -> Text {
   "  {narration.standing(names, game.board)}\n{own}\n{narration.waiting_for(names, game.board)}"
 }
 
-fn Room.start(edit self, starter: Size) {
+fn Room.start(edit self, starter: Size, now: MonotonicTime) {
   if @game is not none { fail refusal("A game is already on.") }
   if @members.size < min_players { fail refusal("A game needs at least {min_players} players.") }
   @game = dealer.deal(@members.size)
+  @waiting_since = now
   @announce("* {@members[starter].name} deals. Each of you has a habit to hide.")
   for seat in 0..@members.size { @look(seat) }
 }
 
-fn Room.play(edit self, seat: Size, card: Card) {
+fn Room.play(edit self, seat: Size, card: Card, now: MonotonicTime) {
   play = @running_game().play(seat, card)
   @announce(narration.played(@names(), @running_game().board, play))
-  @carry_on()
+  @carry_on(now)
 }
 
-fn Room.accuse(edit self, accuser: Size, accused: Size, guess: Habit) {
+fn Room.accuse(edit self, accuser: Size, accused: Size, guess: Habit, now: MonotonicTime) {
   before = copy @running_game().board
   verdict = @running_game().accuse(accuser, accused, guess)
   @announce(narration.judged(@names(), before, @running_game().board, verdict))
@@ -145,23 +158,52 @@ fn Room.accuse(edit self, accuser: Size, accused: Size, guess: Habit) {
     @tell(accused, narration.secrets(@running_game().view(accused)))
   }
 
-  @carry_on()
+  @carry_on(now)
 }
 
 // After a move, ends the game or tells everyone whose turn it is.
-fn Room.carry_on(edit self) {
+fn Room.carry_on(edit self, now: MonotonicTime) {
   board = copy @running_game().board
   if @running_game().reveal_habits() is some(habits) {
     @announce(narration.ending(@names(), board, habits))
     @game = none
+    @waiting_since = none
+    @members.retain(member => member.occupant is not :stand_in)
     return
   }
 
+  @waiting_since = now
   for seat in 0..@members.size {
     if seat == board.to_move {
       @look(seat)
     } else {
       @tell(seat, narration.waiting_for(@names(), board))
     }
+  }
+}
+
+// How long a seat has for a move. It never depends on whether the move is forced, which would show.
+fn Room.time_for(self, member: Member) -> Duration {
+  match member.occupant {
+    :person(_) => if member.is_away { min(away_turn_time, @turn_time) } else { @turn_time }
+    :stand_in => bot_pause
+  }
+}
+
+pub fn Room.is_overdue(self, now: MonotonicTime) -> Bool {
+  since = @waiting_since else return false
+  now - since >= @time_for(@members[@running_game().board.to_move])
+}
+
+pub fn Room.move_for_player(edit self, now: MonotonicTime) {
+  seat = @running_game().board.to_move
+  if @members[seat].occupant is :person(_) {
+    @members[seat].is_away = true
+    @announce("* {@members[seat].name} is out of time, so the server picks a card.")
+    @tell(seat, "  Your turns will be short until you're back. Type: look")
+  }
+
+  @play(seat, bot.choose_card(@running_game().view(seat)), now) catch IllegalMove(_) {
+    panic("the server chose an illegal card")
   }
 }

@@ -20,8 +20,10 @@ fn stacked_room(anns_habit: Str = brief_habit, stock_size: Size = 20) -> Room {
   names: List<Name> = ["ann", "bob", "cy"]
   Room {
     name: "den",
-    members: List.filled_by(3, client => Member { name: names[client], client }),
+    turn_time: 2m,
+    members: List.filled_by(3, client => Member { name: names[client], occupant: :person(client) }),
     game: Game.deal(2, 0, deck, habits),
+    waiting_since: Clock.monotonic(),
   }
 }
 
@@ -29,7 +31,7 @@ fn stacked_room(anns_habit: Str = brief_habit, stock_size: Size = 20) -> Room {
 fn Room.enter(edit self, client: ClientId, line: Str) -> ignorable Text {
   {
     :at_table(command) = commands.parse(line) else panic("not a table command")
-    @run(client, command)
+    @run(client, command, Clock.monotonic())
     ""
   } catch Refusal(refused) {
     refused.reason
@@ -158,4 +160,39 @@ test "an accusation that can't be judged costs nothing" {
   )
   expect room.enter(bob, line).starts_with(reason)
   expect room == room_under_way()
+}
+
+test "a player who runs out of time is played for, and has short turns until they're back" {
+  var room = stacked_room()
+  now = Clock.monotonic()
+  expect not room.is_overdue(now + 119s) and room.is_overdue(now + 2m)
+  room.move_for_player(now)
+  expect room.told(cy).lines()[..2] == [
+    "* ann is out of time, so the server picks a card.",
+    "* Turn 1: on [3H 9D] ann plays 1C and draws. 10 cards left.",
+  ]
+
+  room.enter(bob, "8H")
+  expect not room.is_overdue(now + 9s) and room.is_overdue(now + 10s)
+  room.enter(ann, "look")
+  expect not room.is_overdue(now + 119s) and room.is_overdue(now + 2m)
+}
+
+test "a stand-in finishes a leaver's game, and then gives up the seat" {
+  var room = stacked_room(stock_size: 1)
+  room.leave(ann)
+  expect room.told(bob) == "* ann leaves. A stand-in plays on, with the same cards and habit."
+  expect room.join(3, "ann") fails Refusal { .. }
+  expect room.is_overdue(Clock.monotonic() + bot_pause)
+  room.move_for_player(Clock.monotonic())
+  expect room.told(bob).contains("Game over.") and room.told(ann) == ""
+  expect room.names() == ["bob", "cy"]
+  expect not room.is_overdue(Clock.monotonic() + 1h)
+}
+
+test "a watcher who leaves doesn't disturb the game" {
+  var room = stacked_room()
+  room.leave(cy)
+  expect room.told(ann) == "* cy leaves."
+  expect room.enter(ann, "1C") == ""
 }

@@ -60,7 +60,8 @@ fn serve_line(edit connection: listener.Connection, client: ClientId) {
   line = (bytes else return).utf8_lossy()
   if line.is_blank() { return }
   command = commands.parse(line)
-  shared_state.change(Shared, (state, tx) => state.run(edit tx, client, command))
+  now = Clock.monotonic()
+  shared_state.change(Shared, (state, tx) => state.run(edit tx, client, command, now))
 }
 
 // Lines end in CR LF, which every line-by-line client shows properly.

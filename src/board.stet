@@ -28,6 +28,25 @@ pub fn Board.has_accused_this_turn(self) -> Bool {
   @accusations.last() is some(latest) and latest.turn == @turn()
 }
 
+// The turn on which the seat got the habit that it has now.
+fn Board.habit_since(self, seat: Size) -> Int {
+  @accusations.last_where(made => made.accused == seat and made.is_right)?.turn else 1
+}
+
+// The plays that are evidence of the seat's present habit.
+pub fn Board.evidence(self, seat: Size) -> List<Play> {
+  since = @habit_since(seat)
+  @plays.filter(play => play.seat == seat and play.turn >= since)
+}
+
+// What the seat's present habit is known not to be.
+pub fn Board.wrong_guesses(self, seat: Size) -> List<Habit> {
+  since = @habit_since(seat)
+  @accusations
+    .filter(made => made.accused == seat and made.turn >= since and not made.is_right)
+    .map(made => made.guess)
+}
+
 // The seats with the fewest cards.
 pub fn Board.leaders(self) -> List<Size> {
   var seats = List<Size>()

@@ -13,7 +13,13 @@ const default_table = "den"
 pub type Name = Text where is_name(it)
 
 // What only somebody at a table can do.
-pub type TableCommand = start | play(Card) | accuse(name: Name, guess: Habit) | look
+pub type TableCommand =
+  | start
+  | play(Card)
+  | accuse(name: Name, guess: Habit)
+  | look
+  | history(name: Name)
+  | suspect(name: Name, guess: Habit)
 
 pub type Command = join(name: Name, table_name: Name) | leave | quit | at_table(TableCommand)
 
@@ -50,6 +56,11 @@ pub fn parse(line: Str) -> Command {
     ["accuse", name, _, ..] =>
       :at_table(:accuse(parse_name(name.trim_suffix(":")), parse_guess(words[2..])))
     ["accuse", ..] => fail refusal("Type: accuse NAME after two red cards play the lowest card")
+    ["suspect", name, _, ..] =>
+      :at_table(:suspect(parse_name(name.trim_suffix(":")), parse_guess(words[2..])))
+    ["suspect", ..] => fail refusal("Type: suspect NAME after two red cards play the lowest card")
+    ["history", name] => :at_table(:history(parse_name(name)))
+    ["history", ..] => fail refusal("Type: history NAME")
     else => fail refusal("That isn't a command.")
   }
 }

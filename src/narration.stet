@@ -16,10 +16,14 @@ fn play_line(names: [Text], play: Play) -> Text {
   "Turn {play.turn}: on {pile_text(play.pile)} {names[play.seat]} plays {play.card.text()}"
 }
 
+fn draw_note(play: Play) -> Str {
+  if play.follows() { "" } else { " and draws" }
+}
+
 // `board` is as the play left it.
 pub fn played(names: [Text], board: Board, play: Play) -> Text {
-  draw = if play.follows() { "" } else { " and draws" }
-  "* {play_line(names, play)}{draw}. {board.hand_sizes[play.seat].with_noun("card", "cards")} left."
+  left = board.hand_sizes[play.seat].with_noun("card", "cards")
+  "* {play_line(names, play)}{draw_note(play)}. {left} left."
 }
 
 fn replay(names: [Text], plays: [Play]) -> List<Text> {
@@ -66,6 +70,31 @@ pub fn judged(names: [Text], before: Board, after: Board, verdict: Verdict) -> T
     } else {
       "  {names[accuser]} draws {drawn}."
     }
+  )
+  lines.join("\n")
+}
+
+// A play that cost a draw is the likeliest to have been forced, so it's pointed out.
+fn evidence_lines(names: [Text], plays: [Play]) -> List<Text> {
+  if plays.is_empty() { return ["    None yet."] }
+  plays.map(play => "    {play_line(names, play)}{draw_note(play)}")
+}
+
+pub fn history(names: [Text], board: Board, seat: Size) -> Text {
+  var lines: List<Text> = ["  The turns that {names[seat]} has played with this habit:"]
+  lines.append(evidence_lines(names, board.evidence(seat)))
+  for guess in board.wrong_guesses(seat) { lines.push("  It isn't: {describe(guess)}.") }
+  lines.join("\n")
+}
+
+// Shows how a guess was read, and the turns on which it would have been set off.
+pub fn suspicion(names: [Text], board: Board, seat: Size, guess: Habit) -> Text {
+  var lines: List<Text> = [
+    "  You suspect: {describe(guess)}.",
+    "  The turns of {names[seat]} that would have set it off:",
+  ]
+  lines.append(
+    evidence_lines(names, board.evidence(seat).filter(play => guess.is_triggered(play.pile)))
   )
   lines.join("\n")
 }

@@ -84,6 +84,14 @@ pub fn Room.run(edit self, client: ClientId, command: TableCommand, now: Monoton
   match command {
     :start => @start(seat, now)
     :look => @look(seat)
+    :history(name) => {
+      subject = @player_named(name)
+      @tell(seat, narration.history(@names(), @running_game().board, subject))
+    }
+    :suspect(name, guess) => {
+      subject = @player_named(name)
+      @tell(seat, narration.suspicion(@names(), @running_game().board, subject, guess))
+    }
     :play(card) => {
       @check_playing(seat)
       @play(seat, card, now) catch IllegalMove(move) { fail @explain(seat, move) }

@@ -196,3 +196,49 @@ test "a watcher who leaves doesn't disturb the game" {
   expect room.told(ann) == "* cy leaves."
   expect room.enter(ann, "1C") == ""
 }
+
+test "anyone can look over a player's turns, or try a guess on them, and nobody else hears" {
+  var room = room_under_way()
+  room.enter(cy, "history ann")
+  expect room.told(cy).lines() == [
+    "  The turns that ann has played with this habit:",
+    "    Turn 1: on [3H 9D] ann plays 1C and draws",
+    "    Turn 3: on [1C 8H] ann plays 8D",
+    "    Turn 5: on [8D 7D] ann plays 2H and draws",
+  ]
+  room.enter(bob, "suspect ann after even play high")
+  expect room.told(bob).lines() == [
+    "  You suspect: after an even card, play a high card.",
+    "  The turns of ann that would have set it off:",
+    "    Turn 3: on [1C 8H] ann plays 8D",
+  ]
+  expect room == room_under_way()
+}
+
+test "a history lists wrong guesses, and starts again with a new habit" {
+  var room = room_under_way()
+  room.enter(bob, "accuse ann after red play lowest")
+  room.enter(cy, "history ann")
+  expect room.told(cy).ends_with("  It isn't: after a red card, play the lowest card.")
+
+  room.enter(bob, "2D")
+  room.enter(ann, "3H")
+  room.enter(bob, "accuse ann {brief_habit}")
+  room.mail.clear()
+  room.enter(cy, "history ann")
+  expect room.told(cy) == "  The turns that ann has played with this habit:\n    None yet."
+}
+
+test "what the others can look up doesn't show whether a play was forced" {
+  var forced = stacked_room(), free = stacked_room("after a black card play high")
+  for (client, line) in [
+    (ann, "1C"),
+    (bob, "look"),
+    (bob, "history ann"),
+    (bob, "suspect ann {brief_habit}"),
+  ] {
+    expect forced.enter(client, line) == "" and free.enter(client, line) == ""
+  }
+
+  expect forced.told(bob) == free.told(bob)
+}

@@ -14,6 +14,7 @@ pub type Name = Text where is_name(it)
 
 // What only somebody at a table can do.
 pub type TableCommand =
+  | bots(count: Size)
   | start
   | play(Card)
   | accuse(name: Name, guess: Habit)
@@ -50,6 +51,9 @@ pub fn parse(line: Str) -> Command {
     ["leave"] => :leave
     ["quit"] => :quit
     ["start"] => :at_table(:start)
+    ["bots", word] if word.parse_digits(10) is some(number) and Size.of(number) is some(count) =>
+      :at_table(:bots(count))
+    ["bots", ..] => fail refusal("Type how many bots the table should have, as in: bots 2")
     ["look"] => :at_table(:look)
     ["play", word] | [word] if parse_card(word) is some(card) => :at_table(:play(card))
     ["play", ..] => fail refusal("Type a rank from 1 to 10 and C, D, H or S, as in: play 7H")

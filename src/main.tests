@@ -96,7 +96,7 @@ test "two players play a game to its end" with scenarios {
   with_server(() => {
     expect send("ann", "start").ends_with("! Sit down first. Type: join NAME\n")
     seat(["ann"])
-    expect send("ann", "start") == "! A game needs at least 2 players.\n"
+    expect send("ann", "start") == "! A game needs at least 2 players. To add one, type: bots 1\n"
     seat(["bob"])
     var mover = "ann", other = "bob", screen = send("ann", "start")
     if not screen.contains("> Your turn.") {
@@ -166,5 +166,20 @@ test "a card that's typed as time runs out is played once" with scenarios {
     wait(119s + 50ms * each(0..20))
     screen = simulate(only: [], () => send(mover, card)) + receive(mover)
     expect screen.count("] {mover} plays ") == 1
+  })
+}
+
+test "one person can fill a table with bots, and they play a game out" with scenarios {
+  with_server(() => {
+    seat(["wolf"])
+    expect send("wolf", "bots 6") == "! There's room for 5 bots.\n"
+    expect send("wolf", "bots 5")
+      .ends_with("wolf, lion (bot), tiger (bot), monkey (bot), crow (bot), hare (bot).\n")
+    expect send("wolf", "bots 1") == "* wolf asks for 1 bot. At table den: wolf, lion (bot).\n"
+    _ = send("wolf", "start")
+    expect send("wolf", "bots 2") == "! Bots can only come and go between games.\n"
+    wait(15m)
+    screen = receive("wolf")
+    expect screen.contains("* Game over.") and not screen.contains("wolf accuses")
   })
 }

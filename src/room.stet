@@ -12,13 +12,15 @@ const min_players = 2
 const max_members = 6
 const bot_pause = 1500ms  // so that people can follow the game
 const away_turn_time = 10s
+const bot_names: [Name; max_members] = ["lion", "tiger", "wolf", "monkey", "crow", "hare"]
 
 pub type ClientId = Int
 
 // One or more lines for a client.
 pub data Letter { client: ClientId, text: Text }
 
-type Occupant = person(ClientId) | stand_in
+// A stand-in is a bot that only stays until the end of the game.
+type Occupant = person(ClientId) | bot | stand_in
 
 // A person is away from when they run out of time until their next command.
 type Member { name: Name, occupant: Occupant, is_away: Bool = false }
@@ -41,6 +43,16 @@ pub fn Room.is_deserted(self) -> Bool { not @members.any(member => member.occupa
 
 fn Room.names(self) -> List<Text> { @members.map(member => member.name) }
 
+fn Room.roster(self) -> Text {
+  labels = @members.map(member => if member.occupant is :person(_) {
+    "{member.name}"
+  } else {
+    "{member.name} (bot)"
+  })
+
+  "At table {@name}: {labels.join(", ")}."
+}
+
 fn Room.seat_of(self, client: ClientId) -> Size {
   @members.find_where(member => member.occupant == :person(client))
     else panic("the client isn't here")
@@ -61,7 +73,7 @@ pub fn Room.join(edit self, client: ClientId, name: Name) {
 
   if @members.size >= max_members { fail refusal("That table is full. Try: join {name} TABLE") }
   @members.push(Member { name, occupant: :person(client) })
-  @announce("* {name} sits down. At table {@name}: {@names().join(", ")}.")
+  @announce("* {name} sits down. {@roster()}")
   @look(@members.size - 1)
 }
 
@@ -82,6 +94,7 @@ pub fn Room.run(edit self, client: ClientId, command: TableCommand, now: Monoton
   seat = @seat_of(client)
   @members[seat].is_away = false
   match command {
+    :bots(count) => @set_bots(seat, count)
     :start => @start(seat, now)
     :look => @look(seat)
     :history(name) => {
@@ -143,9 +156,26 @@ fn Room.situation(self, seat: Size) -> Text {
   "  {narration.standing(names, game.board)}\n{own}\n{narration.waiting_for(names, game.board)}"
 }
 
+fn Room.set_bots(edit self, asker: Size, count: Size) {
+  if @game is not none { fail refusal("Bots can only come and go between games.") }
+  name = copy @members[asker].name
+  @members.retain(member => member.occupant is not :bot)
+  room_left = max_members - @members.size
+  if count > room_left {
+    fail refusal("There's room for {room_left.with_noun("bot", "bots")}.")
+  }
+
+  free_names = bot_names.filter(bot_name => not @names().has(bot_name))
+  for bot_name in free_names[..count] { @members.push(Member { name: bot_name, occupant: :bot }) }
+  @announce("* {name} asks for {count.with_noun("bot", "bots")}. {@roster()}")
+}
+
 fn Room.start(edit self, starter: Size, now: MonotonicTime) {
   if @game is not none { fail refusal("A game is already on.") }
-  if @members.size < min_players { fail refusal("A game needs at least {min_players} players.") }
+  if @members.size < min_players {
+    fail refusal("A game needs at least {min_players} players. To add one, type: bots 1")
+  }
+
   @game = dealer.deal(@members.size)
   @waiting_since = now
   @announce("* {@members[starter].name} deals. Each of you has a habit to hide.")
@@ -194,7 +224,7 @@ fn Room.carry_on(edit self, now: MonotonicTime) {
 fn Room.time_for(self, member: Member) -> Duration {
   match member.occupant {
     :person(_) => if member.is_away { min(away_turn_time, @turn_time) } else { @turn_time }
-    :stand_in => bot_pause
+    :bot | :stand_in => bot_pause
   }
 }
 
@@ -203,15 +233,24 @@ pub fn Room.is_overdue(self, now: MonotonicTime) -> Bool {
   now - since >= @time_for(@members[@running_game().board.to_move])
 }
 
+// A person who is out of time gets a card played for them, but is never made to accuse.
 pub fn Room.move_for_player(edit self, now: MonotonicTime) {
-  seat = @running_game().board.to_move
-  if @members[seat].occupant is :person(_) {
+  view = @running_game().view(@running_game().board.to_move)
+  seat = view.seat
+  is_person = @members[seat].occupant is :person(_)
+  if is_person {
     @members[seat].is_away = true
     @announce("* {@members[seat].name} is out of time, so the server picks a card.")
     @tell(seat, "  Your turns will be short until you're back. Type: look")
   }
 
-  @play(seat, bot.choose_card(@running_game().view(seat)), now) catch IllegalMove(_) {
-    panic("the server chose an illegal card")
+  {
+    if not is_person and bot.choose_accusation(view.board) is some((accused, guess)) {
+      @accuse(seat, accused, guess, now)
+    } else {
+      @play(seat, bot.choose_card(view), now)
+    }
+  } catch IllegalMove(_) {
+    panic("the server chose an illegal move")
   }
 }

@@ -28,5 +28,5 @@ test "bots finish their games, and are often right when they accuse" {
     }
   }
 
-  expect right >= 5 and right * 5 > wrong
+  expect right >= 40 and right * 2 > wrong
 }

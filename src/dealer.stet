@@ -4,16 +4,19 @@ import ./game { Game }
 import ./habits { Habit }
 import ./phrases { parse_habit }
 
+// With fewer cards, or longer lists, a game ends before its habits have had time to show.
+pub const starting_hand_size = 15
+
 // A dealt habit is one phrase from each list. Players can see the lists, so they know what to look
 // for, though an accusation may use any words.
 pub const conditions: List<Text> = [
   "a red card", "a black card", "two red cards", "two black cards", "an even card", "an odd card",
-  "a high card", "a low card", "a higher card", "a lower card",
+  "a high card", "a low card",
 ]
 
 pub const actions: List<Text> = [
-  "the lowest card", "the highest card", "an even card", "an odd card", "a high card", "a low card",
-  "a red card", "a black card",
+  "the lowest card", "the highest card", "an even card", "an odd card", "a red card",
+  "a black card",
 ]
 
 pub const catalog: List<Habit> = build_catalog()
@@ -46,5 +49,5 @@ pub fn deal(player_count: Size) -> Game {
   for _ in 0..player_count { deck.extend(pack) }
   shuffle(edit deck)
   shuffle(edit habits)
-  Game.deal(player_count, Random.below(player_count), deck, habits)
+  Game.deal(player_count, starting_hand_size, Random.below(player_count), deck, habits)
 }

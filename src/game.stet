@@ -4,9 +4,8 @@ import ./cards { Card, Pile }
 import ./habits { Habit }
 import ./meaning { allow_the_same, same_meaning }
 
-pub const starting_hand_size = 10
 pub const unmasked_draw = 3   // for the accused, after a right accusation
-pub const accuser_reward = 2  // the cards that a right accuser sheds
+pub const accuser_reward = 3  // the cards that a right accuser sheds
 pub const wrong_guess_draw = 2
 
 pub type IllegalMove =
@@ -52,16 +51,22 @@ pub type Game {
 pub data View { board: Board, seat: Size, hand: List<Card>, habit: Habit }
 
 // Deals from the front of `deck`, and gives the players the first habits in order.
-pub fn Game.deal(player_count: Size, first_seat: Size, deck: [Card], habits: [Habit]) -> Game {
+pub fn Game.deal(
+  player_count: Size,
+  hand_size: Size,
+  first_seat: Size,
+  deck: [Card],
+  habits: [Habit],
+) -> Game {
   require first_seat < player_count < habits.size
-  require player_count * starting_hand_size + 2 < deck.size
+  require player_count * hand_size + 2 < deck.size
 
   players = List.filled_by(player_count, seat => Player {
-    hand: copy deck[seat * starting_hand_size..(seat + 1) * starting_hand_size],
+    hand: copy deck[seat * hand_size..(seat + 1) * hand_size],
     habit: habits[seat],
   })
 
-  dealt = player_count * starting_hand_size
+  dealt = player_count * hand_size
   stock = copy deck[dealt + 2..]
   board = Board {
     pile: Pile { under: deck[dealt], top: deck[dealt + 1] },

@@ -10,7 +10,9 @@ fn new_game(stock: Str = "4C 4C 4C 4C 4C 4C 8S") -> Game {
     "after a black card play even",
     "after odd play high",
   ]
-  Game.deal(2, 0, deck, habits.map(phrase => parse_habit(phrase) catch _ { panic("not a habit") }))
+  Game.deal(2, 10, 0, deck, habits.map(phrase => parse_habit(phrase) catch _ {
+    panic("not a habit")
+  }))
 }
 
 fn Game.play_all(edit self, cards: Str) {
@@ -49,7 +51,7 @@ test "when the stock runs out, the fewest cards win, and only then are habits sh
 test "the first to shed every card wins" {
   deck = cards_of("5H ".repeat(30))
   habit = parse_habit("after red play black")
-  var game = Game.deal(2, 1, deck, [habit, habit, habit])
+  var game = Game.deal(2, 10, 1, deck, [habit, habit, habit])
   game.play_all("5H ".repeat(19))
   expect game.board.is_over() and game.board.leaders() == [1]
 }
@@ -69,7 +71,7 @@ test "a right accusation replays the telltale turns, pays the accuser and change
   :unmasked(habit, telltales) = game.accuse(1, 0, guess) else panic("not unmasked")
   expect habit == game_under_way().view(0).habit
   expect telltales.map(told => (told.play.turn, told.was_bound)) == [(1, true), (5, true)]
-  expect game.board.hand_sizes == [9 + 3, 9 - 2]
+  expect game.board.hand_sizes == [9 + 3, 9 - 3]
   expect game.view(0).habit == parse_habit("after odd play high")
 
   // The turns played under the old habit are no evidence about the new one.
@@ -93,14 +95,14 @@ test "a guess that fits every turn is still wrong if it means something else" {
 
 test "a turn on which no card obeyed is replayed as one that didn't bind" {
   habit = parse_habit("after red play black")
-  var game = Game.deal(2, 0, cards_of("5H ".repeat(30)), [habit, habit, habit])
+  var game = Game.deal(2, 10, 0, cards_of("5H ".repeat(30)), [habit, habit, habit])
   game.play_all("5H")
   expect game.accuse(1, 0, habit) is :unmasked(_, [Telltale { was_bound: false, .. }])
 }
 
 test "a right accusation can shed the accuser's last card" {
   habit = parse_habit("after red play black")
-  var game = Game.deal(2, 0, cards_of("5H ".repeat(30)), [habit, habit, habit])
+  var game = Game.deal(2, 10, 0, cards_of("5H ".repeat(30)), [habit, habit, habit])
   game.play_all("5H ".repeat(18))
   _ = game.accuse(0, 1, habit)
   expect game.board.is_over() and game.board.hand_sizes == [0, 4]

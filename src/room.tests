@@ -22,7 +22,7 @@ fn stacked_room(anns_habit: Str = brief_habit, stock_size: Size = 20) -> Room {
     name: "den",
     turn_time: 2m,
     members: List.filled_by(3, client => Member { name: names[client], occupant: :person(client) }),
-    game: Game.deal(2, 0, deck, habits),
+    game: Game.deal(2, 10, 0, deck, habits),
     waiting_since: Clock.monotonic(),
   }
 }
@@ -120,7 +120,7 @@ test "a right accusation replays the telltale turns, and only its victim hears t
     "  The telltale turns:",
     "    Turn 1: on [3H 9D] ann plays 1C, as the habit demanded",
     "    Turn 5: on [8D 7D] ann plays 2H, as the habit demanded",
-    "  ann draws 3 cards and gets a new habit. bob sheds 2.",
+    "  ann draws 3 cards and gets a new habit. bob sheds 3.",
     "  Waiting for bob.",
   ]
   expect room.told(ann).contains("Your habit: after an odd card, play a high card.")

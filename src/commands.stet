@@ -1,5 +1,6 @@
 // Reads the lines that players type.
 import ./cards { Card, parse_card }
+import ./guide { Page }
 import ./habits { Habit }
 import ./meaning { never_restricts }
 import ./phrases { parse_habit }
@@ -22,7 +23,12 @@ pub type TableCommand =
   | history(name: Name)
   | suspect(name: Name, guess: Habit)
 
-pub type Command = join(name: Name, table_name: Name) | leave | quit | at_table(TableCommand)
+pub type Command =
+  | join(name: Name, table_name: Name)
+  | leave
+  | quit
+  | show(Page)
+  | at_table(TableCommand)
 
 fn is_name(word: Str) -> Bool {
   1 <= word.size <= max_name_size and word.bytes.all(byte => byte is 'a'..='z' | '0'..='9')
@@ -48,6 +54,7 @@ pub fn parse(line: Str) -> Command {
     ["join", name] => :join(parse_name(name), default_table)
     ["join", name, table_name] => :join(parse_name(name), parse_name(table_name))
     ["join", ..] => fail refusal("Type: join NAME, or join NAME TABLE")
+    [word] if Page.from_name(word) is some(page) => :show(page)
     ["leave"] => :leave
     ["quit"] => :quit
     ["start"] => :at_table(:start)
@@ -65,6 +72,6 @@ pub fn parse(line: Str) -> Command {
     ["suspect", ..] => fail refusal("Type: suspect NAME after two red cards play the lowest card")
     ["history", name] => :at_table(:history(parse_name(name)))
     ["history", ..] => fail refusal("Type: history NAME")
-    else => fail refusal("That isn't a command.")
+    else => fail refusal("That isn't a command. Type: help")
   }
 }

@@ -74,6 +74,7 @@ fn Lobby.table_of(self, client: ClientId) -> Name {
 pub fn Lobby.run(edit self, edit tx: Tx, client: ClientId, command: Command, now: MonotonicTime) {
   match command {
     :join(name, table_name) => @join(edit tx, client, name, table_name)
+    :show(page) => @tell(edit tx, client, page.text())
     :leave => {
       @leave(edit tx, client, @table_of(client))
       @tell(edit tx, client, "You leave the table.")

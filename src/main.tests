@@ -183,3 +183,11 @@ test "one person can fill a table with bots, and they play a game out" with scen
     expect screen.contains("* Game over.") and not screen.contains("wolf accuses")
   })
 }
+
+test "a newcomer can read the guide before sitting down" with scenarios {
+  with_server(() => {
+    expect send("ann", "help").contains("accuse NAME HABIT")
+    expect send("ann", "rules").starts_with("Be the first to shed your 15 cards.")
+    expect send("ann", "habits").contains("after two red cards")
+  })
+}

@@ -4,17 +4,12 @@ import shared_state
 import tasks
 import server/listener
 import ./commands
+import ./guide { greeting }
 import ./lobby { Shared }
 import ./refusal { Refusal, refusal }
 import ./room { ClientId }
 
 const max_line_size = 300
-
-const greeting = """
-  THE JACKAL MUST HOWL
-  A jackal dyed blue passed for a king, until he couldn't help howling.
-  To sit down, type: join NAME
-  """
 
 pub const options: listener.Options = listener.Options {
   idle_timeout: 1h,  // Somebody who is waiting for friends may be silent for a long time.

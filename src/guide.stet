@@ -1,0 +1,79 @@
+// The pages that teach the game. Their numbers and lists come from the code that enforces them.
+import ./dealer { actions, conditions, starting_hand_size }
+import ./game { accuser_reward, unmasked_draw, wrong_guess_draw }
+
+pub type Page = help | rules | habits
+
+pub const greeting = """
+  THE JACKAL MUST HOWL
+  A jackal dyed blue passed for a king, until he couldn't help howling.
+  To sit down, type: join NAME     To learn the game, type: rules, or help
+  """
+
+pub fn Page.text(self) -> Text {
+  match self {
+    :help => help_page
+    :rules => rules_page()
+    :habits => habits_page()
+  }
+}
+
+const help_page = """
+  Commands:
+    join NAME [TABLE]    sit down, at table den unless you name another
+    bots N               have N computer players at your table
+    start                deal a game to everyone at the table
+    7H, or play 7H       play a card
+    accuse NAME HABIT    on your turn, before you play
+    suspect NAME HABIT   try a guess on their turns, in private and for free
+    history NAME         see their turns
+    look                 see the pile, your hand and your habit
+    rules, habits        learn the game, and how to word a habit
+    leave, quit          leave the table, or the server
+  """
+
+fn rules_page() -> Text {
+  """
+    Be the first to shed your {starting_hand_size} cards. They run from 1 to 10, in red (D, H) and
+    black (C, S). The pile shows its last two cards: in [3H 9D], 9D is on top.
+
+    On your turn, play any card. If it matches neither the suit nor the rank of the
+    top card, you draw one. If the stock runs out, the fewest cards win.
+
+    But you have a secret habit, such as "after two red cards, play the lowest
+    card". When its condition holds and you have a card that obeys it, you must
+    obey. Nobody is told that you were forced.
+
+    Once on each turn, before you play, you may accuse a rival of a habit.
+      Right: you shed {accuser_reward} cards. They draw {unmasked_draw}, and get a new habit.
+      Wrong: you draw {wrong_guess_draw}.
+    Any words will do, if they mean exactly the habit. Either way, everyone sees a
+    replay of the telltale turns.
+
+    Your card is what the next player plays on, so set traps and see who flinches.
+    And when you're free, act out a habit that you don't have. Next, type: habits
+    """
+}
+
+fn habits_page() -> Text {
+  var text = "Each habit that's dealt joins one phrase from each column, but never two colors:\n"
+  for at, condition in conditions {
+    line = "  after {condition}"
+    text.add(
+      if actions.get(at) is some(action) { "{line.pad_end(28)}play {action}\n" } else { "{line}\n" }
+    )
+  }
+
+  text + wording
+}
+
+const wording = """
+  Low is 1 to 5, and high is 6 to 10. "After" looks at the pile's top card, or
+  with "two", at both that show. "Lowest" and "highest" are within the hand.
+
+  You can word a guess your own way, with: hearts (or any suit), 7 (or any rank),
+  above 7, below 7, higher, lower, same or different suit/color/rank, not, or.
+  So these are one habit:
+    after a high card play a red card
+    plays a heart or a diamond after a card above 5
+  """

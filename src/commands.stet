@@ -20,11 +20,13 @@ pub type TableCommand =
   | play(Card)
   | accuse(name: Name, guess: Habit)
   | look
+  | say(message: Text)
   | history(name: Name)
   | suspect(name: Name, guess: Habit)
 
 pub type Command =
   | join(name: Name, table_name: Name)
+  | tables
   | leave
   | quit
   | show(Page)
@@ -48,6 +50,11 @@ fn parse_guess(words: [Str]) -> Habit {
 }
 
 pub fn parse(line: Str) -> Command {
+  // With a control character, a message could pass for the server's, or wipe a rival's screen.
+  if line.chars.any(char => char != '\t' and char.is_unsafe_to_print()) {
+    fail refusal("That line has a control character in it.")
+  }
+
   lowered = line.lower_ascii()
   words = lowered.words().list()
   match words {
@@ -55,12 +62,15 @@ pub fn parse(line: Str) -> Command {
     ["join", name, table_name] => :join(parse_name(name), parse_name(table_name))
     ["join", ..] => fail refusal("Type: join NAME, or join NAME TABLE")
     [word] if Page.from_name(word) is some(page) => :show(page)
+    ["tables"] => :tables
     ["leave"] => :leave
     ["quit"] => :quit
     ["start"] => :at_table(:start)
     ["bots", word] if word.parse_digits(10) is some(number) and Size.of(number) is some(count) =>
       :at_table(:bots(count))
     ["bots", ..] => fail refusal("Type how many bots the table should have, as in: bots 2")
+    ["say", _, ..] => :at_table(:say(line.words().list()[1..].join(" ")))
+    ["say"] => fail refusal("Type: say MESSAGE")
     ["look"] => :at_table(:look)
     ["play", word] | [word] if parse_card(word) is some(card) => :at_table(:play(card))
     ["play", ..] => fail refusal("Type a rank from 1 to 10 and C, D, H or S, as in: play 7H")

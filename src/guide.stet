@@ -21,6 +21,7 @@ pub fn Page.text(self) -> Text {
 const help_page = """
   Commands:
     join NAME [TABLE]    sit down, at table den unless you name another
+    tables               see who is where
     bots N               have N computer players at your table
     start                deal a game to everyone at the table
     7H, or play 7H       play a card
@@ -28,6 +29,7 @@ const help_page = """
     suspect NAME HABIT   try a guess on their turns, in private and for free
     history NAME         see their turns
     look                 see the pile, your hand and your habit
+    say MESSAGE          talk to the table, truthfully or not
     rules, habits        learn the game, and how to word a habit
     leave, quit          leave the table, or the server
   """

@@ -7,6 +7,7 @@ import ./refusal { refusal }
 import ./room { ClientId, Room }
 
 const max_outbox_size = 64 << 10  // A client that falls further behind than this is disconnected.
+const max_tables_listed = 20
 const output_added = tasks.Notify.new()
 
 pub shared port Shared = SharedState<Lobby>
@@ -75,6 +76,7 @@ pub fn Lobby.run(edit self, edit tx: Tx, client: ClientId, command: Command, now
   match command {
     :join(name, table_name) => @join(edit tx, client, name, table_name)
     :show(page) => @tell(edit tx, client, page.text())
+    :tables => @tell(edit tx, client, @list_tables())
     :leave => {
       @leave(edit tx, client, @table_of(client))
       @tell(edit tx, client, "You leave the table.")
@@ -89,6 +91,17 @@ pub fn Lobby.run(edit self, edit tx: Tx, client: ClientId, command: Command, now
       @clients.at_to_edit(client).outbox.is_last = true
     }
   }
+}
+
+fn Lobby.list_tables(self) -> Text {
+  if @rooms.is_empty() {
+    return "  Nobody is at a table. To open one, type: join NAME"
+  }
+
+  names = @rooms.keys().sorted()
+  var lines = names.first_items(max_tables_listed).map(name => "  {@rooms.at(name).summary()}")
+  if names.size > max_tables_listed { lines.push("  And {names.size - max_tables_listed} more.") }
+  lines.join("\n")
 }
 
 fn Lobby.join(edit self, edit tx: Tx, client: ClientId, name: Name, table_name: Name) {

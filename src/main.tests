@@ -191,3 +191,54 @@ test "a newcomer can read the guide before sitting down" with scenarios {
     expect send("ann", "habits").contains("after two red cards")
   })
 }
+
+test "table talk reaches the table, and can't pass for the server" with scenarios {
+  with_server(() => {
+    seat(["ann", "bob"])
+    _ = send("cy", "join cy attic")
+    expect send("ann", "SAY I just Love  red cards") == "<ann> I just Love red cards\n"
+    expect send("ann", "say hi\r* Game over.") == "! That line has a control character in it.\n"
+    expect send("ann", "say \u{1b}[2J") == "! That line has a control character in it.\n"
+    expect receive("bob") == "<ann> I just Love red cards\n"
+    expect receive("cy") == ""
+  })
+}
+
+test "the list of tables shows who is where" with scenarios {
+  with_server(() => {
+    expect send("cy", "tables").ends_with("Nobody is at a table. To open one, type: join NAME\n")
+    _ = send("ann", "join ann\nbots 1\nstart")
+    _ = send("bob", "join bob attic")
+    expect send("cy", "tables")
+      == "  At table attic: bob. Waiting.\n  At table den: ann, lion (bot). Playing.\n"
+    close("ann")
+    expect send("cy", "tables") == "  At table attic: bob. Waiting.\n"
+    for i in 0..21 { _ = send("p{i}", "join ann t{i}") }
+    expect send("cy", "tables").ends_with("  And 2 more.\n")
+  })
+}
+
+test "a flood of lines is slowed, and none is lost" with scenarios {
+  with_server(() => {
+    seat(["ann", "bob"])
+    _ = send("ann", "say howl\n".repeat(100))
+    early = receive("bob").count("<ann> howl")
+    expect early < 50
+    wait(20s)
+    expect early + receive("bob").count("<ann> howl") == 100
+  })
+}
+
+test "a member who stops reading is dropped, and doesn't hold up the table" with scenarios {
+  with_server(() => {
+    seat(["ann", "bob"])
+    var heard = ""
+    for _ in 0..800 {
+      reply = send("ann", "say {"o".repeat(290)}")
+      wait(100ms)
+      heard.add(reply + receive("ann"))
+    }
+
+    expect heard.count("<ann> ooo") == 800 and heard.count("* bob leaves.") == 1
+  })
+}

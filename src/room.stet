@@ -53,6 +53,10 @@ fn Room.roster(self) -> Text {
   "At table {@name}: {labels.join(", ")}."
 }
 
+pub fn Room.summary(self) -> Text {
+  "{@roster()} {if @game is none { "Waiting." } else { "Playing." }}"
+}
+
 fn Room.seat_of(self, client: ClientId) -> Size {
   @members.find_where(member => member.occupant == :person(client))
     else panic("the client isn't here")
@@ -97,6 +101,7 @@ pub fn Room.run(edit self, client: ClientId, command: TableCommand, now: Monoton
     :bots(count) => @set_bots(seat, count)
     :start => @start(seat, now)
     :look => @look(seat)
+    :say(message) => @announce("<{@members[seat].name}> {message}")
     :history(name) => {
       subject = @player_named(name)
       @tell(seat, narration.history(@names(), @running_game().board, subject))

@@ -1,5 +1,6 @@
 // Handles one connection: it carries out each line, and sends whatever is in the client's outbox.
 import net
+import rate_limit
 import shared_state
 import tasks
 import server/listener
@@ -10,6 +11,7 @@ import ./refusal { Refusal, refusal }
 import ./room { ClientId }
 
 const max_line_size = 300
+const line_pace = rate_limit.BucketLimit { n: 5, per: 1s, burst: 40 }
 
 pub const options: listener.Options = listener.Options {
   idle_timeout: 1h,  // Somebody who is waiting for friends may be silent for a long time.
@@ -28,20 +30,25 @@ fn disconnect(client: ClientId) {
 
 pub fn handle_connection(edit connection: listener.Connection) {
   visit = Visit { client: shared_state.change(Shared, (state, _) => state.connect()) }
+  var allowance = rate_limit.Bucket.full(line_pace, Clock.monotonic())
   send(edit connection, "{greeting}\n")
   loop {
     outbox = shared_state.change(Shared, (state, _) => state.take_outbox(visit.client))
     send(edit connection, outbox.text)
     if outbox.is_last { return }
 
-    serve_line(edit connection, visit.client) catch Refusal(refused) {
+    {
+      line = read_line(edit connection, visit.client) else continue
+      keep_pace(edit connection, edit allowance)
+      run_line(visit.client, line)
+    } catch Refusal(refused) {
       send(edit connection, "! {refused.reason}\n")
     }
   }
 }
 
-// Waits for a line and carries it out. Returns sooner if there is something to send.
-fn serve_line(edit connection: listener.Connection, client: ClientId) {
+// Returns none if there is something to send before a line has come.
+fn read_line(edit connection: listener.Connection, client: ClientId) -> Text? {
   connection.mark_idle()
   bytes = connection.read_line_or(
     max_line_size,
@@ -52,7 +59,18 @@ fn serve_line(edit connection: listener.Connection, client: ClientId) {
     fail refusal("That line is too long. The most is {max_line_size} bytes.")
   }
 
-  line = (bytes else return).utf8_lossy()
+  (try bytes).utf8_lossy()
+}
+
+// Slows a client that floods, so that it can't fill its rivals' outboxes or keep the server busy.
+fn keep_pace(edit connection: listener.Connection, edit allowance: rate_limit.Bucket) {
+  while allowance.try_take(line_pace, Clock.monotonic()) is :wait(delay) {
+    connection.flush()
+    if tasks.sleep(delay) is not :woke { fail listener.EndReason.draining }
+  }
+}
+
+fn run_line(client: ClientId, line: Str) {
   if line.is_blank() { return }
   command = commands.parse(line)
   now = Clock.monotonic()

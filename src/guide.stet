@@ -66,7 +66,7 @@ fn habits_page() -> Text {
     )
   }
 
-  text + wording
+  "{text}\n{wording}"
 }
 
 const wording = """

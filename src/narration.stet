@@ -110,17 +110,20 @@ pub fn secrets(view: View) -> Text {
 }
 
 fn advice(view: View) -> Text {
-  if view.habit.binds(view.board.pile, view.hand) {
-    return "  The urge is on you! You must play: {list_cards(view.choices())}"
+  choices = view.choices()
+  freedom = if view.habit.binds(view.board.pile, view.hand) {
+    "The urge is on you! You must play: {list_cards(choices)}"
+  } else {
+    "Your habit leaves you free."
   }
 
   top = view.board.pile.top
-  following = view.hand.filter(card => card.follows(top))
+  following = choices.filter(card => card.follows(top))
   if following.is_empty() {
-    return "  You're free, but nothing matches {top.text()}, so you'll draw."
+    return "  {freedom}\n  You can't match {top.text()}, so you'll draw."
   }
 
-  "  You're free. To match {top.text()} and not draw: {list_cards(following)}"
+  "  {freedom}\n  To match {top.text()} and not draw: {list_cards(following)}"
 }
 
 // What the player whose turn it is sees.

@@ -208,13 +208,16 @@ fn describe_feature(feature: Feature) -> Text {
   }
 }
 
-fn describe_terms(terms: [Term], noun: Str) -> Text {
-  var text = ""
-  for term in terms {
-    text.add("{if term.is_negated { "non-" } else { "" }}{describe_feature(term.feature)} ")
-  }
+fn describe_term(term: Term) -> Text {
+  "{if term.is_negated { "non-" } else { "" }}{describe_feature(term.feature)}"
+}
 
-  text + noun
+// A suit or a rank can end a phrase by itself, as in "red 7".
+fn describe_terms(terms: [Term]) -> Text {
+  var words = terms.map(describe_term)
+  ends_in_noun = terms.last() is some(last) and last.feature is :suit(_) | :rank(_)
+  if not ends_in_noun { words.push("card") }
+  words.join(" ")
 }
 
 fn with_article(phrase: Str) -> Text {
@@ -223,17 +226,17 @@ fn with_article(phrase: Str) -> Text {
 }
 
 fn describe_one(kind: Kind) -> Text {
-  kind.alternatives.map(terms => with_article(describe_terms(terms, "card"))).join(" or ")
+  kind.alternatives.map(terms => with_article(describe_terms(terms))).join(" or ")
 }
 
-fn describe_bare(kind: Kind, noun: Str) -> Text {
-  kind.alternatives.map(terms => describe_terms(terms, noun)).join(" or ")
+fn describe_bare(kind: Kind, ending: Str) -> Text {
+  kind.alternatives.map(terms => describe_terms(terms) + ending).join(" or ")
 }
 
 pub fn describe_condition(condition: [Trigger]) -> Text {
   triggers = condition.map(trigger => {
     if trigger.needs_both {
-      "two {describe_bare(trigger.kind, "cards")}"
+      "two {describe_bare(trigger.kind, "s")}"
     } else {
       describe_one(trigger.kind)
     }
@@ -245,8 +248,8 @@ pub fn describe_condition(condition: [Trigger]) -> Text {
 pub fn describe_action(action: Action) -> Text {
   match action.pick {
     :whichever => "play {describe_one(action.kind)}"
-    :lowest => "play the lowest {describe_bare(action.kind, "card")}"
-    :highest => "play the highest {describe_bare(action.kind, "card")}"
+    :lowest => "play the lowest {describe_bare(action.kind, "")}"
+    :highest => "play the highest {describe_bare(action.kind, "")}"
   }
 }
 

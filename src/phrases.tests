@@ -8,22 +8,16 @@ test "a phrase is read as its player meant it" {
   (phrase, expected) = each(
     ("after two red ones play their lowest card", "after two red cards, play the lowest card"),
     ("has to play their lowest card after two reds", "after two red cards, play the lowest card"),
-    ("After a Heart, must play an odd card.", "after a heart card, play an odd card"),
-    ("always plays the biggest spade", "after any card, play the highest spade card"),
-    ("after 8s play not red", "after an 8 card, play a non-red card"),
+    ("After a Heart, must play an odd card.", "after a heart, play an odd card"),
+    ("always plays the biggest spade", "after any card, play the highest spade"),
+    ("after 8s play not red", "after an 8, play a non-red card"),
     ("after red and even play over 7", "after a red even card, play an above-7 card"),
     (
       "after two cards of the same colour play a different suit",
       "after two same-color cards, play a non-same-suit card",
     ),
-    (
-      "after two hearts or spades play low",
-      "after two heart cards or spade cards, play a low card",
-    ),
-    (
-      "after two hearts or a spade play low",
-      "after two heart cards or a spade card, play a low card",
-    ),
+    ("after two hearts or spades play low", "after two hearts or spades, play a low card"),
+    ("after two hearts or a spade play low", "after two hearts or a spade, play a low card"),
   )
   expect reading(phrase) == expected
 }

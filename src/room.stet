@@ -204,7 +204,7 @@ fn Room.accuse(edit self, accuser: Size, accused: Size, guess: Habit, now: Monot
   @carry_on(now)
 }
 
-// After a move, ends the game or tells everyone whose turn it is.
+// After a move, ends the game or tells everyone whose turn it is. A bot keeps nobody waiting.
 fn Room.carry_on(edit self, now: MonotonicTime) {
   board = copy @running_game().board
   if @running_game().reveal_habits() is some(habits) {
@@ -219,7 +219,7 @@ fn Room.carry_on(edit self, now: MonotonicTime) {
   for seat in 0..@members.size {
     if seat == board.to_move {
       @look(seat)
-    } else {
+    } else if @members[board.to_move].occupant is :person(_) {
       @tell(seat, narration.waiting_for(@names(), board))
     }
   }

@@ -52,6 +52,7 @@ test "a player is shown their own secrets, and a watcher none" {
       Your habit: after two red cards, play the lowest card.
       Your hand: 1C 2H 3H 4H 5H 6H 7H 8D 9H 10H
       The urge is on you! You must play: 1C
+      You can't match 9D, so you'll draw.
     """
   expect room.told(bob).lines() == [
     "  Pile: [3H 9D]. Cards: ann 10, bob 10. Stock: 20.",
@@ -115,7 +116,7 @@ test "a right accusation replays the telltale turns, and only its victim hears t
   var room = room_under_way()
   room.enter(bob, "accuse ann: has to play her smallest card after two hearts or diamonds")
   expect room.told(cy).lines() == [
-    "* bob accuses ann: after two heart cards or diamond cards, play the lowest card.",
+    "* bob accuses ann: after two hearts or diamonds, play the lowest card.",
     "  AWOOO! ann howls! The habit was: after two red cards, play the lowest card.",
     "  The telltale turns:",
     "    Turn 1: on [3H 9D] ann plays 1C, as the habit demanded",

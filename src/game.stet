@@ -119,6 +119,10 @@ pub fn Game.play(edit self, seat: Size, card: Card) -> Play {
     == old (not @board.is_over()
       and seat == @board.to_move
       and @players[seat].habit.allows(@board.pile, @players[seat].hand, card))
+  claim if succeeds {
+    @board.pile.top == card and @board.pile.under == old @board.pile.top
+  }
+
   claim if fails { identical(self, old self) }
   claim every counted: Card { @copies_of(counted) == old @copies_of(counted) }
 

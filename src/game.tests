@@ -116,3 +116,11 @@ test "a player accuses somebody else, on their own turn, once" {
   _ = game.accuse(1, 0, guess)
   expect game.accuse(1, 0, guess) fails :already_accused
 }
+
+test "a deal gives out each card of the deck once" (deck: [Card; 15]) {
+  habit = parse_habit("after red play black")
+  game = Game.deal(3, 4, 0, deck, [habit, habit, habit, habit])
+  dealt =
+    game.players.flat_map(player => player.hand) + [game.board.pile.under, game.board.pile.top]
+  expect list_cards(dealt + game.stock) == list_cards(deck)
+}

@@ -1,7 +1,8 @@
 // These tests stack the deck, so that they can say exactly what each member is told.
+import ./cards { list_cards }
 import ./commands
 import ./helpers { cards_of }
-import ./phrases { parse_habit }
+import ./phrases { describe, parse_habit }
 
 const ann = 0
 const bob = 1
@@ -242,4 +243,89 @@ test "what the others can look up doesn't show whether a play was forced" {
   }
 
   expect forced.told(bob) == free.told(bob)
+}
+
+type Visitor = Int where 0 <= it <= 3
+
+type Step =
+  | come_or_go(Visitor)
+  | ask_for_bots(Visitor, count: Visitor)
+  | start(Visitor)
+  | try_card(Visitor, position: u8)
+  | accuse(Visitor, accused: Visitor, habit: u8)
+  | look_around(Visitor, subject: Visitor)
+  | let_time_pass(moves: u8)
+
+const visitor_names: List<Name> = ["ann", "bob", "cy", "lion"]
+
+fn Room.has(self, client: ClientId) -> Bool {
+  @members.any(member => member.occupant == :person(client))
+}
+
+// A secret is only ever in a letter to its owner, and is the owner's own.
+fn Room.expect_secrets_kept(edit self) {
+  for letter in @take_mail() {
+    for line in letter.text.lines() {
+      if line.strip_prefix("  Your hand: ") is some(hand) {
+        expect hand == list_cards(@running_game().view(@seat_of(letter.client)).hand)
+      }
+
+      if line.strip_prefix("  Your habit: ") is some(habit) {
+        expect habit == "{describe(@running_game().view(@seat_of(letter.client)).habit)}."
+      }
+
+      if line.contains("Under the dye") { expect @game is none }
+    }
+  }
+}
+
+fn Room.try_line(edit self, client: ClientId, line: Str) {
+  if not @has(client) { return }
+  before = copy self
+  if @enter(client, line) != "" { self = before }  // as the lobby drops a refused change
+  @expect_secrets_kept()
+}
+
+test "whatever people do, each sees only their own secrets, and the game can end" (
+  steps: List<Step>,
+) {
+  var room = stacked_room()
+  for step in steps {
+    match step {
+      :come_or_go(client) => {
+        if room.has(client) {
+          room.leave(client)
+        } else {
+          room.join(client, visitor_names[client]) catch _ {}
+        }
+
+        room.expect_secrets_kept()
+      }
+      :ask_for_bots(client, count) => room.try_line(client, "bots {count}")
+      :start(client) => room.try_line(client, "start")
+      :try_card(client, position) => room.try_line(client, cards.pack[position % 40].text())
+      :accuse(client, accused, habit) => {
+        room.try_line(
+          client,
+          "accuse {visitor_names[accused]} {describe(dealer.catalog[habit % 40])}",
+        )
+      }
+      :look_around(client, subject) => {
+        room.try_line(client, "look")
+        room.try_line(client, "history {visitor_names[subject]}")
+      }
+      :let_time_pass(moves) => room.run_clock(moves % 16)
+    }
+  }
+
+  room.run_clock(500)
+  expect room.game is none
+}
+
+fn Room.run_clock(edit self, max_moves: Int) {
+  for _ in 0..max_moves {
+    if not @is_overdue(Clock.monotonic() + 2m) { return }
+    @move_for_player(Clock.monotonic())
+    @expect_secrets_kept()
+  }
 }

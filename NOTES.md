@@ -11,8 +11,11 @@ SPEC.md is a short brief, so these were decided here. The owner may want them ot
   pile and from every hand. A guess that's broader or narrower than the habit is wrong, even if it
   fits every turn so far.
 - **What does a wrong accusation replay?** The turns that the guessed habit would have forbidden.
-  That tells the table that the accused held some card that obeys the guess, though not which. If
-  there are none, it replays the turns that made the guess look right.
+  If there are none, it replays the turns that made the guess look right. This tells the table that
+  the accused held some card that obeys the guess, so a very narrow guess can find out about one
+  card, at the price of drawing two.
+- **Does a right accusation's replay show which plays were forced?** Yes. Once the habit is known,
+  anyone could work that out from the public turns.
 
 ## Rules that must always hold
 1. I can't play a card that my habit forbids.
@@ -23,3 +26,26 @@ SPEC.md is a short brief, so these were decided here. The owner may want them ot
 5. Nobody is shown my hand, nor my habit until I'm unmasked or the game is over.
 6. No card is lost or made up, and nobody moves out of turn.
 7. Nobody can hold up my game by leaving, going silent or not reading.
+
+## Other rules
+- A guess that can't be read, that names no possible card, or that would never rule out a card is
+  refused, and costs neither cards nor the turn's accusation.
+- Ranks in a phrase are digits, and `7s` there means sevens, not the 7 of spades.
+- If several cards tie for lowest or highest, any of them obeys.
+- The stock has one pack for each player. The first player is picked at random, and no two players
+  have the same habit at once. An unmasked player's new habit is never the one they just had.
+- A right accuser sheds the cards that they got last, face down, and wins if those are all they had.
+- A replay, `history` and `suspect` cover only the turns since the player got their present habit.
+- Those who tie for the fewest cards share the win.
+- Anyone at a table may `start`, or set the bots between games. Somebody who joins during a game
+  watches it, takes one of the six seats, and is dealt into the next.
+- Names are lower-cased, and only have to be unique at their table.
+- An accusation restarts its player's clock. A player who runs out of time has a card picked for
+  them, and then gets 10 seconds a turn until a command of theirs at the table is accepted.
+- A bot takes over from a player who leaves or is disconnected, and keeps their name until the game
+  ends. There's no way to take the seat back. A table closes when its last person leaves.
+- A bot moves after 1.5 seconds, and knows only what a person in its seat would. It doesn't bluff.
+- A line that isn't a command is refused with `!`, and the connection stays open, since people make
+  typos. So is a line of over 300 bytes, or one with a control character. Output lines end in CR LF.
+- After a burst of 40 lines, a client is slowed to 5 a second. It's disconnected after an hour of
+  silence, or if it stops reading and falls 64 KB behind.

@@ -1,0 +1,60 @@
+// Plays whole games against the built server, on real sockets: many full tables at once, with each
+// player making the longest accusation that fits in a line.
+//
+// This starts in an empty folder, with the program's path in PROGRAM and a free port in PORT.
+import exec
+import net
+import settings
+import tasks
+import unix
+import server/listener
+
+const table_count = 40
+const seats = 6
+
+// A real habit's condition, padded out, and an action that's never dealt.
+fn long_accusation(rival: Int) -> Text {
+  "accuse p{rival} after {"red 2 or ".repeat(28)}red play the lowest spade\n"
+}
+
+// Plays one game, and returns how many verdicts the table was given.
+fn play(port: net.Port, table_number: Int, seat: Int) -> Int {
+  socket = net.connect("127.0.0.1", port)
+  var connection = listener.wrap_outgoing(socket.id(), 30s)
+  connection.send("join p{seat} t{table_number}\n")
+  var card = "", has_accused = false, verdicts = 0
+  loop {
+    line = connection.read_line(1000).utf8_lossy()
+    if line.starts_with("!") { panic("refused: {line}") }
+    if line.starts_with("* Game over.") { return verdicts }
+    if line.starts_with("  Wrong!") { verdicts += 1 }
+    if line.starts_with("* p{seat} sits down.") and line.count(",") == seats - 1 {
+      connection.send("start\n")
+    }
+
+    // Each of a prompt's lists of cards is a better choice than the one before.
+    if line.cut_text(": ").1 is some(cards) { card = copy cards.cut(' ').0 }
+    if line.starts_with("  To match ") or line.starts_with("  You can't match ") {
+      connection.send(if has_accused { "{card}\n" } else { long_accusation((seat + 1) % seats) })
+      has_accused = true
+    }
+  }
+}
+
+fn main() {
+  program = Env.get("PROGRAM") else panic("PROGRAM isn't set")
+  port = settings.port("PORT") else panic("PORT isn't set")
+  command = exec.any_program(program, ["--listen", "127.0.0.1:{port}"])
+  :started(server) = exec.start(command, exec.Start { output: :pipe, error: :inherit })
+    else panic("the server didn't start")
+  if Exec.stream(server, :output)?.next() is none { panic("the server didn't start") }
+
+  verdicts = tasks.map_index(table_count * seats, i => play(port, i / seats, i % seats))
+  if verdicts.any(count => count != seats) { panic("a player missed a verdict") }
+
+  // On Windows, :term is a kill.
+  stopped = exec.stop(server, :term, 10s)
+  if stopped is not :exited(0) and Process.system() is not :windows {
+    panic("the server didn't stop cleanly")
+  }
+}

@@ -86,13 +86,6 @@ fn same_meaning_on(a: Habit, b: Habit, pile: Pile) -> Bool {
     every other: Card {
       (a.urge(pile, other) <= a.urge(pile, card)) == (b.urge(pile, other) <= b.urge(pile, card))
     }
-  } by {
-    prove urges_a[card.index()] == a.urge(pile, card)
-    prove urges_b[card.index()] == b.urge(pile, card)
-    prove urges_a[other.index()] == a.urge(pile, other)
-    prove urges_b[other.index()] == b.urge(pile, other)
-    prove (urges_a[other.index()] <= urges_a[card.index()])
-      == (urges_b[other.index()] <= urges_b[card.index()])
   }
 
   true

@@ -1,21 +1,7 @@
 # Notes
 
 ## Open questions about the spec
-SPEC.md is a short brief, so these were decided here. The owner may want them otherwise.
-
-- **What makes one card better to play than another?** Any card may be played, but one that matches
-  neither the suit nor the rank of the top card costs a draw. So a habit hurts when it's sprung, and
-  a bluff has a price.
-- **Do players know their own habit?** Yes, since they couldn't cover it with a fake one otherwise.
-- **What is "the same meaning"?** Two habits mean the same if they allow the same cards, on every
-  pile and from every hand. A guess that's broader or narrower than the habit is wrong, even if it
-  fits every turn so far.
-- **What does a wrong accusation replay?** The turns that the guessed habit would have forbidden.
-  If there are none, it replays the turns that made the guess look right. This tells the table that
-  the accused held some card that obeys the guess, so a very narrow guess can find out about one
-  card, at the price of drawing two.
-- **Does a right accusation's replay show which plays were forced?** Yes. Once the habit is known,
-  anyone could work that out from the public turns.
+None.
 
 ## Rules that must always hold
 1. I can't play a card that my habit forbids.
@@ -23,11 +9,19 @@ SPEC.md is a short brief, so these were decided here. The owner may want them ot
    a card that I can play.
 3. My accusation is right exactly when it means the same as the habit, however I word it.
 4. Nobody else can tell a forced play of mine from a free one, or hears of a play that was refused.
-5. Nobody is shown my hand, nor my habit until I'm unmasked or the game is over.
+5. Nobody is shown my hand, nor my habit until I'm unmasked or the game is over. There is one
+   exception to the secrecy of a hand: the replay of a wrong accusation can give away something that
+   I held on those turns.
 6. No card is lost or made up, and nobody moves out of turn.
 7. Nobody can hold up my game by leaving, going silent or not reading.
 
 ## Other rules
+- Players know their own habit.
+- Two habits mean the same if they allow the same cards, on every pile and from every hand. A guess
+  that's broader or narrower than the habit is wrong, even if it fits every turn so far.
+- A wrong accusation replays the turns that the guessed habit would have forbidden. If there are
+  none, it replays the turns that made the guess look right.
+- A right accusation's replay shows which plays were forced.
 - A guess that can't be read, that names no possible card, or that would never rule out a card is
   refused, and costs neither cards nor the turn's accusation.
 - Ranks in a phrase are digits, and `7s` there means sevens, not the 7 of spades.

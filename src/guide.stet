@@ -50,7 +50,8 @@ fn rules_page() -> Text {
       Right: you shed {accuser_reward} cards. They draw {unmasked_draw}, and get a new habit.
       Wrong: you draw {wrong_guess_draw}.
     Any words will do, if they mean exactly the habit. Either way, everyone sees a
-    replay of the telltale turns.
+    replay of the telltale turns. Hands are secret, with one exception: the replay
+    of a wrong accusation can give away something the accused held on those turns.
 
     Your card is what the next player plays on, so set traps and see who flinches.
     And when you're free, act out a habit that you don't have. Next, type: habits

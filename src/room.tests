@@ -164,6 +164,75 @@ test "an accusation that can't be judged costs nothing" {
   expect room == room_under_way()
 }
 
+const lion = 1
+
+// Lion has played on [5H 9H] and on [7C 2H], and it's ann's turn. He holds only sevens of clubs,
+// which any habit lets him play.
+fn room_with_lion(lions_habit: Str) -> Room {
+  deck = cards_of("2H 3D 4D 5D 6D 7D  7C 7C 7C 7C 7C 7C  5H 9H " + "7C ".repeat(20))
+  phrases: List<Text> = ["after a 10 play even", lions_habit, "after odd play high"]
+  habits = phrases.map(phrase => parse_habit(phrase) catch _ { panic("not a habit") })
+  names: List<Name> = ["ann", "lion"]
+  var room = Room {
+    name: "den",
+    turn_time: 2m,
+    members: List.filled_by(2, client => Member { name: names[client], occupant: :person(client) }),
+    game: Game.deal(2, 6, lion, deck, habits),
+  }
+
+  for (client, card) in [(lion, "7C"), (ann, "2H"), (lion, "7C")] {
+    expect room.enter(client, card) == ""
+  }
+
+  room.mail.clear()
+  room
+}
+
+type Outcome = right | wrong | refused
+
+// Has ann accuse lion, and checks that she pays for a wrong guess and for nothing else.
+fn Room.accuse_lion(edit self, guess: Str) -> Outcome {
+  before = copy self
+  if @enter(ann, "accuse lion {guess}") != "" {
+    expect self == before
+    return :refused
+  }
+
+  is_right = @told(lion).contains("AWOOO!")
+  drawn = @running_game().board.hand_sizes[ann] - before.running_game().board.hand_sizes[ann]
+  expect drawn == if is_right { -3 } else { 2 }
+  if is_right { :right } else { :wrong }
+}
+
+fn outcome_of(lions_habit: Str, guess: Str) -> Outcome {
+  var room = room_with_lion(lions_habit)
+  room.accuse_lion(guess)
+}
+
+const black_after_odd = "after an odd card play a black card"
+
+test outcome_of {
+  brief_habit, "after 2 red cards play the lowest card" => :right
+  brief_habit, "plays lowest after 2 reds"              => :right
+  brief_habit, "after a red 2 play lowest"              => :wrong
+  black_after_odd, "after 1 odd card play 1 black card" => :right
+  black_after_odd, "after 2 odd cards play black"       => :wrong
+  black_after_odd, "after 3 odd cards play black"       => :refused
+  black_after_odd, "after odd play 2 black cards"       => :refused
+}
+
+test "a suspicion tells two hearts from the 2 of hearts" {
+  var room = room_with_lion(brief_habit)
+  room.enter(ann, "suspect lion after 2 hearts play low")
+  expect room.told(ann).lines() == [
+    "  You suspect: after two hearts, play a low card.",
+    "  The turns of lion that would have set it off:",
+    "    Turn 1: on [5H 9H] lion plays 7C and draws",
+  ]
+  room.enter(ann, "suspect lion after a 2 of hearts play low")
+  expect room.told(ann).lines()[2..] == ["    Turn 3: on [7C 2H] lion plays 7C and draws"]
+}
+
 test "a player who runs out of time is played for, and has short turns until they're back" {
   var room = stacked_room()
   now = Clock.monotonic()

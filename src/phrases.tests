@@ -1,3 +1,4 @@
+import ./meaning { same_meaning }
 import ./refusal { Refusal }
 
 fn reading(phrase: Str) -> Text {
@@ -65,4 +66,115 @@ test "the words that a habit is shown in read back as that habit" (
 
 test "no text makes the reader panic" (before: Text, after: Text) {
   _ = reading(each("{before}{after}", "{before} play {after}", "after {before} play {after}"))
+}
+
+// The tests below start from a meaning, and put it into a player's words. So they don't depend on
+// the reader to say what a phrase means.
+
+fn after(take alternatives: List<List<Term>>, needs_both: Bool = false) -> Habit {
+  trigger = Trigger { kind: Kind { alternatives }, needs_both }
+  Habit { condition: [trigger], action: Action { kind: any_card, pick: :lowest } }
+}
+
+fn playing(take alternatives: List<List<Term>>, pick: Pick = :whichever) -> Habit {
+  action = Action { kind: Kind { alternatives }, pick }
+  Habit { condition: [Trigger { kind: any_card }], action }
+}
+
+fn is_refused(phrase: Str) -> Bool {
+  _ = parse_habit(phrase) catch _ { return true }
+  false
+}
+
+// The phrase means that habit, and so do the words that it's shown in.
+fn is_read_as(phrase: Str, meant: Habit) -> Bool {
+  {
+    habit = parse_habit(phrase)
+    (habit == meant or same_meaning(habit, meant)) and parse_habit(describe(habit)) == habit
+  } catch _ {
+    false
+  }
+}
+
+fn is_never_misread(phrase: Str, meant: Habit) -> Bool {
+  is_refused(phrase) or is_read_as(phrase, meant)
+}
+
+fn is_possible(terms: [Term]) -> Bool {
+  pack.any(card => pack.any(other => Kind { alternatives: [terms] }.matches(card, other)))
+}
+
+// A word that's true of some cards, whatever is on the pile.
+type Quality = Term where is_possible([it]) and it.feature is not :higher | :lower
+
+const spade = Term { feature: :suit(:spades) }
+
+test "a number that opens a description counts its cards" (quality: Quality) {
+  cards = "{describe_terms([quality])}s"
+  expect is_read_as("after 1 {cards} play lowest", after([[quality]]))
+  expect is_read_as("plays lowest after 2 {cards}", after([[quality]], needs_both: true))
+  expect is_read_as("always plays a spade or 1 {cards}", playing([[spade], [quality]]))
+  expect is_read_as(
+    "after a spade, or 2 {cards}, play lowest",
+    parse_habit("after a spade or two {cards} play lowest"),
+  )
+
+  expect is_refused("always plays 2 {cards}")
+  for count in [0, 3, 4, 10, 11, 52] {
+    expect is_refused("after {count} {cards} play lowest")
+    expect is_refused("always plays {count} {cards}")
+  }
+}
+
+test "a count is never taken for a rank, wherever it stands" (quality: Quality) {
+  word = describe_term(quality)
+  shape = each(
+    "any # {word} cards",
+    "the # {word} cards",
+    "# cards that are {word}",
+    "# that are {word}",
+    "# of the {word} cards",
+    "# of their {word} cards",
+    "#-{word} cards",
+  )
+  if quality.feature is :rank(_) { return }
+  one = shape.replace("#", "1")
+  expect is_never_misread("after {one} play lowest", after([[quality]]))
+  expect is_never_misread("always plays {one}", playing([[quality]]))
+  expect is_never_misread("always plays the lowest {one}", playing([[quality]], :lowest))
+  expect is_never_misread(
+    "after {shape.replace("#", "2")} play lowest",
+    after([[quality]], needs_both: true),
+  )
+  expect is_refused("after {shape.replace("#", "3")} play lowest")
+}
+
+test "a rank is never taken for a count" (rank: Rank, other: Rank, suit: Suit) {
+  ranked = Term { feature: :rank(rank) }
+  suited = Term { feature: :suit(suit) }
+  colored = Term { feature: if suit.is_red { :red } else { :black } }
+  cases: List<(Text, List<List<Term>>)> = [
+    ("{rank}", [[ranked]]),
+    ("{rank}s", [[ranked]]),
+    ("a {rank} {suit.noun}", [[ranked, suited]]),
+    ("a {describe_term(colored)} {rank}", [[colored, ranked]]),
+    ("{rank}s that are {describe_term(colored)}", [[ranked, colored]]),
+    ("{rank} of {suit.noun}s", [[ranked, suited]]),
+    ("the {rank} of {suit.noun}s", [[ranked, suited]]),
+    ("{rank} or {other}", [[ranked], [Term { feature: :rank(other) }]]),
+    ("odd or {rank} of {suit.noun}s", [[Term { feature: :odd }], [ranked, suited]]),
+  ]
+  for (words, meant) in cases {
+    expect is_read_as("after {words} play lowest", after(meant))
+    expect is_read_as("after two {words} play lowest", after(meant, needs_both: true))
+    expect is_read_as("always plays {words}", playing(meant))
+    expect is_read_as("always plays the lowest {words}", playing(meant, :lowest))
+  }
+
+  // Nor is the first rank of a list or a span.
+  if rank == other { return }
+  for mark in [", ", "-", " to "] {
+    expect is_refused("after {rank}{mark}{other} or 7 play lowest")
+    expect is_refused("after {rank}{mark}{other}s play lowest")
+  }
 }

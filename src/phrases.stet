@@ -5,17 +5,20 @@
 //     trigger   = ["two"] kind
 //     kind      = {["not"] feature} {"or" {["not"] feature}}
 //
-// A word that isn't known is refused, since skipping it could change what the player meant.
+// A word that isn't known is refused, since skipping it could change what the player meant. So is
+// a wording that can be read two ways.
+part ambiguity
+
 import ./cards { Rank, Suit, pack }
 import ./habits { Action, Feature, Habit, Kind, Pick, Term, Trigger }
-import ./refusal { refusal }
+import ./refusal { Refusal, refusal }
 
 const any_card = Kind { alternatives: [[]] }
 
 // Words that only make a phrase read well.
 const fillers: List<Text> = [
   "a", "an", "any", "the", "card", "cards", "one", "ones", "of", "that", "is", "are", "and",
-  "has", "have", "to", "must", "he", "she", "they", "you", "his", "her", "their", "your", "my",
+  "has", "have", "to", "must", "he", "she", "they", "you", "his", "her", "their", "your", "my", ",",
 ]
 
 table simple_feature(word: Str) -> Feature? {
@@ -52,6 +55,7 @@ fn parse_compound(first: Str, second: Str) -> Term? {
   match first {
     "above" | "over" => Term { feature: :above(try parse_rank(second)) }
     "below" | "under" => Term { feature: :below(try parse_rank(second)) }
+    "rank" => Term { feature: :rank(try parse_rank(second)) }
     "same" => Term { feature: try likeness(second) }
     "different" | "another" => Term { feature: try likeness(second), is_negated: true }
     else => none
@@ -119,7 +123,7 @@ fn split_at_or(words: [Text]) -> List<List<Text>> {
 // spades" is one trigger, and "two hearts or a spade" is two.
 fn parse_condition(words: [Text]) -> List<Trigger> {
   var triggers = List<Trigger>()
-  for part in split_at_or(words) {
+  for part in split_at_or(clarify(words, max_count: 2)) {
     if part is [] | ["two"] { fail refusal("Say what the habit comes after.") }
     count = part[0]
     needs_both = count == "two"
@@ -148,7 +152,8 @@ table pick_of(word: Str) -> Pick? {
   else                   => none
 }
 
-fn parse_action(words: [Text]) -> Action {
+fn parse_action(phrase: [Text]) -> Action {
+  words = clarify(phrase, max_count: 1)
   if words.is_empty() { fail refusal("Say what the habit makes them play.") }
   var rest = copy words, pick = Pick.whichever
   if words.find_where(word => not fillers.has(word)) is some(at)
@@ -160,10 +165,23 @@ fn parse_action(words: [Text]) -> Action {
   Action { kind: Kind { alternatives: split_at_or(rest).map(part => parse_terms(part)) }, pick }
 }
 
+fn is_joint(word: Str) -> Bool { word is "or" | "and" | "after" | "play" | "plays" }
+
+// A comma inside a description is kept as a word, since "2, 4s" isn't two 4s. Nor is "2-4s".
 fn words_of(phrase: Str) -> List<Text> {
-  var plain = phrase.lower_ascii()
-  for mark in [",", ".", "-"] { plain = plain.replace(mark, " ") }
-  plain.words().map(word => copy word)
+  var plain = phrase.lower_ascii(), words = List<Text>()
+  for digit in 0..=9 { plain = plain.replace("{digit}-", "{digit},") }
+  for mark in [".", "-"] { plain = plain.replace(mark, " ") }
+  for piece in plain.split(',') {
+    next = piece.words().map(word => copy word)
+    if words is [.., last] and next is [first, ..] and not is_joint(last) and not is_joint(first) {
+      words.push(",")
+    }
+
+    words.append(next)
+  }
+
+  words
 }
 
 pub fn parse_habit(phrase: Str) -> Habit {
@@ -229,8 +247,15 @@ fn describe_one(kind: Kind) -> Text {
   kind.alternatives.map(terms => with_article(describe_terms(terms))).join(" or ")
 }
 
+// With no article before it, the 2 of "2 hearts" would read as a count, so it's "rank-2 hearts".
 fn describe_bare(kind: Kind, ending: Str) -> Text {
-  kind.alternatives.map(terms => describe_terms(terms) + ending).join(" or ")
+  phrases = kind.alternatives.map(terms => {
+    looks_like_count =
+      terms is [first, _, ..] and first.feature is :rank(_) and not first.is_negated
+    "{if looks_like_count { "rank-" } else { "" }}{describe_terms(terms)}{ending}"
+  })
+
+  phrases.join(" or ")
 }
 
 pub fn describe_condition(condition: [Trigger]) -> Text {

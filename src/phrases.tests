@@ -1,4 +1,4 @@
-import ./meaning { same_meaning }
+import ./meaning { never_restricts, same_meaning }
 import ./refusal { Refusal }
 
 fn reading(phrase: Str) -> Text {
@@ -19,6 +19,11 @@ test "a phrase is read as its player meant it" {
     ),
     ("after two hearts or spades play low", "after two hearts or spades, play a low card"),
     ("after two hearts or a spade play low", "after two hearts or a spade, play a low card"),
+    (
+      "after 2 hearts or 1 spade play 1 lowest",
+      "after two hearts or a spade, play the lowest card",
+    ),
+    ("after 2s play the lowest 2 of hearts", "after a 2, play the lowest rank-2 heart"),
   )
   expect reading(phrase) == expected
 }
@@ -43,8 +48,18 @@ test "a phrase that could be misread is refused, with the reason" {
     ("after red play not", "Say what the card is not"),
     ("after hearts and diamonds play red", "No card is all of \"hearts diamonds\""),
     ("after two higher cards play red", "Only two cards show"),
+    ("after 3 red cards play odd", "A count is 1, or 2 in a condition"),
+    ("after 2 cards of the same color play odd", "That number could be a count or a rank"),
+    ("after 1 or 2 red cards play odd", "That number could be a count or a rank"),
+    ("after 1 red and 1 odd card play odd", "That number could be a count or a rank"),
   )
   expect reading(phrase).starts_with(expected)
+}
+
+test "a refusal's example is a wording that works" {
+  doubt = each(Doubt.all)
+  expect ask_to_reword(doubt).reason.contains(example_for(doubt))
+  expect not never_restricts(parse_habit(example_for(doubt)))
 }
 
 const vocabulary: List<Text> = [

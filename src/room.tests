@@ -210,15 +210,26 @@ fn outcome_of(lions_habit: Str, guess: Str) -> Outcome {
 }
 
 const black_after_odd = "after an odd card play a black card"
+const red_after_high = "after a high card play a red card"
+const odd_after_low = "after a low card play an odd card"
 
 test outcome_of {
-  brief_habit, "after 2 red cards play the lowest card" => :right
-  brief_habit, "plays lowest after 2 reds"              => :right
-  brief_habit, "after a red 2 play lowest"              => :wrong
-  black_after_odd, "after 1 odd card play 1 black card" => :right
-  black_after_odd, "after 2 odd cards play black"       => :wrong
-  black_after_odd, "after 3 odd cards play black"       => :refused
-  black_after_odd, "after odd play 2 black cards"       => :refused
+  // Counts in digits
+  brief_habit, "after 2 red cards play the lowest card"                     => :right
+  brief_habit, "plays lowest after 2 reds"                                  => :right
+  brief_habit, "after a red 2 play lowest"                                  => :wrong
+  black_after_odd, "after 1 odd card play 1 black card"                     => :right
+  black_after_odd, "after 2 odd cards play black"                           => :wrong
+  black_after_odd, "after 3 odd cards play black"                           => :refused
+  black_after_odd, "after odd play 2 black cards"                           => :refused
+
+  // A rank and all beyond it
+  red_after_high, "after a 6 or higher play a red card"                     => :right
+  red_after_high, "after 6 and bigger play red"                             => :right
+  red_after_high, "after a red 6 or higher or a black 6 or higher play red" => :right
+  red_after_high, "after a 7 or higher play red"                            => :wrong
+  odd_after_low, "after a 5 or lower play an odd card"                      => :right
+  odd_after_low, "after a lower card or a 5 play odd"                       => :wrong
 }
 
 test "a suspicion tells two hearts from the 2 of hearts" {

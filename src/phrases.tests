@@ -1,4 +1,5 @@
-import ./meaning { never_restricts, same_meaning }
+import ./cards { Pile }
+import ./meaning { never_restricts }
 import ./refusal { Refusal }
 
 fn reading(phrase: Str) -> Text {
@@ -101,11 +102,19 @@ fn is_refused(phrase: Str) -> Bool {
   false
 }
 
+// This is stricter than having the same meaning, and much quicker to test.
+fn agree(a: Habit, b: Habit) -> Bool {
+  a.action.pick == b.action.pick and pack.all(under => pack.all(top => {
+    a.is_triggered(Pile { under, top }) == b.is_triggered(Pile { under, top })
+      and a.action.kind.matches(top, under) == b.action.kind.matches(top, under)
+  }))
+}
+
 // The phrase means that habit, and so do the words that it's shown in.
 fn is_read_as(phrase: Str, meant: Habit) -> Bool {
   {
     habit = parse_habit(phrase)
-    (habit == meant or same_meaning(habit, meant)) and parse_habit(describe(habit)) == habit
+    agree(habit, meant) and parse_habit(describe(habit)) == habit
   } catch _ {
     false
   }
@@ -192,4 +201,80 @@ test "a rank is never taken for a count" (rank: Rank, other: Rank, suit: Suit) {
     expect is_refused("after {rank}{mark}{other} or 7 play lowest")
     expect is_refused("after {rank}{mark}{other}s play lowest")
   }
+}
+
+table Direction | is_up: Bool {
+  higher        | true
+  bigger        | true
+  lower         | false
+  smaller       | false
+}
+
+// An alternative for each rank that passes the test, with the other terms added to each.
+fn ranks_where(test: fn(Rank) -> Bool, terms: [Term] = []) -> List<List<Term>> {
+  var alternatives = List<List<Term>>()
+  for rank in 1..=10 {
+    if test(rank) { alternatives.push([Term { feature: :rank(rank) }] + terms) }
+  }
+
+  alternatives
+}
+
+fn Direction.reaches(self, from: Rank, rank: Rank) -> Bool {
+  if @is_up { rank >= from } else { rank <= from }
+}
+
+test "a rank and a direction are that rank and all beyond it" (from: Rank, way: Direction) {
+  span = ranks_where(rank => way.reaches(from, rank))
+  red_span = ranks_where(rank => way.reaches(from, rank), [Term { feature: :red }])
+  cases: List<(Text, List<List<Term>>)> = [
+    ("{from} or {way.name}", span),
+    ("a {from} and {way.name}", span),
+    ("{from}s, or {way.name}", span),
+    ("a {from}-or-{way.name} card", span),
+    ("a {from} or a {way.name} card", span),
+    ("a red {from} or {way.name}", red_span),
+    ("a {from} or {way.name} red card", red_span),
+    ("a {from} or a {way.name} card or a spade", span + [[spade]]),
+  ]
+  for (words, meant) in cases {
+    expect is_read_as("after {words} play lowest", after(meant))
+    expect is_read_as("always plays {words}", playing(meant))
+  }
+
+  expect is_read_as("after 2 {from}s or {way.name} play lowest", after(span, needs_both: true))
+  expect is_read_as("always plays the lowest {from} or {way.name}", playing(span, :lowest))
+}
+
+test "a direction after a rank is never taken to mean the pile" (from: Rank, way: Direction) {
+  span = ranks_where(rank => way.reaches(from, rank))
+  outside = ranks_where(rank => not way.reaches(from, rank))
+  cases: List<(Text, List<List<Term>>)> = [
+    ("a {from} card or {way.name}", span),
+    ("a {from} or any {way.name} card", span),
+    ("a {from} or a card that is {way.name}", span),
+    ("a {from} or a {way.name} spade", ranks_where(rank => way.reaches(from, rank), [spade])),
+    ("a {from} of spades or {way.name}", ranks_where(rank => way.reaches(from, rank), [spade])),
+    ("not a {from} and {way.name}", outside),
+    ("a non-{from} or {way.name}", outside),
+    (
+      "{if way.is_up { "over" } else { "under" }} {from} and {way.name}",
+      ranks_where(rank => way.reaches(from, rank) and rank != from),
+    ),
+  ]
+  for (words, meant) in cases {
+    expect is_never_misread("after {words} play lowest", after(meant))
+    expect is_never_misread("always plays {words}", playing(meant))
+  }
+}
+
+test "elsewhere a direction compares with the pile" (rank: Rank, way: Direction) {
+  ranked = Term { feature: :rank(rank) }
+  compared = Term { feature: if way.is_up { :higher } else { :lower } }
+  expect is_read_as("always plays a {way.name} card or a {rank}", playing([[compared], [ranked]]))
+  expect is_read_as("after a spade or {way.name} play lowest", after([[spade], [compared]]))
+
+  var either = after([[ranked]], needs_both: true)
+  either.condition.append(after([[compared]]).condition)
+  expect is_read_as("after two {rank}s or a {way.name} card play lowest", either)
 }

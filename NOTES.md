@@ -26,7 +26,7 @@ None.
   refused, and costs neither cards nor the turn's accusation.
 - Ranks in a phrase are digits, and `7s` there means sevens, not the 7 of spades.
 - After "two", "lowest" or "highest", a rank with more words after it is shown as in `rank-2 hearts`,
-  so that it can't be taken for a count.
+  so that it can't be taken for a count. `6 or higher` is shown as `above-5`.
 - If several cards tie for lowest or highest, any of them obeys.
 - The stock has one pack for each player. The first player is picked at random, and no two players
   have the same habit at once. An unmasked player's new habit is never the one they just had.

@@ -2,16 +2,18 @@
 // into the grammar's words, or refused with a wording that works.
 part of phrases
 
-type Doubt = bad_count | count_or_rank
+type Doubt = bad_count | count_or_rank | span_or_pile
 
 table problem_of(doubt: Doubt) -> Str {
   :bad_count     => "A count is 1, or 2 in a condition. For a rank, put \"a\" first."
   :count_or_rank => "That number could be a count or a rank."
+  :span_or_pile  => "There, higher or lower could compare with the rank or with the pile."
 }
 
 table example_for(doubt: Doubt) -> Str {
   :bad_count     => "after 2 red cards, play a 7 of hearts"
   :count_or_rank => "after two red cards, play a red 2"
+  :span_or_pile  => "after a red 6 or higher, play a lower card or a 5"
 }
 
 fn ask_to_reword(doubt: Doubt) -> Refusal {
@@ -22,8 +24,10 @@ fn is_describing(word: Str) -> Bool {
   parse_feature(word) is not none
     or pick_of(word) is not none
     or word is "not" | "non" | "rank" | "same" | "different" | "another"
-    or word is "above" | "over" | "below" | "under"
+    or is_bound(word)
 }
+
+fn is_bound(word: Str) -> Bool { word is "above" | "over" | "below" | "under" }
 
 // Whether a description begins after these words.
 fn is_opening(before: [Text]) -> Bool { before is [] | [.., "or"] }
@@ -39,9 +43,8 @@ fn can_precede_count(before: [Text]) -> Bool {
 
 // Whether these words could be what the number counts. A bare rank can't, as in the list "1, 3".
 fn can_follow_count(number: Int, after: [Text]) -> Bool {
-  match after {
+  match after.filter(word => word != ",") {
     [] => false
-    [",", ..] => can_follow_count(number, after[1..])
     ["of", word, ..] => parse_feature(word) is not some(:suit(_))
     ["cards" | "ones", ..] | ["that", "are", ..] => true
     ["card" | "that", ..] => number == 1
@@ -66,7 +69,63 @@ fn spell_count(words: [Text], at: Size, max_count: Int) -> Text {
   if number == 1 { "one" } else { "two" }
 }
 
+// The ranks from one up, or from one down, and how many words said so.
+data Span { from: Rank, is_up: Bool, word_count: Size }
+
+// Reads "6 or higher", "6 and higher" or "6 or a higher card" from the front of the words. Neither
+// "6s or a higher card" nor "6 or a higher spade" need be a span.
+fn span_at(words: [Text]) -> Span? {
+  (rank, direction, word_count) = match words {
+    [rank, "or", "a", direction, ..] => {
+      rest = words[4..]
+      ends_there = without_fillers(rest) is [] | ["or", ..]
+      if parse_rank(rank) is none or not ends_there { return none }
+      (rank, direction, 4)
+    }
+    [rank, "or" | "and", direction, ..] => (rank, direction, 3)
+    else => return none
+  }
+
+  :rank(from) = try parse_feature(rank) else return none
+  way = try parse_feature(direction)
+  if way is :higher | :lower { Span { from, is_up: way is :higher, word_count } } else { none }
+}
+
+fn Span.words(self) -> List<Text> {
+  bound = Rank.of(if @is_up { @from - 1 } else { @from + 1 }) else return ["card"]
+  [if @is_up { "above" } else { "below" }, "{bound}"]
+}
+
+fn spell_spans(words: [Text]) -> List<Text> {
+  var spelled = List<Text>(), at = 0
+  while at < words.size {
+    if span_at(words[at..]) is some(span) {
+      // In "non-6 or higher" and "above 6 or higher", the word before has a claim on the rank too.
+      if without_fillers(spelled) is [.., last] and (last is "not" | "non" or is_bound(last)) {
+        fail ask_to_reword(:span_or_pile)
+      }
+
+      spelled.append(span.words())
+      at += span.word_count
+    } else {
+      spelled.push(words[at])
+      at += 1
+    }
+  }
+
+  spelled
+}
+
 // Puts the words of one condition or one action into the grammar's.
 fn clarify(words: [Text], max_count: Int) -> List<Text> {
-  List.filled_by(words.size, at => spell_count(words, at, max_count))
+  spell_spans(List.filled_by(words.size, at => spell_count(words, at, max_count)))
+}
+
+// Checks two alternatives of one kind that stand on each side of an "or".
+fn check_or(left: [Term], right: [Term]) {
+  // These look like a span, and would be shown as one: "a 6 card or any higher card".
+  if left.any(term => term.feature is :rank(_))
+      and right is [Term { feature: :higher | :lower, is_negated: false }, ..] {
+    fail ask_to_reword(:span_or_pile)
+  }
 }

@@ -140,6 +140,7 @@ fn parse_condition(words: [Text]) -> List<Trigger> {
       fail refusal("Only two cards show, so just the top one can be higher or lower.")
     }
 
+    if trigger.kind.alternatives is [.., previous] { check_or(previous, terms) }
     trigger.kind.alternatives.push(terms)
   }
 
@@ -162,7 +163,9 @@ fn parse_action(phrase: [Text]) -> Action {
     rest = copy words[at + 1..]
   }
 
-  Action { kind: Kind { alternatives: split_at_or(rest).map(part => parse_terms(part)) }, pick }
+  alternatives = split_at_or(rest).map(part => parse_terms(part))
+  for at in 1..alternatives.size { check_or(alternatives[at - 1], alternatives[at]) }
+  Action { kind: Kind { alternatives }, pick }
 }
 
 fn is_joint(word: Str) -> Bool { word is "or" | "and" | "after" | "play" | "plays" }

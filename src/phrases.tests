@@ -24,6 +24,7 @@ test "a phrase is read as its player meant it" {
       "after 2 hearts or 1 spade play 1 lowest",
       "after two hearts or a spade, play the lowest card",
     ),
+    ("after a red 6 or higher play 5 and lower", "after a red above-5 card, play a below-6 card"),
     ("after 2s play the lowest 2 of hearts", "after a 2, play the lowest rank-2 heart"),
   )
   expect reading(phrase) == expected

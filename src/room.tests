@@ -232,6 +232,13 @@ test outcome_of {
   odd_after_low, "after a lower card or a 5 play odd"                       => :wrong
 }
 
+test "a not that could reach past an or is refused, and can be reworded on the same turn" {
+  var room = room_with_lion("after an even card play a red card")
+  expect room.accuse_lion("after an even card play a card that is not a club or a spade")
+    == :refused
+  expect room.accuse_lion("after an even card play not a club and not a spade") == :right
+}
+
 test "a suspicion tells two hearts from the 2 of hearts" {
   var room = room_with_lion(brief_habit)
   room.enter(ann, "suspect lion after 2 hearts play low")

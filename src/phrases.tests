@@ -279,3 +279,46 @@ test "elsewhere a direction compares with the pile" (rank: Rank, way: Direction)
   either.condition.append(after([[compared]]).condition)
   expect is_read_as("after two {rank}s or a {way.name} card play lowest", either)
 }
+
+fn opposite(term: Term) -> Term { Term { ..term, is_negated: not term.is_negated } }
+
+test "a not is refused if it could cover more than one word" (a: Feature, b: Feature) {
+  first = describe_feature(a)
+  second = describe_feature(b)
+  words = each(
+    "not {first} or {second}",
+    "a card that is not a {first} or a {second}",
+    "a not {first} card or a {second} card",
+    "odd and not {first}, or {second}",
+    "not {first} or not {second}",
+    "not {first} and {second}",
+    "not {first}, {second}",
+    "a card that is not a {first} {second} card",
+  )
+  expect is_refused("after {words} play lowest") and is_refused("plays lowest after two {words}")
+  expect is_refused("always plays {words}") and is_refused("always plays the lowest {words}")
+}
+
+test "a not that can only cover one word is read" (first: Quality, second: Quality) {
+  if first == second or first.is_negated or second.is_negated { return }
+  x = describe_term(first)
+  y = describe_term(second)
+  cases: List<(Text, List<List<Term>>)> = [
+    ("not a {x} and not a {y}", [[opposite(first), opposite(second)]]),
+    ("a {x} card that is not {y}", [[first, opposite(second)]]),
+    ("a card that is not {x} and is a {y}", [[opposite(first), second]]),
+    ("a not {x} {y} card", [[opposite(first), second]]),
+    ("non-{x} {y}", [[opposite(first), second]]),
+    ("non-{x} or {y}", [[opposite(first)], [second]]),
+    ("{x} or not {y}", [[first], [opposite(second)]]),
+  ]
+  for (words, meant) in cases {
+    if not meant.all(terms => is_possible(terms)) { continue }
+    expect is_read_as("after {words} play lowest", after(meant))
+    expect is_read_as("always plays {words}", playing(meant))
+  }
+
+  // The "or" is in the other half of the habit.
+  expect not is_refused("after not red play {x} or {y}")
+  expect not is_refused("plays not red after {x} or {y}")
+}

@@ -2,18 +2,20 @@
 // into the grammar's words, or refused with a wording that works.
 part of phrases
 
-type Doubt = bad_count | count_or_rank | span_or_pile
+type Doubt = bad_count | count_or_rank | span_or_pile | reach_of_not
 
 table problem_of(doubt: Doubt) -> Str {
   :bad_count     => "A count is 1, or 2 in a condition. For a rank, put \"a\" first."
   :count_or_rank => "That number could be a count or a rank."
   :span_or_pile  => "There, higher or lower could compare with the rank or with the pile."
+  :reach_of_not  => "A not could cover one word or more. Give each word its own, or use non-."
 }
 
 table example_for(doubt: Doubt) -> Str {
   :bad_count     => "after 2 red cards, play a 7 of hearts"
   :count_or_rank => "after two red cards, play a red 2"
   :span_or_pile  => "after a red 6 or higher, play a lower card or a 5"
+  :reach_of_not  => "after a non-red card or a 7, play not a club and not a spade"
 }
 
 fn ask_to_reword(doubt: Doubt) -> Refusal {
@@ -35,8 +37,8 @@ fn is_opening(before: [Text]) -> Bool { before is [] | [.., "or"] }
 // Whether a count could come after these words, as in "any 2 reds" but not in "a 2" or "red 2".
 fn can_precede_count(before: [Text]) -> Bool {
   match before {
+    [.., "a" | "an" | "one"] | [.., "a" | "an", "not"] => false
     [] | [.., "or" | "not"] => true
-    [.., "a" | "an" | "one"] => false
     [.., word] => fillers.has(word) or pick_of(word) is not none
   }
 }
@@ -116,8 +118,33 @@ fn spell_spans(words: [Text]) -> List<Text> {
   spelled
 }
 
+// Whether the word is the one that makes a term, as "5" is in "above 5" and "suit" in "same suit".
+fn is_term(word: Str) -> Bool {
+  parse_feature(word) is not none or likeness(word) is not none
+}
+
+// Whether the "not" between these words could cover more than one term, as in "not a club or a
+// spade", "not clubs and spades" or "not a red 2". It can't in "a not red 2".
+fn has_unclear_reach(before: [Text], after: [Text]) -> Bool {
+  if after.has("or") { return true }
+  if before is [.., "a" | "an"] { return false }
+  var terms = 0
+  for at, word in after {
+    if after[at..] is ["not" | "non", ..] | ["and", "is" | "are", ..] { break }
+    if is_term(word) { terms += 1 }
+  }
+
+  terms > 1
+}
+
 // Puts the words of one condition or one action into the grammar's.
 fn clarify(words: [Text], max_count: Int) -> List<Text> {
+  for at, word in words {
+    if word == "not" and has_unclear_reach(words[..at], words[at + 1..]) {
+      fail ask_to_reword(:reach_of_not)
+    }
+  }
+
   spell_spans(List.filled_by(words.size, at => spell_count(words, at, max_count)))
 }
 

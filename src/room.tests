@@ -239,6 +239,13 @@ test "a not that could reach past an or is refused, and can be reworded on the s
   expect room.accuse_lion("after an even card play not a club and not a spade") == :right
 }
 
+test "a word that's said twice of one card is refused, and can be reworded on the same turn" {
+  var room = room_with_lion("after two red cards play an even card")
+  expect room.accuse_lion("after red, red play an even card") == :refused
+  expect room.accuse_lion("after red and red play even") == :refused
+  expect room.accuse_lion("after two red cards play even") == :right
+}
+
 test "a suspicion tells two hearts from the 2 of hearts" {
   var room = room_with_lion(brief_habit)
   room.enter(ann, "suspect lion after 2 hearts play low")

@@ -322,3 +322,35 @@ test "a not that can only cover one word is read" (first: Quality, second: Quali
   expect not is_refused("after not red play {x} or {y}")
   expect not is_refused("plays not red after {x} or {y}")
 }
+
+test "two cards that are named in a row are never read as one" (first: Quality, second: Quality) {
+  x = describe_term(first)
+  y = describe_term(second)
+  cases: List<Text> = [
+    "{x} {x}",
+    "{x}, {x}",
+    "{x} and {x}",
+    "a {x} {y} {x} card",
+    "a spade or a {x} card that is {x}",
+    "a {x}, a {y}",
+    "a {x} card, a {y} card",
+    "a {x} card and a {y} card",
+    "one {x} and one {y}",
+    "1 {x} card, 1 {y} card",
+  ]
+  for words in cases {
+    expect is_refused("after {words} play lowest") and is_refused("always plays {words}")
+  }
+}
+
+test "a word may come again where it's about another card" (quality: Quality) {
+  word = describe_term(quality)
+  expect is_read_as("after a {word} or a {word} play lowest", after([[quality]]))
+  expect not is_refused("after a {word} play a {word}")
+
+  // The count leaves no doubt here.
+  expect is_read_as(
+    "after two {describe_terms([quality])}s, {word} and {word}, play lowest",
+    after([[quality]], needs_both: true),
+  )
+}

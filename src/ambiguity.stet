@@ -2,20 +2,22 @@
 // into the grammar's words, or refused with a wording that works.
 part of phrases
 
-type Doubt = bad_count | count_or_rank | span_or_pile | reach_of_not
+type Doubt = bad_count | count_or_rank | span_or_pile | reach_of_not | one_card_or_two
 
 table problem_of(doubt: Doubt) -> Str {
-  :bad_count     => "A count is 1, or 2 in a condition. For a rank, put \"a\" first."
-  :count_or_rank => "That number could be a count or a rank."
-  :span_or_pile  => "There, higher or lower could compare with the rank or with the pile."
-  :reach_of_not  => "A not could cover one word or more. Give each word its own, or use non-."
+  :bad_count       => "A count is 1, or 2 in a condition. For a rank, put \"a\" first."
+  :count_or_rank   => "That number could be a count or a rank."
+  :span_or_pile    => "There, higher or lower could compare with the rank or with the pile."
+  :reach_of_not    => "A not could cover one word or more. Give each word its own, or use non-."
+  :one_card_or_two => "That could be one card or two. Count them, and say each word once."
 }
 
 table example_for(doubt: Doubt) -> Str {
-  :bad_count     => "after 2 red cards, play a 7 of hearts"
-  :count_or_rank => "after two red cards, play a red 2"
-  :span_or_pile  => "after a red 6 or higher, play a lower card or a 5"
-  :reach_of_not  => "after a non-red card or a 7, play not a club and not a spade"
+  :bad_count       => "after 2 red cards, play a 7 of hearts"
+  :count_or_rank   => "after two red cards, play a red 2"
+  :span_or_pile    => "after a red 6 or higher, play a lower card or a 5"
+  :reach_of_not    => "after a non-red card or a 7, play not a club and not a spade"
+  :one_card_or_two => "after two red cards, play a red even card"
 }
 
 fn ask_to_reword(doubt: Doubt) -> Refusal {
@@ -146,6 +148,29 @@ fn clarify(words: [Text], max_count: Int) -> List<Text> {
   }
 
   spell_spans(List.filled_by(words.size, at => spell_count(words, at, max_count)))
+}
+
+// Whether the description starts on another card, as in "a heart, a 7" or "one red and one even".
+fn names_another_card(words: [Text]) -> Bool {
+  for at in 1..words.size {
+    is_fresh_start = match words[at - 1..] {
+      ["and" | ",", "a" | "an" | "one", next, ..] | ["card", "a" | "an", next, ..] =>
+        is_describing(next)
+      [last, "a" | "an", next, ..] => is_term(last) and is_describing(next)
+      else => false
+    }
+
+    if is_fresh_start and words[..at].any(word => is_term(word)) { return true }
+  }
+
+  false
+}
+
+// Nobody says "red, red" of one card.
+fn check_one_card(terms: [Term]) {
+  for at, term in terms {
+    if terms[..at].has(term) { fail ask_to_reword(:one_card_or_two) }
+  }
 }
 
 // Checks two alternatives of one kind that stand on each side of an "or".

@@ -97,6 +97,8 @@ fn parse_terms(phrase: [Text]) -> List<Term> {
     fail refusal("Describe one card, as in \"a red even card\", or say \"two red cards\".")
   }
 
+  if names_another_card(phrase) { fail ask_to_reword(:one_card_or_two) }
+
   // This is nearly always "and" where "or" was meant, and shouldn't cost the player a penalty.
   kind = Kind { alternatives: [terms] }
   if not pack.any(card => pack.any(other => kind.matches(card, other))) {
@@ -140,6 +142,7 @@ fn parse_condition(words: [Text]) -> List<Trigger> {
       fail refusal("Only two cards show, so just the top one can be higher or lower.")
     }
 
+    if not trigger.needs_both { check_one_card(terms) }
     if trigger.kind.alternatives is [.., previous] { check_or(previous, terms) }
     trigger.kind.alternatives.push(terms)
   }
@@ -164,6 +167,7 @@ fn parse_action(phrase: [Text]) -> Action {
   }
 
   alternatives = split_at_or(rest).map(part => parse_terms(part))
+  for terms in alternatives { check_one_card(terms) }
   for at in 1..alternatives.size { check_or(alternatives[at - 1], alternatives[at]) }
   Action { kind: Kind { alternatives }, pick }
 }

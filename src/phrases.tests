@@ -25,6 +25,7 @@ test "a phrase is read as its player meant it" {
       "after two hearts or a spade, play the lowest card",
     ),
     ("after a red 6 or higher play 5 and lower", "after a red above-5 card, play a below-6 card"),
+    ("after a red one above 5 play odd", "after a red above-5 card, play an odd card"),
     ("after 2s play the lowest 2 of hearts", "after a 2, play the lowest rank-2 heart"),
   )
   expect reading(phrase) == expected
@@ -50,6 +51,7 @@ test "a phrase that could be misread is refused, with the reason" {
     ("after red play not", "Say what the card is not"),
     ("after hearts and diamonds play red", "No card is all of \"hearts diamonds\""),
     ("after two higher cards play red", "Only two cards show"),
+    ("after a high card that is big play odd", "That could be one card or two"),
     ("after 3 red cards play odd", "A count is 1, or 2 in a condition"),
     ("after 2 cards of the same color play odd", "That number could be a count or a rank"),
     ("after 1 or 2 red cards play odd", "That number could be a count or a rank"),

@@ -230,6 +230,13 @@ test outcome_of {
   red_after_high, "after a 7 or higher play red"                            => :wrong
   odd_after_low, "after a 5 or lower play an odd card"                      => :right
   odd_after_low, "after a lower card or a 5 play odd"                       => :wrong
+
+  // A word that could cover both sides of an "or"
+  black_after_odd, "after a red or black odd card play black"               => :refused
+  black_after_odd, "after a red odd card or a black odd card play black"    => :right
+  brief_habit, "after two cards that are a heart or a diamond play lowest"  => :refused
+  brief_habit, "after two cards that are hearts or diamonds play lowest"    => :right
+  brief_habit, "after two reds play the lowest card or an even card"        => :refused
 }
 
 test "a not that could reach past an or is refused, and can be reworded on the same turn" {

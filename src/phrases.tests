@@ -356,3 +356,78 @@ test "a word may come again where it's about another card" (quality: Quality) {
     after([[quality]], needs_both: true),
   )
 }
+
+// Two words that a player might join with "or", and then say one more thing of both.
+const choices: List<(Feature, Feature)> = [
+  (:red, :black),
+  (:even, :odd),
+  (:low, :high),
+  (:suit(:hearts), :suit(:spades)),
+  (:rank(2), :rank(8)),
+  (:below(4), :rank(8)),
+]
+
+test "a word that's said of both sides of an or is never read of only one" (shared: Quality) {
+  (a, b) = each(choices)
+  meant: List<List<Term>> = [[shared, Term { feature: a }], [shared, Term { feature: b }]]
+  if not meant.all(terms => is_possible(terms)) { return }
+  x = describe_feature(a)
+  y = describe_feature(b)
+  both = describe_term(shared)
+  cases: List<Text> = [
+    "a {both} {x} or {y} card",
+    "a {x} or {y} {both} card",
+    "a {x} or a {y} that is {both}",
+    "a {both} card that is a {x} or a {y}",
+  ]
+  for words in cases {
+    expect is_never_misread("after {words} play lowest", after(meant))
+    expect is_never_misread("after two {words} play lowest", after(meant, needs_both: true))
+    expect is_never_misread("always plays {words}", playing(meant))
+    expect is_never_misread("always plays the lowest of {words}", playing(meant, :lowest))
+  }
+
+  // It can always be said in full.
+  if shared.feature == a or shared.feature == b { return }
+  expect is_read_as("after a {both} {x} or a {both} {y} play lowest", after(meant))
+  expect is_read_as(
+    "always plays the lowest of a {x} {both} or a {y} {both}",
+    playing(meant, :lowest),
+  )
+}
+
+test "a list, a count or a pick never covers more or less than was meant" (a: Quality, b: Quality) {
+  x = describe_term(a)
+  y = describe_term(b)
+  expect is_never_misread("after a {x}, {y} or spade play lowest", after([[a], [b], [spade]]))
+  expect is_never_misread(
+    "after two cards that are a {x} or a {y} play lowest",
+    after([[a], [b]], needs_both: true),
+  )
+  expect is_read_as(
+    "always plays the lowest card that is a {x} or a {y}",
+    playing([[a], [b]], :lowest),
+  )
+
+  // No habit picks from only some of the cards that it allows.
+  expect is_refused("always plays the lowest {x} or a {y}")
+  expect is_refused("always plays the highest card or {y}")
+  expect is_refused("after two {x}s or the 7 of spades play lowest")
+}
+
+test "an or with only one reading is read" {
+  phrase = each(
+    "a red heart or diamond",
+    "a red heart or spade",
+    "a red 2 or a 4",
+    "a red card or black 7",
+    "red or 2 of hearts",
+    "red or red 2",
+    "a red, even card or a spade",
+    "two red cards, hearts or diamonds",
+    "two cards of the same suit or the same rank",
+    "two cards that are red or a 7",
+  )
+  habit = parse_habit("after {phrase} play lowest")
+  expect parse_habit(describe(habit)) == habit
+}

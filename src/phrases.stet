@@ -9,7 +9,7 @@
 // a wording that can be read two ways.
 part ambiguity
 
-import ./cards { Rank, Suit, pack }
+import ./cards { Card, Rank, Suit, pack }
 import ./habits { Action, Feature, Habit, Kind, Pick, Term, Trigger }
 import ./refusal { Refusal, refusal }
 
@@ -64,6 +64,16 @@ fn parse_compound(first: Str, second: Str) -> Term? {
 
 fn without_fillers(words: [Text]) -> List<Text> { words.filter(word => not fillers.has(word)) }
 
+// Whether the test is true of some card, compared with some other.
+fn any_cards(test: fn(Card, Card) -> Bool) -> Bool {
+  pack.any(card => pack.any(other => test(card, other)))
+}
+
+fn is_possible(terms: [Term]) -> Bool {
+  kind = Kind { alternatives: [terms] }
+  any_cards((card, other) => kind.matches(card, other))
+}
+
 fn parse_terms(phrase: [Text]) -> List<Term> {
   words = without_fillers(phrase)
   var terms = List<Term>(), is_negated = false, at = 0
@@ -100,8 +110,7 @@ fn parse_terms(phrase: [Text]) -> List<Term> {
   if names_another_card(phrase) { fail ask_to_reword(:one_card_or_two) }
 
   // This is nearly always "and" where "or" was meant, and shouldn't cost the player a penalty.
-  kind = Kind { alternatives: [terms] }
-  if not pack.any(card => pack.any(other => kind.matches(card, other))) {
+  if not is_possible(terms) {
     fail refusal("No card is all of \"{words.join(" ")}\". Did you mean \"or\"?")
   }
 
@@ -124,27 +133,27 @@ fn split_at_or(words: [Text]) -> List<List<Text>> {
 // "Two" covers each alternative up to the next that has a count of its own, so "two hearts or
 // spades" is one trigger, and "two hearts or a spade" is two.
 fn parse_condition(words: [Text]) -> List<Trigger> {
-  var triggers = List<Trigger>()
+  var triggers = List<Trigger>(), sides = List<Side>()  // The sides are the last trigger's.
   for part in split_at_or(clarify(words, max_count: 2)) {
     if part is [] | ["two"] { fail refusal("Say what the habit comes after.") }
-    count = part[0]
-    needs_both = count == "two"
-    terms = parse_terms(if needs_both { part[1..] } else { part })
-    is_new = triggers.is_empty()
-      or needs_both
-      or (count is "a" | "an" | "any" | "one" and triggers[triggers.size - 1].needs_both)
-    if is_new {
+    needs_both = part[0] == "two"
+    side = read_side(if needs_both { part[1..] } else { part })
+    follows_two = triggers is [.., last] and last.needs_both
+    if follows_two { check_reach_of_two(sides, part) }
+    if triggers.is_empty() or needs_both or (follows_two and starts_with_article(part)) {
       triggers.push(Trigger { kind: Kind { alternatives: [] }, needs_both })
+      sides.clear()
     }
 
     edit trigger = triggers[triggers.size - 1]
-    if trigger.needs_both and terms.any(term => term.feature is :higher | :lower) {
+    if trigger.needs_both and side.terms.any(term => term.feature is :higher | :lower) {
       fail refusal("Only two cards show, so just the top one can be higher or lower.")
     }
 
-    if not trigger.needs_both { check_one_card(terms) }
-    if trigger.kind.alternatives is [.., previous] { check_or(previous, terms) }
-    trigger.kind.alternatives.push(terms)
+    if not trigger.needs_both { check_one_card(side.terms) }
+    if sides is [.., previous] { check_or(previous, side, is_bare: trigger.needs_both) }
+    trigger.kind.alternatives.push(side.terms)
+    sides.push(side)
   }
 
   triggers
@@ -166,10 +175,15 @@ fn parse_action(phrase: [Text]) -> Action {
     rest = copy words[at + 1..]
   }
 
-  alternatives = split_at_or(rest).map(part => parse_terms(part))
-  for terms in alternatives { check_one_card(terms) }
-  for at in 1..alternatives.size { check_or(alternatives[at - 1], alternatives[at]) }
-  Action { kind: Kind { alternatives }, pick }
+  sides = split_at_or(rest).map(part => read_side(part))
+  is_picked = pick is not :whichever
+  if is_picked { check_reach_of_pick(sides) }
+  for at, side in sides {
+    check_one_card(side.terms)
+    if at > 0 { check_or(sides[at - 1], side, is_bare: is_picked) }
+  }
+
+  Action { kind: Kind { alternatives: sides.map(side => side.terms) }, pick }
 }
 
 fn is_joint(word: Str) -> Bool { word is "or" | "and" | "after" | "play" | "plays" }

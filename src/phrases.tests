@@ -127,12 +127,12 @@ fn is_never_misread(phrase: Str, meant: Habit) -> Bool {
   is_refused(phrase) or is_read_as(phrase, meant)
 }
 
-fn is_possible(terms: [Term]) -> Bool {
+fn fits_some_card(terms: [Term]) -> Bool {
   pack.any(card => pack.any(other => Kind { alternatives: [terms] }.matches(card, other)))
 }
 
 // A word that's true of some cards, whatever is on the pile.
-type Quality = Term where is_possible([it]) and it.feature is not :higher | :lower
+type Quality = Term where fits_some_card([it]) and it.feature is not :higher | :lower
 
 const spade = Term { feature: :suit(:spades) }
 
@@ -315,7 +315,7 @@ test "a not that can only cover one word is read" (first: Quality, second: Quali
     ("{x} or not {y}", [[first], [opposite(second)]]),
   ]
   for (words, meant) in cases {
-    if not meant.all(terms => is_possible(terms)) { continue }
+    if not meant.all(terms => fits_some_card(terms)) { continue }
     expect is_read_as("after {words} play lowest", after(meant))
     expect is_read_as("always plays {words}", playing(meant))
   }
@@ -370,7 +370,7 @@ const choices: List<(Feature, Feature)> = [
 test "a word that's said of both sides of an or is never read of only one" (shared: Quality) {
   (a, b) = each(choices)
   meant: List<List<Term>> = [[shared, Term { feature: a }], [shared, Term { feature: b }]]
-  if not meant.all(terms => is_possible(terms)) { return }
+  if not meant.all(terms => fits_some_card(terms)) { return }
   x = describe_feature(a)
   y = describe_feature(b)
   both = describe_term(shared)

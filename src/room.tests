@@ -223,6 +223,10 @@ test outcome_of {
   black_after_odd, "after 3 odd cards play black"                           => :refused
   black_after_odd, "after odd play 2 black cards"                           => :refused
 
+  // A rank in words
+  brief_habit, "after two of hearts or diamonds play lowest"                => :refused
+  black_after_odd, "after odd play a one of clubs or a one of spades"       => :refused
+
   // A rank and all beyond it
   red_after_high, "after a 6 or higher play a red card"                     => :right
   red_after_high, "after 6 and bigger play red"                             => :right

@@ -206,6 +206,26 @@ test "a rank is never taken for a count" (rank: Rank, other: Rank, suit: Suit) {
   }
 }
 
+test "a rank in words is never taken for a count" (suit: Suit) {
+  (word, rank) = each(("one", 1), ("two", 2), ("three", 3))
+  meant: List<List<Term>> = [[Term { feature: :rank(rank) }, Term { feature: :suit(suit) }]]
+  cases: List<Text> = [
+    "{word} of {suit.noun}s",
+    "the {word} of {suit.noun}s",
+    "a {word} of {suit.noun}s",
+    "a {word} that is a {suit.noun}",
+    "a {suit.noun} that is a {word}",
+  ]
+  for words in cases {
+    expect is_never_misread("after {words} play lowest", after(meant))
+    expect is_never_misread("always plays {words}", playing(meant))
+  }
+
+  suited: List<List<Term>> = [[Term { feature: :suit(suit) }]]
+  expect is_read_as("always plays one of their {suit.noun}s", playing(suited))
+  expect is_read_as("after two of the {suit.noun}s play lowest", after(suited, needs_both: true))
+}
+
 table Direction | is_up: Bool {
   higher        | true
   bigger        | true

@@ -5,6 +5,7 @@ part of phrases
 type Doubt =
   | bad_count
   | count_or_rank
+  | rank_in_words
   | span_or_pile
   | reach_of_not
   | one_card_or_two
@@ -13,6 +14,7 @@ type Doubt =
 table problem_of(doubt: Doubt) -> Str {
   :bad_count       => "A count is 1, or 2 in a condition. For a rank, put \"a\" first."
   :count_or_rank   => "That number could be a count or a rank."
+  :rank_in_words   => "Write a rank in digits, and a count just before what it counts."
   :span_or_pile    => "There, higher or lower could compare with the rank or with the pile."
   :reach_of_not    => "A not could cover one word or more. Give each word its own, or use non-."
   :one_card_or_two => "That could be one card or two. Count them, and say each word once."
@@ -22,6 +24,7 @@ table problem_of(doubt: Doubt) -> Str {
 table example_for(doubt: Doubt) -> Str {
   :bad_count       => "after 2 red cards, play a 7 of hearts"
   :count_or_rank   => "after two red cards, play a red 2"
+  :rank_in_words   => "after two hearts, play a 2 of hearts"
   :span_or_pile    => "after a red 6 or higher, play a lower card or a 5"
   :reach_of_not    => "after a non-red card or a 7, play not a club and not a spade"
   :one_card_or_two => "after two red cards, play a red even card"
@@ -79,6 +82,15 @@ fn spell_count(words: [Text], at: Size, max_count: Int) -> Text {
 
   if not 1 <= number <= max_count { fail ask_to_reword(:bad_count) }
   if number == 1 { "one" } else { "two" }
+}
+
+// Whether the words begin with a count that's likelier a rank, as in "two of hearts" or "a one".
+fn is_rank_in_words(words: [Text]) -> Bool {
+  match words {
+    ["one" | "two", "of", word, ..] => parse_feature(word) is some(:suit(_))
+    ["a", "one", ..] => true
+    else => false
+  }
 }
 
 // The ranks from one up, or from one down, and how many words said so.
@@ -153,6 +165,8 @@ fn clarify(words: [Text], max_count: Int) -> List<Text> {
     if word == "not" and has_unclear_reach(words[..at], words[at + 1..]) {
       fail ask_to_reword(:reach_of_not)
     }
+
+    if is_rank_in_words(words[at..]) { fail ask_to_reword(:rank_in_words) }
   }
 
   spell_spans(List.filled_by(words.size, at => spell_count(words, at, max_count)))

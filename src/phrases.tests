@@ -40,6 +40,7 @@ test "a phrase that could be misread is refused, with the reason" {
     ("after play red", "Say what the habit comes after"),
     ("after two play red", "Say what the habit comes after"),
     ("after a one play red", "Write a rank in digits"),
+    ("after two of hearts play red", "Write a rank in digits"),
     ("after a red and an even play red", "Describe one card"),
     ("after a red then an even play red", "I can't place the word \"then\""),
     ("after red play", "Say what the habit makes them play"),

@@ -70,6 +70,7 @@ test "a refusal's example is a wording that works" {
 const vocabulary: List<Text> = [
   "a", "two", "or", "or", "not", "card", "red", "even", "high", "spades", "8", "above 3", "below 9",
   "lower", "same suit", "different color", "same rank", "lowest", "highest", "after", "play",
+  "1", "2", "2s", "higher", "and", "non", "of", ",",
 ]
 
 fn phrase_of(picks: [u8]) -> Text {
@@ -82,6 +83,58 @@ test "the words that a habit is shown in read back as that habit" (
 ) {
   habit = parse_habit("after {phrase_of(condition)} play {phrase_of(action)}") catch _ { return }
   expect parse_habit(describe(habit)) == habit
+}
+
+// Whole descriptions, so that what's drawn from them usually reads.
+const descriptions: List<Text> = [
+  "red",
+  "a red card",
+  "1 black card",
+  "2 reds",
+  "two hearts",
+  "2",
+  "a 6",
+  "6s",
+  "a 6 card",
+  "a 2 red card",
+  "2 of hearts",
+  "a 2 of spades",
+  "2s that are red",
+  "an even heart",
+  "a high spade",
+  "heart cards",
+  "black 7s",
+  "a non-6",
+  "non-2 red",
+  "a card that is not a club",
+  "above 5",
+  "a card above 5",
+  "higher",
+  "a lower card",
+  "any higher card",
+  "a higher red card",
+  "a card",
+  "1 or higher",
+  "a red 6 and bigger",
+  "the same suit",
+  "a card that is a heart",
+  "red, even",
+]
+
+test "however descriptions are joined, the words that they're shown in read back the same" {
+  (before, behind) = each(
+    ("after", "play lowest"),
+    ("after two", "play lowest"),
+    ("after red play", ""),
+    ("after red play the lowest", ""),
+  )
+  first = each(descriptions)
+  for second in descriptions {
+    for link in ["or", "and"] {
+      habit = parse_habit("{before} {first} {link} {second} {behind}") catch _ { continue }
+      expect parse_habit(describe(habit)) == habit
+    }
+  }
 }
 
 test "no text makes the reader panic" (before: Text, after: Text) {

@@ -76,7 +76,13 @@ const wording = """
 
   You can word a guess your own way, with: hearts (or any suit), 7 (or any rank),
   above 7, below 7, higher, lower, same or different suit/color/rank, not, or.
-  So these are one habit:
+    "2 reds" is two red cards. For the rank, say "a red 2" or "2 of hearts".
+    "A 6 or higher" is 6 to 10, but "a higher card" compares with the pile.
+    Don't put "or" after "not". Say "not a club and not a spade".
+    Say each side of an "or" in full, as in "a red 7 or a black 7".
+    Don't repeat a word. For "red, red", say "two red cards".
+  If your words could be read two ways, you're asked to reword them, for free.
+  These are one habit:
     after a high card play a red card
     plays a heart or a diamond after a card above 5
   """

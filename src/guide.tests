@@ -1,6 +1,6 @@
 import ./dealer { catalog }
 import ./meaning { same_meaning }
-import ./phrases { parse_habit }
+import ./phrases { describe, parse_habit }
 
 test "every page fits a terminal of 80 columns" {
   expect each(Page.all).text().lines().all(line => line.size <= 80)
@@ -18,4 +18,17 @@ test "the page's two wordings are one habit, which can be dealt" {
   [first, second] =
     wording.lines().last_items(2).map(line => parse_habit(line)) else panic("no examples")
   expect same_meaning(first, second) and catalog.has(first)
+}
+
+test "what the habits page tells players to say is read as it claims" {
+  (words, shown) = each(
+    ("2 reds", "two red cards"),
+    ("a red 2", "a red 2"),
+    ("2 of hearts", "a 2 heart"),
+    ("a 6 or higher", "an above-5 card"),
+    ("not a club and not a spade", "a non-club non-spade"),
+    ("a red 7 or a black 7", "a red 7 or a black 7"),
+  )
+  expect wording.lower_ascii().contains(words)
+  expect describe(parse_habit("after {words} play odd")) == "after {shown}, play an odd card"
 }

@@ -38,11 +38,12 @@ fn ask_to_reword(doubt: Doubt) -> Refusal {
 fn is_describing(word: Str) -> Bool {
   parse_feature(word) is not none
     or pick_of(word) is not none
-    or word is "not" | "non" | "rank" | "same" | "different" | "another"
-    or is_bound(word)
+    or is_modifier(word)
+    or word is "rank" | "same" | "different" | "another"
 }
 
-fn is_bound(word: Str) -> Bool { word is "above" | "over" | "below" | "under" }
+// Whether the word makes a rank after it stand for other ranks.
+fn is_modifier(word: Str) -> Bool { word is "not" | "non" | "above" | "over" | "below" | "under" }
 
 // Whether a description begins after these words.
 fn is_opening(before: [Text]) -> Bool { before is [] | [.., "or"] }
@@ -120,15 +121,23 @@ fn Span.words(self) -> List<Text> {
   [if @is_up { "above" } else { "below" }, "{bound}"]
 }
 
+fn check_before_span(before: [Text]) {
+  last = before.last() else return
+
+  // In "non-6 or higher" and "above 6 or higher", the word before is about the rank too.
+  if is_modifier(last) { fail ask_to_reword(:span_or_pile) }
+
+  // The 2 of "2 5 or lower cards" may be a count, or the first of a list.
+  if parse_rank(last) is not none and not (before is [.., word, _] and is_modifier(word)) {
+    fail ask_to_reword(:count_or_rank)
+  }
+}
+
 fn spell_spans(words: [Text]) -> List<Text> {
   var spelled = List<Text>(), at = 0
   while at < words.size {
     if span_at(words[at..]) is some(span) {
-      // In "non-6 or higher" and "above 6 or higher", the word before has a claim on the rank too.
-      if without_fillers(spelled) is [.., last] and (last is "not" | "non" or is_bound(last)) {
-        fail ask_to_reword(:span_or_pile)
-      }
-
+      check_before_span(without_fillers(spelled))
       spelled.append(span.words())
       at += span.word_count
     } else {
@@ -179,6 +188,7 @@ fn names_another_card(words: [Text]) -> Bool {
       ["and" | ",", "a" | "an" | "one", next, ..] | ["card", "a" | "an", next, ..] =>
         is_describing(next)
       [last, "a" | "an", next, ..] => is_term(last) and is_describing(next)
+      [last, "one" | "1", next, ..] => words[0] == "one" and is_term(last) and is_describing(next)
       else => false
     }
 

@@ -345,6 +345,19 @@ test "a direction after a rank is never taken to mean the pile" (from: Rank, way
   }
 }
 
+test "a number before a span is never taken to narrow it" (from: Rank, way: Direction) {
+  span = ranks_where(rank => way.reaches(from, rank))
+  cards = "{from} or {way.name} cards"
+  expect is_never_misread("after 1 {cards} play lowest", after(span))
+  expect is_never_misread("after 2 {cards} play lowest", after(span, needs_both: true))
+  expect is_never_misread("after 3, {cards} play lowest", after(span + ranks_where(it => it == 3)))
+
+  // The end of another span isn't such a number.
+  overlap = ranks_where(rank => rank <= 9 and way.reaches(from, rank))
+  if overlap.is_empty() or from == 9 { return }
+  expect is_read_as("after 9 or lower and {cards} play lowest", after(overlap))
+}
+
 test "elsewhere a direction compares with the pile" (rank: Rank, way: Direction) {
   ranked = Term { feature: :rank(rank) }
   compared = Term { feature: if way.is_up { :higher } else { :lower } }
@@ -413,6 +426,8 @@ test "two cards that are named in a row are never read as one" (first: Quality, 
     "a {x} card and a {y} card",
     "one {x} and one {y}",
     "1 {x} card, 1 {y} card",
+    "one {x} one {y}",
+    "1 {x} 1 {y}",
   ]
   for words in cases {
     expect is_refused("after {words} play lowest") and is_refused("always plays {words}")

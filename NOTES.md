@@ -7,7 +7,9 @@ None.
 1. I can't play a card that my habit forbids.
 2. My habit binds me only when its condition holds and I have a card that obeys it, so I always have
    a card that I can play.
-3. My accusation is right exactly when it means the same as the habit, however I word it.
+3. If I name a rival's habit truly, I'm judged right or asked to reword it for free, and never
+   judged wrong. A guess that means something else is never judged right. The words that my guess is
+   shown in mean that same guess if I type them back.
 4. Nobody else can tell a forced play of mine from a free one, or hears of a play that was refused.
 5. Nobody is shown my hand, nor my habit until I'm unmasked or the game is over. There is one
    exception to the secrecy of a hand: the replay of a wrong accusation can give away something that
@@ -24,9 +26,12 @@ None.
 - A right accusation's replay shows which plays were forced.
 - A guess that can't be read, that names no possible card, or that would never rule out a card is
   refused, and costs neither cards nor the turn's accusation.
+- A word may be repeated after "two", as in `two cards, red and red`, since the count is clear. Of
+  one card, two words for the same thing count as a repeat, as in `high and big`.
+- `two 6s or a higher card` compares with the pile, since "a" ends what "two" covers.
 - Ranks in a phrase are digits, and `7s` there means sevens, not the 7 of spades.
-- After "two", "lowest" or "highest", a rank with more words after it is shown as in `rank-2 hearts`,
-  so that it can't be taken for a count. `6 or higher` is shown as `above-5`.
+- After "two", "lowest" or "highest", a rank with more words after it is shown as in
+  `rank-2 hearts`, so that it can't be taken for a count. `6 or higher` is shown as `above-5`.
 - If several cards tie for lowest or highest, any of them obeys.
 - The stock has one pack for each player. The first player is picked at random, and no two players
   have the same habit at once. An unmasked player's new habit is never the one they just had.

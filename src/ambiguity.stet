@@ -7,6 +7,7 @@ type Doubt =
   | count_or_rank
   | rank_in_words
   | span_or_pile
+  | two_compared
   | reach_of_not
   | one_card_or_two
   | reach_across_or
@@ -15,10 +16,11 @@ table problem_of(doubt: Doubt) -> Str {
   :bad_count       => "A count is 1, or 2 in a condition. For a rank, put \"a\" first."
   :count_or_rank   => "That number could be a count or a rank."
   :rank_in_words   => "Write a rank in digits, and a count just before what it counts."
-  :span_or_pile    => "There, higher or lower could compare with the rank or with the pile."
-  :reach_of_not    => "A not could cover one word or more. Give each word its own, or use non-."
+  :span_or_pile    => "\"Higher\" or \"lower\" could compare with the rank or with the pile."
+  :two_compared    => "Only two cards show, so just the top one can be higher or lower."
+  :reach_of_not    => "\"Not\" could cover one word or more. Give each its own, or use \"non-\"."
   :one_card_or_two => "That could be one card or two. Count them, and say each word once."
-  :reach_across_or => "Some words could cover both sides of the or, or only one. Say each in full."
+  :reach_across_or => "A word could cover one side of \"or\" or both. Say each side in full."
 }
 
 table example_for(doubt: Doubt) -> Str {
@@ -26,6 +28,7 @@ table example_for(doubt: Doubt) -> Str {
   :count_or_rank   => "after two red cards, play a red 2"
   :rank_in_words   => "after two hearts, play a 2 of hearts"
   :span_or_pile    => "after a red 6 or higher, play a lower card or a 5"
+  :two_compared    => "after a higher card, play a lower card"
   :reach_of_not    => "after a non-red card or a 7, play not a club and not a spade"
   :one_card_or_two => "after two red cards, play a red even card"
   :reach_across_or => "after two hearts or diamonds, play a red even card or a black even card"
@@ -202,107 +205,5 @@ fn names_another_card(words: [Text]) -> Bool {
 fn check_one_card(terms: [Term]) {
   for at, term in terms {
     if terms[..at].has(term) { fail ask_to_reword(:one_card_or_two) }
-  }
-}
-
-// What stands on one side of an "or".
-data Side { words: List<Text>, terms: List<Term> }
-
-fn read_side(words: [Text]) -> Side { Side { words, terms: parse_terms(words) } }
-
-fn starts_with_article(words: [Text]) -> Bool { words is ["a" | "an" | "any" | "one", ..] }
-
-fn Side.has_article_in_it(self) -> Bool { @words.any(word => word is "a" | "an") }
-
-// Words of one sort make a natural pair, as in "red or black".
-table sort_of(feature: Feature) -> Feature {
-  :red or :black                          => :red
-  :even or :odd                           => :even
-  :suit(_)                                => :suit(:clubs)
-  :high or :low or :rank(_) or :above(_) or :below(_) => :high
-  :higher or :lower                       => :higher
-  :same_suit or :same_color or :same_rank => :same_suit
-}
-
-// What else the two sides could mean, besides what each says by itself. If `is_bare`, they'll be
-// shown without articles, so those can't be what keeps them apart.
-fn other_readings(left: Side, right: Side, is_bare: Bool) -> List<Kind> {
-  var readings = List<Kind>()
-  last = left.terms.last() else return readings
-  first = right.terms.first() else return readings
-  has_article = starts_with_article(right.words)
-
-  // A list: "hearts, 7s or clubs".
-  if left.words.has(",") and not (has_article and left.words is [.., "card"]) {
-    readings.push(Kind { alternatives: left.terms.map(term => [term]) + [right.terms] })
-  }
-
-  ends_in_noun = last.feature is :suit(_) | :rank(_)
-  lacks_noun = not ends_in_noun and left.words is [.., word] and is_term(word)
-  is_pair = last != first and sort_of(last.feature) == sort_of(first.feature)
-  is_joined = is_bare or not has_article
-  extra = left.terms.size - right.terms.size
-
-  // The first words go on: "a high heart or diamond", "a red card that is a 2 or a 4".
-  is_in_clause = left.words.has("that") and not right.words.has("card")
-  if extra > 0 and (is_in_clause or (is_pair and is_joined)) {
-    readings.push(Kind { alternatives: [left.terms, left.terms[..extra] + right.terms] })
-  }
-
-  // The last words reach back: "a red or black 7", "a 2 or 4 of hearts", "a high or even heart".
-  reaches_back = if ends_in_noun {
-    is_pair and (is_joined or right.words.has("that"))
-  } else {
-    lacks_noun and (is_pair or (starts_with_article(left.words) and not has_article))
-  }
-
-  if extra < 0 and reaches_back {
-    shared = right.terms[left.terms.size..]
-    readings.push(Kind { alternatives: [left.terms + shared, right.terms] })
-  }
-
-  readings
-}
-
-// Checks two alternatives of one kind.
-fn check_or(left: Side, right: Side, is_bare: Bool) {
-  // These look like a span, and would be shown as one: "a 6 card or any higher card".
-  if left.terms.any(term => term.feature is :rank(_))
-      and right.terms is [Term { feature: :higher | :lower, is_negated: false }, ..] {
-    fail ask_to_reword(:span_or_pile)
-  }
-
-  // Another reading doesn't count if it names an impossible card, or comes to the same.
-  as_read = Kind { alternatives: [left.terms, right.terms] }
-  for reading in other_readings(left, right, is_bare) {
-    if reading.alternatives.all(terms => is_possible(terms))
-        and any_cards(
-          (card, other) => reading.matches(card, other) != as_read.matches(card, other)
-        ) {
-      fail ask_to_reword(:reach_across_or)
-    }
-  }
-}
-
-// An article after "or" ends what "two" covers. That may not be meant in "two cards that are a
-// heart or a diamond", and may well be meant in "two hearts or the 7 of spades".
-fn check_reach_of_two(covered: [Side], next: [Text]) {
-  is_unclear = match next {
-    ["the", "same", ..] => false
-    ["the", ..] => true
-    else => starts_with_article(next) and covered.any(side => side.has_article_in_it())
-  }
-
-  if is_unclear { fail ask_to_reword(:reach_across_or) }
-}
-
-// "Lowest" covers the whole action, which may not be meant in "the lowest heart or a spade" or in
-// "the lowest card or even". It is in "the lowest card that is a heart or a spade".
-fn check_reach_of_pick(sides: [Side]) {
-  for side in sides[1..] {
-    if sides[0].terms.is_empty()
-        or (starts_with_article(side.words) and not sides[0].has_article_in_it()) {
-      fail ask_to_reword(:reach_across_or)
-    }
   }
 }

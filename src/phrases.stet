@@ -5,9 +5,10 @@
 //     trigger   = ["two"] kind
 //     kind      = {["not"] feature} {"or" {["not"] feature}}
 //
-// A word that isn't known is refused, since skipping it could change what the player meant. So is
-// a wording that can be read two ways.
-part ambiguity
+// `clarify` first puts counts in digits and spans of ranks into these words. A word that isn't
+// known is refused, since skipping it could change what the player meant. So is a wording that can
+// be read two ways.
+part ambiguity, sides
 
 import ./cards { Card, Rank, Suit, pack }
 import ./habits { Action, Feature, Habit, Kind, Pick, Term, Trigger }
@@ -147,7 +148,7 @@ fn parse_condition(words: [Text]) -> List<Trigger> {
 
     edit trigger = triggers[triggers.size - 1]
     if trigger.needs_both and side.terms.any(term => term.feature is :higher | :lower) {
-      fail refusal("Only two cards show, so just the top one can be higher or lower.")
+      fail ask_to_reword(:two_compared)
     }
 
     if not trigger.needs_both { check_one_card(side.terms) }

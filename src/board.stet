@@ -47,10 +47,25 @@ pub fn Board.wrong_guesses(self, seat: Size) -> List<Habit> {
     .map(made => made.guess)
 }
 
+pub spec fn Board.has_fewest(self, seat: Size) -> Bool {
+  seat < @hand_sizes.size and every size in @hand_sizes { @hand_sizes[seat] <= size }
+}
+
 // The seats with the fewest cards.
 pub fn Board.leaders(self) -> List<Size> {
+  claim every seat: Size { result.has(seat) == @has_fewest(seat) }
+
+  // Somebody wins, and nobody is named twice.
+  claim result.is_empty() == @hand_sizes.is_empty()
+  claim every at in 1..result.size { result[at - 1] < result[at] }
+
+  prove if @hand_sizes.find_min_by(size => size) is some(seat) { @has_fewest(seat) }
   var seats = List<Size>()
   for seat, size in @hand_sizes {
+    invariant every earlier: Size {
+      seats.has(earlier) == (earlier < seat and @has_fewest(earlier))
+    }
+
     if @hand_sizes.all(other => size <= other) { seats.push(seat) }
   }
 

@@ -60,6 +60,8 @@ pub fn Game.deal(
 ) -> Game {
   require first_seat < player_count < habits.size
   require player_count * hand_size + 2 < deck.size
+  claim result.board.hand_sizes == List.filled(player_count, hand_size)
+  claim result.board.to_move == first_seat and result.board.plays.is_empty()
 
   players = List.filled_by(player_count, seat => Player {
     hand: copy deck[seat * hand_size..(seat + 1) * hand_size],
@@ -84,9 +86,15 @@ pub fn Game.view(self, seat: Size) -> View {
 
 pub fn View.choices(self) -> List<Card> { @habit.choices(@board.pile, @hand) }
 
+pub proof fn ends_when_a_hand_or_the_stock_is_empty(game: Game) {
+  claim game.board.is_over()
+    == (game.stock.is_empty() or any player in game.players { player.hand.is_empty() })
+}
+
 // Everyone's habit, but only once the game is over.
 pub fn Game.reveal_habits(self) -> List<Habit>? {
   claim (result is not none) == @board.is_over()
+  claim result is none or result == @players.map(player => player.habit)
 
   if @board.is_over() { @players.map(player => player.habit) } else { none }
 }
@@ -125,6 +133,30 @@ pub fn Game.play(edit self, seat: Size, card: Card) -> Play {
 
   claim if fails { identical(self, old self) }
   claim every counted: Card { @copies_of(counted) == old @copies_of(counted) }
+
+  // The board records the play as it was made, and the turn passes to the next seat.
+  claim if succeeds {
+    result == old Play { turn: @board.plays.size + 1, seat, pile: @board.pile, card }
+      and @board.plays == old @board.plays + [result]
+      and @board.accusations == old @board.accusations
+      and @board.to_move == if seat == @players.size - 1 { 0 } else { seat + 1 }
+  }
+
+  // The card leaves the hand, and costs one draw unless it matches the top card's suit or rank.
+  claim if succeeds {
+    top = old @board.pile.top
+    hand = old @players[seat].hand
+    drawn =
+      (old @stock).last_items(if card.suit == top.suit or card.rank == top.rank { 0 } else { 1 })
+    @stock + drawn == old @stock
+      and hand.find(card) is some(at)
+      and @players[seat].hand == hand.without(at) + drawn
+  }
+
+  // No habit changes, and no other hand.
+  claim @players.size == old @players.size and every other, before in old @players {
+    @players[other].habit == before.habit and (other == seat or @players[other] == before)
+  }
 
   @check_turn(seat)
   edit player = @players[seat]
@@ -207,6 +239,41 @@ pub fn Game.accuse(edit self, accuser: Size, accused: Size, guess: Habit) -> Ver
 
   // A wrong accusation costs the accused nothing.
   claim if succeeds and result is not :unmasked(_, _) { @players[accused] == old @players[accused] }
+
+  // A wrong accuser draws 2 cards, or all that the stock has left.
+  claim if succeeds and result is not :unmasked(_, _) {
+    drawn = (old @stock).last_items(2)
+    @stock + drawn == old @stock and @players[accuser].hand == old @players[accuser].hand + drawn
+  }
+
+  // If it's right, the accused draws 3, and the accuser sheds the 3 that they got last.
+  claim if succeeds and result is :unmasked(_, _) {
+    drawn = (old @stock).last_items(3)
+    @stock + drawn == old @stock
+      and @players[accused].hand == old @players[accused].hand + drawn
+      and @players[accuser].hand + (old @players[accuser].hand).last_items(3)
+        == old @players[accuser].hand
+  }
+
+  // The accuser keeps their habit, and nobody else is touched.
+  claim @players.size == old @players.size and every other, before in old @players {
+    if other != accused {
+      @players[other].habit == before.habit and (other == accuser or @players[other] == before)
+    }
+  }
+
+  // The board records the accusation, and it's still the accuser's turn, on the same pile.
+  claim if succeeds {
+    is_right = result is :unmasked(_, _)
+    made = Accusation { turn: old @board.turn(), accuser, accused, guess, is_right }
+    @board.accusations == old @board.accusations + [made]
+      and @board.plays == old @board.plays
+      and @board.pile == old @board.pile
+      and @board.to_move == accuser
+  }
+
+  // So a second accusation on this turn is refused.
+  claim if succeeds { @board.has_accused_this_turn() }
 
   @check_turn(accuser)
   if accused == accuser { fail IllegalMove.self_accusation }

@@ -47,6 +47,15 @@ pub type Game {
   claim @board.to_move < @players.size
   claim not @spare_habits.is_empty()
 
+  // The turns that a verdict is drawn from are the ones that `history` and `suspect` list.
+  claim every seat, player in @players {
+    player.record.map(choice => choice.play) == @board.evidence(seat)
+  }
+
+  // Turns are numbered in order, and no accusation is dated ahead.
+  claim every at, play in @board.plays { play.turn == at + 1 }
+  claim every made in @board.accusations { made.turn <= @board.turn() }
+
 // All that one player knows.
 pub data View { board: Board, seat: Size, hand: List<Card>, habit: Habit }
 
@@ -142,6 +151,13 @@ pub fn Game.play(edit self, seat: Size, card: Card) -> Play {
       and @board.to_move == if seat == @players.size - 1 { 0 } else { seat + 1 }
   }
 
+  // The play is evidence of its player's habit, and the next player may accuse.
+  claim if succeeds {
+    @board.evidence(seat) == old @board.evidence(seat) + [result]
+  }
+
+  claim if succeeds { not @board.has_accused_this_turn() }
+
   // The card leaves the hand, and costs one draw unless it matches the top card's suit or rank.
   claim if succeeds {
     top = old @board.pile.top
@@ -212,13 +228,12 @@ fn Game.bury(edit self, seat: Size, count: Size) {
   @board.hand_sizes[seat] = hand.size
 }
 
-fn Game.replace_habit(edit self, seat: Size) {
-  require seat < @players.size
+fn Player.replace_habit(edit self, edit spare_habits: List<Habit>) {
+  require not spare_habits.is_empty()
 
-  edit player = @players[seat]
-  player.record.clear()
-  next = @spare_habits.remove(0)
-  @spare_habits.push(replace(edit player.habit, next))
+  @record.clear()
+  next = spare_habits.remove(0)
+  spare_habits.push(replace(edit @habit, next))
 }
 
 // A player may accuse once on each of their turns, before they play.
@@ -255,6 +270,9 @@ pub fn Game.accuse(edit self, accuser: Size, accused: Size, guess: Habit) -> Ver
         == old @players[accuser].hand
   }
 
+  // No earlier turn is evidence of a new habit.
+  claim if succeeds and result is :unmasked(_, _) { @board.evidence(accused).is_empty() }
+
   // The accuser keeps their habit, and nobody else is touched.
   claim @players.size == old @players.size and every other, before in old @players {
     if other != accused {
@@ -283,9 +301,9 @@ pub fn Game.accuse(edit self, accuser: Size, accused: Size, guess: Habit) -> Ver
   is_right = verdict is :unmasked(_, _)
   @board.accusations.push(Accusation { turn: @board.turn(), accuser, accused, guess, is_right })
   if is_right {
+    @players[accused].replace_habit(edit @spare_habits)
     @bury(accuser, accuser_reward)
     @draw(accused, unmasked_draw)
-    @replace_habit(accused)
   } else {
     @draw(accuser, wrong_guess_draw)
   }

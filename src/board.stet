@@ -39,6 +39,11 @@ pub fn Board.evidence(self, seat: Size) -> List<Play> {
   @plays.filter(play => play.seat == seat and play.turn >= since)
 }
 
+// The evidence on which the condition of `habit` held.
+pub fn Board.plays_that_set_off(self, seat: Size, habit: Habit) -> List<Play> {
+  @evidence(seat).filter(play => habit.is_triggered(play.pile))
+}
+
 // What the seat's present habit is known not to be.
 pub fn Board.wrong_guesses(self, seat: Size) -> List<Habit> {
   since = @habit_since(seat)

@@ -1,4 +1,6 @@
 // One game: the secrets behind the board, and the moves that change both.
+part proofs/replays
+
 import ./board { Accusation, Board, Play }
 import ./cards { Card, Pile }
 import ./habits { Habit }
@@ -158,6 +160,12 @@ pub fn Game.play(edit self, seat: Size, card: Card) -> Play {
 
   claim if succeeds { not @board.has_accused_this_turn() }
 
+  // A later verdict goes by the hand that the card was really chosen from.
+  claim if succeeds {
+    @players[seat].record
+      == old @players[seat].record + [Choice { play: result, hand: old @players[seat].hand }]
+  }
+
   // The card leaves the hand, and costs one draw unless it matches the top card's suit or rank.
   claim if succeeds {
     top = old @board.pile.top
@@ -195,6 +203,10 @@ fn Player.plays_where(self, test: fn(Choice) -> Bool) -> List<Play> {
   @record.filter(test).map(choice => choice.play)
 }
 
+spec fn Choice.defies(self, habit: Habit) -> Bool {
+  not habit.allows(@play.pile, @hand, @play.card)
+}
+
 fn Player.judge(self, guess: Habit) -> Verdict {
   claim (result is :unmasked(_, _)) == allow_the_same(guess, @habit)
 
@@ -203,6 +215,28 @@ fn Player.judge(self, guess: Habit) -> Verdict {
     every choice in @record {
       guess.allows(choice.play.pile, choice.hand, choice.play.card)
     }
+  }
+
+  // A right guess replays each turn on which the habit's condition held, and says if it bound.
+  claim if result is :unmasked(habit, telltales) {
+    triggered = @record.filter(choice => habit.is_triggered(choice.play.pile))
+    habit == @habit and telltales.size == triggered.size and every at, choice in triggered {
+      telltales[at].play == choice.play
+        and telltales[at].was_bound == habit.binds(choice.play.pile, choice.hand)
+    }
+  }
+
+  // A wrong one replays each turn that it would have forbidden.
+  claim if result is :disproved(alibis) {
+    not alibis.is_empty()
+      and alibis == @record.filter(choice => choice.defies(guess)).map(choice => choice.play)
+  }
+
+  // Only if there are none does it replay the turns on which it would have bound.
+  claim if result is :fooled(decoys) {
+    bound = @record.filter(choice => guess.binds(choice.play.pile, choice.hand))
+    decoys == bound.map(choice => choice.play)
+      and every choice in @record { not choice.defies(guess) }
   }
 
   if same_meaning(guess, @habit) {
@@ -251,6 +285,8 @@ pub fn Game.accuse(edit self, accuser: Size, accused: Size, guess: Habit) -> Ver
   claim if succeeds {
     (result is :unmasked(_, _)) == allow_the_same(guess, old @players[accused].habit)
   }
+
+  claim if succeeds { result == old @players[accused].judge(guess) }
 
   // A wrong accusation costs the accused nothing.
   claim if succeeds and result is not :unmasked(_, _) { @players[accused] == old @players[accused] }

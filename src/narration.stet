@@ -93,9 +93,7 @@ pub fn suspicion(names: [Text], board: Board, seat: Size, guess: Habit) -> Text 
     "  You suspect: {describe(guess)}.",
     "  The turns of {names[seat]} that would have set it off:",
   ]
-  lines.append(
-    evidence_lines(names, board.evidence(seat).filter(play => guess.is_triggered(play.pile)))
-  )
+  lines.append(evidence_lines(names, board.plays_that_set_off(seat, guess)))
   lines.join("\n")
 }
 

@@ -40,11 +40,17 @@ fn build_catalog() -> List<Habit> {
 // This draws on Random, and not on a seeded generator, whose later cards could be worked out from
 // the ones that a player has seen.
 fn shuffle<T>(edit items: [T]) {
+  claim is_permutation(items, old items)
+
   for at in reverse 1..items.size { items.swap(at, Random.below(at + 1)) }
 }
 
 // Deals a game with one pack for each player, so that it lasts as many rounds at any table.
 pub fn deal(player_count: Size) -> Game {
+  claim result.board.hand_sizes == List.filled(player_count, 15)
+  claim every card: Card { result.copies_of(card) == player_count }
+  claim result.has_distinct_habits()
+
   var deck = List<Card>(), habits = copy catalog
   for _ in 0..player_count { deck.extend(pack) }
   shuffle(edit deck)

@@ -73,6 +73,8 @@ pub fn Game.deal(
   require player_count * hand_size + 2 < deck.size
   claim result.board.hand_sizes == List.filled(player_count, hand_size)
   claim result.board.to_move == first_seat and result.board.plays.is_empty()
+  claim every card: Card { result.copies_of(card) == deck.count_of(card) }
+  claim result.habits_in_order() == habits
 
   players = List.filled_by(player_count, seat => Player {
     hand: copy deck[seat * hand_size..(seat + 1) * hand_size],
@@ -110,7 +112,21 @@ pub fn Game.reveal_habits(self) -> List<Habit>? {
   if @board.is_over() { @players.map(player => player.habit) } else { none }
 }
 
-spec fn Game.copies_of(self, card: Card) -> Int {
+// The players' habits, and then the spare ones.
+pub spec fn Game.habits_in_order(self) -> [Habit] {
+  @players.map(player => player.habit) + @spare_habits
+}
+
+// No two players have the same habit, and none has one that's yet to be dealt.
+pub spec fn Game.has_distinct_habits(self) -> Bool { all_differ(@habits_in_order()) }
+
+pub spec fn all_differ(habits: [Habit]) -> Bool {
+  every i in 0..habits.size {
+    every j in 0..i { habits[i] != habits[j] }
+  }
+}
+
+pub spec fn Game.copies_of(self, card: Card) -> Int {
   @players.sum(player => player.hand.count_of(card))
     + @stock.count_of(card)
     + @buried.count_of(card)
@@ -178,9 +194,9 @@ pub fn Game.play(edit self, seat: Size, card: Card) -> Play {
   }
 
   // No habit changes, and no other hand.
-  claim @players.size == old @players.size and every other, before in old @players {
-    @players[other].habit == before.habit and (other == seat or @players[other] == before)
-  }
+  claim @habits_in_order() == old @habits_in_order()
+  claim @players.size == old @players.size
+    and every other, before in old @players { other == seat or @players[other] == before }
 
   @check_turn(seat)
   edit player = @players[seat]
@@ -304,6 +320,12 @@ pub fn Game.accuse(edit self, accuser: Size, accused: Size, guess: Habit) -> Ver
       and @players[accused].hand == old @players[accused].hand + drawn
       and @players[accuser].hand + (old @players[accuser].hand).last_items(3)
         == old @players[accuser].hand
+  }
+
+  // An unmasked player's new habit is nobody else's, and isn't the one that they just had.
+  claim if old @has_distinct_habits() { @has_distinct_habits() }
+  claim if succeeds and result is :unmasked(_, _) and old @has_distinct_habits() {
+    @players[accused].habit != old @players[accused].habit
   }
 
   // No earlier turn is evidence of a new habit.

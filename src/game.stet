@@ -97,6 +97,13 @@ pub fn Game.view(self, seat: Size) -> View {
   View { board: @board, seat, hand: @players[seat].hand, habit: @players[seat].habit }
 }
 
+// The proofs of secrecy take a View to say what's a player's own.
+pub proof fn a_view_has_its_own_seats_secrets(game: Game, seat: Size) {
+  require seat < game.players.size
+  claim game.view(seat).hand == game.players[seat].hand
+  claim game.view(seat).habit == game.players[seat].habit
+}
+
 pub fn View.choices(self) -> List<Card> { @habit.choices(@board.pile, @hand) }
 
 pub proof fn ends_when_a_hand_or_the_stock_is_empty(game: Game) {
@@ -184,11 +191,18 @@ pub fn Game.play(edit self, seat: Size, card: Card) -> Play {
 
   // The card leaves the hand, and costs one draw unless it matches the top card's suit or rank.
   claim if succeeds {
-    top = old @board.pile.top
+    cost = if card.suit == result.pile.top.suit or card.rank == result.pile.top.rank {
+      0
+    } else {
+      1
+    }
+
+    sizes = old @board.hand_sizes
     hand = old @players[seat].hand
-    drawn =
-      (old @stock).last_items(if card.suit == top.suit or card.rank == top.rank { 0 } else { 1 })
-    @stock + drawn == old @stock
+    drawn = (old @stock).last_items(cost)
+    @board.hand_sizes == sizes.with_item_at(seat, sizes[seat] - 1 + cost)
+      and @board.stock_size == old @board.stock_size - cost
+      and @stock + drawn == old @stock
       and hand.find(card) is some(at)
       and @players[seat].hand == hand.without(at) + drawn
   }
@@ -268,6 +282,10 @@ fn Player.judge(self, guess: Habit) -> Verdict {
   :fooled(@plays_where(choice => guess.binds(choice.play.pile, choice.hand)))
 }
 
+pub spec fn Game.verdict_on(self, accused: Size, guess: Habit) -> Verdict? {
+  if accused < @players.size { @players[accused].judge(guess) } else { none }
+}
+
 // Moves the `count` cards that the player got last, or all that they have, to the bottom of the
 // pile.
 fn Game.bury(edit self, seat: Size, count: Size) {
@@ -302,24 +320,34 @@ pub fn Game.accuse(edit self, accuser: Size, accused: Size, guess: Habit) -> Ver
     (result is :unmasked(_, _)) == allow_the_same(guess, old @players[accused].habit)
   }
 
-  claim if succeeds { result == old @players[accused].judge(guess) }
+  claim if succeeds { result == old @verdict_on(accused, guess) }
 
   // A wrong accusation costs the accused nothing.
   claim if succeeds and result is not :unmasked(_, _) { @players[accused] == old @players[accused] }
 
   // A wrong accuser draws 2 cards, or all that the stock has left.
   claim if succeeds and result is not :unmasked(_, _) {
-    drawn = (old @stock).last_items(2)
-    @stock + drawn == old @stock and @players[accuser].hand == old @players[accuser].hand + drawn
+    count = min(2, old @board.stock_size)
+    sizes = old @board.hand_sizes
+    drawn = (old @stock).last_items(count)
+    @board.hand_sizes == sizes.with_item_at(accuser, sizes[accuser] + count)
+      and @board.stock_size == old @board.stock_size - count
+      and @stock + drawn == old @stock
+      and @players[accuser].hand == old @players[accuser].hand + drawn
   }
 
   // If it's right, the accused draws 3, and the accuser sheds the 3 that they got last.
   claim if succeeds and result is :unmasked(_, _) {
-    drawn = (old @stock).last_items(3)
-    @stock + drawn == old @stock
+    count = min(3, old @board.stock_size)
+    sizes = old @board.hand_sizes
+    kept = max(sizes[accuser] - 3, 0)
+    drawn = (old @stock).last_items(count)
+    @board.hand_sizes
+        == sizes.with_item_at(accuser, kept).with_item_at(accused, sizes[accused] + count)
+      and @board.stock_size == old @board.stock_size - count
+      and @stock + drawn == old @stock
       and @players[accused].hand == old @players[accused].hand + drawn
-      and @players[accuser].hand + (old @players[accuser].hand).last_items(3)
-        == old @players[accuser].hand
+      and @players[accuser].hand == old @players[accuser].hand[..kept]
   }
 
   // An unmasked player's new habit is nobody else's, and isn't the one that they just had.

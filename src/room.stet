@@ -1,4 +1,6 @@
 // One table: who sits at it, and what each of them is told.
+part proofs/secrecy
+
 import ./bot
 import ./cards { Card }
 import ./commands { Name, TableCommand }
@@ -66,8 +68,24 @@ fn Room.tell(edit self, seat: Size, text: Str) {
   if @members[seat].occupant is :person(client) { @mail.push(Letter { client, text }) }
 }
 
-fn Room.announce(edit self, text: Str) {
-  for seat in 0..@members.size { @tell(seat, text) }
+// A letter with the text for each person, apart from one in the seat `except`.
+spec fn copies(text: Str, members: [Member], except: Size?) -> [Letter] {
+  last = members.last() else return []
+  earlier = copies(text, members[..members.size - 1], except)
+  if except is some(seat) and seat == members.size - 1 { return earlier }
+  if last.occupant is :person(client) { earlier + [Letter { client, text }] } else { earlier }
+}
+
+fn Room.announce(edit self, text: Str, except: Size? = none) {
+  claim identical(self, Room { ..old self, mail: @mail })
+  claim @mail == old @mail + copies(text, @members, except)
+
+  for seat in 0..@members.size {
+    invariant identical(self, Room { ..old self, mail: @mail })
+    invariant @mail == old @mail + copies(text, @members[..seat], except)
+
+    if except != seat { @tell(seat, text) }
+  }
 }
 
 pub fn Room.join(edit self, client: ClientId, name: Name) {
@@ -95,6 +113,9 @@ pub fn Room.leave(edit self, client: ClientId) {
 }
 
 pub fn Room.run(edit self, client: ClientId, command: TableCommand, now: MonotonicTime) {
+  // Nobody else hears of a command that's refused.
+  claim if fails { @mail == old @mail }
+
   seat = @seat_of(client)
   @members[seat].is_away = false
   match command {
@@ -216,12 +237,9 @@ fn Room.carry_on(edit self, now: MonotonicTime) {
   }
 
   @waiting_since = now
-  for seat in 0..@members.size {
-    if seat == board.to_move {
-      @look(seat)
-    } else if @members[board.to_move].occupant is :person(_) {
-      @tell(seat, narration.waiting_for(@names(), board))
-    }
+  @look(board.to_move)
+  if @members[board.to_move].occupant is :person(_) {
+    @announce(narration.waiting_for(@names(), board), except: board.to_move)
   }
 }
 

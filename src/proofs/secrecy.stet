@@ -1,0 +1,181 @@
+// Proves that what a person is sent doesn't depend on anyone else's secrets. Each public method of
+// Twins does the same thing at two tables that look alike to that person, and claims that they
+// still do. Nothing calls them, so add one for each new command.
+part of room
+
+pub data Twins { a: Room, b: Room, observer: ClientId }
+
+// The tables may differ in the other hands and habits, in the cards that lie face down, and in what
+// other people were sent. A field that's added to Room counts as one that the observer can see.
+spec fn Twins.look_alike(self) -> Bool {
+  identical(Room { ..@a, game: none, mail: [] }, Room { ..@b, game: none, mail: [] })
+    and @have_same_board()
+    and @have_same_own_secrets()
+    and letters_to(@observer, @a.mail) == letters_to(@observer, @b.mail)
+}
+
+spec fn letters_to(client: ClientId, mail: [Letter]) -> [Letter] {
+  mail.filter(letter => letter.client == client)
+}
+
+spec fn Twins.have_same_board(self) -> Bool { @a.game?.board == @b.game?.board }
+
+// The observer has the same hand and habit in both games, or is only watching.
+spec fn Twins.have_same_own_secrets(self) -> Bool {
+  x = @a.game else return true
+  y = @b.game else return true
+  every seat, member in @a.members {
+    if member.occupant == :person(@observer) and @a.is_playing(seat) and @b.is_playing(seat) {
+      x.view(seat).hand == y.view(seat).hand and x.view(seat).habit == y.view(seat).habit
+    }
+  }
+}
+
+// A move may end the game, which shows every habit, or give the observer new cards or a new habit.
+spec fn Twins.show_nothing_new(self) -> Bool { @a.game is not none and @have_same_own_secrets() }
+
+spec fn Twins.judge_alike(self, accused: Size, guess: Habit) -> Bool {
+  @a.game?.verdict_on(accused, guess) == @b.game?.verdict_on(accused, guess)
+}
+
+fn Twins.run(edit self, client: ClientId, command: TableCommand, now: MonotonicTime) {
+  @a.run(client, command, now)
+  @b.run(client, command, now)
+}
+
+fn Room.refusal_of(
+  edit self,
+  client: ClientId,
+  command: TableCommand,
+  now: MonotonicTime,
+) -> Refusal? {
+  @run(client, command, now) catch refused { return refused }
+  none
+}
+
+// Whatever the observer types, both tables accept it, or both refuse it in the same words.
+pub fn Twins.refuse_alike(edit self, command: TableCommand, now: MonotonicTime) -> Bool
+    fails nothing {
+  proved require @look_alike()
+  claim result
+
+  in_a = @a.refusal_of(@observer, command, now)
+  in_b = @b.refusal_of(@observer, command, now)
+  prove if command is :look | :say(_) | :start { in_a == in_b }
+  prove if command is :bots(_) { in_a == in_b }
+  prove if command is :history(_) | :suspect(_, _) { in_a == in_b }
+  prove if command is :play(_) { (in_a is none) == (in_b is none) }
+  prove if command is :play(_) { in_a == in_b }
+  prove if command is :accuse(_, _) { (in_a is none) == (in_b is none) }
+  prove if command is :accuse(_, _) { in_a == in_b }
+  in_a == in_b
+}
+
+pub fn Twins.look(edit self, client: ClientId, now: MonotonicTime) {
+  proved require @look_alike()
+  claim if succeeds { @look_alike() }
+
+  @run(client, :look, now)
+}
+
+pub fn Twins.say(edit self, client: ClientId, message: Text, now: MonotonicTime) {
+  proved require @look_alike()
+  claim if succeeds { @look_alike() }
+
+  @run(client, :say(message), now)
+}
+
+pub fn Twins.history(edit self, client: ClientId, name: Name, now: MonotonicTime) {
+  proved require @look_alike()
+  claim if succeeds { @look_alike() }
+
+  @run(client, :history(name), now)
+}
+
+pub fn Twins.suspect(edit self, client: ClientId, name: Name, guess: Habit, now: MonotonicTime) {
+  proved require @look_alike()
+  claim if succeeds { @look_alike() }
+
+  @run(client, :suspect(name, guess), now)
+}
+
+pub fn Twins.leave(edit self, client: ClientId) {
+  proved require @look_alike()
+  claim @look_alike()
+
+  @a.leave(client)
+  @b.leave(client)
+}
+
+pub fn Twins.join(edit self, client: ClientId, name: Name) {
+  proved require @look_alike() and not @a.is_playing(@a.members.size)
+  claim if succeeds { @look_alike() }
+
+  @a.join(client, name)
+  @b.join(client, name)
+}
+
+// Time runs out at the same moment, whether or not the next play is forced.
+pub fn Twins.keep_time_alike(self, now: MonotonicTime) -> Bool {
+  proved require @look_alike()
+  claim result
+
+  @a.is_overdue(now) == @b.is_overdue(now)
+}
+
+// The card may be forced at one table, and a free choice at the other.
+pub fn Twins.play(edit self, seat: Size, card: Card, now: MonotonicTime) {
+  proved require @look_alike()
+  claim if succeeds and @show_nothing_new() { @look_alike() }
+
+  @a.play(seat, card, now)
+  @b.play(seat, card, now)
+  prove if @a.game is not none { @have_same_board() }
+}
+
+// An accusation shows nothing but its verdict.
+pub fn Twins.accuse(edit self, seat: Size, accused: Size, guess: Habit, now: MonotonicTime) {
+  proved require @look_alike() and @judge_alike(accused, guess)
+  claim if succeeds and @show_nothing_new() { @look_alike() }
+
+  @a.accuse(seat, accused, guess, now)
+  @b.accuse(seat, accused, guess, now)
+  prove if @a.game is not none { @have_same_board() }
+}
+
+// Those two cover the moves that the server makes. A typed move is the same, except that its player
+// is no longer away.
+pub fn Room.type_a_play(
+  edit self,
+  client: ClientId,
+  card: Card,
+  now: MonotonicTime,
+) -> ProofOnly<Bool> {
+  claim if succeeds { result }
+
+  var plain = @with_person_back(client)
+  plain.play(@seat_of(client), card, now)
+  @run(client, :play(card), now)
+  proof_only(identical(self, plain))
+}
+
+pub fn Room.type_an_accusation(
+  edit self,
+  client: ClientId,
+  name: Name,
+  guess: Habit,
+  now: MonotonicTime,
+) -> ProofOnly<Bool> {
+  claim if succeeds { result }
+
+  var plain = @with_person_back(client)
+  plain.accuse(@seat_of(client), plain.player_named(name), guess, now)
+  @run(client, :accuse(name, guess), now)
+  proof_only(identical(self, plain))
+}
+
+fn Room.with_person_back(self, client: ClientId) -> Room {
+  var room = copy self
+  room.members[@seat_of(client)].is_away = false
+  room
+}

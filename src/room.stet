@@ -258,6 +258,21 @@ pub fn Room.is_overdue(self, now: MonotonicTime) -> Bool {
 
 // A person who is out of time gets a card played for them, but is never made to accuse.
 pub fn Room.move_for_player(edit self, now: MonotonicTime) {
+  // The server makes only the move that a bot chose, and a bot is shown only its own seat's view.
+  claim before bot.choose_card(shown) {
+    shown == old @running_game().view(shown.seat) and shown.seat == shown.board.to_move
+  }
+
+  claim before bot.choose_accusation(shown) { shown == old @running_game().board }
+  claim before Room.play(card: played) {
+    any bot.choose_card(_) returned chosen { chosen == played }
+  }
+
+  claim before Room.accuse(accuser: by, accused: rival, guess: made) {
+    (old @members)[by].occupant is not :person(_)
+      and any bot.choose_accusation(_) returned chosen { chosen == (rival, made) }
+  }
+
   view = @running_game().view(@running_game().board.to_move)
   seat = view.seat
   is_person = @members[seat].occupant is :person(_)

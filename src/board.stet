@@ -24,6 +24,9 @@ pub fn Board.turn(self) -> Int { @plays.size + 1 }
 
 pub fn Board.is_over(self) -> Bool { @stock_size == 0 or @hand_sizes.has(0) }
 
+// Each play and each accusation makes this smaller, so every game comes to an end.
+pub spec fn Board.most_moves_left(self) -> Int { 2 * @stock_size + @hand_sizes.sum() }
+
 pub fn Board.has_accused_this_turn(self) -> Bool {
   @accusations.last() is some(latest) and latest.turn == @turn()
 }

@@ -167,6 +167,7 @@ pub fn Game.play(edit self, seat: Size, card: Card) -> Play {
 
   claim if fails { identical(self, old self) }
   claim every counted: Card { @copies_of(counted) == old @copies_of(counted) }
+  claim if succeeds { @board.most_moves_left() < old @board.most_moves_left() }
 
   // The board records the play as it was made, and the turn passes to the next seat.
   claim if succeeds {
@@ -314,6 +315,7 @@ pub fn Game.accuse(edit self, accuser: Size, accused: Size, guess: Habit) -> Ver
       and not @board.has_accused_this_turn())
   claim if fails { identical(self, old self) }
   claim every counted: Card { @copies_of(counted) == old @copies_of(counted) }
+  claim if succeeds { @board.most_moves_left() < old @board.most_moves_left() }
 
   // An accusation is right exactly when no pile and no hand could tell it from the habit.
   claim if succeeds {

@@ -2,6 +2,7 @@
 // race can be repeated.
 import tasks
 import server/scenarios { checkpoint, close, send_sigterm, wait, write_bytes }
+import ./cards { pack }
 
 fn with_server(scenario: fn()) {
   scenarios.run(main, settings: ["--listen", "127.0.0.1:8090"], scenario)
@@ -240,5 +241,36 @@ test "a member who stops reading is dropped, and doesn't hold up the table" with
     }
 
     expect heard.count("<ann> ooo") == 800 and heard.count("* bob leaves.") == 1
+  })
+}
+
+test "a client that's silent for an hour is dropped, and gives up its seat" with scenarios {
+  with_server(() => {
+    seat(["ann"])
+    wait(59m)
+    expect receive("ann") == ""
+    wait(2m)
+    expect receive("ann") == "You've been silent for too long. Goodbye.\n"
+    expect send("bob", "join ann").contains("At table den: ann.\n")
+  })
+}
+
+test "a refused play isn't heard, and doesn't show in how long its player gets" with scenarios {
+  with_server(() => {
+    seat(["ann", "bob"])
+    screen = send("ann", "start")
+    (mover, rival) = if screen.contains("> Your turn.") { ("ann", "bob") } else { ("bob", "ann") }
+
+    // Both run out of time, so the first has just begun a short turn.
+    wait(4m + 1s)
+    _ = receive(rival)
+    hand = receive(mover).lines().last_where(line => line.starts_with("  Your hand: "))
+      else panic("no hand")
+    unheld =
+      pack.first_where(card => not hand.contains(" {card.text()}")) else panic("every card is held")
+    expect send(mover, unheld.text()).starts_with("! You don't hold that card.")
+    expect receive(rival) == ""
+    wait(10s)
+    expect receive(rival).starts_with("* {mover} is out of time")
   })
 }

@@ -89,6 +89,8 @@ fn Room.announce(edit self, text: Str, except: Size? = none) {
 }
 
 pub fn Room.join(edit self, client: ClientId, name: Name) {
+  claim identical(@game, old @game) and @waiting_since == old @waiting_since
+
   if @names().has(name) {
     fail refusal("Somebody at that table is already called {name}.")
   }
@@ -101,6 +103,8 @@ pub fn Room.join(edit self, client: ClientId, name: Name) {
 
 // A player's seat outlasts them, so that the others can finish their game.
 pub fn Room.leave(edit self, client: ClientId) {
+  claim identical(@game, old @game) and @waiting_since == old @waiting_since
+
   seat = @seat_of(client)
   name = copy @members[seat].name
   if @is_playing(seat) {
@@ -115,6 +119,13 @@ pub fn Room.leave(edit self, client: ClientId) {
 pub fn Room.run(edit self, client: ClientId, command: TableCommand, now: MonotonicTime) {
   // Nobody else hears of a command that's refused.
   claim if fails { @mail == old @mail }
+
+  // A deal or a move starts the clock, and nothing else that's typed wins any time.
+  claim if succeeds and command is :start | :play(_) | :accuse(_, _) {
+    @game is none or @waiting_since == now
+  } else {
+    @waiting_since == old @waiting_since
+  }
 
   seat = @seat_of(client)
   @members[seat].is_away = false
@@ -252,12 +263,21 @@ fn Room.time_for(self, member: Member) -> Duration {
 }
 
 pub fn Room.is_overdue(self, now: MonotonicTime) -> Bool {
+  // Whoever is to move, and whether or not they're still here, the table's time limit is the most.
+  claim if @waiting_since is some(started) and now - started >= max(@turn_time, 1500ms) { result }
+
   since = @waiting_since else return false
   now - since >= @time_for(@members[@running_game().board.to_move])
 }
 
 // A person who is out of time gets a card played for them, but is never made to accuse.
 pub fn Room.move_for_player(edit self, now: MonotonicTime) {
+  // The game always moves on.
+  claim if @game is some(game) {
+    game.board.most_moves_left() < old @running_game().board.most_moves_left()
+      and @waiting_since == now
+  }
+
   // The server makes only the move that a bot chose, and a bot is shown only its own seat's view.
   claim before bot.choose_card(shown) {
     shown == old @running_game().view(shown.seat) and shown.seat == shown.board.to_move

@@ -1,0 +1,291 @@
+// A referee follows whole games by README.md's rules, and says exactly what a watcher should hear.
+// It learns each hand and habit from what its player is told, and uses none of the game's own
+// rules.
+import clock { FakeRandom }
+import random { Rng }
+import ./cards { Card }
+import ./commands { Name }
+import ./dealer { actions, conditions }
+import ./helpers { cards_of, pile_of }
+import ./refusal { Refusal }
+import ./room { ClientId, Room }
+
+// A habit, as the two phrases that it's dealt from.
+data Rule { condition: Text, action: Text }
+
+fn Rule.text(self) -> Text { "after {@condition}, play {@action}" }
+
+fn rule_of(text: Str) -> Rule {
+  (condition, action) = text.trim_prefix("after ").trim_suffix(".").cut_text(", play ")
+  Rule { condition, action: action else panic("not a habit") }
+}
+
+fn fits(phrase: Str, card: Card, hand: [Card]) -> Bool {
+  match phrase.words().get(1) else "" {
+    "red" => card.suit is :hearts | :diamonds
+    "black" => card.suit is :clubs | :spades
+    "even" => card.rank is 2 | 4 | 6 | 8 | 10
+    "odd" => card.rank is 1 | 3 | 5 | 7 | 9
+    "low" => card.rank is 1..=5
+    "high" => card.rank is 6..=10
+    "lowest" => hand.all(other => card.rank <= other.rank)
+    "highest" => hand.all(other => card.rank >= other.rank)
+    else => panic("not a phrase")
+  }
+}
+
+data Turn { number: Int, name: Text, under: Card, top: Card, hand: List<Card>, card: Card }
+
+fn Turn.sets_off(self, rule: Rule) -> Bool {
+  fits(rule.condition, @top, [])
+    and (not rule.condition.starts_with("two") or fits(rule.condition, @under, []))
+}
+
+fn Turn.is_bound_by(self, rule: Rule) -> Bool {
+  @sets_off(rule) and @hand.any(card => fits(rule.action, card, @hand))
+}
+
+fn Turn.breaks(self, rule: Rule) -> Bool {
+  @is_bound_by(rule) and not fits(rule.action, @card, @hand)
+}
+
+fn Turn.draws(self) -> Bool { @card.suit != @top.suit and @card.rank != @top.rank }
+
+fn Turn.text(self) -> Text {
+  "Turn {@number}: on [{@under.text()} {@top.text()}] {@name} plays {@card.text()}"
+}
+
+fn Turn.full_text(self) -> Text {
+  if @draws() { "{@text()} and draws" } else { @text() }
+}
+
+// The turns and the guesses go back to when the player got this rule.
+data Seat {
+  name: Text,
+  count: Int = 15,
+  rule: Rule? = none,
+  turns: List<Turn> = [],
+  wrong_guesses: List<Rule> = [],
+}
+
+// A player's client has the number of their seat, and the watcher's comes next.
+type Referee { room: Room, seats: List<Seat>, pile: Pile, stock: Int, mover: Size, turn: Int = 1 }
+
+fn Room.enter(edit self, client: ClientId, line: Str) {
+  :at_table(command) = commands.parse(line) else panic("not a table command")
+  @run(client, command, Clock.monotonic())
+}
+
+fn Room.told(edit self, client: ClientId) -> List<Text> {
+  letters = @take_mail().filter(letter => letter.client == client)
+  letters.flat_map(letter => letter.text.lines().map(line => copy line))
+}
+
+fn rest_of(lines: [Text], start: Str) -> Text {
+  line = lines.first_where(line => line.starts_with(start)) else panic("no such line")
+  line.trim_prefix(start)
+}
+
+fn Referee.deal(player_count: Size) -> Referee {
+  names: List<Name> = ["ann", "bob", "cy", "dee", "eve"]
+  var room = Room("den", 2m)
+  for client, name in names[..player_count] { room.join(client, name) }
+  room.enter(0, "start")
+  _ = room.take_mail()
+  room.join(player_count, "watcher")
+  told = room.told(player_count)
+  Referee {
+    room,
+    seats: names[..player_count].map(name => Seat { name }),
+    pile: pile_of(rest_of(told, "  Pile: [").cut(']').0),
+    stock: player_count * (40 - 15) - 2,
+    mover: names.find_where(name => told.has("  Waiting for {name}."))
+      else panic("nobody is to move"),
+  }
+}
+
+// Returns the player's hand, and learns their rule if it's new.
+fn Referee.ask(edit self, seat: Size) -> List<Card> {
+  @room.enter(seat, "look")
+  told = @room.told(seat)
+  @learn(seat, rule_of(rest_of(told, "  Your habit: ")))
+  hand = cards_of(rest_of(told, "  Your hand: "))
+  expect hand.size == @seats[seat].count
+  expect told[0].ends_with("Cards: {@counts()}. Stock: {@stock}.")
+  hand
+}
+
+fn Referee.learn(edit self, seat: Size, rule: Rule) {
+  if @seats[seat].rule is none {
+    expect @seats.all(other => other.rule != rule)
+    @seats[seat].rule = rule
+  }
+
+  expect @seats[seat].rule == rule
+}
+
+fn Referee.rule_at(self, seat: Size) -> Rule { @seats[seat].rule else panic("not learned yet") }
+
+fn Referee.counts(self) -> Text { @seats.map(seat => "{seat.name} {seat.count}").join(", ") }
+
+fn Referee.is_over(self) -> Bool { @stock == 0 or @seats.any(seat => seat.count == 0) }
+
+fn Referee.draw(edit self, seat: Size, wanted: Int) -> Text {
+  count = min(wanted, @stock)
+  @stock -= count
+  @seats[seat].count += count
+  count.with_noun("card", "cards")
+}
+
+// The watcher hears these lines of a move, and then whose turn it is, or who has won.
+fn Referee.expect_move(edit self, lines: [Text]) {
+  told = @room.told(@seats.size)
+  if not @is_over() {
+    expect told == lines + ["  Waiting for {@seats[@mover].name}."]
+    return
+  }
+
+  for seat in 0..@seats.size {
+    @learn(seat, rule_of(rest_of(told, "    {@seats[seat].name}: ")))
+  }
+
+  fewest = @seats.map(seat => seat.count).min()
+  winners = @seats.filter(seat => seat.count == fewest).map(seat => seat.name)
+  cause = if fewest == 0 { "The last card is shed" } else { "The stock is empty" }
+  outcome = if winners.size == 1 { "is king of the forest" } else { "share the throne" }
+  expect told[..lines.size + 2]
+    == lines + [
+      "* Game over. {cause}, and {winners.join(" and ")} {outcome}!",
+      "  Cards left: {@counts()}. Under the dye:",
+    ]
+}
+
+fn Referee.play(edit self, hand: [Card], card: Card) {
+  seat = @mover
+  turn = Turn {
+    number: @turn,
+    name: @seats[seat].name,
+    under: @pile.under,
+    top: @pile.top,
+    hand,
+    card,
+  }
+
+  if turn.breaks(@rule_at(seat)) {
+    expect @room.enter(seat, card.text()) fails Refusal { .. }
+    return
+  }
+
+  @room.enter(seat, card.text())
+  @seats[seat].turns.push(turn)
+  @seats[seat].count -= 1
+  if turn.draws() { _ = @draw(seat, 1) }
+  @pile = Pile { under: @pile.top, top: card }
+  @mover = (seat + 1) % @seats.size
+  @turn += 1
+  @expect_move(["* {turn.full_text()}. {@seats[seat].count.with_noun("card", "cards")} left."])
+}
+
+fn howl(accused: Seat, rule: Rule) -> List<Text> {
+  telltales = accused.turns
+    .filter(turn => turn.sets_off(rule))
+    .map(turn => if turn.is_bound_by(rule) {
+      "    {turn.text()}, as the habit demanded"
+    } else {
+      "    {turn.text()}, holding no card that obeyed"
+    })
+
+  heading: Text = if telltales.is_empty() {
+    "  It was never set off. What a guess!"
+  } else {
+    "  The telltale turns:"
+  }
+
+  ["  AWOOO! {accused.name} howls! The habit was: {rule.text()}.", heading] + telltales
+}
+
+fn rebuttal(accused: Seat, guess: Rule) -> List<Text> {
+  alibis = accused.turns.filter(turn => turn.breaks(guess)).map(turn => "    {turn.text()}")
+  decoys = accused.turns.filter(turn => turn.is_bound_by(guess)).map(turn => "    {turn.text()}")
+  if not alibis.is_empty() {
+    return ["  Wrong! That habit would have made {accused.name} play another card here:"] + alibis
+  }
+
+  if decoys.is_empty() { return ["  Wrong! And no turn so far even suggests it."] }
+  ["  Wrong! It fits these turns, but by chance or by cunning:"] + decoys
+}
+
+fn Referee.accuse(edit self, rival: Size, guess: Rule) {
+  accuser = copy @seats[@mover]
+  accused = copy @seats[rival]
+  @room.enter(@mover, "accuse {accused.name} {guess.text()}")
+  var lines: List<Text> = ["* {accuser.name} accuses {accused.name}: {guess.text()}."]
+  if accused.rule == guess {
+    shed = min(3, accuser.count)
+    @seats[@mover].count -= shed
+    @seats[rival] = Seat { name: accused.name, count: accused.count }
+    lines.append(howl(accused, guess))
+    lines.push(
+      "  {accused.name} draws {@draw(rival, 3)} and gets a new habit. {accuser.name} sheds {shed}."
+    )
+  } else {
+    @seats[rival].wrong_guesses.push(guess)
+    lines.append(rebuttal(accused, guess))
+    lines.push("  {accuser.name} draws {@draw(@mover, 2)}.")
+  }
+
+  @expect_move(lines)
+  if not @is_over() { _ = @ask(rival) }
+  expect @seats[rival].rule != guess
+}
+
+fn listing(turns: [Turn]) -> List<Text> {
+  if turns.is_empty() { ["    None yet."] } else { turns.map(turn => "    {turn.full_text()}") }
+}
+
+fn Referee.look_up(edit self, seat: Size, guess: Rule) {
+  Seat { name, turns, wrong_guesses, .. } = copy @seats[seat]
+  watcher = @seats.size
+  @room.enter(watcher, "history {name}")
+  expect @room.told(watcher)[1..]
+    == listing(turns) + wrong_guesses.map(rule => "  It isn't: {rule.text()}.")
+  @room.enter(watcher, "suspect {name} {guess.text()}")
+  expect @room.told(watcher)[2..] == listing(turns.filter(turn => turn.sets_off(guess)))
+}
+
+fn one_of<T: Copy>(edit rng: Rng, items: [T]) -> T { items[rng.below(items.size)] }
+
+type PlayerCount = Int where 2 <= it <= 5  // The watcher takes a seat too.
+
+// A careful table sheds its cards, and a careless one empties the stock.
+test "a watcher hears just what the rules say, from the deal to the end" (
+  player_count: PlayerCount,
+  seed: u64,
+) {
+  var rng = random.new(seed)
+  care = rng.float()
+  var referee = with Random = FakeRandom { seed } { Referee.deal(player_count) }
+  for seat in 0..player_count { _ = referee.ask(seat) }
+  while not referee.is_over() {
+    rival = (referee.mover + rng.between(1, player_count - 1)) % player_count
+    hunch = Rule { condition: one_of(edit rng, conditions), action: one_of(edit rng, actions) }
+    guess = if rng.chance(0.3) { referee.rule_at(rival) } else { hunch }
+    if rng.chance(0.2) { referee.look_up(rival, guess) }
+    if rng.chance(0.15) { referee.accuse(rival, guess) }
+
+    turn = referee.turn
+    while referee.turn == turn and not referee.is_over() {
+      hand = referee.ask(referee.mover)
+      matching = hand.filter(
+        card => card.suit == referee.pile.top.suit or card.rank == referee.pile.top.rank
+      )
+      referee.play(
+        hand,
+        one_of(
+          edit rng,
+          if not matching.is_empty() and rng.chance(care) { matching } else { hand },
+        ),
+      )
+    }
+  }
+}

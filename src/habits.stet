@@ -115,7 +115,7 @@ pub fn Habit.allows(self, pile: Pile, hand: [Card], card: Card) -> Bool {
 pub fn Habit.choices(self, pile: Pile, hand: [Card]) -> List<Card> {
   // No habit leaves a player without a card to play.
   claim result.is_empty() == hand.is_empty()
-  claim every card in result { @allows(pile, hand, card) }
+  claim every card: Card { result.has(card) == @allows(pile, hand, card) }
 
   hand.filter(card => @allows(pile, hand, card))
 }

@@ -93,5 +93,12 @@ fn same_meaning_on(a: Habit, b: Habit, pile: Pile) -> Bool {
 
 // Such a habit is no habit at all, as with playing higher after a 10.
 pub fn never_restricts(habit: Habit) -> Bool {
+  // A guess is only turned away for this if it really allows every card of every hand.
+  claim result == every pile: Pile {
+    every hand: List<Card> {
+      every card: Card { habit.allows(pile, hand, card) == hand.has(card) }
+    }
+  }
+
   same_meaning(habit, Habit { ..habit, condition: [] })
 }

@@ -6,12 +6,6 @@ spec fn seems_to_obey(play: Play, habit: Habit) -> Bool {
   habit.is_triggered(play.pile) and habit.action.kind.matches(play.card, play.pile.top)
 }
 
-proof fn binding_shows(choice: Choice, habit: Habit) {
-  claim if not choice.defies(habit) {
-    habit.binds(choice.play.pile, choice.hand) == seems_to_obey(choice.play, habit)
-  }
-}
-
 proof fn filter_of_plays(
   record: [Choice],
   of_choice: fn(Choice) -> Bool,
@@ -34,8 +28,6 @@ pub proof fn telltales_follow_from_the_board(game: Game, accused: Size, guess: H
   player = game.players[accused]
   prove every choice in player.record {
     player.habit.binds(choice.play.pile, choice.hand) == seems_to_obey(choice.play, player.habit)
-  } by {
-    binding_shows(choice, player.habit)
   }
 
   filter_of_plays(
@@ -62,12 +54,6 @@ pub proof fn decoys_follow_from_the_board(game: Game, accused: Size, guess: Habi
 
   player = game.players[accused]
   if player.judge(guess) is :fooled(_) {
-    prove every choice in player.record {
-      guess.binds(choice.play.pile, choice.hand) == seems_to_obey(choice.play, guess)
-    } by {
-      binding_shows(choice, guess)
-    }
-
     filter_of_plays(
       player.record,
       choice => guess.binds(choice.play.pile, choice.hand),

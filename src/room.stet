@@ -238,6 +238,21 @@ fn Room.accuse(edit self, accuser: Size, accused: Size, guess: Habit, now: Monot
 
 // After a move, ends the game or tells everyone whose turn it is. A bot keeps nobody waiting.
 fn Room.carry_on(edit self, now: MonotonicTime) {
+  claim (@game is none) == old @running_game().board.is_over()
+  claim @game is none or identical(self, Room { ..old self, waiting_since: now, mail: @mail })
+
+  // Only the player who is to move is prompted.
+  claim if @game is some(game) {
+    mover = game.board.to_move
+    if @members[mover].occupant is :person(client) {
+      prompt = Letter { client, text: narration.prompt(@names(), game.view(mover)) }
+      waiting = narration.waiting_for(@names(), game.board)
+      @mail == old @mail + [prompt] + copies(waiting, @members, mover)
+    } else {
+      @mail == old @mail
+    }
+  }
+
   board = copy @running_game().board
   if @running_game().reveal_habits() is some(habits) {
     @announce(narration.ending(@names(), board, habits))

@@ -153,8 +153,10 @@ pub fn Room.type_a_play(
 ) -> ProofOnly<Bool> {
   claim if succeeds { result }
 
-  var plain = @with_person_back(client)
-  plain.play(@seat_of(client), card, now)
+  seat = @seat_of(client)
+  var plain = copy self
+  plain.members[seat].is_away = false
+  plain.play(seat, card, now)
   @run(client, :play(card), now)
   proof_only(identical(self, plain))
 }
@@ -168,14 +170,10 @@ pub fn Room.type_an_accusation(
 ) -> ProofOnly<Bool> {
   claim if succeeds { result }
 
-  var plain = @with_person_back(client)
-  plain.accuse(@seat_of(client), plain.player_named(name), guess, now)
+  seat = @seat_of(client)
+  var plain = copy self
+  plain.members[seat].is_away = false
+  plain.accuse(seat, plain.player_named(name), guess, now)
   @run(client, :accuse(name, guess), now)
   proof_only(identical(self, plain))
-}
-
-fn Room.with_person_back(self, client: ClientId) -> Room {
-  var room = copy self
-  room.members[@seat_of(client)].is_away = false
-  room
 }

@@ -434,3 +434,17 @@ fn Room.run_clock(edit self, max_moves: Int) {
     @expect_secrets_kept()
   }
 }
+
+// What `look` shows is proved not to depend on anyone else's secrets.
+test "a deal tells each player only what a look would" {
+  var room = Room("den", 2m)
+  for client in [ann, bob, cy] { room.join(client, visitor_names[client]) }
+  room.enter(ann, "bots {each(0..=3)}")
+  room.mail.clear()
+  room.enter(bob, "start")
+  for client in [ann, bob, cy] {
+    at_deal = room.told(client)
+    room.enter(client, "look")
+    expect at_deal == "* bob deals. Each of you has a habit to hide.\n{room.told(client)}"
+  }
+}

@@ -144,13 +144,16 @@ pub fn Room.run(edit self, client: ClientId, command: TableCommand, now: Monoton
     }
     :play(card) => {
       @check_playing(seat)
-      @play(seat, card, now) catch IllegalMove(move) { fail @explain(seat, move) }
+      @play(seat, card) catch IllegalMove(move) { fail @explain(seat, move) }
+      @carry_on(now)
     }
     :accuse(name, guess) => {
       @check_playing(seat)
-      @accuse(seat, @player_named(name), guess, now) catch IllegalMove(move) {
+      @accuse(seat, @player_named(name), guess) catch IllegalMove(move) {
         fail @explain(seat, move)
       }
+
+      @carry_on(now)
     }
   }
 }
@@ -219,21 +222,18 @@ fn Room.start(edit self, starter: Size, now: MonotonicTime) {
   for seat in 0..@members.size { @look(seat) }
 }
 
-fn Room.play(edit self, seat: Size, card: Card, now: MonotonicTime) {
+fn Room.play(edit self, seat: Size, card: Card) {
   play = @running_game().play(seat, card)
   @announce(narration.played(@names(), @running_game().board, play))
-  @carry_on(now)
 }
 
-fn Room.accuse(edit self, accuser: Size, accused: Size, guess: Habit, now: MonotonicTime) {
+fn Room.accuse(edit self, accuser: Size, accused: Size, guess: Habit) {
   before = copy @running_game().board
   verdict = @running_game().accuse(accuser, accused, guess)
   @announce(narration.judged(@names(), before, @running_game().board, verdict))
   if verdict is :unmasked(_, _) and not @running_game().board.is_over() {
     @tell(accused, narration.secrets(@running_game().view(accused)))
   }
-
-  @carry_on(now)
 }
 
 // After a move, ends the game or tells everyone whose turn it is. A bot keeps nobody waiting.
@@ -319,11 +319,13 @@ pub fn Room.move_for_player(edit self, now: MonotonicTime) {
 
   {
     if not is_person and bot.choose_accusation(view.board) is some((accused, guess)) {
-      @accuse(seat, accused, guess, now)
+      @accuse(seat, accused, guess)
     } else {
-      @play(seat, bot.choose_card(view), now)
+      @play(seat, bot.choose_card(view))
     }
   } catch IllegalMove(_) {
     panic("the server chose an illegal move")
   }
+
+  @carry_on(now)
 }

@@ -31,9 +31,6 @@ spec fn Twins.have_same_own_secrets(self) -> Bool {
   }
 }
 
-// A move may end the game, which shows every habit, or give the observer new cards or a new habit.
-spec fn Twins.show_nothing_new(self) -> Bool { @a.game is not none and @have_same_own_secrets() }
-
 spec fn Twins.judge_alike(self, accused: Size, guess: Habit) -> Bool {
   @a.game?.verdict_on(accused, guess) == @b.game?.verdict_on(accused, guess)
 }
@@ -123,28 +120,37 @@ pub fn Twins.keep_time_alike(self, now: MonotonicTime) -> Bool {
   @a.is_overdue(now) == @b.is_overdue(now)
 }
 
-// The card may be forced at one table, and a free choice at the other.
-pub fn Twins.play(edit self, seat: Size, card: Card, now: MonotonicTime) {
+// The card may be forced at one table, and a free choice at the other. A move may give the observer
+// new cards or a new habit, which they're meant to see.
+pub fn Twins.play(edit self, seat: Size, card: Card) {
   proved require @look_alike()
-  claim if succeeds and @show_nothing_new() { @look_alike() }
+  claim if succeeds and @have_same_own_secrets() { @look_alike() }
 
-  @a.play(seat, card, now)
-  @b.play(seat, card, now)
-  prove if @a.game is not none { @have_same_board() }
+  @a.play(seat, card)
+  @b.play(seat, card)
+  prove @have_same_board()
 }
 
 // An accusation shows nothing but its verdict.
-pub fn Twins.accuse(edit self, seat: Size, accused: Size, guess: Habit, now: MonotonicTime) {
+pub fn Twins.accuse(edit self, seat: Size, accused: Size, guess: Habit) {
   proved require @look_alike() and @judge_alike(accused, guess)
-  claim if succeeds and @show_nothing_new() { @look_alike() }
+  claim if succeeds and @have_same_own_secrets() { @look_alike() }
 
-  @a.accuse(seat, accused, guess, now)
-  @b.accuse(seat, accused, guess, now)
-  prove if @a.game is not none { @have_same_board() }
+  @a.accuse(seat, accused, guess)
+  @b.accuse(seat, accused, guess)
+  prove @have_same_board()
 }
 
-// Those two cover the moves that the server makes. A typed move is the same, except that its player
-// is no longer away.
+// This follows each move. If it ends the game, it shows every habit.
+pub fn Twins.carry_on(edit self, now: MonotonicTime) {
+  proved require @look_alike()
+  claim @a.game is none or @look_alike()
+
+  @a.carry_on(now)
+  @b.carry_on(now)
+}
+
+// A typed move is made of those steps, and only marks its player as no longer away besides.
 pub fn Room.type_a_play(
   edit self,
   client: ClientId,
@@ -156,7 +162,8 @@ pub fn Room.type_a_play(
   seat = @seat_of(client)
   var plain = copy self
   plain.members[seat].is_away = false
-  plain.play(seat, card, now)
+  plain.play(seat, card)
+  plain.carry_on(now)
   @run(client, :play(card), now)
   proof_only(identical(self, plain))
 }
@@ -173,7 +180,8 @@ pub fn Room.type_an_accusation(
   seat = @seat_of(client)
   var plain = copy self
   plain.members[seat].is_away = false
-  plain.accuse(seat, plain.player_named(name), guess, now)
+  plain.accuse(seat, plain.player_named(name), guess)
+  plain.carry_on(now)
   @run(client, :accuse(name, guess), now)
   proof_only(identical(self, plain))
 }

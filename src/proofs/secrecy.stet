@@ -128,6 +128,8 @@ pub fn Twins.play(edit self, seat: Size, card: Card) {
 
   @a.play(seat, card)
   @b.play(seat, card)
+
+  // All that's announced is made from the board.
   prove @have_same_board()
 }
 

@@ -230,6 +230,23 @@ test "a flood of lines is slowed, and none is lost" with scenarios {
   })
 }
 
+test "a stranger who keeps reconnecting can't flood a player out of their seat" with scenarios {
+  with_server(() => {
+    seat(["ann", "bob"])
+    _ = send("ann", "start")
+
+    // Ann's link stalls for the few seconds that this takes.
+    for _ in 0..13 {
+      _ = send("pest", "join pest\n{"say {"o".repeat(290)}\n".repeat(38)}quit")
+      close("pest")
+      _ = receive("bob")
+    }
+
+    expect not receive("ann").contains("You fell too far behind.")
+    expect send("ann", "look").contains("Your hand: ")
+  })
+}
+
 test "a member who stops reading is dropped, and doesn't hold up the table" with scenarios {
   with_server(() => {
     seat(["ann", "bob"])

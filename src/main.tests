@@ -247,6 +247,35 @@ test "a stranger who keeps reconnecting can't flood a player out of their seat" 
   })
 }
 
+test "however a visitor comes and goes, a table hears no more than six connections could say"
+    with scenarios {
+  with_server(() => {
+    seat(["ann", "bob"])
+    _ = send("ann", each("look", "start"))
+    lines = each("say howl\n".repeat(38), "bots 0\n".repeat(38), "leave\njoin pest\n".repeat(19))
+    since = checkpoint()
+    _ = tasks.map_index(4, pest => {
+      for _ in 0..15 {
+        _ = send("pest{pest}", "join p{pest}\n{lines.replace("pest", "p{pest}")}quit")
+        close("pest{pest}")
+      }
+    })
+
+    // Leaving is never refused, and takes a join first.
+    heard = receive("ann").lines().count(line => not line.ends_with(" leaves."))
+    expect heard <= 6 * 40 + 6 * 5 * (checkpoint().at - since.at) / 1000
+  })
+}
+
+test "a full table that talks as fast as it may loses nothing" with scenarios {
+  with_server(() => {
+    seat(["p0", "p1", "p2", "p3", "p4", "p5"])
+    early = tasks.map_index(6, i => send("p{i}", "say howl\n".repeat(100)))
+    wait(20s)
+    for i, heard in early { expect (heard + receive("p{i}")).count("> howl\n") == 600 }
+  })
+}
+
 test "a member who stops reading is dropped, and doesn't hold up the table" with scenarios {
   with_server(() => {
     seat(["ann", "bob"])

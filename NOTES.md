@@ -50,3 +50,5 @@ None.
   typos. So is a line of over 300 bytes, or one with a control character. Output lines end in CR LF.
 - After a burst of 40 lines, a client is slowed to 5 a second. It's disconnected after an hour of
   silence, or if it stops reading and falls 64 KB behind.
+- However they reconnect, those who aren't playing share 240 lines of `join`, `say` and `bots` at
+  each table, and then 30 a second. More are refused. That's as much as six connections can send.

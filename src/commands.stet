@@ -24,6 +24,14 @@ pub type TableCommand =
   | history(name: Name)
   | suspect(name: Name, guess: Habit)
 
+// Whether the whole table hears of it, and nothing in the game limits how often.
+pub fn TableCommand.is_chatter(self) -> Bool {
+  match self {
+    :say(_) | :bots(_) => true
+    :start | :play(_) | :accuse(_, _) | :look | :history(_) | :suspect(_, _) => false
+  }
+}
+
 pub type Command =
   | join(name: Name, table_name: Name)
   | tables

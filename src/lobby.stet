@@ -1,10 +1,20 @@
 // The state that all connections share: who is connected, and what each has yet to be sent. A
 // change runs on a draft, so if it fails or panics, the state stays as it was.
+import rate_limit { Bucket, BucketLimit }
 import shared_state { SharedState, Table, Tx, Visitor }
 import tasks
 import ./commands { Command, Name }
 import ./refusal { refusal }
-import ./room { ClientId, Room }
+import ./room { ClientId, Room, max_members }
+
+pub const line_pace: BucketLimit = BucketLimit { n: 5, per: 1s, burst: 40 }  // for one connection
+
+// As much as a full table of connections could say.
+const table_pace = BucketLimit {
+  ..line_pace,
+  n: max_members * line_pace.n,
+  burst: max_members * line_pace.burst,
+}
 
 const max_outbox_size = 64 << 10  // A client that falls further behind than this is disconnected.
 const max_tables_listed = 20
@@ -20,13 +30,15 @@ type Client { table_name: Name? = none, outbox: Outbox = Outbox {} }
 pub type Lobby {
   turn_time: Duration,
   clients: Table<ClientId, Client> = Table(),
-  rooms: Table<Name, Room> = Table(),  // A room lasts for as long as a client is in it.
+  rooms: Table<Name, Room> = Table(),         // A room lasts for as long as a client is in it.
+  allowances: Table<Name, Bucket> = Table(),  // for each room's joins and chatter
   next_client: ClientId = 0,
 }
 
 fn Lobby.visit_tables(edit self, edit visitor: Visitor) {
   @clients.visit(edit visitor)
   @rooms.visit(edit visitor)
+  @allowances.visit(edit visitor)
 }
 
 pub fn new(turn_time: Duration) -> SharedState<Lobby> {
@@ -56,6 +68,15 @@ fn Lobby.deliver_mail(edit self, edit tx: Tx, table_name: Name) {
   }
 }
 
+// A new connection has a new allowance, so those who can come and go also share one at each table.
+// A player can't come back to their seat, and so needs no more than their connection's pace.
+fn Lobby.keep_table_pace(edit self, table_name: Name, now: MonotonicTime) {
+  edit allowance = @allowances.get_or_insert(table_name, Bucket.full(table_pace, now))
+  if allowance.try_take(table_pace, now) is :wait(_) {
+    fail refusal("That table is too noisy. Try again in a moment.")
+  }
+}
+
 pub fn Lobby.connect(edit self) -> ClientId {
   client = @next_client
   @next_client += 1
@@ -74,7 +95,7 @@ fn Lobby.table_of(self, client: ClientId) -> Name {
 
 pub fn Lobby.run(edit self, edit tx: Tx, client: ClientId, command: Command, now: MonotonicTime) {
   match command {
-    :join(name, table_name) => @join(edit tx, client, name, table_name)
+    :join(name, table_name) => @join(edit tx, client, name, table_name, now)
     :show(page) => @tell(edit tx, client, page.text())
     :tables => @tell(edit tx, client, @list_tables())
     :leave => {
@@ -83,6 +104,10 @@ pub fn Lobby.run(edit self, edit tx: Tx, client: ClientId, command: Command, now
     }
     :at_table(table_command) => {
       table_name = @table_of(client)
+      if table_command.is_chatter() and not @rooms.at(table_name).has_player(client) {
+        @keep_table_pace(table_name, now)
+      }
+
       @rooms.at_to_edit(table_name).run(client, table_command, now)
       @deliver_mail(edit tx, table_name)
     }
@@ -104,8 +129,16 @@ fn Lobby.list_tables(self) -> Text {
   lines.join("\n")
 }
 
-fn Lobby.join(edit self, edit tx: Tx, client: ClientId, name: Name, table_name: Name) {
+fn Lobby.join(
+  edit self,
+  edit tx: Tx,
+  client: ClientId,
+  name: Name,
+  table_name: Name,
+  now: MonotonicTime,
+) {
   if @clients.at(client).table_name is not none { fail refusal("You're already at a table.") }
+  @keep_table_pace(table_name, now)
   @rooms.get_or_insert(table_name, Room(table_name, @turn_time)).join(client, name)
   @clients.at_to_edit(client).table_name = table_name
   @deliver_mail(edit tx, table_name)
@@ -115,7 +148,10 @@ fn Lobby.leave(edit self, edit tx: Tx, client: ClientId, table_name: Name) {
   @clients.at_to_edit(client).table_name = none
   @rooms.at_to_edit(table_name).leave(client)
   @deliver_mail(edit tx, table_name)
-  if @rooms.at(table_name).is_deserted() { @rooms.remove(table_name) }
+  if @rooms.at(table_name).is_deserted() {
+    @rooms.remove(table_name)
+    @allowances.remove(table_name)
+  }
 }
 
 pub fn Lobby.overdue_tables(self, now: MonotonicTime) -> List<Name> {

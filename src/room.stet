@@ -11,7 +11,7 @@ import ./narration
 import ./refusal { Refusal, refusal }
 
 const min_players = 2
-const max_members = 6
+pub const max_members = 6
 const bot_pause = 1500ms  // so that people can follow the game
 const away_turn_time = 10s
 const bot_names: [Name; max_members] = ["lion", "tiger", "wolf", "monkey", "crow", "hare"]
@@ -161,6 +161,8 @@ pub fn Room.run(edit self, client: ClientId, command: TableCommand, now: Monoton
 fn Room.is_playing(self, seat: Size) -> Bool {
   @game is some(game) and seat < game.board.hand_sizes.size
 }
+
+pub fn Room.has_player(self, client: ClientId) -> Bool { @is_playing(@seat_of(client)) }
 
 fn Room.check_playing(self, seat: Size) {
   if @game is none { fail refusal("No game is on. Type: start") }

@@ -6,12 +6,11 @@ import tasks
 import server/listener
 import ./commands
 import ./guide { greeting }
-import ./lobby { Shared }
+import ./lobby { Shared, line_pace }
 import ./refusal { Refusal, refusal }
 import ./room { ClientId }
 
 const max_line_size = 300
-const line_pace = rate_limit.BucketLimit { n: 5, per: 1s, burst: 40 }
 
 pub const options: listener.Options = listener.Options {
   idle_timeout: 1h,  // Somebody who is waiting for friends may be silent for a long time.

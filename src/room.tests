@@ -235,6 +235,13 @@ test outcome_of {
   odd_after_low, "after a 5 or lower play an odd card"                      => :right
   odd_after_low, "after a lower card or a 5 play odd"                       => :wrong
 
+  // Near misses of that
+  red_after_high, "after a 6 and any higher card play red"                  => :refused
+  red_after_high, "after a 6 card and higher play red"                      => :refused
+  odd_after_low, "after 5s and the smaller ones play odd"                   => :refused
+  red_after_high, "after a card above 5 to a 10 play red"                   => :refused
+  red_after_high, "after over 5-10 play red"                                => :refused
+
   // A word that could cover both sides of an "or"
   black_after_odd, "after a red or black odd card play black"               => :refused
   black_after_odd, "after a red odd card or a black odd card play black"    => :right

@@ -345,6 +345,43 @@ test "a direction after a rank is never taken to mean the pile" (from: Rank, way
   }
 }
 
+// Whatever the reader may skip, and nothing at all.
+fn any_filler() -> Text { each(fillers + [""]) }
+
+test "whatever joins the ends of a span, it's never read as one of them" {
+  (way, from, bound, end) =
+    each((Direction.higher, 6, "above 5", 10), (Direction.smaller, 4, "under 5", 1))
+  span = ranks_where(rank => way.reaches(from, rank))
+  filler = any_filler()
+  var cases: List<Text> = [
+    "{bound}-{end}",
+    "{bound} to {filler} {end}",
+    "a card {bound} {filler} to {end}",
+    "a {from} or {way.name} to {filler} {end}",
+  ]
+  for link in ["or", "and", ",", "to"] {
+    cases.push("a {from} {link} {filler} {way.name} card")
+    cases.push("a {from} {filler} {link} {way.name}")
+    cases.push("{from}s {link} {filler} cards that are {way.name}")
+  }
+
+  for words in cases {
+    expect is_never_misread("after {words} play lowest", after(span))
+    expect is_never_misread("always plays {words}", playing(span))
+  }
+}
+
+test "a rank can still be narrowed, or compared with the pile" {
+  (words, shown) = each(
+    ("a 6 that is higher", "a 6 higher card"),
+    ("a higher 6", "a higher 6"),
+    ("a red and higher 6", "a red higher 6"),
+    ("a card above 2, below 9", "an above-2 below-9 card"),
+    ("a red 6 he has to", "a red 6"),
+  )
+  expect reading("after {words} play odd") == "after {shown}, play an odd card"
+}
+
 test "a number before a span is never taken to narrow it" (from: Rank, way: Direction) {
   span = ranks_where(rank => way.reaches(from, rank))
   cards = "{from} or {way.name} cards"

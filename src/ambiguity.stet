@@ -7,6 +7,7 @@ type Doubt =
   | count_or_rank
   | rank_in_words
   | span_or_pile
+  | range_of_ranks
   | two_compared
   | reach_of_not
   | one_card_or_two
@@ -17,6 +18,7 @@ table problem_of(doubt: Doubt) -> Str {
   :count_or_rank   => "That number could be a count or a rank."
   :rank_in_words   => "Write a rank in digits, and a count just before what it counts."
   :span_or_pile    => "\"Higher\" or \"lower\" could compare with the rank or with the pile."
+  :range_of_ranks  => "That could be a range of ranks. Give its bounds with \"above\" and \"below\"."
   :two_compared    => "Only two cards show, so just the top one can be higher or lower."
   :reach_of_not    => "\"Not\" could cover one word or more. Give each its own, or use \"non-\"."
   :one_card_or_two => "That could be one card or two. Count them, and say each word once."
@@ -28,6 +30,7 @@ table example_for(doubt: Doubt) -> Str {
   :count_or_rank   => "after two red cards, play a red 2"
   :rank_in_words   => "after two hearts, play a 2 of hearts"
   :span_or_pile    => "after a red 6 or higher, play a lower card or a 5"
+  :range_of_ranks  => "after a card above 5, play a card above 2 and below 7"
   :two_compared    => "after a higher card, play a lower card"
   :reach_of_not    => "after a non-red card or a 7, play not a club and not a spade"
   :one_card_or_two => "after two red cards, play a red even card"
@@ -152,10 +155,39 @@ fn spell_spans(words: [Text]) -> List<Text> {
   spelled
 }
 
+fn is_rank(word: Str) -> Bool { parse_feature(word) is some(:rank(_)) }
+
+// Whether a direction is joined on to a rank, as in "a 6 and any higher card". `spell_spans` has
+// already taken the wordings that are sure to be spans.
+fn looks_like_span(words: [Text]) -> Bool {
+  rank = words.find_where(word => is_rank(word)) else return false
+  rest = words[rank..]
+  link = rest.find_where(word => word is "and" | "," | "to") else return false
+  rest[link..].any(word => parse_feature(word) is some(:higher | :lower))
+}
+
+// Whether the words run from one thing to another, as in "above 5 to 10" or "over 5-10".
+fn looks_like_range(words: [Text]) -> Bool {
+  for at in 1..words.size {
+    is_range = match words[at - 1..] {
+      [from, ",", to, ..] =>
+        is_rank(from) and is_rank(to) and parse_feature(from) != parse_feature(to)
+      [_, "to", ..] => has_term(words[..at]) and has_term(words[at..])
+      else => false
+    }
+
+    if is_range { return true }
+  }
+
+  false
+}
+
 // Whether the word is the one that makes a term, as "5" is in "above 5" and "suit" in "same suit".
 fn is_term(word: Str) -> Bool {
   parse_feature(word) is not none or likeness(word) is not none
 }
+
+fn has_term(words: [Text]) -> Bool { words.any(word => is_term(word)) }
 
 // Whether the "not" between these words could cover more than one term, as in "not a club or a
 // spade", "not clubs and spades" or "not a red 2". It can't in "a not red 2".
@@ -195,7 +227,7 @@ fn names_another_card(words: [Text]) -> Bool {
       else => false
     }
 
-    if is_fresh_start and words[..at].any(word => is_term(word)) { return true }
+    if is_fresh_start and has_term(words[..at]) { return true }
   }
 
   false

@@ -104,6 +104,7 @@ fn parse_terms(phrase: [Text]) -> List<Term> {
     fail refusal("Write a rank in digits, or say \"card\" for any card.")
   }
 
+  if looks_like_span(phrase) { fail ask_to_reword(:span_or_pile) }
   if [" and a ", " and an "].any(link => phrase.join(" ").contains(link)) {
     fail refusal("Describe one card, as in \"a red even card\", or say \"two red cards\".")
   }
@@ -115,6 +116,7 @@ fn parse_terms(phrase: [Text]) -> List<Term> {
     fail refusal("No card is all of \"{words.join(" ")}\". Did you mean \"or\"?")
   }
 
+  if looks_like_range(phrase) { fail ask_to_reword(:range_of_ranks) }
   terms
 }
 

@@ -242,6 +242,12 @@ test outcome_of {
   red_after_high, "after a card above 5 to a 10 play red"                   => :refused
   red_after_high, "after over 5-10 play red"                                => :refused
 
+  // Two cards, of which only one is described
+  brief_habit, "after two cards, one red, play lowest"                      => :refused
+  brief_habit, "after two cards that have a red card play lowest"           => :refused
+  black_after_odd, "after an odd card and any card play black"              => :refused
+  black_after_odd, "after an odd card, a card, play black"                  => :refused
+
   // A word that could cover both sides of an "or"
   black_after_odd, "after a red or black odd card play black"               => :refused
   black_after_odd, "after a red odd card or a black odd card play black"    => :right

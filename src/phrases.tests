@@ -471,6 +471,43 @@ test "two cards that are named in a row are never read as one" (first: Quality, 
   }
 }
 
+test "whatever word brings in a second card, the two are never read as one" (quality: Quality) {
+  word = describe_term(quality)
+  for opener in ["a", "an", "any", "one", "the", "his", "her", "their", "your", "my"] {
+    for link in ["and", ","] {
+      for second in ["card", "even card", "red one"] {
+        words = "{opener} {word} card {link} {opener} {second}"
+        expect is_refused("after {words} play lowest") and is_refused("always plays {words}")
+      }
+    }
+  }
+}
+
+test "what's said of one of two cards is never read of both" (quality: Quality) {
+  word = describe_term(quality)
+  for link in [",", "and", "that have", "that has"] {
+    for one in ["a", "an", "any", "one", "1", "one card that is", "one of the"] {
+      expect is_refused("after two cards {link} {one} {word} play lowest")
+      expect is_refused("plays lowest after two non-7s {link} {one} {word} card")
+    }
+  }
+
+  expect is_refused("after two cards one is {word} play lowest")
+}
+
+test "an article that brings in no other card is read" {
+  (words, shown) = each(
+    ("a red card and the same color", "a red same-color card"),
+    ("a red card, one that is even", "a red even card"),
+    ("two cards that have the same suit", "two same-suit cards"),
+    ("two cards that have a different suit", "two non-same-suit cards"),
+    ("two cards, not one black", "two non-black cards"),
+    ("two of any red card", "two red cards"),
+    ("two red ones they have to", "two red cards"),
+  )
+  expect reading("after {words} play odd") == "after {shown}, play an odd card"
+}
+
 test "a word may come again where it's about another card" (quality: Quality) {
   word = describe_term(quality)
   expect is_read_as("after a {word} or a {word} play lowest", after([[quality]]))

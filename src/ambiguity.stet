@@ -11,6 +11,7 @@ type Doubt =
   | two_compared
   | reach_of_not
   | one_card_or_two
+  | one_or_both
   | reach_across_or
 
 table problem_of(doubt: Doubt) -> Str {
@@ -22,6 +23,7 @@ table problem_of(doubt: Doubt) -> Str {
   :two_compared    => "Only two cards show, so just the top one can be higher or lower."
   :reach_of_not    => "\"Not\" could cover one word or more. Give each its own, or use \"non-\"."
   :one_card_or_two => "That could be one card or two. Count them, and say each word once."
+  :one_or_both     => "That could describe one of the two cards. \"Two\" describes both."
   :reach_across_or => "A word could cover one side of \"or\" or both. Say each side in full."
 }
 
@@ -34,6 +36,7 @@ table example_for(doubt: Doubt) -> Str {
   :two_compared    => "after a higher card, play a lower card"
   :reach_of_not    => "after a non-red card or a 7, play not a club and not a spade"
   :one_card_or_two => "after two red cards, play a red even card"
+  :one_or_both     => "after two cards that are red, play an odd card"
   :reach_across_or => "after two hearts or diamonds, play a red even card or a black even card"
 }
 
@@ -216,18 +219,41 @@ fn clarify(words: [Text], max_count: Int) -> List<Text> {
   spell_spans(List.filled_by(words.size, at => spell_count(words, at, max_count)))
 }
 
+fn is_article(word: Str) -> Bool { word is "a" | "an" | "any" | "one" }
+
+fn is_definite(word: Str) -> Bool { word is "the" | "his" | "her" | "their" | "your" | "my" }
+
 // Whether the description starts on another card, as in "a heart, a 7" or "one red and one even".
 fn names_another_card(words: [Text]) -> Bool {
   for at in 1..words.size {
     is_fresh_start = match words[at - 1..] {
-      ["and" | ",", "a" | "an" | "one", next, ..] | ["card", "a" | "an", next, ..] =>
-        is_describing(next)
+      ["and" | ",", "the", "same", ..] => false
+      ["and" | ",", opener, next, ..] if is_article(opener) or is_definite(opener) =>
+        is_describing(next) or next is "card" | "cards"
+      ["card", "a" | "an", next, ..] => is_describing(next)
       [last, "a" | "an", next, ..] => is_term(last) and is_describing(next)
       [last, "one" | "1", next, ..] => words[0] == "one" and is_term(last) and is_describing(next)
       else => false
     }
 
     if is_fresh_start and has_term(words[..at]) { return true }
+  }
+
+  false
+}
+
+// Whether the words after "two" turn to one of the two, as in "cards, one red" or "cards that have
+// a heart".
+fn singles_out_one(words: [Text]) -> Bool {
+  for at in 1..words.size {
+    is_one_card = match words[at - 1..] {
+      ["not", ..] | [_, "a", "different", ..] => false
+      [_, "one", ..] => true
+      ["and" | "," | "has" | "have", next, ..] => is_article(next)
+      else => false
+    }
+
+    if is_one_card and has_term(words[at..]) { return true }
   }
 
   false

@@ -153,6 +153,7 @@ fn parse_condition(words: [Text]) -> List<Trigger> {
       fail ask_to_reword(:two_compared)
     }
 
+    if trigger.needs_both and singles_out_one(side.words) { fail ask_to_reword(:one_or_both) }
     if not trigger.needs_both { check_one_card(side.terms) }
     if sides is [.., previous] { check_or(previous, side, is_bare: trigger.needs_both) }
     trigger.kind.alternatives.push(side.terms)

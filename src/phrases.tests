@@ -487,6 +487,7 @@ test "what's said of one of two cards is never read of both" (quality: Quality) 
   word = describe_term(quality)
   for link in [",", "and", "that have", "that has"] {
     for one in ["a", "an", "any", "one", "1", "one card that is", "one of the"] {
+      if one == "1" and word == "1" { continue }  // "Two cards, 1 1" lists the ranks of both.
       expect is_refused("after two cards {link} {one} {word} play lowest")
       expect is_refused("plays lowest after two non-7s {link} {one} {word} card")
     }

@@ -6,7 +6,7 @@ data Side { words: List<Text>, terms: List<Term> }
 
 fn read_side(words: [Text]) -> Side { Side { words, terms: parse_terms(words) } }
 
-fn starts_with_article(words: [Text]) -> Bool { words is ["a" | "an" | "any" | "one", ..] }
+fn starts_with_article(words: [Text]) -> Bool { words is [first, ..] and is_article(first) }
 
 fn Side.has_article_in_it(self) -> Bool { @words.any(word => word is "a" | "an") }
 

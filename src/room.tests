@@ -215,45 +215,50 @@ const odd_after_low = "after a low card play an odd card"
 
 test outcome_of {
   // Counts in digits
-  brief_habit, "after 2 red cards play the lowest card"                     => :right
-  brief_habit, "plays lowest after 2 reds"                                  => :right
-  brief_habit, "after a red 2 play lowest"                                  => :wrong
-  black_after_odd, "after 1 odd card play 1 black card"                     => :right
-  black_after_odd, "after 2 odd cards play black"                           => :wrong
-  black_after_odd, "after 3 odd cards play black"                           => :refused
-  black_after_odd, "after odd play 2 black cards"                           => :refused
+  brief_habit, "after 2 red cards play the lowest card"                      => :right
+  brief_habit, "plays lowest after 2 reds"                                   => :right
+  brief_habit, "after a red 2 play lowest"                                   => :wrong
+  black_after_odd, "after 1 odd card play 1 black card"                      => :right
+  black_after_odd, "after 2 odd cards play black"                            => :wrong
+  black_after_odd, "after 3 odd cards play black"                            => :refused
+  black_after_odd, "after odd play 2 black cards"                            => :refused
 
   // A rank in words
-  brief_habit, "after two of hearts or diamonds play lowest"                => :refused
-  black_after_odd, "after odd play a one of clubs or a one of spades"       => :refused
+  brief_habit, "after two of hearts or diamonds play lowest"                 => :refused
+  black_after_odd, "after odd play a one of clubs or a one of spades"        => :refused
 
   // A rank and all beyond it
-  red_after_high, "after a 6 or higher play a red card"                     => :right
-  red_after_high, "after 6 and bigger play red"                             => :right
-  red_after_high, "after a red 6 or higher or a black 6 or higher play red" => :right
-  red_after_high, "after a 7 or higher play red"                            => :wrong
-  odd_after_low, "after a 5 or lower play an odd card"                      => :right
-  odd_after_low, "after a lower card or a 5 play odd"                       => :wrong
+  red_after_high, "after a 6 or higher play a red card"                      => :right
+  red_after_high, "after 6 and bigger play red"                              => :right
+  red_after_high, "after a red 6 or higher or a black 6 or higher play red"  => :right
+  red_after_high, "after a 7 or higher play red"                             => :wrong
+  odd_after_low, "after a 5 or lower play an odd card"                       => :right
+  odd_after_low, "after a lower card or a 5 play odd"                        => :wrong
 
   // Near misses of that
-  red_after_high, "after a 6 and any higher card play red"                  => :refused
-  red_after_high, "after a 6 card and higher play red"                      => :refused
-  odd_after_low, "after 5s and the smaller ones play odd"                   => :refused
-  red_after_high, "after a card above 5 to a 10 play red"                   => :refused
-  red_after_high, "after over 5-10 play red"                                => :refused
+  red_after_high, "after a 6 and any higher card play red"                   => :refused
+  red_after_high, "after a 6 card and higher play red"                       => :refused
+  odd_after_low, "after 5s and the smaller ones play odd"                    => :refused
+  red_after_high, "after a card above 5 to a 10 play red"                    => :refused
+  red_after_high, "after over 5-10 play red"                                 => :refused
 
   // Two cards, of which only one is described
-  brief_habit, "after two cards, one red, play lowest"                      => :refused
-  brief_habit, "after two cards that have a red card play lowest"           => :refused
-  black_after_odd, "after an odd card and any card play black"              => :refused
-  black_after_odd, "after an odd card, a card, play black"                  => :refused
+  brief_habit, "after two cards, one red, play lowest"                       => :refused
+  brief_habit, "after two cards that have a red card play lowest"            => :refused
+  black_after_odd, "after an odd card and any card play black"               => :refused
+  black_after_odd, "after an odd card, a card, play black"                   => :refused
 
   // A word that could cover both sides of an "or"
-  black_after_odd, "after a red or black odd card play black"               => :refused
-  black_after_odd, "after a red odd card or a black odd card play black"    => :right
-  brief_habit, "after two cards that are a heart or a diamond play lowest"  => :refused
-  brief_habit, "after two cards that are hearts or diamonds play lowest"    => :right
-  brief_habit, "after two reds play the lowest card or an even card"        => :refused
+  black_after_odd, "after a red or black odd card play black"                => :refused
+  black_after_odd, "after a red odd card or a black odd card play black"     => :right
+  brief_habit, "after two cards that are a heart or a diamond play lowest"   => :refused
+  brief_habit, "after two cards that are hearts or diamonds play lowest"     => :right
+  brief_habit, "after two reds play the lowest card or an even card"         => :refused
+  brief_habit, "after two reds play the lowest red card or the black cards"  => :refused
+  brief_habit, "after two red cards of the same suit or a different suit play lowest" => :refused
+  black_after_odd, "after an odd card that is a red card or a black card play black" => :refused
+  black_after_odd, "after a red card or a black card that is odd play black" => :refused
+  red_after_high, "after a red card or a black card above 5 play red"        => :refused
 }
 
 test "a not that could reach past an or is refused, and can be reworded on the same turn" {

@@ -543,6 +543,9 @@ test "a word that's said of both sides of an or is never read of only one" (shar
     "a {x} or {y} {both} card",
     "a {x} or a {y} that is {both}",
     "a {both} card that is a {x} or a {y}",
+    "a {both} card that is a {x} card or a {y} card",
+    "a {x} card or a {y} card that is {both}",
+    "a {x} or a {y} of {both}",
   ]
   for words in cases {
     expect is_never_misread("after {words} play lowest", after(meant))
@@ -560,6 +563,40 @@ test "a word that's said of both sides of an or is never read of only one" (shar
   )
 }
 
+test "a bound that comes after both sides of an or is never read of only one" (rank: Rank) {
+  (a, b) = each(choices)
+  (word, feature) = each(("over", Feature.above(rank)), ("below", Feature.below(rank)))
+  bound = Term { feature }
+  meant: List<List<Term>> = [[bound, Term { feature: a }], [bound, Term { feature: b }]]
+  if not meant.all(terms => fits_some_card(terms)) { return }
+  for noun in ["", "card"] {
+    words = "a {describe_feature(a)} {noun} or a {describe_feature(b)} {noun} {word} {rank}"
+    expect is_never_misread("after {words} play lowest", after(meant))
+    expect is_never_misread("always plays {words}", playing(meant))
+  }
+}
+
+test "a card that's said to be alike in one way or another keeps its other words" (suit: Suit) {
+  likenesses: List<(Text, Term)> = [
+    ("the same color", Term { feature: :same_color }),
+    ("the same rank", Term { feature: :same_rank }),
+    ("a different suit", Term { feature: :same_suit, is_negated: true }),
+    ("another rank", Term { feature: :same_rank, is_negated: true }),
+  ]
+  (x, a) = each(likenesses)
+  (y, b) = each(likenesses)
+  if a == b { return }
+  other = Term { feature: :suit(suit), is_negated: true }
+  meant: List<List<Term>> = [[other, a], [other, b]]
+  word = describe_term(other)
+  expect is_never_misread("after a {word} card of {x} or {y} play lowest", after(meant))
+  expect is_never_misread("always plays a {word} card of {x} or {y}", playing(meant))
+  expect is_never_misread(
+    "after two {word} cards of {x} or {y} play lowest",
+    after(meant, needs_both: true),
+  )
+}
+
 test "a list, a count or a pick never covers more or less than was meant" (a: Quality, b: Quality) {
   x = describe_term(a)
   y = describe_term(b)
@@ -574,7 +611,11 @@ test "a list, a count or a pick never covers more or less than was meant" (a: Qu
   )
 
   // No habit picks from only some of the cards that it allows.
-  expect is_refused("always plays the lowest {x} or a {y}")
+  for opener in ["a", "an", "any", "one", "the", "his", "her", "their", "your", "my"] {
+    if opener == "the" and y.starts_with("same") { continue }  // "The same suit" names no card.
+    expect is_refused("always plays the lowest {x} or {opener} {y}")
+  }
+
   expect is_refused("always plays the highest card or {y}")
   expect is_refused("after two {x}s or the 7 of spades play lowest")
 }
@@ -591,7 +632,15 @@ test "an or with only one reading is read" {
     "two red cards, hearts or diamonds",
     "two cards of the same suit or the same rank",
     "two cards that are red or a 7",
+    "two cards of the same suit or a different rank",
+    "a red card that is even or a black card",
+    "a 7 or a red card that is even",
+    "a red card or a card that is black and even",
+    "a red card or a black above-5 card",
   )
   habit = parse_habit("after {phrase} play lowest")
   expect parse_habit(describe(habit)) == habit
 }
+
+expect reading("always plays the lowest of the hearts or the clubs")
+  == "after any card, play the lowest heart or club"

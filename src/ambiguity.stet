@@ -229,7 +229,7 @@ fn names_another_card(words: [Text]) -> Bool {
     is_fresh_start = match words[at - 1..] {
       ["and" | ",", "the", "same", ..] => false
       ["and" | ",", opener, next, ..] if is_article(opener) or is_definite(opener) =>
-        is_describing(next) or next is "card" | "cards"
+        is_describing(next) or is_noun(next)
       ["card", "a" | "an", next, ..] => is_describing(next)
       [last, "a" | "an", next, ..] => is_term(last) and is_describing(next)
       [last, "one" | "1", next, ..] => words[0] == "one" and is_term(last) and is_describing(next)

@@ -142,7 +142,7 @@ fn parse_condition(words: [Text]) -> List<Trigger> {
     needs_both = part[0] == "two"
     side = read_side(if needs_both { part[1..] } else { part })
     follows_two = triggers is [.., last] and last.needs_both
-    if follows_two { check_reach_of_two(sides, part) }
+    if follows_two and not needs_both { check_reach_of_two(sides, side) }
     if triggers.is_empty() or needs_both or (follows_two and starts_with_article(part)) {
       triggers.push(Trigger { kind: Kind { alternatives: [] }, needs_both })
       sides.clear()

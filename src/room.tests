@@ -223,6 +223,9 @@ test outcome_of {
   black_after_odd, "after 3 odd cards play black"                            => :refused
   black_after_odd, "after odd play 2 black cards"                            => :refused
 
+  // A count in digits, and then one in words
+  black_after_odd, "after 1 or two odd cards play black"                     => :refused
+
   // A rank in words
   brief_habit, "after two of hearts or diamonds play lowest"                 => :refused
   black_after_odd, "after odd play a one of clubs or a one of spades"        => :refused

@@ -230,6 +230,14 @@ test "a count is never taken for a rank, wherever it stands" (quality: Quality) 
   expect is_refused("after {shape.replace("#", "3")} play lowest")
 }
 
+test "one or two cards are never taken for a rank, however each is spelled" (quality: Quality) {
+  counts = "{each("", "any", "the")} {each("1", "one")} or {each("2", "two")}"
+  if quality.feature is :rank(_) { return }
+  cards = "{counts} {describe_terms([quality])}s"
+  expect is_never_misread("after {cards} play lowest", after([[quality]]))
+  expect is_never_misread("plays lowest after {cards}", after([[quality]]))
+}
+
 test "a rank is never taken for a count" (rank: Rank, other: Rank, suit: Suit) {
   ranked = Term { feature: :rank(rank) }
   suited = Term { feature: :suit(suit) }

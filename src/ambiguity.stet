@@ -72,7 +72,7 @@ fn can_follow_count(number: Int, after: [Text]) -> Bool {
     [] => false
     ["of", word, ..] => parse_feature(word) is not some(:suit(_))
     ["cards" | "ones", ..] | ["that", "are", ..] => true
-    ["card" | "that", ..] => number == 1
+    ["card" | "that", ..] | ["or", "two", ..] => number == 1
     [word, ..] => is_describing(word) and parse_rank(word) is none
   }
 }

@@ -230,6 +230,15 @@ test "a flood of lines is slowed, and none is lost" with scenarios {
   })
 }
 
+test "a flood of lines that are too long is slowed too" with scenarios {
+  with_server(() => {
+    early = exchange("ann", "{"o".repeat(301)}\n".repeat(100)).count("too long")
+    expect early < 50
+    wait(20s)
+    expect early + receive("ann").count("too long") == 100
+  })
+}
+
 test "a stranger who keeps reconnecting can't flood a player out of their seat" with scenarios {
   with_server(() => {
     seat(["ann", "bob"])

@@ -239,6 +239,17 @@ test "a flood of lines that are too long is slowed too" with scenarios {
   })
 }
 
+test "every line counts toward the pace, whatever becomes of it" with scenarios {
+  line = each("", " ", "howl", "look", "tables", "\u{1b}", "suspect a after b", "o".repeat(301))
+  with_server(() => {
+    early = exchange("ann", "{line}\n".repeat(100) + "help\n")
+    wait(11s)
+    expect not (early + receive("ann")).contains("Commands:")
+    wait(2s)
+    expect receive("ann").contains("Commands:")
+  })
+}
+
 test "a stranger who keeps reconnecting can't flood a player out of their seat" with scenarios {
   with_server(() => {
     seat(["ann", "bob"])

@@ -37,8 +37,7 @@ pub fn handle_connection(edit connection: listener.Connection) {
     if outbox.is_last { return }
 
     {
-      line = read_line(edit connection, visit.client) else continue
-      keep_pace(edit connection, edit allowance)
+      line = read_line(edit connection, edit allowance, visit.client) else continue
       run_line(visit.client, line)
     } catch Refusal(refused) {
       send(edit connection, "! {refused.reason}\n")
@@ -47,7 +46,11 @@ pub fn handle_connection(edit connection: listener.Connection) {
 }
 
 // Returns none if there is something to send before a line has come.
-fn read_line(edit connection: listener.Connection, client: ClientId) -> Text? {
+fn read_line(
+  edit connection: listener.Connection,
+  edit allowance: rate_limit.Bucket,
+  client: ClientId,
+) -> Text? {
   connection.mark_idle()
   bytes = connection.read_line_or(
     max_line_size,
@@ -55,10 +58,13 @@ fn read_line(edit connection: listener.Connection, client: ClientId) -> Text? {
     () => shared_state.read(Shared, state => state.has_output(client)),
   ) catch :too_long {
     connection.skip_line()
+    keep_pace(edit connection, edit allowance)
     fail refusal("That line is too long. The most is {max_line_size} bytes.")
   }
 
-  (try bytes).utf8_lossy()
+  line = try bytes
+  keep_pace(edit connection, edit allowance)
+  line.utf8_lossy()
 }
 
 // Slows a client that floods, so that it can't fill its rivals' outboxes or keep the server busy.

@@ -1,7 +1,21 @@
 # Notes
 
 ## Open questions about the spec
-None.
+- **Should waiting in a game count as silence?** It does, so with `--turn-time 15m` and five slow
+  rivals, a player is dropped after an hour and loses their seat for good. So is a quiet watcher of
+  a long game. The hour could stop while a game is on.
+- **Should a table be able to shut somebody out?** A stranger can take a free seat, and talk at up
+  to 30 lines a second. Between games, that can get the others' `say` and `bots` refused, and at any
+  time a friend's `join`. The alternative is a way to lock a table or send somebody away.
+- **Is "their high card" the highest?** It's read as any card from 6 to 10, as the `habits` page
+  says, so a player who means the highest is judged wrong. So it is with "the low card". Likewise
+  "after my red card" is read as anyone's red card. These could be refused instead.
+- **Should a guess be refused if its shown words won't fit on a line?** A long list of "or"s can be
+  shown in over 600 bytes, which are refused if typed back. It's accepted today.
+- **Should replies be padded to a fixed time?** A wrong accusation is judged sooner the sooner it
+  parts from the habit. On one machine, that was lost in the noise, so nothing is padded.
+- **Should a bot know a wrong guess in other words?** It only rules out one that was read into the
+  same words as its own, so it can pay for a guess that the table has already seen fail.
 
 ## Rules that must always hold
 1. I can't play a card that my habit forbids.

@@ -340,3 +340,90 @@ test "a refused play isn't heard, and doesn't show in how long its player gets" 
     expect receive(rival).starts_with("* {mover} is out of time")
   })
 }
+
+const goodbye_for_silence = "You've been silent for too long. Goodbye.\n"
+
+fn with_turn_time(turn_time: Str, scenario: fn()) {
+  scenarios.run(main, settings: ["--listen", "127.0.0.1:8090", "--turn-time", turn_time], scenario)
+}
+
+// Seats the players and deals, and returns their names in the order that they play.
+fn deal_to(names: [Str]) -> List<Text> {
+  seat(names)
+  screens = [send(names[0], "start")] + names[1..].map(name => receive(name))
+  first = screens.find_where(screen => screen.contains("> Your turn.")) else panic("no prompt")
+  List.filled_by(names.size, at => copy names[(first + at) % names.size])
+}
+
+// Plays a card, and returns what its player is told.
+fn take_turn(name: Str) -> ignorable Text {
+  told = send(name, suggested_card(send(name, "look")))
+  expect told.contains("] {name} plays ")
+  told
+}
+
+// Has the players take turns, each after thinking for that long, until the game is over.
+fn play_out(players: [Text], thinking_time: Duration) {
+  loop {
+    for player in players {
+      wait(thinking_time)
+      if take_turn(player).contains("* Game over.") { return }
+    }
+  }
+}
+
+fn is_kept(connection: Str) -> Bool { not write_bytes(connection, "", 200ms).is_closed() }
+
+fn is_dropped_for_silence(connection: Str) -> Bool {
+  reply = write_bytes(connection, "", 200ms)
+  reply.is_closed() and reply.bytes().ends_with(goodbye_for_silence.replace("\n", "\r\n"))
+}
+
+test "a player who waits over an hour for slow rivals keeps her seat" with scenarios {
+  with_turn_time("15m", () => {
+    players = deal_to(["a", "b", "c", "d", "e", "f"])
+    take_turn(players[0])
+    for rival in players[1..] {
+      wait(13m)
+      take_turn(rival)
+    }
+
+    screen = receive(players[0])
+    expect screen.contains("> Your turn.") and not screen.contains(goodbye_for_silence)
+    expect send(players[0], suggested_card(screen)).contains("] {players[0]} plays ")
+  })
+}
+
+test "a quiet watcher hears a long game to its end, and then has an hour" with scenarios {
+  with_turn_time("15m", () => {
+    players = deal_to(["ann", "bob"])
+    seat(["cy"])
+    since = checkpoint()
+    play_out(players, 3m)
+    expect Duration.from_ms(checkpoint().at - since.at) > 1h
+    expect receive("cy").contains("* Game over.")
+    wait(59m)
+    expect is_kept("cy")
+    wait(2m)
+    expect is_dropped_for_silence("cy")
+  })
+}
+
+test "a player who never types has an hour from when she first ran out of time" with scenarios {
+  with_turn_time("15m", () => {
+    players = deal_to(["a", "b", "c", "d", "e", "f"])
+    absent = players[0]
+    wait(15m)
+    expect receive(absent).contains("* {absent} is out of time")
+    for rival in players[1..5] {
+      wait(13m)
+      take_turn(rival)
+    }
+
+    wait(7m)
+    expect is_kept(absent)
+    wait(2m)
+    expect is_dropped_for_silence(absent)
+    expect receive(players[1]).contains("* {absent} leaves. A stand-in plays on")
+  })
+}

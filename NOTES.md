@@ -1,9 +1,6 @@
 # Notes
 
 ## Open questions about the spec
-- **Should waiting in a game count as silence?** It does, so with `--turn-time 15m` and five slow
-  rivals, a player is dropped after an hour and loses their seat for good. So is a quiet watcher of
-  a long game. The hour could stop while a game is on.
 - **Should a table be able to shut somebody out?** A stranger can take a free seat, and talk at up
   to 30 lines a second. Between games, that can get the others' `say` and `bots` refused, and at any
   time a friend's `join`. The alternative is a way to lock a table or send somebody away.
@@ -30,6 +27,7 @@
    I held on those turns.
 6. No card is lost or made up, and nobody moves out of turn.
 7. Nobody can hold up my game by leaving, going silent or not reading.
+8. I never lose my seat for silence while I'm only waiting for the others.
 
 ## Other rules
 - Players know their own habit.
@@ -62,7 +60,11 @@
 - A bot moves after 1.5 seconds, and knows only what a person in its seat would. It doesn't bluff.
 - A line that isn't a command is refused with `!`, and the connection stays open, since people make
   typos. So is a line of over 300 bytes, or one with a control character. Output lines end in CR LF.
-- After a burst of 40 lines, a client is slowed to 5 a second. It's disconnected after an hour of
-  silence, or if it stops reading and falls 64 KB behind.
+- After a burst of 40 lines, a client is slowed to 5 a second. It's disconnected if it stops
+  reading and falls 64 KB behind, even while it's waiting.
+- Somebody is waiting while a game is on at their table, as a player or a watcher, unless they've run
+  out of time and had no command at the table accepted since. Anybody else is dropped after an hour
+  of silence, which runs from their last line or from when they stopped waiting, whichever is later.
+- Any whole line ends a silence, even a blank or refused one. Part of a line doesn't.
 - However they reconnect, those who aren't playing share 240 lines of `join`, `say` and `bots` at
   each table, and then 30 a second. More are refused. That's as much as six connections can send.

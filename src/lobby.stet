@@ -17,15 +17,19 @@ const table_pace = BucketLimit {
 }
 
 const max_outbox_size = 64 << 10  // A client that falls further behind than this is disconnected.
+const max_silence = 1h  // Somebody who is waiting for friends may be silent for a long time.
 const max_tables_listed = 20
 const output_added = tasks.Notify.new()
+
+pub const goodbye_for_silence = "You've been silent for too long. Goodbye."
 
 pub shared port Shared = SharedState<Lobby>
 
 // What a client has yet to be sent. If `is_last` is set, its connection ends after that.
 pub data Outbox { text: Text = "", is_last: Bool = false }
 
-type Client { table_name: Name? = none, outbox: Outbox = Outbox {} }
+// `last_heard` is when its last line came, or else when it connected.
+type Client { last_heard: MonotonicTime, table_name: Name? = none, outbox: Outbox = Outbox {} }
 
 pub type Lobby {
   turn_time: Duration,
@@ -62,6 +66,11 @@ fn Lobby.tell(edit self, edit tx: Tx, client: ClientId, text: Str) {
   tx.wake_all(output_for(client))
 }
 
+fn Lobby.say_goodbye(edit self, edit tx: Tx, client: ClientId, text: Str) {
+  @tell(edit tx, client, text)
+  @clients.at_to_edit(client).outbox.is_last = true
+}
+
 fn Lobby.deliver_mail(edit self, edit tx: Tx, table_name: Name) {
   for letter in @rooms.at_to_edit(table_name).take_mail() {
     @tell(edit tx, letter.client, letter.text)
@@ -77,10 +86,10 @@ fn Lobby.keep_table_pace(edit self, table_name: Name, now: MonotonicTime) {
   }
 }
 
-pub fn Lobby.connect(edit self) -> ClientId {
+pub fn Lobby.connect(edit self, now: MonotonicTime) -> ClientId {
   client = @next_client
   @next_client += 1
-  @clients.put(client, Client {})
+  @clients.put(client, Client { last_heard: now })
   client
 }
 
@@ -111,10 +120,7 @@ pub fn Lobby.run(edit self, edit tx: Tx, client: ClientId, command: Command, now
       @rooms.at_to_edit(table_name).run(client, table_command, now)
       @deliver_mail(edit tx, table_name)
     }
-    :quit => {
-      @tell(edit tx, client, "Goodbye.")
-      @clients.at_to_edit(client).outbox.is_last = true
-    }
+    :quit => @say_goodbye(edit tx, client, "Goodbye.")
   }
 }
 
@@ -164,4 +170,39 @@ pub fn Lobby.move_if_overdue(edit self, edit tx: Tx, table_name: Name, now: Mono
   if not room.is_overdue(now) { return }
   room.move_for_player(now)
   @deliver_mail(edit tx, table_name)
+}
+
+// This is a change of its own, since a line that's refused ends a silence too.
+pub fn Lobby.hear_from(edit self, client: ClientId, now: MonotonicTime) {
+  @clients.at_to_edit(client).last_heard = now
+}
+
+fn Lobby.is_silent_too_long(self, client: ClientId, now: MonotonicTime) -> Bool {
+  Client { last_heard, table_name, .. } = @clients.at(client)
+  if now - last_heard < max_silence { return false }
+  name = table_name else return true
+  now - @rooms.at(name).waited_until(client, now) >= max_silence
+}
+
+pub fn Lobby.silent_clients(self, now: MonotonicTime) -> List<ClientId> {
+  @clients.keys_where((client, _) => @is_silent_too_long(client, now))
+}
+
+spec fn Lobby.is_waiting(self, client: ClientId) -> Bool {
+  name = @clients.get(client)?.table_name else return false
+  @rooms.get(name) is some(room) and room.is_waiting(client)
+}
+
+// The client may have gone, or a game may have begun, since `silent_clients` named it. It gives up
+// its seat at once, so that it can't be dealt in on its way out.
+pub fn Lobby.drop_if_silent(edit self, edit tx: Tx, client: ClientId, now: MonotonicTime) {
+  // Nobody who is waiting is dropped, and nor is anybody whose last line came within the hour.
+  claim if old @is_waiting(client) { identical(self, old self) }
+  claim if old (@clients.has(client) and now - @clients.at(client).last_heard < 1h) {
+    identical(self, old self)
+  }
+
+  if not (@clients.has(client) and @is_silent_too_long(client, now)) { return }
+  if copy @clients.at(client).table_name is some(table_name) { @leave(edit tx, client, table_name) }
+  @say_goodbye(edit tx, client, goodbye_for_silence)
 }

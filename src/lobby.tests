@@ -9,8 +9,8 @@ fn Lobby.enter(edit self, client: ClientId, line: Str) {
 
 test "a client that falls 64 KB behind is cut off, and the others still hear everything" {
   var lobby = Lobby { turn_time: 2m }
-  ann = lobby.connect()
-  bob = lobby.connect()
+  ann = lobby.connect(Clock.monotonic())
+  bob = lobby.connect(Clock.monotonic())
   lobby.enter(ann, "join ann")
   lobby.enter(bob, "join bob")
   for client in [ann, bob] { _ = lobby.take_outbox(client) }
@@ -35,7 +35,8 @@ test "a client that falls 64 KB behind is cut off, and the others still hear eve
 
 test "a noisy table turns away chatter, but nothing that a player does, and no other table's" {
   var lobby = Lobby { turn_time: 2m }
-  [ann, bob, cy, dee] = List.filled_by(4, _ => lobby.connect()) else panic("not four")
+  [ann, bob, cy, dee] =
+    List.filled_by(4, _ => lobby.connect(Clock.monotonic())) else panic("not four")
   lobby.enter(ann, "join ann")
   lobby.enter(bob, "join bob")
   lobby.enter(cy, "join cy")

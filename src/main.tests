@@ -299,6 +299,7 @@ test "a full table that talks as fast as it may loses nothing" with scenarios {
 test "a member who stops reading is dropped, and doesn't hold up the table" with scenarios {
   with_server(() => {
     seat(["ann", "bob"])
+    _ = send("ann", each("look", "start"))
     var heard = ""
     for _ in 0..800 {
       reply = send("ann", "say {"o".repeat(290)}")
@@ -425,6 +426,35 @@ test "a player who never types has an hour from when she first ran out of time" 
     wait(2m)
     expect is_dropped_for_silence(absent)
     expect receive(players[1]).contains("* {absent} leaves. A stand-in plays on")
+  })
+}
+
+test "if a game is dealt as a player's hour runs out, she's either kept or left out"
+    with scenarios {
+  with_server(() => {
+    since = checkpoint()
+    seat(["ann", "bob", "cy"])
+    wait(59m)
+    for name in ["bob", "cy"] { _ = send(name, "look") }
+    wait(1h - 200ms + 50ms * each(0..15) - Duration.from_ms(checkpoint().at - since.at))
+    screen = simulate(only: [], () => send("bob", "start"))
+    wait(1s)
+    expect if screen.contains("Cards: ann 15") {
+      is_kept("ann")
+    } else {
+      is_dropped_for_silence("ann")
+    }
+  })
+}
+
+test "a player who is partway through a line still hears the game" with scenarios {
+  with_server(() => {
+    seat(["ann", "bob"])
+    expect exchange("ann", "o".repeat(each(4, 301, 5000))) == ""
+    _ = send("bob", "start")
+    expect receive("ann").starts_with("* bob deals.")
+    expect send("ann", "look").starts_with("! That ")
+    expect send("ann", "look").contains("Your hand: ")
   })
 }
 

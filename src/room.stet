@@ -25,7 +25,7 @@ pub data Letter { client: ClientId, text: Text }
 type Occupant = person(ClientId) | bot | stand_in
 
 // A person is away from when they run out of time until their next command.
-type Member { name: Name, occupant: Occupant, is_away: Bool = false }
+type Member { name: Name, occupant: Occupant, away_since: MonotonicTime? = none }
 
 pub type Room {
   name: Name,
@@ -34,7 +34,8 @@ pub type Room {
   members: List<Member> = [],
   game: Game? = none,
   waiting_since: MonotonicTime? = none,  // for the next move, if a game is on
-  mail: List<Letter> = [],               // The lobby takes this after each change.
+  last_game_ended: MonotonicTime = MonotonicTime.distant_past(),
+  mail: List<Letter> = [],  // The lobby takes this after each change.
 }
 
 pub fn Room.new(name: Name, turn_time: Duration) -> Room { Room { name, turn_time } }
@@ -128,7 +129,7 @@ pub fn Room.run(edit self, client: ClientId, command: TableCommand, now: Monoton
   }
 
   seat = @seat_of(client)
-  @members[seat].is_away = false
+  @members[seat].away_since = none
   match command {
     :bots(count) => @set_bots(seat, count)
     :start => @start(seat, now)
@@ -260,6 +261,7 @@ fn Room.carry_on(edit self, now: MonotonicTime) {
     @announce(narration.ending(@names(), board, habits))
     @game = none
     @waiting_since = none
+    @last_game_ended = now
     @members.retain(member => member.occupant is not :stand_in)
     return
   }
@@ -274,7 +276,8 @@ fn Room.carry_on(edit self, now: MonotonicTime) {
 // How long a seat has for a move. It never depends on whether the move is forced, which would show.
 fn Room.time_for(self, member: Member) -> Duration {
   match member.occupant {
-    :person(_) => if member.is_away { min(away_turn_time, @turn_time) } else { @turn_time }
+    :person(_) if member.away_since is none => @turn_time
+    :person(_) => min(away_turn_time, @turn_time)
     :bot | :stand_in => bot_pause
   }
 }
@@ -285,6 +288,20 @@ pub fn Room.is_overdue(self, now: MonotonicTime) -> Bool {
 
   since = @waiting_since else return false
   now - since >= @time_for(@members[@running_game().board.to_move])
+}
+
+// A game is on, and the person hasn't run out of time, or has been back since.
+pub spec fn Room.is_waiting(self, client: ClientId) -> Bool {
+  @game is not none and every member in @members {
+    if member.occupant == :person(client) { member.away_since is none }
+  }
+}
+
+// The last moment at which the person was waiting for the others, which is `now` if they still are.
+// It can also be a moment before their last line, if they haven't waited since.
+pub fn Room.waited_until(self, client: ClientId, now: MonotonicTime) -> MonotonicTime {
+  if @members[@seat_of(client)].away_since is some(since) { return since }
+  if @game is none { @last_game_ended } else { now }
 }
 
 // A person who is out of time gets a card played for them, but is never made to accuse.
@@ -314,7 +331,7 @@ pub fn Room.move_for_player(edit self, now: MonotonicTime) {
   seat = view.seat
   is_person = @members[seat].occupant is :person(_)
   if is_person {
-    @members[seat].is_away = true
+    if @members[seat].away_since is none { @members[seat].away_since = now }
     @announce("* {@members[seat].name} is out of time, so the server picks a card.")
     @tell(seat, "  Your turns will be short until you're back. Type: look")
   }

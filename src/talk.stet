@@ -6,14 +6,14 @@ import tasks
 import server/listener
 import ./commands
 import ./guide { greeting }
-import ./lobby { Shared, line_pace }
+import ./lobby { Shared, goodbye_for_silence, line_pace }
 import ./refusal { Refusal, refusal }
 import ./room { ClientId }
 
 const max_line_size = 300
 
 pub const options: listener.Options = listener.Options {
-  idle_timeout: 1h,  // Somebody who is waiting for friends may be silent for a long time.
+  idle_timeout: forever,  // The lobby drops the silent, since it knows who is only waiting.
   shutdown_timeout: 4s,
   files_per_connection: 0,
   memory_per_connection: 128 << 10,
@@ -28,8 +28,9 @@ fn disconnect(client: ClientId) {
 }
 
 pub fn handle_connection(edit connection: listener.Connection) {
-  visit = Visit { client: shared_state.change(Shared, (state, _) => state.connect()) }
-  var allowance = rate_limit.Bucket.full(line_pace, Clock.monotonic())
+  now = Clock.monotonic()
+  visit = Visit { client: shared_state.change(Shared, (state, _) => state.connect(now)) }
+  var allowance = rate_limit.Bucket.full(line_pace, now), is_too_long = false
   send(edit connection, "{greeting}\n")
   loop {
     outbox = shared_state.change(Shared, (state, _) => state.take_outbox(visit.client))
@@ -37,7 +38,8 @@ pub fn handle_connection(edit connection: listener.Connection) {
     if outbox.is_last { return }
 
     {
-      line = read_line(edit connection, edit allowance, visit.client) else continue
+      line =
+        read_line(edit connection, edit allowance, edit is_too_long, visit.client) else continue
       run_line(visit.client, line)
     } catch Refusal(refused) {
       send(edit connection, "! {refused.reason}\n")
@@ -45,10 +47,12 @@ pub fn handle_connection(edit connection: listener.Connection) {
   }
 }
 
-// Returns none if there is something to send before a line has come.
+// Returns none if no whole line has come yet. A line that's too long is thrown away as it arrives,
+// and `is_too_long` is set until it ends, so that the outbox is still sent in the meantime.
 fn read_line(
   edit connection: listener.Connection,
   edit allowance: rate_limit.Bucket,
+  edit is_too_long: Bool,
   client: ClientId,
 ) -> Text? {
   connection.mark_idle()
@@ -57,13 +61,19 @@ fn read_line(
     lobby.output_for(client),
     () => shared_state.read(Shared, state => state.has_output(client)),
   ) catch :too_long {
-    connection.skip_line()
-    keep_pace(edit connection, edit allowance)
-    fail refusal("That line is too long. The most is {max_line_size} bytes.")
+    connection.skip(connection.buffered().find_or_end('\n'))
+    is_too_long = true
+    return none
   }
 
   line = try bytes
+  now = Clock.monotonic()
+  shared_state.change(Shared, (state, _) => state.hear_from(client, now))
   keep_pace(edit connection, edit allowance)
+  if replace(edit is_too_long, false) {
+    fail refusal("That line is too long. The most is {max_line_size} bytes.")
+  }
+
   line.utf8_lossy()
 }
 
@@ -91,7 +101,7 @@ fn send(edit connection: listener.Connection, text: Str) {
 pub fn send_goodbye(socket: net.Conn, reason: listener.EndReason) {
   match reason {
     :full => _ = Net.write(socket, "The server is full. Try again later.\r\n")
-    :idle => _ = Net.write(socket, "You've been silent for too long. Goodbye.\r\n")
+    :idle => _ = Net.write(socket, "{goodbye_for_silence}\r\n")  // to make room, when it's full
     :draining => _ = Net.write(socket, "The server is shutting down. Goodbye.\r\n")
     :too_long | :stopped(_) | :closed | :aborted => {}
   }

@@ -1,4 +1,4 @@
-// Makes the moves that nobody is going to type.
+// Makes the moves that nobody is going to type, and drops those who have been silent for too long.
 import shared_state
 import tasks
 import ./lobby { Shared }
@@ -16,6 +16,15 @@ pub fn keep_time() {
         shared_state.change(Shared, (state, tx) => state.move_if_overdue(edit tx, table_name, now))
       }) catch why {
         Log.line("a move at table {table_name} failed: {why}")
+      }
+    }
+
+    for client in shared_state.read(Shared, state => state.silent_clients(now)) {
+      if not tasks.yield_now() { return }
+      tasks.isolated(() => {
+        shared_state.change(Shared, (state, tx) => state.drop_if_silent(edit tx, client, now))
+      }) catch why {
+        Log.line("dropping a silent client failed: {why}")
       }
     }
   }

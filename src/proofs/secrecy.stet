@@ -163,7 +163,7 @@ pub fn Room.type_a_play(
 
   seat = @seat_of(client)
   var plain = copy self
-  plain.members[seat].is_away = false
+  plain.members[seat].away_since = none
   plain.play(seat, card)
   plain.carry_on(now)
   @run(client, :play(card), now)
@@ -181,7 +181,7 @@ pub fn Room.type_an_accusation(
 
   seat = @seat_of(client)
   var plain = copy self
-  plain.members[seat].is_away = false
+  plain.members[seat].away_since = none
   plain.accuse(seat, plain.player_named(name), guess)
   plain.carry_on(now)
   @run(client, :accuse(name, guess), now)

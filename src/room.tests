@@ -278,6 +278,37 @@ test "a word that's said twice of one card is refused, and can be reworded on th
   expect room.accuse_lion("after two red cards play even") == :right
 }
 
+test "their high card is refused, and can be reworded on the same turn" {
+  var room = room_with_lion("after a red card, play the highest card")
+  expect room.accuse_lion("after a red card plays their high card") == :refused
+  expect room.accuse_lion("after a red card play the big one") == :refused
+  expect room.accuse_lion("after a red card play the higher card") == :refused
+  expect room.accuse_lion("after a red card plays their highest card") == :right
+}
+
+test "my red card is refused, and can be reworded on the same turn" {
+  var room = room_with_lion("after a red card, play an odd card")
+  expect room.accuse_lion("after my red card play an odd card") == :refused
+  expect room.enter(ann, "suspect lion plays an odd card after their red card")
+    .contains("This wording works")
+  expect room.mail == []
+  expect room.accuse_lion("after a red card they play an odd card") == :right
+}
+
+test "a high card with only one reading is still read" {
+  (words, shown) = each(
+    ("after a red card play a high card", "after a red card, play a high card"),
+    ("after the high card play their lowest card", "after a high card, play the lowest card"),
+    (
+      "after a red card play the lowest of their high cards",
+      "after a red card, play the lowest high card",
+    ),
+  )
+  var room = room_with_lion(brief_habit)
+  room.enter(ann, "suspect lion {words}")
+  expect room.told(ann).starts_with("  You suspect: {shown}.\n")
+}
+
 test "a suspicion tells two hearts from the 2 of hearts" {
   var room = room_with_lion(brief_habit)
   room.enter(ann, "suspect lion after 2 hearts play low")

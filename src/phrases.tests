@@ -652,3 +652,84 @@ test "an or with only one reading is read" {
 
 expect reading("always plays the lowest of the hearts or the clubs")
   == "after any card, play the lowest heart or club"
+
+const owners: List<Text> = ["his", "her", "their", "your", "my"]
+
+fn is_sent_back_to_reword(phrase: Str) -> Bool { reading(phrase).contains("This wording works") }
+
+table Extent | feature: Feature {
+  high       | :high
+  big        | :high
+  low        | :low
+  small      | :low
+  higher     | :higher
+  bigger     | :higher
+  lower      | :lower
+  smaller    | :lower
+}
+
+test "an action's high or low card is refused just where it could be the highest or lowest" {
+  opener = each(owners + ["the", "a", "an", "any", "one", ""])
+  extent = each(Extent.all)
+  term = Term { feature: extent.feature }
+  words = "{opener} {extent.name}"
+  is_unclear = opener == "the" or owners.has(opener)
+  cases: List<(Text, List<List<Term>>)> = [
+    (words, [[term]]),
+    ("{words} card", [[term]]),
+    ("{words} spade", [[term, spade]]),
+    ("one of {words} ones", [[term]]),
+    ("a spade that is {words} one", [[spade, term]]),
+    ("{words} card or a spade", [[term], [spade]]),
+    ("a spade or {words} card", [[spade], [term]]),
+  ]
+  for (action, meant) in cases {
+    for phrase in ["always plays {action}", "plays {action} after any card"] {
+      expect if is_unclear {
+        is_sent_back_to_reword(phrase)
+      } else {
+        is_read_as(phrase, playing(meant))
+      }
+    }
+  }
+}
+
+test "the high card is still read after a pick, in a condition, or with a word between" {
+  opener = each(owners + ["the"])
+  extent = each(Extent.all)
+  term = Term { feature: extent.feature }
+  for (word, pick) in [
+    ("lowest", Pick.lowest),
+    ("smallest", :lowest),
+    ("highest", :highest),
+    ("biggest", :highest),
+  ] {
+    action = "{opener} {word} of {opener} {extent.name} cards"
+    expect is_read_as("always plays {action}", playing([[term]], pick))
+  }
+
+  expect is_read_as("after the {extent.name} card play {opener} lowest", after([[term]]))
+  expect is_read_as("always plays {opener} red {extent.name} card", playing([
+    [Term { feature: :red }, term],
+  ]))
+}
+
+test "a condition is refused wherever it says whose card it follows" {
+  words = each(descriptions).words().map(word => copy word)
+  for owner in owners {
+    for at in 0..=words.size {
+      condition = (words[..at] + [owner] + words[at..]).join(" ")
+      for opening in ["after", "after two", "after a spade or"] {
+        expect is_sent_back_to_reword("{opening} {condition} play odd")
+        expect is_sent_back_to_reword("plays odd {opening} {condition}")
+      }
+    }
+  }
+}
+
+test "an action may say whose card is played" (quality: Quality) {
+  action = "{each(owners)} {describe_terms([quality])}"
+  if quality.feature is :high | :low and not quality.is_negated { return }
+  expect is_read_as("after any card they play {action}", playing([[quality]]))
+  expect is_read_as("plays {action} after any card", playing([[quality]]))
+}

@@ -4,9 +4,6 @@
 - **Should a table be able to shut somebody out?** A stranger can take a free seat, and talk at up
   to 30 lines a second. Between games, that can get the others' `say` and `bots` refused, and at any
   time a friend's `join`. The alternative is a way to lock a table or send somebody away.
-- **Is "their high card" the highest?** It's read as any card from 6 to 10, as the `habits` page
-  says, so a player who means the highest is judged wrong. So it is with "the low card". Likewise
-  "after my red card" is read as anyone's red card. These could be refused instead.
 - **Should a guess be refused if its shown words won't fit on a line?** A long list of "or"s can be
   shown in over 600 bytes, which are refused if typed back. It's accepted today.
 - **Should replies be padded to a fixed time?** A wrong accusation is judged sooner the sooner it
@@ -40,6 +37,8 @@
   refused, and costs neither cards nor the turn's accusation.
 - A word may be repeated after "two", as in `two cards, red and red`, since the count is clear. Of
   one card, two words for the same thing count as a repeat, as in `high and big`.
+- In a condition, `the high card` is any card from 6 to 10. So it is in an action if another word
+  comes between, as in `their red high card`.
 - `two 6s or a higher card` compares with the pile, since "a" ends what "two" covers.
 - Ranks in a phrase are digits, and `7s` there means sevens, not the 7 of spades.
 - After "two", "lowest" or "highest", a rank with more words after it is shown as in

@@ -13,6 +13,8 @@ type Doubt =
   | one_card_or_two
   | one_or_both
   | reach_across_or
+  | high_or_highest
+  | whose_card
 
 table problem_of(doubt: Doubt) -> Str {
   :bad_count       => "A count is 1, or 2 in a condition. For a rank, put \"a\" first."
@@ -25,6 +27,8 @@ table problem_of(doubt: Doubt) -> Str {
   :one_card_or_two => "That could be one card or two. Count them, and say each word once."
   :one_or_both     => "That could describe one of the two cards. \"Two\" describes both."
   :reach_across_or => "A word could cover one side of \"or\" or both. Say each side in full."
+  :high_or_highest => "That could mean highest or lowest. Say so, or else put \"a\" first."
+  :whose_card      => "That could be one player's card or anybody's. Leave out whose it is."
 }
 
 table example_for(doubt: Doubt) -> Str {
@@ -38,6 +42,8 @@ table example_for(doubt: Doubt) -> Str {
   :one_card_or_two => "after two red cards, play a red even card"
   :one_or_both     => "after two cards that are red, play an odd card"
   :reach_across_or => "after two hearts or diamonds, play a red even card or a black even card"
+  :high_or_highest => "after a red card, play the highest card"
+  :whose_card      => "after a red card, play an odd card"
 }
 
 fn ask_to_reword(doubt: Doubt) -> Refusal {
@@ -221,7 +227,22 @@ fn clarify(words: [Text], max_count: Int) -> List<Text> {
 
 fn is_article(word: Str) -> Bool { word is "a" | "an" | "any" | "one" }
 
-fn is_definite(word: Str) -> Bool { word is "the" | "his" | "her" | "their" | "your" | "my" }
+fn is_possessive(word: Str) -> Bool { word is "his" | "her" | "their" | "your" | "my" }
+
+fn is_definite(word: Str) -> Bool { word == "the" or is_possessive(word) }
+
+// Whether the words could name the highest or lowest card, as "their high card" or "the lower one"
+// could.
+fn looks_like_pick(words: [Text]) -> Bool {
+  for at in 1..words.size {
+    if is_definite(words[at - 1])
+        and simple_feature(words[at]) is some(:high | :low | :higher | :lower) {
+      return true
+    }
+  }
+
+  false
+}
 
 // Whether the description starts on another card, as in "a heart, a 7" or "one red and one even".
 fn names_another_card(words: [Text]) -> Bool {

@@ -136,6 +136,7 @@ fn split_at_or(words: [Text]) -> List<List<Text>> {
 // "Two" covers each alternative up to the next that has a count of its own, so "two hearts or
 // spades" is one trigger, and "two hearts or a spade" is two.
 fn parse_condition(words: [Text]) -> List<Trigger> {
+  if words.any(word => is_possessive(word)) { fail ask_to_reword(:whose_card) }
   var triggers = List<Trigger>(), sides = List<Side>()  // The sides are the last trigger's.
   for part in split_at_or(clarify(words, max_count: 2)) {
     if part is [] | ["two"] { fail refusal("Say what the habit comes after.") }
@@ -179,8 +180,9 @@ fn parse_action(phrase: [Text]) -> Action {
     rest = copy words[at + 1..]
   }
 
-  sides = split_at_or(rest).map(part => read_side(part))
   is_picked = pick is not :whichever
+  if not is_picked and looks_like_pick(words) { fail ask_to_reword(:high_or_highest) }
+  sides = split_at_or(rest).map(part => read_side(part))
   if is_picked { check_reach_of_pick(sides) }
   for at, side in sides {
     check_one_card(side.terms)

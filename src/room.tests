@@ -402,6 +402,53 @@ test "what the others can look up doesn't show whether a play was forced" {
   expect forced.told(bob) == free.told(bob)
 }
 
+// Seats people in this order, with these hands and habits, on 5H and 7C.
+fn room_of(names: [Name], hands: [Str], habits: [Str], first_seat: Size = 0) -> Room {
+  deck = cards_of("{hands.join(" ")} 5H 7C " + "4C ".repeat(40))
+  dealt = (habits + ["after odd play high"]).map(phrase => parse_habit(phrase) catch _ {
+    panic("not a habit")
+  })
+
+  members = List.filled_by(names.size, at => Member { name: names[at], occupant: :person(at) })
+  game = Game.deal(names.size, cards_of(hands[0]).size, first_seat, deck, dealt)
+  Room { name: "den", turn_time: 2m, members, game, waiting_since: Clock.monotonic() }
+}
+
+// A bot studies a rival at random, so this has it move at many copies of the table.
+fn Room.might_announce(self, text: Str) -> Bool {
+  for _ in 0..40 {
+    var room = copy self
+    room.move_for_player(Clock.monotonic())
+    if room.told(ann).contains(text) { return true }
+  }
+
+  false
+}
+
+test "a bot doesn't repeat a wrong guess that ann made in other words" {
+  var room = room_of(
+    ["ann", "bob", "lion"],
+    ["2H 7H 4S 9S 8D 3D 6C 1C 9D", "5S 3C 8S 2S 9C 7S 2C 6C 5C", "7C ".repeat(9)],
+    ["after a 10 play even", "after two red cards, play an odd card", black_after_odd],
+  )
+  room.members[2].occupant = :bot
+
+  // Bob follows a black card, and plays an odd one after each red card.
+  for turn, card in cards_of("2H 5S 7C  7H 3C 7C  4S 8S 7C  9S 2S 7C  8D 9C 7C  3D 7S 7C") {
+    room.play(turn % 3, card)
+  }
+
+  is_ann_first = each(false, true)
+  if is_ann_first {
+    room.enter(ann, "accuse bob after a non-black card play an odd card")
+    expect room.told(ann).contains("Wrong!")
+  }
+
+  expect room.enter(ann, "9D") == "" and room.enter(bob, "5C") == ""
+  expect room.might_announce("lion accuses bob: after a red card, play an odd card.")
+    != is_ann_first
+}
+
 type Visitor = Int where 0 <= it <= 3
 
 type Step =

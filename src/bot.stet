@@ -5,6 +5,7 @@ import ./cards { Card, pack, pack_size }
 import ./dealer { catalog }
 import ./game { View }
 import ./habits { Habit }
+import ./meaning { allow_the_same }
 
 const confidence_to_accuse = 0.5  // the chance of being right that a bot waits for
 const supposed_hand_size = 7
@@ -54,6 +55,11 @@ fn deduce(board: Board, seat: Size) -> Habit? {
 // Whom to accuse on this turn and of what, if anyone. A bot studies one rival on each turn, which
 // keeps its moves cheap and gives people a chance to get there first.
 pub fn choose_accusation(board: Board) -> (Size, Habit)? {
+  // A bot never pays for a guess that the table has seen fail, in whatever words.
+  claim if result is some((accused, guess)) {
+    every failed in board.wrong_guesses(accused) { not allow_the_same(failed, guess) }
+  }
+
   if board.has_accused_this_turn() { return none }
   player_count = board.hand_sizes.size
   rival = (board.to_move + 1 + Random.below(player_count - 1)) % player_count

@@ -1,6 +1,8 @@
+import ./board { Accusation }
+import ./cards { Pile }
 import ./dealer
 import ./helpers { cards_of, pile_of }
-import ./phrases { parse_habit }
+import ./phrases { describe, parse_habit }
 
 test "a bot avoids a draw unless its habit forces one" {
   habit = parse_habit("after two red cards play lowest")
@@ -29,4 +31,58 @@ test "bots finish their games, and are often right when they accuse" {
   }
 
   expect right >= 40 and right * 2 > wrong
+}
+
+// Has seat 1 play enough turns to leave no doubt that it has this habit.
+fn Board.show_habit(edit self, habit: Habit) {
+  for _ in 0..150 {
+    cards = List.filled_by(2 + supposed_hand_size, _ => pack[Random.below(pack_size)])
+    @pile = Pile { under: cards[0], top: cards[1] }
+    card = choose_card(View { board: self, seat: 1, hand: copy cards[2..], habit })
+    @plays.push(Play { turn: @turn(), seat: 1, pile: @pile, card })
+  }
+}
+
+// The accuser then plays, which ends the turn.
+fn Board.add_verdict(edit self, accused: Size, guess: Habit, is_right: Bool = false) {
+  accuser = 1 - accused
+  @accusations.push(Accusation { turn: @turn(), accuser, accused, guess, is_right })
+  @plays.push(Play { turn: @turn(), seat: accuser, pile: @pile, card: @pile.top })
+}
+
+const synonyms: List<(Text, Text)> = [
+  ("red", "non-black"),
+  ("black card", "non-heart non-diamond card"),
+  ("even", "non-odd"),
+  ("an odd card", "a 1 or a 3 or a 5 or a 7 or a 9"),
+  ("high card", "above-5 card"),
+  ("low card", "below-6 card"),
+  ("lowest card", "lowest card below 10"),
+  ("highest card", "highest card above 1"),
+]
+
+test "a bot rules out just the guesses that mean what failed against a rival's present habit" {
+  habit = each(catalog)
+  words = describe(habit)
+  guesses =
+    synonyms.map(((word, synonym)) => words.replace(word, synonym)).filter(it => it != words)
+  expect not guesses.is_empty()
+  rare_condition = parse_habit("after a 10 of spades or a 1 of hearts play odd").condition
+  for wording in guesses + [words] {
+    guess = parse_habit(wording)
+    var board = Board { pile: pile_of("3S 9D"), hand_sizes: [9, 9], stock_size: 9, to_move: 0 }
+
+    // Neither a wider guess nor one against somebody else rules it out.
+    board.add_verdict(1, Habit { ..habit, condition: habit.condition + rare_condition })
+    board.add_verdict(0, guess)
+    board.show_habit(habit)
+    expect choose_accusation(board) == (1, habit)
+
+    board.add_verdict(1, guess)
+    expect choose_accusation(board) != (1, habit)
+
+    board.add_verdict(1, parse_habit("after a 9 play higher"), is_right: true)
+    board.show_habit(habit)
+    expect choose_accusation(board) == (1, habit)
+  }
 }

@@ -8,8 +8,6 @@
   shown in over 600 bytes, which are refused if typed back. It's accepted today.
 - **Should replies be padded to a fixed time?** A wrong accusation is judged sooner the sooner it
   parts from the habit. On one machine, that was lost in the noise, so nothing is padded.
-- **Should a bot know a wrong guess in other words?** It only rules out one that was read into the
-  same words as its own, so it can pay for a guess that the table has already seen fail.
 
 ## Rules that must always hold
 1. I can't play a card that my habit forbids.
@@ -57,6 +55,8 @@
 - A bot takes over from a player who leaves or is disconnected, and keeps their name until the game
   ends. There's no way to take the seat back. A table closes when its last person leaves.
 - A bot moves after 1.5 seconds, and knows only what a person in its seat would. It doesn't bluff.
+- A bot never makes a guess that means the same as one that was judged wrong against that player's
+  present habit, whoever made it. Once that player has a new habit, the guess is open again.
 - A line that isn't a command is refused with `!`, and the connection stays open, since people make
   typos. So is a line of over 300 bytes, or one with a control character. Output lines end in CR LF.
 - After a burst of 40 lines, a client is slowed to 5 a second. It's disconnected if it stops

@@ -5,7 +5,7 @@ import ./cards { Card, pack, pack_size }
 import ./dealer { catalog }
 import ./game { View }
 import ./habits { Habit }
-import ./meaning { allow_the_same }
+import ./meaning { allow_the_same, same_meaning }
 
 const confidence_to_accuse = 0.5  // the chance of being right that a bot waits for
 const supposed_hand_size = 7
@@ -39,7 +39,8 @@ fn deduce(board: Board, seat: Size) -> Habit? {
   ruled_out = board.wrong_guesses(seat)
   var best: Habit? = none, best_weight = 0.0, total = 0.0
   for habit in catalog {
-    if ruled_out.has(habit) { continue }
+    // Bots guess in the catalog's own words, and those are much quicker to compare.
+    if ruled_out.has(habit) or ruled_out.any(guess => same_meaning(guess, habit)) { continue }
     var weight = 1.0
     for play in evidence { weight *= chance_of(play, habit) }
     total += weight

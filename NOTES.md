@@ -23,6 +23,7 @@
 6. No card is lost or made up, and nobody moves out of turn.
 7. Nobody can hold up my game by leaving, going silent or not reading.
 8. I never lose my seat for silence while I'm only waiting for the others.
+9. My accusation lands on the player that I named, and on nobody else.
 
 ## Other rules
 - Players know their own habit.
@@ -49,7 +50,8 @@
 - Those who tie for the fewest cards share the win.
 - Anyone at a table may `start`, or set the bots between games. Somebody who joins during a game
   watches it, takes one of the six seats, and is dealt into the next.
-- Names are lower-cased, and only have to be unique at their table.
+- Names are lower-cased, and only have to be unique at their table. A typed name reaches the player
+  with exactly that name, so `an` is nobody, and `ann` isn't anna.
 - An accusation restarts its player's clock. A player who runs out of time has a card picked for
   them, and then gets 10 seconds a turn until a command of theirs at the table is accepted.
 - A bot takes over from a player who leaves or is disconnected, and keeps their name until the game

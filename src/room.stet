@@ -128,6 +128,19 @@ pub fn Room.run(edit self, client: ClientId, command: TableCommand, now: Monoton
     @waiting_since == old @waiting_since
   }
 
+  // An accusation, a suspicion or a history is about the player who was named.
+  claim before Game.accuse(accused: subject) {
+    command is :accuse(name, _) and (old @members)[subject].name == name
+  }
+
+  claim before narration.suspicion(seat: subject) {
+    command is :suspect(name, _) and (old @members)[subject].name == name
+  }
+
+  claim before narration.history(seat: subject) {
+    command is :history(name) and (old @members)[subject].name == name
+  }
+
   seat = @seat_of(client)
   @members[seat].away_since = none
   match command {
@@ -173,6 +186,10 @@ fn Room.check_playing(self, seat: Size) {
 }
 
 fn Room.player_named(self, name: Name) -> Size {
+  // A name reaches the player with exactly that name, and is only refused if there is none.
+  claim if succeeds { @is_playing(result) and @members[result].name == name }
+  claim succeeds == any seat, member in @members { member.name == name and @is_playing(seat) }
+
   if @names().find(name) is some(seat) and @is_playing(seat) { return seat }
   fail refusal("Nobody called {name} is in a game here.")
 }

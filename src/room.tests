@@ -1,6 +1,7 @@
 // These tests stack the deck, so that they can say exactly what each member is told.
 import ./cards { list_cards }
 import ./commands
+import ./game { View }
 import ./helpers { cards_of }
 import ./phrases { describe, parse_habit }
 
@@ -447,6 +448,63 @@ test "a bot doesn't repeat a wrong guess that ann made in other words" {
   expect room.enter(ann, "9D") == "" and room.enter(bob, "5C") == ""
   expect room.might_announce("lion accuses bob: after a red card, play an odd card.")
     != is_ann_first
+}
+
+const habits_by_seat: [Str; 3] = [black_after_odd, red_after_high, odd_after_low]
+
+// Each player has played once, and it's the last one's turn.
+fn room_after_a_round(names: [Name]) -> Room {
+  hands = ["2C ".repeat(6), "3D ".repeat(6), "9S ".repeat(6)]
+  var room = room_of(names, hands.map(hand => hand[..]), habits_by_seat, first_seat: 2)
+  for (seat, card) in [(2, "9S"), (0, "2C"), (1, "3D")] { expect room.enter(seat, card) == "" }
+  room.mail.clear()
+  room
+}
+
+// Has the last player look up the named one and unmask them, and checks that it's the one in
+// `seat`.
+fn Room.expect_name_reaches(edit self, name: Name, seat: Size) {
+  turn = ["Turn 2: on [7C 9S] {name} plays 2C", "Turn 3: on [9S 2C] {name} plays 3D"][seat]
+  for line in ["history {name}", "suspect {name} always plays odd"] {
+    @enter(2, line)
+    expect @told(2).lines().filter(told => told.contains("Turn ")) == ["    {turn} and draws"]
+  }
+
+  bystander = @running_game().view(1 - seat)
+  @enter(2, "accuse {name} {habits_by_seat[seat]}")
+  expect @told(2).contains("AWOOO! {name} howls!")
+  expect @running_game().view(seat).habit != parse_habit(habits_by_seat[seat])
+  expect @running_game().view(1 - seat) == View { ..bystander, board: @running_game().board }
+}
+
+test "ann is ann, and not anna" {
+  var room = room_after_a_round(["anna", "ann", "bob"])
+  expect room.enter(2, "history an") == "Nobody called an is in a game here."
+  room.expect_name_reaches("ann", 1)
+}
+
+// With so few letters, one name is often a part of another.
+const alike_names: List<Name> = ["a", "aa", "ab", "ba", "aba", "a1", "a01"]
+
+test "a typed name reaches the player with exactly that name, and nobody else" {
+  first = each(alike_names)
+  second = each(alike_names)
+  if first == second { return }
+  names: List<Name> = [first, second, "cy"]
+  for name in alike_names {
+    var room = room_after_a_round(names)
+    if names.find(name) is some(seat) {
+      room.expect_name_reaches(name, seat)
+    } else {
+      for line in [
+        "history {name}",
+        "suspect {name} {brief_habit}",
+        "accuse {name} {brief_habit}",
+      ] {
+        expect room.enter(2, line) == "Nobody called {name} is in a game here."
+      }
+    }
+  }
 }
 
 type Visitor = Int where 0 <= it <= 3

@@ -1,13 +1,7 @@
 # Notes
 
 ## Open questions about the spec
-- **Should a table be able to shut somebody out?** A stranger can take a free seat, and talk at up
-  to 30 lines a second. Between games, that can get the others' `say` and `bots` refused, and at any
-  time a friend's `join`. The alternative is a way to lock a table or send somebody away.
-- **Should a guess be refused if its shown words won't fit on a line?** A long list of "or"s can be
-  shown in over 600 bytes, which are refused if typed back. It's accepted today.
-- **Should replies be padded to a fixed time?** A wrong accusation is judged sooner the sooner it
-  parts from the habit. On one machine, that was lost in the noise, so nothing is padded.
+None.
 
 ## Rules that must always hold
 1. I can't play a card that my habit forbids.
@@ -15,7 +9,7 @@
    a card that I can play.
 3. If I name a rival's habit truly, I'm judged right or asked to reword it for free, and never
    judged wrong. A guess that means something else is never judged right. The words that my guess is
-   shown in mean that same guess if I type them back.
+   shown in mean that same guess if I type them back, so long as they fit on a line.
 4. Nobody else can tell a forced play of mine from a free one, or hears of a play that was refused.
 5. Nobody is shown my hand, nor my habit until I'm unmasked or the game is over. There is one
    exception to the secrecy of a hand: the replay of a wrong accusation can give away something that
@@ -34,6 +28,7 @@
 - A right accusation's replay shows which plays were forced.
 - A guess that can't be read, that names no possible card, or that would never rule out a card is
   refused, and costs neither cards nor the turn's accusation.
+- A guess whose shown words won't fit on a line is still accepted.
 - A word may be repeated after "two", as in `two cards, red and red`, since the count is clear. Of
   one card, two words for the same thing count as a repeat, as in `high and big`.
 - In a condition, `the high card` is any card from 6 to 10. So it is in an action if another word
@@ -59,6 +54,8 @@
 - A bot moves after 1.5 seconds, and knows only what a person in its seat would. It doesn't bluff.
 - A bot never makes a guess that means the same as one that was judged wrong against that player's
   present habit, whoever made it. Once that player has a new habit, the guess is open again.
+- There's no way to lock a table or send somebody away.
+- Replies aren't padded to a fixed time.
 - A line that isn't a command is refused with `!`, and the connection stays open, since people make
   typos. So is a line of over 300 bytes, or one with a control character. Output lines end in CR LF.
 - After a burst of 40 lines, a client is slowed to 5 a second. It's disconnected if it stops

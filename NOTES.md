@@ -60,9 +60,9 @@ None.
   typos. So is a line of over 300 bytes, or one with a control character. Output lines end in CR LF.
 - After a burst of 40 lines, a client is slowed to 5 a second. It's disconnected if it stops
   reading and falls 64 KB behind, even while it's waiting.
-- Somebody is waiting while a game is on at their table, as a player or a watcher, unless they've run
-  out of time and had no command at the table accepted since. Anybody else is dropped after an hour
-  of silence, which runs from their last line or from when they stopped waiting, whichever is later.
+- Somebody is waiting while a game is on at their table, as a player or a watcher, unless they've
+  run out of time and had no command at the table accepted since. Anybody else is dropped after an
+  hour of silence, from their last line or from when they stopped waiting, whichever is later.
 - Any whole line ends a silence, even a blank or refused one. Part of a line doesn't.
 - However they reconnect, those who aren't playing share 240 lines of `join`, `say` and `bots` at
   each table, and then 30 a second. More are refused. That's as much as six connections can send.

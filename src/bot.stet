@@ -39,8 +39,7 @@ fn deduce(board: Board, seat: Size) -> Habit? {
   ruled_out = board.wrong_guesses(seat)
   var best: Habit? = none, best_weight = 0.0, total = 0.0
   for habit in catalog {
-    // Bots guess in the catalog's own words, and those are much quicker to compare.
-    if ruled_out.has(habit) or ruled_out.any(guess => same_meaning(guess, habit)) { continue }
+    if ruled_out.any(guess => same_meaning(guess, habit)) { continue }
     var weight = 1.0
     for play in evidence { weight *= chance_of(play, habit) }
     total += weight

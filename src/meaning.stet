@@ -19,23 +19,34 @@ pub spec fn allow_the_same_on(a: Habit, b: Habit, pile: Pile) -> Bool {
 pub fn same_meaning(a: Habit, b: Habit) -> Bool {
   claim result == allow_the_same(a, b)
 
-  for under in 0..pack_size {
+  for top in 0..pack_size {
     invariant every pile: Pile {
-      if pile.under.index() < under { allow_the_same_on(a, b, pile) }
+      if pile.top.index() < top { allow_the_same_on(a, b, pile) }
     }
 
-    for top in 0..pack_size {
+    // The card underneath only decides which habits are set off, so most piles needn't be compared.
+    var compared = List<(Bool, Bool)>()
+    for under in 0..pack_size {
       invariant every pile: Pile {
-        if pile.under.index() == under and pile.top.index() < top { allow_the_same_on(a, b, pile) }
+        if pile.top.index() == top
+            and (pile.under.index() < under or compared.has(which_are_set_off(a, b, pile))) {
+          allow_the_same_on(a, b, pile)
+        }
       }
 
-      if not same_meaning_on(a, b, Pile { under: nth_card(under), top: nth_card(top) }) {
-        return false
-      }
+      next = Pile { under: nth_card(under), top: nth_card(top) }
+      set_off = which_are_set_off(a, b, next)
+      if compared.has(set_off) { continue }
+      if not same_meaning_on(a, b, next) { return false }
+      compared.push(set_off)
     }
   }
 
   true
+}
+
+fn which_are_set_off(a: Habit, b: Habit, pile: Pile) -> (Bool, Bool) {
+  (a.is_triggered(pile), b.is_triggered(pile))
 }
 
 // The habit's urge for each card of a pack.

@@ -18,6 +18,11 @@ None.
 7. Nobody can hold up my game by leaving, going silent or not reading.
 8. I never lose my seat for silence while I'm only waiting for the others.
 9. My accusation lands on the player that I named, and on nobody else.
+10. Only my key gets my seat, and nobody else is ever sent it. My hand and habit go to one
+    connection at a time.
+11. Being cut off and coming back changes no card or habit by itself, and nobody can hold up or
+    flood my game that way.
+12. Nobody new sits down at a locked table, and only its host can send me away.
 
 ## Other rules
 - Players know their own habit.
@@ -49,12 +54,26 @@ None.
   with exactly that name, so `an` is nobody, and `ann` isn't anna.
 - An accusation restarts its player's clock. A player who runs out of time has a card picked for
   them, and then gets 10 seconds a turn until a command of theirs at the table is accepted.
-- A bot takes over from a player who leaves or is disconnected, and keeps their name until the game
-  ends. There's no way to take the seat back. A table closes when its last person leaves.
+- `leave`, `quit` and being dropped for silence give up a seat, and end its key. So does being sent
+  away, or being cut off for 15 minutes. A bot then takes over from a player, and keeps their name
+  until the game ends. A table closes when its last person's seat is given up.
+- If a connection ends any other way, even for falling behind, its seat is held. A held seat keeps
+  its name and place, is dealt in, and plays as a silent person does.
+- A key is 16 letters and digits, in either case, and lasts as long as its seat. `say` passes on
+  whatever is typed, so a player can give their own key away, as they can their hand.
+- `rejoin` takes a seat from its old connection, if that's still open. It ends short turns, as `key`
+  does too, but doesn't restart the clock. What was said in the meantime isn't repeated.
+- A game stands still while nobody at its table is connected, and the next `join` or `rejoin` there
+  restarts the clock. Beyond 1,000 such tables, the one that has been so longest closes.
+- The host is the person who has had a seat longest, held or not. A change of host is announced, but
+  a table's first host isn't. Only the host may `lock`, `unlock` or `kick`.
+- A lock outlasts games and hosts, but not its table. Keys still work. A `join` there is told of the
+  lock, even if the table is also full or noisy, or has that name.
+- Being sent away counts as typing `leave`, so it starts a new hour of silence. It's no ban: only a
+  lock stops that person from joining again.
 - A bot moves after 1.5 seconds, and knows only what a person in its seat would. It doesn't bluff.
 - A bot never makes a guess that means the same as one that was judged wrong against that player's
   present habit, whoever made it. Once that player has a new habit, the guess is open again.
-- There's no way to lock a table or send somebody away.
 - Replies aren't padded to a fixed time.
 - A line that isn't a command is refused with `!`, and the connection stays open, since people make
   typos. So is a line of over 300 bytes, or one with a control character. Output lines end in CR LF.
@@ -66,3 +85,7 @@ None.
 - Any whole line ends a silence, even a blank or refused one. Part of a line doesn't.
 - However they reconnect, those who aren't playing share 240 lines of `join`, `say` and `bots` at
   each table, and then 30 a second. More are refused. That's as much as six connections can send.
+- A seat has one connection's pace, across all its connections, and each `rejoin` counts as a line.
+  A `rejoin` beyond that pace is refused, and other lines are slowed.
+- A `rejoin` by somebody who isn't playing uses up one of the table's shared lines, even in advance,
+  but is never refused for that. A noisy table never refuses its host's commands either.

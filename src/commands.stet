@@ -23,12 +23,13 @@ pub type TableCommand =
   | say(message: Text)
   | history(name: Name)
   | suspect(name: Name, guess: Habit)
+  | key
 
 // Whether the whole table hears of it, and nothing in the game limits how often.
 pub fn TableCommand.is_chatter(self) -> Bool {
   match self {
     :say(_) | :bots(_) => true
-    :start | :play(_) | :accuse(_, _) | :look | :history(_) | :suspect(_, _) => false
+    :start | :play(_) | :accuse(_, _) | :look | :history(_) | :suspect(_, _) | :key => false
   }
 }
 
@@ -73,6 +74,7 @@ pub fn parse(line: Str) -> Command {
     ["tables"] => :tables
     ["leave"] => :leave
     ["quit"] => :quit
+    ["key"] => :at_table(:key)
     ["start"] => :at_table(:start)
     ["bots", word] if word.parse_digits(10) is some(number) and Size.of(number) is some(count) =>
       :at_table(:bots(count))

@@ -30,6 +30,7 @@ const help_page = """
     history NAME         see their turns
     look                 see the pile, your hand and your habit
     say MESSAGE          talk to the table, truthfully or not
+    key                  see the key to your seat
     rules, habits        learn the game, and how to word a habit
     leave, quit          leave the table, or the server
   """

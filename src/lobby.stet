@@ -3,9 +3,10 @@
 import rate_limit { Bucket, BucketLimit }
 import shared_state { SharedState, Table, Tx, Visitor }
 import tasks
-import ./commands { Command, Name }
+import ./commands { Command, Name, TableCommand }
 import ./refusal { refusal }
 import ./room { ClientId, Room, max_members }
+import ./seat_key { SeatKey, new_key }
 
 pub const line_pace: BucketLimit = BucketLimit { n: 5, per: 1s, burst: 40 }  // for one connection
 
@@ -29,11 +30,14 @@ pub shared port Shared = SharedState<Lobby>
 pub data Outbox { text: Text = "", is_last: Bool = false }
 
 // `last_heard` is when its last line came, or else when it connected.
-type Client { last_heard: MonotonicTime, table_name: Name? = none, outbox: Outbox = Outbox {} }
+type Client { last_heard: MonotonicTime, outbox: Outbox = Outbox {} }
+
+type Seat { table_name: Name, key: SeatKey }
 
 pub type Lobby {
   turn_time: Duration,
   clients: Table<ClientId, Client> = Table(),
+  seats: Table<ClientId, Seat> = Table(),
   rooms: Table<Name, Room> = Table(),         // A room lasts for as long as a client is in it.
   allowances: Table<Name, Bucket> = Table(),  // for each room's joins and chatter
   next_client: ClientId = 0,
@@ -41,6 +45,7 @@ pub type Lobby {
 
 fn Lobby.visit_tables(edit self, edit visitor: Visitor) {
   @clients.visit(edit visitor)
+  @seats.visit(edit visitor)
   @rooms.visit(edit visitor)
   @allowances.visit(edit visitor)
 }
@@ -94,12 +99,12 @@ pub fn Lobby.connect(edit self, now: MonotonicTime) -> ClientId {
 }
 
 pub fn Lobby.disconnect(edit self, edit tx: Tx, client: ClientId) {
-  if copy @clients.at(client).table_name is some(table_name) { @leave(edit tx, client, table_name) }
+  if @seats.has(client) { @leave(edit tx, client) }
   @clients.remove(client)
 }
 
-fn Lobby.table_of(self, client: ClientId) -> Name {
-  @clients.at(client).table_name else fail refusal("Sit down first. Type: join NAME")
+fn Lobby.check_seated(self, client: ClientId) {
+  if not @seats.has(client) { fail refusal("Sit down first. Type: join NAME") }
 }
 
 pub fn Lobby.run(edit self, edit tx: Tx, client: ClientId, command: Command, now: MonotonicTime) {
@@ -108,20 +113,36 @@ pub fn Lobby.run(edit self, edit tx: Tx, client: ClientId, command: Command, now
     :show(page) => @tell(edit tx, client, page.text())
     :tables => @tell(edit tx, client, @list_tables())
     :leave => {
-      @leave(edit tx, client, @table_of(client))
+      @check_seated(client)
+      @leave(edit tx, client)
       @tell(edit tx, client, "You leave the table.")
     }
-    :at_table(table_command) => {
-      table_name = @table_of(client)
-      if table_command.is_chatter() and not @rooms.at(table_name).has_player(client) {
-        @keep_table_pace(table_name, now)
-      }
-
-      @rooms.at_to_edit(table_name).run(client, table_command, now)
-      @deliver_mail(edit tx, table_name)
-    }
+    :at_table(table_command) => @run_at_table(edit tx, client, table_command, now)
     :quit => @say_goodbye(edit tx, client, "Goodbye.")
   }
+}
+
+fn Lobby.run_at_table(
+  edit self,
+  edit tx: Tx,
+  client: ClientId,
+  command: TableCommand,
+  now: MonotonicTime,
+) {
+  @check_seated(client)
+  table_name = copy @seats.at(client).table_name
+  if command.is_chatter() and not @rooms.at(table_name).has_player(client) {
+    @keep_table_pace(table_name, now)
+  }
+
+  @rooms.at_to_edit(table_name).run(client, command, now)
+  @deliver_mail(edit tx, table_name)
+  if command is :key { @show_key(edit tx, client) }
+}
+
+fn Lobby.show_key(edit self, edit tx: Tx, client: ClientId) {
+  key = copy @seats.at(client).key
+  @tell(edit tx, client, "Your key is {key}. If you're cut off, type: rejoin {key}")
 }
 
 fn Lobby.list_tables(self) -> Text {
@@ -143,15 +164,17 @@ fn Lobby.join(
   table_name: Name,
   now: MonotonicTime,
 ) {
-  if @clients.at(client).table_name is not none { fail refusal("You're already at a table.") }
+  if @seats.has(client) { fail refusal("You're already at a table.") }
   @keep_table_pace(table_name, now)
   @rooms.get_or_insert(table_name, Room(table_name, @turn_time)).join(client, name)
-  @clients.at_to_edit(client).table_name = table_name
+  @seats.put(client, Seat { table_name, key: new_key() })
   @deliver_mail(edit tx, table_name)
+  @show_key(edit tx, client)
 }
 
-fn Lobby.leave(edit self, edit tx: Tx, client: ClientId, table_name: Name) {
-  @clients.at_to_edit(client).table_name = none
+fn Lobby.leave(edit self, edit tx: Tx, client: ClientId) {
+  table_name = copy @seats.at(client).table_name
+  @seats.remove(client)
   @rooms.at_to_edit(table_name).leave(client)
   @deliver_mail(edit tx, table_name)
   if @rooms.at(table_name).is_deserted() {
@@ -178,10 +201,9 @@ pub fn Lobby.hear_from(edit self, client: ClientId, now: MonotonicTime) {
 }
 
 fn Lobby.is_silent_too_long(self, client: ClientId, now: MonotonicTime) -> Bool {
-  Client { last_heard, table_name, .. } = @clients.at(client)
-  if now - last_heard < max_silence { return false }
-  name = table_name else return true
-  now - @rooms.at(name).waited_until(client, now) >= max_silence
+  if now - @clients.at(client).last_heard < max_silence { return false }
+  seat = @seats.get(client) else return true
+  now - @rooms.at(seat.table_name).waited_until(client, now) >= max_silence
 }
 
 pub fn Lobby.silent_clients(self, now: MonotonicTime) -> List<ClientId> {
@@ -189,7 +211,7 @@ pub fn Lobby.silent_clients(self, now: MonotonicTime) -> List<ClientId> {
 }
 
 spec fn Lobby.is_waiting(self, client: ClientId) -> Bool {
-  name = @clients.get(client)?.table_name else return false
+  name = @seats.get(client)?.table_name else return false
   @rooms.get(name) is some(room) and room.is_waiting(client)
 }
 
@@ -203,6 +225,6 @@ pub fn Lobby.drop_if_silent(edit self, edit tx: Tx, client: ClientId, now: Monot
   }
 
   if not (@clients.has(client) and @is_silent_too_long(client, now)) { return }
-  if copy @clients.at(client).table_name is some(table_name) { @leave(edit tx, client, table_name) }
+  if @seats.has(client) { @leave(edit tx, client) }
   @say_goodbye(edit tx, client, goodbye_for_silence)
 }

@@ -596,3 +596,30 @@ test "neither a game's end nor a new deal restarts the hour of a player who ran 
     expect is_dropped_for_silence("ann")
   })
 }
+
+fn key_in(screen: Str) -> Text {
+  rest = screen.cut_text("Your key is ").1 else panic("no key")
+  rest.cut('.').0
+}
+
+fn key_of(connection: Str) -> Text { key_in(send(connection, "key")) }
+
+test "whoever joins is told a key of their own, which lasts as long as the seat" with scenarios {
+  with_server(() => {
+    expect send("ann", "key").ends_with("! Sit down first. Type: join NAME\n")
+    welcome = send("ann", "join ann")
+    key = key_in(welcome)
+    reminder = "Your key is {key}. If you're cut off, type: rejoin {key}\n"
+    expect welcome.ends_with("\n{reminder}")
+    expect key.size >= 12 and key.bytes.all(byte => byte.is_letter() or byte.is_digit())
+
+    expect not send("bob", "join bob").contains(key) and key_of("bob") != key
+    expect receive("ann") == "* bob sits down. At table den: ann, bob.\n"
+    expect send("ann", "key") == reminder and receive("bob") == ""
+
+    _ = send("ann", "start")
+    wait(15m)
+    expect receive("ann").contains("* Game over.") and key_of("ann") == key
+    expect key_in(send("ann", "leave\njoin ann")) != key
+  })
+}

@@ -147,6 +147,7 @@ pub fn Room.run(edit self, client: ClientId, command: TableCommand, now: Monoton
     :bots(count) => @set_bots(seat, count)
     :start => @start(seat, now)
     :look => @look(seat)
+    :key => {}  // The lobby answers, since a room never sees a key.
     :say(message) => @announce("<{@members[seat].name}> {message}")
     :history(name) => {
       subject = @player_named(name)

@@ -5,6 +5,7 @@ import ./habits { Habit }
 import ./meaning { never_restricts }
 import ./phrases { parse_habit }
 import ./refusal { refusal }
+import ./seat_key { SeatKey }
 
 const max_name_size = 12
 const default_table = "den"
@@ -35,6 +36,7 @@ pub fn TableCommand.is_chatter(self) -> Bool {
 
 pub type Command =
   | join(name: Name, table_name: Name)
+  | rejoin(SeatKey)
   | tables
   | leave
   | quit
@@ -70,6 +72,8 @@ pub fn parse(line: Str) -> Command {
     ["join", name] => :join(parse_name(name), default_table)
     ["join", name, table_name] => :join(parse_name(name), parse_name(table_name))
     ["join", ..] => fail refusal("Type: join NAME, or join NAME TABLE")
+    ["rejoin", key] => :rejoin(key)
+    ["rejoin", ..] => fail refusal("Type: rejoin KEY")
     [word] if Page.from_name(word) is some(page) => :show(page)
     ["tables"] => :tables
     ["leave"] => :leave

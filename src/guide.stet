@@ -31,6 +31,7 @@ const help_page = """
     look                 see the pile, your hand and your habit
     say MESSAGE          talk to the table, truthfully or not
     key                  see the key to your seat
+    rejoin KEY           take your seat back, from a new connection
     rules, habits        learn the game, and how to word a habit
     leave, quit          leave the table, or the server
   """

@@ -38,6 +38,7 @@ pub type Lobby {
   turn_time: Duration,
   clients: Table<ClientId, Client> = Table(),
   seats: Table<ClientId, Seat> = Table(),
+  key_holders: Table<SeatKey, ClientId> = Table(),
   rooms: Table<Name, Room> = Table(),         // A room lasts for as long as a client is in it.
   allowances: Table<Name, Bucket> = Table(),  // for each room's joins and chatter
   next_client: ClientId = 0,
@@ -46,6 +47,7 @@ pub type Lobby {
 fn Lobby.visit_tables(edit self, edit visitor: Visitor) {
   @clients.visit(edit visitor)
   @seats.visit(edit visitor)
+  @key_holders.visit(edit visitor)
   @rooms.visit(edit visitor)
   @allowances.visit(edit visitor)
 }
@@ -107,9 +109,17 @@ fn Lobby.check_seated(self, client: ClientId) {
   if not @seats.has(client) { fail refusal("Sit down first. Type: join NAME") }
 }
 
+fn Lobby.check_unseated(self, client: ClientId) {
+  if @seats.has(client) { fail refusal("You're already at a table.") }
+}
+
 pub fn Lobby.run(edit self, edit tx: Tx, client: ClientId, command: Command, now: MonotonicTime) {
+  // A line may have been waiting for its pace when its connection was told goodbye.
+  if @clients.at(client).outbox.is_last { return }
+
   match command {
     :join(name, table_name) => @join(edit tx, client, name, table_name, now)
+    :rejoin(key) => @rejoin(edit tx, client, key)
     :show(page) => @tell(edit tx, client, page.text())
     :tables => @tell(edit tx, client, @list_tables())
     :leave => {
@@ -164,17 +174,38 @@ fn Lobby.join(
   table_name: Name,
   now: MonotonicTime,
 ) {
-  if @seats.has(client) { fail refusal("You're already at a table.") }
+  @check_unseated(client)
   @keep_table_pace(table_name, now)
   @rooms.get_or_insert(table_name, Room(table_name, @turn_time)).join(client, name)
-  @seats.put(client, Seat { table_name, key: new_key() })
+  @add_seat(client, Seat { table_name, key: new_key() })
   @deliver_mail(edit tx, table_name)
   @show_key(edit tx, client)
 }
 
-fn Lobby.leave(edit self, edit tx: Tx, client: ClientId) {
-  table_name = copy @seats.at(client).table_name
+fn Lobby.add_seat(edit self, client: ClientId, take seat: Seat) {
+  @key_holders.put(seat.key, client)
+  @seats.put(client, seat)
+}
+
+fn Lobby.remove_seat(edit self, client: ClientId) -> Seat {
+  seat = copy @seats.at(client)
+  @key_holders.remove(seat.key)
   @seats.remove(client)
+  seat
+}
+
+fn Lobby.rejoin(edit self, edit tx: Tx, client: ClientId, key: SeatKey) {
+  @check_unseated(client)
+  previous = @key_holders.get(key) else fail refusal("No seat has that key.")
+  seat = @remove_seat(previous)
+  @add_seat(client, seat)
+  @say_goodbye(edit tx, previous, "Your seat was taken by another connection. Goodbye.")
+  @rooms.at_to_edit(seat.table_name).rejoin(client, previous)
+  @deliver_mail(edit tx, seat.table_name)
+}
+
+fn Lobby.leave(edit self, edit tx: Tx, client: ClientId) {
+  table_name = @remove_seat(client).table_name
   @rooms.at_to_edit(table_name).leave(client)
   @deliver_mail(edit tx, table_name)
   if @rooms.at(table_name).is_deserted() {

@@ -60,3 +60,16 @@ test "a noisy table turns away chatter, but nothing that a player does, and no o
   _ = tasks.sleep(34ms)
   lobby.enter(ann, "bots 1")
 }
+
+test "a line that was on its way when its seat was taken does nothing" {
+  var lobby = Lobby { turn_time: 2m }
+  first = lobby.connect(Clock.monotonic())
+  second = lobby.connect(Clock.monotonic())
+  lobby.enter(first, "join ann")
+  rejoin = "rejoin {lobby.seats.at(first).key}"
+  lobby.enter(second, rejoin)
+  _ = lobby.take_outbox(second)
+
+  lobby.enter(first, each("say howl", "leave", "join bob", rejoin))
+  expect lobby.seats.keys() == [second] and not lobby.has_output(second)
+}

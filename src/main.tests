@@ -3,6 +3,7 @@
 import tasks
 import server/scenarios { checkpoint, close, send_sigterm, wait, write_bytes }
 import ./cards { pack }
+import ./guide
 
 fn with_server(scenario: fn()) {
   scenarios.run(main, settings: ["--listen", "127.0.0.1:8090"], scenario)
@@ -621,5 +622,73 @@ test "whoever joins is told a key of their own, which lasts as long as the seat"
     wait(15m)
     expect receive("ann").contains("* Game over.") and key_of("ann") == key
     expect key_in(send("ann", "leave\njoin ann")) != key
+  })
+}
+
+const no_such_key = "! No seat has that key.\n"
+const seat_was_taken = "Your seat was taken by another connection. Goodbye.\r\n"
+
+// Sends a new connection's first line, and returns what arrives after the greeting.
+fn arrive(connection: Str, line: Str) -> Text {
+  greeted = send(connection, line).strip_prefix("{guide.greeting}\n") else panic("no greeting")
+  copy greeted
+}
+
+// Seats ann and then bob, and deals. The named one's turn has just begun.
+fn deal_with_turn_of(mover: Str) {
+  first = deal_to(["ann", "bob"])[0]
+  if first != mover { take_turn(first) }
+  for name in ["ann", "bob"] { _ = receive(name) }
+}
+
+test "a key takes a seat from a connection that's still open" with scenarios {
+  with_server(() => {
+    deal_with_turn_of("ann")
+    key = key_of("ann")
+    prompt = send("ann", "look")
+    expect prompt.starts_with("> Your turn.")
+    expect arrive("new", "rejoin {key}") == "* ann is back.\n{prompt}"
+
+    card = suggested_card(prompt)
+    last_words = write_bytes("ann", "{card}\n", 1s)
+    expect last_words.is_closed() and last_words.bytes().utf8_lossy() == seat_was_taken
+    close("ann")
+    wait(5s)
+    expect receive("bob") == "* ann is back.\n"
+
+    expect send("bob", "rejoin {key}") == "! You're already at a table.\n"
+    expect send("new", card).contains("] ann plays {card}") and key_of("new") == key
+  })
+}
+
+test "nothing but the whole key gets a seat, and only while the seat lasts" with scenarios {
+  with_server(() => {
+    seat(["ann", "bob"])
+    key = key_of("ann")
+    expect arrive("new", "rejoin") == "! Type: rejoin KEY\n"
+    near_misses = List.filled_by(key.size, at => {
+      "{key[..at]}{if key[at] == 'a' { "b" } else { "a" }}{key[at + 1..]}"
+    })
+
+    for wrong in near_misses + ["ann", "?", "{key[1..]}", "{key[..key.size - 1]}", "{key}a"] {
+      expect send("new", "rejoin {wrong}") == no_such_key
+    }
+
+    expect receive("ann") == "" and receive("bob") == ""
+    _ = send("ann", each("leave", "quit", "leave\njoin ann"))
+    expect send("new", "rejoin {key}") == no_such_key
+  })
+}
+
+test "of those who send one key at once, one is left with the seat" with scenarios {
+  with_server(() => {
+    deal_with_turn_of("bob")
+    key = key_of("ann")
+    replies = simulate(only: [], () => tasks.map_index(3, i => send("new{i}", "rejoin {key}")))
+    expect replies.count(reply => reply.contains("Your seat was taken")) == 2
+    expect receive("bob") == "* ann is back.\n".repeat(3)
+    take_turn("bob")
+    screens = ["ann", "new0", "new1", "new2"].map(connection => receive(connection))
+    expect screens.count(screen => screen.contains("Your hand: ")) == 1
   })
 }

@@ -102,6 +102,15 @@ pub fn Room.join(edit self, client: ClientId, name: Name) {
   @look(@members.size - 1)
 }
 
+// Gives the seat that `previous` had to `client`.
+pub fn Room.rejoin(edit self, client: ClientId, previous: ClientId) {
+  seat = @seat_of(previous)
+  name = copy @members[seat].name
+  @members[seat] = Member { name, occupant: :person(client) }
+  @announce("* {name} is back.")
+  @look(seat)
+}
+
 // A player's seat outlasts them, so that the others can finish their game.
 pub fn Room.leave(edit self, client: ClientId) {
   claim identical(@game, old @game) and @waiting_since == old @waiting_since

@@ -1,6 +1,7 @@
 // The pages that teach the game. Their numbers and lists come from the code that enforces them.
 import ./dealer { actions, conditions, starting_hand_size }
 import ./game { accuser_reward, unmasked_draw, wrong_guess_draw }
+import ./room { hold_minutes }
 
 pub type Page = help | rules | habits
 
@@ -31,7 +32,7 @@ const help_page = """
     look                 see the pile, your hand and your habit
     say MESSAGE          talk to the table, truthfully or not
     key                  see the key to your seat
-    rejoin KEY           take your seat back, from a new connection
+    rejoin KEY           take your seat back, within {hold_minutes} minutes of being cut off
     rules, habits        learn the game, and how to word a habit
     leave, quit          leave the table, or the server
   """

@@ -32,6 +32,7 @@ pub data Outbox { text: Text = "", is_last: Bool = false }
 // `last_heard` is when its last line came, or else when it connected.
 type Client { last_heard: MonotonicTime, outbox: Outbox = Outbox {} }
 
+// A seat that's held outlasts its client, and stays under that client's id, which is never reused.
 type Seat { table_name: Name, key: SeatKey }
 
 pub type Lobby {
@@ -39,7 +40,7 @@ pub type Lobby {
   clients: Table<ClientId, Client> = Table(),
   seats: Table<ClientId, Seat> = Table(),
   key_holders: Table<SeatKey, ClientId> = Table(),
-  rooms: Table<Name, Room> = Table(),         // A room lasts for as long as a client is in it.
+  rooms: Table<Name, Room> = Table(),         // A room lasts for as long as it has a Seat.
   allowances: Table<Name, Bucket> = Table(),  // for each room's joins and chatter
   next_client: ClientId = 0,
 }
@@ -73,14 +74,16 @@ fn Lobby.tell(edit self, edit tx: Tx, client: ClientId, text: Str) {
   tx.wake_all(output_for(client))
 }
 
+// Ends the connection. Its seat is given up at once, so that it's neither held nor dealt in.
 fn Lobby.say_goodbye(edit self, edit tx: Tx, client: ClientId, text: Str) {
+  if @seats.has(client) { @leave(edit tx, client) }
   @tell(edit tx, client, text)
   @clients.at_to_edit(client).outbox.is_last = true
 }
 
 fn Lobby.deliver_mail(edit self, edit tx: Tx, table_name: Name) {
   for letter in @rooms.at_to_edit(table_name).take_mail() {
-    @tell(edit tx, letter.client, letter.text)
+    if @clients.has(letter.client) { @tell(edit tx, letter.client, letter.text) }
   }
 }
 
@@ -100,9 +103,11 @@ pub fn Lobby.connect(edit self, now: MonotonicTime) -> ClientId {
   client
 }
 
-pub fn Lobby.disconnect(edit self, edit tx: Tx, client: ClientId) {
-  if @seats.has(client) { @leave(edit tx, client) }
+pub fn Lobby.disconnect(edit self, edit tx: Tx, client: ClientId, now: MonotonicTime) {
   @clients.remove(client)
+  table_name = copy @seats.get(client)?.table_name else return
+  @rooms.at_to_edit(table_name).hold_seat(client, now)
+  @deliver_mail(edit tx, table_name)
 }
 
 fn Lobby.check_seated(self, client: ClientId) {
@@ -199,7 +204,10 @@ fn Lobby.rejoin(edit self, edit tx: Tx, client: ClientId, key: SeatKey) {
   previous = @key_holders.get(key) else fail refusal("No seat has that key.")
   seat = @remove_seat(previous)
   @add_seat(client, seat)
-  @say_goodbye(edit tx, previous, "Your seat was taken by another connection. Goodbye.")
+  if @clients.has(previous) {
+    @say_goodbye(edit tx, previous, "Your seat was taken by another connection. Goodbye.")
+  }
+
   @rooms.at_to_edit(seat.table_name).rejoin(client, previous)
   @deliver_mail(edit tx, seat.table_name)
 }
@@ -226,6 +234,15 @@ pub fn Lobby.move_if_overdue(edit self, edit tx: Tx, table_name: Name, now: Mono
   @deliver_mail(edit tx, table_name)
 }
 
+pub fn Lobby.tables_with_expired_holds(self, now: MonotonicTime) -> List<Name> {
+  @rooms.keys_where((_, room) => room.expired_hold(now) is not none)
+}
+
+// People may have come back, or the table may have closed, since it was named.
+pub fn Lobby.end_expired_holds(edit self, edit tx: Tx, table_name: Name, now: MonotonicTime) {
+  while @rooms.get(table_name)?.expired_hold(now) is some(client) { @leave(edit tx, client) }
+}
+
 // This is a change of its own, since a line that's refused ends a silence too.
 pub fn Lobby.hear_from(edit self, client: ClientId, now: MonotonicTime) {
   @clients.at_to_edit(client).last_heard = now
@@ -246,8 +263,7 @@ spec fn Lobby.is_waiting(self, client: ClientId) -> Bool {
   @rooms.get(name) is some(room) and room.is_waiting(client)
 }
 
-// The client may have gone, or a game may have begun, since `silent_clients` named it. It gives up
-// its seat at once, so that it can't be dealt in on its way out.
+// The client may have gone, or a game may have begun, since `silent_clients` named it.
 pub fn Lobby.drop_if_silent(edit self, edit tx: Tx, client: ClientId, now: MonotonicTime) {
   // Nobody who is waiting is dropped, and nor is anybody whose last line came within the hour.
   claim if old @is_waiting(client) { identical(self, old self) }
@@ -256,6 +272,5 @@ pub fn Lobby.drop_if_silent(edit self, edit tx: Tx, client: ClientId, now: Monot
   }
 
   if not (@clients.has(client) and @is_silent_too_long(client, now)) { return }
-  if @seats.has(client) { @leave(edit tx, client) }
   @say_goodbye(edit tx, client, goodbye_for_silence)
 }

@@ -1,7 +1,7 @@
 // These tests run the real main on a simulated network and clock, so a wait takes no time and a
 // race can be repeated.
 import tasks
-import server/scenarios { checkpoint, close, send_sigterm, wait, write_bytes }
+import server/scenarios { Checkpoint, checkpoint, close, send_sigterm, wait, write_bytes }
 import ./cards { pack }
 import ./guide
 
@@ -17,6 +17,11 @@ fn exchange(connection: Str, text: Str) -> Text {
 fn send(connection: Str, line: Str) -> Text { exchange(connection, "{line}\n") }
 
 fn receive(connection: Str) -> Text { exchange(connection, "") }
+
+fn quit(connection: Str) {
+  _ = send(connection, "quit")
+  close(connection)
+}
 
 // Seats each player at the default table, on a connection of the same name, and reads all that
 // they're told of it.
@@ -36,7 +41,7 @@ test "players at a table hear who comes and goes, and other tables don't" with s
     expect send("bob", "JOIN Bob\r").contains("* bob sits down. At table den: ann, bob.\n")
     expect receive("ann") == "* bob sits down. At table den: ann, bob.\n"
 
-    close("bob")
+    quit("bob")
     expect receive("ann") == "* bob leaves.\n"
     expect receive("cy") == ""
     expect write_bytes("ann", "quit\n", 1s).is_closed()
@@ -138,10 +143,11 @@ test "a game goes on to its end though one player is silent and another is gone"
   with_server(() => {
     seat(["ann", "bob"])
     _ = send("ann", "start")
-    close("bob")
+    is_held = each(false, true)
+    if is_held { close("bob") } else { quit("bob") }
     wait(110s)
     expect not receive("ann").contains("out of time")
-    wait(10m)
+    wait(if is_held { 14m } else { 10m })
     screen = receive("ann")
     expect screen.contains("* ann is out of time") and screen.contains("* Game over.")
     expect send("bob", "join bob").contains("At table den: ann, bob.")
@@ -152,7 +158,7 @@ test "a game ends with its table when the last person leaves" with scenarios {
   with_server(() => {
     seat(["ann", "bob"])
     _ = send("ann", "start")
-    close("bob")
+    quit("bob")
     _ = send("ann", "leave")
     expect send("ann", "join ann")
       .starts_with("* ann sits down. At table den: ann.\n  No game is on.")
@@ -213,7 +219,7 @@ test "the list of tables shows who is where" with scenarios {
     _ = send("bob", "join bob attic")
     expect send("cy", "tables")
       == "  At table attic: bob. Waiting.\n  At table den: ann, lion (bot). Playing.\n"
-    close("ann")
+    quit("ann")
     expect send("cy", "tables") == "  At table attic: bob. Waiting.\n"
     for i in 0..21 { _ = send("p{i}", "join ann t{i}") }
     expect send("cy", "tables").ends_with("  And 2 more.\n")
@@ -308,7 +314,7 @@ test "a member who stops reading is dropped, and doesn't hold up the table" with
       heard.add(reply + receive("ann"))
     }
 
-    expect heard.count("<ann> ooo") == 800 and heard.count("* bob leaves.") == 1
+    expect heard.count("<ann> ooo") == 800 and heard.count("* bob is cut off.") == 1
   })
 }
 
@@ -690,5 +696,131 @@ test "of those who send one key at once, one is left with the seat" with scenari
     take_turn("bob")
     screens = ["ann", "new0", "new1", "new2"].map(connection => receive(connection))
     expect screens.count(screen => screen.contains("Your hand: ")) == 1
+  })
+}
+
+fn cut_off_notice(name: Str) -> Text { "* {name} is cut off. Their seat is held for 15 minutes.\n" }
+
+// Waits until that long after an earlier moment.
+fn wait_until(since: Checkpoint, time: Duration) {
+  wait(time - Duration.from_ms(checkpoint().at - since.at))
+}
+
+test "a player who is cut off comes back to the hand and habit that she had" with scenarios {
+  with_server(() => {
+    deal_with_turn_of("bob")
+    key = key_of("ann")
+    screen = send("ann", "look")
+    close("ann")
+    expect receive("bob") == cut_off_notice("ann")
+    expect arrive("ann", "tables") == "  At table den: ann (cut off), bob. Playing.\n"
+    expect send("ann", "join ann") == "! Somebody at that table is already called ann.\n"
+    expect send("ann", "rejoin {if key[0] == 'a' { "b" } else { "a" }}{key[1..]}") == no_such_key
+    expect receive("bob") == ""
+
+    expect send("ann", "rejoin {key.upper_ascii()}") == "* ann is back.\n{screen}"
+    expect screen.contains("Your habit: ") and screen.contains("Your hand: ")
+    expect receive("bob") == "* ann is back.\n"
+    expect send("bob", "tables") == "  At table den: ann, bob. Playing.\n"
+  })
+}
+
+test "a held seat's clock runs, and coming back doesn't restart it" with scenarios {
+  with_server(() => {
+    deal_with_turn_of("ann")
+    since = checkpoint()
+    key = key_of("ann")
+    wait_until(since, 30s)
+    close("ann")
+    wait_until(since, 100s)
+    if each(true, false) {
+      expect arrive("ann", "rejoin {key}").contains("> Your turn.")
+    }
+
+    wait_until(since, 118s)
+    expect not receive("bob").contains("out of time")
+    wait_until(since, 120s)
+    expect receive("bob").starts_with("* ann is out of time, so the server picks a card.\n")
+
+    expect take_turn("bob").ends_with("  Waiting for ann.\n")
+    wait(9s)
+    expect receive("bob") == ""
+    wait(1s)
+    expect receive("bob").starts_with("* ann is out of time")
+  })
+}
+
+test "coming back ends short turns" with scenarios {
+  with_server(() => {
+    deal_with_turn_of("ann")
+    key = key_of("ann")
+    close("ann")
+    wait(2m)
+    take_turn("bob")
+    wait(5s)
+    _ = send("ann", "rejoin {key}")
+    wait(113s)
+    expect receive("bob") == "* ann is back.\n"
+    wait(2s)
+    expect receive("bob").starts_with("* ann is out of time")
+  })
+}
+
+test "a seat is held for 15 minutes from when it was last cut off" with scenarios {
+  with_turn_time("80m", () => {
+    deal_with_turn_of("bob")
+    seat(["cy"])
+    (name, notice) = each(
+      ("ann", "* ann leaves. A stand-in plays on, with the same cards and habit.\n"),
+      ("cy", "* cy leaves.\n"),
+    )
+    key = key_of(name)
+    close(name)
+    wait(14m + 58s)
+    expect arrive(name, "rejoin {key}").starts_with("* {name} is back.")
+    _ = receive("bob")
+    close(name)
+    wait(14m + 58s)
+    expect receive("bob") == cut_off_notice(name)
+    wait(3s)
+    expect receive("bob") == notice
+    expect arrive(name, "rejoin {key}") == no_such_key
+  })
+}
+
+test "if a key comes as its hold runs out, the seat is either kept or given up" with scenarios {
+  with_server(() => {
+    seat(["bob", "ann"])
+    key = key_of("ann")
+    since = checkpoint()
+    close("ann")
+    wait_until(since, 15m - 200ms + 50ms * each(0..15))
+    reply = simulate(only: [], () => arrive("ann", "rejoin {key}"))
+    wait(1s)
+    expect receive("bob")
+      == cut_off_notice("ann")
+        + if reply == no_such_key { "* ann leaves.\n" } else { "* ann is back.\n" }
+  })
+}
+
+test "somebody who is dropped for silence has no seat held" with scenarios {
+  with_server(() => {
+    seat(["bob", "ann"])
+    key = key_of("ann")
+    wait(30m)
+    _ = send("bob", "look")
+    wait(31m)
+    expect receive("bob") == "* ann leaves.\n"
+    expect arrive("new", "rejoin {key}") == no_such_key
+  })
+}
+
+test "a shutdown doesn't promise anybody a held seat" with scenarios {
+  with_server(() => {
+    seat(["ann", "bob", "cy"])
+    send_sigterm()
+    for name in ["ann", "bob", "cy"] {
+      expect receive(name) == "The server is shutting down. Goodbye.\n"
+    }
   })
 }

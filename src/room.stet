@@ -14,6 +14,7 @@ const min_players = 2
 pub const max_members = 6
 const bot_pause = 1500ms  // so that people can follow the game
 const away_turn_time = 10s
+pub const hold_minutes = 15  // for the seat of somebody who is cut off
 const bot_names: [Name; max_members] = ["lion", "tiger", "wolf", "monkey", "crow", "hare"]
 
 pub type ClientId = Int
@@ -21,11 +22,24 @@ pub type ClientId = Int
 // One or more lines for a client.
 pub data Letter { client: ClientId, text: Text }
 
-// A stand-in is a bot that only stays until the end of the game.
+// A person is known by the last connection that had their seat, even if it has ended. A stand-in is
+// a bot that only stays until the end of the game.
 type Occupant = person(ClientId) | bot | stand_in
 
-// A person is away from when they run out of time until their next command.
-type Member { name: Name, occupant: Occupant, away_since: MonotonicTime? = none }
+type Member {
+  name: Name,
+  occupant: Occupant,
+  away_since: MonotonicTime? = none,  // from when a person runs out of time to their next command
+  held_since: MonotonicTime? = none,  // from when a person is cut off until they rejoin
+}
+
+fn Member.label(self) -> Text {
+  match @occupant {
+    :person(_) if @held_since is none => "{@name}"
+    :person(_) => "{@name} (cut off)"
+    :bot | :stand_in => "{@name} (bot)"
+  }
+}
 
 pub type Room {
   name: Name,
@@ -47,13 +61,7 @@ pub fn Room.is_deserted(self) -> Bool { not @members.any(member => member.occupa
 fn Room.names(self) -> List<Text> { @members.map(member => member.name) }
 
 fn Room.roster(self) -> Text {
-  labels = @members.map(member => if member.occupant is :person(_) {
-    "{member.name}"
-  } else {
-    "{member.name} (bot)"
-  })
-
-  "At table {@name}: {labels.join(", ")}."
+  "At table {@name}: {@members.map(member => member.label()).join(", ")}."
 }
 
 pub fn Room.summary(self) -> Text {
@@ -102,6 +110,20 @@ pub fn Room.join(edit self, client: ClientId, name: Name) {
   @look(@members.size - 1)
 }
 
+pub fn Room.hold_seat(edit self, client: ClientId, now: MonotonicTime) {
+  seat = @seat_of(client)
+  @members[seat].held_since = now
+  @announce("* {@members[seat].name} is cut off. Their seat is held for {hold_minutes} minutes.")
+}
+
+// Of the people whose seats have been held for the whole time, the one who was cut off first.
+pub fn Room.expired_hold(self, now: MonotonicTime) -> ClientId? {
+  longest = try @members.min_by(member => member.held_since else now)
+  if now - (try longest.held_since) < hold_minutes * 1m { return none }
+  :person(client) = longest.occupant else panic("a bot's seat is held")
+  client
+}
+
 // Gives the seat that `previous` had to `client`.
 pub fn Room.rejoin(edit self, client: ClientId, previous: ClientId) {
   seat = @seat_of(previous)
@@ -118,7 +140,7 @@ pub fn Room.leave(edit self, client: ClientId) {
   seat = @seat_of(client)
   name = copy @members[seat].name
   if @is_playing(seat) {
-    @members[seat].occupant = :stand_in
+    @members[seat] = Member { name, occupant: :stand_in }
     @announce("* {name} leaves. A stand-in plays on, with the same cards and habit.")
   } else {
     _ = @members.remove(seat)

@@ -24,7 +24,8 @@ pub const options: listener.Options = listener.Options {
 unique type Visit { client: ClientId } cleanup disconnect(client)
 
 fn disconnect(client: ClientId) {
-  shared_state.change(Shared, (state, tx) => state.disconnect(edit tx, client))
+  now = Clock.monotonic()
+  shared_state.change(Shared, (state, tx) => state.disconnect(edit tx, client, now))
 }
 
 pub fn handle_connection(edit connection: listener.Connection) {

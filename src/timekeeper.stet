@@ -1,4 +1,5 @@
-// Makes the moves that nobody is going to type, and drops those who have been silent for too long.
+// Makes the moves that nobody is going to type, and frees the seats of those who have been cut off
+// or silent for too long.
 import shared_state
 import tasks
 import ./lobby { Shared }
@@ -16,6 +17,18 @@ pub fn keep_time() {
         shared_state.change(Shared, (state, tx) => state.move_if_overdue(edit tx, table_name, now))
       }) catch why {
         Log.line("a move at table {table_name} failed: {why}")
+      }
+    }
+
+    for table_name in shared_state.read(Shared, state => state.tables_with_expired_holds(now)) {
+      if not tasks.yield_now() { return }
+      tasks.isolated(() => {
+        shared_state.change(
+          Shared,
+          (state, tx) => state.end_expired_holds(edit tx, table_name, now),
+        )
+      }) catch why {
+        Log.line("freeing a held seat at table {table_name} failed: {why}")
       }
     }
 

@@ -1,7 +1,7 @@
 // The state that all connections share: who is connected, and what each has yet to be sent. A
 // change runs on a draft, so if it fails or panics, the state stays as it was.
 import rate_limit { Bucket, BucketLimit }
-import shared_state { SharedState, Table, Tx, Visitor }
+import shared_state { KeyQueue, SharedState, Table, Tx, Visitor }
 import tasks
 import ./commands { Command, Name, TableCommand }
 import ./refusal { refusal }
@@ -20,6 +20,7 @@ const table_pace = BucketLimit {
 const max_outbox_size = 64 << 10  // A client that falls further behind than this is disconnected.
 const max_silence = 1h  // Somebody who is waiting for friends may be silent for a long time.
 const max_tables_listed = 20
+const max_unattended_tables = 1000
 const output_added = tasks.Notify.new()
 
 pub const goodbye_for_silence = "You've been silent for too long. Goodbye."
@@ -42,6 +43,7 @@ pub type Lobby {
   key_holders: Table<SeatKey, ClientId> = Table(),
   rooms: Table<Name, Room> = Table(),         // A room lasts for as long as it has a Seat.
   allowances: Table<Name, Bucket> = Table(),  // for each room's joins and chatter
+  unattended: KeyQueue<Name> = KeyQueue(),    // the rooms with nobody connected, longest first
   next_client: ClientId = 0,
 }
 
@@ -51,6 +53,7 @@ fn Lobby.visit_tables(edit self, edit visitor: Visitor) {
   @key_holders.visit(edit visitor)
   @rooms.visit(edit visitor)
   @allowances.visit(edit visitor)
+  @unattended.visit(edit visitor)
 }
 
 pub fn new(turn_time: Duration) -> SharedState<Lobby> {
@@ -107,7 +110,7 @@ pub fn Lobby.disconnect(edit self, edit tx: Tx, client: ClientId, now: Monotonic
   @clients.remove(client)
   table_name = copy @seats.get(client)?.table_name else return
   @rooms.at_to_edit(table_name).hold_seat(client, now)
-  @deliver_mail(edit tx, table_name)
+  @settle(edit tx, table_name)
 }
 
 fn Lobby.check_seated(self, client: ClientId) {
@@ -124,7 +127,7 @@ pub fn Lobby.run(edit self, edit tx: Tx, client: ClientId, command: Command, now
 
   match command {
     :join(name, table_name) => @join(edit tx, client, name, table_name, now)
-    :rejoin(key) => @rejoin(edit tx, client, key)
+    :rejoin(key) => @rejoin(edit tx, client, key, now)
     :show(page) => @tell(edit tx, client, page.text())
     :tables => @tell(edit tx, client, @list_tables())
     :leave => {
@@ -181,9 +184,9 @@ fn Lobby.join(
 ) {
   @check_unseated(client)
   @keep_table_pace(table_name, now)
-  @rooms.get_or_insert(table_name, Room(table_name, @turn_time)).join(client, name)
+  @rooms.get_or_insert(table_name, Room(table_name, @turn_time)).join(client, name, now)
   @add_seat(client, Seat { table_name, key: new_key() })
-  @deliver_mail(edit tx, table_name)
+  @settle(edit tx, table_name)
   @show_key(edit tx, client)
 }
 
@@ -199,7 +202,7 @@ fn Lobby.remove_seat(edit self, client: ClientId) -> Seat {
   seat
 }
 
-fn Lobby.rejoin(edit self, edit tx: Tx, client: ClientId, key: SeatKey) {
+fn Lobby.rejoin(edit self, edit tx: Tx, client: ClientId, key: SeatKey, now: MonotonicTime) {
   @check_unseated(client)
   previous = @key_holders.get(key) else fail refusal("No seat has that key.")
   seat = @remove_seat(previous)
@@ -208,18 +211,36 @@ fn Lobby.rejoin(edit self, edit tx: Tx, client: ClientId, key: SeatKey) {
     @say_goodbye(edit tx, previous, "Your seat was taken by another connection. Goodbye.")
   }
 
-  @rooms.at_to_edit(seat.table_name).rejoin(client, previous)
-  @deliver_mail(edit tx, seat.table_name)
+  @rooms.at_to_edit(seat.table_name).rejoin(client, previous, now)
+  @settle(edit tx, seat.table_name)
 }
 
 fn Lobby.leave(edit self, edit tx: Tx, client: ClientId) {
   table_name = @remove_seat(client).table_name
   @rooms.at_to_edit(table_name).leave(client)
+  @settle(edit tx, table_name)
+}
+
+// This follows each coming or going. It tells the table, and closes any that can't stay open.
+fn Lobby.settle(edit self, edit tx: Tx, table_name: Name) {
   @deliver_mail(edit tx, table_name)
-  if @rooms.at(table_name).is_deserted() {
-    @rooms.remove(table_name)
-    @allowances.remove(table_name)
+  if @rooms.at(table_name).is_attended() {
+    @unattended.remove(table_name)
+  } else if @rooms.at(table_name).people().is_empty() {
+    @close_table(table_name)
+  } else if not @unattended.has(table_name) {
+    @unattended.push_back(table_name)
+    if @unattended.size() > max_unattended_tables and @unattended.first() is some(longest) {
+      @close_table(longest)
+    }
   }
+}
+
+fn Lobby.close_table(edit self, table_name: Name) {
+  for client in @rooms.at(table_name).people() { _ = @remove_seat(client) }
+  @rooms.remove(table_name)
+  @allowances.remove(table_name)
+  @unattended.remove(table_name)
 }
 
 pub fn Lobby.overdue_tables(self, now: MonotonicTime) -> List<Name> {

@@ -73,3 +73,47 @@ test "a line that was on its way when its seat was taken does nothing" {
   lobby.enter(first, each("say howl", "leave", "join bob", rejoin))
   expect lobby.seats.keys() == [second] and not lobby.has_output(second)
 }
+
+// Returns a new client that has typed the line.
+fn Lobby.arrive(edit self, line: Str) -> ignorable ClientId {
+  client = @connect(Clock.monotonic())
+  @enter(client, line)
+  client
+}
+
+// Ends the connection, and returns the line that would take its seat back.
+fn Lobby.cut_off(edit self, client: ClientId) -> ignorable Text {
+  var tx = Tx.for_test()
+  @disconnect(edit tx, client, Clock.monotonic())
+  "rejoin {@seats.at(client).key}"
+}
+
+test "of over 1,000 tables with nobody connected, the one that has been so longest closes" {
+  var lobby = Lobby { turn_time: 2m }, tx = Tx.for_test()
+  lobby.arrive("join ann attended")
+  late = lobby.arrive("join ann late")
+  back = lobby.cut_off(lobby.arrive("join ann back"))
+
+  // At this one, a hold runs out in the meantime, which doesn't move it down the line.
+  [ann, bob, cy] =
+    ["ann", "bob", "cy"].map(name => lobby.arrive("join {name} oldest")) else panic("not three")
+  lobby.cut_off(ann)
+  _ = tasks.sleep(10m)
+  ended = [lobby.cut_off(bob), lobby.cut_off(cy)]
+  for i in 0..998 { lobby.cut_off(lobby.arrive("join ann t{i}")) }
+  lobby.cut_off(lobby.arrive(back))
+  _ = tasks.sleep(5m)
+  lobby.end_expired_holds(edit tx, "oldest", Clock.monotonic())
+  expect lobby.rooms.at("oldest").people() == [bob, cy] and lobby.rooms.size() == 1002
+
+  // A table is also left with nobody connected when the last such person leaves.
+  lobby.cut_off(lobby.arrive("join bob late"))
+  if each(true, false) { lobby.cut_off(late) } else { lobby.enter(late, "leave") }
+  expect not lobby.rooms.has("oldest") and lobby.rooms.size() == 1001
+  for line in ended {
+    expect lobby.arrive(line) fails Refusal { reason: "No seat has that key." }
+  }
+
+  lobby.cut_off(lobby.arrive("join ann newest"))
+  expect not lobby.rooms.has("t0") and lobby.rooms.size() == 1001
+}

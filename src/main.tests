@@ -824,3 +824,55 @@ test "a shutdown doesn't promise anybody a held seat" with scenarios {
     }
   })
 }
+
+test "with nobody connected a game stands still, but the 15 minutes run" with scenarios {
+  with_server(() => {
+    key = key_in(send("ann", "join ann\nbots 2"))
+    var screen = send("ann", "start")
+    while not screen.contains("> Your turn.") { screen = receive("ann") }
+    wait(90s)
+    prompt = send("ann", "look")
+    close("ann")
+    wait(14m)
+    expect arrive("ann", "rejoin {key}") == "* ann is back.\n{prompt}"
+    wait(119s)
+    expect receive("ann") == ""
+    wait(1s)
+    expect receive("ann").starts_with("* ann is out of time")
+
+    close("ann")
+    wait(16m)
+    expect arrive("ann", "rejoin {key}") == no_such_key
+    expect send("ann", "tables").contains("Nobody is at a table.")
+  })
+}
+
+test "a newcomer starts a game that stood still, but one who is refused doesn't" with scenarios {
+  with_server(() => {
+    deal_with_turn_of("ann")
+    wait(90s)
+    close("ann")
+    if each(true, false) { close("bob") } else { quit("bob") }
+    wait(5m)
+    expect arrive("cy", "join ann").starts_with("! Somebody at that table")
+    wait(5m)
+    expect send("cy", "join cy").contains("  Waiting for ann.\n")
+    wait(1m)
+    seat(["dee"])
+    wait(58s)
+    expect not receive("cy").contains("out of time")
+    wait(2s)
+    expect receive("cy").starts_with("* ann is out of time")
+  })
+}
+
+test "taking a seat from the only open connection doesn't restart the clock" with scenarios {
+  with_server(() => {
+    deal_with_turn_of("ann")
+    close("bob")
+    wait(100s)
+    _ = send("new", "rejoin {key_of("ann")}")
+    wait(20s)
+    expect receive("new").starts_with("* ann is out of time")
+  })
+}

@@ -89,10 +89,10 @@ fn rest_of(lines: [Text], start: Str) -> Text {
 fn Referee.deal(player_count: Size) -> Referee {
   names: List<Name> = ["ann", "bob", "cy", "dee", "eve"]
   var room = Room("den", 2m)
-  for client, name in names[..player_count] { room.join(client, name) }
+  for client, name in names[..player_count] { room.join(client, name, Clock.monotonic()) }
   room.enter(0, "start")
   _ = room.take_mail()
-  room.join(player_count, "watcher")
+  room.join(player_count, "watcher", Clock.monotonic())
   told = room.told(player_count)
   Referee {
     room,

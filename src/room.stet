@@ -56,7 +56,14 @@ pub fn Room.new(name: Name, turn_time: Duration) -> Room { Room { name, turn_tim
 
 pub fn Room.take_mail(edit self) -> List<Letter> { replace(edit @mail, []) }
 
-pub fn Room.is_deserted(self) -> Bool { not @members.any(member => member.occupant is :person(_)) }
+pub fn Room.people(self) -> List<ClientId> {
+  @members.filter_map(member => if member.occupant is :person(client) { client } else { none })
+}
+
+// Somebody is connected. Otherwise the game stands still.
+pub fn Room.is_attended(self) -> Bool {
+  @members.any(member => member.occupant is :person(_) and member.held_since is none)
+}
 
 fn Room.names(self) -> List<Text> { @members.map(member => member.name) }
 
@@ -97,14 +104,26 @@ fn Room.announce(edit self, text: Str, except: Size? = none) {
   }
 }
 
-pub fn Room.join(edit self, client: ClientId, name: Name) {
-  claim identical(@game, old @game) and @waiting_since == old @waiting_since
+// Call this before seating a newcomer. If the game stood still, its next move gets its whole time.
+fn Room.resume(edit self, now: MonotonicTime) {
+  if @game is not none and not @is_attended() { @waiting_since = now }
+}
+
+pub fn Room.join(edit self, client: ClientId, name: Name, now: MonotonicTime) {
+  claim identical(@game, old @game)
+  claim @waiting_since
+    == if succeeds and old (@game is not none and not @is_attended()) {
+      now
+    } else {
+      old @waiting_since
+    }
 
   if @names().has(name) {
     fail refusal("Somebody at that table is already called {name}.")
   }
 
   if @members.size >= max_members { fail refusal("That table is full. Try: join {name} TABLE") }
+  @resume(now)
   @members.push(Member { name, occupant: :person(client) })
   @announce("* {name} sits down. {@roster()}")
   @look(@members.size - 1)
@@ -125,7 +144,8 @@ pub fn Room.expired_hold(self, now: MonotonicTime) -> ClientId? {
 }
 
 // Gives the seat that `previous` had to `client`.
-pub fn Room.rejoin(edit self, client: ClientId, previous: ClientId) {
+pub fn Room.rejoin(edit self, client: ClientId, previous: ClientId, now: MonotonicTime) {
+  @resume(now)
   seat = @seat_of(previous)
   name = copy @members[seat].name
   @members[seat] = Member { name, occupant: :person(client) }
@@ -333,10 +353,12 @@ fn Room.time_for(self, member: Member) -> Duration {
 
 pub fn Room.is_overdue(self, now: MonotonicTime) -> Bool {
   // Whoever is to move, and whether or not they're still here, the table's time limit is the most.
-  claim if @waiting_since is some(started) and now - started >= max(@turn_time, 1500ms) { result }
+  claim if @waiting_since is some(started) and now - started >= max(@turn_time, 1500ms) {
+    result == @is_attended()
+  }
 
   since = @waiting_since else return false
-  now - since >= @time_for(@members[@running_game().board.to_move])
+  now - since >= @time_for(@members[@running_game().board.to_move]) and @is_attended()
 }
 
 // A game is on, and the person hasn't run out of time, or has been back since.

@@ -342,7 +342,7 @@ test "a stand-in finishes a leaver's game, and then gives up the seat" {
   var room = stacked_room(stock_size: 1)
   room.leave(ann)
   expect room.told(bob) == "* ann leaves. A stand-in plays on, with the same cards and habit."
-  expect room.join(3, "ann") fails Refusal { .. }
+  expect room.join(3, "ann", Clock.monotonic()) fails Refusal { .. }
   expect room.is_overdue(Clock.monotonic() + bot_pause)
   room.move_for_player(Clock.monotonic())
   expect room.told(bob).contains("Game over.") and room.told(ann) == ""
@@ -558,7 +558,7 @@ test "whatever people do, each sees only their own secrets, and the game can end
         if room.has(client) {
           room.leave(client)
         } else {
-          room.join(client, visitor_names[client]) catch _ {}
+          room.join(client, visitor_names[client], Clock.monotonic()) catch _ {}
         }
 
         room.expect_secrets_kept()
@@ -580,6 +580,11 @@ test "whatever people do, each sees only their own secrets, and the game can end
     }
   }
 
+  // With nobody connected the game would stand still, so somebody watches, even at a full table.
+  if not room.is_attended() {
+    room.members.push(Member { name: "dee", occupant: :person(4) })
+  }
+
   room.run_clock(500)
   expect room.game is none
 }
@@ -595,7 +600,7 @@ fn Room.run_clock(edit self, max_moves: Int) {
 // What `look` shows is proved not to depend on anyone else's secrets.
 test "a deal tells each player only what a look would" {
   var room = Room("den", 2m)
-  for client in [ann, bob, cy] { room.join(client, visitor_names[client]) }
+  for client in [ann, bob, cy] { room.join(client, visitor_names[client], Clock.monotonic()) }
   room.enter(ann, "bots {each(0..=3)}")
   room.mail.clear()
   room.enter(bob, "start")

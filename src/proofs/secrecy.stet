@@ -104,12 +104,12 @@ pub fn Twins.leave(edit self, client: ClientId) {
   @b.leave(client)
 }
 
-pub fn Twins.join(edit self, client: ClientId, name: Name) {
+pub fn Twins.join(edit self, client: ClientId, name: Name, now: MonotonicTime) {
   proved require @look_alike() and not @a.is_playing(@a.members.size)
   claim if succeeds { @look_alike() }
 
-  @a.join(client, name)
-  @b.join(client, name)
+  @a.join(client, name, now)
+  @b.join(client, name, now)
 }
 
 // Time runs out at the same moment, whether or not the next play is forced.

@@ -128,12 +128,12 @@ fn Worlds.come_or_go(edit self, client: ClientId) {
     @a.leave(client)
     @b.leave(client)
   } else {
-    expect @a.refusal_to_seat(client) == @b.refusal_to_seat(client)
+    expect @a.refusal_to_seat(client, @now) == @b.refusal_to_seat(client, @now)
   }
 }
 
-fn Room.refusal_to_seat(edit self, client: ClientId) -> Refusal? {
-  @join(client, client_names[client]) catch refused { return refused }
+fn Room.refusal_to_seat(edit self, client: ClientId, now: MonotonicTime) -> Refusal? {
+  @join(client, client_names[client], now) catch refused { return refused }
   none
 }
 

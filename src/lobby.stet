@@ -1,6 +1,6 @@
 // The state that all connections share: who is connected, and what each has yet to be sent. A
 // change runs on a draft, so if it fails or panics, the state stays as it was.
-import rate_limit { Bucket, BucketLimit }
+import rate_limit { Bucket, BucketLimit, Decision }
 import shared_state { KeyQueue, SharedState, Table, Tx, Visitor }
 import tasks
 import ./commands { Command, Name, TableCommand }
@@ -10,11 +10,14 @@ import ./seat_key { SeatKey, new_key }
 
 pub const line_pace: BucketLimit = BucketLimit { n: 5, per: 1s, burst: 40 }  // for one connection
 
-// As much as a full table of connections could say.
+// A table's pace can't refuse a rejoin, so it keeps back enough for all that its seats could send.
+const kept_for_rejoins = max_members * line_pace.burst
+
+// Apart from that, it's as much as a full table of connections could say.
 const table_pace = BucketLimit {
   ..line_pace,
   n: max_members * line_pace.n,
-  burst: max_members * line_pace.burst,
+  burst: max_members * line_pace.burst + kept_for_rejoins,
 }
 
 const max_outbox_size = 64 << 10  // A client that falls further behind than this is disconnected.
@@ -34,7 +37,7 @@ pub data Outbox { text: Text = "", is_last: Bool = false }
 type Client { last_heard: MonotonicTime, outbox: Outbox = Outbox {} }
 
 // A seat that's held outlasts its client, and stays under that client's id, which is never reused.
-type Seat { table_name: Name, key: SeatKey }
+type Seat { table_name: Name, key: SeatKey, allowance: Bucket }
 
 pub type Lobby {
   turn_time: Duration,
@@ -90,13 +93,21 @@ fn Lobby.deliver_mail(edit self, edit tx: Tx, table_name: Name) {
   }
 }
 
-// A new connection has a new allowance, so those who can come and go also share one at each table.
-// A player can't come back to their seat, and so needs no more than their connection's pace.
+// A new connection has a new allowance, so a seat has one too, which counts a line of its client's.
+pub fn Lobby.keep_seat_pace(edit self, client: ClientId, now: MonotonicTime) -> Decision {
+  edit seat = @seats.get_to_edit(client) else return :allowed
+  seat.allowance.try_take(line_pace, now)
+}
+
+// A new seat has a new allowance, so those who can come and go also share one at each table. A
+// player can't get a new seat in the game, and so needs no more than their seat's pace.
 fn Lobby.keep_table_pace(edit self, table_name: Name, now: MonotonicTime) {
   edit allowance = @allowances.get_or_insert(table_name, Bucket.full(table_pace, now))
-  if allowance.try_take(table_pace, now) is :wait(_) {
+  if allowance.remaining(table_pace, now) <= kept_for_rejoins {
     fail refusal("That table is too noisy. Try again in a moment.")
   }
+
+  _ = allowance.try_take(table_pace, now)
 }
 
 pub fn Lobby.connect(edit self, now: MonotonicTime) -> ClientId {
@@ -185,7 +196,8 @@ fn Lobby.join(
   @check_unseated(client)
   @keep_table_pace(table_name, now)
   @rooms.get_or_insert(table_name, Room(table_name, @turn_time)).join(client, name, now)
-  @add_seat(client, Seat { table_name, key: new_key() })
+  @add_seat(client, Seat { table_name, key: new_key(), allowance: Bucket.full(line_pace, now) })
+  _ = @keep_seat_pace(client, now)  // The join is the seat's first line.
   @settle(edit tx, table_name)
   @show_key(edit tx, client)
 }
@@ -205,8 +217,16 @@ fn Lobby.remove_seat(edit self, client: ClientId) -> Seat {
 fn Lobby.rejoin(edit self, edit tx: Tx, client: ClientId, key: SeatKey, now: MonotonicTime) {
   @check_unseated(client)
   previous = @key_holders.get(key) else fail refusal("No seat has that key.")
+  if @keep_seat_pace(previous, now) is :wait(_) {
+    fail refusal("That seat is sending too fast. Try again in a moment.")
+  }
+
   seat = @remove_seat(previous)
   @add_seat(client, seat)
+  if not @rooms.at(seat.table_name).has_player(previous) {
+    _ = @allowances.at_to_edit(seat.table_name).try_take(table_pace, now)
+  }
+
   if @clients.has(previous) {
     @say_goodbye(edit tx, previous, "Your seat was taken by another connection. Goodbye.")
   }

@@ -117,3 +117,38 @@ test "of over 1,000 tables with nobody connected, the one that has been so longe
   lobby.cut_off(lobby.arrive("join ann newest"))
   expect not lobby.rooms.has("t0") and lobby.rooms.size() == 1001
 }
+
+test "a seat's rejoins are refused beyond one connection's pace" {
+  var lobby = Lobby { turn_time: 2m }
+  rejoin = lobby.cut_off(lobby.arrive("join ann"))
+  for _ in 1..40 { lobby.cut_off(lobby.arrive(rejoin)) }
+  expect lobby.arrive(rejoin) fails Refusal { .. }
+  _ = tasks.sleep(200ms)
+  lobby.arrive(rejoin)
+  expect lobby.arrive(rejoin) fails Refusal { .. }
+}
+
+test "a stranger can't flood a table by rejoining one new seat after another" {
+  var lobby = Lobby { turn_time: 2m }, heard = 0
+  ann = lobby.arrive("join ann")
+  bob = lobby.arrive("join bob")
+  lobby.enter(ann, each("look", "start"))
+  bobs_rejoin = lobby.cut_off(bob)
+  for tick in 0..1000 {
+    _ = tasks.sleep(10ms)
+    _ = {
+      var pest = lobby.arrive("join pest")
+      for _ in 1..40 { pest = lobby.arrive(lobby.cut_off(pest)) }
+      lobby.enter(pest, "leave")
+    } catch Refusal(refused) {
+      expect refused.reason.starts_with("That table is too noisy.")
+    }
+
+    // However deep in debt the table is, that noise isn't bob's.
+    if tick % 50 == 7 { lobby.cut_off(lobby.arrive(bobs_rejoin)) }
+    told = lobby.take_outbox(ann).text
+    heard += told.count("* pest sits down.") + told.count("* pest is back.")
+  }
+
+  expect 6 * 40 < heard <= 6 * 40 + 6 * 5 * 10 + 39
+}

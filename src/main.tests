@@ -876,3 +876,56 @@ test "taking a seat from the only open connection doesn't restart the clock" wit
     expect receive("new").starts_with("* ann is out of time")
   })
 }
+
+test "a player who keeps reconnecting says no more than one connection could" with scenarios {
+  with_server(() => {
+    players = deal_to(["ann", "bob", "cy"])
+    pest = players[2]
+    key = key_of(pest)
+    close(pest)
+    wait(10s)
+    since = checkpoint()
+    while checkpoint().at - since.at < 9500 {
+      _ = exchange(pest, "rejoin {key}\n{"say howl\n".repeat(39)}")
+      close(pest)
+    }
+
+    heard = receive(players[0])
+    expect 60 < heard.count("> howl\n") + heard.count(" is back.") <= 90
+    for rival in players[..2] { take_turn(rival) }
+  })
+}
+
+test "every line counts toward a seat's pace, and so does each rejoin" with scenarios {
+  line = each("", "howl", "look", "tables", "key", "o".repeat(301))
+  with_server(() => {
+    key = key_in(exchange("old", "join ann\n{"{line}\n".repeat(39)}"))
+    wait(1s)
+    _ = exchange("new", "rejoin {key}\n{"\n".repeat(30)}help\n")
+    wait(4s)
+    expect not receive("new").contains("Commands:")
+    wait(1s)
+    expect receive("new").contains("Commands:")
+  })
+}
+
+test "a table that's too noisy to join takes back a held player at once" with scenarios {
+  with_server(() => {
+    seat(["ann", "bob"])
+    _ = send("ann", each("look", "start"))
+    key = key_of("bob")
+    close("bob")
+    was_refused = tasks.map_index(4, pest => {
+      for _ in 0..15 {
+        reply = send("pest{pest}", "join p{pest}\n{"say howl\n".repeat(38)}quit")
+        close("pest{pest}")
+        if reply.contains("! That table is too noisy.") { return true }
+      }
+
+      false
+    })
+
+    expect was_refused.has(true)
+    expect arrive("bob", "rejoin {key}").starts_with("* bob is back.\n")
+  })
+}

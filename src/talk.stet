@@ -70,7 +70,11 @@ fn read_line(
   line = try bytes
   now = Clock.monotonic()
   shared_state.change(Shared, (state, _) => state.hear_from(client, now))
-  keep_pace(edit connection, edit allowance)
+  keep_pace(edit connection, time => allowance.try_take(line_pace, time))
+  keep_pace(edit connection, time => {
+    shared_state.change(Shared, (state, _) => state.keep_seat_pace(client, time))
+  })
+
   if replace(edit is_too_long, false) {
     fail refusal("That line is too long. The most is {max_line_size} bytes.")
   }
@@ -79,8 +83,11 @@ fn read_line(
 }
 
 // Slows a client that floods, so that it can't fill its rivals' outboxes or keep the server busy.
-fn keep_pace(edit connection: listener.Connection, edit allowance: rate_limit.Bucket) {
-  while allowance.try_take(line_pace, Clock.monotonic()) is :wait(delay) {
+fn keep_pace(
+  edit connection: listener.Connection,
+  count_line: fn(MonotonicTime) -> rate_limit.Decision,
+) {
+  while count_line(Clock.monotonic()) is :wait(delay) {
     connection.flush()
     if tasks.sleep(delay) is not :woke { fail listener.EndReason.draining }
   }

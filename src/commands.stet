@@ -25,12 +25,16 @@ pub type TableCommand =
   | history(name: Name)
   | suspect(name: Name, guess: Habit)
   | key
+  | lock
+  | unlock
 
-// Whether the whole table hears of it, and nothing in the game limits how often.
+// Whether the whole table hears of it, anybody there may type it, and nothing in the game limits
+// how often.
 pub fn TableCommand.is_chatter(self) -> Bool {
   match self {
     :say(_) | :bots(_) => true
     :start | :play(_) | :accuse(_, _) | :look | :history(_) | :suspect(_, _) | :key => false
+    :lock | :unlock => false
   }
 }
 
@@ -79,6 +83,8 @@ pub fn parse(line: Str) -> Command {
     ["leave"] => :leave
     ["quit"] => :quit
     ["key"] => :at_table(:key)
+    ["lock"] => :at_table(:lock)
+    ["unlock"] => :at_table(:unlock)
     ["start"] => :at_table(:start)
     ["bots", word] if word.parse_digits(10) is some(number) and Size.of(number) is some(count) =>
       :at_table(:bots(count))

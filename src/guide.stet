@@ -35,6 +35,8 @@ const help_page = """
     rejoin KEY           take your seat back, within {hold_minutes} minutes of being cut off
     rules, habits        learn the game, and how to word a habit
     leave, quit          leave the table, or the server
+  For the host, who is the person who has had a seat longest:
+    lock, unlock         keep newcomers out, or let them in
   """
 
 fn rules_page() -> Text {

@@ -194,7 +194,9 @@ fn Lobby.join(
   now: MonotonicTime,
 ) {
   @check_unseated(client)
-  @keep_table_pace(table_name, now)
+
+  // A locked table says that it's locked, however noisy it is.
+  if @rooms.get(table_name)?.is_locked != true { @keep_table_pace(table_name, now) }
   @rooms.get_or_insert(table_name, Room(table_name, @turn_time)).join(client, name, now)
   @add_seat(client, Seat { table_name, key: new_key(), allowance: Bucket.full(line_pace, now) })
   _ = @keep_seat_pace(client, now)  // The join is the seat's first line.

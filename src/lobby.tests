@@ -152,3 +152,13 @@ test "a stranger can't flood a table by rejoining one new seat after another" {
 
   expect 6 * 40 < heard <= 6 * 40 + 6 * 5 * 10 + 39
 }
+
+test "a noisy table can be locked, and then says that it is" {
+  var lobby = Lobby { turn_time: 2m }
+  ann = lobby.arrive("join ann")
+  pest = lobby.arrive("join pest")
+  for _ in 2..240 { lobby.enter(pest, "say howl") }
+  expect lobby.arrive("join cy") fails Refusal { .. }
+  lobby.enter(ann, "lock")
+  expect lobby.arrive("join cy") fails Refusal { reason: "That table is locked." }
+}

@@ -771,7 +771,10 @@ test "a seat is held for 15 minutes from when it was last cut off" with scenario
     deal_with_turn_of("bob")
     seat(["cy"])
     (name, notice) = each(
-      ("ann", "* ann leaves. A stand-in plays on, with the same cards and habit.\n"),
+      (
+        "ann",
+        "* ann leaves. A stand-in plays on, with the same cards and habit.\n* bob is now the host.\n",
+      ),
       ("cy", "* cy leaves.\n"),
     )
     key = key_of(name)
@@ -927,5 +930,78 @@ test "a table that's too noisy to join takes back a held player at once" with sc
 
     expect was_refused.has(true)
     expect arrive("bob", "rejoin {key}").starts_with("* bob is back.\n")
+  })
+}
+
+test "a host who is cut off is the host until her seat is given up" with scenarios {
+  with_turn_time("20m", () => {
+    deal_with_turn_of("bob")
+    key = key_of("ann")
+    close("ann")
+    expect receive("bob") == cut_off_notice("ann")
+    expect send("bob", "lock") == "! Only the host, ann, can do that.\n"
+    wait(15m)
+    expect receive("bob").lines() == [
+      "* ann leaves. A stand-in plays on, with the same cards and habit.",
+      "* bob is now the host.",
+    ]
+    expect arrive("ann", "rejoin {key}") == no_such_key
+    expect send("bob", "lock") == "* bob locks the table.\n"
+  })
+}
+
+test "a lock keeps out newcomers but not keys, and outlasts its host" with scenarios {
+  with_server(() => {
+    seat(["ann", "bob"])
+    (anns_key, bobs_key) = (key_of("ann"), key_of("bob"))
+    expect send("ann", "unlock") == "! The table isn't locked.\n"
+    expect send("ann", "lock") == "* ann locks the table.\n"
+    expect receive("bob") == "* ann locks the table.\n"
+    expect send("ann", "lock") == "! The table is already locked.\n"
+    expect send("bob", "unlock") == "! Only the host, ann, can do that.\n"
+    expect arrive("cy", "tables") == "  At table den: ann, bob. Waiting. Locked.\n"
+    for name in ["cy", "bob"] {
+      expect send("cy", "join {name}") == "! That table is locked.\n"
+    }
+
+    expect receive("ann") == "" and receive("bob") == ""
+
+    close("bob")
+    _ = send("ann", "start")
+    screen = arrive("bob", "rejoin {bobs_key}")
+    hand = screen.lines().filter_map(line => line.strip_prefix("  Your hand: "))
+    expect hand[0].words().count() == 15 and screen.contains("  Your habit: after ")
+
+    quit("ann")
+    expect receive("bob").ends_with("* bob is now the host.\n")
+    expect arrive("ann", "rejoin {anns_key}") == no_such_key
+    expect send("cy", "join cy") == "! That table is locked.\n"
+    expect send("bob", "unlock").starts_with("* bob unlocks the table.\n")
+    expect send("cy", "join cy").contains("You're watching until the next deal.")
+  })
+}
+
+test "a lock outlasts a game, but not its table" with scenarios {
+  with_server(() => {
+    _ = send("ann", "join ann\nlock\nbots 1\nstart")
+    wait(15m)
+    expect receive("ann").contains("* Game over.")
+    expect arrive("cy", "join cy") == "! That table is locked.\n"
+    _ = send("ann", "leave")
+    expect send("cy", "join cy").starts_with("* cy sits down. At table den: cy.\n")
+  })
+}
+
+test "of those who join as a table is locked, none sits down after it" with scenarios {
+  with_server(() => {
+    seat(["ann"])
+    lines = ["join p0", "join p1", "lock", "join p3"]
+    replies = simulate(
+      only: [],
+      () => tasks.map_index(4, i => send(if i == 2 { "ann" } else { "p{i}" }, lines[i])),
+    )
+    heard = replies[2] + receive("ann")
+    expect heard.ends_with("* ann locks the table.\n")
+    expect heard.count(" sits down.") + replies.count(reply => reply.contains("is locked.")) == 3
   })
 }

@@ -45,7 +45,9 @@ pub type Room {
   name: Name,
   turn_time: Duration,
   // A member's position is their seat in the game. Those who came after the deal only watch.
+  // People stay in the order that they sat down.
   members: List<Member> = [],
+  pub readonly is_locked: Bool = false,
   game: Game? = none,
   waiting_since: MonotonicTime? = none,  // for the next move, if a game is on
   last_game_ended: MonotonicTime = MonotonicTime.distant_past(),
@@ -72,13 +74,16 @@ fn Room.roster(self) -> Text {
 }
 
 pub fn Room.summary(self) -> Text {
-  "{@roster()} {if @game is none { "Waiting." } else { "Playing." }}"
+  state = if @game is none { "Waiting." } else { "Playing." }
+  "{@roster()} {state}{if @is_locked { " Locked." } else { "" }}"
 }
 
 fn Room.seat_of(self, client: ClientId) -> Size {
   @members.find_where(member => member.occupant == :person(client))
     else panic("the client isn't here")
 }
+
+fn Room.host_seat(self) -> Size? { @members.find_where(member => member.occupant is :person(_)) }
 
 fn Room.tell(edit self, seat: Size, text: Str) {
   if @members[seat].occupant is :person(client) { @mail.push(Letter { client, text }) }
@@ -118,6 +123,7 @@ pub fn Room.join(edit self, client: ClientId, name: Name, now: MonotonicTime) {
       old @waiting_since
     }
 
+  if @is_locked { fail refusal("That table is locked.") }
   if @names().has(name) {
     fail refusal("Somebody at that table is already called {name}.")
   }
@@ -159,12 +165,17 @@ pub fn Room.leave(edit self, client: ClientId) {
 
   seat = @seat_of(client)
   name = copy @members[seat].name
+  was_host = @host_seat() == seat
   if @is_playing(seat) {
     @members[seat] = Member { name, occupant: :stand_in }
     @announce("* {name} leaves. A stand-in plays on, with the same cards and habit.")
   } else {
     _ = @members.remove(seat)
     @announce("* {name} leaves.")
+  }
+
+  if was_host and @host_seat() is some(next) {
+    @announce("* {@members[next].name} is now the host.")
   }
 }
 
@@ -199,6 +210,8 @@ pub fn Room.run(edit self, client: ClientId, command: TableCommand, now: Monoton
     :start => @start(seat, now)
     :look => @look(seat)
     :key => {}  // The lobby answers, since a room never sees a key.
+    :lock => @set_lock(seat, true)
+    :unlock => @set_lock(seat, false)
     :say(message) => @announce("<{@members[seat].name}> {message}")
     :history(name) => {
       subject = @player_named(name)
@@ -266,6 +279,23 @@ fn Room.situation(self, seat: Size) -> Text {
   }
 
   "  {narration.standing(names, game.board)}\n{own}\n{narration.waiting_for(names, game.board)}"
+}
+
+fn Room.check_host(self, seat: Size) {
+  host = @host_seat() else panic("nobody is here")
+  if seat != host {
+    fail refusal("Only the host, {@members[host].name}, can do that.")
+  }
+}
+
+fn Room.set_lock(edit self, asker: Size, is_locked: Bool) {
+  @check_host(asker)
+  if @is_locked == is_locked {
+    fail refusal(if is_locked { "The table is already locked." } else { "The table isn't locked." })
+  }
+
+  @is_locked = is_locked
+  @announce("* {@members[asker].name} {if is_locked { "locks" } else { "unlocks" }} the table.")
 }
 
 fn Room.set_bots(edit self, asker: Size, count: Size) {

@@ -341,7 +341,10 @@ test "a player who runs out of time is played for, and has short turns until the
 test "a stand-in finishes a leaver's game, and then gives up the seat" {
   var room = stacked_room(stock_size: 1)
   room.leave(ann)
-  expect room.told(bob) == "* ann leaves. A stand-in plays on, with the same cards and habit."
+  expect room.told(bob).lines() == [
+    "* ann leaves. A stand-in plays on, with the same cards and habit.",
+    "* bob is now the host.",
+  ]
   expect room.join(3, "ann", Clock.monotonic()) fails Refusal { .. }
   expect room.is_overdue(Clock.monotonic() + bot_pause)
   room.move_for_player(Clock.monotonic())

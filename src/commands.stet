@@ -27,6 +27,7 @@ pub type TableCommand =
   | key
   | lock
   | unlock
+  | kick(name: Name)
 
 // Whether the whole table hears of it, anybody there may type it, and nothing in the game limits
 // how often.
@@ -34,7 +35,7 @@ pub fn TableCommand.is_chatter(self) -> Bool {
   match self {
     :say(_) | :bots(_) => true
     :start | :play(_) | :accuse(_, _) | :look | :history(_) | :suspect(_, _) | :key => false
-    :lock | :unlock => false
+    :lock | :unlock | :kick(_) => false
   }
 }
 
@@ -85,6 +86,8 @@ pub fn parse(line: Str) -> Command {
     ["key"] => :at_table(:key)
     ["lock"] => :at_table(:lock)
     ["unlock"] => :at_table(:unlock)
+    ["kick", name] => :at_table(:kick(parse_name(name)))
+    ["kick", ..] => fail refusal("Type: kick NAME")
     ["start"] => :at_table(:start)
     ["bots", word] if word.parse_digits(10) is some(number) and Size.of(number) is some(count) =>
       :at_table(:bots(count))

@@ -37,6 +37,7 @@ const help_page = """
     leave, quit          leave the table, or the server
   For the host, who is the person who has had a seat longest:
     lock, unlock         keep newcomers out, or let them in
+    kick NAME            send somebody away
   """
 
 fn rules_page() -> Text {

@@ -32,3 +32,8 @@ test "what the habits page tells players to say is read as it claims" {
   expect wording.lower_ascii().contains(words)
   expect describe(parse_habit("after {words} play odd")) == "after {shown}, play an odd card"
 }
+
+test "the help page covers seats and hosts" {
+  command = each("key", "rejoin KEY", "lock, unlock", "kick NAME")
+  expect Page.help.text().contains("\n  {command}  ")
+}

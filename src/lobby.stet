@@ -26,6 +26,7 @@ const max_tables_listed = 20
 const max_unattended_tables = 1000
 const output_added = tasks.Notify.new()
 
+const you_leave = "You leave the table."
 pub const goodbye_for_silence = "You've been silent for too long. Goodbye."
 
 pub shared port Shared = SharedState<Lobby>
@@ -144,7 +145,7 @@ pub fn Lobby.run(edit self, edit tx: Tx, client: ClientId, command: Command, now
     :leave => {
       @check_seated(client)
       @leave(edit tx, client)
-      @tell(edit tx, client, "You leave the table.")
+      @tell(edit tx, client, you_leave)
     }
     :at_table(table_command) => @run_at_table(edit tx, client, table_command, now)
     :quit => @say_goodbye(edit tx, client, "Goodbye.")
@@ -164,9 +165,19 @@ fn Lobby.run_at_table(
     @keep_table_pace(table_name, now)
   }
 
+  kicked = if command is :kick(name) { @rooms.at(table_name).person_named(name) } else { none }
   @rooms.at_to_edit(table_name).run(client, command, now)
   @deliver_mail(edit tx, table_name)
   if command is :key { @show_key(edit tx, client) }
+  if kicked is some(other) { @send_away(edit tx, other, now) }
+}
+
+// It's as though they had typed `leave`. So somebody who was quietly waiting isn't now dropped.
+fn Lobby.send_away(edit self, edit tx: Tx, client: ClientId, now: MonotonicTime) {
+  _ = @remove_seat(client)
+  if not @clients.has(client) { return }
+  @hear_from(client, now)
+  @tell(edit tx, client, you_leave)
 }
 
 fn Lobby.show_key(edit self, edit tx: Tx, client: ClientId) {

@@ -1005,3 +1005,61 @@ test "of those who join as a table is locked, none sits down after it" with scen
     expect heard.count(" sits down.") + replies.count(reply => reply.contains("is locked.")) == 3
   })
 }
+
+test "the host sends away the person she names, and nobody else can" with scenarios {
+  with_server(() => {
+    _ = deal_to(["bob", "anna", "ann"])
+    key = key_of("ann")
+    annas_screen = send("anna", "look")
+    expect send("bob", "kick an") == "! No person here is called an.\n"
+    expect send("bob", "kick bob") == "! You can't send yourself away. Type: leave\n"
+    expect send("bob", "kick") == "! Type: kick NAME\n"
+    expect send("anna", "kick ann") == "! Only the host, bob, can do that.\n"
+
+    heard = """
+      * bob sends ann away.
+      * ann leaves. A stand-in plays on, with the same cards and habit.
+      """
+    expect send("bob", "kick Ann").starts_with(heard) and receive("anna").starts_with(heard)
+    expect receive("ann") == "* bob sends ann away.\nYou leave the table.\n"
+    expect send("anna", "look").lines()[1..3] == annas_screen.lines()[1..3]
+    expect send("ann", "tables") == "  At table den: bob, anna, ann (bot). Playing.\n"
+    expect send("ann", "rejoin {key}") == no_such_key
+    expect send("ann", "look") == "! Sit down first. Type: join NAME\n"
+    wait(20m)
+    expect receive("bob").contains("] ann plays ") and receive("ann") == ""
+  })
+}
+
+test "a watcher or a held seat can be sent away, but not a bot or a stand-in" with scenarios {
+  with_server(() => {
+    seat(["ann", "bob", "cy"])
+    _ = send("ann", "bots 1\nstart")
+    seat(["dee"])
+    _ = send("cy", "leave")
+    for name in ["lion", "cy"] {
+      expect send("ann", "kick {name}").contains("! No person here is called {name}.\n")
+    }
+
+    name = each("bob", "dee")
+    key = key_of(name)
+    if each(true, false) { close(name) }
+    expect send("ann", "kick {name}").contains("* ann sends {name} away.\n* {name} leaves.")
+    expect send(name, "rejoin {key}").ends_with(no_such_key)
+    wait(16m)
+    expect not receive("ann").contains(" leaves.")
+  })
+}
+
+test "somebody who is sent away after a long, quiet wait stays connected" with scenarios {
+  with_turn_time("80m", () => {
+    _ = deal_to(["ann", "bob"])
+    seat(["cy"])
+    wait(70m)
+    _ = send("ann", "kick cy")
+    wait(59m)
+    expect is_kept("cy")
+    wait(2m)
+    expect is_dropped_for_silence("cy")
+  })
+}

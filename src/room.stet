@@ -212,6 +212,7 @@ pub fn Room.run(edit self, client: ClientId, command: TableCommand, now: Monoton
     :key => {}  // The lobby answers, since a room never sees a key.
     :lock => @set_lock(seat, true)
     :unlock => @set_lock(seat, false)
+    :kick(name) => @kick(seat, name)
     :say(message) => @announce("<{@members[seat].name}> {message}")
     :history(name) => {
       subject = @player_named(name)
@@ -296,6 +297,19 @@ fn Room.set_lock(edit self, asker: Size, is_locked: Bool) {
 
   @is_locked = is_locked
   @announce("* {@members[asker].name} {if is_locked { "locks" } else { "unlocks" }} the table.")
+}
+
+pub fn Room.person_named(self, name: Name) -> ClientId? {
+  member = try @members.first_where(member => member.name == name)
+  if member.occupant is :person(client) { client } else { none }
+}
+
+fn Room.kick(edit self, asker: Size, name: Name) {
+  @check_host(asker)
+  if name == @members[asker].name { fail refusal("You can't send yourself away. Type: leave") }
+  client = @person_named(name) else fail refusal("No person here is called {name}.")
+  @announce("* {@members[asker].name} sends {name} away.")
+  @leave(client)
 }
 
 fn Room.set_bots(edit self, asker: Size, count: Size) {

@@ -510,6 +510,19 @@ test "a typed name reaches the player with exactly that name, and nobody else" {
   }
 }
 
+test "a kick reaches the person with exactly that name, and leaves the game as it was" {
+  first = each(alike_names)
+  second = each(alike_names)
+  if first == second { return }
+  before = room_after_a_round([first, second, "cy"])
+  for name in alike_names {
+    var room = copy before
+    expect (room.enter(0, "kick {name}") == "") == (name == second)
+    expect room.people() == if name == second { [0, 2] } else { [0, 1, 2] }
+    expect room.game == before.game
+  }
+}
+
 type Visitor = Int where 0 <= it <= 3
 
 type Step =

@@ -1,3 +1,4 @@
+import random { Rng }
 import ./cards
 import ./commands
 import ./refusal { Refusal }
@@ -161,4 +162,172 @@ test "a noisy table can be locked, and then says that it is" {
   expect lobby.arrive("join cy") fails Refusal { .. }
   lobby.enter(ann, "lock")
   expect lobby.arrive("join cy") fails Refusal { reason: "That table is locked." }
+}
+
+type Sitter { name: Text, key: Text, client: ClientId?, cut_off_at: MonotonicTime? = none }
+
+// Follows the rules of seats, keys and hosts at one table, beside a lobby that's given the same
+// steps. It knows nothing of the game.
+type Doorman {
+  lobby: Lobby = Lobby { turn_time: 2m },
+  clients: List<ClientId> = [],
+  sitters: List<Sitter> = [],  // in the order that they sat down
+  keys: List<Text> = [],       // all that were ever given out
+  is_locked: Bool = false,
+}
+
+const visitor_names: List<Text> = ["ann", "anna", "bob", "cy", "lion"]
+
+fn Doorman.seat_of(self, client: ClientId) -> Size? {
+  @sitters.find_where(sitter => sitter.client == client)
+}
+
+// Returns the refusal, or "" if there's none. A refused change is dropped, as in the server.
+fn Doorman.type_line(edit self, client: ClientId, line: Str) -> ignorable Text {
+  var draft = copy @lobby
+  draft.enter(client, line) catch Refusal(refused) { return refused.reason }
+  @lobby = draft
+  ""
+}
+
+fn Doorman.join(edit self, client: ClientId, name: Text) {
+  reason = @type_line(client, "join {name}")
+  if @seat_of(client) is not none {
+    expect reason == "You're already at a table."
+  } else if @is_locked {
+    expect reason == "That table is locked."
+  } else if @sitters.any(sitter => sitter.name == name) {
+    expect reason.contains("already called")
+  } else if reason == "" {
+    key = copy @lobby.seats.at(client).key
+    expect not @keys.has(key)
+    @keys.push(key)
+    @sitters.push(Sitter { name, key, client })
+  } else {
+    // Bots and stand-ins have names and places too.
+    expect @lobby.list_tables().contains("(bot)")
+  }
+}
+
+fn Doorman.rejoin(edit self, client: ClientId, key: Text) {
+  is_accepted = @type_line(client, "rejoin {key}") == ""
+  seat = @sitters.find_where(sitter => sitter.key == key)
+  expect is_accepted == (seat is not none and @seat_of(client) is none)
+  if is_accepted and seat is some(at) {
+    if copy @sitters[at].client is some(previous) {
+      expect @lobby.take_outbox(previous)
+        == Outbox { text: "Your seat was taken by another connection. Goodbye.\n", is_last: true }
+      @sitters[at].client = none
+      @hang_up(previous)
+    }
+
+    @sitters[at].client = client
+    @sitters[at].cut_off_at = none
+  }
+}
+
+fn Doorman.hang_up(edit self, client: ClientId) {
+  var tx = Tx.for_test()
+  @lobby.disconnect(edit tx, client, Clock.monotonic())
+  @clients.retain(other => other != client)
+  seat = @seat_of(client) else return
+  @sitters[seat].client = none
+  @sitters[seat].cut_off_at = Clock.monotonic()
+}
+
+fn Doorman.kick(edit self, client: ClientId, name: Text) {
+  is_accepted = @type_line(client, "kick {name}") == ""
+  seat = @sitters.find_where(sitter => sitter.name == name)
+  expect is_accepted == (@seat_of(client) == 0 and seat is some(1..=5))
+  if is_accepted and seat is some(at) and @sitters.remove(at).client is some(kicked) {
+    told = "* {@sitters[0].name} sends {name} away.\nYou leave the table.\n"
+    expect @lobby.take_outbox(kicked) == Outbox { text: told }
+  }
+}
+
+fn Doorman.let_time_pass(edit self, time: Duration) {
+  _ = tasks.sleep(time)
+  now = Clock.monotonic()
+  var tx = Tx.for_test()
+  overdue = @lobby.overdue_tables(now)
+  if @sitters.all(sitter => sitter.client is none) { expect overdue == [] }
+  for name in overdue { @lobby.move_if_overdue(edit tx, name, now) }
+  for name in @lobby.tables_with_expired_holds(now) { @lobby.end_expired_holds(edit tx, name, now) }
+  @sitters.retain(sitter => now - (sitter.cut_off_at else now) < 15m)
+}
+
+fn Doorman.take_step(edit self, edit rng: Rng, client: ClientId) {
+  name = copy visitor_names[rng.below(visitor_names.size)]
+  match rng.below(16) {
+    0..=2 => @join(client, name)
+    3..=5 => @rejoin(client, copy rng.choice(@keys.last_items(5)) else "nothing")
+    6..=7 => @hang_up(client)
+    8 => {
+      is_quitting = rng.chance(0.5)
+      @type_line(client, if is_quitting { "quit" } else { "leave" })
+      @sitters.retain(sitter => sitter.client != client)
+      if is_quitting { @hang_up(client) }
+    }
+    9 => {
+      is_locking = rng.chance(0.3)
+      is_accepted = @type_line(client, if is_locking { "lock" } else { "unlock" }) == ""
+      expect is_accepted == (@seat_of(client) == 0 and is_locking != @is_locked)
+      if is_accepted { @is_locked = is_locking }
+    }
+    10 => @kick(client, name)
+    11..=13 => _ = @type_line(client, ["start", "bots 1", "look", "key", "tables"][rng.below(5)])
+    14 => if @type_line(client, "say howl") == "" {
+      seat = @seat_of(client) else panic("a stranger spoke")
+      expect @lobby.clients.at(client).outbox.text == "<{@sitters[seat].name}> howl\n"
+    }
+    else => @let_time_pass([2s, 2m, 5m, 10m][rng.below(4)])
+  }
+
+  if @sitters.is_empty() { @is_locked = false }
+}
+
+// Checks what everybody has been sent, given who took the step and the host's key from before it.
+fn Doorman.check_mail(edit self, actor: ClientId, hosts_key: Text?) {
+  for client in copy @clients {
+    told = @lobby.take_outbox(client).text
+    own_key = @seat_of(client).map(seat => copy @sitters[seat].key)
+    expect @keys.all(key => key == own_key or not told.contains(key))
+    if own_key is none {
+      expect (client == actor or told == "") and not told.contains("Your ha")
+    } else if hosts_key is none or hosts_key == @sitters[0].key {
+      expect not told.contains("is now the host.")
+    } else {
+      expect told.ends_with("* {@sitters[0].name} is now the host.\n")
+    }
+  }
+}
+
+fn Doorman.check_table(self) {
+  expect @lobby.seats.size() == @sitters.size and @lobby.key_holders.size() == @sitters.size
+  expect @lobby.rooms.is_empty() == @sitters.is_empty()
+  if @sitters.is_empty() { return }
+  expect @lobby.unattended.has("den") == @sitters.all(sitter => sitter.client is none)
+
+  (roster, state) = @lobby.list_tables().trim_prefix("  At table den: ").cut('.')
+  expect roster.split_text(", ").filter(label => not label.ends_with("(bot)")).join(", ")
+    == @sitters
+      .map(sitter => "{sitter.name}{if sitter.client is none { " (cut off)" } else { "" }}")
+      .join(", ")
+  expect (state else "").ends_with(" Locked.") == @is_locked
+}
+
+test "seats, keys, hosts and locks follow their rules, whatever people do" (seed: u64) {
+  var rng = random.new(seed), doorman = Doorman {}
+  for _ in 0..300 {
+    _ = tasks.sleep(200ms)  // a connection's pace
+    if doorman.clients.size < 5 {
+      doorman.clients.push(doorman.lobby.connect(Clock.monotonic()))
+    }
+
+    actor = doorman.clients[rng.below(doorman.clients.size)]
+    hosts_key = copy doorman.sitters.first()?.key
+    doorman.take_step(edit rng, actor)
+    doorman.check_mail(actor, hosts_key)
+    doorman.check_table()
+  }
 }

@@ -50,6 +50,10 @@ pub type Lobby {
   unattended: KeyQueue<Name> = KeyQueue(),    // the rooms with nobody connected, longest first
   next_client: ClientId = 0,
 }
+  // A key leads only to its own seat.
+  claim every key: SeatKey {
+    if @key_holders.get(key) is some(client) { @seats.get(client)?.key == key }
+  }
 
 fn Lobby.visit_tables(edit self, edit visitor: Visitor) {
   @clients.visit(edit visitor)
@@ -216,6 +220,8 @@ fn Lobby.join(
 }
 
 fn Lobby.add_seat(edit self, client: ClientId, take seat: Seat) {
+  require not @seats.has(client)
+
   @key_holders.put(seat.key, client)
   @seats.put(client, seat)
 }
@@ -228,6 +234,11 @@ fn Lobby.remove_seat(edit self, client: ClientId) -> Seat {
 }
 
 fn Lobby.rejoin(edit self, edit tx: Tx, client: ClientId, key: SeatKey, now: MonotonicTime) {
+  // A seat is only handed over for its own key, and to the client who sent that.
+  claim before Room.rejoin(client: taker, previous: holder) {
+    taker == client and (old @seats).get(holder)?.key == key
+  }
+
   @check_unseated(client)
   previous = @key_holders.get(key) else fail refusal("No seat has that key.")
   if @keep_seat_pace(previous, now) is :wait(_) {

@@ -85,6 +85,18 @@ fn Room.seat_of(self, client: ClientId) -> Size {
 
 fn Room.host_seat(self) -> Size? { @members.find_where(member => member.occupant is :person(_)) }
 
+spec fn Room.seats(self, client: ClientId) -> Bool {
+  any member in @members { member.occupant == :person(client) }
+}
+
+// No person comes before the client.
+spec fn Room.is_host(self, client: ClientId) -> Bool {
+  any seat, member in @members {
+    member.occupant == :person(client)
+      and every earlier in 0..seat { @members[earlier].occupant is not :person(_) }
+  }
+}
+
 fn Room.tell(edit self, seat: Size, text: Str) {
   if @members[seat].occupant is :person(client) { @mail.push(Letter { client, text }) }
 }
@@ -123,6 +135,9 @@ pub fn Room.join(edit self, client: ClientId, name: Name, now: MonotonicTime) {
       old @waiting_since
     }
 
+  // Nobody sits down at a locked table, and nobody there hears of the attempt.
+  claim if old @is_locked { fails and identical(self, old self) }
+
   if @is_locked { fail refusal("That table is locked.") }
   if @names().has(name) {
     fail refusal("Somebody at that table is already called {name}.")
@@ -136,6 +151,13 @@ pub fn Room.join(edit self, client: ClientId, name: Name, now: MonotonicTime) {
 }
 
 pub fn Room.hold_seat(edit self, client: ClientId, now: MonotonicTime) {
+  // Being cut off changes no card, habit, name or place, and wins no time.
+  claim identical(self, Room { ..old self, members: @members, mail: @mail })
+  claim @members == old @members.with_item_at(@seat_of(client), Member {
+    ..@members[@seat_of(client)],
+    held_since: now,
+  })
+
   seat = @seat_of(client)
   @members[seat].held_since = now
   @announce("* {@members[seat].name} is cut off. Their seat is held for {hold_minutes} minutes.")
@@ -143,6 +165,16 @@ pub fn Room.hold_seat(edit self, client: ClientId, now: MonotonicTime) {
 
 // Of the people whose seats have been held for the whole time, the one who was cut off first.
 pub fn Room.expired_hold(self, now: MonotonicTime) -> ClientId? {
+  claim (result is none) == every member in @members {
+    member.held_since is none or now - (member.held_since else now) < 15m
+  }
+
+  claim if result is some(client) {
+    any member in @members {
+      member.occupant == :person(client) and member.held_since is some(since) and now - since >= 15m
+    }
+  }
+
   longest = try @members.min_by(member => member.held_since else now)
   if now - (try longest.held_since) < hold_minutes * 1m { return none }
   :person(client) = longest.occupant else panic("a bot's seat is held")
@@ -151,6 +183,23 @@ pub fn Room.expired_hold(self, now: MonotonicTime) -> ClientId? {
 
 // Gives the seat that `previous` had to `client`.
 pub fn Room.rejoin(edit self, client: ClientId, previous: ClientId, now: MonotonicTime) {
+  // Coming back changes no card or habit, and wins no time from anybody who is connected.
+  claim identical(self, Room {
+    ..old self,
+    members: @members,
+    waiting_since: @waiting_since,
+    mail: @mail,
+  })
+
+  claim @waiting_since
+    == if old (@game is none or @is_attended()) { old @waiting_since } else { now }
+
+  // That seat changes hands, and no other.
+  claim @members == old @members.with_item_at(@seat_of(previous), Member {
+    name: @members[@seat_of(previous)].name,
+    occupant: :person(client),
+  })
+
   @resume(now)
   seat = @seat_of(previous)
   name = copy @members[seat].name
@@ -188,6 +237,21 @@ pub fn Room.run(edit self, client: ClientId, command: TableCommand, now: Monoton
     @game is none or @waiting_since == now
   } else {
     @waiting_since == old @waiting_since
+  }
+
+  // The host can lock an open table and unlock a locked one, and nobody else can do either.
+  claim if command is :lock | :unlock {
+    succeeds == old (@is_host(client) and @is_locked == (command is :unlock))
+  }
+
+  claim @is_locked
+    == if succeeds and command is :lock | :unlock { command is :lock } else { old @is_locked }
+
+  // Nothing that's typed unseats a person, unless the host kicks them by name.
+  claim every person in old @members {
+    if person.occupant is :person(other) and not @seats(other) {
+      command == :kick(person.name) and old @is_host(client)
+    }
   }
 
   // An accusation, a suspicion or a history is about the player who was named.

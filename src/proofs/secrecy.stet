@@ -65,6 +65,7 @@ pub fn Twins.refuse_alike(edit self, command: TableCommand, now: MonotonicTime) 
   prove if command is :play(_) { in_a == in_b }
   prove if command is :accuse(_, _) { (in_a is none) == (in_b is none) }
   prove if command is :accuse(_, _) { in_a == in_b }
+  prove if command is :key | :lock | :unlock | :kick(_) { in_a == in_b }
   in_a == in_b
 }
 
@@ -94,6 +95,37 @@ pub fn Twins.suspect(edit self, client: ClientId, name: Name, guess: Habit, now:
   claim if succeeds { @look_alike() }
 
   @run(client, :suspect(name, guess), now)
+}
+
+pub fn Twins.key(edit self, client: ClientId, now: MonotonicTime) {
+  proved require @look_alike()
+  claim if succeeds { @look_alike() }
+
+  @run(client, :key, now)
+}
+
+pub fn Twins.set_lock(edit self, client: ClientId, is_locked: Bool, now: MonotonicTime) {
+  proved require @look_alike()
+  claim if succeeds { @look_alike() }
+
+  @run(client, if is_locked { :lock } else { :unlock }, now)
+}
+
+pub fn Twins.hold_seat(edit self, client: ClientId, now: MonotonicTime) {
+  proved require @look_alike()
+  claim @look_alike()
+
+  @a.hold_seat(client, now)
+  @b.hold_seat(client, now)
+}
+
+// If it's the observer who comes back, they're meant to see that seat's hand and habit.
+pub fn Twins.rejoin(edit self, client: ClientId, previous: ClientId, now: MonotonicTime) {
+  proved require @look_alike()
+  claim if client != @observer or @have_same_own_secrets() { @look_alike() }
+
+  @a.rejoin(client, previous, now)
+  @b.rejoin(client, previous, now)
 }
 
 pub fn Twins.leave(edit self, client: ClientId) {
@@ -143,6 +175,18 @@ pub fn Twins.accuse(edit self, seat: Size, accused: Size, guess: Habit) {
   prove @have_same_board()
 }
 
+pub fn Twins.kick(edit self, seat: Size, name: Name) {
+  proved require @look_alike()
+  claim if succeeds { @look_alike() }
+
+  prove @a.person_named(name) == @b.person_named(name)
+  prove every at: Size { @a.is_playing(at) == @b.is_playing(at) }
+  @a.kick(seat, name)
+  @b.kick(seat, name)
+  prove @a.members == @b.members
+  prove @a.host_seat() == @b.host_seat()
+}
+
 // This follows each move. If it ends the game, it shows every habit.
 pub fn Twins.carry_on(edit self, now: MonotonicTime) {
   proved require @look_alike()
@@ -152,7 +196,7 @@ pub fn Twins.carry_on(edit self, now: MonotonicTime) {
   @b.carry_on(now)
 }
 
-// A typed move is made of those steps, and only marks its player as no longer away besides.
+// A typed move or kick is made of those steps, and only marks its player as no longer away besides.
 pub fn Room.type_a_play(
   edit self,
   client: ClientId,
@@ -185,5 +229,21 @@ pub fn Room.type_an_accusation(
   plain.accuse(seat, plain.player_named(name), guess)
   plain.carry_on(now)
   @run(client, :accuse(name, guess), now)
+  proof_only(identical(self, plain))
+}
+
+pub fn Room.type_a_kick(
+  edit self,
+  client: ClientId,
+  name: Name,
+  now: MonotonicTime,
+) -> ProofOnly<Bool> {
+  claim if succeeds { result }
+
+  seat = @seat_of(client)
+  var plain = copy self
+  plain.members[seat].away_since = none
+  plain.kick(seat, name)
+  @run(client, :kick(name), now)
   proof_only(identical(self, plain))
 }

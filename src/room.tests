@@ -527,6 +527,9 @@ type Visitor = Int where 0 <= it <= 3
 
 type Step =
   | come_or_go(Visitor)
+  | cut_off(Visitor)
+  | take_seat(Visitor, previous: Visitor)
+  | kick(Visitor, subject: Visitor)
   | ask_for_bots(Visitor, count: Visitor)
   | start(Visitor)
   | try_card(Visitor, position: u8)
@@ -579,6 +582,15 @@ test "whatever people do, each sees only their own secrets, and the game can end
 
         room.expect_secrets_kept()
       }
+      :cut_off(client) => if room.has(client) {
+        room.hold_seat(client, Clock.monotonic())
+        room.expect_secrets_kept()
+      }
+      :take_seat(client, previous) => if room.has(previous) and not room.has(client) {
+        room.rejoin(client, previous, Clock.monotonic())
+        room.expect_secrets_kept()
+      }
+      :kick(client, subject) => room.try_line(client, "kick {visitor_names[subject]}")
       :ask_for_bots(client, count) => room.try_line(client, "bots {count}")
       :start(client) => room.try_line(client, "start")
       :try_card(client, position) => room.try_line(client, cards.pack[position % 40].text())

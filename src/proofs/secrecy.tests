@@ -132,6 +132,17 @@ fn Worlds.come_or_go(edit self, client: ClientId) {
   }
 }
 
+fn Worlds.drop_or_come_back(edit self, client: ClientId) {
+  if not @a.has(client) { return }
+  if @a.members[@a.seat_of(client)].held_since is none {
+    @a.hold_seat(client, @now)
+    @b.hold_seat(client, @now)
+  } else {
+    @a.rejoin(client, client, @now)
+    @b.rejoin(client, client, @now)
+  }
+}
+
 fn Room.refusal_to_seat(edit self, client: ClientId, now: MonotonicTime) -> Refusal? {
   @join(client, client_names[client], now) catch refused { return refused }
   none
@@ -173,7 +184,7 @@ fn Worlds.take_step(edit self, edit rng: Rng) {
   subject = one_of(edit rng, [0, keeper, keeper, 2])
   name = client_names[if rng.chance(0.1) { client } else { subject }]
   guess = if rng.chance(0.2) { @views(subject).0.habit } else { one_of(edit rng, catalog) }
-  match rng.below(21) {
+  match rng.below(23) {
     0..=6 => @enter(mover, :play(one_of(edit rng, in_a.hand + in_b.hand)))
     7..=8 => @enter(mover, :accuse(name, guess))
     9 => @enter(client, :play(one_of(edit rng, pack)))
@@ -183,6 +194,8 @@ fn Worlds.take_step(edit self, edit rng: Rng) {
     13 => @enter(client, :history(name))
     14 => @enter(client, :suspect(name, guess))
     15 => if rng.chance(0.5) { @come_or_go(client) }
+    16 => @drop_or_come_back(client)
+    17 => @enter(client, one_of<TableCommand>(edit rng, [:key, :lock, :unlock, :kick(name)]))
     else => @wait(one_of(edit rng, [1500ms, 10s, 2m]), rng.below(100))
   }
 }

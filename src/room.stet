@@ -64,6 +64,9 @@ pub fn Room.people(self) -> List<ClientId> {
 
 // Somebody is connected. Otherwise the game stands still.
 pub fn Room.is_attended(self) -> Bool {
+  claim result
+    == any member in @members { member.occupant is :person(_) and member.held_since is none }
+
   @members.any(member => member.occupant is :person(_) and member.held_since is none)
 }
 
@@ -211,6 +214,9 @@ pub fn Room.rejoin(edit self, client: ClientId, previous: ClientId, now: Monoton
 // A player's seat outlasts them, so that the others can finish their game.
 pub fn Room.leave(edit self, client: ClientId) {
   claim identical(@game, old @game) and @waiting_since == old @waiting_since
+
+  // The lock outlasts its host.
+  claim @is_locked == old @is_locked
 
   seat = @seat_of(client)
   name = copy @members[seat].name
@@ -462,8 +468,11 @@ fn Room.time_for(self, member: Member) -> Duration {
 pub fn Room.is_overdue(self, now: MonotonicTime) -> Bool {
   // Whoever is to move, and whether or not they're still here, the table's time limit is the most.
   claim if @waiting_since is some(started) and now - started >= max(@turn_time, 1500ms) {
-    result == @is_attended()
+    result or not @is_attended()
   }
+
+  // With nobody connected, the game stands still.
+  claim @is_attended() or not result
 
   since = @waiting_since else return false
   now - since >= @time_for(@members[@running_game().board.to_move]) and @is_attended()

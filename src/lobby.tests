@@ -173,6 +173,7 @@ type Doorman {
   clients: List<ClientId> = [],
   sitters: List<Sitter> = [],  // in the order that they sat down
   keys: List<Text> = [],       // all that were ever given out
+  new_hosts: List<Text> = [],  // in this step
   is_locked: Bool = false,
 }
 
@@ -180,6 +181,11 @@ const visitor_names: List<Text> = ["ann", "anna", "bob", "cy", "lion"]
 
 fn Doorman.seat_of(self, client: ClientId) -> Size? {
   @sitters.find_where(sitter => sitter.client == client)
+}
+
+fn Doorman.unseat(edit self, seat: Size) -> ignorable Sitter {
+  if seat == 0 and @sitters.get(1) is some(next) { @new_hosts.push(next.name) }
+  @sitters.remove(seat)
 }
 
 // Returns the refusal, or "" if there's none. A refused change is dropped, as in the server.
@@ -239,7 +245,7 @@ fn Doorman.kick(edit self, client: ClientId, name: Text) {
   is_accepted = @type_line(client, "kick {name}") == ""
   seat = @sitters.find_where(sitter => sitter.name == name)
   expect is_accepted == (@seat_of(client) == 0 and seat is some(1..=5))
-  if is_accepted and seat is some(at) and @sitters.remove(at).client is some(kicked) {
+  if is_accepted and seat is some(at) and @unseat(at).client is some(kicked) {
     told = "* {@sitters[0].name} sends {name} away.\nYou leave the table.\n"
     expect @lobby.take_outbox(kicked) == Outbox { text: told }
   }
@@ -253,7 +259,10 @@ fn Doorman.let_time_pass(edit self, time: Duration) {
   if @sitters.all(sitter => sitter.client is none) { expect overdue == [] }
   for name in overdue { @lobby.move_if_overdue(edit tx, name, now) }
   for name in @lobby.tables_with_expired_holds(now) { @lobby.end_expired_holds(edit tx, name, now) }
-  @sitters.retain(sitter => now - (sitter.cut_off_at else now) < 15m)
+  while @sitters.find_min_by(sitter => sitter.cut_off_at else now) is some(seat)
+      and now - (@sitters[seat].cut_off_at else now) >= 15m {
+    @unseat(seat)
+  }
 }
 
 fn Doorman.take_step(edit self, edit rng: Rng, client: ClientId) {
@@ -265,7 +274,7 @@ fn Doorman.take_step(edit self, edit rng: Rng, client: ClientId) {
     8 => {
       is_quitting = rng.chance(0.5)
       @type_line(client, if is_quitting { "quit" } else { "leave" })
-      @sitters.retain(sitter => sitter.client != client)
+      if @seat_of(client) is some(seat) { @unseat(seat) }
       if is_quitting { @hang_up(client) }
     }
     9 => {
@@ -286,18 +295,18 @@ fn Doorman.take_step(edit self, edit rng: Rng, client: ClientId) {
   if @sitters.is_empty() { @is_locked = false }
 }
 
-// Checks what everybody has been sent, given who took the step and the host's key from before it.
-fn Doorman.check_mail(edit self, actor: ClientId, hosts_key: Text?) {
+// Checks what everybody has been sent, given who took the step.
+fn Doorman.check_mail(edit self, actor: ClientId) {
+  notices = replace(edit @new_hosts, []).map(name => "* {name} is now the host.")
   for client in copy @clients {
     told = @lobby.take_outbox(client).text
     own_key = @seat_of(client).map(seat => copy @sitters[seat].key)
     expect @keys.all(key => key == own_key or not told.contains(key))
     if own_key is none {
       expect (client == actor or told == "") and not told.contains("Your ha")
-    } else if hosts_key is none or hosts_key == @sitters[0].key {
-      expect not told.contains("is now the host.")
     } else {
-      expect told.ends_with("* {@sitters[0].name} is now the host.\n")
+      expect told.lines().filter(line => line.ends_with(" the host.")).join(" ")
+        == notices.join(" ")
     }
   }
 }
@@ -316,6 +325,21 @@ fn Doorman.check_table(self) {
   expect (state else "").ends_with(" Locked.") == @is_locked
 }
 
+test "holds that run out together end in the order that they began" {
+  var lobby = Lobby { turn_time: 2m }, tx = Tx.for_test()
+  [ann, bob, cy, dee] =
+    ["ann", "bob", "cy", "dee"].map(name => lobby.arrive("join {name}")) else panic("not four")
+  for client in [bob, ann, dee] {
+    lobby.cut_off(client)
+    _ = tasks.sleep(1ms)
+  }
+
+  _ = lobby.take_outbox(cy)
+  lobby.end_expired_holds(edit tx, "den", Clock.monotonic() + 15m)
+  expect lobby.take_outbox(cy).text
+    == "* bob leaves.\n* ann leaves.\n* cy is now the host.\n* dee leaves.\n"
+}
+
 test "seats, keys, hosts and locks follow their rules, whatever people do" (seed: u64) {
   var rng = random.new(seed), doorman = Doorman {}
   for _ in 0..300 {
@@ -325,9 +349,8 @@ test "seats, keys, hosts and locks follow their rules, whatever people do" (seed
     }
 
     actor = doorman.clients[rng.below(doorman.clients.size)]
-    hosts_key = copy doorman.sitters.first()?.key
     doorman.take_step(edit rng, actor)
-    doorman.check_mail(actor, hosts_key)
+    doorman.check_mail(actor)
     doorman.check_table()
   }
 }

@@ -1,7 +1,12 @@
 # Notes
 
 ## Open questions about the spec
-None.
+- Should `suspect` mark a turn that only the player's hidden cards could rule out? The ticket for
+  marks says to mark every turn on which the guess would have forbidden the card. But then anyone
+  could read a rival's hand for free: `suspect bob always plays a 7 of spades` would say whether he
+  held that card. The ticket doesn't name rule 5, so that rule stands, and such a turn has no mark
+  until the table has seen proof. All of the ticket's cases hold. To mark the rest, rule 5 would
+  need a second exception, and rule 4 might too.
 
 ## Rules that must always hold
 1. I can't play a card that my habit forbids.
@@ -23,6 +28,9 @@ None.
 11. Being cut off and coming back changes no card or habit by itself, and nobody can hold up or
     flood my game that way.
 12. Nobody new sits down at a locked table, and only its host can send me away.
+13. A turn that `suspect` marks really does rule my guess out, so a player's true habit never gets a
+    mark.
+14. `suspect` costs me nothing, and nobody else hears of it.
 
 ## Other rules
 - Players know their own habit.
@@ -47,6 +55,12 @@ None.
   have the same habit at once. An unmasked player's new habit is never the one they just had.
 - A right accuser sheds the cards that they got last, face down, and wins if those are all they had.
 - A replay, `history` and `suspect` cover only the turns since the player got their present habit.
+- `suspect` marks another player's turn once the table has seen that they held a card which the
+  guess would have put first. Either they've since played more such cards than they could have
+  drawn, allowing for the drawn cards that they shed, or a wrong accusation replayed that turn, and
+  each card that its guess would have put first is such a card. Nothing else is deduced, as from
+  how many copies of a card there are, from the asker's hand, or from the replay of another turn.
+- A player who suspects themselves gets every mark, since they know what they held.
 - Those who tie for the fewest cards share the win.
 - Anyone at a table may `start`, or set the bots between games. Somebody who joins during a game
   watches it, takes one of the six seats, and is dealt into the next.

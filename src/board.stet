@@ -3,10 +3,17 @@
 import ./cards { Card, Pile }
 import ./habits { Habit }
 
-// `pile` is what the card was played on. Turns count from 1.
-pub data Play { turn: Int, seat: Size, pile: Pile, card: Card }
+// `pile` is what the card was played on, and `hand_size` counts the card too. Turns count from 1.
+pub data Play { turn: Int, seat: Size, pile: Pile, card: Card, hand_size: Size }
 
 pub fn Play.follows(self) -> Bool { @card.follows(@pile.top) }
+
+// With this habit, a player who held `other` couldn't have made the play.
+pub fn Play.yields_to(self, other: Card, habit: Habit) -> Bool {
+  claim result == not habit.allows(@pile, [@card, other], @card)
+
+  habit.urge(@pile, other) > habit.urge(@pile, @card)
+}
 
 // An accusation comes before the card that's played on its turn.
 pub data Accusation { turn: Int, accuser: Size, accused: Size, guess: Habit, is_right: Bool }
@@ -45,6 +52,34 @@ pub fn Board.evidence(self, seat: Size) -> List<Play> {
 // The evidence on which the condition of `habit` held.
 pub fn Board.plays_that_set_off(self, seat: Size, habit: Habit) -> List<Play> {
   @evidence(seat).filter(play => habit.is_triggered(play.pile))
+}
+
+// Whether the player's `later` plays show that they held a card that `play` yields to, because they
+// can't have drawn them all since. Drawn cards are the first to be shed, so a hand's size says how
+// many of its cards may be new.
+fn later_plays_rule_out(play: Play, later: [Play], guess: Habit) -> Bool {
+  var kept: Int = play.hand_size - 1  // the fewest cards that can be left from that hand
+  for next in later {
+    kept = min(kept, next.hand_size)
+    if not play.yields_to(next.card, guess) {
+      kept -= 1
+    } else if kept == next.hand_size {
+      return true
+    }
+  }
+
+  false
+}
+
+// The evidence that the table has seen to be against `guess`.
+pub fn Board.plays_that_rule_out(self, seat: Size, guess: Habit) -> List<Play> {
+  evidence = @evidence(seat)
+  var found = List<Play>()
+  for at, play in evidence {
+    if later_plays_rule_out(play, evidence[at + 1..], guess) { found.push(play) }
+  }
+
+  found
 }
 
 // What the seat's present habit is known not to be.

@@ -39,7 +39,7 @@ fn Board.show_habit(edit self, habit: Habit) {
     cards = List.filled_by(2 + supposed_hand_size, _ => pack[Random.below(pack_size)])
     @pile = Pile { under: cards[0], top: cards[1] }
     card = choose_card(View { board: self, seat: 1, hand: copy cards[2..], habit })
-    @plays.push(Play { turn: @turn(), seat: 1, pile: @pile, card })
+    @plays.push(Play { turn: @turn(), seat: 1, pile: @pile, card, hand_size: supposed_hand_size })
   }
 }
 
@@ -47,7 +47,7 @@ fn Board.show_habit(edit self, habit: Habit) {
 fn Board.add_verdict(edit self, accused: Size, guess: Habit, is_right: Bool = false) {
   accuser = 1 - accused
   @accusations.push(Accusation { turn: @turn(), accuser, accused, guess, is_right })
-  @plays.push(Play { turn: @turn(), seat: accuser, pile: @pile, card: @pile.top })
+  @plays.push(Play { turn: @turn(), seat: accuser, pile: @pile, card: @pile.top, hand_size: 9 })
 }
 
 const synonyms: List<(Text, Text)> = [

@@ -171,7 +171,13 @@ pub fn Game.play(edit self, seat: Size, card: Card) -> Play {
 
   // The board records the play as it was made, and the turn passes to the next seat.
   claim if succeeds {
-    result == old Play { turn: @board.plays.size + 1, seat, pile: @board.pile, card }
+    result == old Play {
+      turn: @board.plays.size + 1,
+      seat,
+      pile: @board.pile,
+      card,
+      hand_size: @board.hand_sizes[seat],
+    }
       and @board.plays == old @board.plays + [result]
       and @board.accusations == old @board.accusations
       and @board.to_move == if seat == @players.size - 1 { 0 } else { seat + 1 }
@@ -218,7 +224,7 @@ pub fn Game.play(edit self, seat: Size, card: Card) -> Play {
   position = player.hand.find(card) else fail IllegalMove.not_in_hand
   if not player.habit.allows(@board.pile, player.hand, card) { fail IllegalMove.against_habit }
 
-  play = Play { turn: @board.turn(), seat, pile: @board.pile, card }
+  play = Play { turn: @board.turn(), seat, pile: @board.pile, card, hand_size: player.hand.size }
   player.record.push(Choice { play, hand: player.hand })
   _ = player.hand.remove(position)
   @board.hand_sizes[seat] = player.hand.size

@@ -27,7 +27,8 @@ const help_page = """
     start                deal a game to everyone at the table
     7H, or play 7H       play a card
     accuse NAME HABIT    on your turn, before you play
-    suspect NAME HABIT   try a guess on their turns, in private and for free
+    suspect NAME HABIT   try a guess on their turns, in private and for free, and
+                         mark those that are known to rule it out
     history NAME         see their turns
     look                 see the pile, your hand and your habit
     say MESSAGE          talk to the table, truthfully or not

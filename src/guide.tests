@@ -33,6 +33,10 @@ test "what the habits page tells players to say is read as it claims" {
   expect describe(parse_habit("after {words} play odd")) == "after {shown}, play an odd card"
 }
 
+test "the help page mentions the marks" {
+  expect Page.help.text().contains("mark those that are known to rule it out")
+}
+
 test "the help page covers seats and hosts" {
   command = each("key", "rejoin KEY", "lock, unlock", "kick NAME")
   expect Page.help.text().contains("\n  {command}  ")

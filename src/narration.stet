@@ -75,9 +75,12 @@ pub fn judged(names: [Text], before: Board, after: Board, verdict: Verdict) -> T
 }
 
 // A play that cost a draw is the likeliest to have been forced, so it's pointed out.
-fn evidence_lines(names: [Text], plays: [Play]) -> List<Text> {
+fn evidence_lines(names: [Text], plays: [Play], marked: [Play] = []) -> List<Text> {
   if plays.is_empty() { return ["    None yet."] }
-  plays.map(play => "    {play_line(names, play)}{draw_note(play)}")
+  plays.map(play => {
+    mark = if marked.has(play) { ", which rules it out" } else { "" }
+    "    {play_line(names, play)}{draw_note(play)}{mark}"
+  })
 }
 
 pub fn history(names: [Text], board: Board, seat: Size) -> Text {
@@ -87,13 +90,15 @@ pub fn history(names: [Text], board: Board, seat: Size) -> Text {
   lines.join("\n")
 }
 
-// Shows how a guess was read, and the turns on which it would have been set off.
+// Shows how a guess was read, the turns on which it would have been set off, and which rule it out.
 pub fn suspicion(names: [Text], board: Board, seat: Size, guess: Habit) -> Text {
   var lines: List<Text> = [
     "  You suspect: {describe(guess)}.",
     "  The turns of {names[seat]} that would have set it off:",
   ]
-  lines.append(evidence_lines(names, board.plays_that_set_off(seat, guess)))
+  marked = board.plays_that_rule_out(seat, guess)
+  lines.append(evidence_lines(names, board.plays_that_set_off(seat, guess), marked))
+  if not marked.is_empty() { lines.push("  So that isn't {names[seat]}'s habit.") }
   lines.join("\n")
 }
 

@@ -34,7 +34,16 @@ fn fits(phrase: Str, card: Card, hand: [Card]) -> Bool {
   }
 }
 
-data Turn { number: Int, name: Text, under: Card, top: Card, hand: List<Card>, card: Card }
+// `accusation_cards` is what the player's own accusation on this turn drew, or less what it shed.
+data Turn {
+  number: Int,
+  name: Text,
+  under: Card,
+  top: Card,
+  hand: List<Card>,
+  card: Card,
+  accusation_cards: Int,
+}
 
 fn Turn.sets_off(self, rule: Rule) -> Bool {
   fits(rule.condition, @top, [])
@@ -47,6 +56,10 @@ fn Turn.is_bound_by(self, rule: Rule) -> Bool {
 
 fn Turn.breaks(self, rule: Rule) -> Bool {
   @is_bound_by(rule) and not fits(rule.action, @card, @hand)
+}
+
+fn Turn.would_break(self, rule: Rule, held: Card) -> Bool {
+  Turn { ..self, hand: [@card, held] }.breaks(rule)
 }
 
 fn Turn.draws(self) -> Bool { @card.suit != @top.suit and @card.rank != @top.rank }
@@ -69,7 +82,15 @@ data Seat {
 }
 
 // A player's client has the number of their seat, and the watcher's comes next.
-type Referee { room: Room, seats: List<Seat>, pile: Pile, stock: Int, mover: Size, turn: Int = 1 }
+type Referee {
+  room: Room,
+  seats: List<Seat>,
+  pile: Pile,
+  stock: Int,
+  mover: Size,
+  turn: Int = 1,
+  accusation_cards: Int = 0,
+}
 
 fn Room.enter(edit self, client: ClientId, line: Str) {
   :at_table(command) = commands.parse(line) else panic("not a table command")
@@ -169,6 +190,7 @@ fn Referee.play(edit self, hand: [Card], card: Card) {
     top: @pile.top,
     hand,
     card,
+    accusation_cards: @accusation_cards,
   }
 
   if turn.breaks(@rule_at(seat)) {
@@ -183,6 +205,7 @@ fn Referee.play(edit self, hand: [Card], card: Card) {
   @pile = Pile { under: @pile.top, top: card }
   @mover = (seat + 1) % @seats.size
   @turn += 1
+  @accusation_cards = 0
   @expect_move(["* {turn.full_text()}. {@seats[seat].count.with_noun("card", "cards")} left."])
 }
 
@@ -234,6 +257,7 @@ fn Referee.accuse(edit self, rival: Size, guess: Rule) {
     lines.push("  {accuser.name} draws {@draw(@mover, 2)}.")
   }
 
+  @accusation_cards = @seats[@mover].count - accuser.count
   @expect_move(lines)
   if not @is_over() { _ = @ask(rival) }
   expect @seats[rival].rule != guess
@@ -243,14 +267,45 @@ fn listing(turns: [Turn]) -> List<Text> {
   if turns.is_empty() { ["    None yet."] } else { turns.map(turn => "    {turn.full_text()}") }
 }
 
+// Whether a watcher has seen proof that the turn broke the guess. Each card that would have obeyed
+// is put down to a draw, for as long as there's a drawn card that could still be in the hand.
+fn Seat.is_seen_to_break(self, turn: Turn, guess: Rule) -> Bool {
+  var drawn = if turn.draws() { 1 } else { 0 }
+  for later in @turns.filter(other => other.number > turn.number) {
+    drawn = max(drawn + later.accusation_cards, 0)
+    if turn.would_break(guess, later.card) { drawn -= 1 }
+    if drawn < 0 { return true }
+    if later.draws() { drawn += 1 }
+  }
+
+  false
+}
+
+fn Referee.expect_marks(edit self, asker: Size, seat: Size, guess: Rule) {
+  suspect = copy @seats[seat]
+  listed = suspect.turns.filter(turn => turn.sets_off(guess))
+  var lines = listing(listed), has_mark = false
+  for at, turn in listed {
+    if suspect.is_seen_to_break(turn, guess) {
+      expect turn.breaks(guess) and suspect.rule != guess
+      lines[at].add(", which rules it out")
+      has_mark = true
+    }
+  }
+
+  if has_mark { lines.push("  So that isn't {suspect.name}'s habit.") }
+  @room.enter(asker, "suspect {suspect.name} {guess.text()}")
+  expect @room.told(asker)[2..] == lines
+}
+
 fn Referee.look_up(edit self, seat: Size, guess: Rule) {
   Seat { name, turns, wrong_guesses, .. } = copy @seats[seat]
   watcher = @seats.size
   @room.enter(watcher, "history {name}")
   expect @room.told(watcher)[1..]
     == listing(turns) + wrong_guesses.map(rule => "  It isn't: {rule.text()}.")
-  @room.enter(watcher, "suspect {name} {guess.text()}")
-  expect @room.told(watcher)[2..] == listing(turns.filter(turn => turn.sets_off(guess)))
+  @expect_marks(watcher, seat, guess)
+  @expect_marks(@mover, seat, guess)
 }
 
 fn one_of<T: Copy>(edit rng: Rng, items: [T]) -> T { items[rng.below(items.size)] }

@@ -1,6 +1,6 @@
 // The part of a game that everyone can see. Nothing here depends on anyone's habit or hand, beyond
 // the cards that were played and the verdicts that were given.
-import ./cards { Card, Pile }
+import ./cards { Card, Pile, pack }
 import ./habits { Habit }
 
 // `pile` is what the card was played on, and `hand_size` counts the card too. Turns count from 1.
@@ -16,7 +16,14 @@ pub fn Play.yields_to(self, other: Card, habit: Habit) -> Bool {
 }
 
 // An accusation comes before the card that's played on its turn.
-pub data Accusation { turn: Int, accuser: Size, accused: Size, guess: Habit, is_right: Bool }
+pub data Accusation {
+  turn: Int,
+  accuser: Size,
+  accused: Size,
+  guess: Habit,
+  is_right: Bool,
+  alibis: List<Int> = [],  // the turns that were replayed as ones that the guess forbids
+}
 
 pub data Board {
   pile: Pile,
@@ -71,12 +78,24 @@ fn later_plays_rule_out(play: Play, later: [Play], guess: Habit) -> Bool {
   false
 }
 
+// A replayed alibi shows that the hand had a card that the play yields to, but not which one. So it
+// only rules out `guess` if the play would yield to each such card under `guess` too.
+fn Board.replays_rule_out(self, play: Play, guess: Habit) -> Bool {
+  harmless = pack.filter(card => not play.yields_to(card, guess))
+  @accusations.any(
+    made => made.alibis.has(play.turn)
+      and not harmless.any(card => play.yields_to(card, made.guess))
+  )
+}
+
 // The evidence that the table has seen to be against `guess`.
 pub fn Board.plays_that_rule_out(self, seat: Size, guess: Habit) -> List<Play> {
   evidence = @evidence(seat)
   var found = List<Play>()
   for at, play in evidence {
-    if later_plays_rule_out(play, evidence[at + 1..], guess) { found.push(play) }
+    if later_plays_rule_out(play, evidence[at + 1..], guess) or @replays_rule_out(play, guess) {
+      found.push(play)
+    }
   }
 
   found

@@ -36,6 +36,10 @@ pub type Verdict =
   | disproved(alibis: List<Play>)  // The guess would have forbidden these plays.
   | fooled(decoys: List<Play>)     // The guess fits every play, and would have bound these.
 
+fn Verdict.alibi_turns(self) -> List<Int> {
+  if self is :disproved(alibis) { alibis.map(play => play.turn) } else { [] }
+}
+
 pub type Game {
   pub readonly board: Board,
   players: List<Player>,
@@ -377,7 +381,15 @@ pub fn Game.accuse(edit self, accuser: Size, accused: Size, guess: Habit) -> Ver
   // The board records the accusation, and it's still the accuser's turn, on the same pile.
   claim if succeeds {
     is_right = result is :unmasked(_, _)
-    made = Accusation { turn: old @board.turn(), accuser, accused, guess, is_right }
+    made = Accusation {
+      turn: old @board.turn(),
+      accuser,
+      accused,
+      guess,
+      is_right,
+      alibis: result.alibi_turns(),
+    }
+
     @board.accusations == old @board.accusations + [made]
       and @board.plays == old @board.plays
       and @board.pile == old @board.pile
@@ -393,7 +405,16 @@ pub fn Game.accuse(edit self, accuser: Size, accused: Size, guess: Habit) -> Ver
 
   verdict = @players[accused].judge(guess)
   is_right = verdict is :unmasked(_, _)
-  @board.accusations.push(Accusation { turn: @board.turn(), accuser, accused, guess, is_right })
+  alibis = verdict.alibi_turns()
+  @board.accusations.push(Accusation {
+    turn: @board.turn(),
+    accuser,
+    accused,
+    guess,
+    is_right,
+    alibis,
+  })
+
   if is_right {
     @players[accused].replace_habit(edit @spare_habits)
     @bury(accuser, accuser_reward)

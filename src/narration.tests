@@ -3,7 +3,7 @@
 // rules.
 import clock { FakeRandom }
 import random { Rng }
-import ./cards { Card }
+import ./cards { Card, pack }
 import ./commands { Name }
 import ./dealer { actions, conditions }
 import ./helpers { cards_of, pile_of }
@@ -79,6 +79,7 @@ data Seat {
   rule: Rule? = none,
   turns: List<Turn> = [],
   wrong_guesses: List<Rule> = [],
+  alibis: List<(Turn, Rule)> = [],
 }
 
 // A player's client has the number of their seat, and the watcher's comes next.
@@ -253,6 +254,10 @@ fn Referee.accuse(edit self, rival: Size, guess: Rule) {
     )
   } else {
     @seats[rival].wrong_guesses.push(guess)
+    for turn in accused.turns {
+      if turn.breaks(guess) { @seats[rival].alibis.push((turn, guess)) }
+    }
+
     lines.append(rebuttal(accused, guess))
     lines.push("  {accuser.name} draws {@draw(@mover, 2)}.")
   }
@@ -270,6 +275,12 @@ fn listing(turns: [Turn]) -> List<Text> {
 // Whether a watcher has seen proof that the turn broke the guess. Each card that would have obeyed
 // is put down to a draw, for as long as there's a drawn card that could still be in the hand.
 fn Seat.is_seen_to_break(self, turn: Turn, guess: Rule) -> Bool {
+  for (replayed, rule) in @alibis {
+    if replayed != turn { continue }
+    suspects = pack.filter(card => turn.would_break(rule, card))
+    if suspects.all(card => turn.would_break(guess, card)) { return true }
+  }
+
   var drawn = if turn.draws() { 1 } else { 0 }
   for later in @turns.filter(other => other.number > turn.number) {
     drawn = max(drawn + later.accusation_cards, 0)
@@ -326,7 +337,10 @@ test "a watcher hears just what the rules say, from the deal to the end" (
     hunch = Rule { condition: one_of(edit rng, conditions), action: one_of(edit rng, actions) }
     guess = if rng.chance(0.3) { referee.rule_at(rival) } else { hunch }
     if rng.chance(0.2) { referee.look_up(rival, guess) }
-    if rng.chance(0.15) { referee.accuse(rival, guess) }
+    if rng.chance(0.15) {
+      referee.accuse(rival, guess)
+      if not referee.is_over() { referee.look_up(rival, guess) }
+    }
 
     turn = referee.turn
     while referee.turn == turn and not referee.is_over() {

@@ -532,6 +532,26 @@ test "a drawn card that has been shed excuses nothing" {
     == ["    Turn 2: on [4C 4H] bob plays 7D and draws, which rules it out", ruled_out]
 }
 
+test "a wrong accusation's replay marks a turn, for the guesses that it's sure to tell against" {
+  var room = room_at_turn_2(mixed_hand)
+  room.take_turns(["3H", "accuse bob {black_after_red}"])
+  asker = each(ann, cy)
+  for guess in [black_after_red, "after a 4 play a club or a spade", "always plays a non-heart"] {
+    expect room.suspect_bob(asker, guess) == [marked_turn_2, ruled_out]
+  }
+
+  // The replay didn't say which black card he held.
+  for guess in ["after a red card play a spade", lowest_after_even] {
+    expect room.suspect_bob(asker, guess) == [unmarked_turn_2]
+  }
+}
+
+test "a wrong accusation marks no turn that it didn't replay as forbidden" {
+  var room = room_at_turn_2(red_hand)
+  room.take_turns(["3H", "accuse bob {black_after_red}"])
+  expect room.suspect_bob(ann, black_after_red) == [unmarked_turn_2]
+}
+
 // Seats people in this order, with these hands and habits, on 5H and 7C.
 fn room_of(names: [Name], hands: [Str], habits: [Str], first_seat: Size = 0) -> Room {
   deck = cards_of("{hands.join(" ")} 5H 7C " + "4C ".repeat(40))

@@ -248,6 +248,10 @@ spec fn Choice.defies(self, habit: Habit) -> Bool {
   not habit.allows(@play.pile, @hand, @play.card)
 }
 
+fn Player.alibis(self, guess: Habit) -> List<Play> {
+  @plays_where(choice => not guess.allows(choice.play.pile, choice.hand, choice.play.card))
+}
+
 fn Player.judge(self, guess: Habit) -> Verdict {
   claim (result is :unmasked(_, _)) == allow_the_same(guess, @habit)
 
@@ -288,13 +292,27 @@ fn Player.judge(self, guess: Habit) -> Verdict {
     }))
   }
 
-  alibis = @plays_where(choice => not guess.allows(choice.play.pile, choice.hand, choice.play.card))
+  alibis = @alibis(guess)
   if not alibis.is_empty() { return :disproved(alibis) }
   :fooled(@plays_where(choice => guess.binds(choice.play.pile, choice.hand)))
 }
 
 pub spec fn Game.verdict_on(self, accused: Size, guess: Habit) -> Verdict? {
   if accused < @players.size { @players[accused].judge(guess) } else { none }
+}
+
+// The player made each play with their present habit from the same hand in both games.
+pub spec fn Game.has_same_record(self, other: Game, seat: Size) -> Bool {
+  @players.get(seat)?.record == other.players.get(seat)?.record
+}
+
+// The plays of `seat` that `asker` can know to be against `guess`. Only their own go by the hands,
+// or guesses would be a free way to search a rival's cards.
+pub fn Game.plays_against(self, asker: Size, seat: Size, guess: Habit) -> List<Play> {
+  require seat < @players.size
+
+  if asker != seat { return @board.plays_that_rule_out(seat, guess) }
+  @players[seat].alibis(guess)
 }
 
 // Moves the `count` cards that the player got last, or all that they have, to the bottom of the

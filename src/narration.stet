@@ -1,5 +1,5 @@
 // Puts a game into words. Whatever the whole table hears is built from the Board or a Verdict,
-// and only a function that takes a View can mention a player's secrets.
+// and only a View, or the marks on their own turns, can bring in a player's secrets.
 import ./board { Accusation, Board, Play }
 import ./cards { Pile, list_cards }
 import ./game { IllegalMove, Verdict, View }
@@ -91,12 +91,11 @@ pub fn history(names: [Text], board: Board, seat: Size) -> Text {
 }
 
 // Shows how a guess was read, the turns on which it would have been set off, and which rule it out.
-pub fn suspicion(names: [Text], board: Board, seat: Size, guess: Habit) -> Text {
+pub fn suspicion(names: [Text], board: Board, seat: Size, guess: Habit, marked: [Play]) -> Text {
   var lines: List<Text> = [
     "  You suspect: {describe(guess)}.",
     "  The turns of {names[seat]} that would have set it off:",
   ]
-  marked = board.plays_that_rule_out(seat, guess)
   lines.append(evidence_lines(names, board.plays_that_set_off(seat, guess), marked))
   if not marked.is_empty() { lines.push("  So that isn't {names[seat]}'s habit.") }
   lines.join("\n")

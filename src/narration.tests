@@ -297,7 +297,7 @@ fn Referee.expect_marks(edit self, asker: Size, seat: Size, guess: Rule) {
   listed = suspect.turns.filter(turn => turn.sets_off(guess))
   var lines = listing(listed), has_mark = false
   for at, turn in listed {
-    if suspect.is_seen_to_break(turn, guess) {
+    if (asker == seat and turn.breaks(guess)) or suspect.is_seen_to_break(turn, guess) {
       expect turn.breaks(guess) and suspect.rule != guess
       lines[at].add(", which rules it out")
       has_mark = true
@@ -315,8 +315,7 @@ fn Referee.look_up(edit self, seat: Size, guess: Rule) {
   @room.enter(watcher, "history {name}")
   expect @room.told(watcher)[1..]
     == listing(turns) + wrong_guesses.map(rule => "  It isn't: {rule.text()}.")
-  @expect_marks(watcher, seat, guess)
-  @expect_marks(@mover, seat, guess)
+  for asker in [watcher, @mover, seat] { @expect_marks(asker, seat, guess) }
 }
 
 fn one_of<T: Copy>(edit rng: Rng, items: [T]) -> T { items[rng.below(items.size)] }

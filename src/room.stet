@@ -290,7 +290,8 @@ pub fn Room.run(edit self, client: ClientId, command: TableCommand, now: Monoton
     }
     :suspect(name, guess) => {
       subject = @player_named(name)
-      @tell(seat, narration.suspicion(@names(), @running_game().board, subject, guess))
+      marked = @running_game().plays_against(seat, subject, guess)
+      @tell(seat, narration.suspicion(@names(), @running_game().board, subject, guess, marked))
     }
     :play(card) => {
       @check_playing(seat)

@@ -552,6 +552,14 @@ test "a wrong accusation marks no turn that it didn't replay as forbidden" {
   expect room.suspect_bob(ann, black_after_red) == [unmarked_turn_2]
 }
 
+test "a player who suspects themselves gets every mark" {
+  (hand, expected): (Str, List<Text>) =
+    each((mixed_hand, [marked_turn_2, ruled_out]), (red_hand, [unmarked_turn_2]))
+  var room = room_at_turn_2(hand)
+  room.take_turns(["3H"])
+  expect room.suspect_bob(bob, black_after_red) == expected
+}
+
 // Seats people in this order, with these hands and habits, on 5H and 7C.
 fn room_of(names: [Name], hands: [Str], habits: [Str], first_seat: Size = 0) -> Room {
   deck = cards_of("{hands.join(" ")} 5H 7C " + "4C ".repeat(40))

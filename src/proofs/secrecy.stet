@@ -31,6 +31,15 @@ spec fn Twins.have_same_own_secrets(self) -> Bool {
   }
 }
 
+// If that's the observer's own name, they played their turns from the same hands at both tables.
+spec fn Twins.have_same_own_past(self, name: Name) -> Bool {
+  x = @a.game else return true
+  y = @b.game else return true
+  every seat, member in @a.members {
+    if member.occupant == :person(@observer) and member.name == name { x.has_same_record(y, seat) }
+  }
+}
+
 spec fn Twins.judge_alike(self, accused: Size, guess: Habit) -> Bool {
   @a.game?.verdict_on(accused, guess) == @b.game?.verdict_on(accused, guess)
 }
@@ -90,8 +99,9 @@ pub fn Twins.history(edit self, client: ClientId, name: Name, now: MonotonicTime
   @run(client, :history(name), now)
 }
 
+// Somebody who suspects themselves gets marks from the hands that they held.
 pub fn Twins.suspect(edit self, client: ClientId, name: Name, guess: Habit, now: MonotonicTime) {
-  proved require @look_alike()
+  proved require @look_alike() and (client != @observer or @have_same_own_past(name))
   claim if succeeds { @look_alike() }
 
   @run(client, :suspect(name, guess), now)

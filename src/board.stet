@@ -61,12 +61,43 @@ pub fn Board.plays_that_set_off(self, seat: Size, habit: Habit) -> List<Play> {
   @evidence(seat).filter(play => habit.is_triggered(play.pile))
 }
 
+// How many cards must be left from the hand of `play` after the `later` plays, if it had none that
+// the play yields to.
+pub spec fn fewest_kept(play: Play, later: [Play], guess: Habit) -> Int {
+  last = later.last() else return play.hand_size - 1
+  kept = min(fewest_kept(play, later[..later.size - 1], guess), last.hand_size)
+  if play.yields_to(last.card, guess) { kept } else { kept - 1 }
+}
+
+// Some later card that the play yields to came from a hand with no room for a new card.
+pub spec fn is_belied(play: Play, later: [Play], guess: Habit) -> Bool {
+  any at, next in later {
+    play.yields_to(next.card, guess) and fewest_kept(play, later[..at], guess) >= next.hand_size
+  }
+}
+
+pub spec fn Board.is_replayed_against(self, play: Play, guess: Habit) -> Bool {
+  any made in @accusations {
+    made.alibis.has(play.turn) and every card: Card {
+      if play.yields_to(card, made.guess) { play.yields_to(card, guess) }
+    }
+  }
+}
+
 // Whether the player's `later` plays show that they held a card that `play` yields to, because they
 // can't have drawn them all since. Drawn cards are the first to be shed, so a hand's size says how
 // many of its cards may be new.
 fn later_plays_rule_out(play: Play, later: [Play], guess: Habit) -> Bool {
+  claim result == is_belied(play, later, guess)
+
   var kept: Int = play.hand_size - 1  // the fewest cards that can be left from that hand
-  for next in later {
+  for at, next in later {
+    invariant kept == fewest_kept(play, later[..at], guess)
+    invariant every earlier in 0..at {
+      not play.yields_to(later[earlier].card, guess)
+        or fewest_kept(play, later[..earlier], guess) < later[earlier].hand_size
+    }
+
     kept = min(kept, next.hand_size)
     if not play.yields_to(next.card, guess) {
       kept -= 1
@@ -81,6 +112,9 @@ fn later_plays_rule_out(play: Play, later: [Play], guess: Habit) -> Bool {
 // A replayed alibi shows that the hand had a card that the play yields to, but not which one. So it
 // only rules out `guess` if the play would yield to each such card under `guess` too.
 fn Board.replays_rule_out(self, play: Play, guess: Habit) -> Bool {
+  claim result == @is_replayed_against(play, guess)
+
+  prove every card: Card { pack[card.index()] == card }
   harmless = pack.filter(card => not play.yields_to(card, guess))
   @accusations.any(
     made => made.alibis.has(play.turn)
@@ -88,11 +122,30 @@ fn Board.replays_rule_out(self, play: Play, guess: Habit) -> Bool {
   )
 }
 
+// The play at `at` has been shown to be against the guess, in one of those two ways.
+pub spec fn Board.is_seen_against(self, evidence: [Play], at: Int, guess: Habit) -> Bool {
+  0 <= at < evidence.size
+    and (is_belied(evidence[at], evidence[at + 1..], guess)
+      or @is_replayed_against(evidence[at], guess))
+}
+
 // The evidence that the table has seen to be against `guess`.
 pub fn Board.plays_that_rule_out(self, seat: Size, guess: Habit) -> List<Play> {
+  claim every play: Play {
+    result.has(play) == any at, listed in @evidence(seat) {
+      listed == play and @is_seen_against(@evidence(seat), at, guess)
+    }
+  }
+
   evidence = @evidence(seat)
   var found = List<Play>()
   for at, play in evidence {
+    invariant every other: Play {
+      found.has(other) == any earlier in 0..at {
+        evidence[earlier] == other and @is_seen_against(evidence, earlier, guess)
+      }
+    }
+
     if later_plays_rule_out(play, evidence[at + 1..], guess) or @replays_rule_out(play, guess) {
       found.push(play)
     }

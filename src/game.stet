@@ -1,7 +1,7 @@
 // One game: the secrets behind the board, and the moves that change both.
-part proofs/replays
+part proofs/marks, proofs/replays
 
-import ./board { Accusation, Board, Play }
+import ./board { Accusation, Board, Play, fewest_kept, is_belied }
 import ./cards { Card, Pile }
 import ./habits { Habit }
 import ./meaning { allow_the_same, same_meaning }
@@ -27,6 +27,14 @@ type Player { hand: List<Card>, habit: Habit, record: List<Choice> = [] }
   claim every choice in @record {
     @habit.allows(choice.play.pile, choice.hand, choice.play.card)
   }
+
+  // The plays are in order. Each gives its hand's true size, and each hand comes from the last.
+  claim every at, choice in @record {
+    every earlier in 0..at { @record[earlier].play.turn < choice.play.turn }
+  }
+  claim every choice in @record { choice.play.hand_size == choice.hand.size }
+  claim every at in 1..@record.size { @record[at - 1].leads_to(@record[at].hand) }
+  claim if @record.last() is some(latest) { latest.leads_to(@hand) }
 
 // A turn on which a habit's condition held. It didn't bind if no card in the hand obeyed it.
 pub data Telltale { play: Play, was_bound: Bool }
@@ -61,6 +69,17 @@ pub type Game {
   // Turns are numbered in order, and no accusation is dated ahead.
   claim every at, play in @board.plays { play.turn == at + 1 }
   claim every made in @board.accusations { made.turn <= @board.turn() }
+
+  // The alibis on the board are past turns that their guess really would have forbidden.
+  claim every made in @board.accusations {
+    every turn in made.alibis { turn < @board.turn() }
+  }
+  claim every player in @players { player.bears_out(@board.accusations) }
+
+  // Only an accuser sheds, and they play before they can draw again.
+  claim every seat, player in @players {
+    player.has_shed_nothing() or (seat == @board.to_move and @board.has_accused_this_turn())
+  }
 
 // All that one player knows.
 pub data View { board: Board, seat: Size, hand: List<Card>, habit: Habit }
@@ -152,6 +171,7 @@ fn Game.check_turn(self, seat: Size) {
 // Draws `count` cards, or as many as the stock has left.
 fn Game.draw(edit self, seat: Size, count: Size) {
   require seat < @players.size
+  proved require @players[seat].has_shed_nothing()
 
   drawn = @stock.split_off(max(@stock.size - count, 0))
   @players[seat].hand.append(drawn)
@@ -311,6 +331,26 @@ pub spec fn Game.has_same_record(self, other: Game, seat: Size) -> Bool {
 pub fn Game.plays_against(self, asker: Size, seat: Size, guess: Habit) -> List<Play> {
   require seat < @players.size
 
+  // The guess really would have forbidden each of them, from the hand that it was chosen from.
+  claim every play in result {
+    any choice in @players[seat].record { choice.play == play and choice.defies(guess) }
+  }
+
+  // So nobody is talked out of the truth, however they word it.
+  claim if allow_the_same(guess, @players[seat].habit) { result.is_empty() }
+
+  // Each is listed, so the closing line of `suspect` never comes without a mark.
+  claim every play in result { @board.plays_that_set_off(seat, guess).has(play) }
+
+  // A player is told all of their own, and anybody else only what follows from the board.
+  claim result
+    == if asker == seat {
+      @players[seat].record.filter(choice => choice.defies(guess)).map(choice => choice.play)
+    } else {
+      @board.plays_that_rule_out(seat, guess)
+    }
+
+  proof what_is_seen_is_true(self, seat, guess)
   if asker != seat { return @board.plays_that_rule_out(seat, guess) }
   @players[seat].alibis(guess)
 }
@@ -319,6 +359,7 @@ pub fn Game.plays_against(self, asker: Size, seat: Size, guess: Habit) -> List<P
 // pile.
 fn Game.bury(edit self, seat: Size, count: Size) {
   require seat < @players.size
+  proved require seat == @board.to_move and @board.has_accused_this_turn()
 
   edit hand = @players[seat].hand
   @buried.append(hand.split_off(max(hand.size - count, 0)))

@@ -260,6 +260,19 @@ pub fn Room.run(edit self, client: ClientId, command: TableCommand, now: Monoton
     }
   }
 
+  // A suspicion costs nothing, and only its asker hears of it.
+  claim if command is :suspect(_, _) { identical(@game, old @game) }
+  claim if succeeds and command is :suspect(_, _) {
+    @mail.last() is some(reply) and reply.client == client and @mail == old @mail + [reply]
+  }
+
+  // Its marks are the ones for that asker, player and guess.
+  claim before narration.suspicion(seat: subject, guess: shown, marked: plays) {
+    command is :suspect(_, guess)
+      and shown == guess
+      and plays == old @running_game().plays_against(@seat_of(client), subject, guess)
+  }
+
   // An accusation, a suspicion or a history is about the player who was named.
   claim before Game.accuse(accused: subject) {
     command is :accuse(name, _) and (old @members)[subject].name == name

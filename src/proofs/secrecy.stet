@@ -104,7 +104,22 @@ pub fn Twins.suspect(edit self, client: ClientId, name: Name, guess: Habit, now:
   proved require @look_alike() and (client != @observer or @have_same_own_past(name))
   claim if succeeds { @look_alike() }
 
+  asker = @a.seat_of(client)
+  subject = @a.player_named(name)
+  prove @b.seat_of(client) == asker
+  prove @a.members[subject].name == name
+  in_a = @a.running_game().plays_against(asker, subject, guess)
+  in_b = @b.running_game().plays_against(asker, subject, guess)
+  prove if asker != subject { in_a == in_b }
+  prove if client == @observer { in_a == in_b }
   @run(client, :suspect(name, guess), now)
+  prove @have_same_board()
+  prove @have_same_own_secrets()
+  prove if client != @observer {
+    letters_to(@observer, @a.mail) == letters_to(@observer, @b.mail)
+  }
+
+  prove if client == @observer { @a.mail.last() == @b.mail.last() }
 }
 
 pub fn Twins.key(edit self, client: ClientId, now: MonotonicTime) {

@@ -93,10 +93,6 @@ fn later_plays_rule_out(play: Play, later: [Play], guess: Habit) -> Bool {
   var kept: Int = play.hand_size - 1  // the fewest cards that can be left from that hand
   for at, next in later {
     invariant kept == fewest_kept(play, later[..at], guess)
-    invariant every earlier in 0..at {
-      not play.yields_to(later[earlier].card, guess)
-        or fewest_kept(play, later[..earlier], guess) < later[earlier].hand_size
-    }
 
     kept = min(kept, next.hand_size)
     if not play.yields_to(next.card, guess) {
@@ -140,12 +136,6 @@ pub fn Board.plays_that_rule_out(self, seat: Size, guess: Habit) -> List<Play> {
   evidence = @evidence(seat)
   var found = List<Play>()
   for at, play in evidence {
-    invariant every other: Play {
-      found.has(other) == any earlier in 0..at {
-        evidence[earlier] == other and @is_seen_against(evidence, earlier, guess)
-      }
-    }
-
     if later_plays_rule_out(play, evidence[at + 1..], guess) or @replays_rule_out(play, guess) {
       found.push(play)
     }

@@ -40,7 +40,6 @@ proof fn old_cards_stay_in_front(player: Player, first: Size, last: Size, guess:
   if first < last {
     old_cards_stay_in_front(player, first, last - 1, guess)
     prove player.plays()[first + 1..last + 1][..last - first - 1] == player.plays()[first + 1..last]
-    prove player.record[last - 1].leads_to(player.record[last].hand)
   }
 }
 
@@ -56,9 +55,7 @@ proof fn a_belied_play_defied_the_guess(player: Player, first: Size, guess: Habi
       not play.yields_to(next.card, guess) or fewest_kept(play, later[..at], guess) < next.hand_size
     } by {
       old_cards_stay_in_front(player, first, first + at, guess)
-      prove later[..at] == player.plays()[first + 1..first + at + 1]
       prove player.record[first + at].leads_to(player.record[first + at + 1].hand)
-      prove player.record[first + at + 1].hand.has(next.card)
     }
   }
 }
@@ -82,26 +79,15 @@ proof fn what_is_seen_is_true(game: Game, seat: Size, guess: Habit) {
   }
 }
 
-proof fn alike_guesses_keep_alike(play: Play, later: [Play], a: Habit, b: Habit) {
-  require every card: Card { play.yields_to(card, a) == play.yields_to(card, b) }
-  claim fewest_kept(play, later, a) == fewest_kept(play, later, b)
-}
-
 proof fn alike_guesses_are_seen_alike(game: Game, evidence: [Play], at: Size, a: Habit, b: Habit) {
   require at < evidence.size and allow_the_same(a, b)
   claim game.board.is_seen_against(evidence, at, a) == game.board.is_seen_against(evidence, at, b)
 
   spec play = evidence[at]
   spec later = evidence[at + 1..]
-  prove every card: Card { play.yields_to(card, a) == play.yields_to(card, b) } by {
-    spec hand: List<Card> = [play.card, card]
-    prove a.allows(play.pile, hand, play.card) == b.allows(play.pile, hand, play.card)
-  }
 
   prove every count in 0..later.size {
     fewest_kept(play, later[..count], a) == fewest_kept(play, later[..count], b)
-  } by {
-    alike_guesses_keep_alike(play, later[..count], a, b)
   }
 }
 

@@ -1,5 +1,5 @@
 // Plays whole games against the built server, on real sockets: many full tables at once, with each
-// player making the longest accusation that fits in a line.
+// player making the longest accusation that fits in a line, and as long a suspicion on each turn.
 //
 // This starts in an empty folder, with the program's path in PROGRAM and a free port in PORT.
 import exec
@@ -17,17 +17,26 @@ fn long_accusation(rival: Int) -> Text {
   "accuse p{rival} after {"red 2 or ".repeat(28)}red play the lowest spade\n"
 }
 
-// Plays one game, and returns how many verdicts the table was given.
-fn play(port: net.Port, table_number: Int, seat: Int) -> Int {
+// Every turn sets this off, and most rule it out.
+fn long_suspicion(rival: Int) -> Text {
+  "suspect p{rival} always plays {"red 2 or ".repeat(29)}black\n"
+}
+
+data Tally { verdicts: Int = 0, marks: Int = 0 }
+
+// Plays one game, and counts the verdicts that the table was given and the marks that this seat
+// got.
+fn play(port: net.Port, table_number: Int, seat: Int) -> Tally {
   socket = net.connect("127.0.0.1", port)
   var connection = listener.wrap_outgoing(socket.id(), 30s)
   connection.send("join p{seat} t{table_number}\n")
-  var card = "", has_accused = false, verdicts = 0
+  var card = "", has_accused = false, tally = Tally {}
   loop {
     line = connection.read_line(1000).utf8_lossy()
     if line.starts_with("!") { panic("refused: {line}") }
-    if line.starts_with("* Game over.") { return verdicts }
-    if line.starts_with("  Wrong!") { verdicts += 1 }
+    if line.starts_with("* Game over.") { return tally }
+    if line.starts_with("  Wrong!") { tally.verdicts += 1 }
+    if line.contains(", which rules it out") { tally.marks += 1 }
     if line.starts_with("* p{seat} sits down.") and line.count(",") == seats - 1 {
       connection.send("start\n")
     }
@@ -35,6 +44,7 @@ fn play(port: net.Port, table_number: Int, seat: Int) -> Int {
     // Each of a prompt's lists of cards is a better choice than the one before.
     if line.cut_text(": ").1 is some(cards) { card = copy cards.cut(' ').0 }
     if line.starts_with("  To match ") or line.starts_with("  You can't match ") {
+      connection.send(long_suspicion((seat + 1) % seats))
       connection.send(if has_accused { "{card}\n" } else { long_accusation((seat + 1) % seats) })
       has_accused = true
     }
@@ -49,8 +59,9 @@ fn main() {
     else panic("the server didn't start")
   if Exec.stream(server, :output)?.next() is none { panic("the server didn't start") }
 
-  verdicts = tasks.map_index(table_count * seats, i => play(port, i / seats, i % seats))
-  if verdicts.any(count => count != seats) { panic("a player missed a verdict") }
+  tallies = tasks.map_index(table_count * seats, i => play(port, i / seats, i % seats))
+  if tallies.any(tally => tally.verdicts != seats) { panic("a player missed a verdict") }
+  if tallies.all(tally => tally.marks == 0) { panic("no turn was marked") }
 
   // On Windows, :term is a kill.
   stopped = exec.stop(server, :term, 10s)

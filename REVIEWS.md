@@ -72,3 +72,68 @@ README.md or NOTES.md names each of these, so I don't count them as bugs. I trie
   non-heart, so it was judged wrong for "after a black card". `play a 1S or 3S or 5S or 7S or 9S` is
   read as ranks and not as spades, so it was judged right for "play an odd card".
 - **`say rejoin KEY` shows the key to the table,** with no warning.
+
+## 2027-01-09, of commit 7f7f54b
+
+The code is the same as in the review above, so its bugs stand. I looked where it didn't.
+
+### What I tried
+
+These showed no bug against the built server:
+
+- The hour of silence, in real time, for 17 clients: unseated, seated, playing, watching, out of
+  time, sent away, and after a blank, refused or partial line. Each was kept or dropped as NOTES.md
+  says, to the minute. Six more talked for those 68 minutes, and memory stayed flat.
+- 8,000 tables of five bots, and 1,000 where a player made very long wrong accusations on each turn.
+  At another table, a bot's move took at most 3 seconds, and no 10-second turn was cut short.
+- A full server, which dropped no player to make room. A player who stopped reading. A restart on
+  the same port, and a port that's in use. Emoji and other scripts in `say`.
+
+I also called the reader of phrases directly. Of 1.5 million drawn phrases, none made it panic, and
+the shown words of all 605,848 that it accepted read back as the same guess. The examples in
+README.md's "Wording a guess" do as it says. About 150 wordings of my own found the first bug.
+
+### Bugs, worst first
+
+**1. More true guesses are judged wrong, and one that means something else is judged right.** The
+right answer to each is the verdict that its words call for, or a free request to reword it (rule 3
+in NOTES.md). Each "Wrong" cost ann 2 cards.
+
+| bob's habit | `accuse bob …` | What it did |
+|-|-|-|
+| after an odd card, play a red card | `after an odd card, and he has a red card, he must play a red card` | Read "after an odd red card". Wrong, though it's just SPEC.md's rule for when a habit binds. |
+| the same | `after you play an odd card, red` | Read "after any card, play an odd red card". Wrong. |
+| after an odd card, play the lowest card | `after a card, of the odd cards he has, play the lowest` | Right, and bob was unmasked, though the guess is "play the lowest odd card". |
+| after two red cards, play the lowest card | `after 2 are red play the lowest card` | Read "after a 2 red card". Wrong. With `two` for `2`, it's right. |
+| the same | `after 2 red cards, not 1, play the lowest card` | Read "after two red non-1s". Wrong. |
+| after a red card, play the lowest card | `after 1 red card, not 2, play the lowest card` | Read "after a red non-2". Wrong. |
+| the same | `after 1 red card or 2, play the lowest card` | Read "after a red card or a 2". Wrong. |
+| after a low card, play a red card | `after one to 5 play a red card` | Read "after a 5". Wrong. |
+
+README.md says that a number which could be a count or a rank is refused, as in `1 or 2 reds`, which
+covers rows 4 to 7. It also says that a range is refused, and a rank in words, which covers the last.
+
+**2. A client that has hung up can still count as connected 45 minutes later.**
+
+- Input: a stranger sends `join pest` and `lock`, and reads the replies. He then sends 30,000 blank
+  lines in one write, and closes his socket.
+- Right answer: his seat is held from about then, and after 15 minutes it's given up and `den`
+  closes (NOTES.md). That's what happened at another table, without the blank lines.
+- What it did: after 2, 16, 30 and 45 minutes, `tables` showed "At table den: pest. Waiting.
+  Locked.", with no "(cut off)", and `join ann` got "That table is locked." I stopped there.
+- The same fills the server, with no socket left open. Under `ulimit -n 256` it has 160 places. One
+  client connected 165 times in turn, in 0.2 seconds, and each time sent those lines and closed. ann
+  had just been cut off from a game. Her `rejoin` got "The server is full." after 12 seconds, and
+  after 3, 14 and 16 minutes, so she couldn't get back before her hold ran out. That was on the
+  loopback address. The server library limits an Internet address to half of the places.
+
+### For the owner to decide
+
+- **Talk can pass for the server's own line.** Runs of spaces in `say` are collapsed, but no-break
+  spaces aren't. I sent `say hi`, 71 of U+00A0, and `* bob leaves. A stand-in plays on, with the same
+  cards and habit.` An 80-column terminal showed "<pest> hi", and then the rest as a line of its own.
+  A forged line could as well ask a player to `say` their key.
+- **A full server keeps no place for a held seat,** so `rejoin` is turned away like any newcomer,
+  while the 15 minutes run.
+- **A typo can cost 2 cards.** `after a card higher than 5` is refused for free. With `that` for
+  `than`, it's read as "after a higher 5", and was judged wrong for "after a high card".

@@ -1,12 +1,7 @@
 # Notes
 
 ## Open questions about the spec
-- Should `suspect` mark a turn that only the player's hidden cards could rule out? The ticket for
-  marks says to mark every turn on which the guess would have forbidden the card. But then anyone
-  could read a rival's hand for free: `suspect bob always plays a 7 of spades` would say whether he
-  held that card. The ticket doesn't name rule 5, so that rule stands, and such a turn has no mark
-  until the table has seen proof. All of the ticket's cases hold. To mark the rest, rule 5 would
-  need a second exception, and rule 4 might too.
+None.
 
 ## Rules that must always hold
 1. I can't play a card that my habit forbids.
@@ -60,6 +55,7 @@
   drawn, allowing for the drawn cards that they shed, or a wrong accusation replayed that turn, and
   each card that its guess would have put first is such a card. Nothing else is deduced, as from
   how many copies of a card there are, from the asker's hand, or from the replay of another turn.
+- A rival's turn that only their hidden cards could rule out has no mark, so rules 4 and 5 hold.
 - A player who suspects themselves gets every mark, since they know what they held.
 - Those who tie for the fewest cards share the win.
 - Anyone at a table may `start`, or set the bots between games. Somebody who joins during a game

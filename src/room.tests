@@ -296,6 +296,43 @@ test "my red card is refused, and can be reworded on the same turn" {
   expect room.accuse_lion("after a red card they play an odd card") == :right
 }
 
+test "a guess that fits no form is refused in private, and can be reworded on the same turn" {
+  guess = each(
+    "after the cards are red play the lowest card",
+    "after he has a red card play an odd card",
+    "after an odd card, and he has a red card, he must play a red card",
+    "after you play an odd card, red",
+    "after a card, of the odd cards he has, play the lowest",
+    "after 2 are red play the lowest card",
+    "after 2 red cards, not 1, play the lowest card",
+    "after 1 red card, not 2, play the lowest card",
+    "after 1 red card or 2, play the lowest card",
+    "after a card over 5 - 10 play a red card",
+    "after a card above 5..10 play a red card",
+    "after one to 5 play a red card",
+    "after a card higher that 5 play a red card",
+    "after a non-heart-or-diamond play the lowest card",
+  )
+  habit = each(brief_habit, red_after_high)
+  var room = room_with_lion(habit)
+  expect room.enter(ann, "{each("accuse", "suspect")} lion {guess}").contains("This wording works")
+  expect room == room_with_lion(habit)
+  expect room.accuse_lion(habit) == :right
+}
+
+test "everyday wordings of a habit are judged right" {
+  (habit, guess) = each(
+    (brief_habit, "after two red ones play their lowest"),
+    (brief_habit, "after two cards that are red play the lowest card they have"),
+    (brief_habit, "after 2 reds he must play the lowest of his cards"),
+    (red_after_high, "After a high one, they play a red card."),
+    (red_after_high, "after a card that is 6 or higher play one of their red cards"),
+    (red_after_high, "after 6 or 7 or 8 or 9 or 10 play hearts or diamonds"),
+    (red_after_high, "plays a heart or a diamond after a card above 5"),
+  )
+  expect outcome_of(habit, guess) == :right
+}
+
 test "a high card with only one reading is still read" {
   (words, shown) = each(
     ("after a red card play a high card", "after a red card, play a high card"),

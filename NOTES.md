@@ -26,6 +26,7 @@ None.
 13. A turn that `suspect` marks really does rule my guess out, so a player's true habit never gets a
     mark.
 14. `suspect` costs me nothing, and nobody else hears of it.
+15. A guess outside the forms that README.md lists is refused, and costs me nothing.
 
 ## Other rules
 - Players know their own habit.
@@ -34,8 +35,8 @@ None.
 - A wrong accusation replays the turns that the guessed habit would have forbidden. If there are
   none, it replays the turns that made the guess look right.
 - A right accusation's replay shows which plays were forced.
-- A guess that can't be read, that names no possible card, or that would never rule out a card is
-  refused, and costs neither cards nor the turn's accusation.
+- A guess that would never rule out a card is refused, and costs neither cards nor the turn's
+  accusation.
 - A guess whose shown words won't fit on a line is still accepted.
 - A word may be repeated after "two", as in `two cards, red and red`, since the count is clear. Of
   one card, two words for the same thing count as a repeat, as in `high and big`.

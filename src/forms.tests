@@ -182,3 +182,23 @@ test "README.md's examples fit its forms, and are accepted" {
   guess = each(listed_lines().filter(is_example))
   expect fits_a_form(guess) and is_accepted(guess)
 }
+
+test "each limit's example in README.md is read" {
+  words = each(
+    "a red 6 or higher",
+    "a higher card or a 6",
+    "two hearts or diamonds",
+    "a red or black card",
+    "a red 7 or a black 7",
+    "a 7 of spades",
+    "two 6s or a higher card",
+    "2 red cards",
+    "2 of hearts",
+    "2s",
+    "rank 2",
+    "2 or lower",
+    "2 or 4",
+    "two cards, red and red",
+  )
+  expect readme.contains(words) and is_accepted("after {words} play 1 odd card")
+}

@@ -56,7 +56,7 @@ fn rules_page() -> Text {
     Once on each turn, before you play, you may accuse a rival of a habit.
       Right: you shed {accuser_reward} cards. They draw {unmasked_draw}, and get a new habit.
       Wrong: you draw {wrong_guess_draw}.
-    Any words will do, if they mean exactly the habit. Either way, everyone sees a
+    You're right if your words mean exactly the habit. Either way, everyone sees a
     replay of the telltale turns. Hands are secret, with one exception: the replay
     of a wrong accusation can give away something the accused held on those turns.
 
@@ -88,7 +88,8 @@ const wording = """
     Don't put "or" after "not". Say "not a club and not a spade".
     Say each side of an "or" in full, as in "a red 7 or a black 7".
     Don't repeat a word. For "red, red", say "two red cards".
-  If your words could be read two ways, you're asked to reword them, for free.
+  A guess is judged only if every word and mark fits a form like these. If not,
+  you're asked to reword it, for free. README.md lists all the forms.
   These are one habit:
     after a high card play a red card
     plays a heart or a diamond after a card above 5

@@ -14,7 +14,7 @@ test "different words for one habit mean the same" {
     ("after a 9 or a 10 play higher", "after a 9 play a 10"),
     // Among cards of one rank, each is the lowest.
     ("after red play a 7", "after red play the lowest 7"),
-    ("after a lower card play odd", "after a not higher card of a different rank play odd"),
+    ("after a lower card play odd", "after a non-higher card of a different rank play odd"),
   )
   expect means_the_same(a, b) and means_the_same(b, a)
 }
@@ -26,8 +26,8 @@ test "a habit that is broader, narrower or only alike means something else" {
     ("after red play lowest", "after red play low"),
     ("after red play lowest", "after red play the lowest below 9"),
     ("after red play lowest", "after red play highest"),
-    ("after red play even", "after red or a 10 of spades play even"),
-    ("after red play even", "after red play even or a 1 of clubs"),
+    ("after red play even", "after a red card or a 10 of spades play even"),
+    ("after red play even", "after red play an even card or a 1 of clubs"),
   )
   expect not means_the_same(a, b) and not means_the_same(b, a)
 }

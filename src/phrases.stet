@@ -1,167 +1,119 @@
 // Reads a habit from a player's words, and puts one into words.
 //
-//     habit     = condition "play" ["lowest" | "highest"] kind
-//     condition = "always" | "after" trigger {"or" trigger}
-//     trigger   = ["two"] kind
-//     kind      = {["not"] feature} {"or" {["not"] feature}}
-//
-// `clarify` first puts counts in digits and spans of ranks into these words. A word that isn't
-// known is refused, since skipping it could change what the player meant. So is a wording that can
-// be read two ways.
-part ambiguity, sides
+// README.md lists the forms of a guess, and the names in capitals here are theirs. No word or mark
+// is ever skipped, since that could change what the player meant. So a guess is read only if a form
+// takes all of it, and it keeps to the limits that sides.stet checks.
+part descriptions, sides
 
-import ./cards { Card, Rank, Suit, pack }
+import ./cards { Rank, Suit, pack }
 import ./habits { Action, Feature, Habit, Kind, Pick, Term, Trigger }
 import ./refusal { Refusal, refusal }
 
 const any_card = Kind { alternatives: [[]] }
 
-// Words that only make a phrase read well.
-const fillers: List<Text> = [
-  "a", "an", "any", "the", "card", "cards", "one", "ones", "of", "that", "is", "are", "and",
-  "has", "have", "to", "must", "he", "she", "they", "you", "his", "her", "their", "your", "my", ",",
-]
+const subjects: List<Text> = ["he", "she", "they", "you"]
+const verbs: List<Text> = ["play", "plays", "must play", "has to play", "have to play"]
+const holdings: List<Text> = ["he has", "she has", "they have", "you have"]
+const definites: List<Text> = ["the", "his", "her", "their", "your", "my"]
 
-table simple_feature(word: Str) -> Feature? {
-  "red"                => :red
-  "black"              => :black
-  "even"               => :even
-  "odd"                => :odd
-  "high" or "big"      => :high
-  "low" or "small"     => :low
-  "higher" or "bigger" => :higher
-  "lower" or "smaller" => :lower
-  else                 => none
+// The words of a guess, and how many have been read. A comma or a full stop counts as a word.
+type Reader { words: List<Text>, at: Size = 0 }
+
+fn Reader.new(phrase: Str) -> Reader {
+  spaced = phrase.lower_ascii().replace(",", " , ").replace(".", " . ")
+  Reader { words: spaced.words().map(word => copy word) }
 }
 
-// What the word after "same" or "different" compares.
-table likeness(word: Str) -> Feature? {
-  "suit"              => :same_suit
-  "color" or "colour" => :same_color
-  "rank" or "number"  => :same_rank
-  else                => none
-}
+fn Reader.rest(self) -> [Text] { @words[@at..] }
 
-fn parse_rank(word: Str) -> Rank? { Rank.of(try word.parse_digits(10)) }
-
-fn parse_feature(word: Str) -> Feature? {
-  singular = word.strip_suffix("s") else word
-  if Suit.all.first_where(suit => suit.noun == singular) is some(suit) { return :suit(suit) }
-  if parse_rank(singular) is some(rank) { return :rank(rank) }
-  simple_feature(singular)
-}
-
-// Reads a feature of two words, such as "above 7" or "same suit".
-fn parse_compound(first: Str, second: Str) -> Term? {
-  match first {
-    "above" | "over" => Term { feature: :above(try parse_rank(second)) }
-    "below" | "under" => Term { feature: :below(try parse_rank(second)) }
-    "rank" => Term { feature: :rank(try parse_rank(second)) }
-    "same" => Term { feature: try likeness(second) }
-    "different" | "another" => Term { feature: try likeness(second), is_negated: true }
-    else => none
-  }
-}
-
-fn without_fillers(words: [Text]) -> List<Text> { words.filter(word => not fillers.has(word)) }
-
-// Whether the test is true of some card, compared with some other.
-fn any_cards(test: fn(Card, Card) -> Bool) -> Bool {
-  pack.any(card => pack.any(other => test(card, other)))
-}
-
-fn is_possible(terms: [Term]) -> Bool {
-  kind = Kind { alternatives: [terms] }
-  any_cards((card, other) => kind.matches(card, other))
-}
-
-fn parse_terms(phrase: [Text]) -> List<Term> {
-  words = without_fillers(phrase)
-  var terms = List<Term>(), is_negated = false, at = 0
-  while at < words.size {
-    word = words[at]
-    at += 1
-    if word is "not" | "non" {
-      is_negated = not is_negated
-      continue
+// Reads one of the phrases, if it comes next.
+fn Reader.accept(edit self, phrases: [Text]) -> ignorable Bool {
+  for phrase in phrases {
+    size = phrase.count(" ") + 1
+    if @rest().first_items(size).join(" ") == phrase {
+      @at += size
+      return true
     }
+  }
 
-    if at < words.size and parse_compound(word, words[at]) is some(term) {
-      terms.push(Term { ..term, is_negated: term.is_negated != is_negated })
-      at += 1
+  false
+}
+
+fn Reader.insist_on(edit self, phrases: [Text]) {
+  if not @accept(phrases) { fail @misfit() }
+}
+
+// No form takes the next word.
+fn Reader.misfit(self) -> Refusal {
+  problem = match @rest() {
+    [] => "That guess isn't finished."
+    [word, ..] => "I can't place the word \"{word}\" there."
+  }
+
+  ask_to_reword(problem, "after two red cards, play the lowest card")
+}
+
+fn ask_to_reword(problem: Str, example: Str) -> Refusal {
+  refusal("{problem} This wording works: \"{example}\"")
+}
+
+// GUESS
+pub fn parse_habit(phrase: Str) -> Habit {
+  var reader = Reader(phrase)
+  habit = if reader.accept(["after"]) {
+    condition = reader.read_condition()
+    reader.accept([","])
+    reader.accept(subjects)
+    reader.insist_on(verbs)
+    Habit { condition, action: reader.read_action() }
+  } else {
+    reader.accept(subjects)
+    is_always = reader.accept(["always"])
+    reader.insist_on(verbs)
+    action = reader.read_action()
+    if reader.accept(["after", ", after"]) {
+      Habit { condition: reader.read_condition(), action }
+    } else if is_always {
+      Habit { condition: [Trigger { kind: any_card }], action }
     } else {
-      feature = parse_feature(word) else fail refusal("I can't place the word \"{word}\" there.")
-      terms.push(Term { feature, is_negated })
+      fail reader.misfit()
     }
-
-    is_negated = false
   }
 
-  if is_negated { fail refusal("Say what the card is not.") }
-
-  // "A one" and "a red and an even" may well mean a 1, and two cards.
-  if terms.is_empty() and phrase.any(word => word is "one" | "ones") {
-    fail refusal("Write a rank in digits, or say \"card\" for any card.")
-  }
-
-  if looks_like_span(phrase) { fail ask_to_reword(:span_or_pile) }
-  if [" and a ", " and an "].any(link => phrase.join(" ").contains(link)) {
-    fail refusal("Describe one card, as in \"a red even card\", or say \"two red cards\".")
-  }
-
-  if names_another_card(phrase) { fail ask_to_reword(:one_card_or_two) }
-
-  // This is nearly always "and" where "or" was meant, and shouldn't cost the player a penalty.
-  if not is_possible(terms) {
-    fail refusal("No card is all of \"{words.join(" ")}\". Did you mean \"or\"?")
-  }
-
-  if looks_like_range(phrase) { fail ask_to_reword(:range_of_ranks) }
-  terms
+  reader.accept(["."])
+  if not reader.rest().is_empty() { fail reader.misfit() }
+  habit
 }
 
-fn split_at_or(words: [Text]) -> List<List<Text>> {
-  var parts: List<List<Text>> = [[]]
-  for word in words {
-    if word == "or" { parts.push([]) } else { parts[parts.size - 1].push(word) }
-  }
-
-  if parts.size > 1 and parts.any(part => part.is_empty()) {
-    fail refusal("\"or\" needs something on each side.")
-  }
-
-  parts
+// CONDITION
+fn Reader.read_condition(edit self) -> List<Trigger> {
+  var sides: List<Side> = [@read_seen()]
+  while @accept(["or"]) { sides.push(@read_seen()) }
+  condition_of(sides)
 }
 
-// "Two" covers each alternative up to the next that has a count of its own, so "two hearts or
-// spades" is one trigger, and "two hearts or a spade" is two.
-fn parse_condition(words: [Text]) -> List<Trigger> {
-  if words.any(word => is_possessive(word)) { fail ask_to_reword(:whose_card) }
-  var triggers = List<Trigger>(), sides = List<Side>()  // The sides are the last trigger's.
-  for part in split_at_or(clarify(words, max_count: 2)) {
-    if part is [] | ["two"] { fail refusal("Say what the habit comes after.") }
-    needs_both = part[0] == "two"
-    side = read_side(if needs_both { part[1..] } else { part })
-    follows_two = triggers is [.., last] and last.needs_both
-    if follows_two and not needs_both { check_reach_of_two(sides, side) }
-    if triggers.is_empty() or needs_both or (follows_two and starts_with_article(part)) {
-      triggers.push(Trigger { kind: Kind { alternatives: [] }, needs_both })
-      sides.clear()
-    }
-
-    edit trigger = triggers[triggers.size - 1]
-    if trigger.needs_both and side.terms.any(term => term.feature is :higher | :lower) {
-      fail ask_to_reword(:two_compared)
-    }
-
-    if trigger.needs_both and singles_out_one(side.words) { fail ask_to_reword(:one_or_both) }
-    if not trigger.needs_both { check_one_card(side.terms) }
-    if sides is [.., previous] { check_or(previous, side, is_bare: trigger.needs_both) }
-    trigger.kind.alternatives.push(side.terms)
-    sides.push(side)
+// SEEN
+fn Reader.read_seen(edit self) -> Side {
+  if @accept_count("two", "2") {
+    if @rest() is ["of", "the", "same", ..] { return @read_detail(Side { opener: :two }) }
+    var side = @read_card(:two)
+    @read_repeat(edit side)
+    return side
   }
 
-  triggers
+  if @accept(["the"]) { @read_card(:definite) } else { @read_indefinite() }
+}
+
+// ACTION
+fn Reader.read_action(edit self) -> Action {
+  pick = @read_pick()
+  var sides: List<Side> = [if pick is :whichever { @read_played() } else { @read_picked() }]
+  while @accept(["or"]) {
+    sides.push(if pick is :whichever { @read_played() } else { @read_card(:nothing) })
+  }
+
+  @accept(holdings)
+  action_of(sides, pick)
 }
 
 table pick_of(word: Str) -> Pick? {
@@ -170,67 +122,54 @@ table pick_of(word: Str) -> Pick? {
   else                   => none
 }
 
-fn parse_action(phrase: [Text]) -> Action {
-  words = clarify(phrase, max_count: 1)
-  if words.is_empty() { fail refusal("Say what the habit makes them play.") }
-  var rest = copy words, pick = Pick.whichever
-  if words.find_where(word => not fillers.has(word)) is some(at)
-      and pick_of(words[at]) is some(picked) {
-    pick = picked
-    rest = copy words[at + 1..]
+// [[one of] THE] PICK, if that comes next.
+fn Reader.read_pick(edit self) -> Pick {
+  start = @at
+  @accept_definite()
+  if @rest() is [word, ..] and pick_of(word) is some(pick) {
+    @at += 1
+    return pick
   }
 
-  is_picked = pick is not :whichever
-  if not is_picked and looks_like_pick(words) { fail ask_to_reword(:high_or_highest) }
-  sides = split_at_or(rest).map(part => read_side(part))
-  if is_picked { check_reach_of_pick(sides) }
-  for at, side in sides {
-    check_one_card(side.terms)
-    if at > 0 { check_or(sides[at - 1], side, is_bare: is_picked) }
-  }
-
-  Action { kind: Kind { alternatives: sides.map(side => side.terms) }, pick }
+  @at = start
+  :whichever
 }
 
-fn is_joint(word: Str) -> Bool { word is "or" | "and" | "after" | "play" | "plays" }
-
-// A comma inside a description is kept as a word, since "2, 4s" isn't two 4s. Nor is "2-4s".
-fn words_of(phrase: Str) -> List<Text> {
-  var plain = phrase.lower_ascii(), words = List<Text>()
-  for digit in 0..=9 { plain = plain.replace("{digit}-", "{digit},") }
-  for mark in [".", "-"] { plain = plain.replace(mark, " ") }
-  for piece in plain.split(',') {
-    next = piece.words().map(word => copy word)
-    if words is [.., last] and next is [first, ..] and not is_joint(last) and not is_joint(first) {
-      words.push(",")
-    }
-
-    words.append(next)
+// The first side after a PICK.
+fn Reader.read_picked(edit self) -> Side {
+  if @accept(["of"]) {
+    @accept(definites)
+  } else if not starts_card(@rest()) {
+    return Side { opener: :nothing }
   }
 
-  words
+  @read_card(:nothing)
 }
 
-pub fn parse_habit(phrase: Str) -> Habit {
-  shape = "A habit reads like: after two red cards, play the lowest card."
-  words = words_of(phrase)
-  verb = words.find_where(word => word is "play" | "plays") else fail refusal(shape)
-  opening = words.find_where(word => not fillers.has(word)) else panic("the verb isn't a filler")
+// PLAYED
+fn Reader.read_played(edit self) -> Side {
+  if @accept_definite() { @read_card(:definite) } else { @read_indefinite() }
+}
 
-  // The condition comes first, or else after the action.
-  if words[opening] == "after" {
-    condition = parse_condition(words[opening + 1..verb])
-    return Habit { condition, action: parse_action(words[verb + 1..]) }
-  }
+// [A] CARD | NOTS
+fn Reader.read_indefinite(edit self) -> Side {
+  if @rest() is ["not", ..] { return Side { opener: :negation, terms: @read_nots() } }
+  if @accept(["a", "an"]) { return @read_card(:article) }
+  @read_card(if @accept(["any"]) or @accept_count("one", "1") { :one } else { :nothing })
+}
 
-  if without_fillers(words[..verb]).any(word => word != "always") { fail refusal(shape) }
-  rest = words[verb + 1..]
-  if rest.find_where(word => word == "after") is some(at) {
-    return Habit { condition: parse_condition(rest[at + 1..]), action: parse_action(rest[..at]) }
-  }
+// [one of] THE
+fn Reader.accept_definite(edit self) -> ignorable Bool {
+  @accept(definites) or @accept(definites.map(word => "one of {word}"))
+}
 
-  if opening == verb { fail refusal(shape) }
-  Habit { condition: [Trigger { kind: any_card }], action: parse_action(rest) }
+// A digit is a count in "2 reds", but not in "2 of hearts", "2 or 4" or "2 5 or lower".
+fn Reader.accept_count(edit self, word: Str, digit: Str) -> Bool {
+  if @accept([word]) { return true }
+  @rest() is [_, next, ..]
+    and word_at(@rest()[1..]) is not none
+    and parse_rank(next) is none
+    and @accept([digit])
 }
 
 fn describe_feature(feature: Feature) -> Text {

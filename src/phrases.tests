@@ -13,19 +13,16 @@ test "a phrase is read as its player meant it" {
     ("After a Heart, must play an odd card.", "after a heart, play an odd card"),
     ("always plays the biggest spade", "after any card, play the highest spade"),
     ("after 8s play not red", "after an 8, play a non-red card"),
-    ("after red and even play over 7", "after a red even card, play an above-7 card"),
+    ("after red even play over 7", "after a red even card, play an above-7 card"),
     (
       "after two cards of the same colour play a different suit",
       "after two same-color cards, play a non-same-suit card",
     ),
     ("after two hearts or spades play low", "after two hearts or spades, play a low card"),
     ("after two hearts or a spade play low", "after two hearts or a spade, play a low card"),
-    (
-      "after 2 hearts or 1 spade play 1 lowest",
-      "after two hearts or a spade, play the lowest card",
-    ),
+    ("after 2 hearts or 1 spade play lowest", "after two hearts or a spade, play the lowest card"),
     ("after a red 6 or higher play 5 and lower", "after a red above-5 card, play a below-6 card"),
-    ("after a red one above 5 play odd", "after a red above-5 card, play an odd card"),
+    ("after a red card above 5 play odd", "after a red above-5 card, play an odd card"),
     ("after 2s play the lowest 2 of hearts", "after a 2, play the lowest rank-2 heart"),
   )
   expect reading(phrase) == expected
@@ -33,38 +30,40 @@ test "a phrase is read as its player meant it" {
 
 test "a phrase that could be misread is refused, with the reason" {
   (phrase, expected) = each(
-    ("", "A habit reads like"),
-    ("after red", "A habit reads like"),
-    ("play red", "A habit reads like"),
-    ("never play red", "A habit reads like"),
-    ("after play red", "Say what the habit comes after"),
-    ("after two play red", "Say what the habit comes after"),
-    ("after a one play red", "Write a rank in digits"),
-    ("after two of hearts play red", "Write a rank in digits"),
-    ("after a red and an even play red", "Describe one card"),
+    ("", "That guess isn't finished"),
+    ("after red", "That guess isn't finished"),
+    ("play red", "That guess isn't finished"),
+    ("never play red", "I can't place the word \"never\""),
+    ("after play red", "I can't place the word \"play\""),
+    ("after two play red", "I can't place the word \"play\""),
+    ("after a one play red", "I can't place the word \"one\""),
+    ("after two of hearts play red", "I can't place the word \"of\""),
+    ("after a red and an even play red", "I can't place the word \"and\""),
     ("after a red then an even play red", "I can't place the word \"then\""),
-    ("after red play", "Say what the habit makes them play"),
+    ("after red play", "That guess isn't finished"),
     ("after red never play red", "I can't place the word \"never\""),
     ("after three reds play red", "I can't place the word \"three\""),
     ("after an 11 play red", "I can't place the word \"11\""),
     ("after red play red lowest", "I can't place the word \"lowest\""),
-    ("after red or play red", "\"or\" needs something"),
-    ("after red play not", "Say what the card is not"),
-    ("after hearts and diamonds play red", "No card is all of \"hearts diamonds\""),
+    ("after a red card play the lowest one", "I can't place the word \"one\""),
+    ("after red or play red", "I can't place the word \"play\""),
+    ("after red play not", "That guess isn't finished"),
+    ("after hearts and diamonds play red", "I can't place the word \"and\""),
+    ("after a red spade play red", "No card is all of"),
     ("after two higher cards play red", "Only two cards show"),
     ("after a high card that is big play odd", "That could be one card or two"),
-    ("after 3 red cards play odd", "A count is 1, or 2 in a condition"),
+    ("after 3 red cards play odd", "That number could be a count or a rank"),
     ("after 2 cards of the same color play odd", "That number could be a count or a rank"),
     ("after 1 or 2 red cards play odd", "That number could be a count or a rank"),
-    ("after 1 red and 1 odd card play odd", "That number could be a count or a rank"),
+    ("after 1 red and 1 odd card play odd", "I can't place the word \"and\""),
   )
   expect reading(phrase).starts_with(expected)
 }
 
 test "a refusal's example is a wording that works" {
-  doubt = each(Doubt.all)
-  expect ask_to_reword(doubt).reason.contains(example_for(doubt))
-  expect not never_restricts(parse_habit(example_for(doubt)))
+  limit = each(Limit.all)
+  expect past_limit(limit).reason.contains(example_for(limit))
+  expect not never_restricts(parse_habit(example_for(limit)))
 }
 
 const vocabulary: List<Text> = [
@@ -185,6 +184,12 @@ fn fits_some_card(terms: [Term]) -> Bool {
   pack.any(card => pack.any(other => Kind { alternatives: [terms] }.matches(card, other)))
 }
 
+// As "a 7 above 5" has, which is refused.
+fn has_rank_and_number(terms: [Term]) -> Bool {
+  terms.any(term => term.feature is :rank(_) and not term.is_negated)
+    and terms.count(term => term.feature is :rank(_) | :above(_) | :below(_)) > 1
+}
+
 // A word that's true of some cards, whatever is on the pile.
 type Quality = Term where fits_some_card([it]) and it.feature is not :higher | :lower
 
@@ -192,11 +197,12 @@ const spade = Term { feature: :suit(:spades) }
 
 test "a number that opens a description counts its cards" (quality: Quality) {
   cards = "{describe_terms([quality])}s"
-  expect is_read_as("after 1 {cards} play lowest", after([[quality]]))
+  expect is_read_as("after 1 {cards.replace("cards", "card")} play lowest", after([[quality]]))
+  expect is_never_misread("after 1 {cards} play lowest", after([[quality]]))
   expect is_read_as("plays lowest after 2 {cards}", after([[quality]], needs_both: true))
   expect is_read_as("always plays a spade or 1 {cards}", playing([[spade], [quality]]))
   expect is_read_as(
-    "after a spade, or 2 {cards}, play lowest",
+    "after a spade or 2 {cards}, play lowest",
     parse_habit("after a spade or two {cards} play lowest"),
   )
 
@@ -251,12 +257,27 @@ test "a rank is never taken for a count" (rank: Rank, other: Rank, suit: Suit) {
     ("{rank} of {suit.noun}s", [[ranked, suited]]),
     ("the {rank} of {suit.noun}s", [[ranked, suited]]),
     ("{rank} or {other}", [[ranked], [Term { feature: :rank(other) }]]),
-    ("odd or {rank} of {suit.noun}s", [[Term { feature: :odd }], [ranked, suited]]),
+    ("an odd card or a {rank} of {suit.noun}s", [[Term { feature: :odd }], [ranked, suited]]),
   ]
   for (words, meant) in cases {
     expect is_read_as("after {words} play lowest", after(meant))
-    expect is_read_as("after two {words} play lowest", after(meant, needs_both: true))
     expect is_read_as("always plays {words}", playing(meant))
+    expect is_never_misread("after two {words} play lowest", after(meant, needs_both: true))
+    expect is_never_misread("always plays the lowest {words}", playing(meant, :lowest))
+  }
+
+  // No article comes after "two" or "lowest".
+  bare_cases: List<(Text, List<List<Term>>)> = [
+    ("{rank}", [[ranked]]),
+    ("{rank}s", [[ranked]]),
+    ("rank {rank} {suit.noun}s", [[ranked, suited]]),
+    ("{describe_term(colored)} {rank}s", [[colored, ranked]]),
+    ("{rank}s that are {describe_term(colored)}", [[ranked, colored]]),
+    ("{rank} of {suit.noun}s", [[ranked, suited]]),
+    ("{rank}s or {other}s", [[ranked], [Term { feature: :rank(other) }]]),
+  ]
+  for (words, meant) in bare_cases {
+    expect is_read_as("after two {words} play lowest", after(meant, needs_both: true))
     expect is_read_as("always plays the lowest {words}", playing(meant, :lowest))
   }
 
@@ -285,7 +306,10 @@ test "a rank in words is never taken for a count" (suit: Suit) {
 
   suited: List<List<Term>> = [[Term { feature: :suit(suit) }]]
   expect is_read_as("always plays one of their {suit.noun}s", playing(suited))
-  expect is_read_as("after two of the {suit.noun}s play lowest", after(suited, needs_both: true))
+  expect is_never_misread(
+    "after two of the {suit.noun}s play lowest",
+    after(suited, needs_both: true),
+  )
 }
 
 table Direction | is_up: Bool {
@@ -315,16 +339,24 @@ test "a rank and a direction are that rank and all beyond it" (from: Rank, way: 
   cases: List<(Text, List<List<Term>>)> = [
     ("{from} or {way.name}", span),
     ("a {from} and {way.name}", span),
-    ("{from}s, or {way.name}", span),
-    ("a {from}-or-{way.name} card", span),
+    ("{from}s or {way.name}", span),
+    ("a card {from} or {way.name}", span),
     ("a {from} or a {way.name} card", span),
     ("a red {from} or {way.name}", red_span),
     ("a {from} or {way.name} red card", red_span),
-    ("a {from} or a {way.name} card or a spade", span + [[spade]]),
   ]
   for (words, meant) in cases {
     expect is_read_as("after {words} play lowest", after(meant))
     expect is_read_as("always plays {words}", playing(meant))
+  }
+
+  // A span of all ten ranks describes nothing, so it can't be a side of an "or".
+  either = "a {from} or a {way.name} card or a spade"
+  if span.size == 10 {
+    expect is_refused("after {either} play lowest") and is_refused("always plays {either}")
+  } else {
+    expect is_read_as("after {either} play lowest", after(span + [[spade]]))
+    expect is_read_as("always plays {either}", playing(span + [[spade]]))
   }
 
   expect is_read_as("after 2 {from}s or {way.name} play lowest", after(span, needs_both: true))
@@ -335,6 +367,8 @@ test "a direction after a rank is never taken to mean the pile" (from: Rank, way
   span = ranks_where(rank => way.reaches(from, rank))
   outside = ranks_where(rank => not way.reaches(from, rank))
   cases: List<(Text, List<List<Term>>)> = [
+    ("{from}s, or {way.name}", span),
+    ("a {from}-or-{way.name} card", span),
     ("a {from} card or {way.name}", span),
     ("a {from} or any {way.name} card", span),
     ("a {from} or a card that is {way.name}", span),
@@ -353,14 +387,18 @@ test "a direction after a rank is never taken to mean the pile" (from: Rank, way
   }
 }
 
-// Whatever the reader may skip, and nothing at all.
-fn any_filler() -> Text { each(fillers + [""]) }
+// Words that only make a phrase read well, and nothing at all.
+const fillers: List<Text> = [
+  "a", "an", "any", "the", "card", "cards", "one", "ones", "of", "that", "is", "are", "and",
+  "has", "have", "to", "must", "he", "she", "they", "you", "his", "her", "their", "your", "my", ",",
+  "",
+]
 
 test "whatever joins the ends of a span, it's never read as one of them" {
   (way, from, bound, end) =
     each((Direction.higher, 6, "above 5", 10), (Direction.smaller, 4, "under 5", 1))
   span = ranks_where(rank => way.reaches(from, rank))
-  filler = any_filler()
+  filler = each(fillers)
   var cases: List<Text> = [
     "{bound}-{end}",
     "{bound} to {filler} {end}",
@@ -383,8 +421,8 @@ test "a rank can still be narrowed, or compared with the pile" {
   (words, shown) = each(
     ("a 6 that is higher", "a 6 higher card"),
     ("a higher 6", "a higher 6"),
-    ("a red and higher 6", "a red higher 6"),
-    ("a card above 2, below 9", "an above-2 below-9 card"),
+    ("a red higher 6", "a red higher 6"),
+    ("a card above 2 and below 9", "an above-2 below-9 card"),
     ("a red 6 he has to", "a red 6"),
   )
   expect reading("after {words} play odd") == "after {shown}, play an odd card"
@@ -400,7 +438,11 @@ test "a number before a span is never taken to narrow it" (from: Rank, way: Dire
   // The end of another span isn't such a number.
   overlap = ranks_where(rank => rank <= 9 and way.reaches(from, rank))
   if overlap.is_empty() or from == 9 { return }
-  expect is_read_as("after 9 or lower and {cards} play lowest", after(overlap))
+  expect is_never_misread("after 9 or lower and {cards} play lowest", after(overlap))
+  expect is_read_as(
+    "after a 9 or lower card that is {from} or {way.name} play lowest",
+    after(overlap),
+  )
 }
 
 test "elsewhere a direction compares with the pile" (rank: Rank, way: Direction) {
@@ -413,8 +455,6 @@ test "elsewhere a direction compares with the pile" (rank: Rank, way: Direction)
   either.condition.append(after([[compared]]).condition)
   expect is_read_as("after two {rank}s or a {way.name} card play lowest", either)
 }
-
-fn opposite(term: Term) -> Term { Term { ..term, is_negated: not term.is_negated } }
 
 test "a not is refused if it could cover more than one word" (a: Feature, b: Feature) {
   first = describe_feature(a)
@@ -440,21 +480,25 @@ test "a not that can only cover one word is read" (first: Quality, second: Quali
   cases: List<(Text, List<List<Term>>)> = [
     ("not a {x} and not a {y}", [[opposite(first), opposite(second)]]),
     ("a {x} card that is not {y}", [[first, opposite(second)]]),
-    ("a card that is not {x} and is a {y}", [[opposite(first), second]]),
-    ("a not {x} {y} card", [[opposite(first), second]]),
+    ("a non-{x} card that is a {y}", [[opposite(first), second]]),
     ("non-{x} {y}", [[opposite(first), second]]),
-    ("non-{x} or {y}", [[opposite(first)], [second]]),
-    ("{x} or not {y}", [[first], [opposite(second)]]),
+    ("a non-{x} or a {y}", [[opposite(first)], [second]]),
+    ("a {x} or not {y}", [[first], [opposite(second)]]),
   ]
+  for words in ["a card that is not {x} and is a {y}", "a not {x} {y} card"] {
+    expect is_never_misread("after {words} play lowest", after([[opposite(first), second]]))
+    expect is_never_misread("always plays {words}", playing([[opposite(first), second]]))
+  }
+
   for (words, meant) in cases {
-    if not meant.all(terms => fits_some_card(terms)) { continue }
+    if not meant.all(terms => fits_some_card(terms) and not has_rank_and_number(terms)) { continue }
     expect is_read_as("after {words} play lowest", after(meant))
     expect is_read_as("always plays {words}", playing(meant))
   }
 
   // The "or" is in the other half of the habit.
   expect not is_refused("after not red play {x} or {y}")
-  expect not is_refused("plays not red after {x} or {y}")
+  expect not is_refused("plays not red after a {x} or a {y}")
 }
 
 test "two cards that are named in a row are never read as one" (first: Quality, second: Quality) {
@@ -506,12 +550,12 @@ test "what's said of one of two cards is never read of both" (quality: Quality) 
 
 test "an article that brings in no other card is read" {
   (words, shown) = each(
-    ("a red card and the same color", "a red same-color card"),
-    ("a red card, one that is even", "a red even card"),
+    ("a red card of the same color", "a red same-color card"),
+    ("a red card that is a 7", "a red 7"),
     ("two cards that have the same suit", "two same-suit cards"),
     ("two cards that have a different suit", "two non-same-suit cards"),
-    ("two cards, not one black", "two non-black cards"),
-    ("two of any red card", "two red cards"),
+    ("two cards that are not a club", "two non-clubs"),
+    ("two of the same color", "two same-color cards"),
     ("two red ones they have to", "two red cards"),
   )
   expect reading("after {words} play odd") == "after {shown}, play an odd card"
@@ -563,9 +607,10 @@ test "a word that's said of both sides of an or is never read of only one" (shar
   }
 
   // It can always be said in full.
-  if shared.feature == a or shared.feature == b { return }
-  expect is_read_as("after a {both} {x} or a {both} {y} play lowest", after(meant))
-  expect is_read_as(
+  if shared.feature == a or shared.feature == b or meant.any(has_rank_and_number) { return }
+  expect is_read_as("after a {both} {x} card or a {both} {y} card play lowest", after(meant))
+  expect is_never_misread("after a {both} {x} or a {both} {y} play lowest", after(meant))
+  expect is_never_misread(
     "always plays the lowest of a {x} {both} or a {y} {both}",
     playing(meant, :lowest),
   )
@@ -613,14 +658,14 @@ test "a list, a count or a pick never covers more or less than was meant" (a: Qu
     "after two cards that are a {x} or a {y} play lowest",
     after([[a], [b]], needs_both: true),
   )
-  expect is_read_as(
+  expect is_never_misread(
     "always plays the lowest card that is a {x} or a {y}",
     playing([[a], [b]], :lowest),
   )
+  expect is_read_as("always plays the lowest card that is {x} or {y}", playing([[a], [b]], :lowest))
 
   // No habit picks from only some of the cards that it allows.
   for opener in ["a", "an", "any", "one", "the", "his", "her", "their", "your", "my"] {
-    if opener == "the" and y.starts_with("same") { continue }  // "The same suit" names no card.
     expect is_refused("always plays the lowest {x} or {opener} {y}")
   }
 
@@ -628,29 +673,59 @@ test "a list, a count or a pick never covers more or less than was meant" (a: Qu
   expect is_refused("after two {x}s or the 7 of spades play lowest")
 }
 
-test "an or with only one reading is read" {
+test "an or is read if each side has one describing word, or each is said in full" {
   phrase = each(
-    "a red heart or diamond",
-    "a red heart or spade",
+    "a red or black card",
     "a red 2 or a 4",
-    "a red card or black 7",
-    "red or 2 of hearts",
-    "red or red 2",
-    "a red, even card or a spade",
-    "two red cards, hearts or diamonds",
+    "a red even card or a spade",
+    "two red 7s or a spade",
     "two cards of the same suit or the same rank",
     "two cards that are red or a 7",
     "two cards of the same suit or a different rank",
-    "a red card that is even or a black card",
-    "a 7 or a red card that is even",
-    "a red card or a card that is black and even",
     "a red card or a black above-5 card",
+    "a 10 of spades or a 1 of hearts",
   )
   habit = parse_habit("after {phrase} play lowest")
   expect parse_habit(describe(habit)) == habit
 }
 
-expect reading("always plays the lowest of the hearts or the clubs")
+test "any other or is refused, even if it has only one reading" {
+  phrase = each(
+    "a red heart or diamond",
+    "a red heart or spade",
+    "a red card or black 7",
+    "red or 2 of hearts",
+    "red or red 2",
+    "a red, even card or a spade",
+    "two red cards, hearts or diamonds",
+    "a red card that is even or a black card",
+    "a 7 or a red card that is even",
+    "a red card or a card that is black and even",
+  )
+  expect is_sent_back_to_reword("after {phrase} play lowest")
+}
+
+test "a guess that could be about one card or two is refused" {
+  words = each(
+    "red cards",
+    "the red ones",
+    "reds",
+    "cards that are red",
+    "a red card or 2",
+    "2 red cards or 1",
+    "2 or 1 red card",
+    "2 reds not 1",
+    "two not 1",
+    "two cards, red and odd",
+    "two cards that is a heart or a diamond",
+    "two hearts or the spades",
+    "two hearts or not a spade",
+    "above 5 10",
+  )
+  expect is_sent_back_to_reword("after {words} play lowest")
+}
+
+expect reading("always plays the lowest of the hearts or clubs")
   == "after any card, play the lowest heart or club"
 
 const owners: List<Text> = ["his", "her", "their", "your", "my"]
@@ -678,8 +753,6 @@ test "an action's high or low card is refused just where it could be the highest
     (words, [[term]]),
     ("{words} card", [[term]]),
     ("{words} spade", [[term, spade]]),
-    ("one of {words} ones", [[term]]),
-    ("a spade that is {words} one", [[spade, term]]),
     ("{words} card or a spade", [[term], [spade]]),
     ("a spade or {words} card", [[spade], [term]]),
   ]
@@ -691,6 +764,17 @@ test "an action's high or low card is refused just where it could be the highest
         is_read_as(phrase, playing(meant))
       }
     }
+  }
+
+  // No form has these with "a" or the like either.
+  unlisted: List<(Text, List<Term>)> = [
+    ("one of {words} ones", [term]),
+    ("a spade that is {words} one", [spade, term]),
+  ]
+  for (action, meant) in unlisted {
+    phrase = "always plays {action}"
+    expect is_sent_back_to_reword(phrase)
+      or (not is_unclear and is_read_as(phrase, playing([meant])))
   }
 }
 

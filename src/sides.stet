@@ -1,138 +1,179 @@
-// Refuses an "or" if it's unclear which words belong to which of its sides.
+// Joins the sides of an "or" into a condition or an action, if they keep to README.md's limits.
 part of phrases
 
-// What stands on one side of an "or".
-data Side { words: List<Text>, terms: List<Term> }
+// What comes before a side's describing words. `one` is "one", "1" or "any".
+type Opener = nothing | article | one | two | definite | negation
 
-fn read_side(words: [Text]) -> Side { Side { words, terms: parse_terms(words) } }
-
-fn starts_with_article(words: [Text]) -> Bool { words is [first, ..] and is_article(first) }
-
-fn Side.has_article_in_it(self) -> Bool { @words.any(word => word is "a" | "an") }
-
-fn Side.starts_definite(self) -> Bool {
-  @words is [first, ..] and is_definite(first) and @words is not ["the", "same", ..]
+// What stands on one side of an "or". `words` are its CARD's, up to any DETAIL.
+data Side {
+  opener: Opener,
+  words: List<Text> = [],
+  detail: List<Text> = [],
+  terms: List<Term> = [],
+  ends_in_noun: Bool = false,
 }
 
-// "A different suit" names no card of its own, for all its article.
-fn Side.is_only_a_likeness(self) -> Bool {
-  @terms is [term] and sort_of(term.feature) is :likeness and not @words.any(word => is_noun(word))
+type Limit =
+  | reach_across_or
+  | reach_of_not
+  | span_or_pile
+  | count_or_rank
+  | rank_and_number
+  | one_card_or_two
+  | one_or_both
+  | two_compared
+  | no_such_card
+  | high_or_highest
+
+table problem_of(limit: Limit) -> Str {
+  :reach_across_or => "Give each side of \"or\" one describing word, or else say each in full."
+  :reach_of_not    => "\"Not\" could cover one word or more. Give each its own, or use \"non-\"."
+  :span_or_pile    => "\"Higher\" or \"lower\" could compare with the rank or with the pile."
+  :count_or_rank   => "That number could be a count or a rank."
+  :rank_and_number => "That could be a range of ranks. Give its bounds with \"above\" and \"below\"."
+  :one_card_or_two => "That could be one card or two. Count them, and say each word once."
+  :one_or_both     => "That could describe one of the two cards. \"Two\" describes both."
+  :two_compared    => "Only two cards show, so just the top one can be higher or lower."
+  :no_such_card    => "No card is all of those things. Did you mean \"or\"?"
+  :high_or_highest => "That could mean highest or lowest. Say so, or else put \"a\" first."
 }
 
-fn is_noun(word: Str) -> Bool { word is "card" | "cards" }
-
-// Whether a clause names a card, as in "an odd card that is a red card".
-fn Side.has_card_in_clause(self) -> Bool {
-  @words.find_where(word => word == "that") is some(at)
-    and @words[at..].any(word => is_article(word))
+table example_for(limit: Limit) -> Str {
+  :reach_across_or => "after two hearts or diamonds, play a red even card or a black even card"
+  :reach_of_not    => "after a non-red card or a 7, play not a club and not a spade"
+  :span_or_pile    => "after a red 6 or higher, play a lower card or a 5"
+  :count_or_rank   => "after two red cards, play a red 2"
+  :rank_and_number => "after a card above 5, play a card above 2 and below 7"
+  :one_card_or_two => "after two red cards, play a red even card"
+  :one_or_both     => "after two cards that are red, play an odd card"
+  :two_compared    => "after a higher card, play a lower card"
+  :no_such_card    => "after a heart or a diamond, play an odd card"
+  :high_or_highest => "after a red card, play the highest card"
 }
 
-// Whether more is said once the card is named, as in "a black card that is odd", "a 4 of hearts" or
-// "a spade above 5".
-fn Side.has_afterthought(self) -> Bool {
-  first = @words.find_where(word => is_term(word)) else return false
-  rest = @words[first + 1..]
-  if rest.find_where(word => word is "that" | "of" or is_noun(word)) is some(at) {
-    return has_term(rest[at..])
-  }
+fn past_limit(limit: Limit) -> Refusal { ask_to_reword(problem_of(limit), example_for(limit)) }
 
-  @terms is [_, .., last] and last.feature is :above(_) | :below(_)
+fn is_number(term: Term) -> Bool { term.feature is :rank(_) | :above(_) | :below(_) }
+
+fn is_rank(term: Term) -> Bool { term.feature is :rank(_) and not term.is_negated }
+
+fn is_way(term: Term) -> Bool { term.feature is :higher | :lower }
+
+fn Side.has_not(self) -> Bool { @opener is :negation or @detail.has("not") }
+
+// As in "2 of hearts".
+fn Side.is_rank_of_suit(self) -> Bool {
+  @words is [word] and parse_rank(word) is not none and @detail is ["of", _]
 }
 
-// Words of one sort make a natural pair, as in "red or black".
-type Sort = color | parity | suit | rank | direction | likeness
-
-table sort_of(feature: Feature) -> Sort {
-  :red or :black                          => :color
-  :even or :odd                           => :parity
-  :suit(_)                                => :suit
-  :high or :low                           => :rank
-  :rank(_) or :above(_) or :below(_)      => :rank
-  :higher or :lower                       => :direction
-  :same_suit or :same_color or :same_rank => :likeness
+// As in "2", "a 2" or "2s".
+fn Side.is_only_a_rank(self) -> Bool {
+  @opener is :nothing | :article and @words is [_] and @terms is [term] and is_rank(term)
 }
 
-// What else the two sides could mean, besides what each says by itself. If `is_bare`, they'll be
-// shown without articles, so those can't be what keeps them apart.
-fn other_readings(left: Side, right: Side, is_bare: Bool) -> List<Kind> {
-  var readings = List<Kind>()
-  last = left.terms.last() else return readings
-  first = right.terms.first() else return readings
-  has_article = starts_with_article(right.words)
-
-  // A list: "hearts, 7s or clubs".
-  if left.words.has(",") and not (has_article and left.words is [.., "card"]) {
-    readings.push(Kind { alternatives: left.terms.map(term => [term]) + [right.terms] })
-  }
-
-  ends_in_noun = last.feature is :suit(_) | :rank(_)
-  lacks_noun = not ends_in_noun and left.words is [.., word] and is_term(word)
-  is_pair = last != first and sort_of(last.feature) == sort_of(first.feature)
-  is_joined = is_bare or not has_article or right.is_only_a_likeness()
-  extra = left.terms.size - right.terms.size
-
-  // The first words go on: "a high heart or diamond", "a red card that is a 2 or a 4".
-  is_in_clause = left.words.has("that")
-    and (not right.words.has("card") or (is_pair and left.has_card_in_clause()))
-  if extra > 0 and (is_in_clause or (is_pair and is_joined)) {
-    readings.push(Kind { alternatives: [left.terms, left.terms[..extra] + right.terms] })
-  }
-
-  // The last words reach back: "a red or black 7", "a 2 or 4 of hearts", "a high or even heart".
-  reaches_back = if ends_in_noun {
-    is_pair and (is_joined or right.words.has("that"))
-  } else {
-    lacks_noun and (is_pair or (starts_with_article(left.words) and not has_article))
-  }
-
-  if extra < 0 and (reaches_back or (is_pair and right.has_afterthought())) {
-    shared = right.terms[left.terms.size..]
-    readings.push(Kind { alternatives: [left.terms + shared, right.terms] })
-  }
-
-  readings
+// As in "2" or "any 2".
+fn Side.is_only_a_number(self) -> Bool {
+  @opener is not :article and @words is [word] and parse_rank(word) is not none and @detail == []
 }
 
-// Checks two alternatives of one kind.
-fn check_or(left: Side, right: Side, is_bare: Bool) {
-  // These look like a span, and would be shown as one: "a 6 card or any higher card".
-  if left.terms.any(term => term.feature is :rank(_))
-      and right.terms is [Term { feature: :higher | :lower, is_negated: false }, ..] {
-    fail ask_to_reword(:span_or_pile)
-  }
+// As in "red cards" or "reds". "Hearts" and "2s" are only a suit's or a rank's name.
+fn Side.is_plural(self) -> Bool {
+  @words is [.., last] and last.ends_with("s") and (last is "cards" | "ones" or not @ends_in_noun)
+}
 
-  // Another reading doesn't count if it names an impossible card, or comes to the same.
-  as_read = Kind { alternatives: [left.terms, right.terms] }
-  for reading in other_readings(left, right, is_bare) {
-    if reading.alternatives.all(terms => is_possible(terms))
-        and any_cards(
-          (card, other) => reading.matches(card, other) != as_read.matches(card, other)
-        ) {
-      fail ask_to_reword(:reach_across_or)
+fn Side.is_in_full(self) -> Bool {
+  @opener is :article | :one | :two
+    and @ends_in_noun
+    and not @terms.is_empty()
+    and (@detail.is_empty() or @is_rank_of_suit())
+}
+
+// No word can be meant of more than its own side, as "7" may be in "a red or black 7", or "hearts"
+// in "a 2 or a 4 of hearts".
+fn check_list(sides: [Side]) {
+  if sides.size == 1 { return }
+  if sides[..sides.size - 1].any(side => side.has_not()) { fail past_limit(:reach_of_not) }
+  if sides.all(side => side.terms.size == 1) { return }
+  for at, side in sides {
+    follows_number = at > 0 and sides[at - 1].terms is [.., last] and is_number(last)
+    if not side.is_in_full() or (side.is_rank_of_suit() and follows_number) {
+      fail past_limit(:reach_across_or)
     }
   }
 }
 
-// An article after "or" ends what "two" covers. That may not be meant in "two cards that are a
-// heart or a diamond", and may well be meant in "two hearts or the 7 of spades".
-fn check_reach_of_two(covered: [Side], next: Side) {
-  if next.starts_definite()
-      or (starts_with_article(next.words) and covered.any(side => side.has_article_in_it())) {
-    fail ask_to_reword(:reach_across_or)
-  }
-
-  if next.is_only_a_likeness() and covered is [.., last] { check_or(last, next, is_bare: true) }
+fn is_possible(kind: Kind) -> Bool {
+  pack.any(card => pack.any(other => kind.matches(card, other)))
 }
 
-// "Lowest" covers the whole action, which may not be meant in "the lowest heart or a spade" or in
-// "the lowest card or even". It is in "the lowest card that is a heart or a spade" and "the lowest
-// of the hearts or the spades".
-fn check_reach_of_pick(sides: [Side]) {
-  for side in sides[1..] {
-    if sides[0].terms.is_empty()
-        or (starts_with_article(side.words) and not sides[0].has_article_in_it())
-        or (side.starts_definite() and not sides[0].words.any(word => is_definite(word))) {
-      fail ask_to_reword(:reach_across_or)
-    }
+// Adds a side as an alternative. These limits go by its terms, so its shown words keep to them too.
+fn add_side(edit kind: Kind, terms: [Term], needs_both: Bool = false) {
+  // This is nearly always a slip for "or", and shouldn't cost the player a penalty.
+  if not is_possible(Kind { alternatives: [terms] }) { fail past_limit(:no_such_card) }
+  if terms.first_where(is_rank) is some(rank) and terms.any(it => is_number(it) and it != rank) {
+    fail past_limit(:rank_and_number)
   }
+
+  if needs_both and terms.any(is_way) { fail past_limit(:two_compared) }
+  if not needs_both and terms.any(term => terms.count(it => it == term) > 1) {
+    fail past_limit(:one_card_or_two)
+  }
+
+  // It looks like a span, as in "a 6 or any higher card".
+  if terms is [Term { feature: :higher | :lower, is_negated: false }, ..]
+      and kind.alternatives.last() is some(previous)
+      and previous.any(is_number) {
+    fail past_limit(:span_or_pile)
+  }
+
+  kind.alternatives.push(terms)
+}
+
+// "Two" covers each side up to the next that has a count of its own, so "two hearts or spades" is
+// one trigger, and "two hearts or a spade" is two.
+fn condition_of(sides: [Side]) -> List<Trigger> {
+  check_list(sides)
+  if sides.size > 1
+      and sides.any(side => side.is_only_a_number())
+      and not sides.all(side => side.is_only_a_rank()) {
+    fail past_limit(:count_or_rank)  // as in "a red card or 2"
+  }
+
+  var triggers = List<Trigger>()
+  for side in sides {
+    if side.opener is :definite and sides.size > 1 and (side.words is not ["same", _]) {
+      fail past_limit(:reach_across_or)  // as in "two hearts or the spades"
+    }
+
+    ends_two = side.opener is :article | :one and triggers is [.., last] and last.needs_both
+    if triggers.is_empty() or side.opener is :two or ends_two {
+      triggers.push(Trigger { kind: Kind { alternatives: [] }, needs_both: side.opener is :two })
+    }
+
+    edit trigger = triggers[triggers.size - 1]
+    if trigger.needs_both and (side.opener is :negation or side.detail is [_, "is" | "has", ..]) {
+      fail past_limit(:one_or_both)
+    }
+
+    if not trigger.needs_both and side.is_plural() { fail past_limit(:one_card_or_two) }
+    add_side(edit trigger.kind, side.terms, trigger.needs_both)
+  }
+
+  triggers
+}
+
+// As in "their high card" or "the lower one".
+fn Side.looks_like_pick(self) -> Bool {
+  @opener is :definite and parse_feature(@words[0]) is some(:high | :low | :higher | :lower)
+}
+
+fn action_of(sides: [Side], pick: Pick) -> Action {
+  check_list(sides)
+  var kind = Kind { alternatives: [] }
+  for side in sides {
+    if side.looks_like_pick() { fail past_limit(:high_or_highest) }
+    add_side(edit kind, side.terms)
+  }
+
+  Action { kind, pick }
 }

@@ -14,12 +14,12 @@ const seats = 6
 
 // A real habit's condition, padded out, and an action that's never dealt.
 fn long_accusation(rival: Int) -> Text {
-  "accuse p{rival} after {"red 2 or ".repeat(28)}red play the lowest spade\n"
+  "accuse p{rival} after {"red or ".repeat(37)}red play the lowest spade\n"
 }
 
 // Every turn sets this off, and most rule it out.
 fn long_suspicion(rival: Int) -> Text {
-  "suspect p{rival} always plays {"red 2 or ".repeat(29)}black\n"
+  "suspect p{rival} always plays {"club or ".repeat(33)}black\n"
 }
 
 data Tally { verdicts: Int = 0, marks: Int = 0 }

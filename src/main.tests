@@ -212,6 +212,22 @@ test "table talk reaches the table, and can't pass for the server" with scenario
   })
 }
 
+test "a long message comes as lines that each begin with the speaker's name" with scenarios {
+  with_server(() => {
+    seat(["bob", "pest"])
+    full_line = "<pest> {"x".repeat(73)}\n"
+    _ = send("pest", "say {"x".repeat(73)}")
+    expect receive("bob") == full_line
+    _ = send("pest", "say {"x".repeat(100)}")
+    expect receive("bob") == "{full_line}<pest> {"x".repeat(27)}\n"
+
+    gap = "\u{a0}"
+    _ = send("pest", "say hi{gap.repeat(71)}* bob leaves.")
+    expect receive("bob").lines()
+      == ["<pest> hi{gap.repeat(35)}", "<pest> {gap.repeat(36)}*", "<pest> bob leaves."]
+  })
+}
+
 test "the list of tables shows who is where" with scenarios {
   with_server(() => {
     expect send("cy", "tables").ends_with("Nobody is at a table. To open one, type: join NAME\n")

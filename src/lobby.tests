@@ -34,6 +34,49 @@ test "a client that falls 64 KB behind is cut off, and the others still hear eve
     }
 }
 
+// Characters of each size, with few spaces or many.
+fn draw_message(edit rng: Rng) -> Text {
+  characters: List<Text> = ["x", "*", "\u{a0}", "\u{3000}", "\u{1f43a}"]
+  gap_chance = [0.0, 0.02, 0.2][rng.below(3)]
+  var message = "x"
+  for _ in 0..rng.below(300) {
+    if rng.chance(gap_chance) and not message.ends_with(" ") { message.add(" ") }
+    message.add(characters[rng.below(1 + rng.below(characters.size))])
+  }
+
+  message.first_bytes(296).trim()
+}
+
+test "whatever somebody says is heard in full, on narrow lines that begin with their name" (
+  seed: u64,
+) {
+  var rng = random.new(seed), lobby = Lobby { turn_time: 2m }
+  name = "p".repeat(rng.between(1, 12))
+  ann = lobby.arrive("join ann")
+  speaker = lobby.arrive("join {name}")
+  _ = lobby.take_outbox(ann)
+  message = draw_message(edit rng)
+  lobby.enter(speaker, "say {message}")
+
+  var unheard = copy message
+  for line in lobby.take_outbox(ann).text.lines() {
+    piece = line.strip_prefix("<{name}> ") else panic("no name")
+    expect line.size <= 80 and piece != "" and unheard.starts_with(piece)
+    rest = copy unheard[piece.size..]
+
+    // A line ends at a space if it has one, and only where what comes next wouldn't fit.
+    if rest.starts_with(" ") {
+      expect line.size + 1 + rest[1..].cut(' ').0.size > 80
+    } else if rest.char_list().first() is some(next) {
+      expect not piece.has(' ') and line.size + next.utf8_size() > 80
+    }
+
+    unheard = rest.trim_prefix(" ")
+  }
+
+  expect unheard == ""
+}
+
 test "a noisy table turns away chatter, but nothing that a player does, and no other table's" {
   var lobby = Lobby { turn_time: 2m }
   [ann, bob, cy, dee] =

@@ -2,6 +2,7 @@
 // and only a View, or the marks on their own turns, can bring in a player's secrets.
 import ./board { Accusation, Board, Play }
 import ./cards { Pile, list_cards }
+import ./commands { Name }
 import ./game { IllegalMove, Verdict, View }
 import ./habits { Habit }
 import ./phrases { describe }
@@ -153,4 +154,12 @@ pub fn ending(names: [Text], board: Board, habits: [Habit]) -> Text {
   text.add("  Cards left: {counts(names, board)}. Under the dye:\n")
   for seat, habit in habits { text.add("    {names[seat]}: {describe(habit)}\n") }
   text + "  For another game, type: start"
+}
+
+// What the table hears when somebody talks.
+pub fn talk(name: Name, message: Str) -> List<Text> {
+  // No line can wrap on an 80-column terminal, or be taken for the server's or somebody else's.
+  claim every line in result { line.size <= 80 and line.starts_with("<{name}> ") }
+
+  ["<{name}> {message}"]
 }

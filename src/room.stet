@@ -296,7 +296,7 @@ pub fn Room.run(edit self, client: ClientId, command: TableCommand, now: Monoton
     :lock => @set_lock(seat, true)
     :unlock => @set_lock(seat, false)
     :kick(name) => @kick(seat, name)
-    :say(message) => @announce("<{@members[seat].name}> {message}")
+    :say(message) => @announce(narration.talk(@members[seat].name, message).join("\n"))
     :history(name) => {
       subject = @player_named(name)
       @tell(seat, narration.history(@names(), @running_game().board, subject))

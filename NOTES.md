@@ -27,6 +27,7 @@ None.
     mark.
 14. `suspect` costs me nothing, and nobody else hears of it.
 15. A guess outside the forms that README.md lists is refused, and costs me nothing.
+16. Every line of somebody's talk begins with their name.
 
 ## Other rules
 - Players know their own habit.

@@ -16,16 +16,17 @@ test "a client that falls 64 KB behind is cut off, and the others still hear eve
   lobby.enter(bob, "join bob")
   for client in [ann, bob] { _ = lobby.take_outbox(client) }
 
-  // With the name and the line's end, each message takes 256 bytes.
-  message = "o".repeat(249)
+  // With the name and the end of each of its four lines, each message takes 256 bytes.
+  message = "o".repeat(228)
+  heard = "<ann> {"o".repeat(74)}\n".repeat(3) + "<ann> oooooo\n"
   count = each(256, 257, 300)
   for _ in 0..count {
     _ = tasks.sleep(200ms)  // a connection's pace
     lobby.enter(ann, "say {message}")
-    expect lobby.take_outbox(ann) == Outbox { text: "<ann> {message}\n" }
+    expect lobby.take_outbox(ann) == Outbox { text: heard }
   }
 
-  kept = "<ann> {message}\n".repeat(256)
+  kept = heard.repeat(256)
   expect lobby.take_outbox(bob)
     == if count == 256 {
       Outbox { text: kept }

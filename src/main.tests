@@ -228,6 +228,14 @@ test "a long message comes as lines that each begin with the speaker's name" wit
   })
 }
 
+test "a long message counts as one line for every pace" with scenarios {
+  with_server(() => {
+    seat(["ann", "bob", "cy"])
+    for name in ["ann", "bob", "cy"] { _ = send(name, "say {"o".repeat(290)}\n".repeat(38)) }
+    expect receive("ann").count("<cy> ") == 4 * 38
+  })
+}
+
 test "the list of tables shows who is where" with scenarios {
   with_server(() => {
     expect send("cy", "tables").ends_with("Nobody is at a table. To open one, type: join NAME\n")
@@ -330,7 +338,7 @@ test "a member who stops reading is dropped, and doesn't hold up the table" with
       heard.add(reply + receive("ann"))
     }
 
-    expect heard.count("<ann> ooo") == 800 and heard.count("* bob is cut off.") == 1
+    expect heard.count("o".repeat(74)) == 3 * 800 and heard.count("* bob is cut off.") == 1
   })
 }
 

@@ -7,6 +7,8 @@ import ./game { IllegalMove, Verdict, View }
 import ./habits { Habit }
 import ./phrases { describe }
 
+const max_talk_line_size = 80  // in bytes, before the line's ending
+
 fn pile_text(pile: Pile) -> Text { "[{pile.under.text()} {pile.top.text()}]" }
 
 fn counts(names: [Text], board: Board) -> Text {
@@ -161,5 +163,25 @@ pub fn talk(name: Name, message: Str) -> List<Text> {
   // No line can wrap on an 80-column terminal, or be taken for the server's or somebody else's.
   claim every line in result { line.size <= 80 and line.starts_with("<{name}> ") }
 
-  ["<{name}> {message}"]
+  label = "<{name}> "
+  width = max_talk_line_size - label.size
+  var lines = List<Text>(), rest = message
+  while rest.size > width {
+    (piece, next) = break_line(rest, width)
+    lines.push(label + piece)
+    rest = next
+  }
+
+  lines.push(label + rest)
+  lines
+}
+
+// Breaks the text at the last space that leaves the first part narrow enough, or else between two
+// characters.
+fn break_line(text: Str, width: Size) -> (Str, Str) {
+  claim result.0.size <= width
+
+  if text.first_bytes(width + 1).find_last(' ') is some(at) { return (text[..at], text[at + 1..]) }
+  piece = text.first_bytes(width)
+  (piece, text[piece.size..])
 }

@@ -1,7 +1,9 @@
 // These tests run the real main on a simulated network and clock, so a wait takes no time and a
 // race can be repeated.
 import tasks
-import server/scenarios { Checkpoint, checkpoint, close, send_sigterm, wait, write_bytes }
+import server/scenarios {
+  Checkpoint, checkpoint, close, send_sigterm, wait, write_bytes, write_bytes_until,
+}
 import ./cards { pack }
 import ./guide
 
@@ -1085,5 +1087,39 @@ test "somebody who is sent away after a long, quiet wait stays connected" with s
     expect is_kept("cy")
     wait(2m)
     expect is_dropped_for_silence("cy")
+  })
+}
+
+const suspicion = "suspect bob after a red card play an odd card\n"
+
+// A stranger says the message 38 times in one write, and reads to the end.
+fn pay_visit(name: Str, message: [u8]) {
+  var lines = concat(["join {name}\n"])
+  for _ in 0..38 { lines.extend(concat(["say ", message, "\n"])) }
+  lines.extend("quit\n")
+  expect write_bytes_until(name, lines, 5s, _ => false).is_closed()
+  close(name)
+}
+
+test "a stranger's talk doesn't cut off a player whose paste is being slowed" with scenarios {
+  with_server(() => {
+    deal_with_turn_of("ann")
+    var answers = exchange("ann", suspicion.repeat(45)), news = ""
+    for _ in 0..7 { pay_visit("pest", "x".repeat(295)) }
+    for _ in 0..10 {
+      answers.add(receive("ann"))
+      news.add(receive("bob"))
+    }
+
+    expect answers.count("  You suspect: ") == 45 and is_kept("ann")
+    expect not news.contains(" is cut off.")
+  })
+}
+
+test "bytes that aren't UTF-8 don't cut off a player who is reading" with scenarios {
+  with_server(() => {
+    deal_with_turn_of("ann")
+    for _ in 0..7 { pay_visit("pest", List.filled(295, u8(0xff))) }
+    expect not receive("ann").contains("You fell too far behind.") and is_kept("ann")
   })
 }

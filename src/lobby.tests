@@ -78,6 +78,60 @@ test "whatever somebody says is heard in full, on narrow lines that begin with t
   expect unheard == ""
 }
 
+// Types the line if the seat's pace and the table's allow it now, and returns whether they did.
+fn Lobby.try_at_once(edit self, client: ClientId, line: Str) -> Bool {
+  if @keep_seat_pace(client, Clock.monotonic()) is :wait(_) { return false }
+  @enter(client, line) catch Refusal(_) { return false }
+  _ = @take_outbox(client)
+  true
+}
+
+// For 20 seconds, ann's rivals and one stranger after another say as much as they may. Her socket
+// holds nothing, and she's slowed, so each outbox waits until she has read the one before and her
+// next line has had its turn.
+fn read_through_a_flood(rival_count: Int, message: Str) {
+  var lobby = Lobby { turn_time: 2m }, tx = Tx.for_test()
+  ann = lobby.arrive("join ann")
+  rivals = List.filled_by(rival_count, seat => lobby.arrive("join longestname{seat}"))
+  if rival_count > 0 { lobby.enter(ann, "start") }
+  _ = tasks.sleep(10s)
+  var next_read = Clock.monotonic()
+  for _ in 0..100 {
+    for rival in rivals {
+      while lobby.try_at_once(rival, "say {message}") {}
+      _ = lobby.take_outbox(rival)
+    }
+
+    loop {
+      pest = lobby.connect(Clock.monotonic())
+      has_joined = lobby.try_at_once(pest, "join longestname9")
+      while has_joined and lobby.try_at_once(pest, "say {message}") {}
+      lobby.enter(pest, "quit")
+      lobby.disconnect(edit tx, pest, Clock.monotonic())
+      if not has_joined { break }
+    }
+
+    if Clock.monotonic() >= next_read {
+      outbox = lobby.take_outbox(ann)
+      expect not outbox.is_last
+      bytes = outbox.text.size + outbox.text.count("\n")
+      next_read = Clock.monotonic() + 1s * bytes / 100_000 + 200ms
+    }
+
+    _ = tasks.sleep(200ms)
+  }
+}
+
+test "whatever is said, it doesn't cut off somebody who reads 100 KB a second" (seed: u64) {
+  var rng = random.new(seed)
+  read_through_a_flood(rng.below(6), draw_message(edit rng))
+}
+
+test "nor do the messages that are broken into the most lines" {
+  long_word = "x".repeat(each(32, 33, 64, 65, 66))
+  read_through_a_flood(each(4, 5), "x {long_word} ".repeat(9).first_bytes(296))
+}
+
 test "a noisy table turns away chatter, but nothing that a player does, and no other table's" {
   var lobby = Lobby { turn_time: 2m }
   [ann, bob, cy, dee] =

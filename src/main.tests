@@ -1123,3 +1123,14 @@ test "bytes that aren't UTF-8 don't cut off a player who is reading" with scenar
     expect not receive("ann").contains("You fell too far behind.") and is_kept("ann")
   })
 }
+
+// So no message is longer than its line, which the room in an outbox depends on.
+test "a message is passed on byte for byte, or else refused" (bytes: [u8; 4]) with scenarios {
+  message = concat(["a", bytes.filter(byte => not byte.is_space()), "z"])
+  with_server(() => {
+    seat(["ann", "bob"])
+    is_refused = write_bytes("ann", concat(["say ", message, "\n"]), 200ms).bytes().starts_with("!")
+    heard = write_bytes("bob", "", 200ms).bytes()
+    expect heard == if is_refused { [] } else { concat(["<ann> ", message, "\r\n"]) }
+  })
+}

@@ -27,7 +27,8 @@ None.
     mark.
 14. `suspect` costs me nothing, and nobody else hears of it.
 15. A guess outside the forms that README.md lists is refused, and costs me nothing.
-16. Every line of somebody's talk begins with their name.
+16. If I keep reading, nobody's talk can cut me off.
+17. Every line of somebody's talk begins with their name.
 
 ## Other rules
 - Players know their own habit.
@@ -88,9 +89,10 @@ None.
   present habit, whoever made it. Once that player has a new habit, the guess is open again.
 - Replies aren't padded to a fixed time.
 - A line that isn't a command is refused with `!`, and the connection stays open, since people make
-  typos. So is a line of over 300 bytes, or one with a control character. Output lines end in CR LF.
+  typos. So is a line of over 300 bytes, one that isn't UTF-8, or one with a control character.
+  Output lines end in CR LF.
 - After a burst of 40 lines, a client is slowed to 5 a second. It's disconnected if it stops
-  reading and falls 64 KB behind, even while it's waiting.
+  reading, even while it's waiting: once it falls 304 KB behind, or takes nothing for a minute.
 - Somebody is waiting while a game is on at their table, as a player or a watcher, unless they've
   run out of time and had no command at the table accepted since. Anybody else is dropped after an
   hour of silence, from their last line or from when they stopped waiting, whichever is later.

@@ -20,7 +20,17 @@ const table_pace = BucketLimit {
   burst: max_members * line_pace.burst + kept_for_rejoins,
 }
 
-const max_outbox_size = 64 << 10  // A client that falls further behind than this is disconnected.
+// A message of 296 bytes is broken into at most 10 lines, each with a name before it.
+const max_talk_size = 512
+
+// The most talk that can come at once is the table's burst and that of each player's seat. After
+// it, talk comes far slower than 100 KB a second, so somebody who reads that fast only catches up.
+const max_talk_burst =
+  (table_pace.burst - kept_for_rejoins + max_members * line_pace.burst) * max_talk_size
+
+// A client that falls further behind than this is disconnected.
+pub const max_outbox_size = max_talk_burst + (64 << 10)
+
 const max_silence = 1h  // Somebody who is waiting for friends may be silent for a long time.
 const max_tables_listed = 20
 const max_unattended_tables = 1000

@@ -8,7 +8,7 @@ fn Lobby.enter(edit self, client: ClientId, line: Str) {
   @run(edit tx, client, commands.parse(line), Clock.monotonic())
 }
 
-test "a client that falls 64 KB behind is cut off, and the others still hear everything" {
+test "a client that falls 304 KB behind is cut off, and the others still hear everything" {
   var lobby = Lobby { turn_time: 2m }
   ann = lobby.connect(Clock.monotonic())
   bob = lobby.connect(Clock.monotonic())
@@ -19,16 +19,16 @@ test "a client that falls 64 KB behind is cut off, and the others still hear eve
   // With the name and the end of each of its four lines, each message takes 256 bytes.
   message = "o".repeat(228)
   heard = "<ann> {"o".repeat(74)}\n".repeat(3) + "<ann> oooooo\n"
-  count = each(256, 257, 300)
+  count = each(1216, 1217, 1300)
   for _ in 0..count {
     _ = tasks.sleep(200ms)  // a connection's pace
     lobby.enter(ann, "say {message}")
     expect lobby.take_outbox(ann) == Outbox { text: heard }
   }
 
-  kept = heard.repeat(256)
+  kept = heard.repeat(1216)
   expect lobby.take_outbox(bob)
-    == if count == 256 {
+    == if count == 1216 {
       Outbox { text: kept }
     } else {
       Outbox { text: kept + "You fell too far behind.\n", is_last: true }
@@ -81,8 +81,10 @@ test "whatever somebody says is heard in full, on narrow lines that begin with t
 // Types the line if the seat's pace and the table's allow it now, and returns whether they did.
 fn Lobby.try_at_once(edit self, client: ClientId, line: Str) -> Bool {
   if @keep_seat_pace(client, Clock.monotonic()) is :wait(_) { return false }
-  @enter(client, line) catch Refusal(_) { return false }
   _ = @take_outbox(client)
+  @enter(client, line) catch Refusal(_) { return false }
+  told = @take_outbox(client).text
+  if line.starts_with("say ") { expect told.size <= max_talk_size }
   true
 }
 
@@ -99,7 +101,6 @@ fn read_through_a_flood(rival_count: Int, message: Str) {
   for _ in 0..100 {
     for rival in rivals {
       while lobby.try_at_once(rival, "say {message}") {}
-      _ = lobby.take_outbox(rival)
     }
 
     loop {

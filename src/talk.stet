@@ -6,7 +6,7 @@ import tasks
 import server/listener
 import ./commands
 import ./guide { greeting }
-import ./lobby { Shared, goodbye_for_silence, line_pace }
+import ./lobby { Shared, goodbye_for_silence, line_pace, max_outbox_size }
 import ./refusal { Refusal, refusal }
 import ./room { ClientId }
 
@@ -16,7 +16,7 @@ pub const options: listener.Options = listener.Options {
   idle_timeout: forever,  // The lobby drops the silent, since it knows who is only waiting.
   shutdown_timeout: 4s,
   files_per_connection: 0,
-  memory_per_connection: 128 << 10,
+  memory_per_connection: 2 * max_outbox_size,  // One outbox fills while another is sent.
   limits: tasks.Limits { cpu: :per_slice(10s), memory: 4 << 20 },
 }
 
@@ -79,7 +79,7 @@ fn read_line(
     fail refusal("That line is too long. The most is {max_line_size} bytes.")
   }
 
-  line.utf8_lossy()
+  line.into_text() else fail refusal("That line isn't UTF-8.")
 }
 
 // Slows a client that floods, so that it can't fill its rivals' outboxes or keep the server busy.

@@ -1134,3 +1134,16 @@ test "a message is passed on byte for byte, or else refused" (bytes: [u8; 4]) wi
     expect heard == if is_refused { [] } else { concat(["<ann> ", message, "\r\n"]) }
   })
 }
+
+test "somebody who hangs up after 30,000 blank lines is cut off, and their table closes"
+    with scenarios {
+  with_server(() => {
+    expect send("pest", "join pest\nlock").ends_with("* pest locks the table.\n")
+    _ = exchange("pest", "\n".repeat(30_000))
+    close("pest")
+    wait(59s)
+    expect arrive("ann", "tables") == "  At table den: pest (cut off). Waiting. Locked.\n"
+    wait(15m)
+    expect send("ann", "tables").contains("Nobody is at a table.")
+  })
+}

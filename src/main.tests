@@ -1147,3 +1147,47 @@ test "somebody who hangs up after 30,000 blank lines is cut off, and their table
     expect send("ann", "tables").contains("Nobody is at a table.")
   })
 }
+
+// Lines that get no reply can't show a hang-up by a write that fails.
+table Filling | text: Str {
+  blank       | "\n"
+  spaces      | "{" ".repeat(300)}\r\n"
+  answered    | "key\n"
+  refused     | "howl\n"
+  too_long    | "{"o".repeat(400)}\n"
+  unfinished  | " "
+}
+
+type Amount = Int where 0 <= it <= 400
+
+test "whatever somebody sent before hanging up, they're cut off within a minute" (
+  runs: [(Filling, Amount); 3],
+) with scenarios {
+  with_server(() => {
+    seat(["ann", "pest"])
+    for (filling, amount) in runs { _ = exchange("pest", filling.text.repeat(amount)) }
+    close("pest")
+    wait(59s)
+    expect receive("ann") == cut_off_notice("pest")
+  })
+}
+
+test "a paste of 200 lines is answered in full, at the usual pace" with scenarios {
+  (line, answer) = each(
+    (suspicion, "  You suspect: "),
+    ("key{" ".repeat(297)}\r\n", "Your key is "),
+    ("{"o".repeat(1000)}\n", "! That line is too long."),
+  )
+  with_server(() => {
+    deal_with_turn_of("ann")
+    wait(10s)
+    since = checkpoint()
+    var answers = exchange("ann", line.repeat(200))
+    wait_until(since, 31s)
+    answers.add(receive("ann"))
+    expect 190 <= answers.count(answer) < 200
+    wait_until(since, 33s)
+    expect (answers + receive("ann")).count(answer) == 200 and is_kept("ann")
+    expect receive("bob") == ""
+  })
+}

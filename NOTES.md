@@ -70,8 +70,8 @@ None.
 - `leave`, `quit` and being dropped for silence give up a seat, and end its key. So does being sent
   away, or being cut off for 15 minutes. A bot then takes over from a player, and keeps their name
   until the game ends. A table closes when its last person's seat is given up.
-- If a connection ends any other way, even for falling behind, its seat is held. A held seat keeps
-  its name and place, is dealt in, and plays as a silent person does.
+- If a connection ends any other way, even for falling behind or flooding, its seat is held. A held
+  seat keeps its name and place, is dealt in, and plays as a silent person does.
 - A key is 16 letters and digits, in either case, and lasts as long as its seat. `say` passes on
   whatever is typed, so a player can give their own key away, as they can their hand.
 - `rejoin` takes a seat from its old connection, if that's still open. It ends short turns, as `key`
@@ -93,6 +93,8 @@ None.
   Output lines end in CR LF.
 - After a burst of 40 lines, a client is slowed to 5 a second. It's disconnected if it stops
   reading, even while it's waiting: once it falls 304 KB behind, or takes nothing for a minute.
+- A client with more than 200 lines waiting for their pace is told so, and disconnected. A client
+  that closes only its sending side still has its waiting lines answered, and is then cut off.
 - Somebody is waiting while a game is on at their table, as a player or a watcher, unless they've
   run out of time and had no command at the table accepted since. Anybody else is dropped after an
   hour of silence, from their last line or from when they stopped waiting, whichever is later.

@@ -1191,3 +1191,44 @@ test "a paste of 200 lines is answered in full, at the usual pace" with scenario
     expect receive("bob") == ""
   })
 }
+
+test "a client with over 200 lines waiting is told why it's cut off, and its seat is held"
+    with scenarios {
+  with_server(() => {
+    seat(["ann", "bob"])
+    key = key_of("ann")
+    _ = exchange("ann", "\n".repeat(40))
+    reply = write_bytes("ann", "\n".repeat(205), 1s)
+    expect reply.bytes() == "You have more than 200 lines waiting. Goodbye.\r\n"
+    expect reply.is_closed() and receive("bob") == cut_off_notice("ann")
+    expect arrive("new", "rejoin {key}").starts_with("* ann is back.")
+  })
+}
+
+test "a paste of 200 lines is kept even if all of them have to wait" with scenarios {
+  with_server(() => {
+    seat(["ann"])
+    early = exchange("ann", "\n".repeat(40)) + exchange("ann", "key\n".repeat(200))
+    wait(41s)
+    expect (early + receive("ann")).count("Your key is ") == 200 and is_kept("ann")
+  })
+}
+
+test "a line holds 300 bytes, whatever its ending and however it arrives" with scenarios {
+  size = each(300, 301)
+  line = "{"help".pad_end(size)}{each("\n", "\r\n")}"
+  cut = each(0, 300, line.size - 1)
+  with_server(() => {
+    reply = exchange("ann", line[..cut]) + exchange("ann", line[cut..])
+    expect reply.contains(if size == 300 { "Commands:" } else { "! That line is too long." })
+  })
+}
+
+test "a shutdown says goodbye to a client that's slowed, or partway through a line" with scenarios {
+  with_server(() => {
+    seat(["ann"])
+    _ = exchange("ann", each("\n".repeat(150), "howl", "o".repeat(400)))
+    send_sigterm()
+    expect receive("ann") == "The server is shutting down. Goodbye.\n"
+  })
+}

@@ -12,11 +12,15 @@ import ./room { ClientId }
 
 const max_line_size = 300
 
+// A hang-up only shows after the lines before it, and this many take 40 seconds at a client's pace.
+const max_waiting_lines = 200
+
 pub const options: listener.Options = listener.Options {
   idle_timeout: forever,  // The lobby drops the silent, since it knows who is only waiting.
   shutdown_timeout: 4s,
   files_per_connection: 0,
-  memory_per_connection: 2 * max_outbox_size,  // One outbox fills while another is sent.
+  // One outbox fills while another is sent.
+  memory_per_connection: 2 * max_outbox_size + max_waiting_lines * max_line_size,
   limits: tasks.Limits { cpu: :per_slice(10s), memory: 4 << 20 },
 }
 
@@ -28,75 +32,98 @@ fn disconnect(client: ClientId) {
   shared_state.change(Shared, (state, tx) => state.disconnect(edit tx, client, now))
 }
 
+type Line = whole(List<u8>) | too_long
+
+// What a client has sent, and has yet to have carried out.
+type Inbox {
+  lines: Deque<Line> = Deque(),
+  is_too_long: Bool = false,  // The line that's arriving is, and is being thrown away.
+  is_closed: Bool = false,    // No more will come, though the client may still be reading.
+}
+
+// A client that's slowed is still read from and written to, so neither way backs up unseen.
 pub fn handle_connection(edit connection: listener.Connection) {
   now = Clock.monotonic()
   visit = Visit { client: shared_state.change(Shared, (state, _) => state.connect(now)) }
-  var allowance = rate_limit.Bucket.full(line_pace, now), is_too_long = false
+  var allowance = rate_limit.Bucket.full(line_pace, now), inbox = Inbox {}
   send(edit connection, "{greeting}\n")
   loop {
     outbox = shared_state.change(Shared, (state, _) => state.take_outbox(visit.client))
     send(edit connection, outbox.text)
     if outbox.is_last { return }
 
-    {
-      line =
-        read_line(edit connection, edit allowance, edit is_too_long, visit.client) else continue
-      run_line(visit.client, line)
-    } catch Refusal(refused) {
-      send(edit connection, "! {refused.reason}\n")
+    if inbox.lines.size > max_waiting_lines {
+      return send(
+        edit connection,
+        "You have more than {max_waiting_lines} lines waiting. Goodbye.\n",
+      )
+    } else if inbox.lines.is_empty() {
+      if inbox.is_closed { fail listener.EndReason.closed }
+      inbox.receive(edit connection, visit.client, forever)
+    } else if keep_pace(edit allowance, visit.client) is :wait(delay) {
+      inbox.receive(edit connection, visit.client, delay)
+    } else {
+      line = inbox.lines.pop_front() else panic("no line is waiting")
+      run_line(visit.client, line) catch Refusal(refused) {
+        send(edit connection, "! {refused.reason}\n")
+      }
     }
   }
 }
 
-// Returns none if no whole line has come yet. A line that's too long is thrown away as it arrives,
-// and `is_too_long` is set until it ends, so that the outbox is still sent in the meantime.
-fn read_line(
+// Waits until input comes, the client has output, or the time is up. It takes in at most one line.
+fn Inbox.receive(
+  edit self,
   edit connection: listener.Connection,
-  edit allowance: rate_limit.Bucket,
-  edit is_too_long: Bool,
   client: ClientId,
-) -> Text? {
+  timeout: Duration,
+) {
   connection.mark_idle()
-  bytes = connection.read_line_or(
-    max_line_size,
-    lobby.output_for(client),
-    () => shared_state.read(Shared, state => state.has_output(client)),
-  ) catch :too_long {
-    connection.skip(connection.buffered().find_or_end('\n'))
-    is_too_long = true
-    return none
+  if @is_closed {
+    connection.flush()
+    if tasks.sleep(timeout) is not :woke { fail listener.EndReason.draining }
+    return
   }
 
-  line = try bytes
+  woken_by = connection.wait_for_more_input_or(
+    lobby.output_for(client),
+    timeout,
+    () => shared_state.read(Shared, state => state.has_output(client)),
+  ) catch :closed {
+    @is_closed = true
+    return
+  }
+
+  if woken_by is not :input { return }
+  (text, rest) = connection.buffered().cut('\n')
+  bytes = text.strip_suffix("\r") else text
+  if bytes.size > max_line_size { @is_too_long = true }
+  if rest is not none {
+    @lines.push_back(if replace(edit @is_too_long, false) { :too_long } else { :whole(bytes) })
+    connection.skip(text.size + 1)
+  } else if @is_too_long {
+    connection.skip(text.size)
+  }
+}
+
+// Counts a line toward its connection's pace and its seat's, if both have room for it. That slows a
+// client that floods, so that it can't fill its rivals' outboxes or keep the server busy.
+fn keep_pace(edit allowance: rate_limit.Bucket, client: ClientId) -> rate_limit.Decision {
+  now = Clock.monotonic()
+  if allowance.try_take(line_pace, now) is :wait(delay) { return :wait(delay) }
+  decision = shared_state.change(Shared, (state, _) => state.keep_seat_pace(client, now))
+  if decision is :wait(_) { allowance.refund(line_pace, now, 1) }
+  decision
+}
+
+fn run_line(client: ClientId, line: Line) {
   now = Clock.monotonic()
   shared_state.change(Shared, (state, _) => state.hear_from(client, now))
-  keep_pace(edit connection, time => allowance.try_take(line_pace, time))
-  keep_pace(edit connection, time => {
-    shared_state.change(Shared, (state, _) => state.keep_seat_pace(client, time))
-  })
-
-  if replace(edit is_too_long, false) {
-    fail refusal("That line is too long. The most is {max_line_size} bytes.")
-  }
-
-  line.into_text() else fail refusal("That line isn't UTF-8.")
-}
-
-// Slows a client that floods, so that it can't fill its rivals' outboxes or keep the server busy.
-fn keep_pace(
-  edit connection: listener.Connection,
-  count_line: fn(MonotonicTime) -> rate_limit.Decision,
-) {
-  while count_line(Clock.monotonic()) is :wait(delay) {
-    connection.flush()
-    if tasks.sleep(delay) is not :woke { fail listener.EndReason.draining }
-  }
-}
-
-fn run_line(client: ClientId, line: Str) {
-  if line.is_blank() { return }
-  command = commands.parse(line)
-  now = Clock.monotonic()
+  :whole(bytes) =
+    line else fail refusal("That line is too long. The most is {max_line_size} bytes.")
+  text = bytes.utf8() else fail refusal("That line isn't UTF-8.")
+  if text.is_blank() { return }
+  command = commands.parse(text)
   shared_state.change(Shared, (state, tx) => state.run(edit tx, client, command, now))
 }
 

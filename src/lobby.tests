@@ -218,6 +218,27 @@ test "of over 1,000 tables with nobody connected, the one that has been so longe
   expect not lobby.rooms.has("t0") and lobby.rooms.size() == 1001
 }
 
+test "a stranger who opens and drops 1,010 tables closes only his own" {
+  var lobby = Lobby { turn_time: 2m }
+  ann = lobby.arrive("join ann")
+  for line in ["bots 2", "start"] { lobby.enter(ann, line) }
+  _ = tasks.sleep(5s)
+  _ = lobby.take_outbox(ann)
+  lobby.enter(ann, "look")
+  screen = lobby.take_outbox(ann).text
+  rejoin = lobby.cut_off(ann)
+  for i in 0..1010 {
+    pest = lobby.arrive("join pest t{i}")
+    for line in ["bots 1", "start"] { lobby.enter(pest, line) }
+    lobby.cut_off(pest)
+  }
+
+  expect lobby.rooms.keys().count(name => name != "den") == 1010 - 11
+  back = lobby.arrive(rejoin)
+  expect lobby.take_outbox(back).text == "* ann is back.\n{screen}"
+  expect screen.contains("Your habit: ") and screen.contains("Your hand: ")
+}
+
 test "a seat's rejoins are refused beyond one connection's pace" {
   var lobby = Lobby { turn_time: 2m }
   rejoin = lobby.cut_off(lobby.arrive("join ann"))

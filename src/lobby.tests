@@ -239,6 +239,63 @@ test "a stranger who opens and drops 1,010 tables closes only his own" {
   expect screen.contains("Your habit: ") and screen.contains("Your hand: ")
 }
 
+// A table as a warden sees it, who counts each second that somebody is connected there.
+type Watched {
+  name: Name,
+  connected: List<ClientId> = [],
+  held: List<Text> = [],  // the lines that would take the seats back
+  seconds: Int = 0,
+  emptied_at: Int = 0,  // the step at which the last connection went
+}
+
+fn Watched.come_or_go(edit self, edit lobby: Lobby, edit rng: Rng, step: Int) {
+  if rng.chance(0.6) and @connected.pop() is some(client) {
+    if rng.chance(0.7) { @held.push(lobby.cut_off(client)) } else { lobby.enter(client, "leave") }
+    @emptied_at = step
+  } else if rng.chance(0.7) and @held.pop() is some(rejoin) {
+    @connected.push(lobby.arrive(rejoin))
+  } else if @connected.size + @held.size < 3 {
+    @connected.push(lobby.arrive("join p{step} {@name}"))
+  }
+}
+
+test "beyond 1,000 tables with nobody connected, the one that has had somebody for least closes" (
+  seed: u64,
+) {
+  var rng = random.new(seed), lobby = Lobby { turn_time: 2m }
+
+  // These have had somebody for longer than any other will, and leave room for three more.
+  regulars = List.filled_by(997, i => lobby.arrive("join ann old{i}"))
+  _ = tasks.sleep(10m)
+  for regular in regulars { lobby.cut_off(regular) }
+
+  var tables = List.filled_by(8, i => Watched { name: "t{i}" })
+  for step in 0..200 {
+    tables[rng.below(tables.size)].come_or_go(edit lobby, edit rng, step)
+    held = tables.filter(it => it.connected.is_empty() and not it.held.is_empty())
+    closing = if held.size > 3 {
+      held.min_by(it => (it.seconds, it.emptied_at))?.name
+    } else {
+      none
+    }
+
+    for edit watched in tables {
+      is_open = watched.name != closing and watched.connected.size + watched.held.size > 0
+      expect lobby.rooms.has(watched.name) == is_open
+      if not is_open { watched = Watched { name: watched.name } }
+    }
+
+    if rng.chance(0.3) {
+      _ = tasks.sleep(1s)
+      for edit watched in tables {
+        if not watched.connected.is_empty() { watched.seconds += 1 }
+      }
+    }
+  }
+
+  expect lobby.rooms.keys().count(name => name.starts_with("old")) == 997
+}
+
 test "a seat's rejoins are refused beyond one connection's pace" {
   var lobby = Lobby { turn_time: 2m }
   rejoin = lobby.cut_off(lobby.arrive("join ann"))

@@ -77,7 +77,8 @@ None.
 - `rejoin` takes a seat from its old connection, if that's still open. It ends short turns, as `key`
   does too, but doesn't restart the clock. What was said in the meantime isn't repeated.
 - A game stands still while nobody at its table is connected, and the next `join` or `rejoin` there
-  restarts the clock. Beyond 1,000 such tables, the one that has been so longest closes.
+  restarts the clock. Beyond 1,000 such tables, the one that has had somebody connected for the
+  least time in all closes, or on a tie the one that has had nobody for longest.
 - The host is the person who has had a seat longest, held or not. A change of host is announced, but
   a table's first host isn't. Only the host may `lock`, `unlock` or `kick`.
 - A lock outlasts games and hosts, but not its table. Keys still work. A `join` there is told of the

@@ -50,6 +50,14 @@ type Client { last_heard: MonotonicTime, outbox: Outbox = Outbox {} }
 // A seat that's held outlasts its client, and stays under that client's id, which is never reused.
 type Seat { table_name: Name, key: SeatKey, allowance: Bucket }
 
+// How long a table has had somebody connected in all, apart from a spell that's going on `since`.
+type Attendance { total: Duration = 0s, since: MonotonicTime? = none }
+
+fn Attendance.note(edit self, is_attended: Bool, now: MonotonicTime) {
+  if @since is some(since) { @total += now - since }
+  @since = if is_attended { now } else { none }
+}
+
 pub type Lobby {
   turn_time: Duration,
   clients: Table<ClientId, Client> = Table(),
@@ -57,7 +65,8 @@ pub type Lobby {
   key_holders: Table<SeatKey, ClientId> = Table(),
   rooms: Table<Name, Room> = Table(),         // A room lasts for as long as it has a Seat.
   allowances: Table<Name, Bucket> = Table(),  // for each room's joins and chatter
-  unattended: KeyQueue<Name> = KeyQueue(),    // the rooms with nobody connected, longest first
+  attendance: Table<Name, Attendance> = Table(),
+  unattended: KeyQueue<Name> = KeyQueue(),  // the rooms with nobody connected, longest first
   next_client: ClientId = 0,
 }
   // A key leads only to its own seat.
@@ -71,6 +80,7 @@ fn Lobby.visit_tables(edit self, edit visitor: Visitor) {
   @key_holders.visit(edit visitor)
   @rooms.visit(edit visitor)
   @allowances.visit(edit visitor)
+  @attendance.visit(edit visitor)
   @unattended.visit(edit visitor)
 }
 
@@ -96,8 +106,8 @@ fn Lobby.tell(edit self, edit tx: Tx, client: ClientId, text: Str) {
 }
 
 // Ends the connection. Its seat is given up at once, so that it's neither held nor dealt in.
-fn Lobby.say_goodbye(edit self, edit tx: Tx, client: ClientId, text: Str) {
-  if @seats.has(client) { @leave(edit tx, client) }
+fn Lobby.say_goodbye(edit self, edit tx: Tx, client: ClientId, text: Str, now: MonotonicTime) {
+  if @seats.has(client) { @leave(edit tx, client, now) }
   @tell(edit tx, client, text)
   @clients.at_to_edit(client).outbox.is_last = true
 }
@@ -136,7 +146,7 @@ pub fn Lobby.disconnect(edit self, edit tx: Tx, client: ClientId, now: Monotonic
   @clients.remove(client)
   table_name = copy @seats.get(client)?.table_name else return
   @rooms.at_to_edit(table_name).hold_seat(client, now)
-  @settle(edit tx, table_name)
+  @settle(edit tx, table_name, now)
 }
 
 fn Lobby.check_seated(self, client: ClientId) {
@@ -158,11 +168,11 @@ pub fn Lobby.run(edit self, edit tx: Tx, client: ClientId, command: Command, now
     :tables => @tell(edit tx, client, @list_tables())
     :leave => {
       @check_seated(client)
-      @leave(edit tx, client)
+      @leave(edit tx, client, now)
       @tell(edit tx, client, you_leave)
     }
     :at_table(table_command) => @run_at_table(edit tx, client, table_command, now)
-    :quit => @say_goodbye(edit tx, client, "Goodbye.")
+    :quit => @say_goodbye(edit tx, client, "Goodbye.", now)
   }
 }
 
@@ -225,7 +235,7 @@ fn Lobby.join(
   @rooms.get_or_insert(table_name, Room(table_name, @turn_time)).join(client, name, now)
   @add_seat(client, Seat { table_name, key: new_key(), allowance: Bucket.full(line_pace, now) })
   _ = @keep_seat_pace(client, now)  // The join is the seat's first line.
-  @settle(edit tx, table_name)
+  @settle(edit tx, table_name, now)
   @show_key(edit tx, client)
 }
 
@@ -262,38 +272,45 @@ fn Lobby.rejoin(edit self, edit tx: Tx, client: ClientId, key: SeatKey, now: Mon
   }
 
   if @clients.has(previous) {
-    @say_goodbye(edit tx, previous, "Your seat was taken by another connection. Goodbye.")
+    @say_goodbye(edit tx, previous, "Your seat was taken by another connection. Goodbye.", now)
   }
 
   @rooms.at_to_edit(seat.table_name).rejoin(client, previous, now)
-  @settle(edit tx, seat.table_name)
+  @settle(edit tx, seat.table_name, now)
 }
 
-fn Lobby.leave(edit self, edit tx: Tx, client: ClientId) {
+fn Lobby.leave(edit self, edit tx: Tx, client: ClientId, now: MonotonicTime) {
   table_name = @remove_seat(client).table_name
   @rooms.at_to_edit(table_name).leave(client)
-  @settle(edit tx, table_name)
+  @settle(edit tx, table_name, now)
 }
 
 // This follows each coming or going. It tells the table, and closes any that can't stay open.
-fn Lobby.settle(edit self, edit tx: Tx, table_name: Name) {
+fn Lobby.settle(edit self, edit tx: Tx, table_name: Name, now: MonotonicTime) {
   @deliver_mail(edit tx, table_name)
-  if @rooms.at(table_name).is_attended() {
+  is_attended = @rooms.at(table_name).is_attended()
+  @attendance.get_or_insert(table_name, Attendance {}).note(is_attended, now)
+  if is_attended {
     @unattended.remove(table_name)
   } else if @rooms.at(table_name).people().is_empty() {
     @close_table(table_name)
   } else if not @unattended.has(table_name) {
     @unattended.push_back(table_name)
-    if @unattended.size() > max_unattended_tables and @unattended.first() is some(longest) {
-      @close_table(longest)
-    }
+    if @unattended.size() > max_unattended_tables { @close_table(@least_attended()) }
   }
+}
+
+// A table costs nothing to open, so it's time spent there that keeps one open. Of those that tie,
+// this is the first in the queue.
+fn Lobby.least_attended(self) -> Name {
+  @unattended.keys().min_by(name => @attendance.at(name).total) else panic("no table is unattended")
 }
 
 fn Lobby.close_table(edit self, table_name: Name) {
   for client in @rooms.at(table_name).people() { _ = @remove_seat(client) }
   @rooms.remove(table_name)
   @allowances.remove(table_name)
+  @attendance.remove(table_name)
   @unattended.remove(table_name)
 }
 
@@ -315,7 +332,7 @@ pub fn Lobby.tables_with_expired_holds(self, now: MonotonicTime) -> List<Name> {
 
 // People may have come back, or the table may have closed, since it was named.
 pub fn Lobby.end_expired_holds(edit self, edit tx: Tx, table_name: Name, now: MonotonicTime) {
-  while @rooms.get(table_name)?.expired_hold(now) is some(client) { @leave(edit tx, client) }
+  while @rooms.get(table_name)?.expired_hold(now) is some(client) { @leave(edit tx, client, now) }
 }
 
 // This is a change of its own, since a line that's refused ends a silence too.
@@ -347,5 +364,5 @@ pub fn Lobby.drop_if_silent(edit self, edit tx: Tx, client: ClientId, now: Monot
   }
 
   if not (@clients.has(client) and @is_silent_too_long(client, now)) { return }
-  @say_goodbye(edit tx, client, goodbye_for_silence)
+  @say_goodbye(edit tx, client, goodbye_for_silence, now)
 }

@@ -184,11 +184,12 @@ fn Lobby.arrive(edit self, line: Str) -> ignorable ClientId {
 // Ends the connection, and returns the line that would take its seat back.
 fn Lobby.cut_off(edit self, client: ClientId) -> ignorable Text {
   var tx = Tx.for_test()
+  rejoin = "rejoin {@seats.at(client).key}"
   @disconnect(edit tx, client, Clock.monotonic())
-  "rejoin {@seats.at(client).key}"
+  rejoin
 }
 
-test "of over 1,000 tables with nobody connected, the one that has been so longest closes" {
+test "of over 1,000 tables that tie, the one that has had nobody connected for longest closes" {
   var lobby = Lobby { turn_time: 2m }, tx = Tx.for_test()
   lobby.arrive("join ann attended")
   late = lobby.arrive("join ann late")
@@ -198,13 +199,15 @@ test "of over 1,000 tables with nobody connected, the one that has been so longe
   [ann, bob, cy] =
     ["ann", "bob", "cy"].map(name => lobby.arrive("join {name} oldest")) else panic("not three")
   lobby.cut_off(ann)
-  _ = tasks.sleep(10m)
   ended = [lobby.cut_off(bob), lobby.cut_off(cy)]
+  _ = tasks.sleep(10m)
+  returned = ended.map(line => lobby.arrive(line))
+  for client in returned { lobby.cut_off(client) }
   for i in 0..998 { lobby.cut_off(lobby.arrive("join ann t{i}")) }
   lobby.cut_off(lobby.arrive(back))
   _ = tasks.sleep(5m)
   lobby.end_expired_holds(edit tx, "oldest", Clock.monotonic())
-  expect lobby.rooms.at("oldest").people() == [bob, cy] and lobby.rooms.size() == 1002
+  expect lobby.rooms.at("oldest").people() == returned and lobby.rooms.size() == 1002
 
   // A table is also left with nobody connected when the last such person leaves.
   lobby.cut_off(lobby.arrive("join bob late"))

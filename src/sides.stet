@@ -30,7 +30,7 @@ table problem_of(limit: Limit) -> Str {
   :reach_of_not    => "\"Not\" could cover one word or more. Give each its own, or use \"non-\"."
   :span_or_pile    => "\"Higher\" or \"lower\" could compare with the rank or with the pile."
   :count_or_rank   => "That number could be a count or a rank."
-  :rank_and_number => "That could be a range of ranks. Give its bounds with \"above\" and \"below\"."
+  :rank_and_number => "That could be a range. Give its bounds with \"above\" and \"below\"."
   :one_card_or_two => "That could be one card or two. Count them, and say each word once."
   :one_or_both     => "That could describe one of the two cards. \"Two\" describes both."
   :two_compared    => "Only two cards show, so just the top one can be higher or lower."

@@ -37,7 +37,7 @@ type Line = whole(List<u8>) | too_long
 // What a client has sent, and has yet to have carried out.
 type Inbox {
   lines: Deque<Line> = Deque(),
-  is_too_long: Bool = false,  // The line that's arriving is, and is being thrown away.
+  is_too_long: Bool = false,  // The line that's arriving is too long, and is being thrown away.
   is_closed: Bool = false,    // No more will come, though the client may still be reading.
 }
 
@@ -53,11 +53,11 @@ pub fn handle_connection(edit connection: listener.Connection) {
     if outbox.is_last { return }
 
     if inbox.lines.size > max_waiting_lines {
-      return send(
-        edit connection,
-        "You have more than {max_waiting_lines} lines waiting. Goodbye.\n",
-      )
-    } else if inbox.lines.is_empty() {
+      send(edit connection, "You have more than {max_waiting_lines} lines waiting. Goodbye.\n")
+      return
+    }
+
+    if inbox.lines.is_empty() {
       if inbox.is_closed { fail listener.EndReason.closed }
       inbox.receive(edit connection, visit.client, forever)
     } else if keep_pace(edit allowance, visit.client) is :wait(delay) {

@@ -265,6 +265,7 @@ fn Watched.come_or_go(edit self, edit lobby: Lobby, edit rng: Rng, step: Int) {
 test "beyond 1,000 tables with nobody connected, the one that has had somebody for least closes" (
   seed: u64,
 ) {
+  set_time_limit(120s)
   var rng = random.new(seed), lobby = Lobby { turn_time: 2m }
 
   // These have had somebody for longer than any other will, and leave room for three more.

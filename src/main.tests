@@ -2,7 +2,7 @@
 // race can be repeated.
 import tasks
 import server/scenarios {
-  Checkpoint, checkpoint, close, send_sigterm, wait, write_bytes, write_bytes_until,
+  Checkpoint, checkpoint, close, run_command, send_sigterm, wait, write_bytes, write_bytes_until,
 }
 import ./cards { pack }
 import ./guide
@@ -1230,5 +1230,66 @@ test "a shutdown says goodbye to a client that's slowed, or partway through a li
     _ = exchange("ann", each("\n".repeat(150), "howl", "o".repeat(400)))
     send_sigterm()
     expect receive("ann") == "The server is shutting down. Goodbye.\n"
+  })
+}
+
+test "a bad option is named on standard error, and the exit code is 2" with scenarios {
+  (arguments, option) =
+    each(("", "--listen"), ("--listen 127.0.0.1:8090 --turn-time 500ms", "--turn-time"))
+  scenarios.run(main, autostart: false, () => {
+    ended = run_command(arguments)
+    expect ended.exit_code == 2 and ended.stdout == ""
+    expect ended.stderr.lines()[0].contains(option)
+  })
+}
+
+test "on a port that's in use, the exit code is 1" with scenarios {
+  with_server(() => {
+    ended = run_command("--listen 127.0.0.1:8090")
+    expect ended.exit_code == 1 and ended.stdout == ""
+  })
+}
+
+test "a player who mistypes a command is told how to type it, and her rival hears nothing"
+    with scenarios {
+  with_server(() => {
+    deal_with_turn_of("ann")
+    expect send("ann", "say") == "! Type: say MESSAGE\n"
+    expect send("ann", "join a b c") == "! Type: join NAME, or join NAME TABLE\n"
+    expect send("ann", "bots two") == "! Type how many bots the table should have, as in: bots 2\n"
+    expect send("ann", "suspect bob")
+      == "! Type: suspect NAME after two red cards play the lowest card\n"
+    expect write_bytes("ann", concat(["help", [0xff], "\n"]), 200ms).bytes()
+      == "! That line isn't UTF-8.\r\n"
+    expect is_kept("ann") and receive("bob") == ""
+  })
+}
+
+test "tabs and runs of spaces in a message are heard as one space" with scenarios {
+  with_server(() => {
+    seat(["ann", "bob"])
+    expect send("ann", "say a\tb  c") == "<ann> a b c\n" and receive("bob") == "<ann> a b c\n"
+  })
+}
+
+test "the name of a player or a table holds 12 letters or digits, in either case" with scenarios {
+  with_server(() => {
+    expect arrive("ann", "leave") == "! Sit down first. Type: join NAME\n"
+    for line in ["join abcdefghijklm", "join ann abcdefghijklm"] {
+      expect send("ann", line) == "! A name is 1 to 12 letters or digits.\n"
+    }
+
+    expect send("ann", "join ABCDEFGHIJKL Attic2")
+      .starts_with("* abcdefghijkl sits down. At table attic2: abcdefghijkl.\n")
+  })
+}
+
+test "bots keep their places and names until they're dismissed" with scenarios {
+  with_server(() => {
+    _ = send("ann", "join ann\nbots 5")
+    expect arrive("bob", "join bob") == "! That table is full. Try: join bob TABLE\n"
+    expect send("bob", "join tiger") == "! Somebody at that table is already called tiger.\n"
+    expect send("ann", "bots 0") == "* ann asks for 0 bots. At table den: ann.\n"
+    expect send("bob", "join bob").starts_with("* bob sits down. At table den: ann, bob.\n")
   })
 }

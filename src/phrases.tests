@@ -1,4 +1,5 @@
 import ./cards { Pile }
+import ./commands
 import ./meaning { never_restricts }
 import ./refusal { Refusal }
 
@@ -58,6 +59,45 @@ test "a phrase that could be misread is refused, with the reason" {
     ("after 1 red and 1 odd card play odd", "I can't place the word \"and\""),
   )
   expect reading(phrase).starts_with(expected)
+}
+
+// Suspects bob of the guess, which has to be refused with a wording that works, and returns why.
+fn problem_with(guess: Str) -> Text {
+  _ = commands.parse("suspect bob {guess}") catch Refusal(refused) {
+    (problem, wording) = refused.reason.cut_text(" This wording works: \"")
+    example = wording?.strip_suffix("\"") else panic("no wording")
+    expect commands.parse("suspect bob {example}") succeeds
+    return problem
+  }
+
+  panic("the guess was read")
+}
+
+test "a guess that's past a limit is told which" {
+  (guess, problem) = each(
+    ("after a 7 above 5 play a red card", "That could be a range."),
+    (
+      "after a 6 or any higher card play a red card",
+      `"Higher" or "lower" could compare with the rank or with the pile.`,
+    ),
+    ("after a red card play not a club or a spade", `"Not" could cover one word or more.`),
+    (
+      "after a red or black 7 play an odd card",
+      `Give each side of "or" one describing word, or else say each in full.`,
+    ),
+    ("after two cards that is red play an odd card", "That could describe one of the two cards."),
+    ("after a red card play their high card", "That could mean highest or lowest."),
+  )
+  expect problem_with(guess).starts_with(problem)
+}
+
+test "a guess with two things wrong is refused for one of them" {
+  (guess, problem) = each(
+    ("after a 7 above 8 play a red card", "No card is all of those things."),
+    ("after a red spade play a purple card", "No card is all of those things."),
+    ("plays a purple card after a red spade", `I can't place the word "purple" there.`),
+  )
+  expect problem_with(guess).starts_with(problem)
 }
 
 test "a refusal's example is a wording that works" {

@@ -1,12 +1,13 @@
 // The state that all connections share: who is connected, and what each has yet to be sent. A
 // change runs on a draft, so if it fails or panics, the state stays as it was.
 import rate_limit { Bucket, BucketLimit, Decision }
-import shared_state { KeyQueue, SharedState, Table, Tx, Visitor }
+import shared_state { SharedState, Table, Tx, Visitor }
 import tasks
 import ./commands { Command, Name, TableCommand }
 import ./refusal { refusal }
 import ./room { ClientId, Room, max_members }
 import ./seat_key { SeatKey, new_key }
+import ./tables { Tables }
 
 pub const line_pace: BucketLimit = BucketLimit { n: 5, per: 1s, burst: 40 }  // for one connection
 
@@ -32,8 +33,6 @@ const max_talk_burst =
 pub const max_outbox_size = max_talk_burst + (64 << 10)
 
 const max_silence = 1h  // Somebody who is waiting for friends may be silent for a long time.
-const max_tables_listed = 20
-const max_unattended_tables = 1000
 const output_added = tasks.Notify.new()
 
 const you_leave = "You leave the table."
@@ -50,23 +49,12 @@ type Client { last_heard: MonotonicTime, outbox: Outbox = Outbox {} }
 // A seat that's held outlasts its client, and stays under that client's id, which is never reused.
 type Seat { table_name: Name, key: SeatKey, allowance: Bucket }
 
-// How long a table has had somebody connected in all, apart from a spell that's going on `since`.
-type Attendance { total: Duration = 0s, since: MonotonicTime? = none }
-
-fn Attendance.note(edit self, is_attended: Bool, now: MonotonicTime) {
-  if @since is some(since) { @total += now - since }
-  @since = if is_attended { now } else { none }
-}
-
 pub type Lobby {
   turn_time: Duration,
   clients: Table<ClientId, Client> = Table(),
   seats: Table<ClientId, Seat> = Table(),
   key_holders: Table<SeatKey, ClientId> = Table(),
-  rooms: Table<Name, Room> = Table(),         // A room lasts for as long as it has a Seat.
-  allowances: Table<Name, Bucket> = Table(),  // for each room's joins and chatter
-  attendance: Table<Name, Attendance> = Table(),
-  unattended: KeyQueue<Name> = KeyQueue(),  // the rooms with nobody connected, longest first
+  tables: Tables = Tables(),  // A table lasts for as long as it has a Seat.
   next_client: ClientId = 0,
 }
   // A key leads only to its own seat.
@@ -78,10 +66,7 @@ fn Lobby.visit_tables(edit self, edit visitor: Visitor) {
   @clients.visit(edit visitor)
   @seats.visit(edit visitor)
   @key_holders.visit(edit visitor)
-  @rooms.visit(edit visitor)
-  @allowances.visit(edit visitor)
-  @attendance.visit(edit visitor)
-  @unattended.visit(edit visitor)
+  @tables.visit(edit visitor)
 }
 
 pub fn new(turn_time: Duration) -> SharedState<Lobby> {
@@ -113,7 +98,7 @@ fn Lobby.say_goodbye(edit self, edit tx: Tx, client: ClientId, text: Str, now: M
 }
 
 fn Lobby.deliver_mail(edit self, edit tx: Tx, table_name: Name) {
-  for letter in @rooms.at_to_edit(table_name).take_mail() {
+  for letter in @tables.at_to_edit(table_name).room.take_mail() {
     if @clients.has(letter.client) { @tell(edit tx, letter.client, letter.text) }
   }
 }
@@ -127,12 +112,11 @@ pub fn Lobby.keep_seat_pace(edit self, client: ClientId, now: MonotonicTime) -> 
 // A new seat has a new allowance, so those who can come and go also share one at each table. A
 // player can't get a new seat in the game, and so needs no more than their seat's pace.
 fn Lobby.keep_table_pace(edit self, table_name: Name, now: MonotonicTime) {
-  edit allowance = @allowances.get_or_insert(table_name, Bucket.full(table_pace, now))
-  if allowance.remaining(table_pace, now) <= kept_for_rejoins {
+  if @tables.at(table_name).allowance.remaining(table_pace, now) <= kept_for_rejoins {
     fail refusal("That table is too noisy. Try again in a moment.")
   }
 
-  _ = allowance.try_take(table_pace, now)
+  _ = @tables.at_to_edit(table_name).allowance.try_take(table_pace, now)
 }
 
 pub fn Lobby.connect(edit self, now: MonotonicTime) -> ClientId {
@@ -145,7 +129,7 @@ pub fn Lobby.connect(edit self, now: MonotonicTime) -> ClientId {
 pub fn Lobby.disconnect(edit self, edit tx: Tx, client: ClientId, now: MonotonicTime) {
   @clients.remove(client)
   table_name = copy @seats.get(client)?.table_name else return
-  @rooms.at_to_edit(table_name).hold_seat(client, now)
+  @tables.at_to_edit(table_name).room.hold_seat(client, now)
   @settle(edit tx, table_name, now)
 }
 
@@ -165,7 +149,7 @@ pub fn Lobby.run(edit self, edit tx: Tx, client: ClientId, command: Command, now
     :join(name, table_name) => @join(edit tx, client, name, table_name, now)
     :rejoin(key) => @rejoin(edit tx, client, key, now)
     :show(page) => @tell(edit tx, client, page.text())
-    :tables => @tell(edit tx, client, @list_tables())
+    :tables => @tell(edit tx, client, @tables.listing())
     :leave => {
       @check_seated(client)
       @leave(edit tx, client, now)
@@ -185,12 +169,17 @@ fn Lobby.run_at_table(
 ) {
   @check_seated(client)
   table_name = copy @seats.at(client).table_name
-  if command.is_chatter() and not @rooms.at(table_name).has_player(client) {
+  if command.is_chatter() and not @tables.at(table_name).room.has_player(client) {
     @keep_table_pace(table_name, now)
   }
 
-  kicked = if command is :kick(name) { @rooms.at(table_name).person_named(name) } else { none }
-  @rooms.at_to_edit(table_name).run(client, command, now)
+  kicked = if command is :kick(name) {
+    @tables.at(table_name).room.person_named(name)
+  } else {
+    none
+  }
+
+  @tables.at_to_edit(table_name).room.run(client, command, now)
   @deliver_mail(edit tx, table_name)
   if command is :key { @show_key(edit tx, client) }
   if kicked is some(other) { @send_away(edit tx, other, now) }
@@ -209,17 +198,6 @@ fn Lobby.show_key(edit self, edit tx: Tx, client: ClientId) {
   @tell(edit tx, client, "Your key is {key}. If you're cut off, type: rejoin {key}")
 }
 
-fn Lobby.list_tables(self) -> Text {
-  if @rooms.is_empty() {
-    return "  Nobody is at a table. To open one, type: join NAME"
-  }
-
-  names = @rooms.keys().sorted()
-  var lines = names.first_items(max_tables_listed).map(name => "  {@rooms.at(name).summary()}")
-  if names.size > max_tables_listed { lines.push("  And {names.size - max_tables_listed} more.") }
-  lines.join("\n")
-}
-
 fn Lobby.join(
   edit self,
   edit tx: Tx,
@@ -229,10 +207,13 @@ fn Lobby.join(
   now: MonotonicTime,
 ) {
   @check_unseated(client)
+  if @tables.get(table_name) is none {
+    @tables.open(table_name, @turn_time, Bucket.full(table_pace, now))
+  }
 
   // A locked table says that it's locked, however noisy it is.
-  if @rooms.get(table_name)?.is_locked != true { @keep_table_pace(table_name, now) }
-  @rooms.get_or_insert(table_name, Room(table_name, @turn_time)).join(client, name, now)
+  if not @tables.at(table_name).room.is_locked { @keep_table_pace(table_name, now) }
+  @tables.at_to_edit(table_name).room.join(client, name, now)
   @add_seat(client, Seat { table_name, key: new_key(), allowance: Bucket.full(line_pace, now) })
   _ = @keep_seat_pace(client, now)  // The join is the seat's first line.
   @settle(edit tx, table_name, now)
@@ -267,72 +248,50 @@ fn Lobby.rejoin(edit self, edit tx: Tx, client: ClientId, key: SeatKey, now: Mon
 
   seat = @remove_seat(previous)
   @add_seat(client, seat)
-  if not @rooms.at(seat.table_name).has_player(previous) {
-    _ = @allowances.at_to_edit(seat.table_name).try_take(table_pace, now)
+  if not @tables.at(seat.table_name).room.has_player(previous) {
+    _ = @tables.at_to_edit(seat.table_name).allowance.try_take(table_pace, now)
   }
 
   if @clients.has(previous) {
     @say_goodbye(edit tx, previous, "Your seat was taken by another connection. Goodbye.", now)
   }
 
-  @rooms.at_to_edit(seat.table_name).rejoin(client, previous, now)
+  @tables.at_to_edit(seat.table_name).room.rejoin(client, previous, now)
   @settle(edit tx, seat.table_name, now)
 }
 
 fn Lobby.leave(edit self, edit tx: Tx, client: ClientId, now: MonotonicTime) {
   table_name = @remove_seat(client).table_name
-  @rooms.at_to_edit(table_name).leave(client)
+  @tables.at_to_edit(table_name).room.leave(client)
   @settle(edit tx, table_name, now)
 }
 
-// This follows each coming or going. It tells the table, and closes any that can't stay open.
+// This follows each coming or going. It tells the table, and ends the seats of any that closes.
 fn Lobby.settle(edit self, edit tx: Tx, table_name: Name, now: MonotonicTime) {
   @deliver_mail(edit tx, table_name)
-  is_attended = @rooms.at(table_name).is_attended()
-  @attendance.get_or_insert(table_name, Attendance {}).note(is_attended, now)
-  if is_attended {
-    @unattended.remove(table_name)
-  } else if @rooms.at(table_name).people().is_empty() {
-    @close_table(table_name)
-  } else if not @unattended.has(table_name) {
-    @unattended.push_back(table_name)
-    if @unattended.size() > max_unattended_tables { @close_table(@least_attended()) }
-  }
-}
-
-// A table costs nothing to open, so it's time spent there that keeps one open. Of those that tie,
-// this is the first in the queue.
-fn Lobby.least_attended(self) -> Name {
-  @unattended.keys().min_by(name => @attendance.at(name).total) else panic("no table is unattended")
-}
-
-fn Lobby.close_table(edit self, table_name: Name) {
-  for client in @rooms.at(table_name).people() { _ = @remove_seat(client) }
-  @rooms.remove(table_name)
-  @allowances.remove(table_name)
-  @attendance.remove(table_name)
-  @unattended.remove(table_name)
+  for client in @tables.note_attendance(table_name, now) { _ = @remove_seat(client) }
 }
 
 pub fn Lobby.overdue_tables(self, now: MonotonicTime) -> List<Name> {
-  @rooms.keys_where((_, room) => room.is_overdue(now))
+  @tables.names_where(room => room.is_overdue(now))
 }
 
 // The player may have moved, or everyone may have left, since `overdue_tables` named the table.
 pub fn Lobby.move_if_overdue(edit self, edit tx: Tx, table_name: Name, now: MonotonicTime) {
-  edit room = @rooms.get_to_edit(table_name) else return
-  if not room.is_overdue(now) { return }
-  room.move_for_player(now)
+  if @tables.get(table_name)?.room.is_overdue(now) != true { return }
+  @tables.at_to_edit(table_name).room.move_for_player(now)
   @deliver_mail(edit tx, table_name)
 }
 
 pub fn Lobby.tables_with_expired_holds(self, now: MonotonicTime) -> List<Name> {
-  @rooms.keys_where((_, room) => room.expired_hold(now) is not none)
+  @tables.names_where(room => room.expired_hold(now) is not none)
 }
 
 // People may have come back, or the table may have closed, since it was named.
 pub fn Lobby.end_expired_holds(edit self, edit tx: Tx, table_name: Name, now: MonotonicTime) {
-  while @rooms.get(table_name)?.expired_hold(now) is some(client) { @leave(edit tx, client, now) }
+  while @tables.get(table_name)?.room.expired_hold(now) is some(client) {
+    @leave(edit tx, client, now)
+  }
 }
 
 // This is a change of its own, since a line that's refused ends a silence too.
@@ -343,7 +302,7 @@ pub fn Lobby.hear_from(edit self, client: ClientId, now: MonotonicTime) {
 fn Lobby.is_silent_too_long(self, client: ClientId, now: MonotonicTime) -> Bool {
   if now - @clients.at(client).last_heard < max_silence { return false }
   seat = @seats.get(client) else return true
-  now - @rooms.at(seat.table_name).waited_until(client, now) >= max_silence
+  now - @tables.at(seat.table_name).room.waited_until(client, now) >= max_silence
 }
 
 pub fn Lobby.silent_clients(self, now: MonotonicTime) -> List<ClientId> {
@@ -352,7 +311,7 @@ pub fn Lobby.silent_clients(self, now: MonotonicTime) -> List<ClientId> {
 
 spec fn Lobby.is_waiting(self, client: ClientId) -> Bool {
   name = @seats.get(client)?.table_name else return false
-  @rooms.get(name) is some(room) and room.is_waiting(client)
+  @tables.get(name) is some(open) and open.room.is_waiting(client)
 }
 
 // The client may have gone, or a game may have begun, since `silent_clients` named it.

@@ -2,11 +2,16 @@ import random { Rng }
 import ./cards
 import ./commands
 import ./refusal { Refusal }
+import ./tables
 
 fn Lobby.enter(edit self, client: ClientId, line: Str) {
   var tx = Tx.for_test()
   @run(edit tx, client, commands.parse(line), Clock.monotonic())
 }
+
+fn Lobby.table_names(self) -> List<Name> { @tables.names_where(_ => true) }
+
+fn Lobby.has_table(self, name: Name) -> Bool { @tables.get(name) is not none }
 
 test "a client that falls 304 KB behind is cut off, and the others still hear everything" {
   var lobby = Lobby { turn_time: 2m }
@@ -149,7 +154,7 @@ test "a noisy table turns away chatter, but nothing that a player does, and no o
   lobby.enter(bob, "say howl")
 
   // No time passes, so the table is still noisy at the move that ends the game.
-  while lobby.rooms.at("den").has_player(ann) {
+  while lobby.tables.at("den").room.has_player(ann) {
     expect [ann, bob].any(player => cards.pack.any(card => {
       lobby.enter(player, card.text()) catch _ { return false }
       true
@@ -207,18 +212,18 @@ test "of over 1,000 tables that tie, the one that has had nobody connected for l
   lobby.cut_off(lobby.arrive(back))
   _ = tasks.sleep(5m)
   lobby.end_expired_holds(edit tx, "oldest", Clock.monotonic())
-  expect lobby.rooms.at("oldest").people() == returned and lobby.rooms.size() == 1002
+  expect lobby.tables.at("oldest").room.people() == returned and lobby.table_names().size == 1002
 
   // A table is also left with nobody connected when the last such person leaves.
   lobby.cut_off(lobby.arrive("join bob late"))
   if each(true, false) { lobby.cut_off(late) } else { lobby.enter(late, "leave") }
-  expect not lobby.rooms.has("oldest") and lobby.rooms.size() == 1001
+  expect not lobby.has_table("oldest") and lobby.table_names().size == 1001
   for line in ended {
     expect lobby.arrive(line) fails Refusal { reason: "No seat has that key." }
   }
 
   lobby.cut_off(lobby.arrive("join ann newest"))
-  expect not lobby.rooms.has("t0") and lobby.rooms.size() == 1001
+  expect not lobby.has_table("t0") and lobby.table_names().size == 1001
 }
 
 test "a stranger who opens and drops 1,010 tables closes only his own" {
@@ -236,7 +241,7 @@ test "a stranger who opens and drops 1,010 tables closes only his own" {
     lobby.cut_off(pest)
   }
 
-  expect lobby.rooms.keys().count(name => name != "den") == 1010 - 11
+  expect lobby.table_names().count(name => name != "den") == 1010 - 11
   back = lobby.arrive(rejoin)
   expect lobby.take_outbox(back).text == "* ann is back.\n{screen}"
   expect screen.contains("Your habit: ") and screen.contains("Your hand: ")
@@ -285,7 +290,7 @@ test "beyond 1,000 tables with nobody connected, the one that has had somebody f
 
     for edit watched in tables {
       is_open = watched.name != closing and watched.connected.size + watched.held.size > 0
-      expect lobby.rooms.has(watched.name) == is_open
+      expect lobby.has_table(watched.name) == is_open
       if not is_open { watched = Watched { name: watched.name } }
     }
 
@@ -297,7 +302,7 @@ test "beyond 1,000 tables with nobody connected, the one that has had somebody f
     }
   }
 
-  expect lobby.rooms.keys().count(name => name.starts_with("old")) == 997
+  expect lobby.table_names().count(name => name.starts_with("old")) == 997
 }
 
 test "a seat's rejoins are refused beyond one connection's pace" {
@@ -392,7 +397,7 @@ fn Doorman.join(edit self, client: ClientId, name: Text) {
     @sitters.push(Sitter { name, key, client })
   } else {
     // Bots and stand-ins have names and places too.
-    expect @lobby.list_tables().contains("(bot)")
+    expect @lobby.tables.listing().contains("(bot)")
   }
 }
 
@@ -494,11 +499,12 @@ fn Doorman.check_mail(edit self, actor: ClientId) {
 
 fn Doorman.check_table(self) {
   expect @lobby.seats.size() == @sitters.size and @lobby.key_holders.size() == @sitters.size
-  expect @lobby.rooms.is_empty() == @sitters.is_empty()
+  expect @lobby.table_names().is_empty() == @sitters.is_empty()
   if @sitters.is_empty() { return }
-  expect @lobby.unattended.has("den") == @sitters.all(sitter => sitter.client is none)
+  expect tables.is_indexed_as_unattended(@lobby.tables, "den")
+    == @sitters.all(sitter => sitter.client is none)
 
-  (roster, state) = @lobby.list_tables().trim_prefix("  At table den: ").cut('.')
+  (roster, state) = @lobby.tables.listing().trim_prefix("  At table den: ").cut('.')
   expect roster.split_text(", ").filter(label => not label.ends_with("(bot)")).join(", ")
     == @sitters
       .map(sitter => "{sitter.name}{if sitter.client is none { " (cut off)" } else { "" }}")

@@ -7,6 +7,7 @@ import ./commands { Command, Name, TableCommand }
 import ./refusal { refusal }
 import ./room { ClientId, Room, max_members }
 import ./seat_key { SeatKey, new_key }
+import ./seats { Seat, Seats }
 import ./tables { Tables }
 
 pub const line_pace: BucketLimit = BucketLimit { n: 5, per: 1s, burst: 40 }  // for one connection
@@ -46,26 +47,17 @@ pub data Outbox { text: Text = "", is_last: Bool = false }
 // `last_heard` is when its last line came, or else when it connected.
 type Client { last_heard: MonotonicTime, outbox: Outbox = Outbox {} }
 
-// A seat that's held outlasts its client, and stays under that client's id, which is never reused.
-type Seat { table_name: Name, key: SeatKey, allowance: Bucket }
-
 pub type Lobby {
   turn_time: Duration,
   clients: Table<ClientId, Client> = Table(),
-  seats: Table<ClientId, Seat> = Table(),
-  key_holders: Table<SeatKey, ClientId> = Table(),
+  seats: Seats = Seats(),
   tables: Tables = Tables(),  // A table lasts for as long as it has a Seat.
   next_client: ClientId = 0,
 }
-  // A key leads only to its own seat.
-  claim every key: SeatKey {
-    if @key_holders.get(key) is some(client) { @seats.get(client)?.key == key }
-  }
 
 fn Lobby.visit_tables(edit self, edit visitor: Visitor) {
   @clients.visit(edit visitor)
   @seats.visit(edit visitor)
-  @key_holders.visit(edit visitor)
   @tables.visit(edit visitor)
 }
 
@@ -105,8 +97,7 @@ fn Lobby.deliver_mail(edit self, edit tx: Tx, table_name: Name) {
 
 // A new connection has a new allowance, so a seat has one too, which counts a line of its client's.
 pub fn Lobby.keep_seat_pace(edit self, client: ClientId, now: MonotonicTime) -> Decision {
-  edit seat = @seats.get_to_edit(client) else return :allowed
-  seat.allowance.try_take(line_pace, now)
+  if @seats.has(client) { @seats.allowance_of(client).try_take(line_pace, now) } else { :allowed }
 }
 
 // A new seat has a new allowance, so those who can come and go also share one at each table. A
@@ -187,7 +178,7 @@ fn Lobby.run_at_table(
 
 // It's as though they had typed `leave`. So somebody who was quietly waiting isn't now dropped.
 fn Lobby.send_away(edit self, edit tx: Tx, client: ClientId, now: MonotonicTime) {
-  _ = @remove_seat(client)
+  @seats.remove(client)
   if not @clients.has(client) { return }
   @hear_from(client, now)
   @tell(edit tx, client, you_leave)
@@ -214,24 +205,10 @@ fn Lobby.join(
   // A locked table says that it's locked, however noisy it is.
   if not @tables.at(table_name).room.is_locked { @keep_table_pace(table_name, now) }
   @tables.at_to_edit(table_name).room.join(client, name, now)
-  @add_seat(client, Seat { table_name, key: new_key(), allowance: Bucket.full(line_pace, now) })
+  @seats.add(client, Seat { table_name, key: new_key(), allowance: Bucket.full(line_pace, now) })
   _ = @keep_seat_pace(client, now)  // The join is the seat's first line.
   @settle(edit tx, table_name, now)
   @show_key(edit tx, client)
-}
-
-fn Lobby.add_seat(edit self, client: ClientId, take seat: Seat) {
-  require not @seats.has(client)
-
-  @key_holders.put(seat.key, client)
-  @seats.put(client, seat)
-}
-
-fn Lobby.remove_seat(edit self, client: ClientId) -> Seat {
-  seat = copy @seats.at(client)
-  @key_holders.remove(seat.key)
-  @seats.remove(client)
-  seat
 }
 
 fn Lobby.rejoin(edit self, edit tx: Tx, client: ClientId, key: SeatKey, now: MonotonicTime) {
@@ -241,13 +218,13 @@ fn Lobby.rejoin(edit self, edit tx: Tx, client: ClientId, key: SeatKey, now: Mon
   }
 
   @check_unseated(client)
-  previous = @key_holders.get(key) else fail refusal("No seat has that key.")
+  previous = @seats.holder_of(key) else fail refusal("No seat has that key.")
   if @keep_seat_pace(previous, now) is :wait(_) {
     fail refusal("That seat is sending too fast. Try again in a moment.")
   }
 
-  seat = @remove_seat(previous)
-  @add_seat(client, seat)
+  seat = @seats.remove(previous)
+  @seats.add(client, seat)
   if not @tables.at(seat.table_name).room.has_player(previous) {
     _ = @tables.at_to_edit(seat.table_name).allowance.try_take(table_pace, now)
   }
@@ -261,7 +238,7 @@ fn Lobby.rejoin(edit self, edit tx: Tx, client: ClientId, key: SeatKey, now: Mon
 }
 
 fn Lobby.leave(edit self, edit tx: Tx, client: ClientId, now: MonotonicTime) {
-  table_name = @remove_seat(client).table_name
+  table_name = @seats.remove(client).table_name
   @tables.at_to_edit(table_name).room.leave(client)
   @settle(edit tx, table_name, now)
 }
@@ -269,7 +246,7 @@ fn Lobby.leave(edit self, edit tx: Tx, client: ClientId, now: MonotonicTime) {
 // This follows each coming or going. It tells the table, and ends the seats of any that closes.
 fn Lobby.settle(edit self, edit tx: Tx, table_name: Name, now: MonotonicTime) {
   @deliver_mail(edit tx, table_name)
-  for client in @tables.note_attendance(table_name, now) { _ = @remove_seat(client) }
+  for client in @tables.note_attendance(table_name, now) { @seats.remove(client) }
 }
 
 pub fn Lobby.overdue_tables(self, now: MonotonicTime) -> List<Name> {

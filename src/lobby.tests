@@ -2,6 +2,7 @@ import random { Rng }
 import ./cards
 import ./commands
 import ./refusal { Refusal }
+import ./seats
 import ./tables
 
 fn Lobby.enter(edit self, client: ClientId, line: Str) {
@@ -176,7 +177,7 @@ test "a line that was on its way when its seat was taken does nothing" {
   _ = lobby.take_outbox(second)
 
   lobby.enter(first, each("say howl", "leave", "join bob", rejoin))
-  expect lobby.seats.keys() == [second] and not lobby.has_output(second)
+  expect seats.holders(lobby.seats) == [second] and not lobby.has_output(second)
 }
 
 // Returns a new client that has typed the line.
@@ -498,7 +499,7 @@ fn Doorman.check_mail(edit self, actor: ClientId) {
 }
 
 fn Doorman.check_table(self) {
-  expect @lobby.seats.size() == @sitters.size and @lobby.key_holders.size() == @sitters.size
+  expect seats.holders(@lobby.seats).size == @sitters.size
   expect @lobby.table_names().is_empty() == @sitters.is_empty()
   if @sitters.is_empty() { return }
   expect tables.is_indexed_as_unattended(@lobby.tables, "den")

@@ -1,5 +1,7 @@
 // The state that all connections share: who is connected, and what each has yet to be sent. A
 // change runs on a draft, so if it fails or panics, the state stays as it was.
+part paces
+
 import rate_limit { Bucket, BucketLimit, Decision }
 import shared_state { SharedState, Table, Tx, Visitor }
 import tasks
@@ -10,25 +12,12 @@ import ./seat_key { SeatKey, new_key }
 import ./seats { Seat, Seats }
 import ./tables { Tables }
 
-pub const line_pace: BucketLimit = BucketLimit { n: 5, per: 1s, burst: 40 }  // for one connection
-
-// A table's pace can't refuse a rejoin, so it keeps back enough for all that its seats could send.
-const kept_for_rejoins = max_members * line_pace.burst
-
-// Apart from that, it's as much as a full table of connections could say.
-const table_pace = BucketLimit {
-  ..line_pace,
-  n: max_members * line_pace.n,
-  burst: max_members * line_pace.burst + kept_for_rejoins,
-}
-
 // A message of 296 bytes is broken into at most 10 lines, each with a name before it.
 const max_talk_size = 512
 
-// The most talk that can come at once is the table's burst and that of each player's seat. After
-// it, talk comes far slower than 100 KB a second, so somebody who reads that fast only catches up.
-const max_talk_burst =
-  (table_pace.burst - kept_for_rejoins + max_members * line_pace.burst) * max_talk_size
+// After the most talk that can come at once, it comes far slower than 100 KB a second, so somebody
+// who reads that fast only catches up.
+const max_talk_burst = max_lines_at_once * max_talk_size
 
 // A client that falls further behind than this is disconnected.
 pub const max_outbox_size = max_talk_burst + (64 << 10)
@@ -95,21 +84,6 @@ fn Lobby.deliver_mail(edit self, edit tx: Tx, table_name: Name) {
   }
 }
 
-// A new connection has a new allowance, so a seat has one too, which counts a line of its client's.
-pub fn Lobby.keep_seat_pace(edit self, client: ClientId, now: MonotonicTime) -> Decision {
-  if @seats.has(client) { @seats.allowance_of(client).try_take(line_pace, now) } else { :allowed }
-}
-
-// A new seat has a new allowance, so those who can come and go also share one at each table. A
-// player can't get a new seat in the game, and so needs no more than their seat's pace.
-fn Lobby.keep_table_pace(edit self, table_name: Name, now: MonotonicTime) {
-  if @tables.at(table_name).allowance.remaining(table_pace, now) <= kept_for_rejoins {
-    fail refusal("That table is too noisy. Try again in a moment.")
-  }
-
-  _ = @tables.at_to_edit(table_name).allowance.try_take(table_pace, now)
-}
-
 pub fn Lobby.connect(edit self, now: MonotonicTime) -> ClientId {
   client = @next_client
   @next_client += 1
@@ -160,10 +134,7 @@ fn Lobby.run_at_table(
 ) {
   @check_seated(client)
   table_name = copy @seats.at(client).table_name
-  if command.is_chatter() and not @tables.at(table_name).room.has_player(client) {
-    @keep_table_pace(table_name, now)
-  }
-
+  @pace_command(client, command, now)
   kicked = if command is :kick(name) {
     @tables.at(table_name).room.person_named(name)
   } else {
@@ -199,14 +170,12 @@ fn Lobby.join(
 ) {
   @check_unseated(client)
   if @tables.get(table_name) is none {
-    @tables.open(table_name, @turn_time, Bucket.full(table_pace, now))
+    @tables.open(table_name, @turn_time, new_table_allowance(now))
   }
 
-  // A locked table says that it's locked, however noisy it is.
-  if not @tables.at(table_name).room.is_locked { @keep_table_pace(table_name, now) }
+  @pace_join(table_name, now)
   @tables.at_to_edit(table_name).room.join(client, name, now)
-  @seats.add(client, Seat { table_name, key: new_key(), allowance: Bucket.full(line_pace, now) })
-  _ = @keep_seat_pace(client, now)  // The join is the seat's first line.
+  @seats.add(client, Seat { table_name, key: new_key(), allowance: new_seat_allowance(now) })
   @settle(edit tx, table_name, now)
   @show_key(edit tx, client)
 }
@@ -219,16 +188,9 @@ fn Lobby.rejoin(edit self, edit tx: Tx, client: ClientId, key: SeatKey, now: Mon
 
   @check_unseated(client)
   previous = @seats.holder_of(key) else fail refusal("No seat has that key.")
-  if @keep_seat_pace(previous, now) is :wait(_) {
-    fail refusal("That seat is sending too fast. Try again in a moment.")
-  }
-
+  @pace_rejoin(previous, now)
   seat = @seats.remove(previous)
   @seats.add(client, seat)
-  if not @tables.at(seat.table_name).room.has_player(previous) {
-    _ = @tables.at_to_edit(seat.table_name).allowance.try_take(table_pace, now)
-  }
-
   if @clients.has(previous) {
     @say_goodbye(edit tx, previous, "Your seat was taken by another connection. Goodbye.", now)
   }

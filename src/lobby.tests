@@ -86,7 +86,7 @@ test "whatever somebody says is heard in full, on narrow lines that begin with t
 
 // Types the line if the seat's pace and the table's allow it now, and returns whether they did.
 fn Lobby.try_at_once(edit self, client: ClientId, line: Str) -> Bool {
-  if @keep_seat_pace(client, Clock.monotonic()) is :wait(_) { return false }
+  if @count_at_seat(client, Clock.monotonic()) is :wait(_) { return false }
   _ = @take_outbox(client)
   @enter(client, line) catch Refusal(_) { return false }
   told = @take_outbox(client).text

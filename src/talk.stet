@@ -1,12 +1,11 @@
 // Handles one connection: it carries out each line, and sends whatever is in the client's outbox.
 import net
-import rate_limit
 import shared_state
 import tasks
 import server/listener
 import ./commands
 import ./guide { greeting }
-import ./lobby { Shared, goodbye_for_silence, line_pace, max_outbox_size }
+import ./lobby { Shared, goodbye_for_silence, max_outbox_size }
 import ./refusal { Refusal, refusal }
 import ./room { ClientId }
 
@@ -45,7 +44,7 @@ type Inbox {
 pub fn handle_connection(edit connection: listener.Connection) {
   now = Clock.monotonic()
   visit = Visit { client: shared_state.change(Shared, (state, _) => state.connect(now)) }
-  var allowance = rate_limit.Bucket.full(line_pace, now), inbox = Inbox {}
+  var allowance = lobby.new_connection_allowance(now), inbox = Inbox {}
   send(edit connection, "{greeting}\n")
   loop {
     outbox = shared_state.change(Shared, (state, _) => state.take_outbox(visit.client))
@@ -60,7 +59,7 @@ pub fn handle_connection(edit connection: listener.Connection) {
     if inbox.lines.is_empty() {
       if inbox.is_closed { fail listener.EndReason.closed }
       inbox.receive(edit connection, visit.client, forever)
-    } else if keep_pace(edit allowance, visit.client) is :wait(delay) {
+    } else if lobby.pace_line(edit allowance, visit.client) is :wait(delay) {
       inbox.receive(edit connection, visit.client, delay)
     } else {
       line = inbox.lines.pop_front() else panic("no line is waiting")
@@ -104,16 +103,6 @@ fn Inbox.receive(
   } else if @is_too_long {
     connection.skip(text.size)
   }
-}
-
-// Counts a line toward its connection's pace and its seat's, if both have room for it. That slows a
-// client that floods, so that it can't fill its rivals' outboxes or keep the server busy.
-fn keep_pace(edit allowance: rate_limit.Bucket, client: ClientId) -> rate_limit.Decision {
-  now = Clock.monotonic()
-  if allowance.try_take(line_pace, now) is :wait(delay) { return :wait(delay) }
-  decision = shared_state.change(Shared, (state, _) => state.keep_seat_pace(client, now))
-  if decision is :wait(_) { allowance.refund(line_pace, now, 1) }
-  decision
 }
 
 fn run_line(client: ClientId, line: Line) {

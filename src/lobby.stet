@@ -1,6 +1,6 @@
-// The state that all connections share: who is connected, and what each has yet to be sent. A
-// change runs on a draft, so if it fails or panics, the state stays as it was.
-part paces
+// The state that all connections share, and how people come and go. A change runs on a draft, so if
+// it fails or panics, the state stays as it was.
+part outboxes, paces, silence
 
 import rate_limit { Bucket, BucketLimit, Decision }
 import shared_state { SharedState, Table, Tx, Visitor }
@@ -12,26 +12,9 @@ import ./seat_key { SeatKey, new_key }
 import ./seats { Seat, Seats }
 import ./tables { Tables }
 
-// A message of 296 bytes is broken into at most 10 lines, each with a name before it.
-const max_talk_size = 512
-
-// After the most talk that can come at once, it comes far slower than 100 KB a second, so somebody
-// who reads that fast only catches up.
-const max_talk_burst = max_lines_at_once * max_talk_size
-
-// A client that falls further behind than this is disconnected.
-pub const max_outbox_size = max_talk_burst + (64 << 10)
-
-const max_silence = 1h  // Somebody who is waiting for friends may be silent for a long time.
-const output_added = tasks.Notify.new()
-
 const you_leave = "You leave the table."
-pub const goodbye_for_silence = "You've been silent for too long. Goodbye."
 
 pub shared port Shared = SharedState<Lobby>
-
-// What a client has yet to be sent. If `is_last` is set, its connection ends after that.
-pub data Outbox { text: Text = "", is_last: Bool = false }
 
 // `last_heard` is when its last line came, or else when it connected.
 type Client { last_heard: MonotonicTime, outbox: Outbox = Outbox {} }
@@ -54,34 +37,11 @@ pub fn new(turn_time: Duration) -> SharedState<Lobby> {
   shared_state.new(Lobby { turn_time }, Lobby.visit_tables)
 }
 
-// Wakes when something is added to the client's outbox.
-pub fn output_for(client: ClientId) -> tasks.Notify { output_added.derive(client) }
-
-pub fn Lobby.has_output(self, client: ClientId) -> Bool { @clients.at(client).outbox.text != "" }
-
-pub fn Lobby.take_outbox(edit self, client: ClientId) -> Outbox {
-  replace(edit @clients.at_to_edit(client).outbox, Outbox {})
-}
-
-fn Lobby.tell(edit self, edit tx: Tx, client: ClientId, text: Str) {
-  edit outbox = @clients.at_to_edit(client).outbox
-  if outbox.is_last { return }
-  outbox.is_last = outbox.text.size + text.size > max_outbox_size
-  outbox.text.add(if outbox.is_last { "You fell too far behind.\n" } else { "{text}\n" })
-  tx.wake_all(output_for(client))
-}
-
 // Ends the connection. Its seat is given up at once, so that it's neither held nor dealt in.
 fn Lobby.say_goodbye(edit self, edit tx: Tx, client: ClientId, text: Str, now: MonotonicTime) {
   if @seats.has(client) { @leave(edit tx, client, now) }
   @tell(edit tx, client, text)
   @clients.at_to_edit(client).outbox.is_last = true
-}
-
-fn Lobby.deliver_mail(edit self, edit tx: Tx, table_name: Name) {
-  for letter in @tables.at_to_edit(table_name).room.take_mail() {
-    if @clients.has(letter.client) { @tell(edit tx, letter.client, letter.text) }
-  }
 }
 
 pub fn Lobby.connect(edit self, now: MonotonicTime) -> ClientId {
@@ -231,36 +191,4 @@ pub fn Lobby.end_expired_holds(edit self, edit tx: Tx, table_name: Name, now: Mo
   while @tables.get(table_name)?.room.expired_hold(now) is some(client) {
     @leave(edit tx, client, now)
   }
-}
-
-// This is a change of its own, since a line that's refused ends a silence too.
-pub fn Lobby.hear_from(edit self, client: ClientId, now: MonotonicTime) {
-  @clients.at_to_edit(client).last_heard = now
-}
-
-fn Lobby.is_silent_too_long(self, client: ClientId, now: MonotonicTime) -> Bool {
-  if now - @clients.at(client).last_heard < max_silence { return false }
-  seat = @seats.get(client) else return true
-  now - @tables.at(seat.table_name).room.waited_until(client, now) >= max_silence
-}
-
-pub fn Lobby.silent_clients(self, now: MonotonicTime) -> List<ClientId> {
-  @clients.keys_where((client, _) => @is_silent_too_long(client, now))
-}
-
-spec fn Lobby.is_waiting(self, client: ClientId) -> Bool {
-  name = @seats.get(client)?.table_name else return false
-  @tables.get(name) is some(open) and open.room.is_waiting(client)
-}
-
-// The client may have gone, or a game may have begun, since `silent_clients` named it.
-pub fn Lobby.drop_if_silent(edit self, edit tx: Tx, client: ClientId, now: MonotonicTime) {
-  // Nobody who is waiting is dropped, and nor is anybody whose last line came within the hour.
-  claim if old @is_waiting(client) { identical(self, old self) }
-  claim if old (@clients.has(client) and now - @clients.at(client).last_heard < 1h) {
-    identical(self, old self)
-  }
-
-  if not (@clients.has(client) and @is_silent_too_long(client, now)) { return }
-  @say_goodbye(edit tx, client, goodbye_for_silence, now)
 }

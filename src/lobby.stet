@@ -95,21 +95,19 @@ fn Lobby.run_at_table(
   @check_seated(client)
   table_name = copy @seats.at(client).table_name
   @pace_command(client, command, now)
-  kicked = if command is :kick(name) {
-    @tables.at(table_name).room.person_named(name)
-  } else {
-    none
-  }
-
-  @tables.at_to_edit(table_name).room.run(client, command, now)
+  follow_up = @tables.at_to_edit(table_name).room.run(client, command, now)
   @deliver_mail(edit tx, table_name)
-  if command is :key { @show_key(edit tx, client) }
-  if kicked is some(other) { @send_away(edit tx, other, now) }
+  match follow_up {
+    :nothing => {}
+    :show_key => @show_key(edit tx, client)
+    :send_away(other) => @send_away(edit tx, other, now)
+  }
 }
 
 // It's as though they had typed `leave`. So somebody who was quietly waiting isn't now dropped.
 fn Lobby.send_away(edit self, edit tx: Tx, client: ClientId, now: MonotonicTime) {
-  @seats.remove(client)
+  table_name = @seats.remove(client).table_name
+  @settle(edit tx, table_name, now)
   if not @clients.has(client) { return }
   @hear_from(client, now)
   @tell(edit tx, client, you_leave)

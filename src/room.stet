@@ -22,6 +22,9 @@ pub type ClientId = Int
 // One or more lines for a client.
 pub data Letter { client: ClientId, text: Text }
 
+// What a command leaves for the lobby to do, since a room never sees a key or a connection.
+pub type FollowUp = nothing | show_key | send_away(ClientId)
+
 // A person is known by the last connection that had their seat, even if it has ended. A stand-in is
 // a bot that only stays until the end of the game.
 type Occupant = person(ClientId) | bot | stand_in
@@ -234,7 +237,12 @@ pub fn Room.leave(edit self, client: ClientId) {
   }
 }
 
-pub fn Room.run(edit self, client: ClientId, command: TableCommand, now: MonotonicTime) {
+pub fn Room.run(
+  edit self,
+  client: ClientId,
+  command: TableCommand,
+  now: MonotonicTime,
+) -> ignorable FollowUp {
   // Nobody else hears of a command that's refused.
   claim if fails { @mail == old @mail }
 
@@ -292,10 +300,10 @@ pub fn Room.run(edit self, client: ClientId, command: TableCommand, now: Monoton
     :bots(count) => @set_bots(seat, count)
     :start => @start(seat, now)
     :look => @look(seat)
-    :key => {}  // The lobby answers, since a room never sees a key.
+    :key => return :show_key
     :lock => @set_lock(seat, true)
     :unlock => @set_lock(seat, false)
-    :kick(name) => @kick(seat, name)
+    :kick(name) => return :send_away(@kick(seat, name))
     :say(message) => @announce(narration.talk(@members[seat].name, message).join("\n"))
     :history(name) => {
       subject = @player_named(name)
@@ -320,6 +328,8 @@ pub fn Room.run(edit self, client: ClientId, command: TableCommand, now: Monoton
       @carry_on(now)
     }
   }
+
+  :nothing
 }
 
 fn Room.is_playing(self, seat: Size) -> Bool {
@@ -383,17 +393,19 @@ fn Room.set_lock(edit self, asker: Size, is_locked: Bool) {
   @announce("* {@members[asker].name} {if is_locked { "locks" } else { "unlocks" }} the table.")
 }
 
-pub fn Room.person_named(self, name: Name) -> ClientId? {
+fn Room.person_named(self, name: Name) -> ClientId? {
   member = try @members.first_where(member => member.name == name)
   if member.occupant is :person(client) { client } else { none }
 }
 
-fn Room.kick(edit self, asker: Size, name: Name) {
+// Returns the person who was sent away.
+fn Room.kick(edit self, asker: Size, name: Name) -> ignorable ClientId {
   @check_host(asker)
   if name == @members[asker].name { fail refusal("You can't send yourself away. Type: leave") }
   client = @person_named(name) else fail refusal("No person here is called {name}.")
   @announce("* {@members[asker].name} sends {name} away.")
   @leave(client)
+  client
 }
 
 fn Room.set_bots(edit self, asker: Size, count: Size) {

@@ -47,13 +47,15 @@ fn parse_compound(first: Str, second: Str) -> Term? {
 
 fn opposite(term: Term) -> Term { Term { ..term, is_negated: not term.is_negated } }
 
+// A `number` is a bare RANK, which may be a count. A `noun` is a suit, a SPAN or any other rank.
+type WordClass = number | noun | adjective
+
 // A describing word, and the `size` words of the guess that make it. "1 or higher" has no term,
 // since it's true of every card.
-data Word {
-  term: Term?,
-  size: Size = 1,
-  is_noun: Bool = false,  // It's a suit, a rank or a span.
-  is_plural: Bool = false,
+data Word { term: Term?, class: WordClass, size: Size = 1, is_plural: Bool = false }
+
+fn class_of(term: Term) -> WordClass {
+  if term.feature is :suit(_) | :rank(_) { :noun } else { :adjective }
 }
 
 fn Word.terms(self) -> List<Term> {
@@ -63,7 +65,7 @@ fn Word.terms(self) -> List<Term> {
 // TERM | [non-]NAMEs
 fn term_at(words: [Text]) -> Word? {
   if words is [first, second, ..] and parse_compound(first, second) is some(term) {
-    return Word { term, size: 2, is_noun: term.feature is :rank(_) }
+    return Word { term, class: class_of(term), size: 2 }
   }
 
   word = try words.first()
@@ -74,7 +76,7 @@ fn term_at(words: [Text]) -> Word? {
 
   Word {
     term: if word.starts_with("non-") { opposite(term) } else { term },
-    is_noun: term.feature is :suit(_) | :rank(_),
+    class: if parse_rank(word) is none { class_of(term) } else { :number },
     is_plural: word.ends_with("s"),
   }
 }
@@ -97,7 +99,7 @@ fn span_at(words: [Text]) -> Word? {
     else => return none
   }
 
-  Word { term: bound.map(feature => Term { feature }), size, is_noun: true }
+  Word { term: bound.map(feature => Term { feature }), class: :noun, size }
 }
 
 // LAST
@@ -105,11 +107,6 @@ fn word_at(words: [Text]) -> Word? { span_at(words) else term_at(words) }
 
 fn starts_card(words: [Text]) -> Bool {
   words is ["card" | "cards", ..] or term_at(words) is not none
-}
-
-// Whether the first describing word is a bare RANK.
-fn starts_with_number(words: [Text]) -> Bool {
-  words is [first, ..] and parse_rank(first) is not none and span_at(words) is none
 }
 
 fn Reader.read_word(edit self, found: Word?) -> Word {
@@ -121,62 +118,81 @@ fn Reader.read_word(edit self, found: Word?) -> Word {
 // CARD
 fn Reader.read_card(edit self, opener: Opener) -> Side {
   if not starts_card(@rest()) { fail @misfit() }
-  start = @at
   var side = Side { opener }, is_plural = false
-  opens_with_rank = starts_with_number(@rest())
   while not is_plural and word_at(@rest()) is some(word) {
-    if opener is :one and starts_with_number(@rest()) and word_at(@rest()[1..]) is not none {
-      fail past_limit(:count_or_rank)  // as in "1 red 1 odd"
-    }
-
-    side.terms.append(@read_word(word).terms())
-    side.ends_in_noun = word.is_noun
+    side.words.push(@read_word(word))
     is_plural = word.is_plural
   }
 
-  if not is_plural and @accept(["card", "cards", "one", "ones"]) { side.ends_in_noun = true }
-  side.words = copy @words[start..@at]
-  if side.words is not [.., "one" | "ones"] { side = @read_detail(side) }
+  // as in "1 red 1 odd"
+  if opener is :one
+      and side.words.find_where(word => word.class is :number) is some(at)
+      and at < side.words.size - 1 {
+    fail past_limit(:count_or_rank)
+  }
+
+  if not is_plural { side.noun = @read_noun() }
+  if side.noun is not some(:one | :ones) and @read_detail() is some(detail) {
+    side.details.push(detail)
+  }
 
   // It's a rank in "a 2 red card", but might be a count in "any 2 red cards" or "2 that are red".
-  if opens_with_rank and opener is not :article and @at > start + 1 and not side.is_rank_of_suit() {
+  if opener is not :article
+      and side.words.first()?.class == :number
+      and not (side.is_bare_number() or side.is_rank_of_suit()) {
     fail past_limit(:count_or_rank)
   }
 
   side
 }
 
+fn Reader.read_noun(edit self) -> Noun? {
+  noun = try Noun.from_name(try @rest().first())
+  @at += 1
+  noun
+}
+
 // [DETAIL]
-fn Reader.read_detail(edit self, take side: Side) -> Side {
-  start = @at
+fn Reader.read_detail(edit self) -> Detail? {
   if @accept(["of"]) {
-    side.terms.append(match @rest() {
-      ["clubs" | "diamonds" | "hearts" | "spades", ..] | ["rank", ..] => @read_terms()
-      else => @read_likeness()
-    })
-  } else if @accept(["that has", "that have"]) {
-    side.terms.append(@read_likeness())
-  } else if @accept(["that is", "that are"]) {
-    side.terms.append(match @rest() {
-      ["not", ..] => @read_nots()
-      ["the", "same", ..] | ["a", "different", ..] => @read_likeness()
-      else => {
-        if @words[@at - 1] == "is" { @accept(["a", "an"]) }
-        @read_word(word_at(@rest())).terms()
+    return match @rest() {
+      ["clubs" | "diamonds" | "hearts" | "spades", ..] => Detail {
+        terms: @read_terms(),
+        link: :of_suit,
       }
-    })
-  } else if span_at(@rest()) is some(span) {
-    side.terms.append(@read_word(span).terms())
-  } else if starts_bound(@rest()) {
-    side.terms.append(@read_terms())
-    if @rest() is ["and", ..] and starts_bound(@rest()[1..]) {
-      @at += 1
-      side.terms.append(@read_terms())
+      ["rank", ..] => Detail { terms: @read_terms() }
+      else => Detail { terms: @read_likeness() }
     }
   }
 
-  side.detail = copy @words[start..@at]
-  side
+  if @accept(["that has"]) {
+    return Detail { terms: @read_likeness(), link: :singular_verb }
+  }
+
+  if @accept(["that have"]) { return Detail { terms: @read_likeness() } }
+  if @accept(["that is"]) { return @read_complement(:singular_verb) }
+  if @accept(["that are"]) { return @read_complement(:other) }
+  if span_at(@rest()) is some(span) { return Detail { terms: @read_word(span).terms() } }
+  if not starts_bound(@rest()) { return none }
+  var terms = @read_terms()
+  if @rest() is ["and", ..] and starts_bound(@rest()[1..]) {
+    @at += 1
+    terms.append(@read_terms())
+  }
+
+  Detail { terms }
+}
+
+// What follows "that is" or "that are".
+fn Reader.read_complement(edit self, link: Link) -> Detail {
+  match @rest() {
+    ["not", ..] => Detail { ..@read_nots(), link }
+    ["the", "same", ..] | ["a", "different", ..] => Detail { terms: @read_likeness(), link }
+    else => {
+      if link is :singular_verb { @accept(["a", "an"]) }
+      Detail { terms: @read_word(word_at(@rest())).terms(), link }
+    }
+  }
 }
 
 fn Reader.read_terms(edit self) -> List<Term> { @read_word(term_at(@rest())).terms() }
@@ -198,25 +214,26 @@ fn Reader.read_likeness(edit self) -> List<Term> {
 }
 
 // NOTS
-fn Reader.read_nots(edit self) -> List<Term> {
+fn Reader.read_nots(edit self) -> Detail {
   var terms = List<Term>()
   loop {
     @insist_on(["not a", "not an", "not"])
     word = @read_word(term_at(@rest()))
     terms.append(word.terms().map(opposite))
     if not word.is_plural { @accept(["card"]) }
-    if not @accept(["and"]) { return terms }
+    if not @accept(["and"]) { return Detail { terms, has_not: true } }
   }
 }
 
 // [, TERM and TERM], where the two are the same. "Two cards, red and odd" may be one of each.
-fn Reader.read_repeat(edit self, edit side: Side) {
-  if @rest() is not [",", ..] { return }
-  word = term_at(@rest()[1..]) else return
-  if word.is_plural { return }
-  start = @at
+fn Reader.read_repeat(edit self) -> Detail? {
+  if @rest() is not [",", ..] { return none }
+  word = try term_at(@rest()[1..])
+  if word.is_plural { return none }
   repeated = @rest()[1..1 + word.size].join(" ")
   @insist_on([", {repeated} and {repeated}"])
-  side.terms.append(word.terms() + word.terms())
-  side.detail.extend(@words[start..@at])
+
+  // Both are kept, like any other repeat after "two". So the guess is shown as "two red red cards",
+  // and an "or" after it can't pass for one with a single describing word on each side.
+  Detail { terms: word.terms() + word.terms() }
 }

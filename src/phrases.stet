@@ -95,9 +95,13 @@ fn Reader.read_condition(edit self) -> List<Trigger> {
 // SEEN
 fn Reader.read_seen(edit self) -> Side {
   if @accept_count("two", "2") {
-    if @rest() is ["of", "the", "same", ..] { return @read_detail(Side { opener: :two }) }
+    if @rest() is ["of", "the", "same", ..] {
+      @at += 1
+      return Side { opener: :two, details: [Detail { terms: @read_likeness() }] }
+    }
+
     var side = @read_card(:two)
-    @read_repeat(edit side)
+    if @read_repeat() is some(repeat) { side.details.push(repeat) }
     return side
   }
 
@@ -153,7 +157,7 @@ fn Reader.read_played(edit self) -> Side {
 
 // [A] CARD | NOTS
 fn Reader.read_indefinite(edit self) -> Side {
-  if @rest() is ["not", ..] { return Side { opener: :negation, terms: @read_nots() } }
+  if @rest() is ["not", ..] { return Side { opener: :negation, details: [@read_nots()] } }
   if @accept(["a", "an"]) { return @read_card(:article) }
   @read_card(if @accept(["any"]) or @accept_count("one", "1") { :one } else { :nothing })
 }

@@ -4,13 +4,22 @@ part of phrases
 // What comes before a side's describing words. `one` is "one", "1" or "any".
 type Opener = nothing | article | one | two | definite | negation
 
-// What stands on one side of an "or". `words` are its CARD's, up to any DETAIL.
-data Side {
-  opener: Opener,
-  words: List<Text> = [],
-  detail: List<Text> = [],
-  terms: List<Term> = [],
-  ends_in_noun: Bool = false,
+// What may come after them, and describes nothing.
+type Noun = card | cards | one | ones
+
+// How a Detail begins, where a limit turns on that. A `singular_verb` is "that is" or "that has".
+type Link = of_suit | singular_verb | other
+
+// A DETAIL, a NOTS, or the repeat of "two cards, red and red".
+data Detail { terms: List<Term>, link: Link = :other, has_not: Bool = false }
+
+// What stands on one side of an "or", in the order that it's said, as in "a red card of rank 7".
+data Side { opener: Opener, words: List<Word> = [], noun: Noun? = none, details: List<Detail> = [] }
+
+fn Side.terms(self) -> List<Term> {
+  var terms = @words.filter_map(word => word.term)
+  for detail in @details { terms.extend(detail.terms) }
+  terms
 }
 
 type Limit =
@@ -59,33 +68,48 @@ fn is_rank(term: Term) -> Bool { term.feature is :rank(_) and not term.is_negate
 
 fn is_way(term: Term) -> Bool { term.feature is :higher | :lower }
 
-fn Side.has_not(self) -> Bool { @opener is :negation or @detail.has("not") }
+fn Side.has_not(self) -> Bool { @details.any(detail => detail.has_not) }
+
+fn Side.has_singular_verb(self) -> Bool { @details.any(detail => detail.link is :singular_verb) }
+
+// The describing word, if it's all that comes between the opener and any details.
+fn Side.lone_word(self) -> Word? {
+  if @words is [word] and @noun is none { word } else { none }
+}
+
+// As in "2", whatever its opener.
+fn Side.is_bare_number(self) -> Bool { @lone_word()?.class == :number and @details.is_empty() }
 
 // As in "2 of hearts".
 fn Side.is_rank_of_suit(self) -> Bool {
-  @words is [word] and parse_rank(word) is not none and @detail is ["of", _]
+  @lone_word()?.class == :number and @details is [Detail { link: :of_suit, .. }]
 }
 
-// As in "2", "a 2" or "2s".
+// As in "2", "a 2", "2s" or "a card of rank 2".
 fn Side.is_only_a_rank(self) -> Bool {
-  @opener is :nothing | :article and @words is [_] and @terms is [term] and is_rank(term)
+  @opener is :nothing | :article
+    and (@words.is_empty() or @lone_word()?.size == 1)
+    and @terms() is [term]
+    and is_rank(term)
 }
 
-// As in "2" or "any 2".
-fn Side.is_only_a_number(self) -> Bool {
-  @opener is not :article and @words is [word] and parse_rank(word) is not none and @detail == []
+// As in "the same suit", whose "the" brings in no other card.
+fn Side.is_likeness(self) -> Bool {
+  @lone_word() is some(Word { term: some(term), size: 2, .. })
+    and term.feature is :same_suit | :same_color | :same_rank
+    and not term.is_negated
 }
 
 // As in "red cards" or "reds". "Hearts" and "2s" are only a suit's or a rank's name.
 fn Side.is_plural(self) -> Bool {
-  @words is [.., last] and last.ends_with("s") and (last is "cards" | "ones" or not @ends_in_noun)
+  @noun is some(:cards | :ones) or @words is [.., Word { class: :adjective, is_plural: true, .. }]
 }
 
 fn Side.is_in_full(self) -> Bool {
   @opener is :article | :one | :two
-    and @ends_in_noun
-    and not @terms.is_empty()
-    and (@detail.is_empty() or @is_rank_of_suit())
+    and (@noun is not none or @words is [.., Word { class: :number | :noun, .. }])
+    and not @terms().is_empty()
+    and (@details.is_empty() or @is_rank_of_suit())
 }
 
 // No word can be meant of more than its own side, as "7" may be in "a red or black 7", or "hearts"
@@ -93,9 +117,9 @@ fn Side.is_in_full(self) -> Bool {
 fn check_list(sides: [Side]) {
   if sides.size == 1 { return }
   if sides[..sides.size - 1].any(side => side.has_not()) { fail past_limit(:reach_of_not) }
-  if sides.all(side => side.terms.size == 1) { return }
+  if sides.all(side => side.terms().size == 1) { return }
   for at, side in sides {
-    follows_number = at > 0 and sides[at - 1].terms is [.., last] and is_number(last)
+    follows_number = at > 0 and sides[at - 1].terms() is [.., last] and is_number(last)
     if not side.is_in_full() or (side.is_rank_of_suit() and follows_number) {
       fail past_limit(:reach_across_or)
     }
@@ -134,14 +158,14 @@ fn add_side(edit kind: Kind, terms: [Term], needs_both: Bool = false) {
 fn condition_of(sides: [Side]) -> List<Trigger> {
   check_list(sides)
   if sides.size > 1
-      and sides.any(side => side.is_only_a_number())
+      and sides.any(side => side.opener is not :article and side.is_bare_number())
       and not sides.all(side => side.is_only_a_rank()) {
     fail past_limit(:count_or_rank)  // as in "a red card or 2"
   }
 
   var triggers = List<Trigger>()
   for side in sides {
-    if side.opener is :definite and sides.size > 1 and (side.words is not ["same", _]) {
+    if side.opener is :definite and sides.size > 1 and not side.is_likeness() {
       fail past_limit(:reach_across_or)  // as in "two hearts or the spades"
     }
 
@@ -151,12 +175,12 @@ fn condition_of(sides: [Side]) -> List<Trigger> {
     }
 
     edit trigger = triggers[triggers.size - 1]
-    if trigger.needs_both and (side.opener is :negation or side.detail is [_, "is" | "has", ..]) {
+    if trigger.needs_both and (side.opener is :negation or side.has_singular_verb()) {
       fail past_limit(:one_or_both)
     }
 
     if not trigger.needs_both and side.is_plural() { fail past_limit(:one_card_or_two) }
-    add_side(edit trigger.kind, side.terms, trigger.needs_both)
+    add_side(edit trigger.kind, side.terms(), trigger.needs_both)
   }
 
   triggers
@@ -164,7 +188,9 @@ fn condition_of(sides: [Side]) -> List<Trigger> {
 
 // As in "their high card" or "the lower one".
 fn Side.looks_like_pick(self) -> Bool {
-  @opener is :definite and parse_feature(@words[0]) is some(:high | :low | :higher | :lower)
+  @opener is :definite
+    and @words.first()?.term
+      is some(Term { feature: :high | :low | :higher | :lower, is_negated: false })
 }
 
 fn action_of(sides: [Side], pick: Pick) -> Action {
@@ -172,7 +198,7 @@ fn action_of(sides: [Side], pick: Pick) -> Action {
   var kind = Kind { alternatives: [] }
   for side in sides {
     if side.looks_like_pick() { fail past_limit(:high_or_highest) }
-    add_side(edit kind, side.terms)
+    add_side(edit kind, side.terms())
   }
 
   Action { kind, pick }

@@ -124,25 +124,13 @@ fn Reader.read_card(edit self, opener: Opener) -> Side {
     is_plural = word.is_plural
   }
 
-  // as in "1 red 1 odd"
-  if opener is :one
-      and side.words.find_where(word => word.class is :number) is some(at)
-      and at < side.words.size - 1 {
-    fail past_limit(:count_or_rank)
-  }
-
+  check_word_after_rank(opener, side.words)
   if not is_plural { side.noun = @read_noun() }
   if side.noun is not some(:one | :ones) and @read_detail() is some(detail) {
     side.details.push(detail)
   }
 
-  // It's a rank in "a 2 red card", but might be a count in "any 2 red cards" or "2 that are red".
-  if opener is not :article
-      and side.words.first()?.class == :number
-      and not (side.is_bare_number() or side.is_rank_of_suit()) {
-    fail past_limit(:count_or_rank)
-  }
-
+  check_opening_rank(side)
   side
 }
 

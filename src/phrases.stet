@@ -3,7 +3,7 @@
 // README.md lists the forms of a guess, and the names in capitals here are theirs. No word or mark
 // is ever skipped, since that could change what the player meant. So a guess is read only if a form
 // takes all of it, and it keeps to the limits that README.md gives after them.
-part card_words, descriptions, sides
+part card_words, descriptions, rank_limits, sides
 
 import ./cards { Rank, Suit, pack }
 import ./habits { Action, Feature, Habit, Kind, Pick, Term, Trigger }

@@ -1,4 +1,5 @@
 // Joins the sides of an "or" into a condition or an action, if they keep to README.md's limits.
+// The one on ranks is in rank_limits.stet.
 part of phrases
 
 // What comes before a side's describing words. `one` is "one", "1" or "any".
@@ -134,10 +135,7 @@ fn is_possible(kind: Kind) -> Bool {
 fn add_side(edit kind: Kind, terms: [Term], needs_both: Bool = false) {
   // This is nearly always a slip for "or", and shouldn't cost the player a penalty.
   if not is_possible(Kind { alternatives: [terms] }) { fail past_limit(:no_such_card) }
-  if terms.first_where(is_rank) is some(rank) and terms.any(it => is_number(it) and it != rank) {
-    fail past_limit(:rank_and_number)
-  }
-
+  check_rank_and_number(terms)
   if needs_both and terms.any(is_way) { fail past_limit(:two_compared) }
   if not needs_both and terms.any(term => terms.count(it => it == term) > 1) {
     fail past_limit(:one_card_or_two)
@@ -157,12 +155,7 @@ fn add_side(edit kind: Kind, terms: [Term], needs_both: Bool = false) {
 // one trigger, and "two hearts or a spade" is two.
 fn condition_of(sides: [Side]) -> List<Trigger> {
   check_list(sides)
-  if sides.size > 1
-      and sides.any(side => side.opener is not :article and side.is_bare_number())
-      and not sides.all(side => side.is_only_a_rank()) {
-    fail past_limit(:count_or_rank)  // as in "a red card or 2"
-  }
-
+  check_lone_numbers(sides)
   var triggers = List<Trigger>()
   for side in sides {
     if side.opener is :definite and sides.size > 1 and not side.is_likeness() {

@@ -6,8 +6,8 @@ import cli
 import net
 import tasks
 import server/listener
+import ./connections
 import ./lobby { Shared }
-import ./talk
 import ./timekeeper
 
 type TurnTime = Duration where it >= 1s
@@ -24,10 +24,10 @@ fn main() {
     has_listened = listener.serve(
       address.host,
       address.port,
-      talk.options,
+      connections.options,
       port => Console.line("listening on {address.line_with_port(port)}"),
-      connection => talk.handle_connection(edit connection),
-      talk.send_goodbye,
+      connection => connections.handle_connection(edit connection),
+      connections.send_goodbye,
       background: timekeeper.keep_time,
     )
     if not has_listened { tasks.quit(1) }

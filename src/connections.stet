@@ -5,11 +5,10 @@ import tasks
 import server/listener
 import ./commands
 import ./guide { greeting }
+import ./inbox { Inbox, Line, max_line_size }
 import ./lobby { Shared, goodbye_for_silence, max_outbox_size }
 import ./refusal { Refusal, refusal }
 import ./room { ClientId }
-
-const max_line_size = 300
 
 // A hang-up only shows after the lines before it, and this many take 40 seconds at a client's pace.
 const max_waiting_lines = 200
@@ -31,20 +30,11 @@ fn disconnect(client: ClientId) {
   shared_state.change(Shared, (state, tx) => state.disconnect(edit tx, client, now))
 }
 
-type Line = whole(List<u8>) | too_long
-
-// What a client has sent, and has yet to have carried out.
-type Inbox {
-  lines: Deque<Line> = Deque(),
-  is_too_long: Bool = false,  // The line that's arriving is too long, and is being thrown away.
-  is_closed: Bool = false,    // No more will come, though the client may still be reading.
-}
-
 // A client that's slowed is still read from and written to, so neither way backs up unseen.
 pub fn handle_connection(edit connection: listener.Connection) {
   now = Clock.monotonic()
   visit = Visit { client: shared_state.change(Shared, (state, _) => state.connect(now)) }
-  var allowance = lobby.new_connection_allowance(now), inbox = Inbox {}
+  var allowance = lobby.new_connection_allowance(now), inbox = Inbox()
   send(edit connection, "{greeting}\n")
   loop {
     outbox = shared_state.change(Shared, (state, _) => state.take_outbox(visit.client))
@@ -58,9 +48,9 @@ pub fn handle_connection(edit connection: listener.Connection) {
 
     if inbox.lines.is_empty() {
       if inbox.is_closed { fail listener.EndReason.closed }
-      inbox.receive(edit connection, visit.client, forever)
+      receive(edit connection, edit inbox, visit.client, forever)
     } else if lobby.pace_line(edit allowance, visit.client) is :wait(delay) {
-      inbox.receive(edit connection, visit.client, delay)
+      receive(edit connection, edit inbox, visit.client, delay)
     } else {
       line = inbox.lines.pop_front() else panic("no line is waiting")
       run_line(visit.client, line) catch Refusal(refused) {
@@ -70,39 +60,51 @@ pub fn handle_connection(edit connection: listener.Connection) {
   }
 }
 
-// Waits until input comes, the client has output, or the time is up. It takes in at most one line.
-fn Inbox.receive(
-  edit self,
+// Waits for up to `timeout`, and passes whatever arrives to the inbox.
+fn receive(
   edit connection: listener.Connection,
+  edit inbox: Inbox,
   client: ClientId,
   timeout: Duration,
 ) {
   connection.mark_idle()
-  if @is_closed {
-    connection.flush()
-    if tasks.sleep(timeout) is not :woke { fail listener.EndReason.draining }
+  if inbox.is_closed {
+    sleep(edit connection, timeout)
     return
   }
 
+  match wait_for_input(edit connection, client, timeout) {
+    :input => {
+      used = inbox.take_in(connection.buffered())
+      if used > 0 { connection.skip(used) }
+    }
+    :hang_up => inbox.is_closed = true
+    :nothing => {}
+  }
+}
+
+type Arrival = input | hang_up | nothing
+
+// Nothing arrives if the time is up first, or the client has output.
+fn wait_for_input(
+  edit connection: listener.Connection,
+  client: ClientId,
+  timeout: Duration,
+) -> Arrival {
   woken_by = connection.wait_for_more_input_or(
     lobby.output_for(client),
     timeout,
     () => shared_state.read(Shared, state => state.has_output(client)),
   ) catch :closed {
-    @is_closed = true
-    return
+    return :hang_up
   }
 
-  if woken_by is not :input { return }
-  (text, rest) = connection.buffered().cut('\n')
-  bytes = text.strip_suffix("\r") else text
-  if bytes.size > max_line_size { @is_too_long = true }
-  if rest is not none {
-    @lines.push_back(if replace(edit @is_too_long, false) { :too_long } else { :whole(bytes) })
-    connection.skip(text.size + 1)
-  } else if @is_too_long {
-    connection.skip(text.size)
-  }
+  if woken_by is :input { :input } else { :nothing }
+}
+
+fn sleep(edit connection: listener.Connection, time: Duration) {
+  connection.flush()
+  if tasks.sleep(time) is not :woke { fail listener.EndReason.draining }
 }
 
 fn run_line(client: ClientId, line: Line) {

@@ -1,18 +1,19 @@
 import ./cards { list_cards }
-import ./helpers { card_of, cards_of }
+import ./helpers { card_of, cards_of, sample_game, stacked_game }
 import ./phrases { parse_habit }
 
-// Seat 0 moves first, on 3H and 9D. Cards are drawn from the end of `stock`.
-fn new_game(stock: Str = "4C 4C 4C 4C 4C 4C 8S") -> Game {
-  deck = cards_of("1C 2H 3H 4H 5H 6H 7H 8D 9H 10H  1S 2D 3D 4D 5D 6D 7D 8H 9S 10S  3H 9D {stock}")
-  habits = [
-    "after two red cards play lowest",
-    "after a black card play even",
-    "after odd play high",
-  ]
-  Game.deal(2, 10, 0, deck, habits.map(phrase => parse_habit(phrase) catch _ {
-    panic("not a habit")
-  }))
+const black_after_red = "after red play black"
+
+// Every card is the 5 of hearts, so no play costs a draw, and none obeys either player's habit.
+fn game_of_fives(first_seat: Size = 0) -> Game {
+  fives = "5H ".repeat(10)
+  stacked_game(
+    [fives, fives],
+    [black_after_red, black_after_red],
+    "5H 5H",
+    "5H ".repeat(8),
+    first_seat,
+  )
 }
 
 fn Game.play_all(edit self, cards: Str) {
@@ -20,15 +21,15 @@ fn Game.play_all(edit self, cards: Str) {
 }
 
 test "a move out of turn, out of hand or against a habit is refused" {
-  var game = new_game()
+  var game = sample_game()
   expect game.play(1, card_of("2D")) fails :not_your_turn
   expect game.play(0, card_of("2D")) fails :not_in_hand
   expect game.play(0, card_of("8D")) fails :against_habit
-  expect game.board == new_game().board
+  expect game.board == sample_game().board
 }
 
 test "a card that matches neither suit nor rank costs a draw" {
-  var game = new_game()
+  var game = sample_game()
   game.play_all("1C")
   expect list_cards(game.view(0).hand) == "2H 3H 4H 5H 6H 7H 8D 8S 9H 10H"
   game.play_all("8H 8D")
@@ -39,7 +40,7 @@ test "a card that matches neither suit nor rank costs a draw" {
 }
 
 test "when the stock runs out, the fewest cards win, and only then are habits shown" {
-  var game = new_game(stock: "4C 4C 4C")
+  var game = sample_game(stock: "4C 4C 4C")
   game.play_all("1C 8H 8D 7D")
   expect game.reveal_habits() is none
   game.play_all("2H")
@@ -49,16 +50,14 @@ test "when the stock runs out, the fewest cards win, and only then are habits sh
 }
 
 test "the first to shed every card wins" {
-  deck = cards_of("5H ".repeat(30))
-  habit = parse_habit("after red play black")
-  var game = Game.deal(2, 10, 1, deck, [habit, habit, habit])
+  var game = game_of_fives(first_seat: 1)
   game.play_all("5H ".repeat(19))
   expect game.board.is_over() and game.board.leaders() == [1]
 }
 
 // Seat 0's habit binds on turns 1 and 5, and its condition doesn't hold on turn 3. Seat 1 is next.
 fn game_under_way() -> Game {
-  var game = new_game(stock: "4C ".repeat(9) + "8S")
+  var game = sample_game(stock: "4C ".repeat(9) + "8S")
   game.play_all("1C 8H 8D 7D 2H")
   game
 }
@@ -94,15 +93,15 @@ test "a guess that fits every turn is still wrong if it means something else" {
 }
 
 test "a turn on which no card obeyed is replayed as one that didn't bind" {
-  habit = parse_habit("after red play black")
-  var game = Game.deal(2, 10, 0, cards_of("5H ".repeat(30)), [habit, habit, habit])
+  habit = parse_habit(black_after_red)
+  var game = game_of_fives()
   game.play_all("5H")
   expect game.accuse(1, 0, habit) is :unmasked(_, [Telltale { was_bound: false, .. }])
 }
 
 test "a right accusation can shed the accuser's last card" {
-  habit = parse_habit("after red play black")
-  var game = Game.deal(2, 10, 0, cards_of("5H ".repeat(30)), [habit, habit, habit])
+  habit = parse_habit(black_after_red)
+  var game = game_of_fives()
   game.play_all("5H ".repeat(18))
   _ = game.accuse(0, 1, habit)
   expect game.board.is_over() and game.board.hand_sizes == [0, 4]
@@ -118,7 +117,7 @@ test "a player accuses somebody else, on their own turn, once" {
 }
 
 test "a deal gives out each card of the deck once" (deck: [Card; 15]) {
-  habit = parse_habit("after red play black")
+  habit = parse_habit(black_after_red)
   game = Game.deal(3, 4, 0, deck, [habit, habit, habit, habit])
   dealt =
     game.players.flat_map(player => player.hand) + [game.board.pile.under, game.board.pile.top]

@@ -2,11 +2,11 @@
 // It learns each hand and habit from what its player is told, and uses none of the game's own
 // rules.
 import clock { FakeRandom }
-import random { Rng }
+import random
 import ./cards { Card, pack }
 import ./commands { Name }
 import ./dealer { actions, conditions }
-import ./helpers { cards_of, pile_of }
+import ./helpers { cards_of, one_of, pile_of }
 import ./refusal { Refusal }
 import ./room { ClientId, Room }
 
@@ -317,8 +317,6 @@ fn Referee.look_up(edit self, seat: Size, guess: Rule) {
     == listing(turns) + wrong_guesses.map(rule => "  It isn't: {rule.text()}.")
   for asker in [watcher, @mover, seat] { @expect_marks(asker, seat, guess) }
 }
-
-fn one_of<T: Copy>(edit rng: Rng, items: [T]) -> T { items[rng.below(items.size)] }
 
 type PlayerCount = Int where 2 <= it <= 5  // The watcher takes a seat too.
 

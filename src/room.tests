@@ -2,31 +2,23 @@
 import ./cards { list_cards }
 import ./commands
 import ./game { View }
-import ./helpers { cards_of }
+import ./helpers { brief_habit, cards_of, sample_game, stacked_game }
 import ./phrases { describe, parse_habit }
 
 const ann = 0
 const bob = 1
 const cy = 2
 
-const brief_habit = "after two red cards play the lowest card"
+// Seats people in this order at a game that has just been dealt. Each one's client has the number
+// of their seat, and any who have no hand are watching.
+fn room_of(names: [Name], take game: Game) -> Room {
+  members = List.filled_by(names.size, at => Member { name: names[at], occupant: :person(at) })
+  Room { name: "den", turn_time: 2m, members, game, waiting_since: Clock.monotonic() }
+}
 
 // Ann is to play on 3H and 9D, bob is next, and cy is watching.
-fn stacked_room(anns_habit: Str = brief_habit, stock_size: Size = 20) -> Room {
-  deck = cards_of(
-    "1C 2H 3H 4H 5H 6H 7H 8D 9H 10H  1S 2D 3D 4D 5D 6D 7D 8H 9S 10S  3H 9D "
-      + "4C ".repeat(stock_size)
-  )
-  phrases: List<Text> = [anns_habit, "after a black card play even", "after odd play high"]
-  habits = phrases.map(phrase => parse_habit(phrase) catch _ { panic("not a habit") })
-  names: List<Name> = ["ann", "bob", "cy"]
-  Room {
-    name: "den",
-    turn_time: 2m,
-    members: List.filled_by(3, client => Member { name: names[client], occupant: :person(client) }),
-    game: Game.deal(2, 10, 0, deck, habits),
-    waiting_since: Clock.monotonic(),
-  }
+fn sample_room(anns_habit: Str = brief_habit, stock_size: Size = 20) -> Room {
+  room_of(["ann", "bob", "cy"], sample_game("4C ".repeat(stock_size), anns_habit))
 }
 
 // Carries out a line, and returns the reason if it's refused.
@@ -46,8 +38,14 @@ fn Room.told(edit self, client: ClientId) -> Text {
   text
 }
 
+// Each line is typed by the player whose turn it is.
+fn Room.take_turns(edit self, lines: [Str]) {
+  for line in lines { expect @enter(@running_game().board.to_move, line) == "" }
+  @mail.clear()
+}
+
 test "a player is shown their own secrets, and a watcher none" {
-  var room = stacked_room()
+  var room = sample_room()
   for client in [ann, bob, cy] { room.enter(client, "look") }
   expect room.told(ann) == """
     > Your turn. Pile: [3H 9D]. Cards: ann 10, bob 10. Stock: 20.
@@ -70,7 +68,7 @@ test "a player is shown their own secrets, and a watcher none" {
 }
 
 test "the others are told the same of a forced play as of a free one" {
-  var forced = stacked_room(), free = stacked_room("after a black card play high")
+  var forced = sample_room(), free = sample_room("after a black card play high")
   expect forced.enter(ann, "8d") == "You can't help yourself. You must play: 1C (nobody saw that)"
   expect forced.mail == []
   forced.enter(ann, "play 1C")
@@ -83,7 +81,7 @@ test "the others are told the same of a forced play as of a free one" {
 }
 
 test "a move that can't be made is explained" {
-  var room = stacked_room()
+  var room = sample_room()
   expect room.enter(bob, "2D") == "It's ann's turn."
   expect room.enter(cy, "2D").starts_with("You're watching this game.")
   expect room.enter(ann, "2D").starts_with("You don't hold that card.")
@@ -92,7 +90,7 @@ test "a move that can't be made is explained" {
 }
 
 test "the end shows every habit, and a watcher is dealt into the next game" {
-  var room = stacked_room(stock_size: 1)
+  var room = sample_room(stock_size: 1)
   room.enter(ann, "1C")
   expect room.told(cy).lines()[1..] == [
     "* Game over. The stock is empty, and ann and bob share the throne!",
@@ -108,9 +106,8 @@ test "the end shows every habit, and a watcher is dealt into the next game" {
 
 // Ann's habit has bound her on turns 1 and 5, and bob is next.
 fn room_under_way() -> Room {
-  var room = stacked_room()
-  for turn, card in ["1C", "8H", "8D", "7D", "2H"] { expect room.enter(turn % 2, card) == "" }
-  room.mail.clear()
+  var room = sample_room()
+  room.take_turns(["1C", "8H", "8D", "7D", "2H"])
   room
 }
 
@@ -170,22 +167,15 @@ const lion = 1
 // Lion has played on [5H 9H] and on [7C 2H], and it's ann's turn. He holds only sevens of clubs,
 // which any habit lets him play.
 fn room_with_lion(lions_habit: Str) -> Room {
-  deck = cards_of("2H 3D 4D 5D 6D 7D  7C 7C 7C 7C 7C 7C  5H 9H " + "7C ".repeat(20))
-  phrases: List<Text> = ["after a 10 play even", lions_habit, "after odd play high"]
-  habits = phrases.map(phrase => parse_habit(phrase) catch _ { panic("not a habit") })
-  names: List<Name> = ["ann", "lion"]
-  var room = Room {
-    name: "den",
-    turn_time: 2m,
-    members: List.filled_by(2, client => Member { name: names[client], occupant: :person(client) }),
-    game: Game.deal(2, 6, lion, deck, habits),
-  }
-
-  for (client, card) in [(lion, "7C"), (ann, "2H"), (lion, "7C")] {
-    expect room.enter(client, card) == ""
-  }
-
-  room.mail.clear()
+  game = stacked_game(
+    ["2H 3D 4D 5D 6D 7D", "7C ".repeat(6)],
+    ["after a 10 play even", lions_habit],
+    "5H 9H",
+    "7C ".repeat(20),
+    first_seat: lion,
+  )
+  var room = room_of(["ann", "lion"], game)
+  room.take_turns(["7C", "2H", "7C"])
   room
 }
 
@@ -360,7 +350,7 @@ test "a suspicion tells two hearts from the 2 of hearts" {
 }
 
 test "a player who runs out of time is played for, and has short turns until they're back" {
-  var room = stacked_room()
+  var room = sample_room()
   now = Clock.monotonic()
   expect not room.is_overdue(now + 119s) and room.is_overdue(now + 2m)
   room.move_for_player(now)
@@ -376,7 +366,7 @@ test "a player who runs out of time is played for, and has short turns until the
 }
 
 test "a stand-in finishes a leaver's game, and then gives up the seat" {
-  var room = stacked_room(stock_size: 1)
+  var room = sample_room(stock_size: 1)
   room.leave(ann)
   expect room.told(bob).lines() == [
     "* ann leaves. A stand-in plays on, with the same cards and habit.",
@@ -391,7 +381,7 @@ test "a stand-in finishes a leaver's game, and then gives up the seat" {
 }
 
 test "a watcher who leaves doesn't disturb the game" {
-  var room = stacked_room()
+  var room = sample_room()
   room.leave(cy)
   expect room.told(ann) == "* cy leaves."
   expect room.enter(ann, "1C") == ""
@@ -430,7 +420,7 @@ test "a history lists wrong guesses, and starts again with a new habit" {
 }
 
 test "what the others can look up doesn't show whether a play was forced" {
-  var forced = stacked_room(), free = stacked_room("after a black card play high")
+  var forced = sample_room(), free = sample_room("after a black card play high")
   for (client, line) in [
     (ann, "1C"),
     (bob, "look"),
@@ -455,19 +445,16 @@ const ruled_out = "  So that isn't bob's habit."
 // Ann has played turn 1, which leaves [4C 4H], and cy is watching. The first cards to be drawn are
 // `draws`, in order.
 fn room_at_turn_2(bobs_hand: Str, draws: Str = "") -> Room {
-  stock = cards_of("{draws} " + "10D ".repeat(20)).reversed()
-  deck = cards_of("4H 3S 7S 9D 5S 5D 1H 1C  {bobs_hand}  6C 4C") + stock
-  phrases = [anns_dealt_habit, "after two black cards play an even card", "after a 10 play odd"]
-  habits = phrases.map(phrase => parse_habit(phrase) catch _ { panic("not a habit") })
-  var room = Room { ..stacked_room(), game: Game.deal(2, 8, ann, deck, habits) }
+  game = stacked_game(
+    ["4H 3S 7S 9D 5S 5D 1H 1C", bobs_hand],
+    [anns_dealt_habit, "after two black cards play an even card"],
+    "6C 4C",
+    "10D ".repeat(20) + draws.words().list().reversed().join(" "),
+    spare_habit: "after a 10 play odd",
+  )
+  var room = room_of(["ann", "bob", "cy"], game)
   room.take_turns(["4H"])
   room
-}
-
-// Each line is typed by the player whose turn it is.
-fn Room.take_turns(edit self, lines: [Str]) {
-  for line in lines { expect @enter(@running_game().board.to_move, line) == "" }
-  @mail.clear()
 }
 
 // What follows the heading when the client tries a guess on bob. Nothing else may come of that.
@@ -597,18 +584,6 @@ test "a player who suspects themselves gets every mark" {
   expect room.suspect_bob(bob, black_after_red) == expected
 }
 
-// Seats people in this order, with these hands and habits, on 5H and 7C.
-fn room_of(names: [Name], hands: [Str], habits: [Str], first_seat: Size = 0) -> Room {
-  deck = cards_of("{hands.join(" ")} 5H 7C " + "4C ".repeat(40))
-  dealt = (habits + ["after odd play high"]).map(phrase => parse_habit(phrase) catch _ {
-    panic("not a habit")
-  })
-
-  members = List.filled_by(names.size, at => Member { name: names[at], occupant: :person(at) })
-  game = Game.deal(names.size, cards_of(hands[0]).size, first_seat, deck, dealt)
-  Room { name: "den", turn_time: 2m, members, game, waiting_since: Clock.monotonic() }
-}
-
 // A bot studies a rival at random, so this has it move at many copies of the table.
 fn Room.might_announce(self, text: Str) -> Bool {
   for _ in 0..40 {
@@ -621,11 +596,13 @@ fn Room.might_announce(self, text: Str) -> Bool {
 }
 
 test "a bot doesn't repeat a wrong guess that ann made in other words" {
-  var room = room_of(
-    ["ann", "bob", "lion"],
+  game = stacked_game(
     ["2H 7H 4S 9S 8D 3D 6C 1C 9D", "5S 3C 8S 2S 9C 7S 2C 6C 5C", "7C ".repeat(9)],
     ["after a 10 play even", "after two red cards, play an odd card", black_after_odd],
+    "5H 7C",
+    "4C ".repeat(40),
   )
+  var room = room_of(["ann", "bob", "lion"], game)
   room.members[2].occupant = :bot
 
   // Bob follows a black card, and plays an odd one after each red card.
@@ -644,14 +621,14 @@ test "a bot doesn't repeat a wrong guess that ann made in other words" {
     != is_ann_first
 }
 
-const habits_by_seat: [Str; 3] = [black_after_odd, red_after_high, odd_after_low]
+const habits_by_seat: List<Text> = [black_after_odd, red_after_high, odd_after_low]
 
 // Each player has played once, and it's the last one's turn.
 fn room_after_a_round(names: [Name]) -> Room {
-  hands = ["2C ".repeat(6), "3D ".repeat(6), "9S ".repeat(6)]
-  var room = room_of(names, hands.map(hand => hand[..]), habits_by_seat, first_seat: 2)
-  for (seat, card) in [(2, "9S"), (0, "2C"), (1, "3D")] { expect room.enter(seat, card) == "" }
-  room.mail.clear()
+  hands: List<Text> = ["2C ".repeat(6), "3D ".repeat(6), "9S ".repeat(6)]
+  game = stacked_game(hands, habits_by_seat, "5H 7C", "4C ".repeat(40), first_seat: 2)
+  var room = room_of(names, game)
+  room.take_turns(["9S", "2C", "3D"])
   room
 }
 
@@ -761,7 +738,7 @@ fn Room.try_line(edit self, client: ClientId, line: Str) {
 test "whatever people do, each sees only their own secrets, and the game can end" (
   steps: List<Step>,
 ) {
-  var room = stacked_room()
+  var room = sample_room()
   for step in steps {
     match step {
       :come_or_go(client) => {

@@ -5,6 +5,7 @@ import random { Rng }
 import ../cards { pack }
 import ../dealer { catalog }
 import ../game { View }
+import ../helpers { one_of }
 
 const keeper = 1
 const player_count = 3  // The other two clients can only watch.
@@ -43,14 +44,6 @@ LoadedDie is Random {
   forward bytes
 }
 
-fn one_of<T: Copy>(edit rng: Rng, items: [T]) -> T { items[rng.below(items.size)] }
-
-fn room_with(take game: Game, now: MonotonicTime) -> Room {
-  members =
-    List.filled_by(4, client => Member { name: client_names[client], occupant: :person(client) })
-  Room { name: "den", turn_time: 2m, members, game, waiting_since: now }
-}
-
 fn Worlds.deal(secret: Secret, edit rng: Rng) -> Worlds {
   deck = rng.sample(pack + pack, player_count * hand_size + 2 + 20)
   habits = rng.sample(catalog, 12)
@@ -65,10 +58,12 @@ fn Worlds.deal(secret: Secret, edit rng: Rng) -> Worlds {
   }
 
   first = rng.below(player_count)
-  now = Clock.monotonic()
-  a = room_with(Game.deal(player_count, hand_size, first, deck, habits), now)
-  b = room_with(Game.deal(player_count, hand_size, first, other_deck, other_habits), now)
-  Worlds { a, b, secret, now }
+  a = room_of(client_names[..4], Game.deal(player_count, hand_size, first, deck, habits))
+  b = room_of(
+    client_names[..4],
+    Game.deal(player_count, hand_size, first, other_deck, other_habits),
+  )
+  Worlds { a, b, secret, now: Clock.monotonic() }
 }
 
 fn Worlds.views(self, seat: Size) -> (View, View) {

@@ -7,8 +7,7 @@ import ./cards { Card, pack }
 import ./commands { Name }
 import ./dealer { actions, conditions }
 import ./helpers { cards_of, one_of, pile_of }
-import ./refusal { Refusal }
-import ./room { ClientId, Room }
+import ./room { ClientId, Room, enter, told }
 
 // A habit, as the two phrases that it's dealt from.
 data Rule { condition: Text, action: Text }
@@ -93,14 +92,15 @@ type Referee {
   accusation_cards: Int = 0,
 }
 
-fn Room.enter(edit self, client: ClientId, line: Str) {
-  :at_table(command) = commands.parse(line) else panic("not a table command")
-  @run(client, command, Clock.monotonic())
+fn Referee.type_line(edit self, client: ClientId, line: Str) {
+  expect enter(edit @room, client, line) == ""
 }
 
-fn Room.told(edit self, client: ClientId) -> List<Text> {
-  letters = @take_mail().filter(letter => letter.client == client)
-  letters.flat_map(letter => letter.text.lines().map(line => copy line))
+// Returns what the client has been told, and throws away what the others have.
+fn Referee.hear(edit self, client: ClientId) -> List<Text> {
+  text = told(edit @room, client)
+  _ = @room.take_mail()
+  text.lines().map(line => copy line)
 }
 
 fn rest_of(lines: [Text], start: Str) -> Text {
@@ -112,28 +112,28 @@ fn Referee.deal(player_count: Size) -> Referee {
   names: List<Name> = ["ann", "bob", "cy", "dee", "eve"]
   var room = Room("den", 2m)
   for client, name in names[..player_count] { room.join(client, name, Clock.monotonic()) }
-  room.enter(0, "start")
-  _ = room.take_mail()
+  expect enter(edit room, 0, "start") == ""
   room.join(player_count, "watcher", Clock.monotonic())
-  told = room.told(player_count)
+  heard = told(edit room, player_count).lines().map(line => copy line)
+  _ = room.take_mail()
   Referee {
     room,
     seats: names[..player_count].map(name => Seat { name }),
-    pile: pile_of(rest_of(told, "  Pile: [").cut(']').0),
+    pile: pile_of(rest_of(heard, "  Pile: [").cut(']').0),
     stock: player_count * (40 - 15) - 2,
-    mover: names.find_where(name => told.has("  Waiting for {name}."))
+    mover: names.find_where(name => heard.has("  Waiting for {name}."))
       else panic("nobody is to move"),
   }
 }
 
 // Returns the player's hand, and learns their rule if it's new.
 fn Referee.ask(edit self, seat: Size) -> List<Card> {
-  @room.enter(seat, "look")
-  told = @room.told(seat)
-  @learn(seat, rule_of(rest_of(told, "  Your habit: ")))
-  hand = cards_of(rest_of(told, "  Your hand: "))
+  @type_line(seat, "look")
+  heard = @hear(seat)
+  @learn(seat, rule_of(rest_of(heard, "  Your habit: ")))
+  hand = cards_of(rest_of(heard, "  Your hand: "))
   expect hand.size == @seats[seat].count
-  expect told[0].ends_with("Cards: {@counts()}. Stock: {@stock}.")
+  expect heard[0].ends_with("Cards: {@counts()}. Stock: {@stock}.")
   hand
 }
 
@@ -161,21 +161,21 @@ fn Referee.draw(edit self, seat: Size, wanted: Int) -> Text {
 
 // The watcher hears these lines of a move, and then whose turn it is, or who has won.
 fn Referee.expect_move(edit self, lines: [Text]) {
-  told = @room.told(@seats.size)
+  heard = @hear(@seats.size)
   if not @is_over() {
-    expect told == lines + ["  Waiting for {@seats[@mover].name}."]
+    expect heard == lines + ["  Waiting for {@seats[@mover].name}."]
     return
   }
 
   for seat in 0..@seats.size {
-    @learn(seat, rule_of(rest_of(told, "    {@seats[seat].name}: ")))
+    @learn(seat, rule_of(rest_of(heard, "    {@seats[seat].name}: ")))
   }
 
   fewest = @seats.map(seat => seat.count).min()
   winners = @seats.filter(seat => seat.count == fewest).map(seat => seat.name)
   cause = if fewest == 0 { "The last card is shed" } else { "The stock is empty" }
   outcome = if winners.size == 1 { "is king of the forest" } else { "share the throne" }
-  expect told[..lines.size + 2]
+  expect heard[..lines.size + 2]
     == lines + [
       "* Game over. {cause}, and {winners.join(" and ")} {outcome}!",
       "  Cards left: {@counts()}. Under the dye:",
@@ -195,11 +195,11 @@ fn Referee.play(edit self, hand: [Card], card: Card) {
   }
 
   if turn.breaks(@rule_at(seat)) {
-    expect @room.enter(seat, card.text()) fails Refusal { .. }
+    expect enter(edit @room, seat, card.text()) != ""
     return
   }
 
-  @room.enter(seat, card.text())
+  @type_line(seat, card.text())
   @seats[seat].turns.push(turn)
   @seats[seat].count -= 1
   if turn.draws() { _ = @draw(seat, 1) }
@@ -242,7 +242,7 @@ fn rebuttal(accused: Seat, guess: Rule) -> List<Text> {
 fn Referee.accuse(edit self, rival: Size, guess: Rule) {
   accuser = copy @seats[@mover]
   accused = copy @seats[rival]
-  @room.enter(@mover, "accuse {accused.name} {guess.text()}")
+  @type_line(@mover, "accuse {accused.name} {guess.text()}")
   var lines: List<Text> = ["* {accuser.name} accuses {accused.name}: {guess.text()}."]
   if accused.rule == guess {
     shed = min(3, accuser.count)
@@ -305,15 +305,15 @@ fn Referee.expect_marks(edit self, asker: Size, seat: Size, guess: Rule) {
   }
 
   if has_mark { lines.push("  So that isn't {suspect.name}'s habit.") }
-  @room.enter(asker, "suspect {suspect.name} {guess.text()}")
-  expect @room.told(asker)[2..] == lines
+  @type_line(asker, "suspect {suspect.name} {guess.text()}")
+  expect @hear(asker)[2..] == lines
 }
 
 fn Referee.look_up(edit self, seat: Size, guess: Rule) {
   Seat { name, turns, wrong_guesses, .. } = copy @seats[seat]
   watcher = @seats.size
-  @room.enter(watcher, "history {name}")
-  expect @room.told(watcher)[1..]
+  @type_line(watcher, "history {name}")
+  expect @hear(watcher)[1..]
     == listing(turns) + wrong_guesses.map(rule => "  It isn't: {rule.text()}.")
   for asker in [watcher, @mover, seat] { @expect_marks(asker, seat, guess) }
 }

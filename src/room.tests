@@ -11,7 +11,7 @@ const cy = 2
 
 // Seats people in this order at a game that has just been dealt. Each one's client has the number
 // of their seat, and any who have no hand are watching.
-fn room_of(names: [Name], take game: Game) -> Room {
+pub fn room_of(names: [Name], take game: Game) -> Room {
   members = List.filled_by(names.size, at => Member { name: names[at], occupant: :person(at) })
   Room { name: "den", turn_time: 2m, members, game, waiting_since: Clock.monotonic() }
 }
@@ -22,45 +22,49 @@ fn sample_room(anns_habit: Str = brief_habit, stock_size: Size = 20) -> Room {
 }
 
 // Carries out a line, and returns the reason if it's refused.
-fn Room.enter(edit self, client: ClientId, line: Str) -> ignorable Text {
+pub fn enter(edit room: Room, client: ClientId, line: Str) -> ignorable Text {
   {
     :at_table(command) = commands.parse(line) else panic("not a table command")
-    @run(client, command, Clock.monotonic())
+    room.run(client, command, Clock.monotonic())
     ""
   } catch Refusal(refused) {
     refused.reason
   }
 }
 
-fn Room.told(edit self, client: ClientId) -> Text {
-  text = @mail.filter(letter => letter.client == client).map(letter => letter.text).join("\n")
-  @mail.retain(letter => letter.client != client)
+// Takes the client's letters out of the mail.
+pub fn told(edit room: Room, client: ClientId) -> Text {
+  text = room.mail.filter(letter => letter.client == client).map(letter => letter.text).join("\n")
+  room.mail.retain(letter => letter.client != client)
   text
 }
 
-// Each line is typed by the player whose turn it is.
-fn Room.take_turns(edit self, lines: [Str]) {
-  for line in lines { expect @enter(@running_game().board.to_move, line) == "" }
-  @mail.clear()
+// Each line is typed by the player whose turn it is, and what comes of it is thrown away.
+pub fn take_turns(edit room: Room, lines: [Str]) {
+  for line in lines {
+    expect enter(edit room, room.running_game().board.to_move, line) == ""
+  }
+
+  room.mail.clear()
 }
 
 test "a player is shown their own secrets, and a watcher none" {
   var room = sample_room()
-  for client in [ann, bob, cy] { room.enter(client, "look") }
-  expect room.told(ann) == """
+  for client in [ann, bob, cy] { enter(edit room, client, "look") }
+  expect told(edit room, ann) == """
     > Your turn. Pile: [3H 9D]. Cards: ann 10, bob 10. Stock: 20.
       Your habit: after two red cards, play the lowest card.
       Your hand: 1C 2H 3H 4H 5H 6H 7H 8D 9H 10H
       The urge is on you! You must play: 1C
       You can't match 9D, so you'll draw.
     """
-  expect room.told(bob).lines() == [
+  expect told(edit room, bob).lines() == [
     "  Pile: [3H 9D]. Cards: ann 10, bob 10. Stock: 20.",
     "  Your habit: after a black card, play an even card.",
     "  Your hand: 1S 2D 3D 4D 5D 6D 7D 8H 9S 10S",
     "  Waiting for ann.",
   ]
-  expect room.told(cy).lines() == [
+  expect told(edit room, cy).lines() == [
     "  Pile: [3H 9D]. Cards: ann 10, bob 10. Stock: 20.",
     "  You're watching until the next deal.",
     "  Waiting for ann.",
@@ -69,52 +73,53 @@ test "a player is shown their own secrets, and a watcher none" {
 
 test "the others are told the same of a forced play as of a free one" {
   var forced = sample_room(), free = sample_room("after a black card play high")
-  expect forced.enter(ann, "8d") == "You can't help yourself. You must play: 1C (nobody saw that)"
+  expect enter(edit forced, ann, "8d")
+    == "You can't help yourself. You must play: 1C (nobody saw that)"
   expect forced.mail == []
-  forced.enter(ann, "play 1C")
-  free.enter(ann, "1c")
-  expect forced.told(bob) == free.told(bob)
-  expect forced.told(cy)
+  enter(edit forced, ann, "play 1C")
+  enter(edit free, ann, "1c")
+  expect told(edit forced, bob) == told(edit free, bob)
+  expect told(edit forced, cy)
     == "* Turn 1: on [3H 9D] ann plays 1C and draws. 10 cards left.\n  Waiting for bob."
-  expect free.told(cy)
+  expect told(edit free, cy)
     == "* Turn 1: on [3H 9D] ann plays 1C and draws. 10 cards left.\n  Waiting for bob."
 }
 
 test "a move that can't be made is explained" {
   var room = sample_room()
-  expect room.enter(bob, "2D") == "It's ann's turn."
-  expect room.enter(cy, "2D").starts_with("You're watching this game.")
-  expect room.enter(ann, "2D").starts_with("You don't hold that card.")
-  expect room.enter(ann, "play 11H").starts_with("Type a rank from 1 to 10")
-  expect room.enter(cy, "start") == "A game is already on."
+  expect enter(edit room, bob, "2D") == "It's ann's turn."
+  expect enter(edit room, cy, "2D").starts_with("You're watching this game.")
+  expect enter(edit room, ann, "2D").starts_with("You don't hold that card.")
+  expect enter(edit room, ann, "play 11H").starts_with("Type a rank from 1 to 10")
+  expect enter(edit room, cy, "start") == "A game is already on."
 }
 
 test "the end shows every habit, and a watcher is dealt into the next game" {
   var room = sample_room(stock_size: 1)
-  room.enter(ann, "1C")
-  expect room.told(cy).lines()[1..] == [
+  enter(edit room, ann, "1C")
+  expect told(edit room, cy).lines()[1..] == [
     "* Game over. The stock is empty, and ann and bob share the throne!",
     "  Cards left: ann 10, bob 10. Under the dye:",
     "    ann: after two red cards, play the lowest card",
     "    bob: after a black card, play an even card",
     "  For another game, type: start",
   ]
-  expect room.enter(bob, "2D") == "No game is on. Type: start"
-  room.enter(bob, "start")
-  expect room.told(cy).contains("Your hand: ")
+  expect enter(edit room, bob, "2D") == "No game is on. Type: start"
+  enter(edit room, bob, "start")
+  expect told(edit room, cy).contains("Your hand: ")
 }
 
 // Ann's habit has bound her on turns 1 and 5, and bob is next.
 fn room_under_way() -> Room {
   var room = sample_room()
-  room.take_turns(["1C", "8H", "8D", "7D", "2H"])
+  take_turns(edit room, ["1C", "8H", "8D", "7D", "2H"])
   room
 }
 
 test "a right accusation replays the telltale turns, and only its victim hears the new habit" {
   var room = room_under_way()
-  room.enter(bob, "accuse ann: has to play her smallest card after two hearts or diamonds")
-  expect room.told(cy).lines() == [
+  enter(edit room, bob, "accuse ann: has to play her smallest card after two hearts or diamonds")
+  expect told(edit room, cy).lines() == [
     "* bob accuses ann: after two hearts or diamonds, play the lowest card.",
     "  AWOOO! ann howls! The habit was: after two red cards, play the lowest card.",
     "  The telltale turns:",
@@ -123,25 +128,26 @@ test "a right accusation replays the telltale turns, and only its victim hears t
     "  ann draws 3 cards and gets a new habit. bob sheds 3.",
     "  Waiting for bob.",
   ]
-  expect room.told(ann).contains("Your habit: after an odd card, play a high card.")
-  expect not room.told(bob).contains("play a high card")
+  expect told(edit room, ann).contains("Your habit: after an odd card, play a high card.")
+  expect not told(edit room, bob).contains("play a high card")
 }
 
 test "a wrong accusation is answered with turns, and not with the habit" {
   var room = room_under_way()
-  room.enter(bob, "accuse ann after red play lowest")
-  expect room.told(cy).lines() == [
+  enter(edit room, bob, "accuse ann after red play lowest")
+  expect told(edit room, cy).lines() == [
     "* bob accuses ann: after a red card, play the lowest card.",
     "  Wrong! That habit would have made ann play another card here:",
     "    Turn 3: on [1C 8H] ann plays 8D",
     "  bob draws 2 cards.",
     "  Waiting for bob.",
   ]
-  expect room.enter(bob, "accuse ann after red play low").starts_with("You've made your accusation")
+  expect enter(edit room, bob, "accuse ann after red play low")
+    .starts_with("You've made your accusation")
 
   room = room_under_way()
-  room.enter(bob, "accuse ann after odd play lowest")
-  expect room.told(cy).lines()[1..4] == [
+  enter(edit room, bob, "accuse ann after odd play lowest")
+  expect told(edit room, cy).lines()[1..4] == [
     "  Wrong! It fits these turns, but by chance or by cunning:",
     "    Turn 1: on [3H 9D] ann plays 1C",
     "    Turn 5: on [8D 7D] ann plays 2H",
@@ -158,7 +164,7 @@ test "an accusation that can't be judged costs nothing" {
     ("accuse dee after red play low", "Nobody called dee is in a game here."),
     ("accuse bob after red play low", "You can't accuse yourself."),
   )
-  expect room.enter(bob, line).starts_with(reason)
+  expect enter(edit room, bob, line).starts_with(reason)
   expect room == room_under_way()
 }
 
@@ -175,7 +181,7 @@ fn room_with_lion(lions_habit: Str) -> Room {
     first_seat: lion,
   )
   var room = room_of(["ann", "lion"], game)
-  room.take_turns(["7C", "2H", "7C"])
+  take_turns(edit room, ["7C", "2H", "7C"])
   room
 }
 
@@ -184,12 +190,12 @@ type Outcome = right | wrong | refused
 // Has ann accuse lion, and checks that she pays for a wrong guess and for nothing else.
 fn Room.accuse_lion(edit self, guess: Str) -> Outcome {
   before = copy self
-  if @enter(ann, "accuse lion {guess}") != "" {
+  if enter(edit self, ann, "accuse lion {guess}") != "" {
     expect self == before
     return :refused
   }
 
-  is_right = @told(lion).contains("AWOOO!")
+  is_right = told(edit self, lion).contains("AWOOO!")
   drawn = @running_game().board.hand_sizes[ann] - before.running_game().board.hand_sizes[ann]
   expect drawn == if is_right { -3 } else { 2 }
   if is_right { :right } else { :wrong }
@@ -280,7 +286,7 @@ test "their high card is refused, and can be reworded on the same turn" {
 test "my red card is refused, and can be reworded on the same turn" {
   var room = room_with_lion("after a red card, play an odd card")
   expect room.accuse_lion("after my red card play an odd card") == :refused
-  expect room.enter(ann, "suspect lion plays an odd card after their red card")
+  expect enter(edit room, ann, "suspect lion plays an odd card after their red card")
     .contains("This wording works")
   expect room.mail == []
   expect room.accuse_lion("after a red card they play an odd card") == :right
@@ -305,7 +311,8 @@ test "a guess that fits no form is refused in private, and can be reworded on th
   )
   habit = each(brief_habit, red_after_high)
   var room = room_with_lion(habit)
-  expect room.enter(ann, "{each("accuse", "suspect")} lion {guess}").contains("This wording works")
+  expect enter(edit room, ann, "{each("accuse", "suspect")} lion {guess}")
+    .contains("This wording works")
   expect room == room_with_lion(habit)
   expect room.accuse_lion(habit) == :right
 }
@@ -333,20 +340,20 @@ test "a high card with only one reading is still read" {
     ),
   )
   var room = room_with_lion(brief_habit)
-  room.enter(ann, "suspect lion {words}")
-  expect room.told(ann).starts_with("  You suspect: {shown}.\n")
+  enter(edit room, ann, "suspect lion {words}")
+  expect told(edit room, ann).starts_with("  You suspect: {shown}.\n")
 }
 
 test "a suspicion tells two hearts from the 2 of hearts" {
   var room = room_with_lion(brief_habit)
-  room.enter(ann, "suspect lion after 2 hearts play low")
-  expect room.told(ann).lines() == [
+  enter(edit room, ann, "suspect lion after 2 hearts play low")
+  expect told(edit room, ann).lines() == [
     "  You suspect: after two hearts, play a low card.",
     "  The turns of lion that would have set it off:",
     "    Turn 1: on [5H 9H] lion plays 7C and draws",
   ]
-  room.enter(ann, "suspect lion after a 2 of hearts play low")
-  expect room.told(ann).lines()[2..] == ["    Turn 3: on [7C 2H] lion plays 7C and draws"]
+  enter(edit room, ann, "suspect lion after a 2 of hearts play low")
+  expect told(edit room, ann).lines()[2..] == ["    Turn 3: on [7C 2H] lion plays 7C and draws"]
 }
 
 test "a player who runs out of time is played for, and has short turns until they're back" {
@@ -354,28 +361,28 @@ test "a player who runs out of time is played for, and has short turns until the
   now = Clock.monotonic()
   expect not room.is_overdue(now + 119s) and room.is_overdue(now + 2m)
   room.move_for_player(now)
-  expect room.told(cy).lines()[..2] == [
+  expect told(edit room, cy).lines()[..2] == [
     "* ann is out of time, so the server picks a card.",
     "* Turn 1: on [3H 9D] ann plays 1C and draws. 10 cards left.",
   ]
 
-  room.enter(bob, "8H")
+  enter(edit room, bob, "8H")
   expect not room.is_overdue(now + 9s) and room.is_overdue(now + 10s)
-  room.enter(ann, "look")
+  enter(edit room, ann, "look")
   expect not room.is_overdue(now + 119s) and room.is_overdue(now + 2m)
 }
 
 test "a stand-in finishes a leaver's game, and then gives up the seat" {
   var room = sample_room(stock_size: 1)
   room.leave(ann)
-  expect room.told(bob).lines() == [
+  expect told(edit room, bob).lines() == [
     "* ann leaves. A stand-in plays on, with the same cards and habit.",
     "* bob is now the host.",
   ]
   expect room.join(3, "ann", Clock.monotonic()) fails Refusal { .. }
   expect room.is_overdue(Clock.monotonic() + bot_pause)
   room.move_for_player(Clock.monotonic())
-  expect room.told(bob).contains("Game over.") and room.told(ann) == ""
+  expect told(edit room, bob).contains("Game over.") and told(edit room, ann) == ""
   expect room.names() == ["bob", "cy"]
   expect not room.is_overdue(Clock.monotonic() + 1h)
 }
@@ -383,21 +390,21 @@ test "a stand-in finishes a leaver's game, and then gives up the seat" {
 test "a watcher who leaves doesn't disturb the game" {
   var room = sample_room()
   room.leave(cy)
-  expect room.told(ann) == "* cy leaves."
-  expect room.enter(ann, "1C") == ""
+  expect told(edit room, ann) == "* cy leaves."
+  expect enter(edit room, ann, "1C") == ""
 }
 
 test "anyone can look over a player's turns, or try a guess on them, and nobody else hears" {
   var room = room_under_way()
-  room.enter(cy, "history ann")
-  expect room.told(cy).lines() == [
+  enter(edit room, cy, "history ann")
+  expect told(edit room, cy).lines() == [
     "  The turns that ann has played with this habit:",
     "    Turn 1: on [3H 9D] ann plays 1C and draws",
     "    Turn 3: on [1C 8H] ann plays 8D",
     "    Turn 5: on [8D 7D] ann plays 2H and draws",
   ]
-  room.enter(bob, "suspect ann after even play high")
-  expect room.told(bob).lines() == [
+  enter(edit room, bob, "suspect ann after even play high")
+  expect told(edit room, bob).lines() == [
     "  You suspect: after an even card, play a high card.",
     "  The turns of ann that would have set it off:",
     "    Turn 3: on [1C 8H] ann plays 8D",
@@ -407,16 +414,16 @@ test "anyone can look over a player's turns, or try a guess on them, and nobody 
 
 test "a history lists wrong guesses, and starts again with a new habit" {
   var room = room_under_way()
-  room.enter(bob, "accuse ann after red play lowest")
-  room.enter(cy, "history ann")
-  expect room.told(cy).ends_with("  It isn't: after a red card, play the lowest card.")
+  enter(edit room, bob, "accuse ann after red play lowest")
+  enter(edit room, cy, "history ann")
+  expect told(edit room, cy).ends_with("  It isn't: after a red card, play the lowest card.")
 
-  room.enter(bob, "2D")
-  room.enter(ann, "3H")
-  room.enter(bob, "accuse ann {brief_habit}")
+  enter(edit room, bob, "2D")
+  enter(edit room, ann, "3H")
+  enter(edit room, bob, "accuse ann {brief_habit}")
   room.mail.clear()
-  room.enter(cy, "history ann")
-  expect room.told(cy) == "  The turns that ann has played with this habit:\n    None yet."
+  enter(edit room, cy, "history ann")
+  expect told(edit room, cy) == "  The turns that ann has played with this habit:\n    None yet."
 }
 
 test "what the others can look up doesn't show whether a play was forced" {
@@ -427,10 +434,10 @@ test "what the others can look up doesn't show whether a play was forced" {
     (bob, "history ann"),
     (bob, "suspect ann {brief_habit}"),
   ] {
-    expect forced.enter(client, line) == "" and free.enter(client, line) == ""
+    expect enter(edit forced, client, line) == "" and enter(edit free, client, line) == ""
   }
 
-  expect forced.told(bob) == free.told(bob)
+  expect told(edit forced, bob) == told(edit free, bob)
 }
 
 const anns_dealt_habit = "after a high card play an odd card"
@@ -453,29 +460,29 @@ fn room_at_turn_2(bobs_hand: Str, draws: Str = "") -> Room {
     spare_habit: "after a 10 play odd",
   )
   var room = room_of(["ann", "bob", "cy"], game)
-  room.take_turns(["4H"])
+  take_turns(edit room, ["4H"])
   room
 }
 
 // What follows the heading when the client tries a guess on bob. Nothing else may come of that.
 fn Room.suspect_bob(self, client: ClientId, guess: Str) -> List<Text> {
   var room = copy self
-  expect room.enter(client, "suspect bob {guess}") == ""
-  told = room.told(client)
+  expect enter(edit room, client, "suspect bob {guess}") == ""
+  reply = told(edit room, client)
   expect room == self
-  told.lines()[2..].map(line => copy line)
+  reply.lines()[2..].map(line => copy line)
 }
 
 fn room_with_a_mark() -> Room {
   var room = room_at_turn_2(mixed_hand)
-  room.take_turns(["3H", "3S", "9S"])
+  take_turns(edit room, ["3H", "3S", "9S"])
   room
 }
 
 test "a suspicion marks the turn that rules it out" {
   var room = room_with_a_mark()
-  room.enter(ann, "suspect bob after a red card play a black card")
-  expect room.told(ann).lines() == [
+  enter(edit room, ann, "suspect bob after a red card play a black card")
+  expect told(edit room, ann).lines() == [
     "  You suspect: after a red card, play a black card.",
     "  The turns of bob that would have set it off:",
     "    Turn 2: on [4C 4H] bob plays 3H, which rules it out",
@@ -486,62 +493,63 @@ test "a suspicion marks the turn that rules it out" {
 test "marks go by meaning, reach a watcher too, and change nothing" {
   var room = room_with_a_mark()
   asker = each(ann, cy)
-  room.enter(asker, "suspect bob plays a club or a spade after a non-black card")
-  expect room.told(asker).lines()[1..]
+  enter(edit room, asker, "suspect bob plays a club or a spade after a non-black card")
+  expect told(edit room, asker).lines()[1..]
     == ["  The turns of bob that would have set it off:", marked_turn_2, ruled_out]
   expect room == room_with_a_mark()
-  room.enter(ann, "history bob")
-  expect room.told(ann).lines()[1..] == [unmarked_turn_2, "    Turn 4: on [3H 3S] bob plays 9S"]
-  expect room.enter(ann, "accuse bob {black_after_red}") == ""
+  enter(edit room, ann, "history bob")
+  expect told(edit room, ann).lines()[1..]
+    == [unmarked_turn_2, "    Turn 4: on [3H 3S] bob plays 9S"]
+  expect enter(edit room, ann, "accuse bob {black_after_red}") == ""
 }
 
 test "a turn that obeyed the guess has no mark" {
   var room = room_with_a_mark()
-  room.take_turns(["9D", "9C"])
+  take_turns(edit room, ["9D", "9C"])
   expect room.suspect_bob(ann, black_after_red)
     == [marked_turn_2, "    Turn 6: on [9S 9D] bob plays 9C", ruled_out]
 }
 
 test "a lower card rules out the lowest, and a tie doesn't" {
   var room = room_at_turn_2(mixed_hand)
-  room.take_turns(["3H", "3S", "2S"])
+  take_turns(edit room, ["3H", "3S", "2S"])
   expect room.suspect_bob(ann, lowest_after_even) == [marked_turn_2, ruled_out]
 
   room = room_at_turn_2(red_hand)
-  room.take_turns(["3H", "3S", "3D"])
+  take_turns(edit room, ["3H", "3S", "3D"])
   expect room.suspect_bob(ann, lowest_after_even) == [unmarked_turn_2]
 }
 
 test "a card that was drawn for not matching rules nothing out" {
   var room = room_at_turn_2(red_hand, draws: "9S")
-  room.take_turns(["7D", "7S", "9S"])
+  take_turns(edit room, ["7D", "7S", "9S"])
   expect room.suspect_bob(ann, black_after_red) == ["    Turn 2: on [4C 4H] bob plays 7D and draws"]
 }
 
 test "a card that was drawn for a wrong accusation rules nothing out" {
   var room = room_at_turn_2(red_hand, draws: "9S 1D")
-  room.take_turns(["3H", "3S", "accuse ann {brief_habit}", "9S"])
+  take_turns(edit room, ["3H", "3S", "accuse ann {brief_habit}", "9S"])
   expect room.suspect_bob(ann, black_after_red) == [unmarked_turn_2]
 }
 
 test "marks end with the habit" {
   var room = room_with_a_mark()
-  room.take_turns(["accuse bob after two black cards play an even card"])
+  take_turns(edit room, ["accuse bob after two black cards play an even card"])
   expect room.suspect_bob(ann, black_after_red) == ["    None yet."]
 }
 
 test "a suspicion can't be used to search a rival's hand" {
   var room = room_at_turn_2(each(mixed_hand, red_hand))
-  room.take_turns(["3H"])
+  take_turns(edit room, ["3H"])
   guess = each(black_after_red, lowest_after_even, "always plays a 9 of spades")
   expect room.suspect_bob(each(ann, cy), guess) == [unmarked_turn_2]
 }
 
 test "a turn is marked once more cards tell against it than could have been drawn" {
   var room = room_at_turn_2(mixed_hand)
-  room.take_turns(["7D", "7S", "9S"])
+  take_turns(edit room, ["7D", "7S", "9S"])
   expect room.suspect_bob(ann, black_after_red) == ["    Turn 2: on [4C 4H] bob plays 7D and draws"]
-  room.take_turns(["9D", "9C"])
+  take_turns(edit room, ["9D", "9C"])
   expect room.suspect_bob(ann, black_after_red) == [
     "    Turn 2: on [4C 4H] bob plays 7D and draws, which rules it out",
     "    Turn 6: on [9S 9D] bob plays 9C",
@@ -551,14 +559,14 @@ test "a turn is marked once more cards tell against it than could have been draw
 
 test "a drawn card that has been shed excuses nothing" {
   var room = room_at_turn_2(mixed_hand)
-  room.take_turns(["7D", "7S", "accuse ann {anns_dealt_habit}", "9S"])
+  take_turns(edit room, ["7D", "7S", "accuse ann {anns_dealt_habit}", "9S"])
   expect room.suspect_bob(ann, black_after_red)
     == ["    Turn 2: on [4C 4H] bob plays 7D and draws, which rules it out", ruled_out]
 }
 
 test "a wrong accusation's replay marks a turn, for the guesses that it's sure to tell against" {
   var room = room_at_turn_2(mixed_hand)
-  room.take_turns(["3H", "accuse bob {black_after_red}"])
+  take_turns(edit room, ["3H", "accuse bob {black_after_red}"])
   asker = each(ann, cy)
   for guess in [black_after_red, "after a 4 play a club or a spade", "always plays a non-heart"] {
     expect room.suspect_bob(asker, guess) == [marked_turn_2, ruled_out]
@@ -572,7 +580,7 @@ test "a wrong accusation's replay marks a turn, for the guesses that it's sure t
 
 test "a wrong accusation marks no turn that it didn't replay as forbidden" {
   var room = room_at_turn_2(red_hand)
-  room.take_turns(["3H", "accuse bob {black_after_red}"])
+  take_turns(edit room, ["3H", "accuse bob {black_after_red}"])
   expect room.suspect_bob(ann, black_after_red) == [unmarked_turn_2]
 }
 
@@ -580,7 +588,7 @@ test "a player who suspects themselves gets every mark" {
   (hand, expected): (Str, List<Text>) =
     each((mixed_hand, [marked_turn_2, ruled_out]), (red_hand, [unmarked_turn_2]))
   var room = room_at_turn_2(hand)
-  room.take_turns(["3H"])
+  take_turns(edit room, ["3H"])
   expect room.suspect_bob(bob, black_after_red) == expected
 }
 
@@ -589,7 +597,7 @@ fn Room.might_announce(self, text: Str) -> Bool {
   for _ in 0..40 {
     var room = copy self
     room.move_for_player(Clock.monotonic())
-    if room.told(ann).contains(text) { return true }
+    if told(edit room, ann).contains(text) { return true }
   }
 
   false
@@ -612,11 +620,11 @@ test "a bot doesn't repeat a wrong guess that ann made in other words" {
 
   is_ann_first = each(false, true)
   if is_ann_first {
-    room.enter(ann, "accuse bob after a non-black card play an odd card")
-    expect room.told(ann).contains("Wrong!")
+    enter(edit room, ann, "accuse bob after a non-black card play an odd card")
+    expect told(edit room, ann).contains("Wrong!")
   }
 
-  expect room.enter(ann, "9D") == "" and room.enter(bob, "5C") == ""
+  expect enter(edit room, ann, "9D") == "" and enter(edit room, bob, "5C") == ""
   expect room.might_announce("lion accuses bob: after a red card, play an odd card.")
     != is_ann_first
 }
@@ -628,7 +636,7 @@ fn room_after_a_round(names: [Name]) -> Room {
   hands: List<Text> = ["2C ".repeat(6), "3D ".repeat(6), "9S ".repeat(6)]
   game = stacked_game(hands, habits_by_seat, "5H 7C", "4C ".repeat(40), first_seat: 2)
   var room = room_of(names, game)
-  room.take_turns(["9S", "2C", "3D"])
+  take_turns(edit room, ["9S", "2C", "3D"])
   room
 }
 
@@ -637,20 +645,21 @@ fn room_after_a_round(names: [Name]) -> Room {
 fn Room.expect_name_reaches(edit self, name: Name, seat: Size) {
   turn = ["Turn 2: on [7C 9S] {name} plays 2C", "Turn 3: on [9S 2C] {name} plays 3D"][seat]
   for line in ["history {name}", "suspect {name} always plays odd"] {
-    @enter(2, line)
-    expect @told(2).lines().filter(told => told.contains("Turn ")) == ["    {turn} and draws"]
+    enter(edit self, 2, line)
+    expect told(edit self, 2).lines().filter(heard => heard.contains("Turn "))
+      == ["    {turn} and draws"]
   }
 
   bystander = @running_game().view(1 - seat)
-  @enter(2, "accuse {name} {habits_by_seat[seat]}")
-  expect @told(2).contains("AWOOO! {name} howls!")
+  enter(edit self, 2, "accuse {name} {habits_by_seat[seat]}")
+  expect told(edit self, 2).contains("AWOOO! {name} howls!")
   expect @running_game().view(seat).habit != parse_habit(habits_by_seat[seat])
   expect @running_game().view(1 - seat) == View { ..bystander, board: @running_game().board }
 }
 
 test "ann is ann, and not anna" {
   var room = room_after_a_round(["anna", "ann", "bob"])
-  expect room.enter(2, "history an") == "Nobody called an is in a game here."
+  expect enter(edit room, 2, "history an") == "Nobody called an is in a game here."
   room.expect_name_reaches("ann", 1)
 }
 
@@ -672,7 +681,7 @@ test "a typed name reaches the player with exactly that name, and nobody else" {
         "suspect {name} {brief_habit}",
         "accuse {name} {brief_habit}",
       ] {
-        expect room.enter(2, line) == "Nobody called {name} is in a game here."
+        expect enter(edit room, 2, line) == "Nobody called {name} is in a game here."
       }
     }
   }
@@ -685,7 +694,7 @@ test "a kick reaches the person with exactly that name, and leaves the game as i
   before = room_after_a_round([first, second, "cy"])
   for name in alike_names {
     var room = copy before
-    expect (room.enter(0, "kick {name}") == "") == (name == second)
+    expect (enter(edit room, 0, "kick {name}") == "") == (name == second)
     expect room.people() == if name == second { [0, 2] } else { [0, 1, 2] }
     expect room.game == before.game
   }
@@ -731,7 +740,7 @@ fn Room.expect_secrets_kept(edit self) {
 fn Room.try_line(edit self, client: ClientId, line: Str) {
   if not @has(client) { return }
   before = copy self
-  if @enter(client, line) != "" { self = before }  // as the lobby drops a refused change
+  if enter(edit self, client, line) != "" { self = before }  // as the lobby drops a refused change
   @expect_secrets_kept()
 }
 
@@ -797,12 +806,12 @@ fn Room.run_clock(edit self, max_moves: Int) {
 test "a deal tells each player only what a look would" {
   var room = Room("den", 2m)
   for client in [ann, bob, cy] { room.join(client, visitor_names[client], Clock.monotonic()) }
-  room.enter(ann, "bots {each(0..=3)}")
+  enter(edit room, ann, "bots {each(0..=3)}")
   room.mail.clear()
-  room.enter(bob, "start")
+  enter(edit room, bob, "start")
   for client in [ann, bob, cy] {
-    at_deal = room.told(client)
-    room.enter(client, "look")
-    expect at_deal == "* bob deals. Each of you has a habit to hide.\n{room.told(client)}"
+    at_deal = told(edit room, client)
+    enter(edit room, client, "look")
+    expect at_deal == "* bob deals. Each of you has a habit to hide.\n{told(edit room, client)}"
   }
 }

@@ -1,38 +1,18 @@
 // These tests run the real main on a simulated network and clock, so a wait takes no time and a
 // race can be repeated.
 import tasks
-import server/scenarios {
-  Checkpoint, checkpoint, close, run_command, send_sigterm, wait, write_bytes, write_bytes_until,
-}
+import server/scenarios { checkpoint, close, run_command, send_sigterm, wait, write_bytes }
 import ./cards { pack }
-import ./guide
-
-fn with_server(scenario: fn()) {
-  scenarios.run(main, settings: ["--listen", "127.0.0.1:8090"], scenario)
+import ./scenes {
+  arrive, cut_off_notice, deal, deal_to, deal_with_turn_of, exchange, is_kept, key_in, key_of,
+  no_such_key, pay_visit, play_out, quit, receive, seat, send, suggested_card, suspicion, take_turn,
+  time_since, wait_until,
 }
 
-// Sends text on the named connection, which stays open, and returns what arrives soon after.
-fn exchange(connection: Str, text: Str) -> Text {
-  write_bytes(connection, text, 200ms).bytes().utf8_lossy().replace("\r\n", "\n")
-}
-
-fn send(connection: Str, line: Str) -> Text { exchange(connection, "{line}\n") }
-
-fn receive(connection: Str) -> Text { exchange(connection, "") }
-
-fn quit(connection: Str) {
-  _ = send(connection, "quit")
-  close(connection)
-}
-
-// Seats each player at the default table, on a connection of the same name, and reads all that
-// they're told of it.
-fn seat(names: [Str]) {
-  for name in names {
-    expect send(name, "join {name}").contains("{name} sits down")
-  }
-
-  for name in names { _ = receive(name) }
+pub fn with_server(turn_time: Str? = none, scenario: fn()) {
+  var settings: List<Str> = ["--listen", "127.0.0.1:8090"]
+  if turn_time is some(time) { settings.extend(["--turn-time", time]) }
+  scenarios.run(main, settings: settings, scenario)
 }
 
 test "players at a table hear who comes and goes, and other tables don't" with scenarios {
@@ -52,8 +32,7 @@ test "players at a table hear who comes and goes, and other tables don't" with s
 
 test "a bad line is refused, and the connection carries on" with scenarios {
   with_server(() => {
-    _ = receive("ann")
-    expect send("ann", "howl").starts_with("! That isn't a command.")
+    expect arrive("ann", "howl").starts_with("! That isn't a command.")
     expect send("ann", "join a:b") == "! A name is 1 to 12 letters or digits.\n"
     expect send("ann", "x".repeat(5000)) == "! That line is too long. The most is 300 bytes.\n"
     expect send("ann", "  ") == ""
@@ -85,38 +64,22 @@ test "a shutdown says goodbye, and doesn't wait for an idle client" with scenari
     since = checkpoint()
     send_sigterm()
     expect since.exit_codes() == [0]
-    expect checkpoint().at - since.at < 1000
+    expect time_since(since) < 1s
     expect receive("ann") == "The server is shutting down. Goodbye.\n"
   })
 }
 
-// The first card that a prompt suggests, or else the first in the hand.
-fn suggested_card(screen: Str) -> Text {
-  lines = screen.lines().filter(
-    line => line.contains("Your hand: ")
-      or line.contains("must play: ")
-      or line.contains("not draw: ")
-  )
-  (_, cards) = (lines.last() else panic("no prompt")).cut_text(": ")
-  (cards else "").cut(' ').0
-}
-
 test "two players play a game to its end" with scenarios {
   with_server(() => {
-    expect send("ann", "start").ends_with("! Sit down first. Type: join NAME\n")
+    expect arrive("ann", "start") == "! Sit down first. Type: join NAME\n"
     seat(["ann"])
     expect send("ann", "start") == "! A game needs at least 2 players. To add one, type: bots 1\n"
     seat(["bob"])
-    var mover = "ann", other = "bob", screen = send("ann", "start")
-    if not screen.contains("> Your turn.") {
-      swap(edit mover, edit other)
-      screen = receive(mover)
-    }
-
+    var players = deal(["ann", "bob"]), screen = send(players[0], "look")
     while not screen.contains("* Game over.") {
-      expect send(mover, suggested_card(screen)).contains("] {mover} plays ")
-      swap(edit mover, edit other)
-      screen = receive(mover)
+      expect send(players[0], suggested_card(screen)).contains("] {players[0]} plays ")
+      players.reverse()
+      screen = receive(players[0])
     }
 
     expect screen.contains("    ann: after ") and screen.contains("    bob: after ")
@@ -143,8 +106,7 @@ test "a player can change tables" with scenarios {
 
 test "a game goes on to its end though one player is silent and another is gone" with scenarios {
   with_server(() => {
-    seat(["ann", "bob"])
-    _ = send("ann", "start")
+    deal_to(["ann", "bob"])
     is_held = each(false, true)
     if is_held { close("bob") } else { quit("bob") }
     wait(110s)
@@ -158,8 +120,7 @@ test "a game goes on to its end though one player is silent and another is gone"
 
 test "a game ends with its table when the last person leaves" with scenarios {
   with_server(() => {
-    seat(["ann", "bob"])
-    _ = send("ann", "start")
+    deal_to(["ann", "bob"])
     quit("bob")
     _ = send("ann", "leave")
     expect send("ann", "join ann")
@@ -169,9 +130,7 @@ test "a game ends with its table when the last person leaves" with scenarios {
 
 test "a card that's typed as time runs out is played once" with scenarios {
   with_server(() => {
-    seat(["ann", "bob"])
-    _ = send("ann", "start")
-    mover = if receive("bob").contains("> Your turn.") { "bob" } else { "ann" }
+    mover = deal_to(["ann", "bob"])[0]
     card = suggested_card(send(mover, "look"))
     wait(119s + 50ms * each(0..20))
     screen = simulate(only: [], () => send(mover, card)) + receive(mover)
@@ -285,13 +244,11 @@ test "every line counts toward the pace, whatever becomes of it" with scenarios 
 
 test "a stranger who keeps reconnecting can't flood a player out of their seat" with scenarios {
   with_server(() => {
-    seat(["ann", "bob"])
-    _ = send("ann", "start")
+    deal_to(["ann", "bob"])
 
     // Ann's link stalls for the few seconds that this takes.
     for _ in 0..13 {
-      _ = send("pest", "join pest\n{"say {"o".repeat(290)}\n".repeat(38)}quit")
-      close("pest")
+      pay_visit("pest", "o".repeat(290))
       _ = receive("bob")
     }
 
@@ -316,7 +273,7 @@ test "however a visitor comes and goes, a table hears no more than six connectio
 
     // Leaving is never refused, and takes a join first.
     heard = receive("ann").lines().count(line => not line.ends_with(" leaves."))
-    expect heard <= 6 * 40 + 6 * 5 * (checkpoint().at - since.at) / 1000
+    expect heard <= 6 * 40 + 6 * 5 * time_since(since).ms() / 1000
   })
 }
 
@@ -357,9 +314,7 @@ test "a client that's silent for an hour is dropped, and gives up its seat" with
 
 test "a refused play isn't heard, and doesn't show in how long its player gets" with scenarios {
   with_server(() => {
-    seat(["ann", "bob"])
-    screen = send("ann", "start")
-    (mover, rival) = if screen.contains("> Your turn.") { ("ann", "bob") } else { ("bob", "ann") }
+    [mover, rival] = deal_to(["ann", "bob"]) else panic("not two")
 
     // Both run out of time, so the first has just begun a short turn.
     wait(4m + 1s)
@@ -377,44 +332,13 @@ test "a refused play isn't heard, and doesn't show in how long its player gets" 
 
 const goodbye_for_silence = "You've been silent for too long. Goodbye.\n"
 
-fn with_turn_time(turn_time: Str, scenario: fn()) {
-  scenarios.run(main, settings: ["--listen", "127.0.0.1:8090", "--turn-time", turn_time], scenario)
-}
-
-// Seats the players and deals, and returns their names in the order that they play.
-fn deal_to(names: [Str]) -> List<Text> {
-  seat(names)
-  screens = [send(names[0], "start")] + names[1..].map(name => receive(name))
-  first = screens.find_where(screen => screen.contains("> Your turn.")) else panic("no prompt")
-  List.filled_by(names.size, at => copy names[(first + at) % names.size])
-}
-
-// Plays a card, and returns what its player is told.
-fn take_turn(name: Str) -> ignorable Text {
-  told = send(name, suggested_card(send(name, "look")))
-  expect told.contains("] {name} plays ")
-  told
-}
-
-// Has the players take turns, each after thinking for that long, until the game is over.
-fn play_out(players: [Text], thinking_time: Duration) {
-  loop {
-    for player in players {
-      wait(thinking_time)
-      if take_turn(player).contains("* Game over.") { return }
-    }
-  }
-}
-
-fn is_kept(connection: Str) -> Bool { not write_bytes(connection, "", 200ms).is_closed() }
-
 fn is_dropped_for_silence(connection: Str) -> Bool {
   reply = write_bytes(connection, "", 200ms)
   reply.is_closed() and reply.bytes().ends_with(goodbye_for_silence.replace("\n", "\r\n"))
 }
 
 test "a player who waits over an hour for slow rivals keeps her seat" with scenarios {
-  with_turn_time("15m", () => {
+  with_server(turn_time: "15m", () => {
     players = deal_to(["a", "b", "c", "d", "e", "f"])
     take_turn(players[0])
     for rival in players[1..] {
@@ -429,12 +353,12 @@ test "a player who waits over an hour for slow rivals keeps her seat" with scena
 }
 
 test "a quiet watcher hears a long game to its end, and then has an hour" with scenarios {
-  with_turn_time("15m", () => {
+  with_server(turn_time: "15m", () => {
     players = deal_to(["ann", "bob"])
     seat(["cy"])
     since = checkpoint()
     play_out(players, 3m)
-    expect Duration.from_ms(checkpoint().at - since.at) > 1h
+    expect time_since(since) > 1h
     expect receive("cy").contains("* Game over.")
     wait(59m)
     expect is_kept("cy")
@@ -444,7 +368,7 @@ test "a quiet watcher hears a long game to its end, and then has an hour" with s
 }
 
 test "a player who never types has an hour from when she first ran out of time" with scenarios {
-  with_turn_time("15m", () => {
+  with_server(turn_time: "15m", () => {
     players = deal_to(["a", "b", "c", "d", "e", "f"])
     absent = players[0]
     wait(15m)
@@ -469,7 +393,7 @@ test "if a game is dealt as a player's hour runs out, she's either kept or left 
     seat(["ann", "bob", "cy"])
     wait(59m)
     for name in ["bob", "cy"] { _ = send(name, "look") }
-    wait(1h - 200ms + 50ms * each(0..15) - Duration.from_ms(checkpoint().at - since.at))
+    wait_until(since, 1h - 200ms + 50ms * each(0..15))
     screen = simulate(only: [], () => send("bob", "start"))
     wait(1s)
     expect if screen.contains("Cards: ann 15") {
@@ -564,7 +488,7 @@ type Spell = Int where 1 <= it <= 7  // of 11 minutes each
 type Happening = ann_types(Typing) | bob_deals | others_play | time_passes(Spell)
 
 fn keep_vigil(is_watching: Bool, has_long_turns: Bool, happenings: [Happening]) {
-  with_turn_time(if has_long_turns { "80m" } else { "15m" }, () => {
+  with_server(turn_time: if has_long_turns { "80m" } else { "15m" }, () => {
     seat(["bob", "cy"])
     if is_watching { _ = send("bob", "start") }
     seat(["ann"])
@@ -630,16 +554,9 @@ test "neither a game's end nor a new deal restarts the hour of a player who ran 
   })
 }
 
-fn key_in(screen: Str) -> Text {
-  rest = screen.cut_text("Your key is ").1 else panic("no key")
-  rest.cut('.').0
-}
-
-fn key_of(connection: Str) -> Text { key_in(send(connection, "key")) }
-
 test "whoever joins is told a key of their own, which lasts as long as the seat" with scenarios {
   with_server(() => {
-    expect send("ann", "key").ends_with("! Sit down first. Type: join NAME\n")
+    expect arrive("ann", "key") == "! Sit down first. Type: join NAME\n"
     welcome = send("ann", "join ann")
     key = key_in(welcome)
     reminder = "Your key is {key}. If you're cut off, type: rejoin {key}\n"
@@ -657,21 +574,7 @@ test "whoever joins is told a key of their own, which lasts as long as the seat"
   })
 }
 
-const no_such_key = "! No seat has that key.\n"
 const seat_was_taken = "Your seat was taken by another connection. Goodbye.\r\n"
-
-// Sends a new connection's first line, and returns what arrives after the greeting.
-fn arrive(connection: Str, line: Str) -> Text {
-  greeted = send(connection, line).strip_prefix("{guide.greeting}\n") else panic("no greeting")
-  copy greeted
-}
-
-// Seats ann and then bob, and deals. The named one's turn has just begun.
-fn deal_with_turn_of(mover: Str) {
-  first = deal_to(["ann", "bob"])[0]
-  if first != mover { take_turn(first) }
-  for name in ["ann", "bob"] { _ = receive(name) }
-}
 
 test "a key takes a seat from a connection that's still open" with scenarios {
   with_server(() => {
@@ -723,13 +626,6 @@ test "of those who send one key at once, one is left with the seat" with scenari
     screens = ["ann", "new0", "new1", "new2"].map(connection => receive(connection))
     expect screens.count(screen => screen.contains("Your hand: ")) == 1
   })
-}
-
-fn cut_off_notice(name: Str) -> Text { "* {name} is cut off. Their seat is held for 15 minutes.\n" }
-
-// Waits until that long after an earlier moment.
-fn wait_until(since: Checkpoint, time: Duration) {
-  wait(time - Duration.from_ms(checkpoint().at - since.at))
 }
 
 test "a player who is cut off comes back to the hand and habit that she had" with scenarios {
@@ -793,7 +689,7 @@ test "coming back ends short turns" with scenarios {
 }
 
 test "a seat is held for 15 minutes from when it was last cut off" with scenarios {
-  with_turn_time("80m", () => {
+  with_server(turn_time: "80m", () => {
     deal_with_turn_of("bob")
     seat(["cy"])
     (name, notice) = each(
@@ -914,7 +810,7 @@ test "a player who keeps reconnecting says no more than one connection could" wi
     close(pest)
     wait(10s)
     since = checkpoint()
-    while checkpoint().at - since.at < 9500 {
+    while time_since(since) < 9500ms {
       _ = exchange(pest, "rejoin {key}\n{"say howl\n".repeat(39)}")
       close(pest)
     }
@@ -960,7 +856,7 @@ test "a table that's too noisy to join takes back a held player at once" with sc
 }
 
 test "a host who is cut off is the host until her seat is given up" with scenarios {
-  with_turn_time("20m", () => {
+  with_server(turn_time: "20m", () => {
     deal_with_turn_of("bob")
     key = key_of("ann")
     close("ann")
@@ -1034,7 +930,7 @@ test "of those who join as a table is locked, none sits down after it" with scen
 
 test "the host sends away the person she names, and nobody else can" with scenarios {
   with_server(() => {
-    _ = deal_to(["bob", "anna", "ann"])
+    deal_to(["bob", "anna", "ann"])
     key = key_of("ann")
     annas_screen = send("anna", "look")
     expect send("bob", "kick an") == "! No person here is called an.\n"
@@ -1078,8 +974,8 @@ test "a watcher or a held seat can be sent away, but not a bot or a stand-in" wi
 }
 
 test "somebody who is sent away after a long, quiet wait stays connected" with scenarios {
-  with_turn_time("80m", () => {
-    _ = deal_to(["ann", "bob"])
+  with_server(turn_time: "80m", () => {
+    deal_to(["ann", "bob"])
     seat(["cy"])
     wait(70m)
     _ = send("ann", "kick cy")
@@ -1088,17 +984,6 @@ test "somebody who is sent away after a long, quiet wait stays connected" with s
     wait(2m)
     expect is_dropped_for_silence("cy")
   })
-}
-
-const suspicion = "suspect bob after a red card play an odd card\n"
-
-// A stranger says the message 38 times in one write, and reads to the end.
-fn pay_visit(name: Str, message: [u8]) {
-  var lines = concat(["join {name}\n"])
-  for _ in 0..38 { lines.extend(concat(["say ", message, "\n"])) }
-  lines.extend("quit\n")
-  expect write_bytes_until(name, lines, 5s, _ => false).is_closed()
-  close(name)
 }
 
 test "a stranger's talk doesn't cut off a player whose paste is being slowed" with scenarios {

@@ -5,21 +5,51 @@ import ./refusal { Refusal }
 import ./seats
 import ./tables
 
-fn Lobby.enter(edit self, client: ClientId, line: Str) {
+// These helpers drive a lobby with no server around it, so no connection's pace applies.
+pub fn new_lobby() -> Lobby { Lobby { turn_time: 2m } }
+
+pub fn submit(edit lobby: Lobby, client: ClientId, line: Str) {
   var tx = Tx.for_test()
-  @run(edit tx, client, commands.parse(line), Clock.monotonic())
+  lobby.run(edit tx, client, commands.parse(line), Clock.monotonic())
 }
 
-fn Lobby.table_names(self) -> List<Name> { @tables.names_where(_ => true) }
+// Returns a new client that has typed the line.
+pub fn connect_with(edit lobby: Lobby, line: Str) -> ignorable ClientId {
+  client = lobby.connect(Clock.monotonic())
+  submit(edit lobby, client, line)
+  client
+}
 
-fn Lobby.has_table(self, name: Name) -> Bool { @tables.get(name) is not none }
+pub fn rejoin_line(lobby: Lobby, client: ClientId) -> Text { "rejoin {lobby.seats.at(client).key}" }
+
+// Ends the connection, and returns the line that would take its seat back.
+pub fn cut_off(edit lobby: Lobby, client: ClientId) -> ignorable Text {
+  var tx = Tx.for_test()
+  rejoin = rejoin_line(lobby, client)
+  lobby.disconnect(edit tx, client, Clock.monotonic())
+  rejoin
+}
+
+// A new client gets a seat by the line, and is cut off at once.
+pub fn drop_in(edit lobby: Lobby, line: Str) -> ignorable Text {
+  client = connect_with(edit lobby, line)
+  cut_off(edit lobby, client)
+}
+
+pub fn seats_of(lobby: Lobby) -> read Seats { lobby.seats }
+
+pub fn tables_of(lobby: Lobby) -> read Tables { lobby.tables }
+
+pub fn table_names(lobby: Lobby) -> List<Name> { lobby.tables.names_where(_ => true) }
+
+pub fn has_table(lobby: Lobby, name: Name) -> Bool { lobby.tables.get(name) is not none }
 
 test "a client that falls 304 KB behind is cut off, and the others still hear everything" {
-  var lobby = Lobby { turn_time: 2m }
+  var lobby = new_lobby()
   ann = lobby.connect(Clock.monotonic())
   bob = lobby.connect(Clock.monotonic())
-  lobby.enter(ann, "join ann")
-  lobby.enter(bob, "join bob")
+  submit(edit lobby, ann, "join ann")
+  submit(edit lobby, bob, "join bob")
   for client in [ann, bob] { _ = lobby.take_outbox(client) }
 
   // With the name and the end of each of its four lines, each message takes 256 bytes.
@@ -28,7 +58,7 @@ test "a client that falls 304 KB behind is cut off, and the others still hear ev
   count = each(1216, 1217, 1300)
   for _ in 0..count {
     _ = tasks.sleep(200ms)  // a connection's pace
-    lobby.enter(ann, "say {message}")
+    submit(edit lobby, ann, "say {message}")
     expect lobby.take_outbox(ann) == Outbox { text: heard }
   }
 
@@ -57,13 +87,13 @@ fn draw_message(edit rng: Rng) -> Text {
 test "whatever somebody says is heard in full, on narrow lines that begin with their name" (
   seed: u64,
 ) {
-  var rng = random.new(seed), lobby = Lobby { turn_time: 2m }
+  var rng = random.new(seed), lobby = new_lobby()
   name = "p".repeat(rng.between(1, 12))
-  ann = lobby.arrive("join ann")
-  speaker = lobby.arrive("join {name}")
+  ann = connect_with(edit lobby, "join ann")
+  speaker = connect_with(edit lobby, "join {name}")
   _ = lobby.take_outbox(ann)
   message = draw_message(edit rng)
-  lobby.enter(speaker, "say {message}")
+  submit(edit lobby, speaker, "say {message}")
 
   var unheard = copy message
   for line in lobby.take_outbox(ann).text.lines() {
@@ -88,7 +118,7 @@ test "whatever somebody says is heard in full, on narrow lines that begin with t
 fn Lobby.try_at_once(edit self, client: ClientId, line: Str) -> Bool {
   if @count_at_seat(client, Clock.monotonic()) is :wait(_) { return false }
   _ = @take_outbox(client)
-  @enter(client, line) catch Refusal(_) { return false }
+  submit(edit self, client, line) catch Refusal(_) { return false }
   told = @take_outbox(client).text
   if line.starts_with("say ") { expect told.size <= max_talk_size }
   true
@@ -98,10 +128,10 @@ fn Lobby.try_at_once(edit self, client: ClientId, line: Str) -> Bool {
 // holds nothing, and she's slowed, so each outbox waits until she has read the one before and her
 // next line has had its turn.
 fn read_through_a_flood(rival_count: Int, message: Str) {
-  var lobby = Lobby { turn_time: 2m }, tx = Tx.for_test()
-  ann = lobby.arrive("join ann")
-  rivals = List.filled_by(rival_count, seat => lobby.arrive("join longestname{seat}"))
-  if rival_count > 0 { lobby.enter(ann, "start") }
+  var lobby = new_lobby(), tx = Tx.for_test()
+  ann = connect_with(edit lobby, "join ann")
+  rivals = List.filled_by(rival_count, seat => connect_with(edit lobby, "join longestname{seat}"))
+  if rival_count > 0 { submit(edit lobby, ann, "start") }
   _ = tasks.sleep(10s)
   var next_read = Clock.monotonic()
   for _ in 0..100 {
@@ -113,7 +143,7 @@ fn read_through_a_flood(rival_count: Int, message: Str) {
       pest = lobby.connect(Clock.monotonic())
       has_joined = lobby.try_at_once(pest, "join longestname9")
       while has_joined and lobby.try_at_once(pest, "say {message}") {}
-      lobby.enter(pest, "quit")
+      submit(edit lobby, pest, "quit")
       lobby.disconnect(edit tx, pest, Clock.monotonic())
       if not has_joined { break }
     }
@@ -140,110 +170,95 @@ test "nor do the messages that are broken into the most lines" {
 }
 
 test "a noisy table turns away chatter, but nothing that a player does, and no other table's" {
-  var lobby = Lobby { turn_time: 2m }
+  var lobby = new_lobby()
   [ann, bob, cy, dee] =
     List.filled_by(4, _ => lobby.connect(Clock.monotonic())) else panic("not four")
-  lobby.enter(ann, "join ann")
-  lobby.enter(bob, "join bob")
-  lobby.enter(cy, "join cy")
-  for _ in 3..240 { lobby.enter(cy, "say howl") }
-  expect lobby.enter(cy, "say howl") fails Refusal { .. }
-  expect lobby.enter(dee, "join dee") fails Refusal { .. }
-  lobby.enter(dee, "join dee attic")
-  lobby.enter(cy, "leave")
-  lobby.enter(ann, "start")
-  lobby.enter(bob, "say howl")
+  submit(edit lobby, ann, "join ann")
+  submit(edit lobby, bob, "join bob")
+  submit(edit lobby, cy, "join cy")
+  for _ in 3..240 { submit(edit lobby, cy, "say howl") }
+  expect submit(edit lobby, cy, "say howl") fails Refusal { .. }
+  expect submit(edit lobby, dee, "join dee") fails Refusal { .. }
+  submit(edit lobby, dee, "join dee attic")
+  submit(edit lobby, cy, "leave")
+  submit(edit lobby, ann, "start")
+  submit(edit lobby, bob, "say howl")
 
   // No time passes, so the table is still noisy at the move that ends the game.
   while lobby.tables.at("den").room.has_player(ann) {
     expect [ann, bob].any(player => cards.pack.any(card => {
-      lobby.enter(player, card.text()) catch _ { return false }
+      submit(edit lobby, player, card.text()) catch _ { return false }
       true
     }))
   }
 
-  expect lobby.enter(ann, "bots 1") fails Refusal { .. }
+  expect submit(edit lobby, ann, "bots 1") fails Refusal { .. }
   _ = tasks.sleep(34ms)
-  lobby.enter(ann, "bots 1")
+  submit(edit lobby, ann, "bots 1")
 }
 
 test "a line that was on its way when its seat was taken does nothing" {
-  var lobby = Lobby { turn_time: 2m }
+  var lobby = new_lobby()
   first = lobby.connect(Clock.monotonic())
   second = lobby.connect(Clock.monotonic())
-  lobby.enter(first, "join ann")
-  rejoin = "rejoin {lobby.seats.at(first).key}"
-  lobby.enter(second, rejoin)
+  submit(edit lobby, first, "join ann")
+  rejoin = rejoin_line(lobby, first)
+  submit(edit lobby, second, rejoin)
   _ = lobby.take_outbox(second)
 
-  lobby.enter(first, each("say howl", "leave", "join bob", rejoin))
-  expect seats.holders(lobby.seats) == [second] and not lobby.has_output(second)
-}
-
-// Returns a new client that has typed the line.
-fn Lobby.arrive(edit self, line: Str) -> ignorable ClientId {
-  client = @connect(Clock.monotonic())
-  @enter(client, line)
-  client
-}
-
-// Ends the connection, and returns the line that would take its seat back.
-fn Lobby.cut_off(edit self, client: ClientId) -> ignorable Text {
-  var tx = Tx.for_test()
-  rejoin = "rejoin {@seats.at(client).key}"
-  @disconnect(edit tx, client, Clock.monotonic())
-  rejoin
+  submit(edit lobby, first, each("say howl", "leave", "join bob", rejoin))
+  expect seats.holders(seats_of(lobby)) == [second] and not lobby.has_output(second)
 }
 
 test "of over 1,000 tables that tie, the one that has had nobody connected for longest closes" {
-  var lobby = Lobby { turn_time: 2m }, tx = Tx.for_test()
-  lobby.arrive("join ann attended")
-  late = lobby.arrive("join ann late")
-  back = lobby.cut_off(lobby.arrive("join ann back"))
+  var lobby = new_lobby(), tx = Tx.for_test()
+  connect_with(edit lobby, "join ann attended")
+  late = connect_with(edit lobby, "join ann late")
+  back = drop_in(edit lobby, "join ann back")
 
   // At this one, a hold runs out in the meantime, which doesn't move it down the line.
-  [ann, bob, cy] =
-    ["ann", "bob", "cy"].map(name => lobby.arrive("join {name} oldest")) else panic("not three")
-  lobby.cut_off(ann)
-  ended = [lobby.cut_off(bob), lobby.cut_off(cy)]
+  [ann, bob, cy] = ["ann", "bob", "cy"].map(name => connect_with(edit lobby, "join {name} oldest"))
+    else panic("not three")
+  cut_off(edit lobby, ann)
+  ended = [cut_off(edit lobby, bob), cut_off(edit lobby, cy)]
   _ = tasks.sleep(10m)
-  returned = ended.map(line => lobby.arrive(line))
-  for client in returned { lobby.cut_off(client) }
-  for i in 0..998 { lobby.cut_off(lobby.arrive("join ann t{i}")) }
-  lobby.cut_off(lobby.arrive(back))
+  returned = ended.map(line => connect_with(edit lobby, line))
+  for client in returned { cut_off(edit lobby, client) }
+  for i in 0..998 { drop_in(edit lobby, "join ann t{i}") }
+  drop_in(edit lobby, back)
   _ = tasks.sleep(5m)
   lobby.end_expired_holds(edit tx, "oldest", Clock.monotonic())
-  expect lobby.tables.at("oldest").room.people() == returned and lobby.table_names().size == 1002
+  expect tables_of(lobby).at("oldest").room.people() == returned and table_names(lobby).size == 1002
 
   // A table is also left with nobody connected when the last such person leaves.
-  lobby.cut_off(lobby.arrive("join bob late"))
-  if each(true, false) { lobby.cut_off(late) } else { lobby.enter(late, "leave") }
-  expect not lobby.has_table("oldest") and lobby.table_names().size == 1001
+  drop_in(edit lobby, "join bob late")
+  if each(true, false) { cut_off(edit lobby, late) } else { submit(edit lobby, late, "leave") }
+  expect not has_table(lobby, "oldest") and table_names(lobby).size == 1001
   for line in ended {
-    expect lobby.arrive(line) fails Refusal { reason: "No seat has that key." }
+    expect connect_with(edit lobby, line) fails Refusal { reason: "No seat has that key." }
   }
 
-  lobby.cut_off(lobby.arrive("join ann newest"))
-  expect not lobby.has_table("t0") and lobby.table_names().size == 1001
+  drop_in(edit lobby, "join ann newest")
+  expect not has_table(lobby, "t0") and table_names(lobby).size == 1001
 }
 
 test "a stranger who opens and drops 1,010 tables closes only his own" {
-  var lobby = Lobby { turn_time: 2m }
-  ann = lobby.arrive("join ann")
-  for line in ["bots 2", "start"] { lobby.enter(ann, line) }
+  var lobby = new_lobby()
+  ann = connect_with(edit lobby, "join ann")
+  for line in ["bots 2", "start"] { submit(edit lobby, ann, line) }
   _ = tasks.sleep(5s)
   _ = lobby.take_outbox(ann)
-  lobby.enter(ann, "look")
+  submit(edit lobby, ann, "look")
   screen = lobby.take_outbox(ann).text
-  rejoin = lobby.cut_off(ann)
+  rejoin = cut_off(edit lobby, ann)
   for i in 0..1010 {
-    pest = lobby.arrive("join pest t{i}")
-    for line in ["bots 1", "start"] { lobby.enter(pest, line) }
-    lobby.cut_off(pest)
+    pest = connect_with(edit lobby, "join pest t{i}")
+    for line in ["bots 1", "start"] { submit(edit lobby, pest, line) }
+    cut_off(edit lobby, pest)
   }
 
-  expect lobby.table_names().count(name => name != "den") == 1010 - 11
-  back = lobby.arrive(rejoin)
+  expect table_names(lobby).count(name => name != "den") == 1010 - 11
+  back = connect_with(edit lobby, rejoin)
   expect lobby.take_outbox(back).text == "* ann is back.\n{screen}"
   expect screen.contains("Your habit: ") and screen.contains("Your hand: ")
 }
@@ -259,12 +274,17 @@ type Watched {
 
 fn Watched.come_or_go(edit self, edit lobby: Lobby, edit rng: Rng, step: Int) {
   if rng.chance(0.6) and @connected.pop() is some(client) {
-    if rng.chance(0.7) { @held.push(lobby.cut_off(client)) } else { lobby.enter(client, "leave") }
+    if rng.chance(0.7) {
+      @held.push(cut_off(edit lobby, client))
+    } else {
+      submit(edit lobby, client, "leave")
+    }
+
     @emptied_at = step
   } else if rng.chance(0.7) and @held.pop() is some(rejoin) {
-    @connected.push(lobby.arrive(rejoin))
+    @connected.push(connect_with(edit lobby, rejoin))
   } else if @connected.size + @held.size < 3 {
-    @connected.push(lobby.arrive("join p{step} {@name}"))
+    @connected.push(connect_with(edit lobby, "join p{step} {@name}"))
   }
 }
 
@@ -272,12 +292,12 @@ test "beyond 1,000 tables with nobody connected, the one that has had somebody f
   seed: u64,
 ) {
   set_time_limit(120s)
-  var rng = random.new(seed), lobby = Lobby { turn_time: 2m }
+  var rng = random.new(seed), lobby = new_lobby()
 
   // These have had somebody for longer than any other will, and leave room for three more.
-  regulars = List.filled_by(997, i => lobby.arrive("join ann old{i}"))
+  regulars = List.filled_by(997, i => connect_with(edit lobby, "join ann old{i}"))
   _ = tasks.sleep(10m)
-  for regular in regulars { lobby.cut_off(regular) }
+  for regular in regulars { cut_off(edit lobby, regular) }
 
   var tables = List.filled_by(8, i => Watched { name: "t{i}" })
   for step in 0..200 {
@@ -291,7 +311,7 @@ test "beyond 1,000 tables with nobody connected, the one that has had somebody f
 
     for edit watched in tables {
       is_open = watched.name != closing and watched.connected.size + watched.held.size > 0
-      expect lobby.has_table(watched.name) == is_open
+      expect has_table(lobby, watched.name) == is_open
       if not is_open { watched = Watched { name: watched.name } }
     }
 
@@ -303,37 +323,41 @@ test "beyond 1,000 tables with nobody connected, the one that has had somebody f
     }
   }
 
-  expect lobby.table_names().count(name => name.starts_with("old")) == 997
+  expect table_names(lobby).count(name => name.starts_with("old")) == 997
 }
 
 test "a seat's rejoins are refused beyond one connection's pace" {
-  var lobby = Lobby { turn_time: 2m }
-  rejoin = lobby.cut_off(lobby.arrive("join ann"))
-  for _ in 1..40 { lobby.cut_off(lobby.arrive(rejoin)) }
-  expect lobby.arrive(rejoin) fails Refusal { .. }
+  var lobby = new_lobby()
+  rejoin = drop_in(edit lobby, "join ann")
+  for _ in 1..40 { drop_in(edit lobby, rejoin) }
+  expect connect_with(edit lobby, rejoin) fails Refusal { .. }
   _ = tasks.sleep(200ms)
-  lobby.arrive(rejoin)
-  expect lobby.arrive(rejoin) fails Refusal { .. }
+  connect_with(edit lobby, rejoin)
+  expect connect_with(edit lobby, rejoin) fails Refusal { .. }
 }
 
 test "a stranger can't flood a table by rejoining one new seat after another" {
-  var lobby = Lobby { turn_time: 2m }, heard = 0
-  ann = lobby.arrive("join ann")
-  bob = lobby.arrive("join bob")
-  lobby.enter(ann, each("look", "start"))
-  bobs_rejoin = lobby.cut_off(bob)
+  var lobby = new_lobby(), heard = 0
+  ann = connect_with(edit lobby, "join ann")
+  bob = connect_with(edit lobby, "join bob")
+  submit(edit lobby, ann, each("look", "start"))
+  bobs_rejoin = cut_off(edit lobby, bob)
   for tick in 0..1000 {
     _ = tasks.sleep(10ms)
     _ = {
-      var pest = lobby.arrive("join pest")
-      for _ in 1..40 { pest = lobby.arrive(lobby.cut_off(pest)) }
-      lobby.enter(pest, "leave")
+      var pest = connect_with(edit lobby, "join pest")
+      for _ in 1..40 {
+        rejoin = cut_off(edit lobby, pest)
+        pest = connect_with(edit lobby, rejoin)
+      }
+
+      submit(edit lobby, pest, "leave")
     } catch Refusal(refused) {
       expect refused.reason.starts_with("That table is too noisy.")
     }
 
     // However deep in debt the table is, that noise isn't bob's.
-    if tick % 50 == 7 { lobby.cut_off(lobby.arrive(bobs_rejoin)) }
+    if tick % 50 == 7 { drop_in(edit lobby, bobs_rejoin) }
     told = lobby.take_outbox(ann).text
     heard += told.count("* pest sits down.") + told.count("* pest is back.")
   }
@@ -342,13 +366,13 @@ test "a stranger can't flood a table by rejoining one new seat after another" {
 }
 
 test "a noisy table can be locked, and then says that it is" {
-  var lobby = Lobby { turn_time: 2m }
-  ann = lobby.arrive("join ann")
-  pest = lobby.arrive("join pest")
-  for _ in 2..240 { lobby.enter(pest, "say howl") }
-  expect lobby.arrive("join cy") fails Refusal { .. }
-  lobby.enter(ann, "lock")
-  expect lobby.arrive("join cy") fails Refusal { reason: "That table is locked." }
+  var lobby = new_lobby()
+  ann = connect_with(edit lobby, "join ann")
+  pest = connect_with(edit lobby, "join pest")
+  for _ in 2..240 { submit(edit lobby, pest, "say howl") }
+  expect connect_with(edit lobby, "join cy") fails Refusal { .. }
+  submit(edit lobby, ann, "lock")
+  expect connect_with(edit lobby, "join cy") fails Refusal { reason: "That table is locked." }
 }
 
 type Sitter { name: Text, key: Text, client: ClientId?, cut_off_at: MonotonicTime? = none }
@@ -356,7 +380,7 @@ type Sitter { name: Text, key: Text, client: ClientId?, cut_off_at: MonotonicTim
 // Follows the rules of seats, keys and hosts at one table, beside a lobby that's given the same
 // steps. It knows nothing of the game.
 type Doorman {
-  lobby: Lobby = Lobby { turn_time: 2m },
+  lobby: Lobby = new_lobby(),
   clients: List<ClientId> = [],
   sitters: List<Sitter> = [],  // in the order that they sat down
   keys: List<Text> = [],       // all that were ever given out
@@ -378,7 +402,7 @@ fn Doorman.unseat(edit self, seat: Size) -> ignorable Sitter {
 // Returns the refusal, or "" if there's none. A refused change is dropped, as in the server.
 fn Doorman.type_line(edit self, client: ClientId, line: Str) -> ignorable Text {
   var draft = copy @lobby
-  draft.enter(client, line) catch Refusal(refused) { return refused.reason }
+  submit(edit draft, client, line) catch Refusal(refused) { return refused.reason }
   @lobby = draft
   ""
 }
@@ -500,7 +524,7 @@ fn Doorman.check_mail(edit self, actor: ClientId) {
 
 fn Doorman.check_table(self) {
   expect seats.holders(@lobby.seats).size == @sitters.size
-  expect @lobby.table_names().is_empty() == @sitters.is_empty()
+  expect table_names(@lobby).is_empty() == @sitters.is_empty()
   if @sitters.is_empty() { return }
   expect tables.is_indexed_as_unattended(@lobby.tables, "den")
     == @sitters.all(sitter => sitter.client is none)
@@ -514,11 +538,12 @@ fn Doorman.check_table(self) {
 }
 
 test "holds that run out together end in the order that they began" {
-  var lobby = Lobby { turn_time: 2m }, tx = Tx.for_test()
-  [ann, bob, cy, dee] =
-    ["ann", "bob", "cy", "dee"].map(name => lobby.arrive("join {name}")) else panic("not four")
+  var lobby = new_lobby(), tx = Tx.for_test()
+  [ann, bob, cy, dee] = ["ann", "bob", "cy", "dee"].map(
+    name => connect_with(edit lobby, "join {name}")
+  ) else panic("not four")
   for client in [bob, ann, dee] {
-    lobby.cut_off(client)
+    cut_off(edit lobby, client)
     _ = tasks.sleep(1ms)
   }
 

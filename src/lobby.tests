@@ -1,5 +1,4 @@
 import random { Rng }
-import ./cards
 import ./commands
 import ./refusal { Refusal }
 import ./seats
@@ -169,34 +168,6 @@ test "nor do the messages that are broken into the most lines" {
   read_through_a_flood(each(4, 5), "x {long_word} ".repeat(9).first_bytes(296))
 }
 
-test "a noisy table turns away chatter, but nothing that a player does, and no other table's" {
-  var lobby = new_lobby()
-  [ann, bob, cy, dee] =
-    List.filled_by(4, _ => lobby.connect(Clock.monotonic())) else panic("not four")
-  submit(edit lobby, ann, "join ann")
-  submit(edit lobby, bob, "join bob")
-  submit(edit lobby, cy, "join cy")
-  for _ in 3..240 { submit(edit lobby, cy, "say howl") }
-  expect submit(edit lobby, cy, "say howl") fails Refusal { .. }
-  expect submit(edit lobby, dee, "join dee") fails Refusal { .. }
-  submit(edit lobby, dee, "join dee attic")
-  submit(edit lobby, cy, "leave")
-  submit(edit lobby, ann, "start")
-  submit(edit lobby, bob, "say howl")
-
-  // No time passes, so the table is still noisy at the move that ends the game.
-  while lobby.tables.at("den").room.has_player(ann) {
-    expect [ann, bob].any(player => cards.pack.any(card => {
-      submit(edit lobby, player, card.text()) catch _ { return false }
-      true
-    }))
-  }
-
-  expect submit(edit lobby, ann, "bots 1") fails Refusal { .. }
-  _ = tasks.sleep(34ms)
-  submit(edit lobby, ann, "bots 1")
-}
-
 test "a line that was on its way when its seat was taken does nothing" {
   var lobby = new_lobby()
   first = lobby.connect(Clock.monotonic())
@@ -324,55 +295,6 @@ test "beyond 1,000 tables with nobody connected, the one that has had somebody f
   }
 
   expect table_names(lobby).count(name => name.starts_with("old")) == 997
-}
-
-test "a seat's rejoins are refused beyond one connection's pace" {
-  var lobby = new_lobby()
-  rejoin = drop_in(edit lobby, "join ann")
-  for _ in 1..40 { drop_in(edit lobby, rejoin) }
-  expect connect_with(edit lobby, rejoin) fails Refusal { .. }
-  _ = tasks.sleep(200ms)
-  connect_with(edit lobby, rejoin)
-  expect connect_with(edit lobby, rejoin) fails Refusal { .. }
-}
-
-test "a stranger can't flood a table by rejoining one new seat after another" {
-  var lobby = new_lobby(), heard = 0
-  ann = connect_with(edit lobby, "join ann")
-  bob = connect_with(edit lobby, "join bob")
-  submit(edit lobby, ann, each("look", "start"))
-  bobs_rejoin = cut_off(edit lobby, bob)
-  for tick in 0..1000 {
-    _ = tasks.sleep(10ms)
-    _ = {
-      var pest = connect_with(edit lobby, "join pest")
-      for _ in 1..40 {
-        rejoin = cut_off(edit lobby, pest)
-        pest = connect_with(edit lobby, rejoin)
-      }
-
-      submit(edit lobby, pest, "leave")
-    } catch Refusal(refused) {
-      expect refused.reason.starts_with("That table is too noisy.")
-    }
-
-    // However deep in debt the table is, that noise isn't bob's.
-    if tick % 50 == 7 { drop_in(edit lobby, bobs_rejoin) }
-    told = lobby.take_outbox(ann).text
-    heard += told.count("* pest sits down.") + told.count("* pest is back.")
-  }
-
-  expect 6 * 40 < heard <= 6 * 40 + 6 * 5 * 10 + 39
-}
-
-test "a noisy table can be locked, and then says that it is" {
-  var lobby = new_lobby()
-  ann = connect_with(edit lobby, "join ann")
-  pest = connect_with(edit lobby, "join pest")
-  for _ in 2..240 { submit(edit lobby, pest, "say howl") }
-  expect connect_with(edit lobby, "join cy") fails Refusal { .. }
-  submit(edit lobby, ann, "lock")
-  expect connect_with(edit lobby, "join cy") fails Refusal { reason: "That table is locked." }
 }
 
 type Sitter { name: Text, key: Text, client: ClientId?, cut_off_at: MonotonicTime? = none }

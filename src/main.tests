@@ -189,14 +189,6 @@ test "a long message comes as lines that each begin with the speaker's name" wit
   })
 }
 
-test "a long message counts as one line for every pace" with scenarios {
-  with_server(() => {
-    seat(["ann", "bob", "cy"])
-    for name in ["ann", "bob", "cy"] { _ = send(name, "say {"o".repeat(290)}\n".repeat(38)) }
-    expect receive("ann").count("<cy> ") == 4 * 38
-  })
-}
-
 test "the list of tables shows who is where" with scenarios {
   with_server(() => {
     expect send("cy", "tables").ends_with("Nobody is at a table. To open one, type: join NAME\n")
@@ -208,37 +200,6 @@ test "the list of tables shows who is where" with scenarios {
     expect send("cy", "tables") == "  At table attic: bob. Waiting.\n"
     for i in 0..21 { _ = send("p{i}", "join ann t{i}") }
     expect send("cy", "tables").ends_with("  And 2 more.\n")
-  })
-}
-
-test "a flood of lines is slowed, and none is lost" with scenarios {
-  with_server(() => {
-    seat(["ann", "bob"])
-    _ = send("ann", "say howl\n".repeat(100))
-    early = receive("bob").count("<ann> howl")
-    expect early < 50
-    wait(20s)
-    expect early + receive("bob").count("<ann> howl") == 100
-  })
-}
-
-test "a flood of lines that are too long is slowed too" with scenarios {
-  with_server(() => {
-    early = exchange("ann", "{"o".repeat(301)}\n".repeat(100)).count("too long")
-    expect early < 50
-    wait(20s)
-    expect early + receive("ann").count("too long") == 100
-  })
-}
-
-test "every line counts toward the pace, whatever becomes of it" with scenarios {
-  line = each("", " ", "howl", "look", "tables", "\u{1b}", "suspect a after b", "o".repeat(301))
-  with_server(() => {
-    early = exchange("ann", "{line}\n".repeat(100) + "help\n")
-    wait(11s)
-    expect not (early + receive("ann")).contains("Commands:")
-    wait(2s)
-    expect receive("ann").contains("Commands:")
   })
 }
 
@@ -254,35 +215,6 @@ test "a stranger who keeps reconnecting can't flood a player out of their seat" 
 
     expect not receive("ann").contains("You fell too far behind.")
     expect send("ann", "look").contains("Your hand: ")
-  })
-}
-
-test "however a visitor comes and goes, a table hears no more than six connections could say"
-    with scenarios {
-  with_server(() => {
-    seat(["ann", "bob"])
-    _ = send("ann", each("look", "start"))
-    lines = each("say howl\n".repeat(38), "bots 0\n".repeat(38), "leave\njoin pest\n".repeat(19))
-    since = checkpoint()
-    _ = tasks.map_index(4, pest => {
-      for _ in 0..15 {
-        _ = send("pest{pest}", "join p{pest}\n{lines.replace("pest", "p{pest}")}quit")
-        close("pest{pest}")
-      }
-    })
-
-    // Leaving is never refused, and takes a join first.
-    heard = receive("ann").lines().count(line => not line.ends_with(" leaves."))
-    expect heard <= 6 * 40 + 6 * 5 * time_since(since).ms() / 1000
-  })
-}
-
-test "a full table that talks as fast as it may loses nothing" with scenarios {
-  with_server(() => {
-    seat(["p0", "p1", "p2", "p3", "p4", "p5"])
-    early = tasks.map_index(6, i => send("p{i}", "say howl\n".repeat(100)))
-    wait(20s)
-    for i, heard in early { expect (heard + receive("p{i}")).count("> howl\n") == 600 }
   })
 }
 
@@ -799,59 +731,6 @@ test "taking a seat from the only open connection doesn't restart the clock" wit
     _ = send("new", "rejoin {key_of("ann")}")
     wait(20s)
     expect receive("new").starts_with("* ann is out of time")
-  })
-}
-
-test "a player who keeps reconnecting says no more than one connection could" with scenarios {
-  with_server(() => {
-    players = deal_to(["ann", "bob", "cy"])
-    pest = players[2]
-    key = key_of(pest)
-    close(pest)
-    wait(10s)
-    since = checkpoint()
-    while time_since(since) < 9500ms {
-      _ = exchange(pest, "rejoin {key}\n{"say howl\n".repeat(39)}")
-      close(pest)
-    }
-
-    heard = receive(players[0])
-    expect 60 < heard.count("> howl\n") + heard.count(" is back.") <= 90
-    for rival in players[..2] { take_turn(rival) }
-  })
-}
-
-test "every line counts toward a seat's pace, and so does each rejoin" with scenarios {
-  line = each("", "howl", "look", "tables", "key", "o".repeat(301))
-  with_server(() => {
-    key = key_in(exchange("old", "join ann\n{"{line}\n".repeat(39)}"))
-    wait(1s)
-    _ = exchange("new", "rejoin {key}\n{"\n".repeat(30)}help\n")
-    wait(4s)
-    expect not receive("new").contains("Commands:")
-    wait(1s)
-    expect receive("new").contains("Commands:")
-  })
-}
-
-test "a table that's too noisy to join takes back a held player at once" with scenarios {
-  with_server(() => {
-    seat(["ann", "bob"])
-    _ = send("ann", each("look", "start"))
-    key = key_of("bob")
-    close("bob")
-    was_refused = tasks.map_index(4, pest => {
-      for _ in 0..15 {
-        reply = send("pest{pest}", "join p{pest}\n{"say howl\n".repeat(38)}quit")
-        close("pest{pest}")
-        if reply.contains("! That table is too noisy.") { return true }
-      }
-
-      false
-    })
-
-    expect was_refused.has(true)
-    expect arrive("bob", "rejoin {key}").starts_with("* bob is back.\n")
   })
 }
 

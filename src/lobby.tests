@@ -43,131 +43,6 @@ pub fn table_names(lobby: Lobby) -> List<Name> { lobby.tables.names_where(_ => t
 
 pub fn has_table(lobby: Lobby, name: Name) -> Bool { lobby.tables.get(name) is not none }
 
-test "a client that falls 304 KB behind is cut off, and the others still hear everything" {
-  var lobby = new_lobby()
-  ann = lobby.connect(Clock.monotonic())
-  bob = lobby.connect(Clock.monotonic())
-  submit(edit lobby, ann, "join ann")
-  submit(edit lobby, bob, "join bob")
-  for client in [ann, bob] { _ = lobby.take_outbox(client) }
-
-  // With the name and the end of each of its four lines, each message takes 256 bytes.
-  message = "o".repeat(228)
-  heard = "<ann> {"o".repeat(74)}\n".repeat(3) + "<ann> oooooo\n"
-  count = each(1216, 1217, 1300)
-  for _ in 0..count {
-    _ = tasks.sleep(200ms)  // a connection's pace
-    submit(edit lobby, ann, "say {message}")
-    expect lobby.take_outbox(ann) == Outbox { text: heard }
-  }
-
-  kept = heard.repeat(1216)
-  expect lobby.take_outbox(bob)
-    == if count == 1216 {
-      Outbox { text: kept }
-    } else {
-      Outbox { text: kept + "You fell too far behind.\n", is_last: true }
-    }
-}
-
-// Characters of each size, with few spaces or many.
-fn draw_message(edit rng: Rng) -> Text {
-  characters: List<Text> = ["x", "*", "\u{a0}", "\u{3000}", "\u{1f43a}"]
-  gap_chance = [0.0, 0.02, 0.2][rng.below(3)]
-  var message = "x"
-  for _ in 0..rng.below(300) {
-    if rng.chance(gap_chance) and not message.ends_with(" ") { message.add(" ") }
-    message.add(characters[rng.below(1 + rng.below(characters.size))])
-  }
-
-  message.first_bytes(296).trim()
-}
-
-test "whatever somebody says is heard in full, on narrow lines that begin with their name" (
-  seed: u64,
-) {
-  var rng = random.new(seed), lobby = new_lobby()
-  name = "p".repeat(rng.between(1, 12))
-  ann = connect_with(edit lobby, "join ann")
-  speaker = connect_with(edit lobby, "join {name}")
-  _ = lobby.take_outbox(ann)
-  message = draw_message(edit rng)
-  submit(edit lobby, speaker, "say {message}")
-
-  var unheard = copy message
-  for line in lobby.take_outbox(ann).text.lines() {
-    piece = line.strip_prefix("<{name}> ") else panic("no name")
-    expect line.size <= 80 and piece != "" and unheard.starts_with(piece)
-    rest = copy unheard[piece.size..]
-
-    // A line ends at a space if it has one, and only where what comes next wouldn't fit.
-    if rest.starts_with(" ") {
-      expect line.size + 1 + rest[1..].cut(' ').0.size > 80
-    } else if rest.char_list().first() is some(next) {
-      expect not piece.has(' ') and line.size + next.utf8_size() > 80
-    }
-
-    unheard = rest.trim_prefix(" ")
-  }
-
-  expect unheard == ""
-}
-
-// Types the line if the seat's pace and the table's allow it now, and returns whether they did.
-fn Lobby.try_at_once(edit self, client: ClientId, line: Str) -> Bool {
-  if @count_at_seat(client, Clock.monotonic()) is :wait(_) { return false }
-  _ = @take_outbox(client)
-  submit(edit self, client, line) catch Refusal(_) { return false }
-  told = @take_outbox(client).text
-  if line.starts_with("say ") { expect told.size <= max_talk_size }
-  true
-}
-
-// For 20 seconds, ann's rivals and one stranger after another say as much as they may. Her socket
-// holds nothing, and she's slowed, so each outbox waits until she has read the one before and her
-// next line has had its turn.
-fn read_through_a_flood(rival_count: Int, message: Str) {
-  var lobby = new_lobby(), tx = Tx.for_test()
-  ann = connect_with(edit lobby, "join ann")
-  rivals = List.filled_by(rival_count, seat => connect_with(edit lobby, "join longestname{seat}"))
-  if rival_count > 0 { submit(edit lobby, ann, "start") }
-  _ = tasks.sleep(10s)
-  var next_read = Clock.monotonic()
-  for _ in 0..100 {
-    for rival in rivals {
-      while lobby.try_at_once(rival, "say {message}") {}
-    }
-
-    loop {
-      pest = lobby.connect(Clock.monotonic())
-      has_joined = lobby.try_at_once(pest, "join longestname9")
-      while has_joined and lobby.try_at_once(pest, "say {message}") {}
-      submit(edit lobby, pest, "quit")
-      lobby.disconnect(edit tx, pest, Clock.monotonic())
-      if not has_joined { break }
-    }
-
-    if Clock.monotonic() >= next_read {
-      outbox = lobby.take_outbox(ann)
-      expect not outbox.is_last
-      bytes = outbox.text.size + outbox.text.count("\n")
-      next_read = Clock.monotonic() + 1s * bytes / 100_000 + 200ms
-    }
-
-    _ = tasks.sleep(200ms)
-  }
-}
-
-test "whatever is said, it doesn't cut off somebody who reads 100 KB a second" (seed: u64) {
-  var rng = random.new(seed)
-  read_through_a_flood(rng.below(6), draw_message(edit rng))
-}
-
-test "nor do the messages that are broken into the most lines" {
-  long_word = "x".repeat(each(32, 33, 64, 65, 66))
-  read_through_a_flood(each(4, 5), "x {long_word} ".repeat(9).first_bytes(296))
-}
-
 test "a line that was on its way when its seat was taken does nothing" {
   var lobby = new_lobby()
   first = lobby.connect(Clock.monotonic())

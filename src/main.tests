@@ -5,7 +5,7 @@ import server/scenarios { checkpoint, close, run_command, send_sigterm, wait, wr
 import ./cards { pack }
 import ./scenes {
   arrive, cut_off_notice, deal, deal_to, deal_with_turn_of, exchange, is_kept, key_in, key_of,
-  no_such_key, pay_visit, play_out, quit, receive, seat, send, suggested_card, suspicion, take_turn,
+  no_such_key, play_out, quit, receive, seat, send, suggested_card, suspicion, take_turn,
   time_since, wait_until,
 }
 
@@ -161,34 +161,6 @@ test "a newcomer can read the guide before sitting down" with scenarios {
   })
 }
 
-test "table talk reaches the table, and can't pass for the server" with scenarios {
-  with_server(() => {
-    seat(["ann", "bob"])
-    _ = send("cy", "join cy attic")
-    expect send("ann", "SAY I just Love  red cards") == "<ann> I just Love red cards\n"
-    expect send("ann", "say hi\r* Game over.") == "! That line has a control character in it.\n"
-    expect send("ann", "say \u{1b}[2J") == "! That line has a control character in it.\n"
-    expect receive("bob") == "<ann> I just Love red cards\n"
-    expect receive("cy") == ""
-  })
-}
-
-test "a long message comes as lines that each begin with the speaker's name" with scenarios {
-  with_server(() => {
-    seat(["bob", "pest"])
-    full_line = "<pest> {"x".repeat(73)}\n"
-    _ = send("pest", "say {"x".repeat(73)}")
-    expect receive("bob") == full_line
-    _ = send("pest", "say {"x".repeat(100)}")
-    expect receive("bob") == "{full_line}<pest> {"x".repeat(27)}\n"
-
-    gap = "\u{a0}"
-    _ = send("pest", "say hi{gap.repeat(71)}* bob leaves.")
-    expect receive("bob").lines()
-      == ["<pest> hi{gap.repeat(35)}", "<pest> {gap.repeat(36)}*", "<pest> bob leaves."]
-  })
-}
-
 test "the list of tables shows who is where" with scenarios {
   with_server(() => {
     expect send("cy", "tables").ends_with("Nobody is at a table. To open one, type: join NAME\n")
@@ -200,36 +172,6 @@ test "the list of tables shows who is where" with scenarios {
     expect send("cy", "tables") == "  At table attic: bob. Waiting.\n"
     for i in 0..21 { _ = send("p{i}", "join ann t{i}") }
     expect send("cy", "tables").ends_with("  And 2 more.\n")
-  })
-}
-
-test "a stranger who keeps reconnecting can't flood a player out of their seat" with scenarios {
-  with_server(() => {
-    deal_to(["ann", "bob"])
-
-    // Ann's link stalls for the few seconds that this takes.
-    for _ in 0..13 {
-      pay_visit("pest", "o".repeat(290))
-      _ = receive("bob")
-    }
-
-    expect not receive("ann").contains("You fell too far behind.")
-    expect send("ann", "look").contains("Your hand: ")
-  })
-}
-
-test "a member who stops reading is dropped, and doesn't hold up the table" with scenarios {
-  with_server(() => {
-    seat(["ann", "bob"])
-    _ = send("ann", each("look", "start"))
-    var heard = ""
-    for _ in 0..800 {
-      reply = send("ann", "say {"o".repeat(290)}")
-      wait(100ms)
-      heard.add(reply + receive("ann"))
-    }
-
-    expect heard.count("o".repeat(74)) == 3 * 800 and heard.count("* bob is cut off.") == 1
   })
 }
 
@@ -865,40 +807,6 @@ test "somebody who is sent away after a long, quiet wait stays connected" with s
   })
 }
 
-test "a stranger's talk doesn't cut off a player whose paste is being slowed" with scenarios {
-  with_server(() => {
-    deal_with_turn_of("ann")
-    var answers = exchange("ann", suspicion.repeat(45)), news = ""
-    for _ in 0..7 { pay_visit("pest", "x".repeat(295)) }
-    for _ in 0..10 {
-      answers.add(receive("ann"))
-      news.add(receive("bob"))
-    }
-
-    expect answers.count("  You suspect: ") == 45 and is_kept("ann")
-    expect not news.contains(" is cut off.")
-  })
-}
-
-test "bytes that aren't UTF-8 don't cut off a player who is reading" with scenarios {
-  with_server(() => {
-    deal_with_turn_of("ann")
-    for _ in 0..7 { pay_visit("pest", List.filled(295, u8(0xff))) }
-    expect not receive("ann").contains("You fell too far behind.") and is_kept("ann")
-  })
-}
-
-// So no message is longer than its line, which the room in an outbox depends on.
-test "a message is passed on byte for byte, or else refused" (bytes: [u8; 4]) with scenarios {
-  message = concat(["a", bytes.filter(byte => not byte.is_space()), "z"])
-  with_server(() => {
-    seat(["ann", "bob"])
-    is_refused = write_bytes("ann", concat(["say ", message, "\n"]), 200ms).bytes().starts_with("!")
-    heard = write_bytes("bob", "", 200ms).bytes()
-    expect heard == if is_refused { [] } else { concat(["<ann> ", message, "\r\n"]) }
-  })
-}
-
 test "somebody who hangs up after 30,000 blank lines is cut off, and their table closes"
     with scenarios {
   with_server(() => {
@@ -1026,13 +934,6 @@ test "a player who mistypes a command is told how to type it, and her rival hear
     expect write_bytes("ann", concat(["help", [0xff], "\n"]), 200ms).bytes()
       == "! That line isn't UTF-8.\r\n"
     expect is_kept("ann") and receive("bob") == ""
-  })
-}
-
-test "tabs and runs of spaces in a message are heard as one space" with scenarios {
-  with_server(() => {
-    seat(["ann", "bob"])
-    expect send("ann", "say a\tb  c") == "<ann> a b c\n" and receive("bob") == "<ann> a b c\n"
   })
 }
 

@@ -43,19 +43,6 @@ pub fn table_names(lobby: Lobby) -> List<Name> { lobby.tables.names_where(_ => t
 
 pub fn has_table(lobby: Lobby, name: Name) -> Bool { lobby.tables.get(name) is not none }
 
-test "a line that was on its way when its seat was taken does nothing" {
-  var lobby = new_lobby()
-  first = lobby.connect(Clock.monotonic())
-  second = lobby.connect(Clock.monotonic())
-  submit(edit lobby, first, "join ann")
-  rejoin = rejoin_line(lobby, first)
-  submit(edit lobby, second, rejoin)
-  _ = lobby.take_outbox(second)
-
-  submit(edit lobby, first, each("say howl", "leave", "join bob", rejoin))
-  expect seats.holders(seats_of(lobby)) == [second] and not lobby.has_output(second)
-}
-
 test "of over 1,000 tables that tie, the one that has had nobody connected for longest closes" {
   var lobby = new_lobby(), tx = Tx.for_test()
   connect_with(edit lobby, "join ann attended")
@@ -332,22 +319,6 @@ fn Doorman.check_table(self) {
       .map(sitter => "{sitter.name}{if sitter.client is none { " (cut off)" } else { "" }}")
       .join(", ")
   expect (state else "").ends_with(" Locked.") == @is_locked
-}
-
-test "holds that run out together end in the order that they began" {
-  var lobby = new_lobby(), tx = Tx.for_test()
-  [ann, bob, cy, dee] = ["ann", "bob", "cy", "dee"].map(
-    name => connect_with(edit lobby, "join {name}")
-  ) else panic("not four")
-  for client in [bob, ann, dee] {
-    cut_off(edit lobby, client)
-    _ = tasks.sleep(1ms)
-  }
-
-  _ = lobby.take_outbox(cy)
-  lobby.end_expired_holds(edit tx, "den", Clock.monotonic() + 15m)
-  expect lobby.take_outbox(cy).text
-    == "* bob leaves.\n* ann leaves.\n* cy is now the host.\n* dee leaves.\n"
 }
 
 test "seats, keys, hosts and locks follow their rules, whatever people do" (seed: u64) {

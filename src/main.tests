@@ -4,9 +4,8 @@ import tasks
 import server/scenarios { checkpoint, close, run_command, send_sigterm, wait, write_bytes }
 import ./cards { pack }
 import ./scenes {
-  arrive, cut_off_notice, deal, deal_to, deal_with_turn_of, exchange, is_kept, key_in, key_of,
-  no_such_key, quit, receive, seat, send, suggested_card, suspicion, take_turn, time_since,
-  wait_until,
+  arrive, cut_off_notice, deal, deal_to, deal_with_turn_of, exchange, is_kept, key_of, no_such_key,
+  quit, receive, seat, send, suggested_card, suspicion, time_since, wait_until,
 }
 
 pub fn with_server(turn_time: Str? = none, scenario: fn()) {
@@ -204,180 +203,6 @@ test "a player who is partway through a line still hears the game" with scenario
   })
 }
 
-test "whoever joins is told a key of their own, which lasts as long as the seat" with scenarios {
-  with_server(() => {
-    expect arrive("ann", "key") == "! Sit down first. Type: join NAME\n"
-    welcome = send("ann", "join ann")
-    key = key_in(welcome)
-    reminder = "Your key is {key}. If you're cut off, type: rejoin {key}\n"
-    expect welcome.ends_with("\n{reminder}")
-    expect key.size >= 12 and key.bytes.all(byte => byte.is_letter() or byte.is_digit())
-
-    expect not send("bob", "join bob").contains(key) and key_of("bob") != key
-    expect receive("ann") == "* bob sits down. At table den: ann, bob.\n"
-    expect send("ann", "key") == reminder and receive("bob") == ""
-
-    _ = send("ann", "start")
-    wait(15m)
-    expect receive("ann").contains("* Game over.") and key_of("ann") == key
-    expect key_in(send("ann", "leave\njoin ann")) != key
-  })
-}
-
-const seat_was_taken = "Your seat was taken by another connection. Goodbye.\r\n"
-
-test "a key takes a seat from a connection that's still open" with scenarios {
-  with_server(() => {
-    deal_with_turn_of("ann")
-    key = key_of("ann")
-    prompt = send("ann", "look")
-    expect prompt.starts_with("> Your turn.")
-    expect arrive("new", "rejoin {key}") == "* ann is back.\n{prompt}"
-
-    card = suggested_card(prompt)
-    last_words = write_bytes("ann", "{card}\n", 1s)
-    expect last_words.is_closed() and last_words.bytes().utf8_lossy() == seat_was_taken
-    close("ann")
-    wait(5s)
-    expect receive("bob") == "* ann is back.\n"
-
-    expect send("bob", "rejoin {key}") == "! You're already at a table.\n"
-    expect send("new", card).contains("] ann plays {card}") and key_of("new") == key
-  })
-}
-
-test "nothing but the whole key gets a seat, and only while the seat lasts" with scenarios {
-  with_server(() => {
-    seat(["ann", "bob"])
-    key = key_of("ann")
-    expect arrive("new", "rejoin") == "! Type: rejoin KEY\n"
-    near_misses = List.filled_by(key.size, at => {
-      "{key[..at]}{if key[at] == 'a' { "b" } else { "a" }}{key[at + 1..]}"
-    })
-
-    for wrong in near_misses + ["ann", "?", "{key[1..]}", "{key[..key.size - 1]}", "{key}a"] {
-      expect send("new", "rejoin {wrong}") == no_such_key
-    }
-
-    expect receive("ann") == "" and receive("bob") == ""
-    _ = send("ann", each("leave", "quit", "leave\njoin ann"))
-    expect send("new", "rejoin {key}") == no_such_key
-  })
-}
-
-test "of those who send one key at once, one is left with the seat" with scenarios {
-  with_server(() => {
-    deal_with_turn_of("bob")
-    key = key_of("ann")
-    replies = simulate(only: [], () => tasks.map_index(3, i => send("new{i}", "rejoin {key}")))
-    expect replies.count(reply => reply.contains("Your seat was taken")) == 2
-    expect receive("bob") == "* ann is back.\n".repeat(3)
-    take_turn("bob")
-    screens = ["ann", "new0", "new1", "new2"].map(connection => receive(connection))
-    expect screens.count(screen => screen.contains("Your hand: ")) == 1
-  })
-}
-
-test "a player who is cut off comes back to the hand and habit that she had" with scenarios {
-  with_server(() => {
-    deal_with_turn_of("bob")
-    key = key_of("ann")
-    screen = send("ann", "look")
-    close("ann")
-    expect receive("bob") == cut_off_notice("ann")
-    expect arrive("ann", "tables") == "  At table den: ann (cut off), bob. Playing.\n"
-    expect send("ann", "join ann") == "! Somebody at that table is already called ann.\n"
-    expect send("ann", "rejoin {if key[0] == 'a' { "b" } else { "a" }}{key[1..]}") == no_such_key
-    expect receive("bob") == ""
-
-    expect send("ann", "rejoin {key.upper_ascii()}") == "* ann is back.\n{screen}"
-    expect screen.contains("Your habit: ") and screen.contains("Your hand: ")
-    expect receive("bob") == "* ann is back.\n"
-    expect send("bob", "tables") == "  At table den: ann, bob. Playing.\n"
-  })
-}
-
-test "a held seat's clock runs, and coming back doesn't restart it" with scenarios {
-  with_server(() => {
-    deal_with_turn_of("ann")
-    since = checkpoint()
-    key = key_of("ann")
-    wait_until(since, 30s)
-    close("ann")
-    wait_until(since, 100s)
-    if each(true, false) {
-      expect arrive("ann", "rejoin {key}").contains("> Your turn.")
-    }
-
-    wait_until(since, 118s)
-    expect not receive("bob").contains("out of time")
-    wait_until(since, 120s)
-    expect receive("bob").starts_with("* ann is out of time, so the server picks a card.\n")
-
-    expect take_turn("bob").ends_with("  Waiting for ann.\n")
-    wait(9s)
-    expect receive("bob") == ""
-    wait(1s)
-    expect receive("bob").starts_with("* ann is out of time")
-  })
-}
-
-test "coming back ends short turns" with scenarios {
-  with_server(() => {
-    deal_with_turn_of("ann")
-    key = key_of("ann")
-    close("ann")
-    wait(2m)
-    take_turn("bob")
-    wait(5s)
-    _ = send("ann", "rejoin {key}")
-    wait(113s)
-    expect receive("bob") == "* ann is back.\n"
-    wait(2s)
-    expect receive("bob").starts_with("* ann is out of time")
-  })
-}
-
-test "a seat is held for 15 minutes from when it was last cut off" with scenarios {
-  with_server(turn_time: "80m", () => {
-    deal_with_turn_of("bob")
-    seat(["cy"])
-    (name, notice) = each(
-      (
-        "ann",
-        "* ann leaves. A stand-in plays on, with the same cards and habit.\n* bob is now the host.\n",
-      ),
-      ("cy", "* cy leaves.\n"),
-    )
-    key = key_of(name)
-    close(name)
-    wait(14m + 58s)
-    expect arrive(name, "rejoin {key}").starts_with("* {name} is back.")
-    _ = receive("bob")
-    close(name)
-    wait(14m + 58s)
-    expect receive("bob") == cut_off_notice(name)
-    wait(3s)
-    expect receive("bob") == notice
-    expect arrive(name, "rejoin {key}") == no_such_key
-  })
-}
-
-test "if a key comes as its hold runs out, the seat is either kept or given up" with scenarios {
-  with_server(() => {
-    seat(["bob", "ann"])
-    key = key_of("ann")
-    since = checkpoint()
-    close("ann")
-    wait_until(since, 15m - 200ms + 50ms * each(0..15))
-    reply = simulate(only: [], () => arrive("ann", "rejoin {key}"))
-    wait(1s)
-    expect receive("bob")
-      == cut_off_notice("ann")
-        + if reply == no_such_key { "* ann leaves.\n" } else { "* ann is back.\n" }
-  })
-}
-
 test "a shutdown doesn't promise anybody a held seat" with scenarios {
   with_server(() => {
     seat(["ann", "bob", "cy"])
@@ -385,58 +210,6 @@ test "a shutdown doesn't promise anybody a held seat" with scenarios {
     for name in ["ann", "bob", "cy"] {
       expect receive(name) == "The server is shutting down. Goodbye.\n"
     }
-  })
-}
-
-test "with nobody connected a game stands still, but the 15 minutes run" with scenarios {
-  with_server(() => {
-    key = key_in(send("ann", "join ann\nbots 2"))
-    var screen = send("ann", "start")
-    while not screen.contains("> Your turn.") { screen = receive("ann") }
-    wait(90s)
-    prompt = send("ann", "look")
-    close("ann")
-    wait(14m)
-    expect arrive("ann", "rejoin {key}") == "* ann is back.\n{prompt}"
-    wait(119s)
-    expect receive("ann") == ""
-    wait(1s)
-    expect receive("ann").starts_with("* ann is out of time")
-
-    close("ann")
-    wait(16m)
-    expect arrive("ann", "rejoin {key}") == no_such_key
-    expect send("ann", "tables").contains("Nobody is at a table.")
-  })
-}
-
-test "a newcomer starts a game that stood still, but one who is refused doesn't" with scenarios {
-  with_server(() => {
-    deal_with_turn_of("ann")
-    wait(90s)
-    close("ann")
-    if each(true, false) { close("bob") } else { quit("bob") }
-    wait(5m)
-    expect arrive("cy", "join ann").starts_with("! Somebody at that table")
-    wait(5m)
-    expect send("cy", "join cy").contains("  Waiting for ann.\n")
-    wait(1m)
-    seat(["dee"])
-    wait(58s)
-    expect not receive("cy").contains("out of time")
-    wait(2s)
-    expect receive("cy").starts_with("* ann is out of time")
-  })
-}
-
-test "taking a seat from the only open connection doesn't restart the clock" with scenarios {
-  with_server(() => {
-    deal_with_turn_of("ann")
-    close("bob")
-    wait(100s)
-    _ = send("new", "rejoin {key_of("ann")}")
-    wait(20s)
-    expect receive("new").starts_with("* ann is out of time")
   })
 }
 

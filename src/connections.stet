@@ -35,33 +35,33 @@ pub fn handle_connection(edit connection: listener.Connection) {
   now = Clock.monotonic()
   visit = Visit { client: shared_state.change(Shared, (state, _) => state.connect(now)) }
   var allowance = lobby.new_connection_allowance(now), inbox = Inbox()
-  send(edit connection, "{greeting}\n")
+  send_text(edit connection, "{greeting}\n")
   loop {
     outbox = shared_state.change(Shared, (state, _) => state.take_outbox(visit.client))
-    send(edit connection, outbox.text)
+    send_text(edit connection, outbox.text)
     if outbox.is_last { return }
 
     if inbox.lines.size > max_waiting_lines {
-      send(edit connection, "You have more than {max_waiting_lines} lines waiting. Goodbye.\n")
+      send_text(edit connection, "You have more than {max_waiting_lines} lines waiting. Goodbye.\n")
       return
     }
 
     if inbox.lines.is_empty() {
       if inbox.is_closed { fail listener.EndReason.closed }
-      receive(edit connection, edit inbox, visit.client, forever)
+      fill_inbox(edit connection, edit inbox, visit.client, forever)
     } else if lobby.pace_line(edit allowance, visit.client) is :wait(delay) {
-      receive(edit connection, edit inbox, visit.client, delay)
+      fill_inbox(edit connection, edit inbox, visit.client, delay)
     } else {
       line = inbox.lines.pop_front() else panic("no line is waiting")
       run_line(visit.client, line) catch Refusal(refused) {
-        send(edit connection, "! {refused.reason}\n")
+        send_text(edit connection, "! {refused.reason}\n")
       }
     }
   }
 }
 
 // Waits for up to `timeout`, and passes whatever arrives to the inbox.
-fn receive(
+fn fill_inbox(
   edit connection: listener.Connection,
   edit inbox: Inbox,
   client: ClientId,
@@ -119,7 +119,7 @@ fn run_line(client: ClientId, line: Line) {
 }
 
 // Lines end in CR LF, which every line-by-line client shows properly.
-fn send(edit connection: listener.Connection, text: Str) {
+fn send_text(edit connection: listener.Connection, text: Str) {
   connection.send(text.replace("\n", "\r\n"))
 }
 

@@ -1,6 +1,9 @@
+import server/scenarios
 import ./dealer { catalog }
+import ./main { with_server }
 import ./meaning { same_meaning }
 import ./phrases { describe, parse_habit }
+import ./scenes { send }
 
 test "every page fits a terminal of 80 columns" {
   expect each(Page.all).text().lines().all(line => line.size <= 80)
@@ -40,4 +43,12 @@ test "the help page mentions the marks" {
 test "the help page covers seats and hosts" {
   command = each("key", "rejoin KEY", "lock, unlock", "kick NAME")
   expect Page.help.text().contains("\n  {command}  ")
+}
+
+test "a newcomer can read the guide before sitting down" with scenarios {
+  with_server(() => {
+    expect send("ann", "help").contains("accuse NAME HABIT")
+    expect send("ann", "rules").starts_with("Be the first to shed your 15 cards.")
+    expect send("ann", "habits").contains("after two red cards")
+  })
 }

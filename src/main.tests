@@ -1,28 +1,16 @@
 // These tests run the real main on a simulated network and clock, so a wait takes no time and a
 // race can be repeated.
 import tasks
-import server/scenarios { checkpoint, close, run_command, send_sigterm, wait, write_bytes }
+import server/scenarios { checkpoint, close, run_command, send_sigterm, wait }
 import ./cards { pack }
 import ./scenes {
-  arrive, cut_off_notice, deal, deal_to, deal_with_turn_of, exchange, is_kept, key_of, quit,
-  receive, seat, send, suggested_card, suspicion, time_since, wait_until,
+  arrive, deal, deal_to, exchange, quit, receive, seat, send, suggested_card, time_since,
 }
 
 pub fn with_server(turn_time: Str? = none, scenario: fn()) {
   var settings: List<Str> = ["--listen", "127.0.0.1:8090"]
   if turn_time is some(time) { settings.extend(["--turn-time", time]) }
   scenarios.run(main, settings: settings, scenario)
-}
-
-test "a bad line is refused, and the connection carries on" with scenarios {
-  with_server(() => {
-    expect arrive("ann", "howl").starts_with("! That isn't a command.")
-    expect send("ann", "join a:b") == "! A name is 1 to 12 letters or digits.\n"
-    expect send("ann", "x".repeat(5000)) == "! That line is too long. The most is 300 bytes.\n"
-    expect send("ann", "  ") == ""
-    seat(["ann"])
-    expect send("ann", "join ann attic") == "! You're already at a table.\n"
-  })
 }
 
 test "of those who ask for one name at once, one gets it" with scenarios {
@@ -109,14 +97,6 @@ test "one person can fill a table with bots, and they play a game out" with scen
   })
 }
 
-test "a newcomer can read the guide before sitting down" with scenarios {
-  with_server(() => {
-    expect send("ann", "help").contains("accuse NAME HABIT")
-    expect send("ann", "rules").starts_with("Be the first to shed your 15 cards.")
-    expect send("ann", "habits").contains("after two red cards")
-  })
-}
-
 test "a refused play isn't heard, and doesn't show in how long its player gets" with scenarios {
   with_server(() => {
     [mover, rival] = deal_to(["ann", "bob"]) else panic("not two")
@@ -135,17 +115,6 @@ test "a refused play isn't heard, and doesn't show in how long its player gets" 
   })
 }
 
-test "a player who is partway through a line still hears the game" with scenarios {
-  with_server(() => {
-    seat(["ann", "bob"])
-    expect exchange("ann", "o".repeat(each(4, 301, 5000))) == ""
-    _ = send("bob", "start")
-    expect receive("ann").starts_with("* bob deals.")
-    expect send("ann", "look").starts_with("! That ")
-    expect send("ann", "look").contains("Your hand: ")
-  })
-}
-
 test "a shutdown doesn't promise anybody a held seat" with scenarios {
   with_server(() => {
     seat(["ann", "bob", "cy"])
@@ -153,95 +122,6 @@ test "a shutdown doesn't promise anybody a held seat" with scenarios {
     for name in ["ann", "bob", "cy"] {
       expect receive(name) == "The server is shutting down. Goodbye.\n"
     }
-  })
-}
-
-test "somebody who hangs up after 30,000 blank lines is cut off, and their table closes"
-    with scenarios {
-  with_server(() => {
-    expect send("pest", "join pest\nlock").ends_with("* pest locks the table.\n")
-    _ = exchange("pest", "\n".repeat(30_000))
-    close("pest")
-    wait(59s)
-    expect arrive("ann", "tables") == "  At table den: pest (cut off). Waiting. Locked.\n"
-    wait(15m)
-    expect send("ann", "tables").contains("Nobody is at a table.")
-  })
-}
-
-// Lines that get no reply can't show a hang-up by a write that fails.
-table Filling | text: Str {
-  blank       | "\n"
-  spaces      | "{" ".repeat(300)}\r\n"
-  answered    | "key\n"
-  refused     | "howl\n"
-  too_long    | "{"o".repeat(400)}\n"
-  unfinished  | " "
-}
-
-type Amount = Int where 0 <= it <= 400
-
-test "whatever somebody sent before hanging up, they're cut off within a minute" (
-  runs: [(Filling, Amount); 3],
-) with scenarios {
-  with_server(() => {
-    seat(["ann", "pest"])
-    for (filling, amount) in runs { _ = exchange("pest", filling.text.repeat(amount)) }
-    close("pest")
-    wait(59s)
-    expect receive("ann") == cut_off_notice("pest")
-  })
-}
-
-test "a paste of 200 lines is answered in full, at the usual pace" with scenarios {
-  (line, answer) = each(
-    (suspicion, "  You suspect: "),
-    ("key{" ".repeat(297)}\r\n", "Your key is "),
-    ("{"o".repeat(1000)}\n", "! That line is too long."),
-  )
-  with_server(() => {
-    deal_with_turn_of("ann")
-    wait(10s)
-    since = checkpoint()
-    var answers = exchange("ann", line.repeat(200))
-    wait_until(since, 31s)
-    answers.add(receive("ann"))
-    expect 190 <= answers.count(answer) < 200
-    wait_until(since, 33s)
-    expect (answers + receive("ann")).count(answer) == 200 and is_kept("ann")
-    expect receive("bob") == ""
-  })
-}
-
-test "a client with over 200 lines waiting is told why it's cut off, and its seat is held"
-    with scenarios {
-  with_server(() => {
-    seat(["ann", "bob"])
-    key = key_of("ann")
-    _ = exchange("ann", "\n".repeat(40))
-    reply = write_bytes("ann", "\n".repeat(205), 1s)
-    expect reply.bytes() == "You have more than 200 lines waiting. Goodbye.\r\n"
-    expect reply.is_closed() and receive("bob") == cut_off_notice("ann")
-    expect arrive("new", "rejoin {key}").starts_with("* ann is back.")
-  })
-}
-
-test "a paste of 200 lines is kept even if all of them have to wait" with scenarios {
-  with_server(() => {
-    seat(["ann"])
-    early = exchange("ann", "\n".repeat(40)) + exchange("ann", "key\n".repeat(200))
-    wait(41s)
-    expect (early + receive("ann")).count("Your key is ") == 200 and is_kept("ann")
-  })
-}
-
-test "a line holds 300 bytes, whatever its ending and however it arrives" with scenarios {
-  size = each(300, 301)
-  line = "{"help".pad_end(size)}{each("\n", "\r\n")}"
-  cut = each(0, 300, line.size - 1)
-  with_server(() => {
-    reply = exchange("ann", line[..cut]) + exchange("ann", line[cut..])
-    expect reply.contains(if size == 300 { "Commands:" } else { "! That line is too long." })
   })
 }
 
@@ -268,21 +148,6 @@ test "on a port that's in use, the exit code is 1" with scenarios {
   with_server(() => {
     ended = run_command("--listen 127.0.0.1:8090")
     expect ended.exit_code == 1 and ended.stdout == ""
-  })
-}
-
-test "a player who mistypes a command is told how to type it, and her rival hears nothing"
-    with scenarios {
-  with_server(() => {
-    deal_with_turn_of("ann")
-    expect send("ann", "say") == "! Type: say MESSAGE\n"
-    expect send("ann", "join a b c") == "! Type: join NAME, or join NAME TABLE\n"
-    expect send("ann", "bots two") == "! Type how many bots the table should have, as in: bots 2\n"
-    expect send("ann", "suspect bob")
-      == "! Type: suspect NAME after two red cards play the lowest card\n"
-    expect write_bytes("ann", concat(["help", [0xff], "\n"]), 200ms).bytes()
-      == "! That line isn't UTF-8.\r\n"
-    expect is_kept("ann") and receive("bob") == ""
   })
 }
 

@@ -6,6 +6,9 @@ import ./habits { Habit }
 import ./phrases { parse_habit }
 
 pub const brief_habit = "after two red cards play the lowest card"
+pub const black_after_odd = "after an odd card play a black card"
+pub const red_after_high = "after a high card play a red card"
+pub const odd_after_low = "after a low card play an odd card"
 
 pub fn card_of(word: Str) -> Card { parse_card(word) else panic("not a card") }
 

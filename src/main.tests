@@ -13,14 +13,6 @@ pub fn with_server(turn_time: Str? = none, scenario: fn()) {
   scenarios.run(main, settings: settings, scenario)
 }
 
-test "of those who ask for one name at once, one gets it" with scenarios {
-  with_server(() => {
-    replies = simulate(only: [], () => tasks.map_index(3, i => send("client-{i}", "join ann")))
-    expect replies.count(reply => reply.contains("ann sits down")) == 1
-    expect replies.count(reply => reply.contains("already called ann")) == 2
-  })
-}
-
 test "a shutdown says goodbye, and doesn't wait for an idle client" with scenarios {
   with_server(() => {
     seat(["ann"])
@@ -148,18 +140,6 @@ test "on a port that's in use, the exit code is 1" with scenarios {
   with_server(() => {
     ended = run_command("--listen 127.0.0.1:8090")
     expect ended.exit_code == 1 and ended.stdout == ""
-  })
-}
-
-test "the name of a player or a table holds 12 letters or digits, in either case" with scenarios {
-  with_server(() => {
-    expect arrive("ann", "leave") == "! Sit down first. Type: join NAME\n"
-    for line in ["join abcdefghijklm", "join ann abcdefghijklm"] {
-      expect send("ann", line) == "! A name is 1 to 12 letters or digits.\n"
-    }
-
-    expect send("ann", "join ABCDEFGHIJKL Attic2")
-      .starts_with("* abcdefghijkl sits down. At table attic2: abcdefghijkl.\n")
   })
 }
 

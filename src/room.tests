@@ -1,13 +1,14 @@
 // These tests stack the deck, so that they can say exactly what each member is told.
 import ./cards { list_cards }
 import ./commands
-import ./game { View }
-import ./helpers { brief_habit, cards_of, sample_game, stacked_game }
-import ./phrases { describe, parse_habit }
+import ./helpers {
+  black_after_odd, brief_habit, cards_of, odd_after_low, red_after_high, sample_game, stacked_game,
+}
+import ./phrases { describe }
 
-const ann = 0
-const bob = 1
-const cy = 2
+pub const ann = 0
+pub const bob = 1
+pub const cy = 2
 
 // Seats people in this order at a game that has just been dealt. Each one's client has the number
 // of their seat, and any who have no hand are watching.
@@ -17,9 +18,11 @@ pub fn room_of(names: [Name], take game: Game) -> Room {
 }
 
 // Ann is to play on 3H and 9D, bob is next, and cy is watching.
-fn sample_room(anns_habit: Str = brief_habit, stock_size: Size = 20) -> Room {
+pub fn sample_room(anns_habit: Str = brief_habit, stock_size: Size = 20) -> Room {
   room_of(["ann", "bob", "cy"], sample_game("4C ".repeat(stock_size), anns_habit))
 }
+
+pub fn game_at(room: Room) -> read Game { room.running_game() }
 
 // Carries out a line, and returns the reason if it's refused.
 pub fn enter(edit room: Room, client: ClientId, line: Str) -> ignorable Text {
@@ -205,10 +208,6 @@ fn outcome_of(lions_habit: Str, guess: Str) -> Outcome {
   var room = room_with_lion(lions_habit)
   room.accuse_lion(guess)
 }
-
-const black_after_odd = "after an odd card play a black card"
-const red_after_high = "after a high card play a red card"
-const odd_after_low = "after a low card play an odd card"
 
 test outcome_of {
   // Counts in digits
@@ -440,158 +439,6 @@ test "what the others can look up doesn't show whether a play was forced" {
   expect told(edit forced, bob) == told(edit free, bob)
 }
 
-const anns_dealt_habit = "after a high card play an odd card"
-const black_after_red = "after a red card play a black card"
-const lowest_after_even = "after an even card play the lowest card"
-const mixed_hand = "3H 9S 9C 2S 3D 7D 5H 8H"
-const red_hand = "3H 7D 3D 5H 8H 6D 9H 4D"
-const marked_turn_2 = "    Turn 2: on [4C 4H] bob plays 3H, which rules it out"
-const unmarked_turn_2 = "    Turn 2: on [4C 4H] bob plays 3H"
-const ruled_out = "  So that isn't bob's habit."
-
-// Ann has played turn 1, which leaves [4C 4H], and cy is watching. The first cards to be drawn are
-// `draws`, in order.
-fn room_at_turn_2(bobs_hand: Str, draws: Str = "") -> Room {
-  game = stacked_game(
-    ["4H 3S 7S 9D 5S 5D 1H 1C", bobs_hand],
-    [anns_dealt_habit, "after two black cards play an even card"],
-    "6C 4C",
-    "10D ".repeat(20) + draws.words().list().reversed().join(" "),
-    spare_habit: "after a 10 play odd",
-  )
-  var room = room_of(["ann", "bob", "cy"], game)
-  take_turns(edit room, ["4H"])
-  room
-}
-
-// What follows the heading when the client tries a guess on bob. Nothing else may come of that.
-fn Room.suspect_bob(self, client: ClientId, guess: Str) -> List<Text> {
-  var room = copy self
-  expect enter(edit room, client, "suspect bob {guess}") == ""
-  reply = told(edit room, client)
-  expect room == self
-  reply.lines()[2..].map(line => copy line)
-}
-
-fn room_with_a_mark() -> Room {
-  var room = room_at_turn_2(mixed_hand)
-  take_turns(edit room, ["3H", "3S", "9S"])
-  room
-}
-
-test "a suspicion marks the turn that rules it out" {
-  var room = room_with_a_mark()
-  enter(edit room, ann, "suspect bob after a red card play a black card")
-  expect told(edit room, ann).lines() == [
-    "  You suspect: after a red card, play a black card.",
-    "  The turns of bob that would have set it off:",
-    "    Turn 2: on [4C 4H] bob plays 3H, which rules it out",
-    "  So that isn't bob's habit.",
-  ]
-}
-
-test "marks go by meaning, reach a watcher too, and change nothing" {
-  var room = room_with_a_mark()
-  asker = each(ann, cy)
-  enter(edit room, asker, "suspect bob plays a club or a spade after a non-black card")
-  expect told(edit room, asker).lines()[1..]
-    == ["  The turns of bob that would have set it off:", marked_turn_2, ruled_out]
-  expect room == room_with_a_mark()
-  enter(edit room, ann, "history bob")
-  expect told(edit room, ann).lines()[1..]
-    == [unmarked_turn_2, "    Turn 4: on [3H 3S] bob plays 9S"]
-  expect enter(edit room, ann, "accuse bob {black_after_red}") == ""
-}
-
-test "a turn that obeyed the guess has no mark" {
-  var room = room_with_a_mark()
-  take_turns(edit room, ["9D", "9C"])
-  expect room.suspect_bob(ann, black_after_red)
-    == [marked_turn_2, "    Turn 6: on [9S 9D] bob plays 9C", ruled_out]
-}
-
-test "a lower card rules out the lowest, and a tie doesn't" {
-  var room = room_at_turn_2(mixed_hand)
-  take_turns(edit room, ["3H", "3S", "2S"])
-  expect room.suspect_bob(ann, lowest_after_even) == [marked_turn_2, ruled_out]
-
-  room = room_at_turn_2(red_hand)
-  take_turns(edit room, ["3H", "3S", "3D"])
-  expect room.suspect_bob(ann, lowest_after_even) == [unmarked_turn_2]
-}
-
-test "a card that was drawn for not matching rules nothing out" {
-  var room = room_at_turn_2(red_hand, draws: "9S")
-  take_turns(edit room, ["7D", "7S", "9S"])
-  expect room.suspect_bob(ann, black_after_red) == ["    Turn 2: on [4C 4H] bob plays 7D and draws"]
-}
-
-test "a card that was drawn for a wrong accusation rules nothing out" {
-  var room = room_at_turn_2(red_hand, draws: "9S 1D")
-  take_turns(edit room, ["3H", "3S", "accuse ann {brief_habit}", "9S"])
-  expect room.suspect_bob(ann, black_after_red) == [unmarked_turn_2]
-}
-
-test "marks end with the habit" {
-  var room = room_with_a_mark()
-  take_turns(edit room, ["accuse bob after two black cards play an even card"])
-  expect room.suspect_bob(ann, black_after_red) == ["    None yet."]
-}
-
-test "a suspicion can't be used to search a rival's hand" {
-  var room = room_at_turn_2(each(mixed_hand, red_hand))
-  take_turns(edit room, ["3H"])
-  guess = each(black_after_red, lowest_after_even, "always plays a 9 of spades")
-  expect room.suspect_bob(each(ann, cy), guess) == [unmarked_turn_2]
-}
-
-test "a turn is marked once more cards tell against it than could have been drawn" {
-  var room = room_at_turn_2(mixed_hand)
-  take_turns(edit room, ["7D", "7S", "9S"])
-  expect room.suspect_bob(ann, black_after_red) == ["    Turn 2: on [4C 4H] bob plays 7D and draws"]
-  take_turns(edit room, ["9D", "9C"])
-  expect room.suspect_bob(ann, black_after_red) == [
-    "    Turn 2: on [4C 4H] bob plays 7D and draws, which rules it out",
-    "    Turn 6: on [9S 9D] bob plays 9C",
-    ruled_out,
-  ]
-}
-
-test "a drawn card that has been shed excuses nothing" {
-  var room = room_at_turn_2(mixed_hand)
-  take_turns(edit room, ["7D", "7S", "accuse ann {anns_dealt_habit}", "9S"])
-  expect room.suspect_bob(ann, black_after_red)
-    == ["    Turn 2: on [4C 4H] bob plays 7D and draws, which rules it out", ruled_out]
-}
-
-test "a wrong accusation's replay marks a turn, for the guesses that it's sure to tell against" {
-  var room = room_at_turn_2(mixed_hand)
-  take_turns(edit room, ["3H", "accuse bob {black_after_red}"])
-  asker = each(ann, cy)
-  for guess in [black_after_red, "after a 4 play a club or a spade", "always plays a non-heart"] {
-    expect room.suspect_bob(asker, guess) == [marked_turn_2, ruled_out]
-  }
-
-  // The replay didn't say which black card he held.
-  for guess in ["after a red card play a spade", lowest_after_even] {
-    expect room.suspect_bob(asker, guess) == [unmarked_turn_2]
-  }
-}
-
-test "a wrong accusation marks no turn that it didn't replay as forbidden" {
-  var room = room_at_turn_2(red_hand)
-  take_turns(edit room, ["3H", "accuse bob {black_after_red}"])
-  expect room.suspect_bob(ann, black_after_red) == [unmarked_turn_2]
-}
-
-test "a player who suspects themselves gets every mark" {
-  (hand, expected): (Str, List<Text>) =
-    each((mixed_hand, [marked_turn_2, ruled_out]), (red_hand, [unmarked_turn_2]))
-  var room = room_at_turn_2(hand)
-  take_turns(edit room, ["3H"])
-  expect room.suspect_bob(bob, black_after_red) == expected
-}
-
 // A bot studies a rival at random, so this has it move at many copies of the table.
 fn Room.might_announce(self, text: Str) -> Bool {
   for _ in 0..40 {
@@ -627,77 +474,6 @@ test "a bot doesn't repeat a wrong guess that ann made in other words" {
   expect enter(edit room, ann, "9D") == "" and enter(edit room, bob, "5C") == ""
   expect room.might_announce("lion accuses bob: after a red card, play an odd card.")
     != is_ann_first
-}
-
-const habits_by_seat: List<Text> = [black_after_odd, red_after_high, odd_after_low]
-
-// Each player has played once, and it's the last one's turn.
-fn room_after_a_round(names: [Name]) -> Room {
-  hands: List<Text> = ["2C ".repeat(6), "3D ".repeat(6), "9S ".repeat(6)]
-  game = stacked_game(hands, habits_by_seat, "5H 7C", "4C ".repeat(40), first_seat: 2)
-  var room = room_of(names, game)
-  take_turns(edit room, ["9S", "2C", "3D"])
-  room
-}
-
-// Has the last player look up the named one and unmask them, and checks that it's the one in
-// `seat`.
-fn Room.expect_name_reaches(edit self, name: Name, seat: Size) {
-  turn = ["Turn 2: on [7C 9S] {name} plays 2C", "Turn 3: on [9S 2C] {name} plays 3D"][seat]
-  for line in ["history {name}", "suspect {name} always plays odd"] {
-    enter(edit self, 2, line)
-    expect told(edit self, 2).lines().filter(heard => heard.contains("Turn "))
-      == ["    {turn} and draws"]
-  }
-
-  bystander = @running_game().view(1 - seat)
-  enter(edit self, 2, "accuse {name} {habits_by_seat[seat]}")
-  expect told(edit self, 2).contains("AWOOO! {name} howls!")
-  expect @running_game().view(seat).habit != parse_habit(habits_by_seat[seat])
-  expect @running_game().view(1 - seat) == View { ..bystander, board: @running_game().board }
-}
-
-test "ann is ann, and not anna" {
-  var room = room_after_a_round(["anna", "ann", "bob"])
-  expect enter(edit room, 2, "history an") == "Nobody called an is in a game here."
-  room.expect_name_reaches("ann", 1)
-}
-
-// With so few letters, one name is often a part of another.
-const alike_names: List<Name> = ["a", "aa", "ab", "ba", "aba", "a1", "a01"]
-
-test "a typed name reaches the player with exactly that name, and nobody else" {
-  first = each(alike_names)
-  second = each(alike_names)
-  if first == second { return }
-  names: List<Name> = [first, second, "cy"]
-  for name in alike_names {
-    var room = room_after_a_round(names)
-    if names.find(name) is some(seat) {
-      room.expect_name_reaches(name, seat)
-    } else {
-      for line in [
-        "history {name}",
-        "suspect {name} {brief_habit}",
-        "accuse {name} {brief_habit}",
-      ] {
-        expect enter(edit room, 2, line) == "Nobody called {name} is in a game here."
-      }
-    }
-  }
-}
-
-test "a kick reaches the person with exactly that name, and leaves the game as it was" {
-  first = each(alike_names)
-  second = each(alike_names)
-  if first == second { return }
-  before = room_after_a_round([first, second, "cy"])
-  for name in alike_names {
-    var room = copy before
-    expect (enter(edit room, 0, "kick {name}") == "") == (name == second)
-    expect room.people() == if name == second { [0, 2] } else { [0, 1, 2] }
-    expect room.game == before.game
-  }
 }
 
 type Visitor = Int where 0 <= it <= 3

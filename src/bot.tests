@@ -1,8 +1,12 @@
+import server/scenarios { wait }
 import ./board { Accusation }
 import ./cards { Pile }
 import ./dealer
-import ./helpers { cards_of, pile_of }
+import ./helpers { black_after_odd, cards_of, pile_of, stacked_game }
+import ./main { with_server }
 import ./phrases { describe, parse_habit }
+import ./room { Room, ann, bob, enter, hand_to_bot, room_of, take_turns, told }
+import ./scenes { arrive, receive, seat, send }
 
 test "a bot avoids a draw unless its habit forces one" {
   habit = parse_habit("after two red cards play lowest")
@@ -85,4 +89,64 @@ test "a bot rules out just the guesses that mean what failed against a rival's p
     board.show_habit(habit)
     expect choose_accusation(board) == (1, habit)
   }
+}
+
+// A bot studies a rival at random, so this has it move at many copies of the table.
+fn Room.might_announce(self, text: Str) -> Bool {
+  for _ in 0..40 {
+    var room = copy self
+    room.move_for_player(Clock.monotonic())
+    if told(edit room, ann).contains(text) { return true }
+  }
+
+  false
+}
+
+test "a bot doesn't repeat a wrong guess that ann made in other words" {
+  game = stacked_game(
+    ["2H 7H 4S 9S 8D 3D 6C 1C 9D", "5S 3C 8S 2S 9C 7S 2C 6C 5C", "7C ".repeat(9)],
+    ["after a 10 play even", "after two red cards, play an odd card", black_after_odd],
+    "5H 7C",
+    "4C ".repeat(40),
+  )
+  var room = room_of(["ann", "bob", "lion"], game)
+
+  // Bob follows a black card, and plays an odd one after each red card.
+  take_turns(edit room, "2H 5S 7C  7H 3C 7C  4S 8S 7C  9S 2S 7C  8D 9C 7C  3D 7S 7C".words().list())
+  hand_to_bot(edit room, 2)
+
+  is_ann_first = each(false, true)
+  if is_ann_first {
+    enter(edit room, ann, "accuse bob after a non-black card play an odd card")
+    expect told(edit room, ann).contains("Wrong!")
+  }
+
+  expect enter(edit room, ann, "9D") == "" and enter(edit room, bob, "5C") == ""
+  expect room.might_announce("lion accuses bob: after a red card, play an odd card.")
+    != is_ann_first
+}
+
+test "one person can fill a table with bots, and they play a game out" with scenarios {
+  with_server(() => {
+    seat(["wolf"])
+    expect send("wolf", "bots 6") == "! There's room for 5 bots.\n"
+    expect send("wolf", "bots 5")
+      .ends_with("wolf, lion (bot), tiger (bot), monkey (bot), crow (bot), hare (bot).\n")
+    expect send("wolf", "bots 1") == "* wolf asks for 1 bot. At table den: wolf, lion (bot).\n"
+    _ = send("wolf", "start")
+    expect send("wolf", "bots 2") == "! Bots can only come and go between games.\n"
+    wait(15m)
+    screen = receive("wolf")
+    expect screen.contains("* Game over.") and not screen.contains("wolf accuses")
+  })
+}
+
+test "bots keep their places and names until they're dismissed" with scenarios {
+  with_server(() => {
+    _ = send("ann", "join ann\nbots 5")
+    expect arrive("bob", "join bob") == "! That table is full. Try: join bob TABLE\n"
+    expect send("bob", "join tiger") == "! Somebody at that table is already called tiger.\n"
+    expect send("ann", "bots 0") == "* ann asks for 0 bots. At table den: ann.\n"
+    expect send("bob", "join bob").starts_with("* bob sits down. At table den: ann, bob.\n")
+  })
 }

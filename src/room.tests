@@ -1,10 +1,12 @@
 // These tests stack the deck, so that they can say exactly what each member is told.
-import ./cards { list_cards }
+import tasks
+import server/scenarios
 import ./commands
 import ./helpers {
-  black_after_odd, brief_habit, cards_of, odd_after_low, red_after_high, sample_game, stacked_game,
+  black_after_odd, brief_habit, odd_after_low, red_after_high, sample_game, stacked_game,
 }
-import ./phrases { describe }
+import ./main { with_server }
+import ./scenes { arrive, deal, receive, seat, send, suggested_card }
 
 pub const ann = 0
 pub const bob = 1
@@ -21,6 +23,8 @@ pub fn room_of(names: [Name], take game: Game) -> Room {
 pub fn sample_room(anns_habit: Str = brief_habit, stock_size: Size = 20) -> Room {
   room_of(["ann", "bob", "cy"], sample_game("4C ".repeat(stock_size), anns_habit))
 }
+
+pub fn hand_to_bot(edit room: Room, seat: Size) { room.members[seat].occupant = :bot }
 
 pub fn game_at(room: Room) -> read Game { room.running_game() }
 
@@ -49,43 +53,6 @@ pub fn take_turns(edit room: Room, lines: [Str]) {
   }
 
   room.mail.clear()
-}
-
-test "a player is shown their own secrets, and a watcher none" {
-  var room = sample_room()
-  for client in [ann, bob, cy] { enter(edit room, client, "look") }
-  expect told(edit room, ann) == """
-    > Your turn. Pile: [3H 9D]. Cards: ann 10, bob 10. Stock: 20.
-      Your habit: after two red cards, play the lowest card.
-      Your hand: 1C 2H 3H 4H 5H 6H 7H 8D 9H 10H
-      The urge is on you! You must play: 1C
-      You can't match 9D, so you'll draw.
-    """
-  expect told(edit room, bob).lines() == [
-    "  Pile: [3H 9D]. Cards: ann 10, bob 10. Stock: 20.",
-    "  Your habit: after a black card, play an even card.",
-    "  Your hand: 1S 2D 3D 4D 5D 6D 7D 8H 9S 10S",
-    "  Waiting for ann.",
-  ]
-  expect told(edit room, cy).lines() == [
-    "  Pile: [3H 9D]. Cards: ann 10, bob 10. Stock: 20.",
-    "  You're watching until the next deal.",
-    "  Waiting for ann.",
-  ]
-}
-
-test "the others are told the same of a forced play as of a free one" {
-  var forced = sample_room(), free = sample_room("after a black card play high")
-  expect enter(edit forced, ann, "8d")
-    == "You can't help yourself. You must play: 1C (nobody saw that)"
-  expect forced.mail == []
-  enter(edit forced, ann, "play 1C")
-  enter(edit free, ann, "1c")
-  expect told(edit forced, bob) == told(edit free, bob)
-  expect told(edit forced, cy)
-    == "* Turn 1: on [3H 9D] ann plays 1C and draws. 10 cards left.\n  Waiting for bob."
-  expect told(edit free, cy)
-    == "* Turn 1: on [3H 9D] ann plays 1C and draws. 10 cards left.\n  Waiting for bob."
 }
 
 test "a move that can't be made is explained" {
@@ -355,37 +322,6 @@ test "a suspicion tells two hearts from the 2 of hearts" {
   expect told(edit room, ann).lines()[2..] == ["    Turn 3: on [7C 2H] lion plays 7C and draws"]
 }
 
-test "a player who runs out of time is played for, and has short turns until they're back" {
-  var room = sample_room()
-  now = Clock.monotonic()
-  expect not room.is_overdue(now + 119s) and room.is_overdue(now + 2m)
-  room.move_for_player(now)
-  expect told(edit room, cy).lines()[..2] == [
-    "* ann is out of time, so the server picks a card.",
-    "* Turn 1: on [3H 9D] ann plays 1C and draws. 10 cards left.",
-  ]
-
-  enter(edit room, bob, "8H")
-  expect not room.is_overdue(now + 9s) and room.is_overdue(now + 10s)
-  enter(edit room, ann, "look")
-  expect not room.is_overdue(now + 119s) and room.is_overdue(now + 2m)
-}
-
-test "a stand-in finishes a leaver's game, and then gives up the seat" {
-  var room = sample_room(stock_size: 1)
-  room.leave(ann)
-  expect told(edit room, bob).lines() == [
-    "* ann leaves. A stand-in plays on, with the same cards and habit.",
-    "* bob is now the host.",
-  ]
-  expect room.join(3, "ann", Clock.monotonic()) fails Refusal { .. }
-  expect room.is_overdue(Clock.monotonic() + bot_pause)
-  room.move_for_player(Clock.monotonic())
-  expect told(edit room, bob).contains("Game over.") and told(edit room, ann) == ""
-  expect room.names() == ["bob", "cy"]
-  expect not room.is_overdue(Clock.monotonic() + 1h)
-}
-
 test "a watcher who leaves doesn't disturb the game" {
   var room = sample_room()
   room.leave(cy)
@@ -425,169 +361,28 @@ test "a history lists wrong guesses, and starts again with a new habit" {
   expect told(edit room, cy) == "  The turns that ann has played with this habit:\n    None yet."
 }
 
-test "what the others can look up doesn't show whether a play was forced" {
-  var forced = sample_room(), free = sample_room("after a black card play high")
-  for (client, line) in [
-    (ann, "1C"),
-    (bob, "look"),
-    (bob, "history ann"),
-    (bob, "suspect ann {brief_habit}"),
-  ] {
-    expect enter(edit forced, client, line) == "" and enter(edit free, client, line) == ""
-  }
-
-  expect told(edit forced, bob) == told(edit free, bob)
-}
-
-// A bot studies a rival at random, so this has it move at many copies of the table.
-fn Room.might_announce(self, text: Str) -> Bool {
-  for _ in 0..40 {
-    var room = copy self
-    room.move_for_player(Clock.monotonic())
-    if told(edit room, ann).contains(text) { return true }
-  }
-
-  false
-}
-
-test "a bot doesn't repeat a wrong guess that ann made in other words" {
-  game = stacked_game(
-    ["2H 7H 4S 9S 8D 3D 6C 1C 9D", "5S 3C 8S 2S 9C 7S 2C 6C 5C", "7C ".repeat(9)],
-    ["after a 10 play even", "after two red cards, play an odd card", black_after_odd],
-    "5H 7C",
-    "4C ".repeat(40),
-  )
-  var room = room_of(["ann", "bob", "lion"], game)
-  room.members[2].occupant = :bot
-
-  // Bob follows a black card, and plays an odd one after each red card.
-  for turn, card in cards_of("2H 5S 7C  7H 3C 7C  4S 8S 7C  9S 2S 7C  8D 9C 7C  3D 7S 7C") {
-    room.play(turn % 3, card)
-  }
-
-  is_ann_first = each(false, true)
-  if is_ann_first {
-    enter(edit room, ann, "accuse bob after a non-black card play an odd card")
-    expect told(edit room, ann).contains("Wrong!")
-  }
-
-  expect enter(edit room, ann, "9D") == "" and enter(edit room, bob, "5C") == ""
-  expect room.might_announce("lion accuses bob: after a red card, play an odd card.")
-    != is_ann_first
-}
-
-type Visitor = Int where 0 <= it <= 3
-
-type Step =
-  | come_or_go(Visitor)
-  | cut_off(Visitor)
-  | take_seat(Visitor, previous: Visitor)
-  | kick(Visitor, subject: Visitor)
-  | ask_for_bots(Visitor, count: Visitor)
-  | start(Visitor)
-  | try_card(Visitor, position: u8)
-  | accuse(Visitor, accused: Visitor, habit: u8)
-  | look_around(Visitor, subject: Visitor)
-  | let_time_pass(moves: u8)
-
-const visitor_names: List<Name> = ["ann", "bob", "cy", "lion"]
-
-fn Room.has(self, client: ClientId) -> Bool {
-  @members.any(member => member.occupant == :person(client))
-}
-
-// A secret is only ever in a letter to its owner, and is the owner's own.
-fn Room.expect_secrets_kept(edit self) {
-  for letter in @take_mail() {
-    for line in letter.text.lines() {
-      if line.strip_prefix("  Your hand: ") is some(hand) {
-        expect hand == list_cards(@running_game().view(@seat_of(letter.client)).hand)
-      }
-
-      if line.strip_prefix("  Your habit: ") is some(habit) {
-        expect habit == "{describe(@running_game().view(@seat_of(letter.client)).habit)}."
-      }
-
-      if line.contains("Under the dye") { expect @game is none }
+test "two players play a game to its end" with scenarios {
+  with_server(() => {
+    expect arrive("ann", "start") == "! Sit down first. Type: join NAME\n"
+    seat(["ann"])
+    expect send("ann", "start") == "! A game needs at least 2 players. To add one, type: bots 1\n"
+    seat(["bob"])
+    var players = deal(["ann", "bob"]), screen = send(players[0], "look")
+    while not screen.contains("* Game over.") {
+      expect send(players[0], suggested_card(screen)).contains("] {players[0]} plays ")
+      players.reverse()
+      screen = receive(players[0])
     }
-  }
+
+    expect screen.contains("    ann: after ") and screen.contains("    bob: after ")
+  })
 }
 
-fn Room.try_line(edit self, client: ClientId, line: Str) {
-  if not @has(client) { return }
-  before = copy self
-  if enter(edit self, client, line) != "" { self = before }  // as the lobby drops a refused change
-  @expect_secrets_kept()
-}
-
-test "whatever people do, each sees only their own secrets, and the game can end" (
-  steps: List<Step>,
-) {
-  var room = sample_room()
-  for step in steps {
-    match step {
-      :come_or_go(client) => {
-        if room.has(client) {
-          room.leave(client)
-        } else {
-          room.join(client, visitor_names[client], Clock.monotonic()) catch _ {}
-        }
-
-        room.expect_secrets_kept()
-      }
-      :cut_off(client) => if room.has(client) {
-        room.hold_seat(client, Clock.monotonic())
-        room.expect_secrets_kept()
-      }
-      :take_seat(client, previous) => if room.has(previous) and not room.has(client) {
-        room.rejoin(client, previous, Clock.monotonic())
-        room.expect_secrets_kept()
-      }
-      :kick(client, subject) => room.try_line(client, "kick {visitor_names[subject]}")
-      :ask_for_bots(client, count) => room.try_line(client, "bots {count}")
-      :start(client) => room.try_line(client, "start")
-      :try_card(client, position) => room.try_line(client, cards.pack[position % 40].text())
-      :accuse(client, accused, habit) => {
-        room.try_line(
-          client,
-          "accuse {visitor_names[accused]} {describe(dealer.catalog[habit % 40])}",
-        )
-      }
-      :look_around(client, subject) => {
-        room.try_line(client, "look")
-        room.try_line(client, "history {visitor_names[subject]}")
-      }
-      :let_time_pass(moves) => room.run_clock(moves % 16)
-    }
-  }
-
-  // With nobody connected the game would stand still, so somebody watches, even at a full table.
-  if not room.is_attended() {
-    room.members.push(Member { name: "dee", occupant: :person(4) })
-  }
-
-  room.run_clock(500)
-  expect room.game is none
-}
-
-fn Room.run_clock(edit self, max_moves: Int) {
-  for _ in 0..max_moves {
-    if not @is_overdue(Clock.monotonic() + 2m) { return }
-    @move_for_player(Clock.monotonic())
-    @expect_secrets_kept()
-  }
-}
-
-// What `look` shows is proved not to depend on anyone else's secrets.
-test "a deal tells each player only what a look would" {
-  var room = Room("den", 2m)
-  for client in [ann, bob, cy] { room.join(client, visitor_names[client], Clock.monotonic()) }
-  enter(edit room, ann, "bots {each(0..=3)}")
-  room.mail.clear()
-  enter(edit room, bob, "start")
-  for client in [ann, bob, cy] {
-    at_deal = told(edit room, client)
-    enter(edit room, client, "look")
-    expect at_deal == "* bob deals. Each of you has a habit to hide.\n{told(edit room, client)}"
-  }
+test "of those who start a game at once, one deals" with scenarios {
+  with_server(() => {
+    seat(["p0", "p1", "p2"])
+    replies = simulate(only: [], () => tasks.map_index(3, i => send("p{i}", "start")))
+    expect replies.count(reply => reply.contains("! A game is already on.")) == 2
+    expect replies.all(reply => reply.count(" deals.") == 1)
+  })
 }

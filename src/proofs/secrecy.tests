@@ -2,10 +2,14 @@
 // everyone but its keeper. The proofs go a step at a time, and leave out the server's own moves and
 // the end of a game. These runs don't.
 import random { Rng }
-import ../cards { pack }
+import server/scenarios { wait }
+import ../cards { list_cards, pack }
 import ../dealer { catalog }
 import ../game { View }
-import ../helpers { one_of }
+import ../helpers { brief_habit, one_of }
+import ../main { with_server }
+import ../phrases { describe }
+import ../scenes { deal_to, receive, send }
 
 const keeper = 1
 const player_count = 3  // The other two clients can only watch.
@@ -272,4 +276,188 @@ test "the compared games reach every kind of move before they part" {
   ].all(event => events.has(event))
   if secret is :habit { expect events.has(:forced_in_one_game) }
   if secret is :habit | :hand { expect events.has(:refused_in_one_game) }
+}
+
+// The tests below each play at one table, and look at what's sent.
+
+test "a player is shown their own secrets, and a watcher none" {
+  var room = sample_room()
+  for client in [ann, bob, cy] { enter(edit room, client, "look") }
+  expect told(edit room, ann) == """
+    > Your turn. Pile: [3H 9D]. Cards: ann 10, bob 10. Stock: 20.
+      Your habit: after two red cards, play the lowest card.
+      Your hand: 1C 2H 3H 4H 5H 6H 7H 8D 9H 10H
+      The urge is on you! You must play: 1C
+      You can't match 9D, so you'll draw.
+    """
+  expect told(edit room, bob).lines() == [
+    "  Pile: [3H 9D]. Cards: ann 10, bob 10. Stock: 20.",
+    "  Your habit: after a black card, play an even card.",
+    "  Your hand: 1S 2D 3D 4D 5D 6D 7D 8H 9S 10S",
+    "  Waiting for ann.",
+  ]
+  expect told(edit room, cy).lines() == [
+    "  Pile: [3H 9D]. Cards: ann 10, bob 10. Stock: 20.",
+    "  You're watching until the next deal.",
+    "  Waiting for ann.",
+  ]
+}
+
+test "the others are told the same of a forced play as of a free one" {
+  var forced = sample_room(), free = sample_room("after a black card play high")
+  expect enter(edit forced, ann, "8d")
+    == "You can't help yourself. You must play: 1C (nobody saw that)"
+  expect forced.mail == []
+  enter(edit forced, ann, "play 1C")
+  enter(edit free, ann, "1c")
+  expect told(edit forced, bob) == told(edit free, bob)
+  expect told(edit forced, cy)
+    == "* Turn 1: on [3H 9D] ann plays 1C and draws. 10 cards left.\n  Waiting for bob."
+  expect told(edit free, cy)
+    == "* Turn 1: on [3H 9D] ann plays 1C and draws. 10 cards left.\n  Waiting for bob."
+}
+
+test "what the others can look up doesn't show whether a play was forced" {
+  var forced = sample_room(), free = sample_room("after a black card play high")
+  for (client, line) in [
+    (ann, "1C"),
+    (bob, "look"),
+    (bob, "history ann"),
+    (bob, "suspect ann {brief_habit}"),
+  ] {
+    expect enter(edit forced, client, line) == "" and enter(edit free, client, line) == ""
+  }
+
+  expect told(edit forced, bob) == told(edit free, bob)
+}
+
+// What `look` shows is proved not to depend on anyone else's secrets.
+test "a deal tells each player only what a look would" {
+  var room = Room("den", 2m)
+  for client in [ann, bob, cy] { room.join(client, visitor_names[client], Clock.monotonic()) }
+  enter(edit room, ann, "bots {each(0..=3)}")
+  room.mail.clear()
+  enter(edit room, bob, "start")
+  for client in [ann, bob, cy] {
+    at_deal = told(edit room, client)
+    enter(edit room, client, "look")
+    expect at_deal == "* bob deals. Each of you has a habit to hide.\n{told(edit room, client)}"
+  }
+}
+
+test "a refused play isn't heard, and doesn't show in how long its player gets" with scenarios {
+  with_server(() => {
+    [mover, rival] = deal_to(["ann", "bob"]) else panic("not two")
+
+    // Both run out of time, so the first has just begun a short turn.
+    wait(4m + 1s)
+    _ = receive(rival)
+    hand = receive(mover).lines().last_where(line => line.starts_with("  Your hand: "))
+      else panic("no hand")
+    unheld =
+      pack.first_where(card => not hand.contains(" {card.text()}")) else panic("every card is held")
+    expect send(mover, unheld.text()).starts_with("! You don't hold that card.")
+    expect receive(rival) == ""
+    wait(10s)
+    expect receive(rival).starts_with("* {mover} is out of time")
+  })
+}
+
+type Visitor = Int where 0 <= it <= 3
+
+type Step =
+  | come_or_go(Visitor)
+  | cut_off(Visitor)
+  | take_seat(Visitor, previous: Visitor)
+  | kick(Visitor, subject: Visitor)
+  | ask_for_bots(Visitor, count: Visitor)
+  | start(Visitor)
+  | try_card(Visitor, position: u8)
+  | accuse(Visitor, accused: Visitor, habit: u8)
+  | look_around(Visitor, subject: Visitor)
+  | let_time_pass(moves: u8)
+
+const visitor_names: List<Name> = ["ann", "bob", "cy", "lion"]
+
+fn Room.has(self, client: ClientId) -> Bool {
+  @members.any(member => member.occupant == :person(client))
+}
+
+// A secret is only ever in a letter to its owner, and is the owner's own.
+fn Room.expect_secrets_kept(edit self) {
+  for letter in @take_mail() {
+    for line in letter.text.lines() {
+      if line.strip_prefix("  Your hand: ") is some(hand) {
+        expect hand == list_cards(@running_game().view(@seat_of(letter.client)).hand)
+      }
+
+      if line.strip_prefix("  Your habit: ") is some(habit) {
+        expect habit == "{describe(@running_game().view(@seat_of(letter.client)).habit)}."
+      }
+
+      if line.contains("Under the dye") { expect @game is none }
+    }
+  }
+}
+
+fn Room.try_line(edit self, client: ClientId, line: Str) {
+  if not @has(client) { return }
+  before = copy self
+  if enter(edit self, client, line) != "" { self = before }  // as the lobby drops a refused change
+  @expect_secrets_kept()
+}
+
+test "whatever people do, each sees only their own secrets, and the game can end" (
+  steps: List<Step>,
+) {
+  var room = sample_room()
+  for step in steps {
+    match step {
+      :come_or_go(client) => {
+        if room.has(client) {
+          room.leave(client)
+        } else {
+          room.join(client, visitor_names[client], Clock.monotonic()) catch _ {}
+        }
+
+        room.expect_secrets_kept()
+      }
+      :cut_off(client) => if room.has(client) {
+        room.hold_seat(client, Clock.monotonic())
+        room.expect_secrets_kept()
+      }
+      :take_seat(client, previous) => if room.has(previous) and not room.has(client) {
+        room.rejoin(client, previous, Clock.monotonic())
+        room.expect_secrets_kept()
+      }
+      :kick(client, subject) => room.try_line(client, "kick {visitor_names[subject]}")
+      :ask_for_bots(client, count) => room.try_line(client, "bots {count}")
+      :start(client) => room.try_line(client, "start")
+      :try_card(client, position) => room.try_line(client, pack[position % 40].text())
+      :accuse(client, accused, habit) => {
+        room.try_line(client, "accuse {visitor_names[accused]} {describe(catalog[habit % 40])}")
+      }
+      :look_around(client, subject) => {
+        room.try_line(client, "look")
+        room.try_line(client, "history {visitor_names[subject]}")
+      }
+      :let_time_pass(moves) => room.run_clock(moves % 16)
+    }
+  }
+
+  // With nobody connected the game would stand still, so somebody watches, even at a full table.
+  if not room.is_attended() {
+    room.members.push(Member { name: "dee", occupant: :person(4) })
+  }
+
+  room.run_clock(500)
+  expect room.game is none
+}
+
+fn Room.run_clock(edit self, max_moves: Int) {
+  for _ in 0..max_moves {
+    if not @is_overdue(Clock.monotonic() + 2m) { return }
+    @move_for_player(Clock.monotonic())
+    @expect_secrets_kept()
+  }
 }

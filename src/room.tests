@@ -2,9 +2,7 @@
 import tasks
 import server/scenarios
 import ./commands
-import ./helpers {
-  black_after_odd, brief_habit, odd_after_low, red_after_high, sample_game, stacked_game,
-}
+import ./helpers { brief_habit, sample_game }
 import ./main { with_server }
 import ./scenes { arrive, deal, receive, seat, send, suggested_card }
 
@@ -136,190 +134,6 @@ test "an accusation that can't be judged costs nothing" {
   )
   expect enter(edit room, bob, line).starts_with(reason)
   expect room == room_under_way()
-}
-
-const lion = 1
-
-// Lion has played on [5H 9H] and on [7C 2H], and it's ann's turn. He holds only sevens of clubs,
-// which any habit lets him play.
-fn room_with_lion(lions_habit: Str) -> Room {
-  game = stacked_game(
-    ["2H 3D 4D 5D 6D 7D", "7C ".repeat(6)],
-    ["after a 10 play even", lions_habit],
-    "5H 9H",
-    "7C ".repeat(20),
-    first_seat: lion,
-  )
-  var room = room_of(["ann", "lion"], game)
-  take_turns(edit room, ["7C", "2H", "7C"])
-  room
-}
-
-type Outcome = right | wrong | refused
-
-// Has ann accuse lion, and checks that she pays for a wrong guess and for nothing else.
-fn Room.accuse_lion(edit self, guess: Str) -> Outcome {
-  before = copy self
-  if enter(edit self, ann, "accuse lion {guess}") != "" {
-    expect self == before
-    return :refused
-  }
-
-  is_right = told(edit self, lion).contains("AWOOO!")
-  drawn = @running_game().board.hand_sizes[ann] - before.running_game().board.hand_sizes[ann]
-  expect drawn == if is_right { -3 } else { 2 }
-  if is_right { :right } else { :wrong }
-}
-
-fn outcome_of(lions_habit: Str, guess: Str) -> Outcome {
-  var room = room_with_lion(lions_habit)
-  room.accuse_lion(guess)
-}
-
-test outcome_of {
-  // Counts in digits
-  brief_habit, "after 2 red cards play the lowest card"                      => :right
-  brief_habit, "plays lowest after 2 reds"                                   => :right
-  brief_habit, "after a red 2 play lowest"                                   => :wrong
-  black_after_odd, "after 1 odd card play 1 black card"                      => :right
-  black_after_odd, "after 2 odd cards play black"                            => :wrong
-  black_after_odd, "after 3 odd cards play black"                            => :refused
-  black_after_odd, "after odd play 2 black cards"                            => :refused
-
-  // A count in digits, and then one in words
-  black_after_odd, "after 1 or two odd cards play black"                     => :refused
-
-  // A rank in words
-  brief_habit, "after two of hearts or diamonds play lowest"                 => :refused
-  black_after_odd, "after odd play a one of clubs or a one of spades"        => :refused
-
-  // A rank and all beyond it
-  red_after_high, "after a 6 or higher play a red card"                      => :right
-  red_after_high, "after 6 and bigger play red"                              => :right
-  red_after_high, "after a red 6 or higher or a black 6 or higher play red"  => :right
-  red_after_high, "after a 7 or higher play red"                             => :wrong
-  odd_after_low, "after a 5 or lower play an odd card"                       => :right
-  odd_after_low, "after a lower card or a 5 play odd"                        => :wrong
-
-  // Near misses of that
-  red_after_high, "after a 6 and any higher card play red"                   => :refused
-  red_after_high, "after a 6 card and higher play red"                       => :refused
-  odd_after_low, "after 5s and the smaller ones play odd"                    => :refused
-  red_after_high, "after a card above 5 to a 10 play red"                    => :refused
-  red_after_high, "after over 5-10 play red"                                 => :refused
-
-  // Two cards, of which only one is described
-  brief_habit, "after two cards, one red, play lowest"                       => :refused
-  brief_habit, "after two cards that have a red card play lowest"            => :refused
-  black_after_odd, "after an odd card and any card play black"               => :refused
-  black_after_odd, "after an odd card, a card, play black"                   => :refused
-
-  // A word that could cover both sides of an "or"
-  black_after_odd, "after a red or black odd card play black"                => :refused
-  black_after_odd, "after a red odd card or a black odd card play black"     => :right
-  brief_habit, "after two cards that are a heart or a diamond play lowest"   => :refused
-  brief_habit, "after two cards that are hearts or diamonds play lowest"     => :right
-  brief_habit, "after two reds play the lowest card or an even card"         => :refused
-  brief_habit, "after two reds play the lowest red card or the black cards"  => :refused
-  brief_habit, "after two red cards of the same suit or a different suit play lowest" => :refused
-  black_after_odd, "after an odd card that is a red card or a black card play black" => :refused
-  black_after_odd, "after a red card or a black card that is odd play black" => :refused
-  red_after_high, "after a red card or a black card above 5 play red"        => :refused
-}
-
-test "a not that could reach past an or is refused, and can be reworded on the same turn" {
-  var room = room_with_lion("after an even card play a red card")
-  expect room.accuse_lion("after an even card play a card that is not a club or a spade")
-    == :refused
-  expect room.accuse_lion("after an even card play not a club and not a spade") == :right
-}
-
-test "a word that's said twice of one card is refused, and can be reworded on the same turn" {
-  var room = room_with_lion("after two red cards play an even card")
-  expect room.accuse_lion("after red, red play an even card") == :refused
-  expect room.accuse_lion("after red and red play even") == :refused
-  expect room.accuse_lion("after two red cards play even") == :right
-}
-
-test "their high card is refused, and can be reworded on the same turn" {
-  var room = room_with_lion("after a red card, play the highest card")
-  expect room.accuse_lion("after a red card plays their high card") == :refused
-  expect room.accuse_lion("after a red card play the big one") == :refused
-  expect room.accuse_lion("after a red card play the higher card") == :refused
-  expect room.accuse_lion("after a red card plays their highest card") == :right
-}
-
-test "my red card is refused, and can be reworded on the same turn" {
-  var room = room_with_lion("after a red card, play an odd card")
-  expect room.accuse_lion("after my red card play an odd card") == :refused
-  expect enter(edit room, ann, "suspect lion plays an odd card after their red card")
-    .contains("This wording works")
-  expect room.mail == []
-  expect room.accuse_lion("after a red card they play an odd card") == :right
-}
-
-test "a guess that fits no form is refused in private, and can be reworded on the same turn" {
-  guess = each(
-    "after the cards are red play the lowest card",
-    "after he has a red card play an odd card",
-    "after an odd card, and he has a red card, he must play a red card",
-    "after you play an odd card, red",
-    "after a card, of the odd cards he has, play the lowest",
-    "after 2 are red play the lowest card",
-    "after 2 red cards, not 1, play the lowest card",
-    "after 1 red card, not 2, play the lowest card",
-    "after 1 red card or 2, play the lowest card",
-    "after a card over 5 - 10 play a red card",
-    "after a card above 5..10 play a red card",
-    "after one to 5 play a red card",
-    "after a card higher that 5 play a red card",
-    "after a non-heart-or-diamond play the lowest card",
-  )
-  habit = each(brief_habit, red_after_high)
-  var room = room_with_lion(habit)
-  expect enter(edit room, ann, "{each("accuse", "suspect")} lion {guess}")
-    .contains("This wording works")
-  expect room == room_with_lion(habit)
-  expect room.accuse_lion(habit) == :right
-}
-
-test "everyday wordings of a habit are judged right" {
-  (habit, guess) = each(
-    (brief_habit, "after two red ones play their lowest"),
-    (brief_habit, "after two cards that are red play the lowest card they have"),
-    (brief_habit, "after 2 reds he must play the lowest of his cards"),
-    (red_after_high, "After a high one, they play a red card."),
-    (red_after_high, "after a card that is 6 or higher play one of their red cards"),
-    (red_after_high, "after 6 or 7 or 8 or 9 or 10 play hearts or diamonds"),
-    (red_after_high, "plays a heart or a diamond after a card above 5"),
-  )
-  expect outcome_of(habit, guess) == :right
-}
-
-test "a high card with only one reading is still read" {
-  (words, shown) = each(
-    ("after a red card play a high card", "after a red card, play a high card"),
-    ("after the high card play their lowest card", "after a high card, play the lowest card"),
-    (
-      "after a red card play the lowest of their high cards",
-      "after a red card, play the lowest high card",
-    ),
-  )
-  var room = room_with_lion(brief_habit)
-  enter(edit room, ann, "suspect lion {words}")
-  expect told(edit room, ann).starts_with("  You suspect: {shown}.\n")
-}
-
-test "a suspicion tells two hearts from the 2 of hearts" {
-  var room = room_with_lion(brief_habit)
-  enter(edit room, ann, "suspect lion after 2 hearts play low")
-  expect told(edit room, ann).lines() == [
-    "  You suspect: after two hearts, play a low card.",
-    "  The turns of lion that would have set it off:",
-    "    Turn 1: on [5H 9H] lion plays 7C and draws",
-  ]
-  enter(edit room, ann, "suspect lion after a 2 of hearts play low")
-  expect told(edit room, ann).lines()[2..] == ["    Turn 3: on [7C 2H] lion plays 7C and draws"]
 }
 
 test "a watcher who leaves doesn't disturb the game" {

@@ -119,13 +119,15 @@ fn Grammar.draw(self, choices: [Form], edit rng: Rng) -> List<Text> {
 
 fn joined(tokens: [Text]) -> Text { tokens.join(" ").replace(" - ", "-") }
 
+// One that's accepted has to read back the same, and any other has to get a wording that works.
 fn is_accepted(guess: Str) -> Bool {
-  _ = parse_habit(guess) catch Refusal(refused) {
+  habit = parse_habit(guess) catch Refusal(refused) {
     (_, example) = refused.reason.cut_text("This wording works: \"")
     _ = parse_habit((example else panic("no wording: {refused.reason}")).trim_suffix("\""))
     return false
   }
 
+  expect parse_habit(describe(habit)) == habit
   true
 }
 

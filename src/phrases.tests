@@ -108,26 +108,8 @@ test "a refusal's example is a wording that works" {
   expect not never_restricts(parse_habit(example_for(limit)))
 }
 
-const vocabulary: List<Text> = [
-  "a", "two", "or", "or", "not", "card", "red", "even", "high", "spades", "8", "above 3", "below 9",
-  "lower", "same suit", "different color", "same rank", "lowest", "highest", "after", "play",
-  "1", "2", "2s", "higher", "and", "non", "of", ",",
-]
-
-fn phrase_of(picks: [u8]) -> Text {
-  picks.first_items(4).map(pick => vocabulary[pick % vocabulary.size]).join(" ")
-}
-
-test "the words that a habit is shown in read back as that habit" (
-  condition: List<u8>,
-  action: List<u8>,
-) {
-  habit = parse_habit("after {phrase_of(condition)} play {phrase_of(action)}") catch _ { return }
-  expect parse_habit(describe(habit)) == habit
-}
-
-// Whole descriptions, so that what's drawn from them usually reads.
-const descriptions: List<Text> = [
+// What a player might put on one side of an "or" or an "and".
+const side_wordings: List<Text> = [
   "red",
   "a red card",
   "1 black card",
@@ -162,19 +144,40 @@ const descriptions: List<Text> = [
   "red, even",
 ]
 
-test "however descriptions are joined, the words that they're shown in read back the same" {
-  (before, behind) = each(
-    ("after", "play lowest"),
-    ("after two", "play lowest"),
-    ("after red play", ""),
-    ("after red play the lowest", ""),
-  )
-  first = each(descriptions)
-  for second in descriptions {
-    for link in ["or", "and"] {
-      habit = parse_habit("{before} {first} {link} {second} {behind}") catch _ { continue }
-      expect parse_habit(describe(habit)) == habit
-    }
+// A guess that's read has to read back the same, and any other has to be sent back to reword.
+fn is_read_and_reads_back(phrase: Str) -> Bool {
+  habit = parse_habit(phrase) catch _ {
+    expect is_sent_back_to_reword(phrase)
+    return false
+  }
+
+  expect parse_habit(describe(habit)) == habit
+  true
+}
+
+// Where two sides can stand, whether the first may begin with "a", and how many of the pairs of
+// `side_wordings` keep to the limits on "or" there.
+table Place  | before: Str                 | behind: Str   | takes_article: Bool | pairs_read: Int {
+  condition  | "after"                     | "play lowest" | true                | 381
+  after_two  | "after two"                 | "play lowest" | false               | 110
+  action     | "after red play"            | ""            | true                | 361
+  after_pick | "after red play the lowest" | ""            | false               | 37
+}
+
+test "however sides are joined by or, the words that they're shown in read back the same" {
+  place = each(Place.all)
+  pairs = side_wordings.flat_map(first => side_wordings.map(second => "{first} or {second}"))
+  expect pairs.count(pair => is_read_and_reads_back("{place.before} {pair} {place.behind}"))
+    == place.pairs_read
+}
+
+test "and joins no sides, but only the ends of a span, which read back the same" {
+  place = each(Place.all)
+  first = each(side_wordings)
+  can_begin_span = first is "2" | "6s" | "black 7s" or (first == "a 6" and place.takes_article)
+  for second in side_wordings {
+    expect is_read_and_reads_back("{place.before} {first} and {second} {place.behind}")
+      == (can_begin_span and second == "higher")
   }
 }
 
@@ -841,7 +844,7 @@ test "the high card is still read after a pick, in a condition, or with a word b
 }
 
 test "a condition is refused wherever it says whose card it follows" {
-  words = each(descriptions).words().map(word => copy word)
+  words = each(side_wordings).words().map(word => copy word)
   for owner in owners {
     for at in 0..=words.size {
       condition = (words[..at] + [owner] + words[at..]).join(" ")

@@ -1,10 +1,11 @@
+// The helpers here drive a lobby with no server around it, so no connection's pace applies. The
+// tests of each of its rules are by subject, and the Doorman below follows several at once.
 import random { Rng }
 import ./commands
 import ./refusal { Refusal }
 import ./seats
 import ./tables
 
-// These helpers drive a lobby with no server around it, so no connection's pace applies.
 pub fn new_lobby() -> Lobby { Lobby { turn_time: 2m } }
 
 pub fn submit(edit lobby: Lobby, client: ClientId, line: Str) {

@@ -1,4 +1,5 @@
-// These tests stack the deck, so that they can say exactly what each member is told.
+// A game at one table. Most of these tests stack the deck, so that they can say exactly what each
+// member is told. Other files share the helpers that do it.
 import tasks
 import server/scenarios
 import ./commands

@@ -1,12 +1,9 @@
 // Has more clients flood the built server and hang up than it has places, and then takes back a
 // seat that was held just before.
-//
-// This starts in an empty folder, with the program's path in PROGRAM and a free port in PORT.
-import exec
 import net
-import settings
 import tasks
 import server/listener
+import ./built_server { with_built_server }
 
 const max_files = 256  // which leaves the server 160 places
 const flooders = 165
@@ -36,15 +33,7 @@ fn flood(port: net.Port) {
   connection.send("\n".repeat(30_000))
 }
 
-fn main() {
-  program = Env.get("PROGRAM") else panic("PROGRAM isn't set")
-  port = settings.port("PORT") else panic("PORT isn't set")
-  script = "ulimit -n {max_files} && exec \"$0\" --listen 127.0.0.1:{port}"
-  command = exec.any_program("sh", ["-c", script, "{program}"])
-  :started(server) = exec.start(command, exec.Start { output: :pipe, error: :inherit })
-    else panic("the server didn't start")
-  if Exec.stream(server, :output)?.next() is none { panic("the server didn't start") }
-
+fn flood_and_rejoin(port: net.Port) {
   // A client that has only finished sending is still answered in full, even though it's slowed.
   screen = visit(port, "join ann\n{"key\n".repeat(49)}")
   if screen.count("Your key is ") != 50 { panic("a line went unanswered") }
@@ -56,6 +45,8 @@ fn main() {
     if Clock.monotonic() > deadline { panic("the server is still full") }
     _ = tasks.sleep(1s)
   }
+}
 
-  if exec.stop(server, :term, 10s) is not :exited(0) { panic("the server didn't stop cleanly") }
+fn main() {
+  with_built_server(max_files: max_files, port => flood_and_rejoin(port))
 }

@@ -1,12 +1,8 @@
 // Leaves more tables with nobody connected than the built server will keep, each full and in a
 // game, and then tries every key.
-//
-// This starts in an empty folder, with the program's path in PROGRAM and a free port in PORT.
-import exec
 import net
-import settings
-import unix
 import server/listener
+import ./built_server { with_built_server }
 
 const kept_tables = 1000
 const extra_tables = 10
@@ -31,14 +27,7 @@ fn rest_of_line(screen: Str, start: Str) -> Text {
 
 fn has_hand(line: Str) -> Bool { line.starts_with("  Your hand: ") }
 
-fn main() {
-  program = Env.get("PROGRAM") else panic("PROGRAM isn't set")
-  port = settings.port("PORT") else panic("PORT isn't set")
-  command = exec.any_program(program, ["--listen", "127.0.0.1:{port}"])
-  :started(server) = exec.start(command, exec.Start { output: :pipe, error: :inherit })
-    else panic("the server didn't start")
-  if Exec.stream(server, :output)?.next() is none { panic("the server didn't start") }
-
+fn leave_tables_and_try_keys(port: net.Port) {
   var screens = List<Text>()
   for number in 0..kept_tables + extra_tables {
     screens.push(visit(port, "join ann t{number}\nbots 5\nstart\n", has_hand))
@@ -55,10 +44,6 @@ fn main() {
   }
 
   if refused != extra_tables { panic("{refused} tables closed") }
-
-  // On Windows, :term is a kill.
-  stopped = exec.stop(server, :term, 10s)
-  if stopped is not :exited(0) and Process.system() is not :windows {
-    panic("the server didn't stop cleanly")
-  }
 }
+
+fn main() { with_built_server(port => leave_tables_and_try_keys(port)) }

@@ -1,13 +1,9 @@
 // Plays whole games against the built server, on real sockets: many full tables at once, with each
 // player making the longest accusation that fits in a line, and as long a suspicion on each turn.
-//
-// This starts in an empty folder, with the program's path in PROGRAM and a free port in PORT.
-import exec
 import net
-import settings
 import tasks
-import unix
 import server/listener
+import ./built_server { with_built_server }
 
 const table_count = 40
 const seats = 6
@@ -51,21 +47,10 @@ fn play(port: net.Port, table_number: Int, seat: Int) -> Tally {
   }
 }
 
-fn main() {
-  program = Env.get("PROGRAM") else panic("PROGRAM isn't set")
-  port = settings.port("PORT") else panic("PORT isn't set")
-  command = exec.any_program(program, ["--listen", "127.0.0.1:{port}"])
-  :started(server) = exec.start(command, exec.Start { output: :pipe, error: :inherit })
-    else panic("the server didn't start")
-  if Exec.stream(server, :output)?.next() is none { panic("the server didn't start") }
-
+fn play_at_full_tables(port: net.Port) {
   tallies = tasks.map_index(table_count * seats, i => play(port, i / seats, i % seats))
   if tallies.any(tally => tally.verdicts != seats) { panic("a player missed a verdict") }
   if tallies.all(tally => tally.marks == 0) { panic("no turn was marked") }
-
-  // On Windows, :term is a kill.
-  stopped = exec.stop(server, :term, 10s)
-  if stopped is not :exited(0) and Process.system() is not :windows {
-    panic("the server didn't stop cleanly")
-  }
 }
+
+fn main() { with_built_server(port => play_at_full_tables(port)) }

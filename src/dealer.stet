@@ -8,7 +8,7 @@ import ./phrases { parse_habit }
 pub const starting_hand_size = 15
 
 // A dealt habit is one phrase from each list. Players can see the lists, so they know what to look
-// for, though an accusation may use any words.
+// for, though a guess may be in any of the forms that README.md lists.
 pub const conditions: List<Text> = [
   "a red card", "a black card", "two red cards", "two black cards", "an even card", "an odd card",
   "a high card", "a low card",

@@ -484,20 +484,3 @@ pub fn Game.accuse(edit self, accuser: Size, accused: Size, guess: Habit) -> Ver
 
   verdict
 }
-
-// Take two games that look the same to `observer`, though the other hands and habits may differ, so
-// that `card` may be forced in one and a free choice in the other. If it's played in both, they
-// still look the same.
-pub fn forced_and_free_plays_look_alike(
-  take a: Game,
-  take b: Game,
-  observer: Size,
-  card: Card,
-) -> Bool {
-  require observer < a.players.size and observer != a.board.to_move
-  require a.board == b.board and a.view(observer) == b.view(observer)
-  claim if succeeds { result }
-
-  seat = a.board.to_move
-  a.play(seat, card) == b.play(seat, card) and a.view(observer) == b.view(observer)
-}

@@ -31,7 +31,7 @@ None.
 ## Other rules
 
 ### Play
-- Players know their own habit. If several cards tie for lowest or highest, any of them obeys.
+- If several cards tie for lowest or highest, any of them obeys.
 - The first player is picked at random, and a right accuser sheds face down.
 - A player who runs out of time gets 10 seconds a turn, until they `rejoin` or a command of theirs
   at the table is accepted, even `key`.

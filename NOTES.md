@@ -40,8 +40,8 @@ None.
 ### Guesses
 - A guess that would never rule out a card is refused.
 - Of one card, two words for the same thing count as a repeat, as in `high and big`.
-- `7s` in a guess means sevens, not the 7 of spades. In a condition, `the high card` is any card from
-  6 to 10. So it is in an action if another word comes between, as in `their red high card`.
+- `7s` in a guess means sevens, not the 7 of spades. In a condition, `the high card` is any card
+  from 6 to 10. So it is in an action if another word comes between, as in `their red high card`.
 - After "two", "lowest" or "highest", a rank with more words after it is shown as in
   `rank-2 hearts`, so that it can't be taken for a count. `6 or higher` is shown as `above-5`.
 - The table has proof against a guess on a rival's turn in just two ways. Either the rival has since
